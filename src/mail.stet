@@ -1,0 +1,101 @@
+// One message, as its header and text describe it.
+import unicode
+import zone
+import extra/mime
+
+// `address` identifies the person. It's in lower case, and is empty if the sender is unknown.
+pub data Person { name: Text, address: Text }
+
+pub data Mail {
+  id: Text?,
+  sender: Person,
+  sent: Moment?,
+  subject: Text,
+  references: List<Text>,  // the ids of the messages that led to this one, ending with its parent
+  text: Text,
+  is_damaged: Bool = false,  // some of its text may not have been read
+}
+
+// Returns none if `bytes` isn't mail at all.
+pub fn parse(bytes: [u8]) -> Mail? {
+  (message, problems) = mime.parse(bytes, mime.Limits {})
+  headers = message.headers
+  if ["from", "date", "subject", "message-id"].all(name => headers.get(name) is none) {
+    return none
+  }
+
+  parts = message.body_parts("text/plain")
+  Mail {
+    id: ids_in(headers, "message-id").first(),
+    sender: sender_of(headers),
+    sent: date_of(headers),
+    subject: (headers.get_text("subject") else "").words().list().join(" "),
+    references: references_of(headers),
+    text: parts.map(part => part.text_lossy()).join("\n\n").trim_end(),
+    is_damaged: not problems.is_empty() or parts.any(part => not can_decode(part)),
+  }
+}
+
+fn can_decode(part: mime.Part) -> Bool {
+  _ = part.decoded_body_strict() catch _ { return false }
+  true
+}
+
+fn ids_in(headers: mime.Headers, field: Str) -> List<Text> {
+  value = headers.get(field) else return []
+  ids = mime.parse_message_ids(value).filter(id => not id.is_empty())
+  is_bare_id = ids.is_empty() and value.has('@') and value.words().count() == 1
+  if is_bare_id { [value.utf8_lossy()] } else { ids }
+}
+
+fn references_of(headers: mime.Headers) -> List<Text> {
+  var references = ids_in(headers, "references")
+  if ids_in(headers, "in-reply-to").first() is some(parent) {
+    if references.find(parent) is some(at) { references.truncate(at) }
+    references.push(parent)
+  }
+
+  references
+}
+
+// A date with no known zone is taken as UTC, as RFC 5322 says.
+fn date_of(headers: mime.Headers) -> Moment? {
+  written = try zone.parse_email_date(try headers.get_text("date"))
+  local = written.local_time()
+  written.moment() else local.date.at(local.time)
+}
+
+fn sender_of(headers: mime.Headers) -> Person {
+  sender = person_in(headers, "from") else return Person { name: "", address: "" }
+
+  // Some lists send everyone's mail from their own address, as "Ann via List". That address alone
+  // would make all of those people one author.
+  (name, some(_)) = sender.name.cut_text(" via ") else return sender
+  person_in(headers, "x-original-from")
+    else Person { name, address: "{unicode.name_key(name)} via {sender.address}" }
+}
+
+fn person_in(headers: mime.Headers, field: Str) -> Person? {
+  value = try headers.get(field)
+
+  // Pipermail's archives write "ann at example.org (Ann Lee)".
+  written = if value.has('@') { copy value } else { value.replace(" at ", "@") }
+  mailbox = try mime.parse_mailboxes_lossy(written).first()
+  name = if mailbox.name.is_blank() { final_comment(value) else "" } else { mailbox.name }
+  Person { name: name.trim(), address: unicode.name_key(mailbox.address) }
+}
+
+fn final_comment(value: [u8]) -> Text? {
+  (_, comment) = (try value.strip_suffix(")")).cut('(')
+  mime.decode_header_text(try comment)
+}
+
+pub fn Person.full_name(self) -> Text {
+  if @address.is_empty() {
+    "an unknown sender"
+  } else if @name.is_empty() {
+    @address
+  } else {
+    "{@name} <{@address}>"
+  }
+}

@@ -1,0 +1,52 @@
+import time
+
+fn parsed(text: Str) -> Mail { parse(text) else panic("that's mail") }
+
+test "a message's header and text are decoded" {
+  message = """
+    Message-ID: <c@x>
+    From: =?utf-8?Q?Ren=C3=A9e?= <Renee@Example.org>
+    Date: Mon, 2 Mar 2026 10:00:00 +0100
+    Subject: Re: Retry
+      timer
+    References: <a@x> <b@x>
+    Content-Transfer-Encoding: quoted-printable
+
+    Too sh=
+    ort.
+    """
+  expect parsed(message) == Mail {
+    id: "c@x",
+    sender: Person { name: "Renée", address: "renee@example.org" },
+    sent: time.parse("2026-03-02T09:00:00Z"),
+    subject: "Re: Retry timer",
+    references: ["a@x", "b@x"],
+    text: "Too short.",
+  }
+}
+
+test "In-Reply-To names the parent" {
+  expect parsed("Subject: s\nReferences: <a@x>\nIn-Reply-To: <b@x>\n").references == ["a@x", "b@x"]
+  expect parsed("Subject: s\nReferences: <a@x> <b@x>\nIn-Reply-To: <a@x>\n").references == ["a@x"]
+  expect parsed("Subject: s\nIn-Reply-To: a@x\n").references == ["a@x"]
+}
+
+test "a message is kept without a sender, a date or an id" {
+  mail = parsed("Date: last week\n\nHello")
+  expect mail.id is none and mail.sent is none and mail.sender.address == ""
+  expect parse("Just some notes.\n") is none
+}
+
+test "an archive's disguised address is read" {
+  expect parsed("From: ann at example.org (Ann Lee)\n").sender
+    == Person { name: "Ann Lee", address: "ann@example.org" }
+}
+
+test "people who share the list's address stay apart" {
+  expect parsed("From: Ann via WG <wg@x>\n").sender.address == "ann via wg@x"
+  expect parsed("From: Ann via WG <wg@x>\nX-Original-From: <ann@x>\n").sender.address == "ann@x"
+}
+
+test "text that can't be decoded is flagged" {
+  expect parsed("Subject: s\nContent-Transfer-Encoding: rot13\n\nUryyb").is_damaged
+}
