@@ -2,6 +2,7 @@
 import cli
 import io
 import system
+import ./archive
 import ./mail { Mail }
 import ./mbox
 import ./report
@@ -38,7 +39,7 @@ fn read_source(source: cli.File) -> List<Mail> {
 fn is_hidden(name: Str) -> Bool { name.starts_with(".") or name.contains("/.") }
 
 fn make_report(options: Options) -> Text {
-  report.write(options.mail.flat_map(source => read_source(source)))
+  report.write(archive.merge(options.mail.flat_map(source => read_source(source))))
 }
 
 fn main() -> u8 {

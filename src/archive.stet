@@ -1,0 +1,37 @@
+// Merges the mail from several files, which may overlap, into one list.
+import ./mail { Mail }
+
+// Whether `whole` is the same message as `part`, and has all of its text. It may have more, since
+// the list adds a footer to its own copy. An id alone isn't enough, as some programs reuse them.
+fn stands_for(whole: Mail, part: Mail) -> Bool {
+  whole.id == part.id
+    and whole.sender.address == part.sender.address
+    and whole.sent == part.sent
+    and if whole.id is none {
+      whole.subject == part.subject and whole.text == part.text
+    } else {
+      whole.text.starts_with(part.text)
+    }
+}
+
+// Returns each message once, by date, with the undated ones last. The order of the input makes no
+// difference.
+pub fn merge(take mails: List<Mail>) -> List<Mail> {
+  mails.sort_by(
+    mail => (
+      mail.sent?.ms() else Int.max_value(),
+      mail.id else "",
+      mail.sender.address[..],
+      mail.text[..],
+      mail.subject[..],
+    )
+  )
+
+  var merged = List<Mail>()
+  for mail in take mails {
+    if merged.last() is some(last) and stands_for(mail, last) { _ = merged.pop() }
+    merged.push(mail)
+  }
+
+  merged
+}
