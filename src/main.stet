@@ -6,6 +6,7 @@ import ./archive
 import ./mail { Mail }
 import ./mbox
 import ./report
+import ./threads
 
 // Finds the objections on a mailing list that never got an answer.
 data Options {
@@ -39,7 +40,8 @@ fn read_source(source: cli.File) -> List<Mail> {
 fn is_hidden(name: Str) -> Bool { name.starts_with(".") or name.contains("/.") }
 
 fn make_report(options: Options) -> Text {
-  report.write(archive.merge(options.mail.flat_map(source => read_source(source))))
+  mails = archive.merge(options.mail.flat_map(source => read_source(source)))
+  report.write(threads.build(mails))
 }
 
 fn main() -> u8 {

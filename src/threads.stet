@@ -1,0 +1,101 @@
+// Arranges the messages in threads.
+import ./forest { Forest }
+import ./links { Link }
+import ./mail { Mail }
+import ./subject { Subject }
+
+// A message that we have, by its index in `mails`, or the id of one that's only referred to.
+pub type Entry = present(Size) | missing(Text)
+
+pub data Node { entry: Entry, is_guess: Bool, would_loop: Bool }
+
+// `nodes` are in order of time, except that a reply always comes after its parent.
+// `forest` has every reply's link, even where a change of subject began another thread.
+// `starts` has the first node of each node's thread.
+pub type Threads {
+  pub readonly mails: List<Mail>,
+  pub readonly subjects: List<Subject>,
+  pub readonly nodes: List<Node>,
+  pub readonly forest: Forest,
+  pub readonly starts: List<Size>,
+}
+
+// `mails` are in order of date.
+pub fn build(take mails: List<Mail>) -> Threads {
+  subjects = mails.map(mail => subject.parse(mail.subject))
+  found = links.find(mails, subjects)
+  order = forest.sorted_indexes(timeline(mails, found.links))
+
+  var node_of = List<Size>.filled(order.size, 0)
+  for node, item in order { node_of[item] = node }
+  tree = Forest.of(order.map(item => found.links[item].parent.map(parent => node_of[parent])))
+
+  nodes = order.map(item => Node {
+    entry: if item < mails.size {
+      :present(item)
+    } else {
+      :missing(found.missing_ids[item - mails.size])
+    },
+    is_guess: found.links[item].is_guess,
+    would_loop: found.links[item].would_loop,
+  })
+
+  starts = split_by_subject(nodes, tree, subjects)
+  Threads { mails, subjects, nodes, forest: tree, starts }
+}
+
+// Returns each item's time and depth, which sort it after its parent whatever its sender's clock
+// said. An item with no date goes just before its first reply, or else just after its parent.
+fn timeline(mails: [Mail], all: [Link]) -> List<(Int, Int)> {
+  order = parents_first(all)
+  dates = List<Int?>.filled_by(all.size, item => mails.get(item)?.sent?.ms())
+  var times = copy dates
+  for item in reverse order {
+    parent = all[item].parent else continue
+    time = times[item] else continue
+    if dates[parent] is none { times[parent] = min(time, times[parent] else time) }
+  }
+
+  var keys = times.map(time => (time else Int.max_value(), 0))
+  for item in order {
+    (parent_time, depth) = keys[all[item].parent else continue]
+    keys[item] = (max(times[item] else parent_time, parent_time), depth + 1)
+  }
+
+  keys
+}
+
+fn parents_first(all: [Link]) -> List<Size> {
+  var children = List.filled(all.size, List<Size>()), order = List<Size>()
+  for item, link in all {
+    if link.parent is some(parent) { children[parent].push(item) } else { order.push(item) }
+  }
+
+  for at in 0..all.size { order.extend(children[order[at]]) }
+  order
+}
+
+// A thread has the first subject that appears in it, and a reply with another begins a new thread.
+fn split_by_subject(nodes: [Node], tree: Forest, subjects: [Subject]) -> List<Size> {
+  var starts = List<Size>(), keys = Map<Size, Text>()
+  for node, link in tree.parents {
+    var start = if link is some(parent) { starts[parent] } else { node }
+    if nodes[node].entry is :present(index) and not subjects[index].key.is_empty() {
+      key = subjects[index].key
+      if keys.get(start) is some(current) and current != key { start = node }
+      keys[start] = key
+    }
+
+    starts.push(start)
+  }
+
+  starts
+}
+
+// Returns the node's index in `mails`, or none if its message is missing.
+pub fn Threads.mail_index(self, node: Size) -> Size? {
+  if @nodes[node].entry is :present(index) { index } else { none }
+}
+
+// Returns the nodes thread by thread, with each one followed by its replies.
+pub fn Threads.outline(self) -> List<Size> { @forest.outline(@starts) }
