@@ -1,0 +1,111 @@
+// The group's tags for objections and withdrawals.
+
+pub type Kind = objection | withdrawal
+
+// `label` is what follows the tag's name, as in "[OBJECTION timer]", in lower case.
+// `is_bare` says that nothing else is on the tag's line.
+pub data Tag { kind: Kind, label: Text? = none, is_bare: Bool = false }
+
+pub type Tags { names: List<(Text, Kind)> }
+
+const usual_objections: List<Text> = ["objection", "formal objection"]
+
+const usual_withdrawals: List<Text> = [
+  "withdraw",
+  "withdrawn",
+  "withdrawal",
+  "objection withdrawn",
+  "withdraw objection",
+]
+
+const name_edges = ascii_set(" []:")
+const label_edges = ascii_set(" :#-")
+const list_marks = ascii_set(" \t-*#.()0123456789")
+
+// An empty list stands for the usual names.
+pub fn Tags.new(objections: [Text] = [], withdrawals: [Text] = []) -> Tags {
+  var names = List<(Text, Kind)>()
+  for name in if objections.is_empty() { usual_objections } else { objections } {
+    names.push((plain_name(name), :objection))
+  }
+
+  for name in if withdrawals.is_empty() { usual_withdrawals } else { withdrawals } {
+    names.push((plain_name(name), :withdrawal))
+  }
+
+  // The longest is tried first, so that "objection withdrawn" isn't an objection with a label.
+  names.sort_by(((name, _)) => -name.size)
+  Tags { names }
+}
+
+pub fn plain_name(name: Str) -> Text { name.trim_chars(name_edges).lower_ascii() }
+
+// Reads the tag that begins a line, or that follows its bullet or number.
+pub fn Tags.leading(self, line: Str) -> Tag? {
+  text = line[line.bytes.skip(0, list_marks)..]
+  if text.strip_prefix("[") is some(opened) {
+    (inside, rest) = opened.cut(']')
+    return @named(inside, try rest)
+  }
+
+  // Without brackets, it takes a capital and at most a number to tell a tag from a sentence.
+  (name, some(rest)) = text.cut(':') else return none
+  tag = try @named(name, rest)
+  is_numbered =
+    tag.label is some(label) and not label.has(' ') and label.bytes.any(c => c.is_digit())
+  if name[0] is not 'a'..='z' and (tag.label is none or is_numbered) { tag } else { none }
+}
+
+// Returns the bracketed tags anywhere in `text`.
+pub fn Tags.all_in(self, text: Str) -> List<Tag> {
+  text.split('[').list()[1..].filter_map(opened => {
+    (inside, rest) = opened.cut(']')
+    @named(inside, try rest)
+  })
+}
+
+fn Tags.named(self, inside: Str, rest: Str) -> Tag? {
+  lower = inside.trim().lower_ascii()
+  for (name, kind) in @names {
+    after = lower.strip_prefix(name) else continue
+    if after.get(0) is some(next) and not label_edges.has(next) { continue }
+    label = after.trim_chars(label_edges)
+    return Tag {
+      kind,
+      label: if label.is_empty() { none } else { label },
+      is_bare: rest.trim_chars(label_edges).is_blank(),
+    }
+  }
+
+  none
+}
+
+test "a tag begins its line" {
+  line = each("[OBJECTION] No.", "  2. [objection] No.", "Objection: no", "* [Formal Objection] No")
+  expect Tags().leading(line) == Tag { kind: :objection }
+  expect Tags().leading("[Objection withdrawn]") == Tag { kind: :withdrawal, is_bare: true }
+}
+
+test "a tag may have a label" {
+  line = each("[OBJECTION A1] No.", "[OBJECTION: #a1] No.", "OBJECTION A1: No.")
+  expect Tags().leading(line) == Tag { kind: :objection, label: "a1" }
+}
+
+test "a sentence isn't a tag" {
+  line = each(
+    "I have no [OBJECTION].",
+    "objection: none",
+    "Withdraw it or else: I",
+    "[Objections]",
+    "[",
+    ":",
+  )
+  expect Tags().leading(line) is none
+}
+
+test "a group's own tags replace the usual ones" {
+  ours = Tags(["[DISCUSS]"], [])
+  expect ours.leading("[discuss] Why?") == Tag { kind: :objection }
+  expect ours.leading("[OBJECTION] No.") is none
+  expect ours.all_in("[wg] [WITHDRAW] Timer") == [Tag { kind: :withdrawal }]
+}
