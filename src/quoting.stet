@@ -38,10 +38,10 @@ fn after_mark(text: Str) -> Str? {
 
 // Whether the rest of the message is an earlier one, copied without marks, as Outlook does it.
 fn begins_history(rest: [Str]) -> Bool {
-  is_history_banner(rest[0])
-    or (field_name(rest[0]) == "from" and rest[1..].first_items(2).any(line => {
-      field_name(line) is some(name) and ["sent", "date", "to", "subject"].has(name)
-    }))
+  if is_history_banner(rest[0]) { return true }
+  if field_name(rest[0]) != "from" { return false }
+  fields = rest.first_items(6).filter_map(line => field_name(line))
+  fields.has("sent") or (fields.has("date") and fields.has("subject"))
 }
 
 const banner_edges = ascii_set(" \t-:*")
@@ -69,5 +69,5 @@ test "each kind of mark is counted" {
 test "all that follows a copied header is quoted" {
   expect depths("mine\n-----Original Message-----\ntheirs\n> older") == [0, 1, 1, 2]
   expect depths("mine\nFrom: Ann\nSent: Monday\n\ntheirs") == [0, 1, 1, 1, 1]
-  expect depths("From: the draft\nmine") == [0, 0]
+  expect depths("From: the draft\nTo: the editor\nmine") == [0, 0, 0]
 }

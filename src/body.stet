@@ -1,0 +1,146 @@
+// Splits a message's text into paragraphs. Each is one point, unless it's only an aside.
+import unicode
+import ./quoting
+import ./tags { Tag, Tags }
+import ./words { Words }
+
+// An aside makes no point: it's a greeting, a signature or a copied header. An attribution, such as
+// "Ann wrote:", is an aside that says whose words come next.
+pub type Role = prose | tagged(Tag) | aside | attribution
+
+// `depth` is 0 for the sender's own words, and more for a quotation.
+pub data Paragraph { depth: Size, role: Role, lines: List<Text> }
+
+pub fn Paragraph.text(self) -> Text { @lines.join(" ").words().list().join(" ") }
+pub fn Paragraph.words(self) -> Words { Words.of(@lines.join(" ")) }
+pub fn Paragraph.is_point(self) -> Bool { @role is :prose | :tagged(_) }
+
+pub fn Paragraph.has_tag(self, kind: tags.Kind) -> Bool {
+  @role is :tagged(tag) and tag.kind == kind
+}
+
+// Whether this is an objection whose substance is still to come, as in "[OBJECTION] It says:".
+pub fn Paragraph.introduces(self) -> Bool {
+  @role is :tagged(tag)
+    and tag.kind is :objection
+    and ((tag.is_bare and @lines.size == 1) or @lines.last() is some(last) and last.ends_with(":"))
+}
+
+pub fn paragraphs(text: Str, sender_name: Str, tags: Tags) -> List<Paragraph> {
+  var found = split(quoting.lines(text), tags)
+  mark_asides(edit found, Words.of(sender_name))
+  found
+}
+
+fn split(lines: [quoting.Line], tags: Tags) -> List<Paragraph> {
+  var found = List<Paragraph>(), is_after_blank = false
+  var is_pasted = false  // the paragraph follows an attribution, but has no quotation marks
+  for at, line in lines {
+    text = unicode.trim(line.text)
+    if text.is_empty() or (line.depth == 0 and is_elision(text)) {
+      is_after_blank = true
+      continue
+    }
+
+    depth = if is_pasted and not is_after_blank { max(line.depth, 1) } else { line.depth }
+    role = role_of(text, lines.get(at + 1)?.text else "", tags)
+    if edit found.last() is some(last)
+        and last.depth == depth
+        and continues(last, role, line.text, is_after_blank) {
+      last.lines.push(text)
+    } else {
+      is_pasted = line.depth == 0
+        and role is not :attribution
+        and found.last() is some(last)
+        and last.role is :attribution
+        and last.depth == 0
+      found.push(Paragraph { depth: if is_pasted { 1 } else { line.depth }, role, lines: [text] })
+    }
+
+    is_after_blank = false
+  }
+
+  found
+}
+
+// Returns the role of a paragraph that begins with `line`.
+fn role_of(line: Str, next: Str, tags: Tags) -> Role {
+  if tags.leading(line) is some(tag) { return :tagged(tag) }
+  if ends_attribution(line)
+      or (line.starts_with("On ")
+        and ends_attribution(next.trim())
+        and not next.starts_with("On ")
+        and not line.ends_with(".")) {
+    return :attribution
+  }
+
+  is_rule = line == "--" or line.starts_with("_____")
+  if is_rule or quoting.is_history_banner(line) or quoting.field_name(line) == "from" {
+    :aside
+  } else {
+    :prose
+  }
+}
+
+fn ends_attribution(line: Str) -> Bool {
+  ["wrote:", "writes:", "écrit :", "escribió:"].any(ending => line.ends_with(ending))
+    or (line.ends_with(":") and line.contains(" schrieb "))
+}
+
+// Whether a line that could begin a paragraph with `role` belongs to `last` instead.
+fn continues(last: Paragraph, role: Role, line: Str, is_after_blank: Bool) -> Bool {
+  if is_after_blank { return role is :prose and last.introduces() }
+  previous = last.lines[last.lines.size - 1]
+  if last.role is :attribution { return not ends_attribution(previous) }
+  match role {
+    :prose => true
+    :tagged(_) => last.role is :prose and is_wrapped(previous, line)
+    :aside | :attribution => false
+  }
+}
+
+// Mail is wrapped at 72 columns or so, which can bring a mention of a tag to the start of a line.
+fn is_wrapped(previous: Str, line: Str) -> Bool {
+  previous.size >= 60 and previous[previous.size - 1].is_letter() and line.starts_with("[")
+}
+
+pub const elisions = ["[...]", "[…]", "(...)", "[snip]", "<snip>", "...", "…"]
+
+fn is_elision(line: Str) -> Bool {
+  elisions.has(line) or (line.size < 16 and Words.of(line).is_one_of(["snip", "snipped"]))
+}
+
+fn mark_asides(edit found: [Paragraph], sender: Words) {
+  var signature_depth: Size? = none
+  for edit paragraph in found {
+    if paragraph.role is :tagged(_) or signature_depth != paragraph.depth { signature_depth = none }
+    if paragraph.lines[0] == "--" and paragraph.lines.size > 1 { signature_depth = paragraph.depth }
+    if paragraph.role is :prose
+        and (signature_depth is not none or is_courtesy(paragraph, sender)) {
+      paragraph.role = :aside
+    }
+  }
+}
+
+const greetings = ["hi", "hello", "dear", "hey"]
+
+const closings = [
+  "regards", "best regards", "kind regards", "best", "best wishes", "cheers", "sincerely", "thanks",
+  "many thanks", "thank you",
+]
+
+fn is_courtesy(paragraph: Paragraph, sender: Words) -> Bool {
+  if paragraph.lines is [closing, name]
+      and Words.of(closing).is_one_of(closings)
+      and Words.of(name).count <= 2 {
+    return true
+  }
+
+  paragraph.lines.all(line => {
+    words = Words.of(line)
+    first = words.text.words().first() else return true
+    is_greeting = words.count <= 3 and (line.ends_with(",") or greetings.has(first))
+    is_name = paragraph.depth == 0 and sender.contains(words)
+    is_greeting or is_name or words.is_one_of(closings) or line.starts_with("Sent from my ")
+  })
+}
