@@ -1,0 +1,104 @@
+// One objection and its course. The rules on who may raise, answer and withdraw it are all here.
+import unicode
+import ./body { Paragraph }
+import ./mail { Person }
+
+// What a message does about an objection, whoever sent it.
+pub type Deed = replies | agrees | may_reply | passes_over | withdraws
+
+// What that counts as, given who sent it.
+pub type Act = answered | followed_up | supported | unclear | passed_over | withdrawn | refused
+
+pub type Status = unanswered | answered | withdrawn
+
+// `mail` is the message's index in the archive, and `sender` is an address.
+pub data Event { mail: Size, sender: Text, act: Act, text: Text }
+
+pub type Objection {
+  pub readonly mail: Size,
+  pub readonly author: Person,
+  pub readonly paragraph: Paragraph,
+  pub readonly course: List<Event>,
+}
+  // A quotation is never an objection.
+  claim @paragraph.depth == 0
+
+  // Only its author withdraws it, and only somebody else answers it.
+  claim every event in @course {
+    if event.act is :withdrawn { event.sender == @author.address and event.sender != "" }
+  }
+  claim every event in @course {
+    if event.act is :answered { event.sender != @author.address }
+  }
+
+// Returns the objection that a paragraph raises, if it does.
+pub fn raise(mail: Size, author: Person, paragraph: Paragraph) -> Objection? {
+  claim (result is not none)
+    == (paragraph.depth == 0 and paragraph.role is :tagged(tag) and tag.kind is :objection)
+  claim if result is some(raised) {
+    raised.author == author and raised.paragraph == paragraph and raised.course.is_empty()
+  }
+
+  if paragraph.depth > 0 or not paragraph.has_tag(:objection) { return none }
+  Objection { mail, author, paragraph, course: [] }
+}
+
+// `maybe_author` can neither withdraw nor answer. It's an unknown sender, or the author's name at
+// another address.
+type Sender = author | maybe_author | other
+
+table act_of(deed: Deed, sender: Sender) -> Act {
+  :withdraws   | :author => :withdrawn
+  :withdraws   | _       => :refused
+  :passes_over | _       => :passed_over
+  _            | :author => :followed_up
+  :agrees      | _       => :supported
+  :replies     | :other  => :answered
+  _            | _       => :unclear
+}
+
+pub fn Objection.is_by(self, person: Person) -> Bool {
+  person.address == @author.address and person.address != ""
+}
+
+fn Objection.sender_of(self, person: Person) -> Sender {
+  if @is_by(person) { return :author }
+  if person.address == "" or @author.address == "" { return :maybe_author }
+  has_same_name = person.name != "" and unicode.equals_no_case(person.name, @author.name)
+  if has_same_name { :maybe_author } else { :other }
+}
+
+pub fn Objection.record(edit self, mail: Size, sender: Person, deed: Deed, text: Str) {
+  claim @author == old @author and @paragraph == old @paragraph
+
+  // It's withdrawn just when its author says so, and then it stays withdrawn.
+  claim (@status() is :withdrawn)
+    == ((old self).status() is :withdrawn
+      or (deed is :withdraws and sender.address == @author.address and sender.address != ""))
+
+  // Nothing else but another person's reply takes it off the list of the unanswered.
+  claim if (old self).status() is :unanswered and @status() is :answered {
+    deed is :replies and sender.address != @author.address
+  }
+
+  @course.push(Event { mail, sender: sender.address, act: act_of(deed, @sender_of(sender)), text })
+}
+
+pub fn Objection.has(self, act: Act) -> Bool { @course.any(event => event.act == act) }
+
+pub fn Objection.status(self) -> Status {
+  claim (result is :unanswered)
+    == every event in @course { event.act is not :answered | :withdrawn }
+
+  if @has(:withdrawn) { :withdrawn } else if @has(:answered) { :answered } else { :unanswered }
+}
+
+// Whether its author has come back to it since the last answer.
+pub fn Objection.is_pressed(self) -> Bool {
+  @status() is :answered
+    and @course.last_where(event => event.act is :answered | :followed_up)?.act == :followed_up
+}
+
+pub fn Objection.label(self) -> Str? {
+  if @paragraph.role is :tagged(tag) { tag.label } else { none }
+}
