@@ -97,5 +97,9 @@ pub fn Threads.mail_index(self, node: Size) -> Size? {
   if @nodes[node].entry is :present(index) { index } else { none }
 }
 
+pub fn Threads.mail_at(self, node: Size) -> read Mail {
+  @mails[@mail_index(node) else panic("only asked of a message that's present")]
+}
+
 // Returns the nodes thread by thread, with each one followed by its replies.
 pub fn Threads.outline(self) -> List<Size> { @forest.outline(@starts) }

@@ -1,0 +1,60 @@
+// Decides which objection a reply addresses, from the passages that it quotes.
+
+// The objection that a passage belongs to, by its index. A passage that's `near` one, such as the
+// paragraph after it, may be more of that objection or may be another point.
+pub type Topic = about(Size) | near(Size) | other
+
+// `depth` is how deeply it's quoted, and `source` is the node that it came from, if that was found.
+pub data Passage { depth: Size, topic: Topic, source: Size? }
+
+pub fn Topic.objection(self) -> Size? {
+  match self {
+    :about(index) | :near(index) => index
+    :other => none
+  }
+}
+
+// Returns the one objection that a reply below `quoted` addresses, if that's clear.
+//
+// Someone who replies point by point means the passage just above their words. Anyone else may mean
+// any part of the quotation, so all of it has to be about one objection, apart from what that
+// objection quoted in its turn.
+pub fn addressed(quoted: [Passage], is_point_by_point: Bool) -> Size? {
+  // A reply never answers an objection other than the one that it's directly under.
+  claim if result is some(index) { quoted.last()?.topic == :about(index) }
+
+  // If it's under two points at once, it answers neither.
+  claim if result is some(index) and not is_point_by_point {
+    every passage in quoted {
+      if passage.depth <= quoted[quoted.size - 1].depth { passage.topic == :about(index) }
+    }
+  }
+
+  // A reply that quotes just one objection does address it.
+  claim if quoted.last()?.topic is some(:about(index))
+      and (is_point_by_point or quoted.all(passage => passage.topic == :about(index))) {
+    result == index
+  }
+
+  last = try quoted.last()
+  :about(index) = last.topic else return none
+  is_clear = is_point_by_point or quoted.all(passage => {
+    passage.topic == last.topic
+      or (passage.depth > last.depth and (passage.topic.objection() else index) == index)
+  })
+
+  if is_clear { index } else { none }
+}
+
+// Returns each objection that the passages may belong to, once.
+pub fn objections_in(quoted: [Passage]) -> List<Size> {
+  Set.of(quoted.filter_map(passage => passage.topic.objection())).keys()
+}
+
+fn passage(depth: Size, topic: Topic) -> Passage { Passage { depth, topic, source: none } }
+
+test "an objection's own quotation of the draft isn't another point" {
+  expect addressed([passage(2, :other), passage(1, :about(7))], false) == 7
+  expect addressed([passage(2, :about(6)), passage(1, :about(7))], false) is none
+  expect addressed([passage(1, :near(7))], true) is none
+}

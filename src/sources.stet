@@ -1,0 +1,130 @@
+// Finds where quoted words came from.
+import ./body { Paragraph }
+import ./mail { Person }
+import ./passages { Passage, Topic }
+import ./threads { Threads }
+import ./words { Words }
+
+// Fewer words in a row could be there by chance.
+const min_words = 3
+const min_words_across_threads = 5
+
+// A paragraph that somebody wrote. `is_objection` is true of the tagged paragraph itself.
+pub data Source { node: Size, words: Words, topic: Topic, is_aside: Bool, is_objection: Bool }
+
+// The paragraphs of the messages so far. `by_run` only has those that have a topic.
+pub type Sources {
+  all: List<Source>,
+  by_node: Map<Size, List<Size>>,
+  by_run: Map<Text, List<Size>>,
+}
+
+// The message that's quoting. `attributions` are its lines such as "Ann wrote:".
+pub data Quoter { node: Size, parent: Size?, attributions: Words }
+
+pub fn Sources.new() -> Sources { Sources { all: [], by_node: Map(), by_run: Map() } }
+
+pub fn Sources.add(edit self, take source: Source) {
+  id = @all.size
+  @by_node.get_or_insert(source.node, []).push(id)
+  if source.topic is not :other {
+    for run in source.words.runs(min_words) {
+      edit ids = @by_run.get_or_insert(run, [])
+      if ids.last() != id { ids.push(id) }
+    }
+  }
+
+  @all.push(source)
+}
+
+// Returns a message's points, as if they were all quoted.
+pub fn Sources.points_of(self, node: Size) -> List<Passage> {
+  @passages_of(@by_node.get(node) else return [], 1)
+}
+
+fn Sources.passages_of(self, ids: [Size], depth: Size) -> List<Passage> {
+  ids
+    .filter(id => not @all[id].is_aside)
+    .map(id => Passage { depth, topic: @all[id].topic, source: @all[id].node })
+}
+
+// Returns the points that a quoted paragraph takes in, in order.
+pub fn Sources.locate(self, threads: Threads, quoter: Quoter, quoted: Paragraph) -> List<Passage> {
+  if @find(threads, quoter, quoted, quoted.words()) is some(whole) { return whole }
+
+  // The quoter may have cut words out, or run two paragraphs together.
+  unknown = Passage { depth: quoted.depth, topic: :other, source: none }
+  found = pieces(quoted).flat_map(piece => @find(threads, quoter, quoted, piece) else [unknown])
+  if found.is_empty() { [unknown] } else { found }
+}
+
+fn pieces(quoted: Paragraph) -> List<Words> {
+  var text = quoted.lines.join("\n")
+  for elision in body.elisions { text = text.replace(elision, "\n") }
+  text.lines().map(piece => Words.of(piece)).filter(piece => piece.count >= min_words)
+}
+
+// Looks in the parent first, then further up the thread, and then among all of the objections.
+fn Sources.find(
+  self,
+  threads: Threads,
+  quoter: Quoter,
+  quoted: Paragraph,
+  words: Words,
+) -> List<Passage>? {
+  in_parent = if quoter.parent is some(parent) { @matches_in(parent, words) } else { [] }
+  if not in_parent.is_empty() {
+    return unsure_if_several(@passages_of(in_parent, quoted.depth))
+  }
+
+  matches = @matches_anywhere(words)
+  above = matches.filter(id => threads.forest.is_above(@all[id].node, quoter.node))
+  if above.last() is some(nearest) {
+    in_nearest = above.filter(id => @all[id].node == @all[nearest].node)
+    return unsure_if_several(@passages_of(in_nearest, quoted.depth))
+  }
+
+  elsewhere = matches.filter(id => @all[id].is_objection)
+  if elsewhere.is_empty() or words.count < min_words_across_threads { return none }
+
+  // Out of its thread, a few of an objection's words may only be the draft's, which both quote.
+  source = @all[elsewhere[0]]
+  is_sure = elsewhere.size == 1
+    and (quoted.has_tag(:objection)
+      or source.words == words
+      or names(quoter.attributions, threads.mail_at(source.node).sender))
+  found = @passages_of(elsewhere, quoted.depth)
+  if is_sure { found } else { unsure(found) }
+}
+
+pub fn Sources.matches_in(self, node: Size, words: Words) -> List<Size> {
+  ids = @by_node.get(node) else return []
+  whole = ids.filter(id => @all[id].words == words)
+  if not whole.is_empty() or words.count < min_words { return whole }
+  ids.filter(id => @all[id].words.contains(words))
+}
+
+fn Sources.matches_anywhere(self, words: Words) -> List<Size> {
+  var rarest: [Size]? = none
+  for run in words.runs(min_words) {
+    ids = @by_run.get(run) else return []
+    if ids.size < (rarest?.size else Int.max_value()) { rarest = ids }
+  }
+
+  (rarest else return []).filter(id => @all[id].words.contains(words))
+}
+
+fn names(attributions: Words, person: Person) -> Bool {
+  attributions.contains(Words.of(person.name)) or attributions.contains(Words.of(person.address))
+}
+
+fn unsure_if_several(take found: List<Passage>) -> List<Passage> {
+  if found.all(passage => passage.topic == found[0].topic) { found } else { unsure(found) }
+}
+
+fn unsure(found: [Passage]) -> List<Passage> {
+  found.map(passage => Passage {
+    ..passage,
+    topic: if passage.topic is :about(index) { :near(index) } else { passage.topic },
+  })
+}
