@@ -101,5 +101,12 @@ pub fn Threads.mail_at(self, node: Size) -> read Mail {
   @mails[@mail_index(node) else panic("only asked of a message that's present")]
 }
 
+// Returns the nearest message above `node` that isn't missing.
+pub fn Threads.present_parent(self, node: Size) -> Size? {
+  var above = try @forest.parents[node]
+  while @mail_index(above) is none { above = try @forest.parents[above] }
+  above
+}
+
 // Returns the nodes thread by thread, with each one followed by its replies.
 pub fn Threads.outline(self) -> List<Size> { @forest.outline(@starts) }

@@ -1,0 +1,169 @@
+// Follows each objection through the messages.
+import ./body { Paragraph }
+import ./objection { Deed, Objection }
+import ./passages { Passage, Topic }
+import ./sources { Source, Sources }
+import ./tags { Tags }
+import ./threads { Threads }
+import ./turns { Turn }
+import ./words { Words }
+
+pub type Debate {
+  pub readonly objections: List<Objection> = [],
+  raised_in: Map<Size, List<Size>> = Map(),  // each node's objections
+  sources: Sources = Sources(),
+}
+
+// The message that's being read, by its node and its index in the archive.
+data Place { threads: read Threads, node: Size, mail: Size }
+
+// The objections that some words may be a reply to. If `is_clear`, there's just one.
+data Target { objections: List<Size> = [], is_clear: Bool = false }
+
+pub fn follow(threads: Threads, tags: Tags) -> Debate {
+  var debate = Debate {}
+  for node in 0..threads.nodes.size {
+    mail = threads.mail_index(node) else continue
+    debate.read_message(Place { threads, node, mail }, tags)
+  }
+
+  debate
+}
+
+fn Debate.read_message(edit self, place: Place, tags: Tags) {
+  mail = place.threads.mails[place.mail]
+  paragraphs = body.paragraphs(mail.text, mail.sender.name, tags)
+  all = turns.of_message(paragraphs, place.node, place.threads, @sources)
+  targets = @targets(place, all)
+
+  var latest: Size? = none  // the objection that the sender may still be writing about
+  for at, turn in all {
+    if turn.passages().any(passage => passage.source is not none) { latest = none }
+    var reply_to = @record_reply(place, turn, targets[at])
+    for paragraph in turn.own {
+      var topic: Topic = :other
+      if @raise(place, paragraph) is some(raised) {
+        topic = :about(raised)
+        latest = raised
+      } else if paragraph.role is :prose {
+        if reply_to.take() is some(index) {
+          topic = :about(index)
+          latest = index
+        } else if latest is some(index) {
+          topic = :near(index)
+        }
+      }
+
+      @sources.add(Source {
+        node: place.node,
+        words: paragraph.words(),
+        topic,
+        is_aside: not paragraph.is_point(),
+        is_objection: paragraph.has_tag(:objection),
+      })
+    }
+  }
+
+  @record_passed_over(place)
+}
+
+fn Debate.raise(edit self, place: Place, paragraph: Paragraph) -> Size? {
+  @objections.push(
+    try objection.raise(place.mail, place.threads.mails[place.mail].sender, paragraph)
+  )
+  @raised_in.get_or_insert(place.node, []).push(@objections.size - 1)
+  @objections.size - 1
+}
+
+fn Debate.objections_of(self, node: Size) -> List<Size> { @raised_in.get(node) else [] }
+
+fn Debate.record(edit self, place: Place, index: Size, deed: Deed, text: Str) {
+  @objections[index].record(place.mail, place.threads.mails[place.mail].sender, deed, text)
+}
+
+// Returns what each turn replies to. Above an inline reply there's only an introduction.
+fn Debate.targets(self, place: Place, all: [Turn]) -> List<Target> {
+  in_parts = turns.quoted_in_parts(all)
+  has_inline = all.any(turn => turn.is_inline())
+  List.filled_by(all.size, at => {
+    quoted = all[at].passages()
+    if quoted.last() is some(last) {
+      target_of(quoted, last.source is some(source) and in_parts.has(source))
+    } else if has_inline {
+      Target {}
+    } else {
+      @target_of_top(place, all[at + 1..].flat_map(turn => turn.passages()))
+    }
+  })
+}
+
+fn target_of(quoted: [Passage], is_point_by_point: Bool) -> Target {
+  if passages.addressed(quoted, is_point_by_point) is some(index) {
+    Target { objections: [index], is_clear: true }
+  } else {
+    Target {
+      objections: passages.objections_in(
+        if is_point_by_point { quoted.last_items(1) } else { quoted }
+      ),
+    }
+  }
+}
+
+// Words at the top of a message reply to the message that's quoted below, or else to its parent.
+fn Debate.target_of_top(self, place: Place, below: [Passage]) -> Target {
+  link = place.threads.forest.parents[place.node]
+  keeps_subject = link is none or place.threads.starts[place.node] != place.node
+  if below.map(passage => passage.depth).min() is some(depth) {
+    target = target_of(below.filter(passage => passage.depth == depth), false)
+    return Target { ..target, is_clear: target.is_clear and keeps_subject }
+  }
+
+  target = target_of(@sources.points_of(link else return Target {}), false)
+  Target {
+    ..target,
+    is_clear: target.is_clear and keeps_subject and not place.threads.nodes[place.node].is_guess,
+  }
+}
+
+// Records the words that begin a turn, and returns the objection that they're clearly about.
+fn Debate.record_reply(edit self, place: Place, turn: Turn, target: Target) -> Size? {
+  reply =
+    try turn.own.first_where(paragraph => paragraph.role is :prose or paragraph.has_tag(:objection))
+  if reply.role is not :prose { return none }
+
+  // Words that lead up to another objection may only introduce it.
+  is_clear = target.is_clear and not turn.own.any(paragraph => paragraph.has_tag(:objection))
+  for index in target.objections {
+    @record(place, index, if is_clear { deed_of(reply) } else { :may_reply }, reply.text())
+  }
+
+  if is_clear { target.objections[0] } else { none }
+}
+
+const support = ["me too", "seconded", "i second", "same here", "i also object", "i share this"]
+const agreement = ["agreed", "agree", "i agree"]
+
+// "Agreed" may come from an editor who gives way, or from someone who objects too.
+fn deed_of(reply: Paragraph) -> Deed {
+  words = reply.words()
+  if reply.lines[0].starts_with("+1")
+      or support.any(phrase => words.starts_with(Words.of(phrase))) {
+    :agrees
+  } else if agreement.any(phrase => words.starts_with(Words.of(phrase))) {
+    :may_reply
+  } else {
+    :replies
+  }
+}
+
+// Shows where somebody replied to an objection's email and left the objection out.
+fn Debate.record_passed_over(edit self, place: Place) {
+  parent = place.threads.forest.parents[place.node] else return
+  for index in @objections_of(parent) {
+    raised = @objections[index]
+    is_addressed = raised.course.last()?.mail == place.mail
+    if not is_addressed and not raised.is_by(place.threads.mails[place.mail].sender) {
+      @record(place, index, :passes_over, "")
+    }
+  }
+}

@@ -1,0 +1,71 @@
+import ./mail { Mail }
+import ./samples { message }
+
+const timer = "[OBJECTION] The retry timer is far too short."
+const cipher = "[OBJECTION] Nobody should use that cipher today."
+
+// Returns each objection's course, as its author and then each sender and act.
+fn courses(mails: [Mail]) -> List<Text> {
+  follow(threads.build(mails), Tags()).objections.map(raised => {
+    raised.author.address + raised.course.map(event => ", {event.sender} {event.act.name}").join("")
+  })
+}
+
+// Ann sends `first`, and Bob replies with `reply`.
+fn exchange(first: Str, reply: Str) -> List<Text> {
+  courses([message(1, "ann", [], first), message(2, "bob", [1], reply)])
+}
+
+test "a reply to one point doesn't answer the other" {
+  both = "{timer}\n\n{cipher}"
+  expect exchange(both, "> {timer}\nIt's fine.") == ["ann, bob answered", "ann, bob passed_over"]
+  expect exchange(both, "> {timer}\nIt's fine.\n> {cipher}")
+    == ["ann, bob answered", "ann, bob passed_over"]
+  expect exchange(both, "It's fine.\n\n> use that cipher")
+    == ["ann, bob passed_over", "ann, bob answered"]
+  expect exchange(both, "> {timer}\nIt's fine.\n> {cipher}\nSo is that.")
+    == ["ann, bob answered", "ann, bob answered"]
+}
+
+test "a reply to a whole email of several points answers none" {
+  reply = each("Fixed.", "Fixed.\n> {timer}\n> {cipher}", "> {timer}\n>\n> {cipher}\nFixed.")
+  expect exchange("{timer}\n{cipher}", reply) == ["ann, bob unclear", "ann, bob unclear"]
+}
+
+test "a reply to an untagged point doesn't answer the objection" {
+  typo = "There's a typo on page 4."
+  expect exchange("{typo}\n\n{timer}", "> {typo}\nFixed.") == ["ann, bob passed_over"]
+  expect exchange("{typo}\n\n{timer}", "> {typo}\n>\n> {timer}\nFixed.") == ["ann, bob unclear"]
+  expect exchange("{timer}\n\n{typo}", "> {typo}\nFixed.") == ["ann, bob unclear"]
+}
+
+test "any reply answers an email that has just one point" {
+  reply =
+    each("It's fine.", "It's fine.\n> {timer}", "> Hi all,\n>\n> {timer}\n>\n> Cheers\nIt's fine.")
+  expect exchange("Hi all,\n\n{timer}\n\nCheers", reply) == ["ann, bob answered"]
+}
+
+test "quoting, agreeing and objecting too aren't answers" {
+  expect exchange(timer, each("Ann wrote:\n> {timer}", "> {timer}\n\nThanks"))
+    == ["ann, bob passed_over"]
+  expect exchange(timer, "> {timer}\n+1, it is.") == ["ann, bob supported"]
+  expect exchange(timer, "> {timer}\nI agree with Ann.") == ["ann, bob unclear"]
+  expect exchange(timer, "> {timer}\n{cipher}") == ["ann, bob passed_over", "bob"]
+}
+
+test "a new subject or a guessed parent needs a quotation to answer" {
+  (replies_to, subject) = each<(List<Int>, Text)>(([1], "Lunch"), ([], "Re: Comments"))
+  first = message(1, "ann", [], timer)
+  expect courses([first, message(2, "bob", replies_to, "Fine.", subject)]) == ["ann, bob unclear"]
+  expect courses([first, message(2, "bob", replies_to, "> {timer}\nFine.", subject)])
+    == ["ann, bob answered"]
+}
+
+test "an objection is followed through replies to replies, and across a missing message" {
+  expect courses([
+    message(1, "ann", [], "{timer}\n\n{cipher}"),
+    message(2, "ann", [1], "> {timer}\nHas anyone looked at this?"),
+    message(3, "bob", [1, 2], "> Has anyone looked at this?\nYes, and it's fine."),
+    message(5, "cy", [1, 4], "> > {cipher}\nWe'll replace it."),
+  ]) == ["ann, ann followed_up, bob answered", "ann, cy answered"]
+}
