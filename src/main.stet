@@ -3,19 +3,27 @@ import cli
 import io
 import system
 import ./archive
+import ./debate
 import ./mail { Mail }
 import ./mbox
 import ./report
+import ./tags { Tags }
 import ./threads
 
 // Finds the objections on a mailing list that never got an answer.
 data Options {
-  mail: Sources,  // an mbox, a single message, or a folder of either
+  mail: Sources,                   // an mbox, a single message, or a folder of either
+  objection_tags: List<TagName>,   // a tag for objections, in place of OBJECTION
+  withdrawal_tags: List<TagName>,  // a tag for withdrawals, in place of WITHDRAW
 }
+
+type TagName = Text where not tags.plain_name(it).is_empty(), "needs a name"
 
 type Sources = List<cli.File> where it.size > 0
 
-Options is cli.Cli { mail as "MAIL" }
+Options is cli.Cli {
+  mail as "MAIL", objection_tags as "--objection-tag TAG", withdrawal_tags as "--withdrawal-tag TAG"
+}
 
 type BadInput { message: Text }
 
@@ -40,8 +48,14 @@ fn read_source(source: cli.File) -> List<Mail> {
 fn is_hidden(name: Str) -> Bool { name.starts_with(".") or name.contains("/.") }
 
 fn make_report(options: Options) -> Text {
+  group_tags = Tags(options.objection_tags, options.withdrawal_tags)
+  if group_tags.ambiguous_name() is some(name) {
+    fail BadInput { message: "{name} can't be a tag for both objections and withdrawals" }
+  }
+
   mails = archive.merge(options.mail.flat_map(source => read_source(source)))
-  report.write(threads.build(mails))
+  built = threads.build(mails)
+  report.write(built, debate.follow(built, group_tags))
 }
 
 fn main() -> u8 {

@@ -32,3 +32,14 @@ test "mail can't send control codes to the terminal" with scenarios {
     expect run_command("one.eml").stdout.contains("a\u{fffd}[2Jb")
   })
 }
+
+test "a group names its own tags" with scenarios {
+  with_tool(() => {
+    write_file("one.eml", "From: ann@x\n\n[DISCUSS] Why?\n\n[BLOCK] No.\n\n[OBJECTION] Unused.")
+    expect run_command("one.eml --objection-tag discuss --objection-tag [BLOCK]").stdout
+      .starts_with("2 objections in 1 message: 2 unanswered, 0 answered, 0 withdrawn.\n")
+    expect run_command("one.eml --objection-tag WITHDRAW")
+      == refusal("withdraw can't be a tag for both objections and withdrawals")
+    expect run_command("one.eml --objection-tag []").exit_code == 2
+  })
+}

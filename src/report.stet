@@ -1,77 +1,112 @@
 // Writes the report for the chair.
 import printf
-import time
-import ./mail { Mail }
+import unicode
+import unicode/wrapping
+import ./debate { Debate }
+import ./objection { Act, Objection, Status }
+import ./thread_list { heading, mail_name }
 import ./threads { Threads }
 
-// Deeper replies aren't indented any further. Each line names its parent anyway.
-const max_indent = 10
+const text_columns = 88.0
+const reply_columns = 240  // A reply is cut short here. An objection is always shown in full.
 
-pub fn write(threads: Threads) -> Text {
+pub fn write(threads: Threads, debate: Debate) -> Text {
+  all = debate.objections
+  lines = [summary(threads, all)]
+    + section(
+      "UNANSWERED",
+      unanswered(all).flat_map(index => unanswered_lines(threads, index, all[index])),
+    )
+    + section(
+      "COURSE OF EACH OBJECTION",
+      List
+        .filled_by(all.size, index => course_lines(threads, index, all[index]))
+        .flat_map(course => course),
+    )
+    + section("THREADS", thread_list.lines_of(threads))
+
   // All that's printed passes through here, since any line may hold a stranger's text.
-  thread_lines(threads).map(line => printf.replace_control_chars(line) + "\n").join("")
+  lines.map(line => printf.replace_control_chars(line) + "\n").join("")
 }
 
-fn thread_lines(threads: Threads) -> List<Text> {
-  var lines: List<Text> = ["THREADS"], depths = List.filled(threads.nodes.size, 0)
-  titles = thread_titles(threads)
-  for node in threads.outline() {
-    parent = threads.forest.parents[node]
-    if threads.starts[node] == node {
-      origin = if parent is some(above) { " (split from {node_name(threads, above)})" } else { "" }
-      lines.extend(["", "{titles.get(node) else "(no subject)"}{origin}"])
-    } else if parent is some(above) {
-      depths[node] = depths[above] + 1
-    }
+// Each entry begins with a blank line of its own.
+fn section(title: Str, entries: [Text]) -> List<Text> {
+  var lines: List<Text> = ["", "== {title} =="]
+  lines.extend(if entries.is_empty() { ["", "None."] } else { entries })
+  lines
+}
 
-    lines.push("  ".repeat(min(depths[node], max_indent) + 1) + node_line(threads, node))
+fn summary(threads: Threads, all: [Objection]) -> Text {
+  counts =
+    Status.all.map(status => "{all.count(raised => raised.status() == status)} {status.name}")
+  messages = threads.mails.size.with_noun("message", "messages")
+  "{all.size.with_noun("objection", "objections")} in {messages}: {counts.join(", ")}."
+}
+
+// Returns the indexes of the objections that are listed as unanswered.
+fn unanswered(all: [Objection]) -> List<Size> {
+  claim every index in 0..all.size {
+    result.has(index)
+      == every event in all[index].course { event.act is not :answered | :withdrawn }
+  }
+
+  var indexes = List<Size>()
+  for index, raised in all {
+    if raised.status() is :unanswered { indexes.push(index) }
+  }
+
+  indexes
+}
+
+fn objection_name(index: Size) -> Text { "O{index + 1}" }
+
+fn unanswered_lines(threads: Threads, index: Size, raised: Objection) -> List<Text> {
+  var lines: List<Text> = ["", "{objection_name(index)}  {heading(threads, raised.mail)}"]
+  lines.append(excerpt(raised.paragraph.text()))
+  var doubts =
+    raised.course.filter(event => event.act is :unclear).map(event => mail_name(event.mail))
+  doubts.dedup()
+  if not doubts.is_empty() {
+    lines.push("    There may be an answer in {doubts.join(", ")}.")
   }
 
   lines
 }
 
-// Returns the first subject in each thread, by the thread's first node.
-fn thread_titles(threads: Threads) -> Map<Size, Text> {
-  var titles = Map<Size, Text>()
-  for node, start in threads.starts {
-    subject = threads.mails[threads.mail_index(node) else continue].subject
-    if not subject.is_empty() { _ = titles.get_or_insert(start, subject) }
+fn course_lines(threads: Threads, index: Size, raised: Objection) -> List<Text> {
+  var lines: List<Text> = ["", "{objection_name(index)}  {status_text(raised)}"]
+  lines.push("  {heading(threads, raised.mail)}  raised it")
+  lines.append(excerpt(raised.paragraph.text()))
+  for event in raised.course {
+    lines.push("  {heading(threads, event.mail)}  {act_text(event.act)}")
+    lines.append(excerpt(unicode.truncate(event.text, reply_columns)))
   }
 
-  titles
+  lines
 }
 
-fn node_line(threads: Threads, node: Size) -> Text {
-  var line = match threads.nodes[node].entry {
-    :present(index) => {
-      id = if threads.mails[index].id is some(known) { "<{known}>" } else { "(no id)" }
-      "{heading(threads, index)}  {id}"
-    }
-    :missing(id) => "missing <{id}>"
-  }
-
-  if threads.forest.parents[node] is some(parent) {
-    line.add("  re {node_name(threads, parent)}")
-    if threads.nodes[node].is_guess { line.add(", going by its subject") }
-  }
-
-  line
-}
-
-fn node_name(threads: Threads, node: Size) -> Text {
-  match threads.nodes[node].entry {
-    :present(index) => mail_name(index)
-    :missing(id) => "<{id}>"
+fn status_text(raised: Objection) -> Str {
+  if raised.is_pressed() {
+    "answered, but its author had the last word"
+  } else {
+    raised.status().name
   }
 }
 
-fn mail_name(index: Size) -> Text { "M{index + 1}" }
-
-fn heading(threads: Threads, index: Size) -> Text {
-  mail = threads.mails[index]
-  "{mail_name(index)}  {date_text(mail)}  {mail.sender.full_name()}"
+table act_text(act: Act) -> Str {
+  :answered    => "answered it"
+  :followed_up => "followed it up"
+  :supported   => "supported it"
+  :unclear     => "may have answered it"
+  :passed_over => "replied to the email, but not to this point"
+  :withdrawn   => "withdrew it"
+  :refused     => "tried to withdraw it, which only its author can do"
 }
 
-fn date_text(mail: Mail) -> Text {
-  if mail.sent is some(moment) { "{time.date(moment)}" } else { "undated" }
+// The bar keeps a sender's words from passing for a line of the report.
+fn excerpt(text: Str) -> List<Text> {
+  if text.is_empty() { return [] }
+  wrapping
+    .at_spaces(text, text_columns, word => F64(unicode.display_width(word)))
+    .map(row => "    | {row}")
 }

@@ -1,22 +1,46 @@
+import ./mail { Mail }
 import ./samples { message }
+import ./tags { Tags }
 
-test "threads show their gaps, guesses and splits" {
+// Returns the lines of the report's section that has `title`.
+fn section_of(mails: [Mail], title: Str) -> Text {
+  built = threads.build(mails)
+  (_, rest) = write(built, debate.follow(built, Tags())).cut_text("== {title} ==\n")
+  (rest else panic("every section is printed")).cut_text("\n== ").0.trim()
+}
+
+test "the report lists the unanswered objections, and each one's course" {
   mails = [
-    message(1, "ann", [], "", "Timer"),
-    message(3, "bob", [1, 2], "", "Re: Timer"),
-    message(4, "cy", [3], "", "Jitter"),
-    Mail { ..message(5, "", [], "", "Re: Timer"), id: none, sent: none },
+    message(1, "ann", [], "[OBJECTION] Too slow.\n[OBJECTION] Too weak."),
+    message(2, "bob", [1], "> [OBJECTION] Too slow.\nIt's fast enough."),
+    message(3, "ann", [2], "> It's fast enough.\nNot for us."),
+    message(4, "cy", [1], "Fixed."),
   ]
-  expect thread_lines(threads.build(mails)).join("\n") == """
-    THREADS
-
-    Timer
-      M1  2026-03-01  ann  <1>
-        M4  undated  an unknown sender  (no id)  re M1, going by its subject
-        missing <2>  re M1
-          M2  2026-03-01  bob  <3>  re <2>
-
-    Jitter (split from M2)
-      M3  2026-03-01  cy  <4>  re M2
+  expect section_of(mails, "UNANSWERED") == """
+    O2  M1  2026-03-01  ann
+        | [OBJECTION] Too weak.
+        There may be an answer in M4.
     """
+  expect section_of(mails, "COURSE OF EACH OBJECTION") == """
+    O1  answered, but its author had the last word
+      M1  2026-03-01  ann  raised it
+        | [OBJECTION] Too slow.
+      M2  2026-03-01  bob  answered it
+        | It's fast enough.
+      M3  2026-03-01  ann  followed it up
+        | Not for us.
+      M4  2026-03-01  cy  may have answered it
+        | Fixed.
+
+    O2  unanswered
+      M1  2026-03-01  ann  raised it
+        | [OBJECTION] Too weak.
+      M2  2026-03-01  bob  replied to the email, but not to this point
+      M4  2026-03-01  cy  may have answered it
+        | Fixed.
+    """
+}
+
+test "an empty archive has an empty report" {
+  expect section_of([], each("UNANSWERED", "THREADS")) == "None."
 }
