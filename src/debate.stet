@@ -1,5 +1,8 @@
 // Follows each objection through the messages.
+part withdrawals
+
 import ./body { Paragraph }
+import ./mail { Person }
 import ./objection { Deed, Objection }
 import ./passages { Passage, Topic }
 import ./sources { Source, Sources }
@@ -8,14 +11,22 @@ import ./threads { Threads }
 import ./turns { Turn }
 import ./words { Words }
 
+// Something in a message that changed no objection, but that the chair should look at.
+pub data Note { mail: Size, doubt: Doubt, text: Text }
+
+pub type Doubt = unclear_withdrawal
+
 pub type Debate {
   pub readonly objections: List<Objection> = [],
+  pub readonly notes: List<Note> = [],
   raised_in: Map<Size, List<Size>> = Map(),  // each node's objections
   sources: Sources = Sources(),
 }
 
 // The message that's being read, by its node and its index in the archive.
 data Place { threads: read Threads, node: Size, mail: Size }
+
+fn Place.sender(self) -> Person { @threads.mails[@mail].sender }
 
 // The objections that some words may be a reply to. If `is_clear`, there's just one.
 data Target { objections: List<Size> = [], is_clear: Bool = false }
@@ -45,6 +56,8 @@ fn Debate.read_message(edit self, place: Place, tags: Tags) {
       if @raise(place, paragraph) is some(raised) {
         topic = :about(raised)
         latest = raised
+      } else if paragraph.has_tag(:withdrawal) {
+        @record_withdrawal(place, paragraph, all, at, targets[at])
       } else if paragraph.role is :prose {
         if reply_to.take() is some(index) {
           topic = :about(index)
@@ -68,9 +81,7 @@ fn Debate.read_message(edit self, place: Place, tags: Tags) {
 }
 
 fn Debate.raise(edit self, place: Place, paragraph: Paragraph) -> Size? {
-  @objections.push(
-    try objection.raise(place.mail, place.threads.mails[place.mail].sender, paragraph)
-  )
+  @objections.push(try objection.raise(place.mail, place.sender(), paragraph))
   @raised_in.get_or_insert(place.node, []).push(@objections.size - 1)
   @objections.size - 1
 }
@@ -78,7 +89,7 @@ fn Debate.raise(edit self, place: Place, paragraph: Paragraph) -> Size? {
 fn Debate.objections_of(self, node: Size) -> List<Size> { @raised_in.get(node) else [] }
 
 fn Debate.record(edit self, place: Place, index: Size, deed: Deed, text: Str) {
-  @objections[index].record(place.mail, place.threads.mails[place.mail].sender, deed, text)
+  @objections[index].record(place.mail, place.sender(), deed, text)
 }
 
 // Returns what each turn replies to. Above an inline reply there's only an introduction.
@@ -162,7 +173,7 @@ fn Debate.record_passed_over(edit self, place: Place) {
   for index in @objections_of(parent) {
     raised = @objections[index]
     is_addressed = raised.course.last()?.mail == place.mail
-    if not is_addressed and not raised.is_by(place.threads.mails[place.mail].sender) {
+    if not is_addressed and not raised.is_by(place.sender()) {
       @record(place, index, :passes_over, "")
     }
   }

@@ -69,3 +69,64 @@ test "an objection is followed through replies to replies, and across a missing 
     message(5, "cy", [1, 4], "> > {cipher}\nWe'll replace it."),
   ]) == ["ann, ann followed_up, bob answered", "ann, cy answered"]
 }
+
+fn statuses(mails: [Mail]) -> List<objection.Status> {
+  follow(threads.build(mails), Tags()).objections.map(raised => raised.status())
+}
+
+fn doubts(mails: [Mail]) -> List<Doubt> {
+  follow(threads.build(mails), Tags()).notes.map(note => note.doubt)
+}
+
+test "only its author withdraws an objection" {
+  text = each("[WITHDRAW]", "> {timer}\n[WITHDRAW] Never mind.", "[WITHDRAW]\n> {timer}")
+  first = message(1, "ann", [], timer)
+  expect courses([first, message(2, "ann", [1], text)]) == ["ann, ann withdrawn"]
+  expect courses([first, message(2, "bob", [1], text)]) == ["ann, bob refused"]
+  expect statuses([first, message(2, "bob", [1], text)]) == [:unanswered]
+}
+
+test "a quoted withdrawal withdraws nothing" {
+  expect statuses([
+    message(1, "ann", [], timer),
+    message(2, "bob", [1], "[WITHDRAW]"),
+    message(3, "ann", [1, 2], "> [WITHDRAW]\nThat's not for you to say."),
+  ]) == [:unanswered]
+}
+
+test "a withdrawal picks its objection by a label, a quotation or the answer that it follows" {
+  text = each(
+    "[WITHDRAW B]",
+    "> Nobody should use that\n[WITHDRAW]",
+    "> We'll replace it.\nGood.\n\n[WITHDRAW]",
+    "[WITHDRAW]",
+    "> {timer}\nI still think so.\n\n[WITHDRAW] this one:\n> use that cipher",
+  )
+  expect statuses([
+    message(1, "ann", [], "{timer}\n\n[OBJECTION B] Nobody should use that cipher today."),
+    message(2, "bob", [1], "> use that cipher today\nWe'll replace it."),
+    message(3, "ann", [1, 2], text),
+  ]) == [:unanswered, :withdrawn]
+}
+
+test "a withdrawal that may mean something else withdraws nothing" {
+  (first, text) = each<(Text, Text)>(
+    ("{timer}\n\n{cipher}", "[WITHDRAW]"),
+    ("{timer}\n\n{cipher}", "> {timer}\n> {cipher}\n[WITHDRAW]"),
+    ("{timer}", "[WITHDRAW Z]"),
+    ("{timer}", "> from a message that's missing\n[WITHDRAW]"),
+    ("{timer}\n\nAnd fix that typo.", "> And fix that typo.\n[WITHDRAW]"),
+  )
+  mails = [message(1, "ann", [], first), message(2, "ann", [1], text)]
+  expect statuses(mails).all(status => status is :unanswered)
+  expect doubts(mails) == [:unclear_withdrawal]
+}
+
+test "a label that's used twice means the one in this thread" {
+  mails = [
+    message(1, "ann", [], "[OBJECTION 1] Too slow."),
+    message(2, "ann", [], "[OBJECTION 1] Too weak.", "More"),
+  ]
+  expect statuses(mails + [message(4, "ann", [1, 3], "[WITHDRAW 1]")]) == [:withdrawn, :unanswered]
+  expect doubts(mails + [message(4, "ann", [], "[WITHDRAW 1]", "Other")]) == [:unclear_withdrawal]
+}

@@ -2,7 +2,7 @@
 import printf
 import unicode
 import unicode/wrapping
-import ./debate { Debate }
+import ./debate { Debate, Doubt }
 import ./objection { Act, Objection, Status }
 import ./thread_list { heading, mail_name }
 import ./threads { Threads }
@@ -17,6 +17,7 @@ pub fn write(threads: Threads, debate: Debate) -> Text {
       "UNANSWERED",
       unanswered(all).flat_map(index => unanswered_lines(threads, index, all[index])),
     )
+    + section("TO CHECK BY HAND", note_lines(threads, debate))
     + section(
       "COURSE OF EACH OBJECTION",
       List
@@ -71,6 +72,16 @@ fn unanswered_lines(threads: Threads, index: Size, raised: Objection) -> List<Te
   }
 
   lines
+}
+
+fn note_lines(threads: Threads, debate: Debate) -> List<Text> {
+  debate.notes.flat_map(
+    note => ["", heading(threads, note.mail), "    {doubt_text(note.doubt)}"] + excerpt(note.text)
+  )
+}
+
+table doubt_text(doubt: Doubt) -> Str {
+  :unclear_withdrawal => "This withdrawal doesn't pick out one objection, so nothing was withdrawn."
 }
 
 fn course_lines(threads: Threads, index: Size, raised: Objection) -> List<Text> {
