@@ -9,7 +9,8 @@ import ./words { Words }
 pub type Role = prose | tagged(Tag) | aside | attribution
 
 // `depth` is 0 for the sender's own words, and more for a quotation.
-pub data Paragraph { depth: Size, role: Role, lines: List<Text> }
+// `beside` is the quotation that an objection is written against, if it has one.
+pub data Paragraph { depth: Size, role: Role, lines: List<Text>, beside: Text? = none }
 
 pub fn Paragraph.text(self) -> Text { @lines.join(" ").words().list().join(" ") }
 pub fn Paragraph.words(self) -> Words { Words.of(@lines.join(" ")) }
@@ -29,7 +30,23 @@ pub fn Paragraph.introduces(self) -> Bool {
 pub fn paragraphs(text: Str, sender_name: Str, tags: Tags) -> List<Paragraph> {
   var found = split(quoting.lines(text), tags)
   mark_asides(edit found, Words.of(sender_name))
+  for at in 0..found.size {
+    if found[at].has_tag(:objection) { found[at].beside = quotation_beside(found, at) }
+  }
+
   found
+}
+
+// That's the quotation below an objection that introduces one, and otherwise the one above it.
+pub fn quotation_beside(all: [Paragraph], at: Size) -> Text? {
+  is_taken = all.get(at - 2) is some(earlier) and earlier.introduces()
+  if all[at].introduces() and all.get(at + 1) is some(below) and below.depth > all[at].depth {
+    below.text()
+  } else if not is_taken and all.get(at - 1) is some(above) and above.depth > all[at].depth {
+    above.text()
+  } else {
+    none
+  }
 }
 
 fn split(lines: [quoting.Line], tags: Tags) -> List<Paragraph> {

@@ -1,5 +1,5 @@
 // Follows each objection through the messages.
-part withdrawals
+part copies, withdrawals
 
 import ./body { Paragraph }
 import ./mail { Person }
@@ -14,12 +14,13 @@ import ./words { Words }
 // Something in a message that changed no objection, but that the chair should look at.
 pub data Note { mail: Size, doubt: Doubt, text: Text }
 
-pub type Doubt = unclear_withdrawal
+pub type Doubt = unclear_withdrawal | repeated | only_quoted | stray_tag
 
 pub type Debate {
   pub readonly objections: List<Objection> = [],
   pub readonly notes: List<Note> = [],
   raised_in: Map<Size, List<Size>> = Map(),  // each node's objections
+  only_quoted: Set<Words> = Set(),           // the objections that have been noted as :only_quoted
   sources: Sources = Sources(),
 }
 
@@ -43,7 +44,8 @@ pub fn follow(threads: Threads, tags: Tags) -> Debate {
 
 fn Debate.read_message(edit self, place: Place, tags: Tags) {
   mail = place.threads.mails[place.mail]
-  paragraphs = body.paragraphs(mail.text, mail.sender.name, tags)
+  var paragraphs = body.paragraphs(mail.text, mail.sender.name, tags)
+  @mark_copies(place, edit paragraphs)
   all = turns.of_message(paragraphs, place.node, place.threads, @sources)
   targets = @targets(place, all)
 
@@ -78,6 +80,28 @@ fn Debate.read_message(edit self, place: Place, tags: Tags) {
   }
 
   @record_passed_over(place)
+  @note_uncounted_tags(place, all, tags)
+}
+
+// Tells the chair of each tag that may stand for an objection or a withdrawal that wasn't counted.
+fn Debate.note_uncounted_tags(edit self, place: Place, all: [Turn], tags: Tags) {
+  for turn in all {
+    for quotation in turn.quotations {
+      quoted = quotation.paragraph
+      is_unknown =
+        quoted.has_tag(:objection) and quotation.passages.all(passage => passage.source is none)
+      if is_unknown and @only_quoted.add(quoted.words()) {
+        @notes.push(Note { mail: place.mail, doubt: :only_quoted, text: quoted.text() })
+      }
+    }
+
+    for paragraph in turn.own {
+      is_bracketed = paragraph.role is :tagged(_) and not tags.all_in(paragraph.lines[0]).is_empty()
+      if tags.all_in(paragraph.text()).size > (if is_bracketed { 1 } else { 0 }) {
+        @notes.push(Note { mail: place.mail, doubt: :stray_tag, text: paragraph.text() })
+      }
+    }
+  }
 }
 
 fn Debate.raise(edit self, place: Place, paragraph: Paragraph) -> Size? {

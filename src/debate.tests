@@ -130,3 +130,42 @@ test "a label that's used twice means the one in this thread" {
   expect statuses(mails + [message(4, "ann", [1, 3], "[WITHDRAW 1]")]) == [:withdrawn, :unanswered]
   expect doubts(mails + [message(4, "ann", [], "[WITHDRAW 1]", "Other")]) == [:unclear_withdrawal]
 }
+
+test "quoting an objection never raises it again" {
+  reply = each(
+    ">> {timer}",
+    "  | {timer}",
+    "Ann> {timer}",
+    "Ann wrote:\n{timer}",
+    "-----Original Message-----\nFrom: Ann\nSent: Monday\n\n{timer}",
+    "---------- Forwarded message ---------\n\n{timer}",
+    "    [OBJECTION] The retry timer\n    is far too short.",
+  )
+  expect exchange(timer, reply) == ["ann, bob passed_over"]
+}
+
+test "a pasted objection can be answered, and is noted" {
+  mails = [message(1, "ann", [], timer), message(2, "bob", [], "{timer}\n\nIt's fine.", "Summary")]
+  expect courses(mails) == ["ann, bob answered"] and doubts(mails) == [:repeated]
+}
+
+test "the same words may be another objection" {
+  expect exchange("[OBJECTION] Too short.", "[OBJECTION] Too short.").size == 2
+  expect exchange("> Wait 5 seconds.\n{timer}", "> Wait 9 seconds.\n{timer}").size == 2
+  expect exchange(timer, "[OBJECTION] The retry timer is far too short for a satellite.").size == 2
+}
+
+test "the end of a badly wrapped quotation isn't an answer" {
+  expect exchange(timer, "> [OBJECTION] The retry timer is far\ntoo short.")
+    == ["ann, bob passed_over"]
+}
+
+test "an objection that's only seen in quotations is noted once, and isn't raised" {
+  mails = [message(2, "bob", [1], "> {timer}\nNo."), message(3, "cy", [1, 2], "> > {timer}\nYes.")]
+  expect courses(mails).is_empty() and doubts(mails) == [:only_quoted]
+}
+
+test "a tag inside a sentence is noted" {
+  expect doubts([message(1, "ann", [], each("This is an [OBJECTION].", "{timer} {cipher}"))])
+    == [:stray_tag]
+}

@@ -104,6 +104,16 @@ pub fn Sources.matches_in(self, node: Size, words: Words) -> List<Size> {
   ids.filter(id => @all[id].words.contains(words))
 }
 
+pub fn Sources.has_paragraph(self, node: Size, words: Words) -> Bool {
+  @by_node.get(node) is some(ids) and ids.any(id => @all[id].words == words)
+}
+
+pub fn Sources.objections_containing(self, words: Words) -> List<Size> {
+  @matches_anywhere(words)
+    .filter(id => @all[id].is_objection)
+    .filter_map(id => @all[id].topic.objection())
+}
+
 fn Sources.matches_anywhere(self, words: Words) -> List<Size> {
   var rarest: [Size]? = none
   for run in words.runs(min_words) {

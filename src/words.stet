@@ -30,6 +30,11 @@ pub fn Words.starts_with(self, part: Words) -> Bool { @text.starts_with(part.tex
 
 pub fn Words.is_one_of(self, phrases: [Str]) -> Bool { phrases.has(@text.trim()) }
 
+// Returns the first `count` words, or all of them if there are fewer.
+pub fn Words.first(self, count: Size) -> Words {
+  Words.of(@text.words().list().first_items(count).join(" "))
+}
+
 // Returns each run of `length` words, in order.
 pub fn Words.runs(self, length: Size) -> List<Str> {
   var spaces = List<Size>()

@@ -1,0 +1,52 @@
+// Finds quotations that have lost their marks, so that they aren't taken for the sender's words.
+part of debate
+
+// Two people may well choose the same few words. It takes more to call them a copy, and more again
+// if one text goes on after the other ends.
+const min_same_words = 6
+const min_shared_words = 10
+
+fn Debate.mark_copies(edit self, place: Place, edit paragraphs: [Paragraph]) {
+  parent = place.threads.present_parent(place.node)
+  for at in 0..paragraphs.size {
+    if paragraphs[at].depth > 0 { continue }
+    if @repeats_objection(paragraphs[at]) {
+      @notes.push(Note { mail: place.mail, doubt: :repeated, text: paragraphs[at].text() })
+      paragraphs[at].depth = 1
+    } else if parent is some(node) and @is_from(node, paragraphs[..at].last(), paragraphs[at]) {
+      paragraphs[at].depth = 1
+    }
+  }
+}
+
+// The same words about two different passages of the draft are two objections.
+fn Debate.repeats_objection(self, paragraph: Paragraph) -> Bool {
+  words = paragraph.words()
+  if not paragraph.has_tag(:objection) or words.count < min_same_words { return false }
+  @sources.objections_containing(words.first(min_same_words)).any(index => {
+    earlier = @objections[index].paragraph
+    is_elsewhere = earlier.beside is some(one)
+      and paragraph.beside is some(another)
+      and Words.of(one) != Words.of(another)
+    not is_elsewhere and is_copy(words, earlier.words())
+  })
+}
+
+fn is_copy(one: Words, another: Words) -> Bool {
+  one == another
+    or (min(one.count, another.count) >= min_shared_words
+      and (one.starts_with(another) or another.starts_with(one)))
+}
+
+// Whether `paragraph` was pasted from the message at `node`, or is the end of a quoted line that
+// spilled onto a line of its own.
+fn Debate.is_from(self, node: Size, previous: Paragraph?, paragraph: Paragraph) -> Bool {
+  if paragraph.role is not :prose { return false }
+  words = paragraph.words()
+  if words.count >= min_same_words and @sources.has_paragraph(node, words) { return true }
+  quoted = previous else return false
+  joined = Words.of("{quoted.lines[quoted.lines.size - 1]} {paragraph.text()}")
+  quoted.depth > 0
+    and paragraph.lines.size == 1
+    and not @sources.matches_in(node, joined).is_empty()
+}
