@@ -38,7 +38,7 @@ pub fn paragraphs(text: Str, sender_name: Str, tags: Tags) -> List<Paragraph> {
 }
 
 // That's the quotation below an objection that introduces one, and otherwise the one above it.
-pub fn quotation_beside(all: [Paragraph], at: Size) -> Text? {
+fn quotation_beside(all: [Paragraph], at: Size) -> Text? {
   is_taken = all.get(at - 2) is some(earlier) and earlier.introduces()
   if all[at].introduces() and all.get(at + 1) is some(below) and below.depth > all[at].depth {
     below.text()

@@ -1,5 +1,5 @@
 // Follows each objection through the messages.
-part copies, withdrawals
+part copies, subject_tags, withdrawals
 
 import ./body { Paragraph }
 import ./mail { Person }
@@ -14,7 +14,7 @@ import ./words { Words }
 // Something in a message that changed no objection, but that the chair should look at.
 pub data Note { mail: Size, doubt: Doubt, text: Text }
 
-pub type Doubt = unclear_withdrawal | repeated | only_quoted | stray_tag
+pub type Doubt = unclear_withdrawal | repeated | only_quoted | stray_tag | tag_in_reply_subject
 
 pub type Debate {
   pub readonly objections: List<Objection> = [],
@@ -45,6 +45,7 @@ pub fn follow(threads: Threads, tags: Tags) -> Debate {
 fn Debate.read_message(edit self, place: Place, tags: Tags) {
   mail = place.threads.mails[place.mail]
   var paragraphs = body.paragraphs(mail.text, mail.sender.name, tags)
+  @apply_subject_tags(place, edit paragraphs, tags)
   @mark_copies(place, edit paragraphs)
   all = turns.of_message(paragraphs, place.node, place.threads, @sources)
   targets = @targets(place, all)

@@ -169,3 +169,40 @@ test "a tag inside a sentence is noted" {
   expect doubts([message(1, "ann", [], each("This is an [OBJECTION].", "{timer} {cipher}"))])
     == [:stray_tag]
 }
+
+test "a tag in the subject makes the whole message one objection, which replies don't raise again" {
+  subject = each("[wg] [OBJECTION] Timer", "[wg] Objection: timer")
+  mails = [
+    message(1, "ann", [], "It's too short.\n\nSatellites need more time.", subject),
+    message(
+      2,
+      "bob",
+      [1],
+      "> Satellites need more time.\nThey don't.",
+      each("Re: {subject}", "{subject}"),
+    ),
+    message(3, "cy", [1, 2], "Lunch?", "Lunch (was: {subject})"),
+  ]
+  expect courses(mails) == ["ann, bob answered, cy unclear"] and doubts(mails).is_empty()
+}
+
+test "a tag in the subject only announces the tags in the text" {
+  expect courses([message(1, "ann", [], "{timer}\n{cipher}", "[OBJECTION] Two")]) == ["ann", "ann"]
+}
+
+test "a withdrawal in the subject counts if its sender put it there" {
+  first = message(1, "ann", [], "", "[OBJECTION] Timer")
+  withdrawal = "[WITHDRAWN] Re: [OBJECTION] Timer"
+  mails = [first, message(2, "ann", [1], "", withdrawal)]
+  expect statuses(mails) == [:withdrawn] and doubts(mails).is_empty()
+  expect statuses([
+    first,
+    message(2, "bob", [1], "", withdrawal),
+    message(3, "ann", [1, 2], "No.", each("Re: {withdrawal}", "{withdrawal}")),
+  ]) == [:unanswered]
+}
+
+test "a tag after Re: is noted if the parent doesn't have it" {
+  mails = [message(2, "bob", [1], "No.", "Re: [OBJECTION] Timer")]
+  expect courses(mails).is_empty() and doubts(mails) == [:tag_in_reply_subject]
+}

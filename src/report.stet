@@ -81,10 +81,11 @@ fn note_lines(threads: Threads, debate: Debate) -> List<Text> {
 }
 
 table doubt_text(doubt: Doubt) -> Str {
-  :unclear_withdrawal => "This withdrawal doesn't pick out one objection, so nothing was withdrawn."
-  :repeated           => "This repeats an earlier objection, so it was taken as a quotation."
-  :only_quoted        => "This quotes an objection whose own message wasn't found. It isn't counted."
-  :stray_tag          => "This has a tag inside a sentence, which wasn't counted."
+  :unclear_withdrawal   => "This withdrawal doesn't pick out one objection, so nothing was withdrawn."
+  :repeated             => "This repeats an earlier objection, so it was taken as a quotation."
+  :only_quoted          => "This quotes an objection whose own message wasn't found. It isn't counted."
+  :stray_tag            => "This has a tag inside a sentence, which wasn't counted."
+  :tag_in_reply_subject => "This subject's tag seems to come from another message, so it wasn't counted."
 }
 
 fn course_lines(threads: Threads, index: Size, raised: Objection) -> List<Text> {

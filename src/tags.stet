@@ -68,6 +68,13 @@ pub fn Tags.all_in(self, text: Str) -> List<Tag> {
   })
 }
 
+// Returns the tags in a subject line, such as "[wg] [OBJECTION] Timer" or "[wg] Objection: timer".
+pub fn Tags.in_subject(self, subject: Str) -> List<Tag> {
+  var found = @all_in(subject)
+  if @leading(subject.cut_last(']').1 else subject) is some(tag) { found.push(tag) }
+  found.map(tag => Tag { ..tag, is_bare: false })
+}
+
 fn Tags.named(self, inside: Str, rest: Str) -> Tag? {
   lower = inside.trim().lower_ascii()
   for (name, kind) in @names {

@@ -1,0 +1,59 @@
+// A tag in the subject line, which applies to the whole message.
+part of debate
+
+// A reply inherits its parent's subject, tags and all, and that's only a quotation.
+fn Debate.apply_subject_tags(
+  edit self,
+  place: Place,
+  edit paragraphs: List<Paragraph>,
+  tags: Tags,
+) {
+  line = place.threads.mails[place.mail].subject
+  subject = place.threads.subjects[place.mail]
+  parent = if place.threads.present_parent(place.node) is some(node) {
+    place.threads.mail_index(node)
+  } else {
+    none
+  }
+
+  inherited = if parent is some(index) {
+    tags.in_subject(place.threads.mails[index].subject)
+  } else {
+    []
+  }
+
+  is_same_subject = parent is some(index) and place.threads.subjects[index].key == subject.key
+  own = tags.in_subject(subject.own_part)
+
+  for tag in tags.in_subject(line) {
+    // The tags in the text are more exact, so the subject's only announces them.
+    if paragraphs.any(paragraph => paragraph.depth == 0 and paragraph.has_tag(tag.kind)) {
+      continue
+    }
+
+    if inherited.has(tag) and (is_same_subject or not own.has(tag)) { continue }
+
+    if not own.has(tag) {
+      @notes.push(Note { mail: place.mail, doubt: :tag_in_reply_subject, text: line })
+    } else if tag.kind is :objection {
+      gather_objection(edit paragraphs, Paragraph { depth: 0, role: :tagged(tag), lines: [line] })
+    } else {
+      paragraphs.insert(0, Paragraph { depth: 0, role: :tagged(tag), lines: [subject.own_part] })
+    }
+  }
+}
+
+// Makes one objection of the subject and all of the sender's prose.
+fn gather_objection(edit paragraphs: List<Paragraph>, take whole: Paragraph) {
+  at = paragraphs.find_where(paragraph => is_own_prose(paragraph)) else 0
+  whole.lines.append(
+    paragraphs.filter(paragraph => is_own_prose(paragraph)).flat_map(paragraph => paragraph.lines)
+  )
+  whole.beside = paragraphs
+    .first_where(paragraph => paragraph.depth > 0 and paragraph.is_point())
+    .map(quoted => quoted.text())
+  paragraphs.retain(paragraph => not is_own_prose(paragraph))
+  paragraphs.insert(at, whole)
+}
+
+fn is_own_prose(paragraph: Paragraph) -> Bool { paragraph.depth == 0 and paragraph.role is :prose }
