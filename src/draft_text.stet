@@ -1,0 +1,124 @@
+// The text of one draft, in a form that doesn't depend on its line breaks and pages.
+import ./words { Words }
+
+// `start` is where the sentence begins in `DraftText.words`.
+data Sentence { start: Size, text: Text }
+
+// `text` has the section's title and its subsections, but none of their numbers.
+data Section { number: Text, text: Text }
+
+pub type DraftText { words: Text, sentences: List<Sentence>, exact: Text, sections: List<Section> }
+
+pub fn parse(text: Str) -> DraftText {
+  lines = without_page_breaks(text.lines())
+  is_markdown = lines.any(line => line.starts_with("## "))
+  var draft = DraftText { words: " ", sentences: [], exact: " ", sections: [] }
+  var open = List<Size>()  // the section that we're in, and those around it
+  var paragraph = List<Str>()
+  for at, line in lines {
+    heading = if at == 0 or is_markdown or lines[at - 1].is_blank() {
+      heading_of(line, is_markdown)
+    } else {
+      none
+    }
+
+    if heading is none and not line.is_blank() {
+      paragraph.push(line)
+      continue
+    }
+
+    draft.add_paragraph(replace(edit paragraph, []), open)
+    (number, title) = heading else continue
+    open.retain(outer => number.starts_with("{draft.sections[outer].number}."))
+    open.push(draft.sections.size)
+    draft.sections.push(Section { number, text: "" })
+    draft.add_paragraph([title], open)
+  }
+
+  draft.add_paragraph(paragraph, open)
+  draft
+}
+
+// Drops an Internet-Draft's footers, such as "Lee  Expires May 2026  [Page 3]", and the header
+// that follows each. What's left in their place is a blank line.
+fn without_page_breaks(lines: [Str]) -> List<Str> {
+  var kept = List<Str>(), is_header_next = false
+  for line in lines {
+    is_footer = line.trim_end().ends_with("]") and line.contains("  [Page ")
+    kept.push(if is_footer or is_header_next { "" } else { line })
+    is_header_next = is_footer or (is_header_next and line.is_blank())
+  }
+
+  kept
+}
+
+// Reads the number and title of "3.2.  Timers", "Appendix A.  Examples" or "## 3.2 Timers".
+fn heading_of(line: Str, is_markdown: Bool) -> (Text, Str)? {
+  if is_markdown != line.starts_with("#") { return none }
+  text = if is_markdown { line.trim_chars("#").trim() } else { line }
+  (first, rest) = text.trim_prefix("Appendix ").cut(' ')
+  title = (try rest).trim()
+  is_numbered =
+    first.has('.') or text.starts_with("Appendix ") or first.parse_digits(10) is not none
+  if not is_numbered or (try title.get(0)) is 'a'..='z' { return none }
+  (try section_number(first.trim_suffix(".")), title)
+}
+
+// Returns `text` if it's a section's number, such as 3, 3.2 or A.1.
+pub fn section_number(text: Str) -> Text? {
+  parts = text.split('.').list()
+  is_appendix = parts[0].size == 1 and parts[0][0] is 'A'..='Z'
+  numbers = if is_appendix { parts[1..] } else { parts[..] }
+  if numbers.all(part => part.parse_digits(10) is not none) { text } else { none }
+}
+
+fn DraftText.add_paragraph(edit self, lines: [Str], open: [Size]) {
+  var sentence = ""
+  tokens = lines.flat_map(line => line.words().list())
+  for at, token in tokens {
+    // A line may break after a hyphen, so a space there means nothing.
+    sentence.add(token)
+    if not token.ends_with("-") { sentence.push(' ') }
+    if at + 1 < tokens.size and not ends_sentence(token, tokens[at + 1]) { continue }
+
+    @sentences.push(Sentence { start: @words.size, text: sentence })
+    @words.add(Words.of(sentence).text[1..])
+    @exact.add(sentence)
+    for section in open { @sections[section].text.add(sentence) }
+    sentence.clear()
+  }
+}
+
+fn ends_sentence(token: Str, next: Str) -> Bool {
+  token[token.size - 1] is '.' | '?' | '!' and next[0] is 'A'..='Z'
+}
+
+// Returns the whole sentences that `passage` is part of, if it's in just one place. They keep their
+// case and punctuation, since "may" and "MAY", or "<" and "<=", are different things in a standard.
+pub fn DraftText.sentences_around(self, passage: Words) -> Text? {
+  if passage.count == 0 { return none }
+  space = try @words.bytes.find_bytes(passage.text)
+  if @words[space + 1..].contains(passage.text) { return none }
+  first = @sentences.partition_point(sentence => sentence.start <= space + 1) - 1
+  end = @sentences.partition_point(sentence => sentence.start < space + passage.text.size)
+  @sentences[first..end].map(sentence => sentence.text).join("")
+}
+
+pub fn DraftText.has_sentences(self, sentences: Str) -> Bool { @exact.contains(sentences) }
+
+// A number may also be in the table of contents, where it has less text.
+pub fn DraftText.section(self, number: Str) -> Str? {
+  var longest: Str? = none
+  for section in @sections {
+    if section.number == number and section.text.size > (longest?.size else 0) {
+      longest = section.text
+    }
+  }
+
+  longest
+}
+
+// Whether some section has just this text, even if its number is different.
+pub fn DraftText.has_section(self, text: Str) -> Bool {
+  @sections.any(section => section.text == text)
+}
