@@ -104,6 +104,8 @@ pub fn DraftText.sentences_around(self, passage: Words) -> Text? {
   @sentences[first..end].map(sentence => sentence.text).join("")
 }
 
+pub fn DraftText.mentions(self, passage: Words) -> Bool { @words.contains(passage.text) }
+
 pub fn DraftText.has_sentences(self, sentences: Str) -> Bool { @exact.contains(sentences) }
 
 // A number may also be in the table of contents, where it has less text.

@@ -1,0 +1,84 @@
+// Works out which draft an objection was raised against, and whether its text has changed since.
+import time
+import ./citations { Citation }
+import ./draft_text { DraftText }
+import ./words { Words }
+
+pub data Draft { name: Text, published: time.Date, text: DraftText? }
+
+// `draft` is the first one in which the cited text was different.
+pub data Change { citation: Citation, draft: Size }
+
+// `latest` means that no draft has come out since. `unknown` means that one has, but either its
+// text or what the objection cites couldn't be found.
+pub type Standing = latest | unchanged | changed(List<Change>) | unknown
+
+pub data Review { against: Size, standing: Standing }
+
+// Returns none if no draft is known to have been out on the day that the objection was `sent`.
+// `drafts` are in order of publication.
+pub fn review(drafts: [Draft], sent: time.Date, words: Words, cited: [Citation]) -> Review? {
+  newest = try drafts.find_last_where(draft => draft.published <= sent)
+  out = drafts[..newest + 1]
+  against = out.find_last_where(draft => is_named(draft, words))
+    else holding_passage(out, cited)
+    else newest
+  Review { against, standing: standing(drafts, against, cited) }
+}
+
+// A name such as "3" could be any number in the text.
+fn is_named(draft: Draft, words: Words) -> Bool {
+  draft.name.bytes.any(c => c.is_letter()) and words.contains(Words.of(draft.name))
+}
+
+// People go on quoting a draft after the next one is out.
+fn holding_passage(out: [Draft], cited: [Citation]) -> Size? {
+  for index, draft in reverse out {
+    text = try draft.text
+    if cited.any(citation => citation is :passage(passage) and text.mentions(Words.of(passage))) {
+      return index
+    }
+  }
+
+  none
+}
+
+fn standing(drafts: [Draft], against: Size, cited: [Citation]) -> Standing {
+  if against == drafts.size - 1 { return :latest }
+  original = drafts[against].text else return :unknown
+  var changes = List<Change>(), is_any_found = false
+  for citation in cited {
+    wording = wording_in(original, citation) else continue
+    is_any_found = true
+    if first_change(drafts, against, citation, wording) is some(draft) {
+      changes.push(Change { citation, draft })
+    }
+  }
+
+  if not changes.is_empty() { return :changed(changes) }
+  if is_any_found and drafts[drafts.size - 1].text is not none { :unchanged } else { :unknown }
+}
+
+fn wording_in(text: DraftText, citation: Citation) -> Text? {
+  match citation {
+    :section(number) => text.section(number)
+    :passage(passage) => text.sentences_around(Words.of(passage))
+  }
+}
+
+// A change that a later draft took back doesn't count.
+fn first_change(drafts: [Draft], against: Size, citation: Citation, wording: Str) -> Size? {
+  var first: Size? = none
+  for index in reverse against + 1..drafts.size {
+    text = drafts[index].text else continue
+    is_kept = match citation {
+      :section(_) => text.has_section(wording)
+      :passage(_) => text.has_sentences(wording)
+    }
+
+    if is_kept { break }
+    first = index
+  }
+
+  first
+}

@@ -1,0 +1,43 @@
+fn march(day: Int) -> time.Date { time.Date.of(2026, 3, day) else panic("that's a date") }
+
+// The drafts come out on March 10th, 20th and 30th.
+fn published(texts: [Text?]) -> List<Draft> {
+  List.filled_by(texts.size, at => Draft {
+    name: "draft-0{at}",
+    published: march(10 + 10 * at),
+    text: texts[at].map(text => draft_text.parse(text)),
+  })
+}
+
+const may = "1. Timers\n\nClients may wait 5 seconds. Then they retry.\n\n2. Ciphers\n\nUse any."
+const must = "1. Timers\n\nClients MUST wait 5 seconds. Then they retry.\n\n2. Ciphers\n\nUse any."
+
+fn reviewed(texts: [Text?], day: Int, citation: Citation, words: Str = "") -> Review? {
+  review(published(texts), march(day), Words.of(words), [citation])
+}
+
+test "cited text has changed from the first draft that differs" {
+  citation = each<Citation>(:section("1"), :passage("wait 5 seconds"))
+  expect reviewed([may, may, must], 10, citation)
+    == Review { against: 0, standing: :changed([Change { citation, draft: 2 }]) }
+}
+
+test "a change elsewhere, or one that was taken back, doesn't count" {
+  citation = each<Citation>(:section("2"), :passage("then they retry"))
+  expect reviewed([may, must], 15, citation)?.standing == :unchanged
+  expect reviewed([may, must, may], 15, :section("1"))?.standing == :unchanged
+}
+
+test "an objection is against the newest draft, unless it names or quotes an older one" {
+  expect reviewed([may, must], 9, :section("1")) is none
+  expect reviewed([may, must], 20, :section("1")) == Review { against: 1, standing: :latest }
+  expect reviewed([may, must], 25, :section("1"), "in draft-00")?.against == 0
+  expect reviewed([may, must], 15, :section("1"), "fix it in draft-01")?.against == 0
+  expect reviewed([may, must], 25, :passage("clients may wait"))?.against == 0
+}
+
+test "nothing is said to be changed or unchanged without text to compare" {
+  texts = each<List<Text?>>([none, none], [may, none], [none, may], [may, may, none])
+  expect reviewed(texts, 15, :section("1"))?.standing == :unknown
+  expect reviewed([may, must], 15, :section("9"))?.standing == :unknown
+}
