@@ -4,6 +4,7 @@ import io
 import system
 import ./archive
 import ./debate
+import ./draft_folder
 import ./mail { Mail }
 import ./mbox
 import ./report
@@ -12,8 +13,9 @@ import ./threads
 
 // Finds the objections on a mailing list that never got an answer.
 data Options {
-  mail: Sources,                   // an mbox, a single message, or a folder of either
-  objection_tags: List<TagName>,   // a tag for objections, in place of OBJECTION
+  mail: Sources,  // an mbox, a single message, or a folder of either
+  drafts: cli.File?,  // a folder whose drafts.csv has the columns draft, published and file
+  objection_tags: List<TagName>,  // a tag for objections, in place of OBJECTION
   withdrawal_tags: List<TagName>,  // a tag for withdrawals, in place of WITHDRAW
 }
 
@@ -22,7 +24,10 @@ type TagName = Text where not tags.plain_name(it).is_empty(), "needs a name"
 type Sources = List<cli.File> where it.size > 0
 
 Options is cli.Cli {
-  mail as "MAIL", objection_tags as "--objection-tag TAG", withdrawal_tags as "--withdrawal-tag TAG"
+  mail as "MAIL"
+  drafts as "--drafts FOLDER"
+  objection_tags as "--objection-tag TAG"
+  withdrawal_tags as "--withdrawal-tag TAG"
 }
 
 type BadInput { message: Text }
@@ -53,9 +58,10 @@ fn make_report(options: Options) -> Text {
     fail BadInput { message: "{name} can't be a tag for both objections and withdrawals" }
   }
 
+  drafts = if options.drafts is some(folder) { draft_folder.load(folder.path()) } else { [] }
   mails = archive.merge(options.mail.flat_map(source => read_source(source)))
   built = threads.build(mails)
-  report.write(built, debate.follow(built, group_tags))
+  report.write(built, debate.follow(built, group_tags), drafts)
 }
 
 fn main() -> u8 {
@@ -63,6 +69,7 @@ fn main() -> u8 {
   text = make_report(options) catch e {
     message = match e {
       BadInput(bad) => bad.message
+      draft_folder.BadList(bad) => "drafts.csv: {bad.message}"
       io.Error(reason) => "{reason.unquoted()}"
     }
 

@@ -43,3 +43,49 @@ test "a group names its own tags" with scenarios {
     expect run_command("one.eml --objection-tag []").exit_code == 2
   })
 }
+
+const objecting = "From: ann@x\nDate: 5 Mar 2026 09:00 +0000\n\n[OBJECTION] Section 1 is wrong."
+
+test "a change of text is listed, and doesn't answer the objection" with scenarios {
+  with_tool(() => {
+    write_file("one.eml", objecting)
+    write_file(
+      "d/drafts.csv",
+      "draft,published,file\nv2, 2026-03-09, 2.txt\nv1, 2026-03-01, 1.txt\n",
+    )
+    write_file("d/1.txt", "1. Timers\n\nWait 5 seconds.")
+    write_file("d/2.txt", "1. Timers\n\nWait 9 seconds.")
+    report = run_command("one.eml --drafts d").stdout
+    expect report.starts_with("1 objection in 1 message: 1 unanswered")
+    expect report.contains(
+      "SINCE CHANGED ==\n\nO1  unanswered\n  It's against v1.\n  Section 1 changed in v2 (2026-03-09).\n"
+    )
+  })
+}
+
+test "with dates alone, the text only may have changed" with scenarios {
+  with_tool(() => {
+    write_file("one.eml", objecting)
+    write_file("d/drafts.csv", "draft,published\nv1,2026-03-01\nv2,2026-03-09\n")
+    report = run_command("one.eml --drafts d").stdout
+    expect report.contains("SINCE CHANGED ==\n\nNone.")
+    expect report.contains(
+      "MAY HAVE CHANGED ==\n\nO1  unanswered\n  It's against v1, and couldn't be compared with v2 (2026-03-09).\n"
+    )
+  })
+}
+
+test "a bad list of drafts stops the run" with scenarios {
+  (rows, message) = each(
+    ("v1,2026-03-01,\nv1,2026-03-02,", "drafts.csv: v1 is listed twice"),
+    (",2026-03-01,", "drafts.csv: a draft has no name"),
+    ("v1,2026-03-01,../one.eml", "drafts.csv: ../one.eml isn't inside the folder"),
+    ("v1,2026-03-01,gone.txt", "d/gone.txt: no such file or folder"),
+    ("v1,March,", "drafts.csv: published: must be a date, such as 2026-01-02, on line 2"),
+  )
+  with_tool(() => {
+    write_file("one.eml", objecting)
+    write_file("d/drafts.csv", "draft,published,file\n{rows}\n")
+    expect run_command("one.eml --drafts d") == refusal(message)
+  })
+}

@@ -1,30 +1,43 @@
 // Writes the report for the chair.
 import printf
+import time
 import unicode
 import unicode/wrapping
+import ./citations { Citation }
 import ./debate { Debate, Doubt }
+import ./drafts { Draft, Review }
+import ./mail { Mail }
 import ./objection { Act, Objection, Status }
 import ./thread_list { heading, mail_name }
 import ./threads { Threads }
 
 const text_columns = 88.0
+const passage_columns = 40
 const reply_columns = 240  // A reply is cut short here. An objection is always shown in full.
 
-pub fn write(threads: Threads, debate: Debate) -> Text {
+// An objection as the report shows it. `review` is none if its draft isn't known.
+data Entry { name: Text, raised: read Objection, review: Review? }
+
+pub fn write(threads: Threads, debate: Debate, published: [Draft]) -> Text {
   all = debate.objections
-  lines = [summary(threads, all)]
-    + section(
-      "UNANSWERED",
-      unanswered(all).flat_map(index => unanswered_lines(threads, index, all[index])),
-    )
-    + section("TO CHECK BY HAND", note_lines(threads, debate))
-    + section(
-      "COURSE OF EACH OBJECTION",
-      List
-        .filled_by(all.size, index => course_lines(threads, index, all[index]))
-        .flat_map(course => course),
-    )
-    + section("THREADS", thread_list.lines_of(threads))
+  entries = List.filled_by(all.size, index => Entry {
+    name: "O{index + 1}",
+    raised: all[index],
+    review: review_of(all[index], threads.mails[all[index].mail], published),
+  })
+
+  var lines: List<Text> = [summary(threads, all)]
+  lines += section(
+    "UNANSWERED",
+    unanswered(all).flat_map(index => unanswered_lines(threads, entries[index], published)),
+  )
+  if not published.is_empty() { lines += draft_sections(entries, published) }
+  lines += section("TO CHECK BY HAND", note_lines(threads, debate))
+  lines += section(
+    "COURSE OF EACH OBJECTION",
+    entries.flat_map(entry => course_lines(threads, entry, published)),
+  )
+  lines += section("THREADS", thread_list.lines_of(threads))
 
   // All that's printed passes through here, since any line may hold a stranger's text.
   lines.map(line => printf.replace_control_chars(line) + "\n").join("")
@@ -59,24 +72,68 @@ fn unanswered(all: [Objection]) -> List<Size> {
   indexes
 }
 
-fn objection_name(index: Size) -> Text { "O{index + 1}" }
-
-fn unanswered_lines(threads: Threads, index: Size, raised: Objection) -> List<Text> {
-  var lines: List<Text> = ["", "{objection_name(index)}  {heading(threads, raised.mail)}"]
+fn unanswered_lines(threads: Threads, entry: Entry, published: [Draft]) -> List<Text> {
+  raised = entry.raised
+  var lines: List<Text> = ["", "{entry.name}  {heading(threads, raised.mail)}"]
   lines.append(excerpt(raised.paragraph.text()))
+  lines.append(standing_lines(entry, published))
   var doubts =
     raised.course.filter(event => event.act is :unclear).map(event => mail_name(event.mail))
   doubts.dedup()
   if not doubts.is_empty() {
-    lines.push("    There may be an answer in {doubts.join(", ")}.")
+    lines.push("  There may be an answer in {doubts.join(", ")}.")
   }
 
   lines
 }
 
+fn review_of(raised: Objection, mail: Mail, published: [Draft]) -> Review? {
+  cited = citations.of(raised.paragraph, mail.subject)
+  drafts.review(published, time.date(try mail.sent), raised.paragraph.words(), cited)
+}
+
+fn draft_sections(entries: [Entry], published: [Draft]) -> List<Text> {
+  var changed = List<Text>(), uncompared = List<Text>()
+  for entry in entries {
+    lines = ["", "{entry.name}  {status_text(entry.raised)}"] + standing_lines(entry, published)
+    match entry.review?.standing else :unknown {
+      :changed(_) => changed.append(lines)
+      :unknown => uncompared.append(lines)
+      :latest | :unchanged => {}
+    }
+  }
+
+  section("RAISED AGAINST TEXT THAT HAS SINCE CHANGED", changed)
+    + section("RAISED AGAINST TEXT THAT MAY HAVE CHANGED", uncompared)
+}
+
+fn standing_lines(entry: Entry, published: [Draft]) -> List<Text> {
+  latest = published.last() else return []
+  review =
+    entry.review else return ["  No listed draft is known to have been out when it was raised."]
+  against = "  It's against {published[review.against].name}"
+  match review.standing {
+    :latest => ["{against}, the latest draft."]
+    :unchanged => ["{against}, and the text is the same in {draft_title(latest)}."]
+    :unknown => ["{against}, and couldn't be compared with {draft_title(latest)}."]
+    :changed(changes) => ["{against}."] + changes.map(change => {
+      "  {citation_text(change.citation)} changed in {draft_title(published[change.draft])}."
+    })
+  }
+}
+
+fn draft_title(draft: Draft) -> Text { "{draft.name} ({draft.published})" }
+
+fn citation_text(citation: Citation) -> Text {
+  match citation {
+    :section(number) => "Section {number}"
+    :passage(passage) => "The text at \"{unicode.truncate(passage, passage_columns)}\""
+  }
+}
+
 fn note_lines(threads: Threads, debate: Debate) -> List<Text> {
   debate.notes.flat_map(
-    note => ["", heading(threads, note.mail), "    {doubt_text(note.doubt)}"] + excerpt(note.text)
+    note => ["", heading(threads, note.mail), "  {doubt_text(note.doubt)}"] + excerpt(note.text)
   )
 }
 
@@ -88,8 +145,9 @@ table doubt_text(doubt: Doubt) -> Str {
   :tag_in_reply_subject => "This subject's tag seems to come from another message, so it wasn't counted."
 }
 
-fn course_lines(threads: Threads, index: Size, raised: Objection) -> List<Text> {
-  var lines: List<Text> = ["", "{objection_name(index)}  {status_text(raised)}"]
+fn course_lines(threads: Threads, entry: Entry, published: [Draft]) -> List<Text> {
+  raised = entry.raised
+  var lines: List<Text> = ["", "{entry.name}  {status_text(raised)}"]
   lines.push("  {heading(threads, raised.mail)}  raised it")
   lines.append(excerpt(raised.paragraph.text()))
   for event in raised.course {
@@ -97,7 +155,7 @@ fn course_lines(threads: Threads, index: Size, raised: Objection) -> List<Text> 
     lines.append(excerpt(unicode.truncate(event.text, reply_columns)))
   }
 
-  lines
+  lines + standing_lines(entry, published)
 }
 
 fn status_text(raised: Objection) -> Str {

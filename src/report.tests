@@ -5,7 +5,7 @@ import ./tags { Tags }
 // Returns the lines of the report's section that has `title`.
 fn section_of(mails: [Mail], title: Str) -> Text {
   built = threads.build(mails)
-  (_, rest) = write(built, debate.follow(built, Tags())).cut_text("== {title} ==\n")
+  (_, rest) = write(built, debate.follow(built, Tags()), []).cut_text("== {title} ==\n")
   (rest else panic("every section is printed")).cut_text("\n== ").0.trim()
 }
 
@@ -19,7 +19,7 @@ test "the report lists the unanswered objections, and each one's course" {
   expect section_of(mails, "UNANSWERED") == """
     O2  M1  2026-03-01  ann
         | [OBJECTION] Too weak.
-        There may be an answer in M4.
+      There may be an answer in M4.
     """
   expect section_of(mails, "COURSE OF EACH OBJECTION") == """
     O1  answered, but its author had the last word
