@@ -9,7 +9,7 @@ import ./drafts { Draft, Review }
 import ./mail { Mail }
 import ./objection { Act, Objection, Status }
 import ./thread_list { heading, mail_name }
-import ./threads { Threads }
+import ./threads { Flaw, Threads }
 
 const text_columns = 88.0
 const passage_columns = 40
@@ -132,9 +132,26 @@ fn citation_text(citation: Citation) -> Text {
 }
 
 fn note_lines(threads: Threads, debate: Debate) -> List<Text> {
-  debate.notes.flat_map(
-    note => ["", heading(threads, note.mail), "  {doubt_text(note.doubt)}"] + excerpt(note.text)
-  )
+  var by_mail = List.filled(threads.mails.size, List<Text>())
+  for (index, flaw) in threads.flaws() { by_mail[index].push("  {flaw_text(flaw)}") }
+  for note in debate.notes {
+    by_mail[note.mail] += ["  {doubt_text(note.doubt)}"] + excerpt(note.text)
+  }
+
+  var lines = List<Text>()
+  for index, notes in by_mail {
+    if not notes.is_empty() { lines += ["", heading(threads, index)] + notes }
+  }
+
+  lines
+}
+
+table flaw_text(flaw: Flaw) -> Str {
+  :no_sender => "It has no sender, so it can't answer or withdraw anything."
+  :no_date   => "It has no date that can be read."
+  :damaged   => "It's malformed, so some of its text may not have been read."
+  :reused_id => "A different message has the same id, and replies were given to that one."
+  :circular  => "Its references lead back to itself, so they were ignored."
 }
 
 table doubt_text(doubt: Doubt) -> Str {

@@ -44,3 +44,22 @@ test "the report lists the unanswered objections, and each one's course" {
 test "an empty archive has an empty report" {
   expect section_of([], each("UNANSWERED", "THREADS")) == "None."
 }
+
+test "flawed records and uncounted tags are listed under their messages" {
+  mails = [
+    message(1, "ann", [1], "[WITHDRAW]"),
+    Mail { ..message(1, "", [], ""), sent: none, is_damaged: true },
+  ]
+  expect section_of(mails, "TO CHECK BY HAND") == """
+    M1  2026-03-01  ann
+      Its references lead back to itself, so they were ignored.
+      This withdrawal doesn't pick out one objection, so nothing was withdrawn.
+        | [WITHDRAW]
+
+    M2  undated  an unknown sender
+      It has no sender, so it can't answer or withdraw anything.
+      It has no date that can be read.
+      It's malformed, so some of its text may not have been read.
+      A different message has the same id, and replies were given to that one.
+    """
+}

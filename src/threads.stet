@@ -108,5 +108,24 @@ pub fn Threads.present_parent(self, node: Size) -> Size? {
   above
 }
 
+pub type Flaw = no_sender | no_date | damaged | reused_id | circular
+
+// Returns what's wrong with the records themselves, each with its message's index.
+pub fn Threads.flaws(self) -> List<(Size, Flaw)> {
+  var found = List<(Size, Flaw)>(), ids = Set<Text>()
+  for index, mail in @mails {
+    if mail.sender.address.is_empty() { found.push((index, :no_sender)) }
+    if mail.sent is none { found.push((index, :no_date)) }
+    if mail.is_damaged { found.push((index, :damaged)) }
+    if mail.id is some(id) and not ids.add(id) { found.push((index, :reused_id)) }
+  }
+
+  for node in @nodes {
+    if node.would_loop and node.entry is :present(index) { found.push((index, :circular)) }
+  }
+
+  found
+}
+
 // Returns the nodes thread by thread, with each one followed by its replies.
 pub fn Threads.outline(self) -> List<Size> { @forest.outline(@starts) }
