@@ -2,6 +2,7 @@
 import unicode
 import zone
 import extra/mime
+import ./html_text
 
 // `address` identifies the person. It's in lower case, and is empty if the sender is unknown.
 pub data Person { name: Text, address: Text }
@@ -31,9 +32,14 @@ pub fn parse(bytes: [u8]) -> Mail? {
     sent: date_of(headers),
     subject: (headers.get_text("subject") else "").words().list().join(" "),
     references: references_of(headers),
-    text: parts.map(part => part.text_lossy()).join("\n\n").trim_end(),
+    text: parts.map(part => text_of(part)).join("\n\n").trim_end(),
     is_damaged: not problems.is_empty() or parts.any(part => not can_decode(part)),
   }
+}
+
+fn text_of(part: mime.Part) -> Text {
+  text = part.text_lossy()
+  if part.headers.content_type() == "text/html" { html_text.convert(text) } else { text }
 }
 
 fn can_decode(part: mime.Part) -> Bool {

@@ -50,3 +50,8 @@ test "people who share the list's address stay apart" {
 test "text that can't be decoded is flagged" {
   expect parsed("Subject: s\nContent-Transfer-Encoding: rot13\n\nUryyb").is_damaged
 }
+
+test "HTML is read if there's no plain text" {
+  expect parsed("Subject: s\nContent-Type: text/html\n\n<b>[OBJECTION]</b> No.").text
+    == "[OBJECTION] No."
+}
