@@ -89,3 +89,20 @@ test "a bad list of drafts stops the run" with scenarios {
     expect run_command("one.eml --drafts d") == refusal(message)
   })
 }
+
+const example_list: [u8] = embed "../example/list.mbox"
+const example_drafts: [u8] = embed "../example/drafts/drafts.csv"
+const example_02: [u8] = embed "../example/drafts/widgets-02.txt"
+const example_03: [u8] = embed "../example/drafts/widgets-03.txt"
+const example_report: [u8] = embed "../example/report.txt"
+
+test "the example gives its report" with scenarios {
+  with_tool(() => {
+    write_file("list.mbox", example_list)
+    write_file("drafts/drafts.csv", example_drafts)
+    write_file("drafts/widgets-02.txt", example_02)
+    write_file("drafts/widgets-03.txt", example_03)
+    expect run_command("list.mbox --drafts drafts")
+      == CommandResult { stdout: example_report.utf8_lossy() }
+  })
+}

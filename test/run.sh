@@ -1,10 +1,14 @@
 #!/bin/sh
-# Runs the built program, $PROGRAM, on one message and on a file that's missing.
+# Runs the built program, $PROGRAM, on the example, and on a file that's missing.
 set -e
+example=$(dirname "$0")/../example
 
-printf 'From: ann@example.org\nSubject: Retry timer\n\nHello\n' > one.eml
-"$PROGRAM" one.eml > out
-grep -q 'Retry timer' out
+"$PROGRAM" "$example/list.mbox" --drafts "$example/drafts" > out
+diff "$example/report.txt" out
+
+# An archive that's given twice has no more messages.
+"$PROGRAM" "$example/list.mbox" "$example/list.mbox" --drafts "$example/drafts" > out
+diff "$example/report.txt" out
 
 code=0
 "$PROGRAM" missing 2> err || code=$?

@@ -1,0 +1,16 @@
+1.  Introduction
+
+   This document says how widgets find each other.
+
+2.  Retries
+
+   A client MUST retry a lost request after 5 seconds.  It gives up
+   after three tries.
+
+3.  Security
+
+   Servers MAY accept unsigned announcements.
+
+4.  Names
+
+   A widget's name is at most 16 bytes of ASCII.

@@ -1,0 +1,35 @@
+#!/usr/bin/env python3
+"""Runs the built program on 20,000 messages, as one long chain and as replies to one message."""
+import email.utils
+import os
+import re
+import subprocess
+
+COUNT = 20_000
+
+
+def objections(number):
+    return [f"[OBJECTION] Point {number}{letter} of this draft is wrong." for letter in "ab"]
+
+
+def message(number, parent):
+    """Raises two objections, and answers the first of its parent's."""
+    first, second = objections(parent)
+    reply = f"> {first}\nIt's right.\n> {second}\n\nThanks\n\n" if number else ""
+    return (
+        "From list Mon Mar  2 09:00:00 2026\n"
+        f"Message-ID: <{number}@x>\nIn-Reply-To: <{parent}@x>\nFrom: p{number}@x\n"
+        f"Date: {email.utils.formatdate(1_772_323_200 + number)}\nSubject: Last call\n\n"
+        + "\n".join(objections(number))
+        + f"\n\n{reply}"
+    )
+
+
+for parent_of, answered in [(lambda n: n - 1, COUNT - 1), (lambda n: 0 if n else -1, 1)]:
+    with open("list.mbox", "w") as mbox:
+        mbox.writelines(message(number, parent_of(number)) for number in range(COUNT))
+    report = subprocess.check_output([os.environ["PROGRAM"], "list.mbox"], text=True)
+    summary = report.partition("\n")[0]
+    assert summary.endswith(f": {2 * COUNT - answered} unanswered, {answered} answered, 0 withdrawn."), summary
+    listed = re.findall(r"^ +M\d+ .*?  <(\d+)@x>", report.partition("== THREADS ==")[2], re.M)
+    assert sorted(map(int, listed)) == list(range(COUNT))
