@@ -179,13 +179,15 @@ fn Debate.record_reply(edit self, place: Place, turn: Turn, target: Target) -> S
 const support = ["me too", "seconded", "i second", "same here", "i also object", "i share this"]
 const agreement = ["agreed", "agree", "i agree"]
 
-// "Agreed" may come from an editor who gives way, or from someone who objects too.
+// "Agreed" may come from an editor who gives way, or from someone who objects too. A question may
+// be a retort, or the chair asking for an answer.
 fn deed_of(reply: Paragraph) -> Deed {
   words = reply.words()
   if reply.lines[0].starts_with("+1")
       or support.any(phrase => words.starts_with(Words.of(phrase))) {
     :agrees
-  } else if agreement.any(phrase => words.starts_with(Words.of(phrase))) {
+  } else if reply.text().ends_with("?")
+      or agreement.any(phrase => words.starts_with(Words.of(phrase))) {
     :may_reply
   } else {
     :replies

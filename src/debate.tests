@@ -45,10 +45,11 @@ test "any reply answers an email that has just one point" {
   expect exchange("Hi all,\n\n{timer}\n\nCheers", reply) == ["ann, bob answered"]
 }
 
-test "quoting, agreeing and objecting too aren't answers" {
+test "quoting, asking, agreeing and objecting too aren't answers" {
   expect exchange(timer, each("Ann wrote:\n> {timer}", "> {timer}\n\nThanks"))
     == ["ann, bob passed_over"]
   expect exchange(timer, "> {timer}\n+1, it is.") == ["ann, bob supported"]
+  expect exchange(timer, "> {timer}\nCan somebody answer this?") == ["ann, bob unclear"]
   expect exchange(timer, "> {timer}\nI agree with Ann.") == ["ann, bob unclear"]
   expect exchange(timer, "> {timer}\n{cipher}") == ["ann, bob passed_over", "bob"]
 }
