@@ -207,3 +207,61 @@ test "a tag after Re: is noted if the parent doesn't have it" {
   mails = [message(2, "bob", [1], "No.", "Re: [OBJECTION] Timer")]
   expect courses(mails).is_empty() and doubts(mails) == [:tag_in_reply_subject]
 }
+
+// A debate that's made up from what its senders meant, so that the right outcome is known.
+table Member | address: Str {
+  ann        | "ann"
+  bob        | "bob"
+  cy         | "cy"
+}
+
+table Style | mark: Str {
+  plain     | "> "
+  nested    | ">> "
+  barred    | "| "
+}
+
+table Response | text: Str {
+  silence      | ""
+  answer       | "That's settled."
+  plus_one     | "+1"
+  withdrawal   | "[WITHDRAW]"
+}
+
+type Few = Int where 0 <= it <= 2
+data Quote { which: u8, style: Style, response: Response }
+data Post { sender: Member, parent: u8?, is_renamed: Bool, raises: Few, quotes: List<Quote> }
+
+fn objection_text(number: Int, mark: Str) -> Text {
+  "{mark}[OBJECTION] Requirement {number}\n{mark}can't be met.\n"
+}
+
+test "statuses match what the senders meant, however the threads are broken" (posts: List<Post>) {
+  var mails = List<Mail>(), authors = List<Member>(), expected = List<objection.Status>()
+  for at, post in posts {
+    earlier = authors.size
+    var text = ""
+    for _ in 0..post.raises {
+      text += objection_text(authors.size, "")
+      authors.push(post.sender)
+      expected.push(:unanswered)
+    }
+
+    for quote in if earlier > 0 { post.quotes } else { [] } {
+      number = Int(quote.which) % earlier
+      text += "\nSomebody wrote:\n{objection_text(number, quote.style.mark)}{quote.response.text}\n"
+      is_author = authors[number] == post.sender
+      if quote.response is :withdrawal and is_author { expected[number] = :withdrawn }
+      if quote.response is :answer and not is_author and expected[number] is :unanswered {
+        expected[number] = :answered
+      }
+    }
+
+    // The odd numbers are missing messages.
+    replies_to: List<Int> = if at > 0 and post.parent is some(n) { [Int(n) % (2 * at)] } else { [] }
+    subject = if post.is_renamed { "Topic {at}" } else { "Re: Comments" }
+    mails.push(message(2 * at, post.sender.address, replies_to, text, subject))
+  }
+
+  expect statuses(mails) == expected
+}

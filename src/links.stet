@@ -72,10 +72,12 @@ fn Links.place_missing(edit self, references: [Text], mail_count: Size) {
 
 // Joins each reply that leads back to no known message to the latest thread on its subject.
 fn Links.join_by_subject(edit self, mails: [Mail], subjects: [Subject]) {
-  var openers = Map<Text, Size>()
+  var openers = Map<Text, Size>(), seen_roots = Set<Size>()
   for item, subject in subjects {
-    if subject.key.is_empty() { continue }
-    if @detached_root(item, mails.size) is some(root) {
+    // Only a tree's first message places it, or earlier ones could end up below a later one.
+    if @detached_root(item, mails.size) is some(root)
+        and seen_roots.add(root)
+        and not subject.key.is_empty() {
       is_reply =
         subject.is_reply or subject.former_key is not none or not mails[item].references.is_empty()
       if not is_reply {
@@ -86,7 +88,7 @@ fn Links.join_by_subject(edit self, mails: [Mail], subjects: [Subject]) {
       }
     }
 
-    _ = openers.get_or_insert(subject.key, item)
+    if not subject.key.is_empty() { _ = openers.get_or_insert(subject.key, item) }
   }
 }
 

@@ -51,3 +51,11 @@ test "a new message on the same subject starts its own thread" {
     message(3, "cy", [], "", "Re: Last call"),
   ]) == "3~2"
 }
+
+test "a guess never puts a message below a later one" {
+  expect links_of([
+    message(2, "ann", [1], "", "Timer"),
+    message(3, "bob", [], "", "Jitter"),
+    message(4, "cy", [1], "", "Re: Jitter"),
+  ]) == "2>1 4>1"
+}
