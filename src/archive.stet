@@ -17,6 +17,13 @@ fn stands_for(whole: Mail, part: Mail) -> Bool {
 // Returns each message once, by date, with the undated ones last. The order of the input makes no
 // difference.
 pub fn merge(take mails: List<Mail>) -> List<Mail> {
+  // No message is lost, and none is made up.
+  claim every given in old mails {
+    any kept in result { stands_for(kept, given) }
+  }
+
+  claim every kept in result { (old mails).has(kept) }
+
   mails.sort_by(
     mail => (
       mail.sent?.ms() else Int.max_value(),
@@ -28,7 +35,13 @@ pub fn merge(take mails: List<Mail>) -> List<Mail> {
   )
 
   var merged = List<Mail>()
-  for mail in take mails {
+  for at, mail in mails {
+    invariant every given in mails[..at] {
+      any kept in merged { stands_for(kept, given) }
+    }
+
+    invariant every kept in merged { mails.has(kept) }
+
     if merged.last() is some(last) and stands_for(mail, last) { _ = merged.pop() }
     merged.push(mail)
   }

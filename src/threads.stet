@@ -19,9 +19,14 @@ pub type Threads {
   pub readonly forest: Forest,
   pub readonly starts: List<Size>,
 }
+  // Every message has exactly one node.
+  claim @forest.parents.size == @nodes.size
+  claim every index in 0..@mails.size { @nodes.count(node => node.entry == :present(index)) == 1 }
 
 // `mails` are in order of date.
 pub fn build(take mails: List<Mail>) -> Threads {
+  claim result.mails == old mails
+
   subjects = mails.map(mail => subject.parse(mail.subject))
   found = links.find(mails, subjects)
   order = forest.sorted_indexes(timeline(mails, found.links))
@@ -30,18 +35,36 @@ pub fn build(take mails: List<Mail>) -> Threads {
   for node, item in order { node_of[item] = node }
   tree = Forest.of(order.map(item => found.links[item].parent.map(parent => node_of[parent])))
 
-  nodes = order.map(item => Node {
-    entry: if item < mails.size {
-      :present(item)
-    } else {
-      :missing(found.missing_ids[item - mails.size])
-    },
-    is_guess: found.links[item].is_guess,
-    would_loop: found.links[item].would_loop,
-  })
-
+  nodes = nodes_of(order, found, mails.size)
   starts = split_by_subject(nodes, tree, subjects)
   Threads { mails, subjects, nodes, forest: tree, starts }
+}
+
+fn nodes_of(order: [Size], found: links.Links, mail_count: Size) -> List<Node> {
+  require mail_count <= order.size
+  claim result.size == order.size
+  claim every index in 0..mail_count {
+    result.count(node => node.entry == :present(index)) == order.count_of(index)
+  }
+
+  var nodes = List<Node>()
+  for at, item in order {
+    invariant nodes.size == at
+    invariant every index in 0..mail_count {
+      nodes.count(node => node.entry == :present(index)) == order[..at].count_of(index)
+    }
+
+    link = found.links[item]
+    entry: Entry = if item < mail_count {
+      :present(item)
+    } else {
+      :missing(found.missing_ids[item - mail_count])
+    }
+
+    nodes.push(Node { entry, is_guess: link.is_guess, would_loop: link.would_loop })
+  }
+
+  nodes
 }
 
 // Returns each item's time and depth, which sort it after its parent whatever its sender's clock
@@ -128,4 +151,9 @@ pub fn Threads.flaws(self) -> List<(Size, Flaw)> {
 }
 
 // Returns the nodes thread by thread, with each one followed by its replies.
-pub fn Threads.outline(self) -> List<Size> { @forest.outline(@starts) }
+pub fn Threads.outline(self) -> List<Size> {
+  claim result.size == @nodes.size
+  claim every node in 0..@nodes.size { result.count_of(node) == 1 }
+
+  @forest.outline(@starts)
+}
