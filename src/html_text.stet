@@ -4,6 +4,10 @@ import html
 const blocks = ["p", "li", "ul", "ol", "tr", "hr", "pre", "h1", "h2", "h3", "h4", "h5", "h6"]
 const unseen = ["style", "script", "title"]
 
+// A deeper quotation is still a quotation. Marking every level would make the text's size
+// quadratic.
+const max_marks = 100
+
 type Writer { text: Text = "", line: Text = "", depth: Size = 0 }
 
 pub fn convert(page: Str) -> Text {
@@ -50,7 +54,7 @@ fn Writer.break_at(edit self, name: Str) {
 }
 
 fn Writer.end_line(edit self) {
-  @text.add(">".repeat(@depth) + @line.words().list().join(" ") + "\n")
+  @text.add(">".repeat(min(@depth, max_marks)) + @line.words().list().join(" ") + "\n")
   @line.clear()
 }
 
@@ -59,4 +63,8 @@ test "blocks become paragraphs, and blockquotes become quotations" {
   expect convert(page).lines().filter(line => not line.trim_chars(">").is_empty())
     == ["A & B", "C", ">D", ">>E", "F", "G"]
   expect convert("<div>A</div><div><br></div><div>B</div>").trim() == "A\n\nB"
+}
+
+test "deep nesting doesn't blow up the text" {
+  expect convert("<blockquote>a".repeat(5000)).size < 5000 * 300
 }
