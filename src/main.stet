@@ -33,8 +33,10 @@ Options is cli.Cli {
 type BadInput { message: Text }
 
 fn read_file(path: Path, name: Str) -> List<Mail> {
-  mbox.split(io.read(path)).map(message => {
-    mail.parse(message) else fail BadInput { message: "{name}: this isn't mail" }
+  messages = mbox.split(io.read(path))
+  List.filled_by(messages.size, at => {
+    which = if messages.size == 1 { "this" } else { "message {at + 1}" }
+    mail.parse(messages[at]) else fail BadInput { message: "{name}: {which} isn't mail" }
   })
 }
 

@@ -21,6 +21,8 @@ test "input that can't be read stops the run" with scenarios {
   with_tool(() => {
     write_file("list/notes.txt", "Buy milk.")
     expect run_command("list") == refusal("list/notes.txt: this isn't mail")
+    write_file("torn.mbox", "From ann\nSubject: Hello\n\nFrom bob\nX-Status: read\n")
+    expect run_command("torn.mbox") == refusal("torn.mbox: message 2 isn't mail")
     expect run_command("gone") == refusal("gone: no such file or folder")
     expect run_command("").exit_code == 2
   })
