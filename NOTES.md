@@ -6,9 +6,10 @@
 - **What are the group's tags?** We take `[OBJECTION]` and `[WITHDRAW]`, and a group can name others.
 - **How can dates alone show that text has changed?** They can't. A draft may come with its text,
   which is then compared. With dates alone, we only say that a later draft exists.
-- **What is an answer?** Any reply to the point by somebody else, apart from plain agreement. Whether
-  it's a good answer is for the chair to judge. In doubt, the objection stays unanswered, because
-  overlooking one is the worse mistake.
+- **What is an answer?** Any reply to the point by somebody else, apart from agreement or a question.
+  Whether it's a good answer is for the chair to judge. In doubt, the objection stays unanswered,
+  because overlooking one is the worse mistake.
+- **When is the comment period?** We report on all of the mail that's given.
 
 ## Rules that must always hold
 1. Quoting an objection never raises it again.
@@ -18,3 +19,53 @@
 5. No thread loops back on itself.
 6. An objection that nobody else has answered, and that its author hasn't withdrawn, is listed as
    unanswered, even if the draft has changed.
+
+## Other rules
+Messages and threads
+- Two messages are one if they have the same id, sender and date, and one's text begins with the
+  other's. With no id, the subject and the text have to be the same.
+- Dates are shown and compared in UTC. A reply is read after its parent, whatever its date.
+- Attachments, attached messages and hidden files aren't read. Any other file that isn't mail stops
+  the run.
+- A reply that leads back to no known message joins the latest thread with its subject.
+- A loop of references is cut at its earliest message.
+- A new subject begins a new thread, but objections are followed across the split. Case, "Re:",
+  leading tags in brackets and "(was: …)" don't make a subject new.
+
+People
+- A person is an address, in any case. "Ann via List" is her X-Original-From, or else that name at
+  the list's address.
+- The author's name at another address, or an unknown sender, can neither answer nor withdraw.
+
+Objections
+- FORMAL OBJECTION, WITHDRAWN, WITHDRAWAL, OBJECTION WITHDRAWN and WITHDRAW OBJECTION are tags too.
+  A group's own tags of either kind replace the usual ones of that kind.
+- A tag may follow a bullet or a number. Without brackets, it has to begin with a capital.
+- An objection that's only a tag, or that ends in a colon, takes in the next paragraph.
+- A tag in the subject doesn't count after "Re:", if the parent has the same subject and tag, or if
+  the text has tags of that kind.
+- A quotation is marked by ">", "|" or "Ann>", or follows "Ann wrote:" or a copied header.
+- Repeating an objection of six words or more, counting its tag, is quoting it, unless the two are
+  written against different quotations. It's listed to check by hand.
+
+Answers and withdrawals
+- Each paragraph is a point, apart from greetings and signatures.
+- Words below a quotation answer the objection that it ends in. If it takes in other points too,
+  the reply has to quote that email in several parts.
+- Words at the top answer an email, or the part of it that's quoted below, only if all of that is one
+  objection and the subject hasn't changed.
+- A reply to a follow-up on an objection is a reply to the objection.
+- These only "may have answered": a reply to several points at once or to the paragraph after an
+  objection, one that begins "I agree" or ends in a question mark, and one that leads up to a new
+  objection. "+1" and "me too" support the objection.
+- Outside its thread, a quotation has to have five words, and the tag, the whole objection or the
+  author's name.
+- A withdrawal that could mean two of its sender's objections withdraws neither.
+
+Drafts
+- An objection is against the newest draft that was published by its day, unless it names an earlier
+  one, or quotes text that only an earlier one has.
+- It cites a section by number, in its text or else its subject, and a passage of three words or more
+  by quoting it. A passage that's in the draft twice isn't compared.
+- A section is compared with its subsections, and a passage with the rest of its sentences. Case and
+  punctuation count. Line breaks, pages, renumbering and a change that was taken back don't.
