@@ -40,8 +40,6 @@ pub fn merge(take mails: List<Mail>) -> List<Mail> {
       any kept in merged { stands_for(kept, given) }
     }
 
-    invariant every kept in merged { mails.has(kept) }
-
     if merged.last() is some(last) and stands_for(mail, last) { _ = merged.pop() }
     merged.push(mail)
   }

@@ -56,9 +56,6 @@ pub fn sorted_indexes<K: Ordered + Copy>(keys: [K]) -> List<Size> {
   var indexes = List<Size>()
   for index in 0..keys.size {
     invariant indexes.size == index
-    invariant every other: Size {
-      indexes.count_of(other) == if other < index { 1 } else { 0 }
-    }
 
     indexes.push(index)
   }

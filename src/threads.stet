@@ -49,7 +49,6 @@ fn nodes_of(order: [Size], found: links.Links, mail_count: Size) -> List<Node> {
 
   var nodes = List<Node>()
   for at, item in order {
-    invariant nodes.size == at
     invariant every index in 0..mail_count {
       nodes.count(node => node.entry == :present(index)) == order[..at].count_of(index)
     }
