@@ -51,8 +51,9 @@ with the later drafts. Without the `file` column, the report can only say that t
   whole email, are only tested.
 - The objections that are chosen for the unanswered list are exactly those with no recorded answer
   or withdrawal.
-- Merging files loses no message, and each merged message has exactly one place in the threads.
-  Splitting an mbox, dropping every duplicate and printing the report are only tested.
+- Merging files drops a message only for a copy that has its id, sender, date and all of its text.
+  Each merged message has exactly one place in the threads. Splitting an mbox, dropping every
+  duplicate and printing the report are only tested.
 
 ## What's checked on every run, or only tested
 Every reply is checked to come after its parent, and it's proved that threads which pass that check

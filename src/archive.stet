@@ -14,12 +14,18 @@ fn stands_for(whole: Mail, part: Mail) -> Bool {
     }
 }
 
+// What it takes for nothing of `given` to be lost.
+spec fn preserves(kept: Mail, given: Mail) -> Bool {
+  (kept.id, kept.sender.address, kept.sent) == (given.id, given.sender.address, given.sent)
+    and kept.text.starts_with(given.text)
+}
+
 // Returns each message once, by date, with the undated ones last. The order of the input makes no
 // difference.
 pub fn merge(take mails: List<Mail>) -> List<Mail> {
   // No message is lost, and none is made up.
   claim every given in old mails {
-    any kept in result { stands_for(kept, given) }
+    any kept in result { preserves(kept, given) }
   }
 
   claim every kept in result { (old mails).has(kept) }
@@ -37,7 +43,7 @@ pub fn merge(take mails: List<Mail>) -> List<Mail> {
   var merged = List<Mail>()
   for at, mail in mails {
     invariant every given in mails[..at] {
-      any kept in merged { stands_for(kept, given) }
+      any kept in merged { preserves(kept, given) }
     }
 
     if merged.last() is some(last) and stands_for(mail, last) { _ = merged.pop() }
