@@ -66,3 +66,112 @@ test "a name below a question doesn't make it an answer" {
   expect exchange(timer, "> {timer}\n\nCan an editor look at this?\nBob")
     == [timer, "bob unclear Can an editor look at this?"]
 }
+
+// A generated conversation, in which each post replies to an earlier one, and may raise objections.
+type Layout = unquoted | above_quotation | below_quotation | inline
+type Response = silence | answer | question | plus_one | agreement | withdrawal
+type Few = Int where 0 <= it <= 2
+type Opening = dashes | next_part | pgp | closing | full_name | first_name | dashed_name | thanks
+type Rest = nothing | job_title | disclaimer
+data SignOff { opening: Opening, rest: Rest, has_gap: Bool }
+
+data Post {
+  sender: Member,
+  parent: u8,
+  layout: Layout,
+  inline_at: u8,
+  response: Response,
+  raises: Few,
+  has_remark: Bool,
+  sign_off: SignOff?,
+  trims_courtesies: Bool,  // they're left out of the quotation
+}
+
+type Posts = List<Post> where it.size <= 6
+
+fn Response.text(self, number: Int) -> Text {
+  match self {
+    :silence => ""
+    :answer => "That's settled in draft {number}."
+    :question => "Can editor {number} look at this?"
+    :plus_one => "+1"
+    :agreement => "I agree, for reason {number}."
+    :withdrawal => "[WITHDRAW]"
+  }
+}
+
+fn SignOff.text(self, sender: Member) -> Text {
+  opening = match @opening {
+    :dashes => "-- "
+    :next_part => "-------------- next part --------------"
+    :pgp => "-----BEGIN PGP SIGNATURE-----"
+    :closing => "Best regards,"
+    :full_name => "{sender.full_name}"
+    :first_name => "{sender.first_name}"
+    :dashed_name => "-- {sender.first_name}"
+    :thanks => "Thanks, {sender.first_name}"
+  }
+
+  rest = match @rest {
+    :nothing => ""
+    :job_title => "\nPrincipal Engineer, Example Corp"
+    :disclaimer => "\n\nOrbit Networks\n\nThis email is confidential."
+  }
+
+  (if @has_gap { "\n\n" } else { "\n" }) + opening + rest
+}
+
+// Returns a post's paragraphs, given its parent's. Each courtesy is joined to one of those, so that
+// a reply is put in the same place with and without them.
+fn Post.paragraphs(self, number: Int, parent: [Text], is_polite: Bool) -> List<Text> {
+  quoted = if @layout is :unquoted { [] } else { parent.map(text => quote(text)) }
+  at = match @layout {
+    :unquoted | :above_quotation => 0
+    :below_quotation => quoted.size
+    :inline => Int(@inline_at) % (quoted.size + 1)
+  }
+
+  var own = List.filled_by(@raises, n => "[OBJECTION] Requirement {number}{n} can't be met.")
+  if @has_remark { own.push("There is a typo on page {number}.") }
+
+  var all = quoted[..at] + [@response.text(number)] + quoted[at..] + own
+  if is_polite and @sign_off is some(sign_off) {
+    last = if @layout is :above_quotation and own.is_empty() { 0 } else { all.size - 1 }
+    all[last] += sign_off.text(@sender)
+  }
+
+  all
+}
+
+fn quote(text: Str) -> Text { text.lines().map(line => "> {line}").join("\n") }
+
+fn conversation(posts: [Post], is_polite: Bool) -> List<Mail> {
+  var mails: List<Mail> = [email(1, :ann, [], timer)]
+  var plain: List<List<Text>> = [[timer]], sent: List<List<Text>> = [[timer]]
+  for post in posts {
+    number = mails.size + 1
+    parent = Int(post.parent) % mails.size
+    quoted = if post.trims_courtesies { plain[parent] } else { sent[parent] }
+    sent.push(post.paragraphs(number, quoted, is_polite))
+    plain.push(post.paragraphs(number, plain[parent], false))
+    mails.push(email(number, post.sender, [parent + 1], sent[number - 1].join("\n\n")))
+  }
+
+  mails
+}
+
+test "a conversation has the same story with and without its courtesies" (posts: Posts) {
+  expect story(conversation(posts, is_polite: true)) == story(conversation(posts, is_polite: false))
+}
+
+test "a sign-off isn't a point, wherever it's quoted" (sign_off: SignOff) {
+  objection = each(timer, "[OBJECTION] The timer is too short for us.")
+  signed = objection + sign_off.text(:ann)
+  reply = each(
+    email(3, :bob, [1], "{quote(signed)}\n\nFixed."),
+    email(3, :bob, [1, 2], "{quote(quote(signed))}\n\nFixed."),
+    email(3, :bob, [], "{quote(signed)}\n\nFixed."),
+    email(3, :bob, [], "Fixed.\n\n-----Original Message-----\nFrom: Ann Lee\n\n{signed}"),
+  )
+  expect story([email(1, :ann, [], signed), reply]) == [objection, "bob answered Fixed."]
+}
