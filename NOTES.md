@@ -9,6 +9,8 @@
 - **What is an answer?** Any reply to the point by somebody else, apart from agreement or a question.
   Whether it's a good answer is for the chair to judge. In doubt, the objection stays unanswered,
   because overlooking one is the worse mistake.
+- **Is a postscript a point?** A sign-off runs to the next quotation or tag, so a P.S. below one is
+  part of it, and answers nothing. But words under a quotation of the P.S. alone answer no objection.
 - **When is the comment period?** We report on all of the mail that's given.
 
 ## Rules that must always hold
@@ -19,6 +21,7 @@
 5. No thread loops back on itself.
 6. An objection that nobody else has answered, and that its author hasn't withdrawn, is listed as
    unanswered, even if the draft has changed.
+7. A sign-off at a message's end never changes an objection's status.
 
 ## Other rules
 Messages and threads
@@ -49,7 +52,11 @@ Objections
   written against different quotations. It's listed to check by hand.
 
 Answers and withdrawals
-- Each paragraph is a point, apart from greetings and signatures.
+- Each paragraph is a point, apart from greetings and sign-offs.
+- A sign-off begins at a line that's only `-- ` (with or without its space), Pipermail's "next part"
+  line, `-----BEGIN PGP SIGNATURE-----`, a common English closing with its comma, or the sender's name
+  or first name, perhaps after a dash or a closing. It runs to the next quotation or tag, and isn't
+  shown. In a quotation, the name is that of whoever is quoted.
 - Words below a quotation answer the objection that it ends in. If it takes in other points too,
   the reply has to quote that email in several parts.
 - Words at the top answer an email, or the part of it that's quoted below, only if all of that is one

@@ -1,16 +1,24 @@
 // Splits a message's text into paragraphs. Each is one point, unless it's only an aside.
 import unicode
+import ./courtesy
 import ./quoting
 import ./tags { Tag, Tags }
 import ./words { Words }
 
-// An aside makes no point: it's a greeting, a signature or a copied header. An attribution, such as
+// An aside makes no point: it's a greeting, a sign-off or a copied header. An attribution, such as
 // "Ann wrote:", is an aside that says whose words come next.
 pub type Role = prose | tagged(Tag) | aside | attribution
 
 // `depth` is 0 for the sender's own words, and more for a quotation.
 // `beside` is the quotation that an objection is written against, if it has one.
-pub data Paragraph { depth: Size, role: Role, lines: List<Text>, beside: Text? = none }
+// `uncut` has its words as they were written, if a courtesy has been cut from it.
+pub data Paragraph {
+  depth: Size,
+  role: Role,
+  lines: List<Text>,
+  beside: Text? = none,
+  uncut: Words? = none,
+}
 
 pub fn Paragraph.text(self) -> Text { @lines.join(" ").words().list().join(" ") }
 pub fn Paragraph.words(self) -> Words { Words.of(@lines.join(" ")) }
@@ -18,6 +26,16 @@ pub fn Paragraph.is_point(self) -> Bool { @role is :prose | :tagged(_) }
 
 pub fn Paragraph.has_tag(self, kind: tags.Kind) -> Bool {
   @role is :tagged(tag) and tag.kind == kind
+}
+
+// Returns the paragraph with only its lines from `start` to `end`.
+pub fn Paragraph.part(self, start: Size, end: Size) -> Paragraph {
+  Paragraph { ..self, lines: @lines[start..end], uncut: @uncut else @words() }
+}
+
+// Whether this is an attribution, or the header of a copied message.
+fn Paragraph.heads_quotation(self) -> Bool {
+  @role is :attribution or (@depth > 0 and @lines[0].starts_with("From:"))
 }
 
 // Whether this is an objection whose substance is still to come, as in "[OBJECTION] It says:".
@@ -28,8 +46,14 @@ pub fn Paragraph.introduces(self) -> Bool {
 }
 
 pub fn paragraphs(text: Str, sender_name: Str, tags: Tags) -> List<Paragraph> {
-  var found = split(quoting.lines(text), tags)
-  mark_asides(edit found, Words.of(sender_name))
+  var found = cut_sign_offs(split(quoting.lines(text), tags), sender_name)
+  for edit paragraph in found {
+    sender = Words.of(if paragraph.depth == 0 { sender_name } else { "" })
+    if paragraph.role is :prose and courtesy.is_all(paragraph.lines, sender) {
+      paragraph.role = :aside
+    }
+  }
+
   for at in 0..found.size {
     if found[at].has_tag(:objection) { found[at].beside = quotation_beside(found, at) }
   }
@@ -127,37 +151,36 @@ fn is_elision(line: Str) -> Bool {
   elisions.has(line) or (line.size < 16 and Words.of(line).is_one_of(["snip", "snipped"]))
 }
 
-fn mark_asides(edit found: [Paragraph], sender: Words) {
-  var signature_depth: Size? = none
-  for edit paragraph in found {
-    if paragraph.role is :tagged(_) or signature_depth != paragraph.depth { signature_depth = none }
-    if paragraph.lines[0] == "--" and paragraph.lines.size > 1 { signature_depth = paragraph.depth }
-    if paragraph.role is :prose
-        and (signature_depth is not none or is_courtesy(paragraph, sender)) {
-      paragraph.role = :aside
-    }
-  }
+// Follows a sign-off through a message's paragraphs. It runs to the next quotation or tag.
+pub type SignOff { depth: Size? = none }
+
+pub fn SignOff.new() -> SignOff { SignOff {} }
+
+// Returns the line from which the next paragraph is part of a sign-off by `author`, if it is.
+pub fn SignOff.find(edit self, paragraph: Paragraph, author: Str) -> Size? {
+  is_tagged = paragraph.role is :tagged(_)
+  if is_tagged or paragraph.heads_quotation() or @depth != paragraph.depth { @depth = none }
+  if @depth is not none { return 0 }
+  if paragraph.heads_quotation() { return none }
+
+  first = if is_tagged { 1 } else { 0 }
+  at = try courtesy.find_sign_off(paragraph.lines[first..], author)
+  @depth = paragraph.depth
+  first + at
 }
 
-const greetings = ["hi", "hello", "dear", "hey"]
+// Who signed a quotation isn't known until it has been traced, which is done in turns.stet.
+fn cut_sign_offs(take all: List<Paragraph>, sender_name: Str) -> List<Paragraph> {
+  var found = List<Paragraph>(), sign_off = SignOff()
+  for paragraph in take all {
+    at = sign_off.find(paragraph, if paragraph.depth == 0 { sender_name } else { "" }) else {
+      found.push(paragraph)
+      continue
+    }
 
-const closings = [
-  "regards", "best regards", "kind regards", "best", "best wishes", "cheers", "sincerely", "thanks",
-  "many thanks", "thank you",
-]
-
-fn is_courtesy(paragraph: Paragraph, sender: Words) -> Bool {
-  if paragraph.lines is [closing, name]
-      and Words.of(closing).is_one_of(closings)
-      and Words.of(name).count <= 2 {
-    return true
+    if at > 0 { found.push(paragraph.part(0, at)) }
+    found.push(Paragraph { depth: paragraph.depth, role: :aside, lines: paragraph.lines[at..] })
   }
 
-  paragraph.lines.all(line => {
-    words = Words.of(line)
-    first = words.text.words().first() else return true
-    is_greeting = words.count <= 3 and (line.ends_with(",") or greetings.has(first))
-    is_name = paragraph.depth == 0 and sender.contains(words)
-    is_greeting or is_name or words.is_one_of(closings) or line.starts_with("Sent from my ")
-  })
+  found
 }

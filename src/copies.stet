@@ -28,7 +28,9 @@ fn Debate.repeats_objection(self, paragraph: Paragraph) -> Bool {
     is_elsewhere = earlier.beside is some(one)
       and paragraph.beside is some(another)
       and Words.of(one) != Words.of(another)
-    not is_elsewhere and is_copy(words, earlier.words())
+    has_sign_off =
+      earlier.uncut is some(uncut) and uncut.starts_with(words) and words.contains(earlier.words())
+    not is_elsewhere and (is_copy(words, earlier.words()) or has_sign_off)
   })
 }
 
@@ -48,5 +50,6 @@ fn Debate.is_from(self, node: Size, previous: Paragraph?, paragraph: Paragraph) 
   joined = Words.of("{quoted.lines[quoted.lines.size - 1]} {paragraph.text()}")
   quoted.depth > 0
     and paragraph.lines.size == 1
+    and joined.count > words.count
     and not @sources.matches_in(node, joined).is_empty()
 }

@@ -73,6 +73,7 @@ fn Debate.read_message(edit self, place: Place, tags: Tags) {
       @sources.add(Source {
         node: place.node,
         words: paragraph.words(),
+        uncut: paragraph.uncut,
         topic,
         is_aside: not paragraph.is_point(),
         is_objection: paragraph.has_tag(:objection),

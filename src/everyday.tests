@@ -67,6 +67,37 @@ test "a name below a question doesn't make it an answer" {
     == [timer, "bob unclear Can an editor look at this?"]
 }
 
+test "a sign-off ends at the next quotation or tag" {
+  expect exchange(timer, "Regards,\nBob\n\n> {timer}\nFixed.\nBob\n{cipher}\nBob")
+    == [timer, "bob unclear Fixed.", cipher]
+  expect exchange(timer, "Bob\n\n{ann_wrote}\n{timer}\n\nFixed.") == [timer, "bob answered Fixed."]
+}
+
+test "in a quotation, only its own author's name begins a sign-off" {
+  first = "{timer}\n\nThanks, Bob.\n\nThere is a typo on page four."
+  expect exchange(first, "{quote(first)}\nFixed.") == [timer, "bob unclear Fixed."]
+}
+
+test "a reply to a postscript doesn't answer the objection" {
+  postscript = "P.S. There is a typo on page four."
+  expect exchange("{timer}\nAnn{each("\n", "\n\n")}{postscript}", "> {postscript}\nFixed.")
+    == [timer, "bob passed_over"]
+}
+
+test "a signed objection is still found when it's wrapped again or pasted" {
+  short = "[OBJECTION] The timer is too short for us."
+  reply = each("> {short} Ann Lee\nFixed.", "{short}\nAnn Lee\n\nFixed.")
+  expect exchange("{short}\nAnn Lee", reply) == [short, "bob answered Fixed."]
+}
+
+test "words under a quoted `-- ` aren't the end of that line" {
+  expect story([
+    email(1, :ann, [], timer),
+    email(2, :bob, [1], "+1\n-- "),
+    email(3, :cy, [2], "> +1\n> -- \n+1"),
+  ]) == [timer, "bob supported +1", "cy supported +1"]
+}
+
 // A generated conversation, in which each post replies to an earlier one, and may raise objections.
 type Layout = unquoted | above_quotation | below_quotation | inline
 type Response = silence | answer | question | plus_one | agreement | withdrawal

@@ -10,7 +10,15 @@ const min_words = 3
 const min_words_across_threads = 5
 
 // A paragraph that somebody wrote. `is_objection` is true of the tagged paragraph itself.
-pub data Source { node: Size, words: Words, topic: Topic, is_aside: Bool, is_objection: Bool }
+// `uncut` is the paragraph's, and lets a quotation run a point and its courtesy together.
+pub data Source {
+  node: Size,
+  words: Words,
+  uncut: Words? = none,
+  topic: Topic,
+  is_aside: Bool,
+  is_objection: Bool,
+}
 
 // The paragraphs of the messages so far. `by_run` only has those that have a topic.
 pub type Sources {
@@ -101,11 +109,14 @@ pub fn Sources.matches_in(self, node: Size, words: Words) -> List<Size> {
   ids = @by_node.get(node) else return []
   whole = ids.filter(id => @all[id].words == words)
   if not whole.is_empty() or words.count < min_words { return whole }
-  ids.filter(id => @all[id].words.contains(words))
+  within = ids.filter(id => @all[id].words.contains(words))
+  if not within.is_empty() { return within }
+  ids.filter(id => @all[id].uncut is some(uncut) and uncut.contains(words))
 }
 
 pub fn Sources.has_paragraph(self, node: Size, words: Words) -> Bool {
-  @by_node.get(node) is some(ids) and ids.any(id => @all[id].words == words)
+  @by_node.get(node) is some(ids)
+    and ids.any(id => @all[id].words == words or @all[id].uncut == words)
 }
 
 pub fn Sources.objections_containing(self, words: Words) -> List<Size> {

@@ -1,11 +1,12 @@
 // Reads a message as turns, each of which is a quotation and the sender's words below it.
-import ./body { Paragraph }
+import ./body { Paragraph, SignOff }
 import ./passages { Passage }
 import ./sources { Quoter, Sources }
 import ./threads { Threads }
 import ./words { Words }
 
-// A quoted point, and where it came from.
+// A quoted point, and where it came from. It has no passages if it was an aside where it was
+// written, as a postscript is. Words that are under nothing else then reply to no objection.
 pub data Quotation { paragraph: Paragraph, passages: List<Passage> }
 
 pub data Turn { quotations: List<Quotation> = [], own: List<Paragraph> = [] }
@@ -32,20 +33,45 @@ pub fn of_message(
     attributions: Words.of(attributions.map(paragraph => paragraph.text()).join(" ")),
   }
 
-  var turns = List<Turn>(), turn = Turn {}
+  var turns = List<Turn>(), turn = Turn {}, sign_off = SignOff()
+  var traced = Map<Size, Size>()  // the node that was last quoted at each depth
   for paragraph in paragraphs {
     if paragraph.depth == 0 {
       turn.own.push(paragraph)
-    } else if paragraph.is_point() {
-      found = sources.locate(threads, quoter, paragraph)
-      if found.is_empty() { continue }  // It was an aside where it was written.
-      if not turn.own.is_empty() { turns.push(replace(edit turn, Turn {})) }
-      turn.quotations.push(Quotation { paragraph, passages: found })
+      sign_off = SignOff()
+      continue
     }
+
+    found = if paragraph.is_point() { sources.locate(threads, quoter, paragraph) } else { [] }
+    if found.filter_map(passage => passage.source).first() is some(source) {
+      traced[paragraph.depth] = source
+    }
+
+    // Only the name of whoever is quoted signs off. Anybody else may write "Thanks, Bob".
+    author = traced.get(paragraph.depth) else ancestor(threads, node, paragraph.depth)
+    name = if author is some(source) { threads.mail_at(source).sender.name } else { "" }
+    signed_at = sign_off.find(paragraph, name)
+    if signed_at == 0 or not paragraph.is_point() { continue }
+
+    if not turn.own.is_empty() { turns.push(replace(edit turn, Turn {})) }
+    var quotation = Quotation { paragraph, passages: found }
+    if signed_at is some(at) {
+      quotation.paragraph = paragraph.part(0, at)
+      quotation.passages = sources.locate(threads, quoter, quotation.paragraph)
+    }
+
+    turn.quotations.push(quotation)
   }
 
   turns.push(turn)
   turns
+}
+
+// Returns the message that's `steps` replies above `node`, unless it's missing.
+fn ancestor(threads: Threads, node: Size, steps: Size) -> Size? {
+  var above = node
+  for _ in 0..steps { above = try threads.forest.parents[above] }
+  if threads.mail_index(above) is none { none } else { above }
 }
 
 // Returns the messages that are quoted in more than one turn, and so are answered point by point.
