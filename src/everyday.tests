@@ -98,6 +98,29 @@ test "words under a quoted `-- ` aren't the end of that line" {
   ]) == [timer, "bob supported +1", "cy supported +1"]
 }
 
+const typo = "There is a typo on page four."
+
+test "a reply to one item of a list doesn't answer another" {
+  expect exchange(
+    "1. {timer}\n2. {typo}\n3. {cipher}",
+    "{ann_wrote}\n> 1. {timer}\n> 2. {typo}\n\nFixed.\n\n> 3. {cipher}\n\nWe'll drop it.",
+  ) == ["1. {timer}", "bob unclear Fixed.", "3. {cipher}", "bob answered We'll drop it."]
+}
+
+test "items that are indented deeper stay in the objection" {
+  first = "- [OBJECTION] The timer fails in two ways."
+  expect story([
+    email(1, :ann, [], "{first}\n  - On a satellite link.\n  - On a busy radio link.\n- {typo}"),
+    email(2, :bob, [1], "> - {typo}\n\nFixed."),
+    email(3, :cy, [1], ">   - On a busy radio link.\n\nWe'll make it 30 seconds."),
+  ])
+    == [
+      "{first} - On a satellite link. - On a busy radio link.",
+      "bob unclear Fixed.",
+      "cy answered We'll make it 30 seconds.",
+    ]
+}
+
 // A generated conversation, in which each post replies to an earlier one, and may raise objections.
 type Layout = unquoted | above_quotation | below_quotation | inline
 type Response = silence | answer | question | plus_one | agreement | withdrawal
