@@ -229,3 +229,81 @@ test "a sign-off isn't a point, wherever it's quoted" (sign_off: SignOff) {
   )
   expect story([email(1, :ann, [], signed), reply]) == [objection, "bob answered Fixed."]
 }
+
+// A generated list. Its first item is an objection, and each later one may be.
+type Marker = dash | star | dot | bracket | section
+type Shape = short | long | wrapped | nested | colon
+data Item { is_tagged: Bool, shape: Shape, has_gap: Bool }
+data Listing { marker: Marker, first_number: u8, indent: Few, first: Shape, later: List<Item> }
+
+fn Marker.text(self, number: Int) -> Text {
+  match self {
+    :dash => "-"
+    :star => "*"
+    :dot => "{number}."
+    :bracket => "({number})"
+    :section => "3.{number}"
+  }
+}
+
+fn Listing.items(self) -> List<Item> {
+  var all: List<Item> = [Item { is_tagged: true, shape: @first, has_gap: false }]
+  all.extend(@later.first_items(4))
+  all
+}
+
+fn Listing.item_text(self, at: Size) -> Text {
+  item = @items()[at]
+  indent = " ".repeat(@indent)
+  tag = if item.is_tagged { "[OBJECTION] Clause {at} can't stay. " } else { "" }
+  "{indent}{@marker.text(Int(@first_number) + at)} {tag}" + match item.shape {
+    :short => "Typo{at}."
+    :long => "Page {at} is quite wrong."
+    :wrapped => "Page {at} is quite\nwrong about case {at}."
+    :nested =>
+      "Page {at} is wrong twice.\n{indent}   - Once in line {at}.\n{indent}   - And in note {at}."
+    :colon => "See page {at}:"
+  }
+}
+
+fn Listing.text(self, start: Size, end: Size) -> Text {
+  List
+    .filled_by(end - start, n => {
+      (if @items()[start + n].has_gap { "\n" } else { "" }) + @item_text(start + n)
+    })
+    .join("\n")
+    .trim_start_chars("\n")
+}
+
+// Returns the numbers of the objections that are answered, counting from 0, and how many there are.
+fn answered(mails: [Mail]) -> (List<Size>, Size) {
+  all = debate.follow(threads.build(mails), Tags()).objections
+  indexes = List<Size>.filled_by(all.size, index => index)
+  (indexes.filter(index => all[index].status() is :answered), all.size)
+}
+
+test "a reply answers an item only if it quotes just that one" (list: Listing, a: u8, b: u8) {
+  items = list.items()
+  start = Int(a) % items.size
+  end = start + 1 + Int(b) % (items.size - start)
+  expected: List<Size> = if end == start + 1 and items[start].is_tagged {
+    [items[..start].count(item => item.is_tagged)]
+  } else {
+    []
+  }
+
+  // The quotation may leave out the first line of an item that has more.
+  lines = quote(list.text(start, end)).lines().map(line => copy line)
+  trimmed = if items[start].shape is :wrapped | :nested { each(0, 1) } else { 0 }
+  expect answered([
+    email(1, :ann, [], list.text(0, items.size)),
+    email(2, :bob, [1], lines[trimmed..].join("\n") + "\n\nFixed."),
+  ]) == (expected, items.count(item => item.is_tagged))
+}
+
+test "the items of a pasted list don't answer each other" (list: Listing) {
+  text = list.text(0, list.items().size)
+  pasted = email(2, :bob, each<List<Int>>([], [1]), each("", "{ann_wrote}\n") + text)
+  expect answered([email(1, :ann, [], text), pasted])
+    == ([], list.items().count(item => item.is_tagged))
+}
