@@ -16,7 +16,8 @@
 ## Rules that must always hold
 1. Quoting an objection never raises it again.
 2. Only its author can withdraw an objection.
-3. A reply to one point doesn't answer the others in that email.
+3. A reply to one point doesn't answer the others in that email, with or without blank lines between
+   the items of its list.
 4. Every message appears once.
 5. No thread loops back on itself.
 6. An objection that nobody else has answered, and that its author hasn't withdrawn, is listed as
@@ -57,6 +58,10 @@ Answers and withdrawals
   line, `-----BEGIN PGP SIGNATURE-----`, a common English closing with its comma, or the sender's name
   or first name, perhaps after a dash or a closing. It runs to the next quotation or tag, and isn't
   shown. In a quotation, the name is that of whoever is quoted.
+- If an objection's tag follows a number or a bullet, each later item of that list, or of a list
+  around it, is a point, in a quotation too. Bullets don't continue a numbered list, nor numbers a
+  bulleted one. Untagged items that are indented deeper stay in the objection, up to a blank line.
+- In a list that has a pasted objection, the untagged items after it are quoted too.
 - Words below a quotation answer the objection that it ends in. If it takes in other points too,
   the reply has to quote that email in several parts.
 - Words at the top answer an email, or the part of it that's quoted below, only if all of that is one

@@ -1,6 +1,7 @@
 // Splits a message's text into paragraphs. Each is one point, unless it's only an aside.
 import unicode
 import ./courtesy
+import ./lists
 import ./quoting
 import ./tags { Tag, Tags }
 import ./words { Words }
@@ -11,12 +12,14 @@ pub type Role = prose | tagged(Tag) | aside | attribution
 
 // `depth` is 0 for the sender's own words, and more for a quotation.
 // `beside` is the quotation that an objection is written against, if it has one.
+// `is_later_item` says that it follows an objection in the same list.
 // `uncut` has its words as they were written, if a courtesy has been cut from it.
 pub data Paragraph {
   depth: Size,
   role: Role,
   lines: List<Text>,
   beside: Text? = none,
+  is_later_item: Bool = false,
   uncut: Words? = none,
 }
 
@@ -76,6 +79,8 @@ fn quotation_beside(all: [Paragraph], at: Size) -> Text? {
 fn split(lines: [quoting.Line], tags: Tags) -> List<Paragraph> {
   var found = List<Paragraph>(), is_after_blank = false
   var is_pasted = false  // the paragraph follows an attribution, but has no quotation marks
+  var item: lists.Marker? = none  // the latest in a list that has had an objection
+  var item_depth = 0
   for at, line in lines {
     text = unicode.trim(line.text)
     if text.is_empty() or (line.depth == 0 and is_elision(text)) {
@@ -85,8 +90,12 @@ fn split(lines: [quoting.Line], tags: Tags) -> List<Paragraph> {
 
     depth = if is_pasted and not is_after_blank { max(line.depth, 1) } else { line.depth }
     role = role_of(text, lines.get(at + 1)?.text else "", tags)
+    if line.depth != item_depth { item = none }
+    is_later_item =
+      item is some(earlier) and lists.marker(line.text) is some(marker) and marker.follows(earlier)
     if edit found.last() is some(last)
         and last.depth == depth
+        and not is_later_item
         and continues(last, role, line.text, is_after_blank) {
       last.lines.push(text)
     } else {
@@ -95,13 +104,32 @@ fn split(lines: [quoting.Line], tags: Tags) -> List<Paragraph> {
         and found.last() is some(last)
         and last.role is :attribution
         and last.depth == 0
-      found.push(Paragraph { depth: if is_pasted { 1 } else { line.depth }, role, lines: [text] })
+      paragraph = Paragraph {
+        depth: if is_pasted { 1 } else { line.depth },
+        role,
+        lines: [text],
+        is_later_item,
+      }
+
+      item = latest_item(item, paragraph, line.text)
+      item_depth = line.depth
+      found.push(paragraph)
     }
 
     is_after_blank = false
   }
 
   found
+}
+
+// Returns the item that the text is in once `paragraph` has begun, with `line`.
+fn latest_item(item: lists.Marker?, paragraph: Paragraph, line: Str) -> lists.Marker? {
+  if (paragraph.is_later_item or paragraph.has_tag(:objection))
+      and lists.marker(line) is some(marker) {
+    return marker
+  }
+
+  if lists.indent(line) > (try item).indent { item } else { none }
 }
 
 // Returns the role of a paragraph that begins with `line`.

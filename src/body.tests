@@ -52,3 +52,18 @@ test "wrapping doesn't turn a mention into a tag" {
   start = "Whatever the editors may say about it, I'm not about to send a"
   expect points("{start}\n[WITHDRAW] today.") == ["0 {start} [WITHDRAW] today."]
 }
+
+test "each item after an objection is a point, and so is an item of a list around it" {
+  expect points("1. Major\n   * [OBJECTION] A\n   * B\n2. Minor\n3. Nits")
+    == ["0 1. Major", "0! * [OBJECTION] A", "0 * B", "0 2. Minor", "0 3. Nits"]
+}
+
+test "a wrapped number or another list doesn't end an objection" {
+  rest = each("30 seconds.", "3.2 says so.", "- Here.", "\t2. Here.")
+  expect points("  1. [OBJECTION] See\n  {rest}") == ["0! 1. [OBJECTION] See {rest.trim()}"]
+}
+
+test "a list with no objection is one point" {
+  expect points("1. [OBJECTION] A\n\nNits:\n1. B\n2. C\n> - [OBJECTION] D\n- E\n- F")
+    == ["0! 1. [OBJECTION] A", "0 Nits: 1. B 2. C", "1! - [OBJECTION] D", "0 - E - F"]
+}

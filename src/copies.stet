@@ -17,6 +17,15 @@ fn Debate.mark_copies(edit self, place: Place, edit paragraphs: [Paragraph]) {
       paragraphs[at].depth = 1
     }
   }
+
+  // The items after a copied objection are other points, and not replies to it.
+  var objection_depth = 0
+  for edit paragraph in paragraphs {
+    if paragraph.has_tag(:objection) { objection_depth = paragraph.depth }
+    if paragraph.is_later_item and paragraph.role is :prose and objection_depth > 0 {
+      paragraph.depth = objection_depth
+    }
+  }
 }
 
 // The same words about two different passages of the draft are two objections.

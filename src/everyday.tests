@@ -121,6 +121,13 @@ test "items that are indented deeper stay in the objection" {
     ]
 }
 
+test "a short item in a trimmed quotation is another point only if it was one" {
+  first = "- [OBJECTION] The timer fails in two ways.\n  - Radio.\n  - Satellite.\n- Timer."
+  expect exchange(first, "> - [OBJECTION] [...] in two ways.\n>   - Satellite.\nFixed.")[1]
+    == "bob answered Fixed."
+  expect exchange(first, "> in two ways.\n> - Timer.\nFixed.")[1] == "bob unclear Fixed."
+}
+
 // A generated conversation, in which each post replies to an earlier one, and may raise objections.
 type Layout = unquoted | above_quotation | below_quotation | inline
 type Response = silence | answer | question | plus_one | agreement | withdrawal

@@ -1,5 +1,6 @@
 // Finds where quoted words came from.
 import ./body { Paragraph }
+import ./lists
 import ./mail { Person }
 import ./passages { Passage, Topic }
 import ./threads { Threads }
@@ -62,14 +63,33 @@ pub fn Sources.locate(self, threads: Threads, quoter: Quoter, quoted: Paragraph)
 
   // The quoter may have cut words out, or run two paragraphs together.
   unknown = Passage { depth: quoted.depth, topic: :other, source: none }
-  found = pieces(quoted).flat_map(piece => @find(threads, quoter, quoted, piece) else [unknown])
+  var found = List<Passage>()
+  for piece in pieces(quoted) {
+    words = Words.of(piece)
+
+    // A short piece is ignored, unless it's an item of a list that takes the quotation further.
+    if words.count >= min_words
+        or (lists.marker(piece) is not none
+          and found.last() is some(above)
+          and not @is_part_of(above, words)) {
+      found.append(@find(threads, quoter, quoted, words) else [unknown])
+    }
+  }
+
   if found.is_empty() { [unknown] } else { found }
 }
 
-fn pieces(quoted: Paragraph) -> List<Words> {
+fn pieces(quoted: Paragraph) -> List<Text> {
   var text = quoted.lines.join("\n")
   for elision in body.elisions { text = text.replace(elision, "\n") }
-  text.lines().map(piece => Words.of(piece)).filter(piece => piece.count >= min_words)
+  text.lines().map(piece => copy piece)
+}
+
+// Whether `words` are in the point that `passage` came from, and aren't a point of their own.
+fn Sources.is_part_of(self, passage: Passage, words: Words) -> Bool {
+  node = passage.source else return false
+  not @has_paragraph(node, words)
+    and @by_node[node].any(id => @all[id].topic == passage.topic and @all[id].words.contains(words))
 }
 
 // Looks in the parent first, then further up the thread, and then among all of the objections.
