@@ -128,6 +128,26 @@ test "a short item in a trimmed quotation is another point only if it was one" {
   expect exchange(first, "> in two ways.\n> - Timer.\nFixed.")[1] == "bob unclear Fixed."
 }
 
+test "a reminder doesn't answer the objection that it introduces, but new text does" {
+  expect story([
+    email(1, :ann, [], "{timer}\n\n{cipher}"),
+    email(2, :dee, [], "This one still has no answer:\n\n> {timer}"),
+    email(3, :bob, [1], "> {cipher}\n\nThe new text is:\n\n> Clients MUST use AES."),
+  ])
+    == [
+      timer,
+      "dee unclear This one still has no answer:",
+      "bob passed_over",
+      cipher,
+      "bob answered The new text is:",
+    ]
+}
+
+test "a heading doesn't answer the objection above it" {
+  expect exchange("{timer}\n\n{cipher}", "> {timer}\n\nOn the cipher:\n\n> {cipher}")
+    == [timer, "bob unclear On the cipher:", cipher, "bob passed_over"]
+}
+
 // A generated conversation, in which each post replies to an earlier one, and may raise objections.
 type Layout = unquoted | above_quotation | below_quotation | inline
 type Response = silence | answer | question | plus_one | agreement | withdrawal
