@@ -334,3 +334,39 @@ test "the items of a pasted list don't answer each other" (list: Listing) {
   expect answered([email(1, :ann, [], text), pasted])
     == ([], list.items().count(item => item.is_tagged))
 }
+
+// A generated reply, which quotes each of Ann's objections in turn.
+type Remark = silence | answer | new_text | earlier_words
+type Excerpt = whole | trimmed | attributed | with_draft | pasted
+data Step { is_introduced: Bool, excerpt: Excerpt, remark: Remark }
+
+// After a silence there has to be a heading, or the reply would be under two objections at once.
+fn Step.text(self, number: Size, objection: Str, previous: Step?) -> Text {
+  needs_heading = previous?.remark == :silence
+  lead = if @is_introduced or needs_heading { "Now for number {number}:\n\n" } else { "" }
+  quotation = match @excerpt {
+    :whole => "> {objection}"
+    :trimmed => "> {objection.trim_prefix("[OBJECTION] ")}"
+    :attributed => "{ann_wrote}\n> {objection}"
+    :with_draft => "> > Some words of the draft.\n> {objection}"
+    :pasted => "{objection}"
+  }
+
+  lead + quotation + match @remark {
+    :silence => ""
+    :answer => "\n\nFixed."
+    :new_text => "\n\nThe new text is:\n\n> Clients MUST wait.\n\nIt's in the next draft."
+    :earlier_words => "\n\nCy has the fix:\n\n> I'd make it optional."
+  }
+}
+
+test "words that introduce an objection answer none" (first: Step, second: Step, third: Step) {
+  steps = [first, second, third][..each(1, 2, 3)]
+  objections = List.filled_by(steps.size, at => "[OBJECTION] Requirement {at} can't be met by us.")
+  parts = List.filled_by(steps.size, at => steps[at].text(at, objections[at], steps.get(at - 1)))
+  expect answered([
+    email(1, :ann, [], objections.join("\n\n")),
+    email(2, :ann, [1], "> {objections[0]}\nI'd make it optional."),
+    email(3, :bob, [2], parts.join("\n\n")),
+  ]).0 == List<Size>.filled_by(steps.size, at => at).filter(at => steps[at].remark is not :silence)
+}
