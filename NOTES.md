@@ -11,6 +11,8 @@
   because overlooking one is the worse mistake.
 - **Is a postscript a point?** A sign-off runs to the next quotation or tag, so a P.S. below one is
   part of it, and answers nothing. But words under a quotation of the P.S. alone answer no objection.
+- **Which words does a colon end?** Those of its paragraph. An earlier paragraph is still a reply, so
+  a reminder of two paragraphs counts as an answer. So does one above a quoted follow-up.
 - **When is the comment period?** We report on all of the mail that's given.
 
 ## Rules that must always hold
@@ -68,8 +70,9 @@ Answers and withdrawals
   objection and the subject hasn't changed.
 - A reply to a follow-up on an objection is a reply to the objection.
 - These only "may have answered": a reply to several points at once or to the paragraph after an
-  objection, one that begins "I agree" or ends in a question mark, and one that leads up to a new
-  objection. "+1" and "me too" support the objection.
+  objection, one that begins "I agree" or ends in a question mark, one that leads up to a new
+  objection, and one that ends in a colon directly above a quoted objection or its attribution. "+1"
+  and "me too" support the objection.
 - Outside its thread, a quotation has to have five words, and the tag, the whole objection or the
   author's name.
 - A withdrawal that could mean two of its sender's objections withdraws neither.

@@ -53,7 +53,7 @@ fn Debate.read_message(edit self, place: Place, tags: Tags) {
   var latest: Size? = none  // the objection that the sender may still be writing about
   for at, turn in all {
     if turn.passages().any(passage => passage.source is not none) { latest = none }
-    var reply_to = @record_reply(place, turn, targets[at])
+    var reply_to = @record_reply(place, turn, all.get(at + 1), targets[at])
     for paragraph in turn.own {
       var topic: Topic = :other
       if @raise(place, paragraph) is some(raised) {
@@ -163,18 +163,26 @@ fn Debate.target_of_top(self, place: Place, below: [Passage]) -> Target {
 }
 
 // Records the words that begin a turn, and returns the objection that they're clearly about.
-fn Debate.record_reply(edit self, place: Place, turn: Turn, target: Target) -> Size? {
+fn Debate.record_reply(edit self, place: Place, turn: Turn, next: Turn?, target: Target) -> Size? {
   reply =
     try turn.own.first_where(paragraph => paragraph.role is :prose or paragraph.has_tag(:objection))
   if reply.role is not :prose { return none }
 
-  // Words that lead up to another objection may only introduce it.
-  is_clear = target.is_clear and not turn.own.any(paragraph => paragraph.has_tag(:objection))
-  for index in target.objections {
-    @record(place, index, if is_clear { deed_of(reply) } else { :may_reply }, reply.text())
-  }
+  // Words that lead up to another objection, whether it's new or quoted, may only introduce it.
+  introduced = introduced_by(reply, turn, next)
+  is_clear = target.is_clear
+    and not turn.own.any(paragraph => paragraph.has_tag(:objection))
+    and (introduced is none or introduced?.topic == :about(target.objections[0]))
+  deed = if is_clear { deed_of(reply, is_reminder: introduced is not none) } else { :may_reply }
+  for index in target.objections { @record(place, index, deed, reply.text()) }
 
   if is_clear { target.objections[0] } else { none }
+}
+
+// Returns the quoted objection that `reply` is directly above, if it ends in a colon.
+fn introduced_by(reply: Paragraph, turn: Turn, next: Turn?) -> Passage? {
+  is_last = turn.own.last_where(paragraph => paragraph.is_point()) == reply
+  if is_last and reply.text().ends_with(":") { (try next).opening_objection() } else { none }
 }
 
 const support = ["me too", "seconded", "i second", "same here", "i also object", "i share this"]
@@ -182,12 +190,13 @@ const agreement = ["agreed", "agree", "i agree"]
 
 // "Agreed" may come from an editor who gives way, or from someone who objects too. A question may
 // be a retort, or the chair asking for an answer.
-fn deed_of(reply: Paragraph) -> Deed {
+fn deed_of(reply: Paragraph, is_reminder: Bool) -> Deed {
   words = reply.words()
   if reply.lines[0].starts_with("+1")
       or support.any(phrase => words.starts_with(Words.of(phrase))) {
     :agrees
-  } else if reply.text().ends_with("?")
+  } else if is_reminder
+      or reply.text().ends_with("?")
       or agreement.any(phrase => words.starts_with(Words.of(phrase))) {
     :may_reply
   } else {

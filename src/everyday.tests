@@ -148,6 +148,24 @@ test "a heading doesn't answer the objection above it" {
     == [timer, "bob unclear On the cipher:", cipher, "bob passed_over"]
 }
 
+test "a reply to a reminder answers its objection, and a reply to a heading answers none" {
+  first = email(1, :ann, [], "{timer}\n\n{cipher}")
+  reminder = email(2, :dee, [1], "This one is still open:\nDee\n\n> {timer}")
+  expect answered([first, reminder]) == ([], 2)
+  expect answered([first, reminder, email(3, :bob, [2], "> This one is still open:\nFixed.")])
+    == ([0], 2)
+  expect answered([
+    first,
+    email(2, :dee, [1], "> {timer}\nOn the cipher:\n> {cipher}"),
+    email(3, :bob, [2], "> On the cipher:\nFixed."),
+  ]) == ([], 2)
+}
+
+test "a heading may introduce an objection whose message is missing" {
+  expect exchange(timer, "> {timer}\nOn the cipher:\n> {cipher}")
+    == [timer, "bob unclear On the cipher:"]
+}
+
 // A generated conversation, in which each post replies to an earlier one, and may raise objections.
 type Layout = unquoted | above_quotation | below_quotation | inline
 type Response = silence | answer | question | plus_one | agreement | withdrawal

@@ -5,7 +5,8 @@
 pub type Topic = about(Size) | near(Size) | other
 
 // `depth` is how deeply it's quoted, and `source` is the node that it came from, if that was found.
-pub data Passage { depth: Size, topic: Topic, source: Size? }
+// `is_objection` is true of an objection's own words, and not of the replies that are about it.
+pub data Passage { depth: Size, topic: Topic, source: Size?, is_objection: Bool = false }
 
 pub fn Topic.objection(self) -> Size? {
   match self {

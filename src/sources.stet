@@ -52,9 +52,12 @@ pub fn Sources.points_of(self, node: Size) -> List<Passage> {
 }
 
 fn Sources.passages_of(self, ids: [Size], depth: Size) -> List<Passage> {
-  ids
-    .filter(id => not @all[id].is_aside)
-    .map(id => Passage { depth, topic: @all[id].topic, source: @all[id].node })
+  ids.filter(id => not @all[id].is_aside).map(id => Passage {
+    depth,
+    topic: @all[id].topic,
+    source: @all[id].node,
+    is_objection: @all[id].is_objection,
+  })
 }
 
 // Returns the points that a quoted paragraph takes in, in order.
@@ -62,7 +65,13 @@ pub fn Sources.locate(self, threads: Threads, quoter: Quoter, quoted: Paragraph)
   if @find(threads, quoter, quoted, quoted.words()) is some(whole) { return whole }
 
   // The quoter may have cut words out, or run two paragraphs together.
-  unknown = Passage { depth: quoted.depth, topic: :other, source: none }
+  unknown = Passage {
+    depth: quoted.depth,
+    topic: :other,
+    source: none,
+    is_objection: quoted.has_tag(:objection),
+  }
+
   var found = List<Passage>()
   for piece in pieces(quoted) {
     words = Words.of(piece)

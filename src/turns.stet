@@ -18,6 +18,14 @@ pub fn Turn.passages(self) -> List<Passage> {
 pub fn Turn.has_points(self) -> Bool { @own.any(paragraph => paragraph.is_point()) }
 pub fn Turn.is_inline(self) -> Bool { not @quotations.is_empty() and @has_points() }
 
+// Returns the objection that the turn's quotation begins with, perhaps below what it quotes itself.
+pub fn Turn.opening_objection(self) -> Passage? {
+  quoted = @passages()
+  if (try quoted.first()).is_objection { return quoted[0] }
+  outermost = try quoted.min_by(passage => passage.depth)
+  if outermost.is_objection { outermost } else { none }
+}
+
 pub fn of_message(
   paragraphs: [Paragraph],
   node: Size,
