@@ -62,11 +62,6 @@ test "the objector's sign-off isn't a point, and a reply is shown without its ow
   ) == [timer, "bob answered We'll make it 30 seconds."]
 }
 
-test "a name below a question doesn't make it an answer" {
-  expect exchange(timer, "> {timer}\n\nCan an editor look at this?\nBob")
-    == [timer, "bob unclear Can an editor look at this?"]
-}
-
 test "a sign-off ends at the next quotation or tag" {
   expect exchange(timer, "Regards,\nBob\n\n> {timer}\nFixed.\nBob\n{cipher}\nBob")
     == [timer, "bob unclear Fixed.", cipher]
@@ -164,6 +159,14 @@ test "a reply to a reminder answers its objection, and a reply to a heading answ
 test "a heading may introduce an objection whose message is missing" {
   expect exchange(timer, "> {timer}\nOn the cipher:\n> {cipher}")
     == [timer, "bob unclear On the cipher:"]
+}
+
+test "a greeting or a name doesn't make an answer of +1 or a question" {
+  expect story([
+    email(1, :ann, [], timer),
+    email(2, :cy, [1], "Hi Ann,\n+1\n\n{ann_wrote}\n> {timer}"),
+    email(3, :bob, [1], "> {timer}\n\nCan an editor look at this?\nBob"),
+  ]) == [timer, "cy supported +1", "bob unclear Can an editor look at this?"]
 }
 
 // A generated conversation, in which each post replies to an earlier one, and may raise objections.
