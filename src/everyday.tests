@@ -177,6 +177,16 @@ type Opening = dashes | next_part | pgp | closing | full_name | first_name | das
 type Rest = nothing | job_title | disclaimer
 data SignOff { opening: Opening, rest: Rest, has_gap: Bool }
 
+table Greeting | text: Str {
+  hi           | "Hi Ann,"
+  lower_case   | "hi ann"
+  hello        | "Hello!"
+  name         | "Ann,"
+  group        | "All,"
+  two_people   | "Dear Ann and Bob,"
+  time_of_day  | "Good morning, everyone,"
+}
+
 data Post {
   sender: Member,
   parent: u8,
@@ -185,6 +195,9 @@ data Post {
   response: Response,
   raises: Few,
   has_remark: Bool,
+  greeting: Greeting?,
+  greets_first: Bool,  // at the message's start, and not above its response
+  has_gap: Bool,       // below the greeting
   sign_off: SignOff?,
   trims_courtesies: Bool,  // they're left out of the quotation
 }
@@ -237,6 +250,11 @@ fn Post.paragraphs(self, number: Int, parent: [Text], is_polite: Bool) -> List<T
   if @has_remark { own.push("There is a typo on page {number}.") }
 
   var all = quoted[..at] + [@response.text(number)] + quoted[at..] + own
+  if is_polite and @greeting is some(greeting) {
+    first = if @greets_first { 0 } else { at }
+    all[first] = greeting.text + (if @has_gap { "\n\n" } else { "\n" }) + all[first]
+  }
+
   if is_polite and @sign_off is some(sign_off) {
     last = if @layout is :above_quotation and own.is_empty() { 0 } else { all.size - 1 }
     all[last] += sign_off.text(@sender)
@@ -264,6 +282,23 @@ fn conversation(posts: [Post], is_polite: Bool) -> List<Mail> {
 
 test "a conversation has the same story with and without its courtesies" (posts: Posts) {
   expect story(conversation(posts, is_polite: true)) == story(conversation(posts, is_polite: false))
+}
+
+test "a reply means the same after any greeting, and wherever its first line ends" {
+  (start, act) = each(
+    ("+1", "supported"),
+    ("Me too", "supported"),
+    ("Seconded", "supported"),
+    ("Agreed", "unclear"),
+    ("I agree", "unclear"),
+    ("No", "answered"),
+    ("Good point", "answered"),
+  )
+  reply = "{start},{each(" ", "\n")}I've measured it."
+  shown = "{start}, I've measured it."
+  expect exchange(timer, reply) == [timer, "bob {act} {shown}"]
+  expect exchange(timer, "{each(Greeting.all).text}\n{reply}") == [timer, "bob {act} {shown}"]
+  expect exchange(timer, "Hi Ann, {shown}") == [timer, "bob {act} Hi Ann, {shown}"]
 }
 
 test "a sign-off isn't a point, wherever it's quoted" (sign_off: SignOff) {
