@@ -24,7 +24,7 @@
 5. No thread loops back on itself.
 6. An objection that nobody else has answered, and that its author hasn't withdrawn, is listed as
    unanswered, even if the draft has changed.
-7. A sign-off at a message's end never changes an objection's status.
+7. A greeting at a message's start, or a sign-off at its end, never changes an objection's status.
 
 ## Other rules
 Messages and threads
@@ -56,6 +56,8 @@ Objections
 
 Answers and withdrawals
 - Each paragraph is a point, apart from greetings and sign-offs.
+- A greeting above a reply isn't shown. It's a line such as "Hi Ann" or "Ann and Bob,", but not
+  "Yes,". One on the reply's own line, as in "Hi Ann, I agree", is shown but changes nothing.
 - A sign-off begins at a line that's only `-- ` (with or without its space), Pipermail's "next part"
   line, `-----BEGIN PGP SIGNATURE-----`, a common English closing with its comma, or the sender's name
   or first name, perhaps after a dash or a closing. It runs to the next quotation or tag, and isn't

@@ -36,6 +36,10 @@ pub fn Paragraph.part(self, start: Size, end: Size) -> Paragraph {
   Paragraph { ..self, lines: @lines[start..end], uncut: @uncut else @words() }
 }
 
+fn Paragraph.aside(self, start: Size, end: Size) -> Paragraph {
+  Paragraph { depth: @depth, role: :aside, lines: @lines[start..end] }
+}
+
 // Whether this is an attribution, or the header of a copied message.
 fn Paragraph.heads_quotation(self) -> Bool {
   @role is :attribution or (@depth > 0 and @lines[0].starts_with("From:"))
@@ -49,7 +53,7 @@ pub fn Paragraph.introduces(self) -> Bool {
 }
 
 pub fn paragraphs(text: Str, sender_name: Str, tags: Tags) -> List<Paragraph> {
-  var found = cut_sign_offs(split(quoting.lines(text), tags), sender_name)
+  var found = cut_greetings(cut_sign_offs(split(quoting.lines(text), tags), sender_name))
   for edit paragraph in found {
     sender = Words.of(if paragraph.depth == 0 { sender_name } else { "" })
     if paragraph.role is :prose and courtesy.is_all(paragraph.lines, sender) {
@@ -207,7 +211,32 @@ fn cut_sign_offs(take all: List<Paragraph>, sender_name: Str) -> List<Paragraph>
     }
 
     if at > 0 { found.push(paragraph.part(0, at)) }
-    found.push(Paragraph { depth: paragraph.depth, role: :aside, lines: paragraph.lines[at..] })
+    found.push(paragraph.aside(at, paragraph.lines.size))
+  }
+
+  found
+}
+
+// A greeting comes before its writer's other words, so none is looked for in their next paragraph.
+fn cut_greetings(take all: List<Paragraph>) -> List<Paragraph> {
+  var found = List<Paragraph>()
+  for paragraph in take all {
+    is_opening = paragraph.role is :prose
+      and not (found.last() is some(last) and last.depth == paragraph.depth and last.role is :prose)
+    size = paragraph.lines.size
+    at = if is_opening {
+      paragraph.lines.find_where(line => not courtesy.is_greeting(line)) else size
+    } else {
+      0
+    }
+
+    if at == 0 {
+      found.push(paragraph)
+      continue
+    }
+
+    found.push(paragraph.aside(0, at))
+    if at < size { found.push(paragraph.part(at, size)) }
   }
 
   found

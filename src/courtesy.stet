@@ -3,6 +3,21 @@ import unicode
 import ./words { Words }
 
 const greetings = ["hi", "hello", "dear", "hey"]
+const times_of_day = ["good morning", "good afternoon", "good evening"]
+
+// Besides names, a greeting may have these words.
+const greeting_words = [
+  "morning", "afternoon", "evening", "there", "and", "of", "the", "all", "everyone",
+  "everybody", "folks", "friends", "colleagues", "team", "list", "working", "group", "members",
+  "chair", "chairs", "editor", "editors", "authors",
+]
+
+// These can stand before a comma as a name does, but they begin the reply itself.
+const openers = [
+  "yes", "no", "ok", "okay", "sure", "right", "true", "correct", "indeed", "agreed", "agree",
+  "seconded", "fixed", "done", "accepted", "rejected", "noted", "sorry", "well", "so", "but",
+  "however", "also", "actually", "unfortunately", "first", "in", "on", "for", "with",
+]
 
 const closings = [
   "regards", "best regards", "kind regards", "warm regards", "warmest regards", "with regards",
@@ -18,12 +33,41 @@ pub fn is_all(lines: [Text], sender: Words) -> Bool {
   lines.all(line => {
     words = Words.of(line)
     first = words.text.words().first() else return true
-    is_greeting = words.count <= 3 and (line.ends_with(",") or greetings.has(first))
-    is_greeting
+    (words.count <= 3 and (line.ends_with(",") or greetings.has(first)))
       or sender.contains(words)
       or words.is_one_of(closings)
       or line.starts_with("Sent from my ")
   })
+}
+
+const punctuation = ascii_set(",.!:")
+
+// Whether a line only greets or names its readers, as "Hi Ann" and "Ann and Bob," do. This is
+// stricter than `is_all`, since the line may instead begin the sentence that's below it.
+pub fn is_greeting(line: Str) -> Bool {
+  is_hello = says_hello(line)
+  if not is_hello and not line.ends_with(",") { return false }
+  words = line.words().map(word => word.trim_chars(punctuation))
+  for at, word in words {
+    initial = word.chars.first() else continue
+    lower = word.lower_ascii()
+    if not unicode.is_letter(initial) or openers.has(lower) { return false }
+    may_be_name = at == 0 or (is_hello and words.size == 2) or not unicode.is_lower(initial)
+    if not may_be_name and not greeting_words.has(lower) { return false }
+  }
+
+  true
+}
+
+fn says_hello(line: Str) -> Bool {
+  first = (line.words().first() else return false).trim_chars(punctuation).lower_ascii()
+  greetings.has(first) or (first == "good" and Words.of(line).first(2).is_one_of(times_of_day))
+}
+
+// Drops a greeting that's on the same line as a reply, as in "Hi Ann, I agree."
+pub fn after_greeting(text: Str) -> Str {
+  (start, some(rest)) = text.cut_in(punctuation) else return text
+  if says_hello(start) and is_greeting(start) { rest.trim_start() } else { text }
 }
 
 fn is_closing(text: Str) -> Bool { Words.of(text).is_one_of(closings) }

@@ -2,6 +2,7 @@
 part copies, subject_tags, withdrawals
 
 import ./body { Paragraph }
+import ./courtesy
 import ./mail { Person }
 import ./objection { Deed, Objection }
 import ./passages { Passage, Topic }
@@ -191,12 +192,13 @@ const agreement = ["agreed", "agree", "i agree"]
 // "Agreed" may come from an editor who gives way, or from someone who objects too. A question may
 // be a retort, or the chair asking for an answer.
 fn deed_of(reply: Paragraph, is_reminder: Bool) -> Deed {
-  words = reply.words()
-  if reply.lines[0].starts_with("+1")
-      or support.any(phrase => words.starts_with(Words.of(phrase))) {
+  whole = reply.text()
+  text = courtesy.after_greeting(whole)
+  words = Words.of(text)
+  if text.starts_with("+1") or support.any(phrase => words.starts_with(Words.of(phrase))) {
     :agrees
   } else if is_reminder
-      or reply.text().ends_with("?")
+      or text.ends_with("?")
       or agreement.any(phrase => words.starts_with(Words.of(phrase))) {
     :may_reply
   } else {

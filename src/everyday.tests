@@ -93,6 +93,15 @@ test "words under a quoted `-- ` aren't the end of that line" {
   ]) == [timer, "bob supported +1", "cy supported +1"]
 }
 
+test "a sign-off is found below words that the parent also wrote" {
+  expect story([
+    email(1, :ann, [], timer),
+    email(2, :cy, [1], "+1\n\nThanks, Cy"),
+    email(3, :bob, [2], "+1\n> +1\n>\n> Thanks, Cy"),
+    email(4, :dee, [3], "> +1\n> > +1\n> >\n> > Thanks, Cy\nFixed."),
+  ]).last() == "dee answered Fixed."
+}
+
 const typo = "There is a typo on page four."
 
 test "a reply to one item of a list doesn't answer another" {
@@ -251,7 +260,7 @@ fn Post.paragraphs(self, number: Int, parent: [Text], is_polite: Bool) -> List<T
 
   var all = quoted[..at] + [@response.text(number)] + quoted[at..] + own
   if is_polite and @greeting is some(greeting) {
-    first = if @greets_first { 0 } else { at }
+    first = if @greets_first or @response is :silence { 0 } else { at }
     all[first] = greeting.text + (if @has_gap { "\n\n" } else { "\n" }) + all[first]
   }
 

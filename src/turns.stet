@@ -51,7 +51,11 @@ pub fn of_message(
     }
 
     found = if paragraph.is_point() { sources.locate(threads, quoter, paragraph) } else { [] }
-    if found.filter_map(passage => passage.source).first() is some(source) {
+
+    // Words that are quoted twice over aren't the parent's, even if it wrote the same, such as
+    // "+1".
+    if found.filter_map(passage => passage.source).first() is some(source)
+        and (paragraph.depth == 1 or source != quoter.parent) {
       traced[paragraph.depth] = source
     }
 
