@@ -37,6 +37,10 @@ fn story(mails: [Mail]) -> List<Text> {
   })
 }
 
+fn doubts(mails: [Mail]) -> List<debate.Doubt> {
+  debate.follow(threads.build(mails), Tags()).notes.map(note => note.doubt)
+}
+
 // Ann sends `first`, and Bob replies with `reply`.
 fn exchange(first: Str, reply: Str) -> List<Text> {
   story([email(1, :ann, [], first), email(2, :bob, [1], reply)])
@@ -176,6 +180,15 @@ test "a greeting or a name doesn't make an answer of +1 or a question" {
     email(2, :cy, [1], "Hi Ann,\n+1\n\n{ann_wrote}\n> {timer}"),
     email(3, :bob, [1], "> {timer}\n\nCan an editor look at this?\nBob"),
   ]) == [timer, "cy supported +1", "bob unclear Can an editor look at this?"]
+}
+
+test "a numbered summary doesn't raise its objections again" {
+  mails = [
+    email(1, :ann, [], "{timer}\n\n{cipher}"),
+    email(2, :dee, [], "Still open:\n\n1. {timer}\n2. {cipher}"),
+  ]
+  expect story(mails) == [timer, "dee unclear Still open:", cipher, "dee unclear Still open:"]
+  expect doubts(mails) == [:repeated, :repeated]
 }
 
 // A generated conversation, in which each post replies to an earlier one, and may raise objections.
