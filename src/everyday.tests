@@ -448,3 +448,31 @@ test "words that introduce an objection answer none" (first: Step, second: Step,
     email(3, :bob, [2], parts.join("\n\n")),
   ]).0 == List<Size>.filled_by(steps.size, at => at).filter(at => steps[at].remark is not :silence)
 }
+
+data Numbering { marker: Marker, number: u8 }
+
+fn numbered(numbering: Numbering?, text: Str) -> Text {
+  Numbering { marker, number } = numbering else return text
+  "{marker.text(number)} {text}"
+}
+
+test "a quotation is the same objection, however either is numbered" (
+  written: Numbering?,
+  quoted: Numbering?,
+) {
+  start = "[OBJECTION] The timer is"
+  objection = "{start} too short for us."
+  reply = each(
+    numbered(quoted, objection),
+    "> {numbered(quoted, objection)}",
+    "> {numbered(quoted, start)} [...] too short for us.",
+    "> {numbered(quoted, start)} too\nshort for us.",
+  )
+  mails = [
+    email(1, :ann, [], numbered(written, objection)),
+    email(2, :bob, [1], "{reply}\n\nFixed."),
+    email(3, :cy, [], "{each("", "> ")}{numbered(quoted, objection)}\n\nDone."),
+  ]
+  expect story(mails) == [numbered(written, objection), "bob answered Fixed.", "cy answered Done."]
+  expect not doubts(mails).has(:only_quoted)
+}
