@@ -16,7 +16,7 @@
 - **When is the comment period?** We report on all of the mail that's given.
 
 ## Rules that must always hold
-1. Quoting an objection never raises it again.
+1. Quoting an objection never raises it again, however the quotation is numbered.
 2. Only its author can withdraw an objection.
 3. A reply to one point doesn't answer the others in that email, with or without blank lines between
    the items of its list.
@@ -51,8 +51,8 @@ Objections
 - A tag in the subject doesn't count after "Re:", if the parent has the same subject and tag, or if
   the text has tags of that kind.
 - A quotation is marked by ">", "|" or "Ann>", or follows "Ann wrote:" or a copied header.
-- Repeating an objection of six words or more, counting its tag, is quoting it, unless the two are
-  written against different quotations. It's listed to check by hand.
+- Repeating an objection of six words or more, counting its tag but not a number before that, is
+  quoting it, unless the two are written against different quotations. It's listed to check by hand.
 
 Answers and withdrawals
 - Each paragraph is a point, apart from greetings and sign-offs.

@@ -24,8 +24,14 @@ pub data Paragraph {
 }
 
 pub fn Paragraph.text(self) -> Text { @lines.join(" ").words().list().join(" ") }
-pub fn Paragraph.words(self) -> Words { Words.of(@lines.join(" ")) }
+pub fn Paragraph.words(self) -> Words { Words.of(@wording()) }
 pub fn Paragraph.is_point(self) -> Bool { @role is :prose | :tagged(_) }
+
+// Returns the lines that quotations are matched by. Whoever quotes a tag may number it differently.
+pub fn Paragraph.wording(self) -> Text {
+  all = @lines.join("\n")
+  if @role is :tagged(_) { tags.without_marker(all) } else { all }
+}
 
 pub fn Paragraph.has_tag(self, kind: tags.Kind) -> Bool {
   @role is :tagged(tag) and tag.kind == kind

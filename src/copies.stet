@@ -56,7 +56,8 @@ fn Debate.is_from(self, node: Size, previous: Paragraph?, paragraph: Paragraph) 
   words = paragraph.words()
   if words.count >= min_same_words and @sources.has_paragraph(node, words) { return true }
   quoted = previous else return false
-  joined = Words.of("{quoted.lines[quoted.lines.size - 1]} {paragraph.text()}")
+  wording = quoted.wording()
+  joined = Words.of("{wording.cut_last('\n').1 else wording} {paragraph.text()}")
   quoted.depth > 0
     and paragraph.lines.size == 1
     and joined.count > words.count

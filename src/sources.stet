@@ -89,7 +89,7 @@ pub fn Sources.locate(self, threads: Threads, quoter: Quoter, quoted: Paragraph)
 }
 
 fn pieces(quoted: Paragraph) -> List<Text> {
-  var text = quoted.lines.join("\n")
+  var text = quoted.wording()
   for elision in body.elisions { text = text.replace(elision, "\n") }
   text.lines().map(piece => copy piece)
 }

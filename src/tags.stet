@@ -44,9 +44,12 @@ pub fn Tags.ambiguous_name(self) -> Text? {
 
 pub fn plain_name(name: Str) -> Text { name.trim_chars(name_edges).lower_ascii() }
 
+// Drops the bullet or the number that may come before a tag.
+pub fn without_marker(line: Str) -> Str { line.trim_start_chars(list_marks) }
+
 // Reads the tag that begins a line, or that follows its bullet or number.
 pub fn Tags.leading(self, line: Str) -> Tag? {
-  text = line[line.bytes.skip(0, list_marks)..]
+  text = without_marker(line)
   if text.strip_prefix("[") is some(opened) {
     (inside, rest) = opened.cut(']')
     return @named(inside, try rest)
