@@ -55,7 +55,7 @@ Objections
   quoting it, unless the two are written against different quotations. It's listed to check by hand.
 
 Answers and withdrawals
-- Each paragraph is a point, apart from greetings and sign-offs.
+- Each paragraph is a point, apart from greetings, sign-offs and the header of a PGP signed message.
 - A greeting above a reply isn't shown. It's a line such as "Hi Ann" or "Ann and Bob,", but not
   "Yes,". One on the reply's own line, as in "Hi Ann, I agree", is shown but changes nothing.
 - A sign-off begins at a line that's only `-- ` (with or without its space), Pipermail's "next part"

@@ -153,7 +153,7 @@ fn role_of(line: Str, next: Str, tags: Tags) -> Role {
     return :attribution
   }
 
-  is_rule = line == "--" or line.starts_with("_____")
+  is_rule = line is "--" | "-----BEGIN PGP SIGNED MESSAGE-----" or line.starts_with("_____")
   if is_rule or quoting.is_history_banner(line) or quoting.field_name(line) == "from" {
     :aside
   } else {

@@ -40,7 +40,7 @@ pub fn is_all(lines: [Text], sender: Words) -> Bool {
   })
 }
 
-const punctuation = ascii_set(",.!:")
+const punctuation = ascii_set(",.!:-&")
 
 // Whether a line only greets or names its readers, as "Hi Ann" and "Ann and Bob," do. This is
 // stricter than `is_all`, since the line may instead begin the sentence that's below it.
@@ -48,11 +48,14 @@ pub fn is_greeting(line: Str) -> Bool {
   is_hello = says_hello(line)
   if not is_hello and not line.ends_with(",") { return false }
   words = line.words().map(word => word.trim_chars(punctuation))
+
+  // Any word or two may follow "Hi", unless a comma shows that the greeting is over.
+  is_short = is_hello and words.size <= (if line.trim_suffix(",").has(',') { 2 } else { 3 })
   for at, word in words {
     initial = word.chars.first() else continue
     lower = word.lower_ascii()
     if not unicode.is_letter(initial) or openers.has(lower) { return false }
-    may_be_name = at == 0 or (is_hello and words.size == 2) or not unicode.is_lower(initial)
+    may_be_name = at == 0 or is_short or not unicode.is_lower(initial)
     if not may_be_name and not greeting_words.has(lower) { return false }
   }
 
@@ -64,9 +67,11 @@ fn says_hello(line: Str) -> Bool {
   greetings.has(first) or (first == "good" and Words.of(line).first(2).is_one_of(times_of_day))
 }
 
+const pauses = ascii_set(",.!:")
+
 // Drops a greeting that's on the same line as a reply, as in "Hi Ann, I agree."
 pub fn after_greeting(text: Str) -> Str {
-  (start, some(rest)) = text.cut_in(punctuation) else return text
+  (start, some(rest)) = text.cut_in(pauses) else return text
   if says_hello(start) and is_greeting(start) { rest.trim_start() } else { text }
 }
 
@@ -106,6 +111,13 @@ fn is_signed(line: Str, name: Str) -> Bool {
   if lead.is_empty() { return text == line or line[0] is not 'a'..='z' }
   lead.chars.all(c => c is '-' | '–' | '—' | ' ')
     or (is_closing(lead) and not lead[lead.size - 1].is_letter())
+}
+
+test "a greeting has only names, or a word or two after its hello" {
+  expect is_greeting(each("Hi Ann -", "Hi Ann & Bob,", "Hi you two,", "Dear Dr. Lee,", "Ann, Bob,"))
+  expect not is_greeting(
+    each("Hi, me too", "Hi, +1", "Hello messages are short,", "In TLS,", "Ann")
+  )
 }
 
 test "a sign-off is a closing with its comma, or the author's name" {

@@ -66,6 +66,12 @@ test "the objector's sign-off isn't a point, and a reply is shown without its ow
   ) == [timer, "bob answered We'll make it 30 seconds."]
 }
 
+test "the header that comes with a PGP signature isn't an answer" {
+  header = "-----BEGIN PGP SIGNED MESSAGE-----\nHash: SHA256"
+  expect exchange(timer, "{header}\n\n+1\n-----BEGIN PGP SIGNATURE-----\n\niQEzBAEBCAAdFiEE")
+    == [timer, "bob supported +1"]
+}
+
 test "a sign-off ends at the next quotation or tag" {
   expect exchange(timer, "Regards,\nBob\n\n> {timer}\nFixed.\nBob\n{cipher}\nBob")
     == [timer, "bob unclear Fixed.", cipher]
