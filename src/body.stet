@@ -46,6 +46,11 @@ fn Paragraph.aside(self, start: Size, end: Size) -> Paragraph {
   Paragraph { depth: @depth, role: :aside, lines: @lines[start..end] }
 }
 
+pub fn Paragraph.is_courtesy(self, sender: Words) -> Bool {
+  @role is :prose
+    and courtesy.is_polite_only(@lines, if @depth == 0 { sender } else { Words.of("") })
+}
+
 // Whether this is an attribution, or the header of a copied message.
 fn Paragraph.heads_quotation(self) -> Bool {
   @role is :attribution or (@depth > 0 and @lines[0].starts_with("From:"))
@@ -60,11 +65,9 @@ pub fn Paragraph.introduces(self) -> Bool {
 
 pub fn paragraphs(text: Str, sender_name: Str, tags: Tags) -> List<Paragraph> {
   var found = cut_greetings(cut_sign_offs(split(quoting.lines(text), tags), sender_name))
+  sender = Words.of(sender_name)
   for edit paragraph in found {
-    sender = Words.of(if paragraph.depth == 0 { sender_name } else { "" })
-    if paragraph.role is :prose and courtesy.is_all(paragraph.lines, sender) {
-      paragraph.role = :aside
-    }
+    if paragraph.is_courtesy(sender) { paragraph.role = :aside }
   }
 
   for at in 0..found.size {

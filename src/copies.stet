@@ -56,10 +56,11 @@ fn Debate.is_from(self, node: Size, previous: Paragraph?, paragraph: Paragraph) 
   words = paragraph.words()
   if words.count >= min_same_words and @sources.has_paragraph(node, words) { return true }
   quoted = previous else return false
+  if quoted.depth == 0 { return false }
+  if @sources.has_aside(node, words) { return true }  // It's the sign-off of what was pasted.
   wording = quoted.wording()
   joined = Words.of("{wording.cut_last('\n').1 else wording} {paragraph.text()}")
-  quoted.depth > 0
-    and paragraph.lines.size == 1
+  paragraph.lines.size == 1
     and joined.count > words.count
     and not @sources.matches_in(node, joined).is_empty()
 }

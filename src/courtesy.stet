@@ -28,7 +28,7 @@ const closings = [
 ]
 
 // Whether a paragraph is nothing but politeness. `sender` has no words if it's a quotation.
-pub fn is_all(lines: [Text], sender: Words) -> Bool {
+pub fn is_polite_only(lines: [Text], sender: Words) -> Bool {
   if lines is [closing, name] and is_closing(closing) and Words.of(name).count <= 2 { return true }
   lines.all(line => {
     words = Words.of(line)
@@ -43,7 +43,7 @@ pub fn is_all(lines: [Text], sender: Words) -> Bool {
 const punctuation = ascii_set(",.!:-&")
 
 // Whether a line only greets or names its readers, as "Hi Ann" and "Ann and Bob," do. This is
-// stricter than `is_all`, since the line may instead begin the sentence that's below it.
+// stricter than `is_polite_only`, since the line may instead begin the sentence that's below it.
 pub fn is_greeting(line: Str) -> Bool {
   is_hello = says_hello(line)
   if not is_hello and not line.ends_with(",") { return false }

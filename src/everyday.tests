@@ -95,6 +95,17 @@ test "a signed objection is still found when it's wrapped again or pasted" {
   expect exchange("{short}\nAnn Lee", reply) == [short, "bob answered Fixed."]
 }
 
+test "a pasted sign-off doesn't answer the objection that it was pasted with" {
+  signed = "{timer}\n\nAnn Lee\nOrbit Networks"
+  expect exchange(signed, each("", "{ann_wrote}\n") + signed) == [timer, "bob passed_over"]
+}
+
+test "the thanks above a quoted name aren't a point" {
+  signed = "{timer}\n\nThanks\nAnn\nOrbit Networks"
+  expect story([email(1, :ann, [], signed), email(2, :bob, [], "{quote(signed)}\nFixed.")])
+    == [timer, "bob answered Fixed."]
+}
+
 test "words under a quoted `-- ` aren't the end of that line" {
   expect story([
     email(1, :ann, [], timer),

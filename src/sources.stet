@@ -148,6 +148,10 @@ pub fn Sources.has_paragraph(self, node: Size, words: Words) -> Bool {
     and ids.any(id => @all[id].words == words or @all[id].uncut == words)
 }
 
+pub fn Sources.has_aside(self, node: Size, words: Words) -> Bool {
+  @by_node.get(node) is some(ids) and ids.any(id => @all[id].is_aside and @all[id].words == words)
+}
+
 pub fn Sources.objections_containing(self, words: Words) -> List<Size> {
   @matches_anywhere(words)
     .filter(id => @all[id].is_objection)

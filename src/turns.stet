@@ -65,13 +65,14 @@ pub fn of_message(
     signed_at = sign_off.find(paragraph, name)
     if signed_at == 0 or not paragraph.is_point() { continue }
 
-    if not turn.own.is_empty() { turns.push(replace(edit turn, Turn {})) }
     var quotation = Quotation { paragraph, passages: found }
     if signed_at is some(at) {
       quotation.paragraph = paragraph.part(0, at)
+      if quotation.paragraph.is_courtesy(Words.of(name)) { continue }
       quotation.passages = sources.locate(threads, quoter, quotation.paragraph)
     }
 
+    if not turn.own.is_empty() { turns.push(replace(edit turn, Turn {})) }
     turn.quotations.push(quotation)
   }
 
