@@ -41,43 +41,54 @@ pub fn of_message(
     attributions: Words.of(attributions.map(paragraph => paragraph.text()).join(" ")),
   }
 
-  var turns = List<Turn>(), turn = Turn {}, sign_off = SignOff()
-  var traced = Map<Size, Size>()  // the node that was last quoted at each depth
+  var turns = List<Turn>(), turn = Turn {}, tracer = Tracer { threads, sources, quoter }
   for paragraph in paragraphs {
     if paragraph.depth == 0 {
       turn.own.push(paragraph)
-      sign_off = SignOff()
-      continue
+      tracer.sign_off = SignOff()
+    } else if tracer.quotation(paragraph) is some(quotation) {
+      if not turn.own.is_empty() { turns.push(replace(edit turn, Turn {})) }
+      turn.quotations.push(quotation)
     }
-
-    found = if paragraph.is_point() { sources.locate(threads, quoter, paragraph) } else { [] }
-
-    // Words that are quoted twice over aren't the parent's, even if it wrote the same, such as
-    // "+1".
-    if found.filter_map(passage => passage.source).first() is some(source)
-        and (paragraph.depth == 1 or source != quoter.parent) {
-      traced[paragraph.depth] = source
-    }
-
-    // Only the name of whoever is quoted signs off. Anybody else may write "Thanks, Bob".
-    author = traced.get(paragraph.depth) else ancestor(threads, node, paragraph.depth)
-    name = if author is some(source) { threads.mail_at(source).sender.name } else { "" }
-    signed_at = sign_off.find(paragraph, name)
-    if signed_at == 0 or not paragraph.is_point() { continue }
-
-    var quotation = Quotation { paragraph, passages: found }
-    if signed_at is some(at) {
-      quotation.paragraph = paragraph.part(0, at)
-      if quotation.paragraph.is_courtesy(Words.of(name)) { continue }
-      quotation.passages = sources.locate(threads, quoter, quotation.paragraph)
-    }
-
-    if not turn.own.is_empty() { turns.push(replace(edit turn, Turn {})) }
-    turn.quotations.push(quotation)
   }
 
   turns.push(turn)
   turns
+}
+
+// Traces a message's quoted paragraphs, in order.
+type Tracer {
+  threads: read Threads,
+  sources: read Sources,
+  quoter: Quoter,
+  sign_off: SignOff = SignOff(),
+  traced: Map<Size, Size> = Map(),  // the node that was last quoted at each depth
+}
+
+// Returns the point that a paragraph quotes, without any sign-off.
+fn Tracer.quotation(edit self, paragraph: Paragraph) -> Quotation? {
+  found = if paragraph.is_point() { @locate(paragraph) } else { [] }
+
+  // What's quoted twice over isn't the parent's, even if that also says "+1".
+  if found.filter_map(passage => passage.source).first() is some(source)
+      and (paragraph.depth == 1 or source != @quoter.parent) {
+    @traced[paragraph.depth] = source
+  }
+
+  // Only the name of whoever is quoted signs off. Anybody else may write "Thanks, Bob".
+  author = @traced.get(paragraph.depth) else ancestor(@threads, @quoter.node, paragraph.depth)
+  name = if author is some(node) { @threads.mail_at(node).sender.name } else { "" }
+  signed_at = @sign_off.find(paragraph, name)
+  if signed_at == 0 or not paragraph.is_point() { return none }
+
+  end = signed_at else return Quotation { paragraph, passages: found }
+  point = paragraph.part(0, end)
+  if point.is_courtesy(Words.of(name)) { return none }
+  Quotation { paragraph: point, passages: @locate(point) }
+}
+
+fn Tracer.locate(self, quoted: Paragraph) -> List<Passage> {
+  @sources.locate(@threads, @quoter, quoted)
 }
 
 // Returns the message that's `steps` replies above `node`, unless it's missing.
