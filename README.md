@@ -11,6 +11,11 @@ That prints [example/report.txt](example/report.txt), where O1 is an objection a
 Read its section "To check by hand" too. It has what the program wouldn't guess at, such as an
 objection that survives only in a quotation.
 
+**Read the answered objections too.** No rule can tell every answer from other words. A greeting, a
+sign-off, "+1", a question and a line that introduces a quoted objection aren't answers. But other
+words in reply to an objection count as one, such as a disclaimer with no sign-off above it, a nudge,
+or support in unusual words.
+
 The exit code is 0 after a report, 2 for bad input, and 3 if the report couldn't be written.
 
 ## What it reads
@@ -60,5 +65,8 @@ Every reply is checked to come after its parent, and it's proved that threads wh
 can't loop. Cutting the loops in bad headers, so that they do pass, is tested on generated tangles.
 
 The rest is tested: restoring and splitting threads, comparing drafts, and whole debates, which are
-generated and compared with what their senders meant. The tests use made-up mail, and no real list's
-archive. 100,000 messages (200 MB) take 10 to 20 seconds and about 1 GB of memory.
+generated and compared with what their senders meant. Generated mail also tests that greetings and
+sign-offs change nothing, that a reply to one item of a list answers no other, that introducing an
+objection doesn't answer it, and that a quotation may be numbered in any way. The tests use made-up
+mail, and no real list's archive. 100,000 messages (200 MB) take up to 20 seconds and about 1 GB of
+memory.
