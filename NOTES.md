@@ -57,7 +57,8 @@ Objections
 Answers and withdrawals
 - Each paragraph is a point, apart from greetings, sign-offs and the header of a PGP signed message.
 - A greeting above a reply isn't shown. It's a line such as "Hi Ann" or "Ann and Bob,", but not
-  "Yes,". One on the reply's own line, as in "Hi Ann, I agree", is shown but changes nothing.
+  "Yes," or "Ann:". One on the reply's own line, as in "Hi Ann, I agree", is shown but changes
+  nothing. A whole paragraph of up to three words that begins with "Hi" is only a greeting.
 - A sign-off begins at a line that's only `-- ` (with or without its space), Pipermail's "next part"
   line, `-----BEGIN PGP SIGNATURE-----`, a common English closing with its comma, or the sender's name
   or first name, perhaps after a dash or a closing. It runs to the next quotation or tag, and isn't
