@@ -20,7 +20,7 @@
 2. Only its author can withdraw an objection.
 3. A reply to one point doesn't answer the others in that email, with or without blank lines between
    the items of its list.
-4. Every message appears once.
+4. Every message appears once, and the order of the files makes no difference.
 5. No thread loops back on itself.
 6. An objection that nobody else has answered, and that its author hasn't withdrawn, is listed as
    unanswered, even if the draft has changed.
@@ -30,6 +30,8 @@
 Messages and threads
 - Two messages are one if they have the same id, sender and date, and one's text begins with the
   other's. With no id, the subject and the text have to be the same.
+- The copy with the most text is kept. If the text and the subject are the same, it's an undamaged
+  one, and then the one with the most references.
 - Dates are shown and compared in UTC. A reply is read after its parent, whatever its date.
 - Attachments, attached messages and hidden files aren't read. Any other file that isn't mail stops
   the run.

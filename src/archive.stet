@@ -14,6 +14,23 @@ fn stands_for(whole: Mail, part: Mail) -> Bool {
     }
 }
 
+// Puts a message's copies side by side, with the one to keep last. Every field has to be in the
+// key, or the order of the files would choose between two copies.
+fn sort_key(mail: Mail) -> (Int, Bool, Str, Str, Str, Str, Bool, Int, [Text], Str) {
+  (
+    mail.sent?.micros() else Int.max_value(),
+    mail.id is not none,
+    mail.id else "",
+    mail.sender.address,
+    mail.text,
+    mail.subject,
+    not mail.is_damaged,
+    mail.references.size,
+    mail.references,
+    mail.sender.name,
+  )
+}
+
 // What it takes for nothing of `given` to be lost.
 spec fn preserves(kept: Mail, given: Mail) -> Bool {
   (kept.id, kept.sender.address, kept.sent) == (given.id, given.sender.address, given.sent)
@@ -30,15 +47,7 @@ pub fn merge(take mails: List<Mail>) -> List<Mail> {
 
   claim every kept in result { (old mails).has(kept) }
 
-  mails.sort_by(
-    mail => (
-      mail.sent?.ms() else Int.max_value(),
-      mail.id else "",
-      mail.sender.address[..],
-      mail.text[..],
-      mail.subject[..],
-    )
-  )
+  mails.sort_by(mail => sort_key(mail))
 
   var merged = List<Mail>()
   for at, mail in mails {

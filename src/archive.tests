@@ -1,3 +1,5 @@
+import random
+import ./mail { Person }
 import ./samples { message }
 
 test "a message that's in two files is kept once, with the most text" {
@@ -15,4 +17,85 @@ test "different messages are kept, even with the same id or none" {
     Mail { ..message(1, "bob", [], "Hello"), id: first.id },
   )
   expect merge([second, first, second, first]) == [first, second]
+}
+
+test "of two copies with the same text, the more complete one is kept" {
+  whole = message(2, "bob", [0, 1], "Hi")
+  poorer = each(Mail { ..whole, references: ["1"] }, Mail { ..whole, is_damaged: true })
+  expect merge([whole, poorer]) == [whole] and merge([poorer, whole]) == [whole]
+}
+
+// A generated copy of a message. There are few of each part, so that copies often match.
+type Two = Int where 0 <= it <= 1
+
+table Wording | text: Str {
+  blank       | ""
+  short       | "Hello"
+  with_footer | "Hello\n____\nwg mailing list"
+  longer      | "Hello again"
+  unrelated   | "Hi"
+}
+
+data Record {
+  id: Two?,
+  sender: Two,
+  hour: Two?,
+  wording: Wording,
+  is_prefixed: Bool,
+  is_named: Bool,
+  references: List<Two>,
+  is_damaged: Bool,
+}
+
+fn Record.mail(self) -> Mail {
+  Mail {
+    id: @id.map(id => "{id}"),
+    sender: Person { name: if @is_named { "Ann" } else { "" }, address: "ann{@sender}" },
+    sent: @hour.map(hour => Moment.from_seconds(3600 * hour)),
+    subject: if @is_prefixed { "[wg] Comments" } else { "Comments" },
+    references: @references.map(id => "{id}"),
+    text: @wording.text,
+    is_damaged: @is_damaged,
+  }
+}
+
+// Whether two records are of one message, by the rule in NOTES.md.
+fn is_one_message(one: Mail, another: Mail) -> Bool {
+  if (one.id, one.sender.address, one.sent) != (another.id, another.sender.address, another.sent) {
+    return false
+  }
+
+  if one.id is none {
+    return one.subject == another.subject and one.text == another.text
+  }
+
+  one.text.starts_with(another.text) or another.text.starts_with(one.text)
+}
+
+test "each message is kept once, with all of its text, in order of date" (records: List<Record>) {
+  mails = records.map(record => record.mail())
+  merged = merge(mails)
+  expect merged.map(kept => kept.sent?.ms() else Int.max_value()).is_sorted()
+  for kept in merged {
+    expect mails.has(kept) and merged.count(other => is_one_message(kept, other)) == 1
+  }
+
+  for given in mails {
+    expect merged.any(kept => is_one_message(kept, given) and kept.text.size >= given.text.size)
+  }
+}
+
+test "neither the order of the mail nor repeating it makes a difference" (
+  records: List<Record>,
+  seed: u64,
+) {
+  // Each record has a twin that differs only in what the list may rewrite.
+  mails = records.flat_map(record => {
+    twin = Record { ..records[0], id: record.id, sender: record.sender, hour: record.hour }
+    [record.mail(), Record { ..twin, wording: record.wording }.mail()]
+  })
+
+  var shuffled = mails + mails[..mails.size / 2], rng = random.new(seed)
+  rng.shuffle(edit shuffled)
+  expect merge(shuffled) == merge(mails)
 }
