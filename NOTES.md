@@ -29,7 +29,7 @@
 ## Other rules
 Messages and threads
 - Two messages are one if they have the same id, sender and date, and one's text begins with the
-  other's. With no id, the subject and the text have to be the same.
+  other's. With no id, the subject and the text have to be the same. Line endings don't count.
 - The copy with the most text is kept. If the text and the subject are the same, it's an undamaged
   one, and then the one with the most references.
 - Dates are shown and compared in UTC. A reply is read after its parent, whatever its date.

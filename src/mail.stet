@@ -37,8 +37,10 @@ pub fn parse(bytes: [u8]) -> Mail? {
   }
 }
 
+// Copies of a message are matched by their text, so it mustn't depend on a file's line endings.
 fn text_of(part: mime.Part) -> Text {
-  text = part.text_lossy()
+  var text = part.text_lossy()
+  if text.has('\r') { text = text.replace("\r\n", "\n") }
   if part.headers.content_type() == "text/html" { html_text.convert(text) } else { text }
 }
 

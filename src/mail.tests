@@ -25,6 +25,11 @@ test "a message's header and text are decoded" {
   }
 }
 
+test "a file's line endings make no difference" {
+  message = "From: ann@x\nSubject: s\n\nOne\n\nTwo\n"
+  expect parsed(message.replace("\n", "\r\n")) == parsed(message)
+}
+
 test "In-Reply-To names the parent" {
   expect parsed("Subject: s\nReferences: <a@x>\nIn-Reply-To: <b@x>\n").references == ["a@x", "b@x"]
   expect parsed("Subject: s\nReferences: <a@x> <b@x>\nIn-Reply-To: <a@x>\n").references == ["a@x"]

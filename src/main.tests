@@ -46,6 +46,47 @@ test "a group names its own tags" with scenarios {
   })
 }
 
+// A generated file, which has some of the same four messages as the others.
+type Number = Int where 0 <= it < 4
+data Export { numbers: List<Number>, is_mbox: Bool, has_crlf: Bool, has_footer: Bool }
+type Exports = List<Export> where 1 <= it.size <= 4
+
+// Each message has an objection, and replies to the one before. The last has no id.
+fn record(number: Number, has_footer: Bool) -> Text {
+  id = if number < 3 { "Message-ID: <{number}@x>\n" } else { "" }
+  footer = if number < 3 and has_footer { "\n_____\nwg mailing list\n" } else { "" }
+  "{id}In-Reply-To: <{number - 1}@x>\nFrom: p{number}@x\nDate: 5 Mar 2026 09:0{number} +0000\n"
+    + "Subject: Last call\n\n[OBJECTION] Not {number}.\nFrom here on, it's wrong.\n{footer}"
+}
+
+fn Export.write(self, name: Str) {
+  ending = if @has_crlf { "\r\n" } else { "\n" }
+  records = @numbers.map(number => record(number, @has_footer))
+  if @is_mbox or records.is_empty() {
+    entries = records.map(text => "From list\n{text.replace("\nFrom ", "\n>From ")}\n")
+    write_file(name, entries.join("").replace("\n", ending))
+  } else {
+    for at, text in records { write_file("{name}/{at}.eml", text.replace("\n", ending)) }
+  }
+}
+
+test "the report has each message once, however the files overlap" (exports: Exports)
+    with scenarios {
+  with_tool(() => {
+    names = List.filled_by(exports.size, at => "export{at}")
+    for at, export in exports { export.write(names[at]) }
+    report = run_command(names.join(" ")).stdout
+    expect run_command(names.reversed().join(" ")).stdout == report
+
+    (_, some(listing)) = report.cut_text("== THREADS ==") else panic("every section is printed")
+    for number in 0..4 {
+      times = if exports.any(export => export.numbers.has(number)) { 1 } else { 0 }
+      expect listing.count("  p{number}@x  ") == times
+      expect report.count("  p{number}@x  raised it\n    | [OBJECTION] Not {number}. From") == times
+    }
+  })
+}
+
 const objecting = "From: ann@x\nDate: 5 Mar 2026 09:00 +0000\n\n[OBJECTION] Section 1 is wrong."
 
 test "a change of text is listed, and doesn't answer the objection" with scenarios {
