@@ -31,29 +31,76 @@ fn sort_key(mail: Mail) -> (Int, Bool, Str, Str, Str, Str, Bool, Int, [Text], St
   )
 }
 
-// What it takes for nothing of `given` to be lost.
-spec fn preserves(kept: Mail, given: Mail) -> Bool {
-  (kept.id, kept.sender.address, kept.sent) == (given.id, given.sender.address, given.sent)
-    and kept.text.starts_with(given.text)
+// What it takes for two records to be of one message.
+spec fn is_copy(one: Mail, another: Mail) -> Bool {
+  (one.id, one.sender.address, one.sent) == (another.id, another.sender.address, another.sent)
+    and if one.id is none {
+      (one.subject, one.text) == (another.subject, another.text)
+    } else {
+      one.text.starts_with(another.text) or another.text.starts_with(one.text)
+    }
 }
 
-// Returns each message once, by date, with the undated ones last. The order of the input makes no
-// difference.
-pub fn merge(take mails: List<Mail>) -> List<Mail> {
-  // No message is lost, and none is made up.
-  claim every given in old mails {
-    any kept in result { preserves(kept, given) }
-  }
+// What it takes for nothing of `given` to be lost.
+spec fn preserves(kept: Mail, given: Mail) -> Bool {
+  is_copy(kept, given) and kept.text.starts_with(given.text)
+}
 
+spec fn keeps_all(kept: [Mail], given: [Mail]) -> Bool {
+  every mail in given {
+    any candidate in kept { preserves(candidate, mail) }
+  }
+}
+
+spec fn has_no_copies(mails: [Mail]) -> Bool {
+  every later in 0..mails.size {
+    every earlier in 0..later { not is_copy(mails[earlier], mails[later]) }
+  }
+}
+
+spec fn is_in_order(mails: [Mail]) -> Bool {
+  every later in 0..mails.size {
+    every earlier in 0..later { sort_key(mails[earlier]) <= sort_key(mails[later]) }
+  }
+}
+
+// Returns each message once, by date, with the undated ones last.
+pub fn merge(take mails: List<Mail>) -> List<Mail> {
+  // No message is lost, none is made up, and none is there twice.
+  claim keeps_all(result, old mails)
   claim every kept in result { (old mails).has(kept) }
+  claim has_no_copies(result)
+  claim result == without_copies(in_order(old mails))
+
+  without_copies(in_order(mails))
+}
+
+// The order of the files, or of the messages in them, makes no difference.
+pub proof fn order_is_ignored(one: List<Mail>, another: List<Mail>) {
+  require is_permutation(one, another)
+  claim merge(one) == merge(another) by {
+    permutation_sorted(in_order(one), in_order(another), (a, b) => sort_key(a) < sort_key(b))
+  }
+}
+
+fn in_order(take mails: List<Mail>) -> List<Mail> {
+  claim is_permutation(result, old mails) and is_in_order(result)
 
   mails.sort_by(mail => sort_key(mail))
+  mails
+}
+
+fn without_copies(mails: [Mail]) -> List<Mail> {
+  claim keeps_all(result, mails)
+  claim every kept in result { mails.has(kept) }
+  claim if is_in_order(mails) { has_no_copies(result) }
 
   var merged = List<Mail>()
   for at, mail in mails {
-    invariant every given in mails[..at] {
-      any kept in merged { preserves(kept, given) }
-    }
+    invariant keeps_all(merged, mails[..at])
+    invariant if at > 0 { merged.last() == mails[at - 1] } else { merged.is_empty() }
+    invariant if is_in_order(mails) { is_in_order(merged) }
+    invariant if is_in_order(mails) { has_no_copies(merged) }
 
     if merged.last() is some(last) and stands_for(mail, last) { _ = merged.pop() }
     merged.push(mail)
