@@ -1,41 +1,13 @@
 // The habits of everyday mail, such as signing it, mustn't change what becomes of an objection.
 import ./debate
-import ./mail { Mail, Person }
-import ./samples { message }
+import ./mail { Mail }
+import ./samples { Few, Greeting, Member, SignOff, email, quote, story }
 import ./tags { Tags }
 import ./threads
 
 const timer = "[OBJECTION] The retry timer is far too short for a satellite link."
 const cipher = "[OBJECTION] Nobody should use that cipher today, as it is broken."
 const ann_wrote = "On Mon, 2 Mar 2026 at 09:00, Ann Lee <ann@example.org> wrote:"
-
-table Member | full_name: Str | first_name: Str {
-  ann        | "Ann Lee"      | "Ann"
-  bob        | "Bob Roy"      | "Bob"
-  cy         | "Cy Tanaka"    | "Cy"
-  dee        | "Dee Okafor"   | "Dee"
-}
-
-// A message that replies to none begins a thread with a subject of its own.
-fn email(number: Int, sender: Member, replies_to: [Int], text: Str) -> Mail {
-  subject = if replies_to.is_empty() and number > 1 { "Topic {number}" } else { "Last call" }
-  Mail {
-    ..message(number, sender.name, replies_to, text, subject),
-    sender: Person { name: sender.full_name, address: sender.name },
-  }
-}
-
-// Returns each objection's text, and after it what each sender did about it, and in what words.
-fn story(mails: [Mail]) -> List<Text> {
-  debate.follow(threads.build(mails), Tags()).objections.flat_map(raised => {
-    var lines: List<Text> = [raised.paragraph.text()]
-    for event in raised.course {
-      lines.push("{event.sender} {event.act.name} {event.text}".trim_end())
-    }
-
-    lines
-  })
-}
 
 fn doubts(mails: [Mail]) -> List<debate.Doubt> {
   debate.follow(threads.build(mails), Tags()).notes.map(note => note.doubt)
@@ -206,121 +178,6 @@ test "a numbered summary doesn't raise its objections again" {
   ]
   expect story(mails) == [timer, "dee unclear Still open:", cipher, "dee unclear Still open:"]
   expect doubts(mails) == [:repeated, :repeated]
-}
-
-// A generated conversation, in which each post replies to an earlier one, and may raise objections.
-type Layout = unquoted | above_quotation | below_quotation | inline
-type Response = silence | answer | question | plus_one | agreement | withdrawal
-type Few = Int where 0 <= it <= 2
-type Opening = dashes | next_part | pgp | closing | full_name | first_name | dashed_name | thanks
-type Rest = nothing | job_title | disclaimer
-data SignOff { opening: Opening, rest: Rest, has_gap: Bool }
-
-table Greeting | text: Str {
-  hi           | "Hi Ann,"
-  lower_case   | "hi ann"
-  hello        | "Hello!"
-  name         | "Ann,"
-  group        | "All,"
-  two_people   | "Dear Ann and Bob,"
-  time_of_day  | "Good morning, everyone,"
-}
-
-data Post {
-  sender: Member,
-  parent: u8,
-  layout: Layout,
-  inline_at: u8,
-  response: Response,
-  raises: Few,
-  has_remark: Bool,
-  greeting: Greeting?,
-  greets_first: Bool,  // at the message's start, and not above its response
-  has_gap: Bool,       // below the greeting
-  sign_off: SignOff?,
-  trims_courtesies: Bool,  // they're left out of the quotation
-}
-
-type Posts = List<Post> where it.size <= 6
-
-fn Response.text(self, number: Int) -> Text {
-  match self {
-    :silence => ""
-    :answer => "That's settled in draft {number}."
-    :question => "Can editor {number} look at this?"
-    :plus_one => "+1"
-    :agreement => "I agree, for reason {number}."
-    :withdrawal => "[WITHDRAW]"
-  }
-}
-
-fn SignOff.text(self, sender: Member) -> Text {
-  opening = match @opening {
-    :dashes => "-- "
-    :next_part => "-------------- next part --------------"
-    :pgp => "-----BEGIN PGP SIGNATURE-----"
-    :closing => "Best regards,"
-    :full_name => "{sender.full_name}"
-    :first_name => "{sender.first_name}"
-    :dashed_name => "-- {sender.first_name}"
-    :thanks => "Thanks, {sender.first_name}"
-  }
-
-  rest = match @rest {
-    :nothing => ""
-    :job_title => "\nPrincipal Engineer, Example Corp"
-    :disclaimer => "\n\nOrbit Networks\n\nThis email is confidential."
-  }
-
-  (if @has_gap { "\n\n" } else { "\n" }) + opening + rest
-}
-
-// Returns a post's paragraphs, given its parent's. Each courtesy is joined to one of those, so that
-// a reply is put in the same place with and without them.
-fn Post.paragraphs(self, number: Int, parent: [Text], is_polite: Bool) -> List<Text> {
-  quoted = if @layout is :unquoted { [] } else { parent.map(text => quote(text)) }
-  at = match @layout {
-    :unquoted | :above_quotation => 0
-    :below_quotation => quoted.size
-    :inline => Int(@inline_at) % (quoted.size + 1)
-  }
-
-  var own = List.filled_by(@raises, n => "[OBJECTION] Requirement {number}{n} can't be met.")
-  if @has_remark { own.push("There is a typo on page {number}.") }
-
-  var all = quoted[..at] + [@response.text(number)] + quoted[at..] + own
-  if is_polite and @greeting is some(greeting) {
-    first = if @greets_first or @response is :silence { 0 } else { at }
-    all[first] = greeting.text + (if @has_gap { "\n\n" } else { "\n" }) + all[first]
-  }
-
-  if is_polite and @sign_off is some(sign_off) {
-    last = if @layout is :above_quotation and own.is_empty() { 0 } else { all.size - 1 }
-    all[last] += sign_off.text(@sender)
-  }
-
-  all
-}
-
-fn quote(text: Str) -> Text { text.lines().map(line => "> {line}").join("\n") }
-
-fn conversation(posts: [Post], is_polite: Bool) -> List<Mail> {
-  var mails: List<Mail> = [email(1, :ann, [], timer)]
-  var plain: List<List<Text>> = [[timer]], sent: List<List<Text>> = [[timer]]
-  for post in posts {
-    number = mails.size + 1
-    parent = Int(post.parent) % mails.size
-    quoted = if post.trims_courtesies { plain[parent] } else { sent[parent] }
-    sent.push(post.paragraphs(number, quoted, is_polite))
-    plain.push(post.paragraphs(number, plain[parent], false))
-    mails.push(email(number, post.sender, [parent + 1], sent[number - 1].join("\n\n")))
-  }
-
-  mails
-}
-
-test "a conversation has the same story with and without its courtesies" (posts: Posts) {
-  expect story(conversation(posts, is_polite: true)) == story(conversation(posts, is_polite: false))
 }
 
 test "a reply means the same after any greeting, and wherever its first line ends" {

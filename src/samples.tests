@@ -1,5 +1,8 @@
 // Mail for the tests.
+import ./debate
 import ./mail { Mail, Person }
+import ./tags { Tags }
+import ./threads
 
 // Returns the message whose id is `number`, sent that many hours into March 2026. `replies_to` has
 // the numbers in its References.
@@ -18,4 +21,80 @@ pub fn message(
     references: replies_to.map(id => "{id}"),
     text,
   }
+}
+
+pub table Member | full_name: Str | first_name: Str {
+  ann            | "Ann Lee"      | "Ann"
+  bob            | "Bob Roy"      | "Bob"
+  cy             | "Cy Tanaka"    | "Cy"
+  dee            | "Dee Okafor"   | "Dee"
+}
+
+// A message that replies to none begins a thread with a subject of its own.
+pub fn email(number: Int, sender: Member, replies_to: [Int], text: Str) -> Mail {
+  subject = if replies_to.is_empty() and number > 1 { "Topic {number}" } else { "Last call" }
+  Mail {
+    ..message(number, sender.name, replies_to, text, subject),
+    sender: Person { name: sender.full_name, address: sender.name },
+  }
+}
+
+// Returns each objection's text, and after it what each sender did about it, and in what words.
+pub fn story(mails: [Mail]) -> List<Text> {
+  debate.follow(threads.build(mails), Tags()).objections.flat_map(raised => {
+    var lines: List<Text> = [raised.paragraph.text()]
+    for event in raised.course {
+      lines.push("{event.sender} {event.act.name} {event.text}".trim_end())
+    }
+
+    lines
+  })
+}
+
+pub fn quote(text: Str) -> Text { text.lines().map(line => "> {line}").join("\n") }
+
+pub type Few = Int where 0 <= it <= 2
+
+pub type Opening =
+  | dashes
+  | next_part
+  | pgp
+  | closing
+  | full_name
+  | first_name
+  | dashed_name
+  | thanks
+
+pub type Rest = nothing | job_title | disclaimer
+pub data SignOff { opening: Opening, rest: Rest, has_gap: Bool }
+
+pub table Greeting | text: Str {
+  hi               | "Hi Ann,"
+  lower_case       | "hi ann"
+  hello            | "Hello!"
+  name             | "Ann,"
+  group            | "All,"
+  two_people       | "Dear Ann and Bob,"
+  time_of_day      | "Good morning, everyone,"
+}
+
+pub fn SignOff.text(self, sender: Member) -> Text {
+  opening = match @opening {
+    :dashes => "-- "
+    :next_part => "-------------- next part --------------"
+    :pgp => "-----BEGIN PGP SIGNATURE-----"
+    :closing => "Best regards,"
+    :full_name => "{sender.full_name}"
+    :first_name => "{sender.first_name}"
+    :dashed_name => "-- {sender.first_name}"
+    :thanks => "Thanks, {sender.first_name}"
+  }
+
+  rest = match @rest {
+    :nothing => ""
+    :job_title => "\nPrincipal Engineer, Example Corp"
+    :disclaimer => "\n\nOrbit Networks\n\nThis email is confidential."
+  }
+
+  (if @has_gap { "\n\n" } else { "\n" }) + opening + rest
 }
