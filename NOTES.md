@@ -73,11 +73,15 @@ Answers and withdrawals
   the reply has to quote that email in several parts.
 - Words at the top answer an email, or the part of it that's quoted below, only if all of that is one
   objection and the subject hasn't changed.
+- Words at the top answer nothing if the sender also writes below a quotation.
 - A reply to a follow-up on an objection is a reply to the objection.
 - These only "may have answered": a reply to several points at once or to the paragraph after an
   objection, one that begins "I agree" or ends in a question mark, one that leads up to a new
   objection, and one that ends in a colon directly above a quoted objection or its attribution. "+1"
   and "me too" support the objection.
+- A quotation from further up the thread than the parent has to have three words, and be part of an
+  objection or of what was said about one. If it's quoted twice over and the parent has the same
+  words about another point, a reply to it only "may have answered".
 - Outside its thread, a quotation has to have five words, and the tag, the whole objection or the
   author's name.
 - A withdrawal that could mean two of its sender's objections withdraws neither.

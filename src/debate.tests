@@ -75,6 +75,16 @@ fn statuses(mails: [Mail]) -> List<objection.Status> {
   follow(threads.build(mails), Tags()).objections.map(raised => raised.status())
 }
 
+test "words that are quoted twice over aren't taken for the parent's, if it says the same" {
+  echo = each("+1", "I share this concern.")
+  expect statuses([
+    message(1, "ann", [], "{timer}\n\n{cipher}"),
+    message(2, "bob", [1], "> {timer}\n{echo}"),
+    message(3, "cy", [2], "> {echo}\n\n> > {cipher}\n{echo}\n> > {timer}"),
+    message(4, "dee", [3], "> > {echo}\nThe timer is fixed."),
+  ]) == [:unanswered, :unanswered]
+}
+
 fn doubts(mails: [Mail]) -> List<Doubt> {
   follow(threads.build(mails), Tags()).notes.map(note => note.doubt)
 }

@@ -111,7 +111,15 @@ fn Sources.find(
 ) -> List<Passage>? {
   in_parent = if quoter.parent is some(parent) { @matches_in(parent, words) } else { [] }
   if not in_parent.is_empty() {
-    return unsure_if_several(@passages_of(in_parent, quoted.depth))
+    // Words that are quoted twice over may be an earlier message's, which the parent only echoed.
+    earlier = threads.ancestor(quoter.node, quoted.depth)
+    echoed = if earlier is some(node) and node != quoter.parent {
+      @matches_in(node, words)
+    } else {
+      []
+    }
+
+    return unsure_if_several(@passages_of(echoed + in_parent, quoted.depth))
   }
 
   matches = @matches_anywhere(words)

@@ -130,6 +130,13 @@ pub fn Threads.present_parent(self, node: Size) -> Size? {
   above
 }
 
+// Returns the message that's `steps` replies above `node`, unless it's missing.
+pub fn Threads.ancestor(self, node: Size, steps: Size) -> Size? {
+  var above = node
+  for _ in 0..steps { above = try @forest.parents[above] }
+  if @mail_index(above) is none { none } else { above }
+}
+
 pub type Flaw = no_sender | no_date | damaged | reused_id | circular
 
 // Returns what's wrong with the records themselves, each with its message's index.

@@ -76,7 +76,7 @@ fn Tracer.quotation(edit self, paragraph: Paragraph) -> Quotation? {
   }
 
   // Only the name of whoever is quoted signs off. Anybody else may write "Thanks, Bob".
-  author = @traced.get(paragraph.depth) else ancestor(@threads, @quoter.node, paragraph.depth)
+  author = @traced.get(paragraph.depth) else @threads.ancestor(@quoter.node, paragraph.depth)
   name = if author is some(node) { @threads.mail_at(node).sender.name } else { "" }
   signed_at = @sign_off.find(paragraph, name)
   if signed_at == 0 or not paragraph.is_point() { return none }
@@ -89,13 +89,6 @@ fn Tracer.quotation(edit self, paragraph: Paragraph) -> Quotation? {
 
 fn Tracer.locate(self, quoted: Paragraph) -> List<Passage> {
   @sources.locate(@threads, @quoter, quoted)
-}
-
-// Returns the message that's `steps` replies above `node`, unless it's missing.
-fn ancestor(threads: Threads, node: Size, steps: Size) -> Size? {
-  var above = node
-  for _ in 0..steps { above = try threads.forest.parents[above] }
-  if threads.mail_index(above) is none { none } else { above }
 }
 
 // Returns the messages that are quoted in more than one turn, and so are answered point by point.
