@@ -85,6 +85,11 @@ Answers and withdrawals
 - Outside its thread, a quotation has to have five words, and the tag, the whole objection or the
   author's name.
 - A withdrawal that could mean two of its sender's objections withdraws neither.
+- A withdrawal at the top or in the subject could mean any objection that its message quotes. One in
+  the text that ends in a colon means the quotation below it.
+- A label is looked for further up the thread, and only if nobody used it there, in the other mail.
+- With no label or quotation, a withdrawal in reply to an email that's all about one objection means
+  that one, even if it's somebody else's and the withdrawal is refused.
 
 Drafts
 - An objection is against the newest draft that was published by its day, unless it names an earlier

@@ -27,7 +27,7 @@ The exit code is 0 after a report, 2 for bad input, and 3 if the report couldn't
 |-|-|
 | `[OBJECTION] …` or `OBJECTION: …` | raise an objection, which is that paragraph. In the subject, it's the whole email |
 | `[OBJECTION timer] …` | raise one with a label |
-| `[WITHDRAW]` | withdraw the one that's quoted above, or else your only one further up the thread |
+| `[WITHDRAW]` | withdraw the one that you quote or reply to, or else your only one further up the thread |
 | `[WITHDRAW timer]` | withdraw one by its label |
 
 For a group with other tags, pass `--objection-tag DISCUSS` or `--withdrawal-tag CLEARED`, as often

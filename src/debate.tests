@@ -133,6 +133,23 @@ test "a withdrawal that may mean something else withdraws nothing" {
   expect doubts(mails) == [:unclear_withdrawal]
 }
 
+test "a withdrawal above replies to two objections doesn't take the first" {
+  first = message(1, "ann", [], "{timer}\n\n{cipher}")
+  replies = "> {timer}\nI still think so.\n\n> {cipher}\nYou've convinced me."
+  mails = [
+    first,
+    each(
+      message(2, "ann", [1], replies, "[WITHDRAW] Re: Comments"),
+      message(2, "ann", [1], replies, "[WITHDRAW] One of these:"),
+      message(2, "ann", [1], "[WITHDRAW] See below.\n\n{replies}"),
+    ),
+  ]
+  expect statuses(mails) == [:unanswered, :unanswered] and doubts(mails) == [:unclear_withdrawal]
+
+  pointed = "[WITHDRAW] this one:\n> {timer}\nBut I keep the other.\n\n> {cipher}"
+  expect statuses([first, message(2, "ann", [1], pointed)]) == [:withdrawn, :unanswered]
+}
+
 test "a label that's used twice means the one in this thread" {
   mails = [
     message(1, "ann", [], "[OBJECTION 1] Too slow."),

@@ -38,7 +38,9 @@ fn Debate.apply_subject_tags(
     } else if tag.kind is :objection {
       gather_objection(edit paragraphs, Paragraph { depth: 0, role: :tagged(tag), lines: [line] })
     } else {
-      paragraphs.insert(0, Paragraph { depth: 0, role: :tagged(tag), lines: [subject.own_part] })
+      // A colon at the end of the subject doesn't point at the first quotation.
+      text = subject.own_part.trim_end_chars(":")
+      paragraphs.insert(0, Paragraph { depth: 0, role: :tagged(tag), lines: [text] })
     }
   }
 }

@@ -12,10 +12,8 @@ fn Debate.record_withdrawal(
 ) {
   candidates = if paragraph.role is :tagged(tag) and tag.label is some(label) {
     @labeled(place, label)
-  } else if paragraph.text().ends_with(":") or all[at].quotations.is_empty() {
-    @meant_by(place, all.get(at + 1)?.passages() else [], target)
   } else {
-    @meant_by(place, all[at].passages(), target)
+    @meant_by(place, quoted_beside(paragraph, all, at), target)
   }
 
   // A withdrawal takes back one objection at most. It's put down to another person's objection,
@@ -25,6 +23,17 @@ fn Debate.record_withdrawal(
     @record(place, index, :withdraws, paragraph.text())
   } else {
     @notes.push(Note { mail: place.mail, doubt: :unclear_withdrawal, text: paragraph.text() })
+  }
+}
+
+// At the top of a message, or in its subject, a withdrawal may be about anything that's quoted.
+fn quoted_beside(withdrawal: Paragraph, all: [Turn], at: Size) -> List<Passage> {
+  if withdrawal.text().ends_with(":") {
+    all.get(at + 1)?.passages() else []
+  } else if all[at].quotations.is_empty() {
+    all[at + 1..].flat_map(turn => turn.passages())
+  } else {
+    all[at].passages()
   }
 }
 
