@@ -8,6 +8,7 @@ import ./objection { Deed, Objection }
 import ./passages { Passage, Topic }
 import ./sources { Source, Sources }
 import ./tags { Tags }
+import ./targets { Parent, Target }
 import ./threads { Threads }
 import ./turns { Turn }
 import ./words { Words }
@@ -30,9 +31,6 @@ data Place { threads: read Threads, node: Size, mail: Size }
 
 fn Place.sender(self) -> Person { @threads.mails[@mail].sender }
 
-// The objections that some words may be a reply to. If `is_clear`, there's just one.
-data Target { objections: List<Size> = [], is_clear: Bool = false }
-
 pub fn follow(threads: Threads, tags: Tags) -> Debate {
   var debate = Debate {}
   for node in 0..threads.nodes.size {
@@ -49,19 +47,19 @@ fn Debate.read_message(edit self, place: Place, tags: Tags) {
   @apply_subject_tags(place, edit paragraphs, tags)
   @mark_copies(place, edit paragraphs)
   all = turns.of_message(paragraphs, place.node, place.threads, @sources)
-  targets = @targets(place, all)
+  reply_targets = targets.of(all, @parent_of(place))
 
   var latest: Size? = none  // the objection that the sender may still be writing about
   for at, turn in all {
     if turn.passages().any(passage => passage.source is not none) { latest = none }
-    var reply_to = @record_reply(place, turn, all.get(at + 1), targets[at])
+    var reply_to = @record_reply(place, turn, all.get(at + 1), reply_targets[at])
     for paragraph in turn.own {
       var topic: Topic = :other
       if @raise(place, paragraph) is some(raised) {
         topic = :about(raised)
         latest = raised
       } else if paragraph.has_tag(:withdrawal) {
-        @record_withdrawal(place, paragraph, all, at, targets[at])
+        @record_withdrawal(place, paragraph, all, at, reply_targets[at])
       } else if paragraph.role is :prose {
         if reply_to.take() is some(index) {
           topic = :about(index)
@@ -119,47 +117,12 @@ fn Debate.record(edit self, place: Place, index: Size, deed: Deed, text: Str) {
   @objections[index].record(place.mail, place.sender(), deed, text)
 }
 
-// Returns what each turn replies to. Above an inline reply there's only an introduction.
-fn Debate.targets(self, place: Place, all: [Turn]) -> List<Target> {
-  in_parts = turns.quoted_in_parts(all)
-  has_inline = all.any(turn => turn.is_inline())
-  List.filled_by(all.size, at => {
-    quoted = all[at].passages()
-    if quoted.last() is some(last) {
-      target_of(quoted, last.source is some(source) and in_parts.has(source))
-    } else if has_inline {
-      Target {}
-    } else {
-      @target_of_top(place, all[at + 1..].flat_map(turn => turn.passages()))
-    }
-  })
-}
-
-fn target_of(quoted: [Passage], is_point_by_point: Bool) -> Target {
-  if passages.addressed(quoted, is_point_by_point) is some(index) {
-    Target { objections: [index], is_clear: true }
-  } else {
-    Target {
-      objections: passages.objections_in(
-        if is_point_by_point { quoted.last_items(1) } else { quoted }
-      ),
-    }
-  }
-}
-
-// Words at the top of a message reply to the message that's quoted below, or else to its parent.
-fn Debate.target_of_top(self, place: Place, below: [Passage]) -> Target {
-  link = place.threads.forest.parents[place.node]
-  keeps_subject = link is none or place.threads.starts[place.node] != place.node
-  if below.map(passage => passage.depth).min() is some(depth) {
-    target = target_of(below.filter(passage => passage.depth == depth), false)
-    return Target { ..target, is_clear: target.is_clear and keeps_subject }
-  }
-
-  target = target_of(@sources.points_of(link else return Target {}), false)
-  Target {
-    ..target,
-    is_clear: target.is_clear and keeps_subject and not place.threads.nodes[place.node].is_guess,
+fn Debate.parent_of(self, place: Place) -> Parent {
+  node = place.threads.forest.parents[place.node] else return Parent {}
+  Parent {
+    points: @sources.points_of(node),
+    has_same_subject: place.threads.starts[place.node] != place.node,
+    is_guess: place.threads.nodes[place.node].is_guess,
   }
 }
 

@@ -91,11 +91,42 @@ fn Tracer.locate(self, quoted: Paragraph) -> List<Passage> {
   @sources.locate(@threads, @quoter, quoted)
 }
 
+pub spec fn quoted_in(turns: [Turn]) -> [Passage] {
+  turns.flat_map(turn => turn.quotations.flat_map(quotation => quotation.passages))
+}
+
+spec fn quotes(turn: Turn, source: Size) -> Bool {
+  any passage in quoted_in([turn]) { passage.source == source }
+}
+
+pub spec fn is_quoted_twice(turns: [Turn], source: Size) -> Bool {
+  turns.count(turn => quotes(turn, source)) >= 2
+}
+
 // Returns the messages that are quoted in more than one turn, and so are answered point by point.
 pub fn quoted_in_parts(turns: [Turn]) -> Set<Size> {
+  claim every source: Size { result.has(source) == is_quoted_twice(turns, source) }
+
   var seen = Set<Size>(), repeated = Set<Size>()
-  for turn in turns {
-    for source in Set.of(turn.passages().filter_map(passage => passage.source)) {
+  for at, turn in turns {
+    invariant every source: Size {
+      seen.has(source) == (turns[..at].count(done => quotes(done, source)) >= 1)
+    }
+
+    invariant every source: Size { repeated.has(source) == is_quoted_twice(turns[..at], source) }
+
+    sources = Set.of(turn.passages().filter_map(passage => passage.source))
+    prove every source: Size { sources.has(source) == quotes(turn, source) }
+    spec seen_before = seen
+    spec repeated_before = repeated
+    for source in sources {
+      invariant every node: Size {
+        is_done = sources.has(node) and not _rest.has(node)
+        seen.has(node) == (seen_before.has(node) or is_done)
+          and repeated.has(node)
+            == (repeated_before.has(node) or (is_done and seen_before.has(node)))
+      }
+
       if not seen.add(source) { repeated.add(source) }
     }
   }
