@@ -3,8 +3,8 @@ part copies, subject_tags, withdrawals
 
 import ./body { Paragraph }
 import ./courtesy
-import ./mail { Person }
-import ./objection { Deed, Objection }
+import ./mail { Mail, Person }
+import ./objection { Act, Deed, Objection }
 import ./passages { Passage, Topic }
 import ./sources { Source, Sources }
 import ./tags { Tags }
@@ -31,9 +31,52 @@ data Place { threads: read Threads, node: Size, mail: Size }
 
 fn Place.sender(self) -> Person { @threads.mails[@mail].sender }
 
+// Whether the objection at `index` has had `act`. One that's still to be raised hasn't.
+spec fn Debate.has(self, index: Int, act: Act) -> Bool {
+  0 <= index < @objections.size and @objections[index].has(act)
+}
+
+spec fn Debate.gained(self, before: Debate, index: Int, act: Act) -> Bool {
+  @has(index, act) and not before.has(index, act)
+}
+
+spec fn Debate.gained_none(self, before: Debate, act: Act) -> Bool {
+  every index in 0..@objections.size { not @gained(before, index, act) }
+}
+
+// Whether each objection, and all that was done about it, is put down to whoever sent that message.
+spec fn is_credited(objections: [Objection], mails: [Mail]) -> Bool {
+  every raised in objections {
+    mails.get(raised.mail)?.sender == raised.author
+      and every event in raised.course { mails.get(event.mail)?.sender.address == event.sender }
+  }
+}
+
+spec fn Debate.stays_credited(self, before: Debate, place: Place) -> Bool {
+  if is_credited(before.objections, place.threads.mails) {
+    is_credited(@objections, place.threads.mails)
+  }
+}
+
 pub fn follow(threads: Threads, tags: Tags) -> Debate {
+  // An objection is withdrawn only by a message from the address that raised it, and answered only
+  // by one from another.
+  claim every raised in result.objections {
+    every event in raised.course {
+      author = threads.mails[raised.mail].sender.address
+      sender = threads.mails[event.mail].sender.address
+      (if event.act is :withdrawn { sender == author and sender != "" })
+        and if event.act is :answered { sender != author }
+    }
+  }
+
+  // Nothing is recorded anywhere else, so the claims of `read_turns` cover whole messages.
+  claim never uses Objection.record except [Debate.read_turns]
+
   var debate = Debate {}
   for node in 0..threads.nodes.size {
+    invariant is_credited(debate.objections, threads.mails)
+
     mail = threads.mail_index(node) else continue
     debate.read_message(Place { threads, node, mail }, tags)
   }
@@ -42,18 +85,51 @@ pub fn follow(threads: Threads, tags: Tags) -> Debate {
 }
 
 fn Debate.read_message(edit self, place: Place, tags: Tags) {
+  claim @stays_credited(old self, place)
+
   mail = place.threads.mails[place.mail]
   var paragraphs = body.paragraphs(mail.text, mail.sender.name, tags)
   @apply_subject_tags(place, edit paragraphs, tags)
   @mark_copies(place, edit paragraphs)
   all = turns.of_message(paragraphs, place.node, place.threads, @sources)
-  reply_targets = targets.of(all, @parent_of(place))
+  @read_turns(place, all, @parent_of(place))
+  @note_uncounted_tags(place, all, tags)
+}
 
+spec fn Debate.has_only_fair_answers(self, before: Debate, all: [Turn], parent: Parent) -> Bool {
+  every index in 0..@objections.size {
+    if @gained(before, index, :answered) {
+      any at, turn in all {
+        turn.has_prose() and targets.singles_out(all, at, parent, index)
+      }
+    }
+  }
+}
+
+fn Debate.read_turns(edit self, place: Place, all: [Turn], parent: Parent) {
+  claim @stays_credited(old self, place)
+
+  // A message answers an objection only with words of its own that reply to no other point.
+  claim @has_only_fair_answers(old self, all, parent)
+
+  // It withdraws one only with a tag of its own.
+  claim all.any(turn => turn.has_withdrawal()) or @gained_none(old self, :withdrawn)
+
+  reply_targets = targets.of(all, parent)
   var latest: Size? = none  // the objection that the sender may still be writing about
   for at, turn in all {
+    invariant @stays_credited(old self, place)
+    invariant @has_only_fair_answers(old self, all, parent)
+    invariant all.any(each_turn => each_turn.has_withdrawal()) or @gained_none(old self, :withdrawn)
+
     if turn.passages().any(passage => passage.source is not none) { latest = none }
     var reply_to = @record_reply(place, turn, all.get(at + 1), reply_targets[at])
     for paragraph in turn.own {
+      invariant @stays_credited(old self, place)
+      invariant @has_only_fair_answers(old self, all, parent)
+      invariant all.any(each_turn => each_turn.has_withdrawal())
+        or @gained_none(old self, :withdrawn)
+
       var topic: Topic = :other
       if @raise(place, paragraph) is some(raised) {
         topic = :about(raised)
@@ -81,7 +157,6 @@ fn Debate.read_message(edit self, place: Place, tags: Tags) {
   }
 
   @record_passed_over(place)
-  @note_uncounted_tags(place, all, tags)
 }
 
 // Tells the chair of each tag that may stand for an objection or a withdrawal that wasn't counted.
@@ -106,6 +181,9 @@ fn Debate.note_uncounted_tags(edit self, place: Place, all: [Turn], tags: Tags) 
 }
 
 fn Debate.raise(edit self, place: Place, paragraph: Paragraph) -> Size? {
+  claim @stays_credited(old self, place)
+  claim @gained_none(old self, :answered) and @gained_none(old self, :withdrawn)
+
   @objections.push(try objection.raise(place.mail, place.sender(), paragraph))
   @raised_in.get_or_insert(place.node, []).push(@objections.size - 1)
   @objections.size - 1
@@ -114,6 +192,12 @@ fn Debate.raise(edit self, place: Place, paragraph: Paragraph) -> Size? {
 fn Debate.objections_of(self, node: Size) -> List<Size> { @raised_in.get(node) else [] }
 
 fn Debate.record(edit self, place: Place, index: Size, deed: Deed, text: Str) {
+  claim @stays_credited(old self, place) and @objections.size == old @objections.size
+  claim every other in 0..@objections.size {
+    (if @gained(old self, other, :answered) { other == index and deed is :replies })
+      and if @gained(old self, other, :withdrawn) { other == index and deed is :withdraws }
+  }
+
   @objections[index].record(place.mail, place.sender(), deed, text)
 }
 
@@ -128,6 +212,13 @@ fn Debate.parent_of(self, place: Place) -> Parent {
 
 // Records the words that begin a turn, and returns the objection that they're clearly about.
 fn Debate.record_reply(edit self, place: Place, turn: Turn, next: Turn?, target: Target) -> Size? {
+  claim @stays_credited(old self, place) and @gained_none(old self, :withdrawn)
+  claim every index in 0..@objections.size {
+    if @gained(old self, index, :answered) {
+      turn.has_prose() and target.is_clear and target.objections.has(index)
+    }
+  }
+
   reply =
     try turn.own.first_where(paragraph => paragraph.role is :prose or paragraph.has_tag(:objection))
   if reply.role is not :prose { return none }
@@ -138,7 +229,14 @@ fn Debate.record_reply(edit self, place: Place, turn: Turn, next: Turn?, target:
     and not turn.own.any(paragraph => paragraph.has_tag(:objection))
     and (introduced is none or introduced?.topic == :about(target.objections[0]))
   deed = if is_clear { deed_of(reply, is_reminder: introduced is not none) } else { :may_reply }
-  for index in target.objections { @record(place, index, deed, reply.text()) }
+  for index in target.objections {
+    invariant @stays_credited(old self, place) and @gained_none(old self, :withdrawn)
+    invariant every other in 0..@objections.size {
+      if @gained(old self, other, :answered) { is_clear and target.objections.has(other) }
+    }
+
+    @record(place, index, deed, reply.text())
+  }
 
   if is_clear { target.objections[0] } else { none }
 }
@@ -155,6 +253,8 @@ const agreement = ["agreed", "agree", "i agree"]
 // "Agreed" may come from an editor who gives way, or from someone who objects too. A question may
 // be a retort, or the chair asking for an answer.
 fn deed_of(reply: Paragraph, is_reminder: Bool) -> Deed {
+  claim result is not :withdraws
+
   whole = reply.text()
   text = courtesy.after_greeting(whole)
   words = Words.of(text)
@@ -171,8 +271,14 @@ fn deed_of(reply: Paragraph, is_reminder: Bool) -> Deed {
 
 // Shows where somebody replied to an objection's email and left the objection out.
 fn Debate.record_passed_over(edit self, place: Place) {
+  claim @stays_credited(old self, place)
+  claim @gained_none(old self, :answered) and @gained_none(old self, :withdrawn)
+
   parent = place.threads.forest.parents[place.node] else return
   for index in @objections_of(parent) {
+    invariant @stays_credited(old self, place)
+    invariant @gained_none(old self, :answered) and @gained_none(old self, :withdrawn)
+
     raised = @objections[index]
     is_addressed = raised.course.last()?.mail == place.mail
     if not is_addressed and not raised.is_by(place.sender()) {

@@ -36,7 +36,8 @@ pub fn raise(mail: Size, author: Person, paragraph: Paragraph) -> Objection? {
   claim (result is not none)
     == (paragraph.depth == 0 and paragraph.role is :tagged(tag) and tag.kind is :objection)
   claim if result is some(raised) {
-    raised.author == author and raised.paragraph == paragraph and raised.course.is_empty()
+    (raised.mail, raised.author, raised.paragraph) == (mail, author, paragraph)
+      and raised.course.is_empty()
   }
 
   if paragraph.depth > 0 or not paragraph.has_tag(:objection) { return none }
@@ -68,8 +69,16 @@ fn Objection.sender_of(self, person: Person) -> Sender {
   if has_same_name { :maybe_author } else { :other }
 }
 
+// Whether two people are known to be different. A name at two addresses may be one person's.
+pub spec fn is_another(one: Person, other: Person) -> Bool {
+  one.address != other.address
+    and one.address != ""
+    and other.address != ""
+    and (one.name == "" or not unicode.equals_no_case(one.name, other.name))
+}
+
 pub fn Objection.record(edit self, mail: Size, sender: Person, deed: Deed, text: Str) {
-  claim @author == old @author and @paragraph == old @paragraph
+  claim @mail == old @mail and @author == old @author and @paragraph == old @paragraph
 
   // It's withdrawn just when its author says so, and then it stays withdrawn.
   claim (@status() is :withdrawn)
@@ -80,6 +89,13 @@ pub fn Objection.record(edit self, mail: Size, sender: Person, deed: Deed, text:
   claim if (old self).status() is :unanswered and @status() is :answered {
     deed is :replies and sender.address != @author.address
   }
+
+  // Nobody who may be its author answers it, and anybody else's reply does.
+  claim @has(:answered)
+    == ((old self).has(:answered) or (deed is :replies and is_another(sender, @author)))
+
+  claim @course.size == old @course.size + 1 and @course[..@course.size - 1] == old @course
+  claim @course.last() is some(event) and event.mail == mail and event.sender == sender.address
 
   @course.push(Event { mail, sender: sender.address, act: act_of(deed, @sender_of(sender)), text })
 }

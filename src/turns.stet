@@ -16,6 +16,13 @@ pub fn Turn.passages(self) -> List<Passage> {
 }
 
 pub fn Turn.has_points(self) -> Bool { @own.any(paragraph => paragraph.is_point()) }
+
+pub spec fn Turn.has_prose(self) -> Bool { @own.any(paragraph => paragraph.role is :prose) }
+
+pub spec fn Turn.has_withdrawal(self) -> Bool {
+  @own.any(paragraph => paragraph.has_tag(:withdrawal))
+}
+
 pub fn Turn.is_inline(self) -> Bool { not @quotations.is_empty() and @has_points() }
 
 // Returns the objection that the turn's quotation begins with, perhaps below what it quotes itself.
@@ -32,6 +39,11 @@ pub fn of_message(
   threads: Threads,
   sources: Sources,
 ) -> List<Turn> {
+  // Nothing that's quoted is taken for the sender's own words.
+  claim every turn in result {
+    every paragraph in turn.own { paragraph.depth == 0 and paragraphs.has(paragraph) }
+  }
+
   attributions = paragraphs.filter(
     paragraph => paragraph.role is :attribution or paragraph.lines[0].starts_with("From:")
   )

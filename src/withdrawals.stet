@@ -10,6 +10,8 @@ fn Debate.record_withdrawal(
   at: Size,
   target: Target,
 ) {
+  claim @stays_credited(old self, place) and @gained_none(old self, :answered)
+
   candidates = if paragraph.role is :tagged(tag) and tag.label is some(label) {
     @labeled(place, label)
   } else {
