@@ -37,6 +37,10 @@ pub fn Paragraph.has_tag(self, kind: tags.Kind) -> Bool {
   @role is :tagged(tag) and tag.kind == kind
 }
 
+pub fn Paragraph.label(self) -> Str? {
+  if @role is :tagged(tag) { tag.label } else { none }
+}
+
 // Returns the paragraph with only its lines from `start` to `end`.
 pub fn Paragraph.part(self, start: Size, end: Size) -> Paragraph {
   Paragraph { ..self, lines: @lines[start..end], uncut: @uncut else @words() }

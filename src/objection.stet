@@ -115,6 +115,4 @@ pub fn Objection.is_pressed(self) -> Bool {
     and @course.last_where(event => event.act is :answered | :followed_up)?.act == :followed_up
 }
 
-pub fn Objection.label(self) -> Str? {
-  if @paragraph.role is :tagged(tag) { tag.label } else { none }
-}
+pub fn Objection.label(self) -> Str? { @paragraph.label() }

@@ -49,6 +49,11 @@ pub fn addressed(quoted: [Passage], is_point_by_point: Bool) -> Size? {
 
 // Returns each objection that the passages may belong to, once.
 pub fn objections_in(quoted: [Passage]) -> List<Size> {
+  claim every index in result { quoted.any(passage => passage.topic.objection() == index) }
+  claim every passage in quoted {
+    if passage.topic.objection() is some(index) { result.has(index) }
+  }
+
   Set.of(quoted.filter_map(passage => passage.topic.objection())).keys()
 }
 

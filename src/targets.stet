@@ -4,6 +4,7 @@ import ./turns { Turn }
 
 // The objections that some words may be a reply to. If `is_clear`, there's just one.
 pub data Target { objections: List<Size> = [], is_clear: Bool = false }
+  where not is_clear or objections.size == 1
 
 // What's known of the message that's being replied to. It has no `points` if there's no such
 // message, or it's missing. `is_guess` says that only the subject makes it the parent.
@@ -92,7 +93,6 @@ fn target_of(quoted: [Passage], is_point_by_point: Bool) -> Target {
 
 // Words at the top of a message reply to the message that's quoted below, or else to its parent.
 fn target_of_top(parent: Parent, below: [Passage]) -> Target {
-  claim if result.is_clear { result.objections.size == 1 }
   claim every index: Size {
     (result.is_clear and result.objections == [index])
       == (parent.has_same_subject

@@ -12,20 +12,85 @@ fn Debate.record_withdrawal(
 ) {
   claim @stays_credited(old self, place) and @gained_none(old self, :answered)
 
-  candidates = if paragraph.role is :tagged(tag) and tag.label is some(label) {
-    @labeled(place, label)
-  } else {
-    @meant_by(place, quoted_beside(paragraph, all, at), target)
+  // It takes back one objection at most, which is the one that it was found to mean.
+  spec meant =
+    (old self).objection_meant(place, paragraph.label(), quoted_beside(paragraph, all, at), target)
+  claim every index in 0..@objections.size {
+    @has(index, :withdrawn)
+      == ((old self).has(index, :withdrawn) or (meant == index and @is_own(place, index)))
   }
 
-  // A withdrawal takes back one objection at most. It's put down to another person's objection,
-  // where it'll be refused, only if it can't mean one of the sender's own.
-  own = candidates.filter(index => @objections[index].is_by(place.sender()))
-  if (if own.is_empty() { candidates } else { own }) is [index] {
+  quoted = quoted_beside(paragraph, all, at)
+  if @objection_meant(place, paragraph.label(), quoted, target) is some(index) {
     @record(place, index, :withdraws, paragraph.text())
   } else {
     @notes.push(Note { mail: place.mail, doubt: :unclear_withdrawal, text: paragraph.text() })
   }
+}
+
+spec fn Debate.is_own(self, place: Place, index: Int) -> Bool {
+  @objections.get(index) is some(raised)
+    and place.threads.mails.get(place.mail)?.sender.address == raised.author.address
+    and raised.author.address != ""
+}
+
+// Returns the objection that a withdrawal means, if it picks out one. That's another person's,
+// where it'll be refused, only if it can't mean one of the sender's own.
+fn Debate.objection_meant(
+  self,
+  place: Place,
+  label: Str?,
+  quoted: [Passage],
+  target: Target,
+) -> Size? {
+  // With a label, it's an objection that has that label. If the sender has used the label twice,
+  // it has to be the one of those that's further up the thread.
+  claim if label is not none and result is some(index) {
+    @objections[index].label() == label and every other in 0..@objections.size {
+      if other != index and @is_own(place, other) and @objections[other].label() == label {
+        @objections_above(place).has(index) and not @objections_above(place).has(other)
+      }
+    }
+  }
+
+  // Beside words about an objection, it's one that's quoted. If two of the sender's are, it has to
+  // be the one that the turn singles out.
+  claim if label is none
+      and result is some(index)
+      and quoted.any(passage => passage.topic is :about(_)) {
+    quoted.any(passage => passage.topic.objection() == index) and every passage in quoted {
+      if passage.topic.objection() is some(other) and other != index and @is_own(place, other) {
+        target.is_clear and target.objections[0] == index
+      }
+    }
+  }
+
+  // Otherwise it's the one that's being replied to, or the sender's only one further up the thread.
+  claim if label is none
+      and result is some(index)
+      and not quoted.any(passage => passage.topic is :about(_)) {
+    (quoted.is_empty() and target.is_clear and target.objections.has(index))
+      or (@objections_above(place).has(index) and every other in @objections_above(place) {
+        if @is_own(place, other) { other == index }
+      })
+  }
+
+  // A withdrawal does reach the one objection that it quotes or replies to.
+  claim if label is none
+      and target.is_clear
+      and target.objections is [index]
+      and (quoted.is_empty() or quoted.last()?.topic == :about(index)) {
+    result == index
+  }
+
+  candidates = if label is some(name) {
+    @labeled(place, name)
+  } else {
+    @meant_by(place, quoted, target)
+  }
+
+  own = candidates.filter(index => @objections[index].is_by(place.sender()))
+  if (if own.is_empty() { candidates } else { own }) is [index] { index } else { none }
 }
 
 // At the top of a message, or in its subject, a withdrawal may be about anything that's quoted.
