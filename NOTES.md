@@ -25,6 +25,8 @@
 6. An objection that nobody else has answered, and that its author hasn't withdrawn, is listed as
    unanswered, even if the draft has changed.
 7. A greeting at a message's start, or a sign-off at its end, never changes an objection's status.
+8. An objection is listed as against changed text just when a section or a passage that it cites is
+   different in the latest draft that has its text.
 
 ## Other rules
 Messages and threads
@@ -93,8 +95,10 @@ Answers and withdrawals
 
 Drafts
 - An objection is against the newest draft that was published by its day, unless it names an earlier
-  one, or quotes text that only an earlier one has.
+  one, or all of the draft's text that it quotes is only in an earlier one.
 - It cites a section by number, in its text or else its subject, and a passage of three words or more
   by quoting it. A passage that's in the draft twice isn't compared.
 - A section is compared with its subsections, and a passage with the rest of its sentences. Case and
   punctuation count. Line breaks, pages, renumbering and a change that was taken back don't.
+- Words that are added at either end of a sentence change it. A sentence goes on over a page break,
+  so a paragraph that ends a page with no full stop is compared together with the next sentence.

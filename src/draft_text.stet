@@ -1,8 +1,12 @@
 // The text of one draft, in a form that doesn't depend on its line breaks and pages.
 import ./words { Words }
 
-// `start` is where the sentence begins in `DraftText.words`.
-data Sentence { start: Size, text: Text }
+// `start` is where the sentence begins in `DraftText.words`, and `exact_start` where it does in
+// `DraftText.exact`.
+data Sentence { start: Size, exact_start: Size, text: Text }
+
+// Some whole sentences, and the one on either side of them.
+pub data Excerpt { before: Text?, text: Text, after: Text? }
 
 // `text` has the section's title and its subsections, but none of their numbers.
 data Section { number: Text, text: Text }
@@ -16,6 +20,10 @@ pub fn parse(text: Str) -> DraftText {
   var open = List<Size>()  // the section that we're in, and those around it
   var paragraph = List<Str>()
   for at, line in lines {
+    if line == page_break and paragraph.last() is some(last) and not ends_in_stop(last.trim_end()) {
+      continue
+    }
+
     heading = if at == 0 or is_markdown or lines[at - 1].is_blank() {
       heading_of(line, is_markdown)
     } else {
@@ -39,14 +47,23 @@ pub fn parse(text: Str) -> DraftText {
   draft
 }
 
-// Drops an Internet-Draft's footers, such as "Lee  Expires May 2026  [Page 3]", and the header
-// that follows each. What's left in their place is a blank line.
+// A blank line, except that a sentence may go on after it.
+const page_break = "\u{c}"
+
+// Drops an Internet-Draft's footers, such as "Lee  Expires May 2026  [Page 3]", the header that
+// follows each, and the blank lines around them. What's left in their place is a `page_break`.
 fn without_page_breaks(lines: [Str]) -> List<Str> {
   var kept = List<Str>(), is_header_next = false
   for line in lines {
-    is_footer = line.trim_end().ends_with("]") and line.contains("  [Page ")
-    kept.push(if is_footer or is_header_next { "" } else { line })
-    is_header_next = is_footer or (is_header_next and line.is_blank())
+    if line.trim_end().ends_with("]") and line.contains("  [Page ") {
+      while kept.last() is some(last) and last.is_blank() { _ = kept.pop() }
+      kept.push(page_break)
+      is_header_next = true
+    } else if is_header_next {
+      is_header_next = line.is_blank()
+    } else if not line.is_blank() or kept.last() != page_break {
+      kept.push(line)
+    }
   }
 
   kept
@@ -81,7 +98,7 @@ fn DraftText.add_paragraph(edit self, lines: [Str], open: [Size]) {
     if not token.ends_with("-") { sentence.push(' ') }
     if at + 1 < tokens.size and not ends_sentence(token, tokens[at + 1]) { continue }
 
-    @sentences.push(Sentence { start: @words.size, text: sentence })
+    @sentences.push(Sentence { start: @words.size, exact_start: @exact.size, text: sentence })
     @words.add(Words.of(sentence).text[1..])
     @exact.add(sentence)
     for section in open { @sections[section].text.add(sentence) }
@@ -89,24 +106,48 @@ fn DraftText.add_paragraph(edit self, lines: [Str], open: [Size]) {
   }
 }
 
-fn ends_sentence(token: Str, next: Str) -> Bool {
-  token[token.size - 1] is '.' | '?' | '!' and next[0] is 'A'..='Z'
-}
+fn ends_in_stop(text: Str) -> Bool { text.bytes.last() is some('.' | '?' | '!') }
+fn ends_sentence(token: Str, next: Str) -> Bool { ends_in_stop(token) and next[0] is 'A'..='Z' }
 
 // Returns the whole sentences that `passage` is part of, if it's in just one place. They keep their
 // case and punctuation, since "may" and "MAY", or "<" and "<=", are different things in a standard.
-pub fn DraftText.sentences_around(self, passage: Words) -> Text? {
+pub fn DraftText.sentences_around(self, passage: Words) -> Excerpt? {
   if passage.count == 0 { return none }
   space = try @words.bytes.find_bytes(passage.text)
   if @words[space + 1..].contains(passage.text) { return none }
   first = @sentences.partition_point(sentence => sentence.start <= space + 1) - 1
   end = @sentences.partition_point(sentence => sentence.start < space + passage.text.size)
-  @sentences[first..end].map(sentence => sentence.text).join("")
+  Excerpt {
+    before: @sentences.get(first - 1)?.text,
+    text: @sentences[first..end].map(sentence => sentence.text).join(""),
+    after: @sentences.get(end)?.text,
+  }
 }
 
 pub fn DraftText.mentions(self, passage: Words) -> Bool { @words.contains(passage.text) }
 
-pub fn DraftText.has_sentences(self, sentences: Str) -> Bool { @exact.contains(sentences) }
+// Whether the sentences are here, with no words added at either end. A new layout may run them
+// together with their old neighbors, which adds nothing.
+pub fn DraftText.has_sentences(self, excerpt: Excerpt) -> Bool {
+  var from = 0
+  while @exact.bytes[from..].find_bytes(excerpt.text) is some(offset) {
+    start = from + offset
+    end = start + excerpt.text.size
+    has_same_start = @is_between_sentences(start)
+      or (excerpt.before is some(text) and @exact[..start].ends_with(text))
+    has_same_end = @is_between_sentences(end)
+      or (excerpt.after is some(text) and @exact[end..].starts_with(text))
+    if has_same_start and has_same_end { return true }
+    from = start + 1
+  }
+
+  false
+}
+
+fn DraftText.is_between_sentences(self, at: Size) -> Bool {
+  next = @sentences.get(@sentences.partition_point(sentence => sentence.exact_start < at))
+  (next?.exact_start else @exact.size) == at
+}
 
 // A number may also be in the table of contents, where it has less text.
 pub fn DraftText.section(self, number: Str) -> Str? {

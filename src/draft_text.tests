@@ -38,8 +38,35 @@ test "a section is the same under another number, in another format" {
 
 test "a passage stands for its sentences, if it's in one place" {
   draft = parse(paged)
-  expect draft.sentences_around(Words.of("they may give")) == "They MAY give up. "
-  expect draft.sentences_around(Words.of("after 5 seconds"))
+  expect draft.sentences_around(Words.of("they may give"))?.text == "They MAY give up. "
+  expect draft.sentences_around(Words.of("after 5 seconds"))?.text
     == "Clients MUST re-try after 5 seconds. "
   expect draft.sentences_around(Words.of(each("add some", "not there", ""))) is none
+}
+
+fn is_kept(passage: Str, original: Str, later: Str) -> Bool {
+  excerpt = parse(original).sentences_around(Words.of(passage)) else panic("it's there")
+  parse(later).has_sentences(excerpt)
+}
+
+test "words that are added at either end of a sentence change it" {
+  original = "Be safe. TLS is required"
+  expect not is_kept(
+    "TLS is required",
+    original,
+    each("Be safe. DTLS is required", "{original} at times"),
+  )
+  expect is_kept("TLS is required", original, "DTLS is required\n\nTLS is required\n\nBe safe.")
+}
+
+test "a sentence goes on over the page" {
+  expect not is_kept("seconds. They may", paged, paged.replace("give up", "go on"))
+  expect not is_kept("give up", paged, paged.replace("They MAY", "They MUST"))
+}
+
+test "a page that runs two paragraphs together changes neither" {
+  apart = "Figure 1\n\nTLS is required."
+  together = "Figure 1\n\nLee  [Page 1]\n\u{c}\nInternet-Draft\n\nTLS is required."
+  passage = each("figure 1", "TLS is required")
+  expect is_kept(passage, apart, together) and is_kept(passage, together, apart)
 }

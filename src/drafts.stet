@@ -1,7 +1,7 @@
 // Works out which draft an objection was raised against, and whether its text has changed since.
 import time
 import ./citations { Citation }
-import ./draft_text { DraftText }
+import ./draft_text { DraftText, Excerpt }
 import ./words { Words }
 
 pub data Draft { name: Text, published: time.Date, text: DraftText? }
@@ -50,7 +50,7 @@ fn standing(drafts: [Draft], against: Size, cited: [Citation]) -> Standing {
   for citation in cited {
     wording = wording_in(original, citation) else continue
     is_any_found = true
-    if first_change(drafts, against, citation, wording) is some(draft) {
+    if first_change(drafts, against, wording) is some(draft) {
       changes.push(Change { citation, draft })
     }
   }
@@ -59,24 +59,28 @@ fn standing(drafts: [Draft], against: Size, cited: [Citation]) -> Standing {
   if is_any_found and drafts[drafts.size - 1].text is not none { :unchanged } else { :unknown }
 }
 
-fn wording_in(text: DraftText, citation: Citation) -> Text? {
+// What a citation stands for in the draft that it's against.
+type Wording = section(Text) | sentences(Excerpt)
+
+fn wording_in(text: DraftText, citation: Citation) -> Wording? {
   match citation {
-    :section(number) => text.section(number)
-    :passage(passage) => text.sentences_around(Words.of(passage))
+    :section(number) => :section(try text.section(number))
+    :passage(passage) => :sentences(try text.sentences_around(Words.of(passage)))
+  }
+}
+
+fn is_kept(wording: Wording, text: DraftText) -> Bool {
+  match wording {
+    :section(section) => text.has_section(section)
+    :sentences(excerpt) => text.has_sentences(excerpt)
   }
 }
 
 // A change that a later draft took back doesn't count.
-fn first_change(drafts: [Draft], against: Size, citation: Citation, wording: Str) -> Size? {
+fn first_change(drafts: [Draft], against: Size, wording: Wording) -> Size? {
   var first: Size? = none
   for index in reverse against + 1..drafts.size {
-    text = drafts[index].text else continue
-    is_kept = match citation {
-      :section(_) => text.has_section(wording)
-      :passage(_) => text.has_sentences(wording)
-    }
-
-    if is_kept { break }
+    if is_kept(wording, drafts[index].text else continue) { break }
     first = index
   }
 
