@@ -15,9 +15,23 @@ pub type Standing = latest | unchanged | changed(List<Change>) | unknown
 
 pub data Review { against: Size, standing: Standing }
 
+spec fn is_in_order(drafts: [Draft]) -> Bool {
+  every later in 0..drafts.size {
+    every earlier in 0..later { drafts[earlier].published <= drafts[later].published }
+  }
+}
+
 // Returns none if no draft is known to have been out on the day that the objection was `sent`.
 // `drafts` are in order of publication.
 pub fn review(drafts: [Draft], sent: time.Date, words: Words, cited: [Citation]) -> Review? {
+  claim (result is none) == drafts.all(draft => draft.published > sent)
+
+  // It's never against a draft that came out later.
+  claim if result is some(found) and is_in_order(drafts) { drafts[found.against].published <= sent }
+  claim if result is some(found) {
+    (found.standing is :latest) == (found.against == drafts.size - 1)
+  }
+
   newest = try drafts.find_last_where(draft => draft.published <= sent)
   out = drafts[..newest + 1]
   against = out.find_last_where(draft => is_named(draft, words))
@@ -44,6 +58,27 @@ fn holding_passage(out: [Draft], cited: [Citation]) -> Size? {
 }
 
 fn standing(drafts: [Draft], against: Size, cited: [Citation]) -> Standing {
+  claim (result is :latest) == (against == drafts.size - 1)
+
+  // Text is only called the same if the latest draft has all that was cited and found.
+  claim if result is :unchanged {
+    drafts[against].text is some(original)
+      and drafts[drafts.size - 1].text is some(latest)
+      and cited.any(citation => wording_in(original, citation) is not none)
+      and every citation in cited {
+        if wording_in(original, citation) is some(wording) { is_kept(wording, latest) }
+      }
+  }
+
+  // Anything that's cited, and that the latest draft no longer has, is listed as changed.
+  claim if against < drafts.size - 1
+      and drafts[against].text is some(original)
+      and drafts[drafts.size - 1].text is some(latest) {
+    (result is :changed(_)) == cited.any(
+      citation => wording_in(original, citation) is some(wording) and not is_kept(wording, latest)
+    )
+  }
+
   if against == drafts.size - 1 { return :latest }
   original = drafts[against].text else return :unknown
   var changes = List<Change>(), is_any_found = false
@@ -78,6 +113,10 @@ fn is_kept(wording: Wording, text: DraftText) -> Bool {
 
 // A change that a later draft took back doesn't count.
 fn first_change(drafts: [Draft], against: Size, wording: Wording) -> Size? {
+  claim if against < drafts.size - 1 and drafts[drafts.size - 1].text is some(latest) {
+    (result is none) == is_kept(wording, latest)
+  }
+
   var first: Size? = none
   for index in reverse against + 1..drafts.size {
     if is_kept(wording, drafts[index].text else continue) { break }
