@@ -166,6 +166,7 @@ test "quoting an objection never raises it again" {
     "Ann> {timer}",
     "Ann wrote:\n{timer}",
     "-----Original Message-----\nFrom: Ann\nSent: Monday\n\n{timer}",
+    "From: Ann\nDate: Monday\nSubject: Comments\n\n{each(timer, "[OBJECTION] The retry timer")}",
     "---------- Forwarded message ---------\n\n{timer}",
     "    [OBJECTION] The retry timer\n    is far too short.",
   )
@@ -175,6 +176,12 @@ test "quoting an objection never raises it again" {
 test "a pasted objection can be answered, and is noted" {
   mails = [message(1, "ann", [], timer), message(2, "bob", [], "{timer}\n\nIt's fine.", "Summary")]
   expect courses(mails) == ["ann, bob answered"] and doubts(mails) == [:repeated]
+}
+
+test "a long objection that's pasted in part, or with more after it, isn't raised again" {
+  start = "[OBJECTION] The retry timer is far too short for a satellite"
+  expect exchange("{start} link.", each("{start}", "{start} link (Ann, Monday)."))
+    == ["ann, bob passed_over"]
 }
 
 test "the same words may be another objection" {
@@ -216,6 +223,12 @@ test "a tag in the subject makes the whole message one objection, which replies 
 
 test "a tag in the subject only announces the tags in the text" {
   expect courses([message(1, "ann", [], "{timer}\n{cipher}", "[OBJECTION] Two")]) == ["ann", "ann"]
+}
+
+test "an objection in the subject is against the text that its message quotes" {
+  mails = [message(1, "ann", [], "> Wait 5 seconds.\nThat's too short.", "[OBJECTION] Timer")]
+  expect follow(threads.build(mails), Tags()).objections.map(raised => raised.paragraph.beside)
+    == ["Wait 5 seconds."]
 }
 
 test "a withdrawal in the subject counts if its sender put it there" {

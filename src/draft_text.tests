@@ -30,6 +30,12 @@ test "a section has its subsections, and nothing of the pages" {
   expect draft.section("A") == "Examples Add some. " and draft.section("2") is none
 }
 
+test "a line of the table of contents isn't the section" {
+  (contents, section) = ("1. Timers", "1. Timers\n\nWait.")
+  expect parse(each("{contents}\n\n{section}", "{section}\n\n{contents}")).section("1")
+    == "Timers Wait. "
+}
+
 test "a section is the same under another number, in another format" {
   markdown = parse("# Widgets\n## 7.2 Jitter\nAdd\nsome.\n## 8. Steps\n\n1. Begin")
   expect markdown.has_section(parse(paged).section("1.1") else panic("it's there"))

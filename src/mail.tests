@@ -42,6 +42,11 @@ test "a message is kept without a sender, a date or an id" {
   expect parse("Just some notes.\n") is none
 }
 
+test "a date with no known zone is in UTC" {
+  expect parsed("Date: Mon, 2 Mar 2026 09:00:00{each("", " -0000", " XYZ")}\n").sent
+    == time.parse("2026-03-02T09:00:00Z")
+}
+
 test "an archive's disguised address is read" {
   expect parsed("From: ann at example.org (Ann Lee)\n").sender
     == Person { name: "Ann Lee", address: "ann@example.org" }

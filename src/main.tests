@@ -46,6 +46,19 @@ test "a group names its own tags" with scenarios {
   })
 }
 
+test "a group's own tag withdraws, and the usual one then doesn't" with scenarios {
+  (tag, counts) = each(
+    ("[CLEARED]", "0 unanswered, 0 answered, 1 withdrawn"),
+    ("[WITHDRAW]", "1 unanswered, 0 answered, 0 withdrawn"),
+  )
+  with_tool(() => {
+    write_file("1.eml", "Message-ID: <1@x>\nFrom: ann@x\n\n[OBJECTION] No.")
+    write_file("2.eml", "In-Reply-To: <1@x>\nFrom: Ann <ANN@X>\n\n{tag}")
+    expect run_command("1.eml 2.eml --withdrawal-tag cleared").stdout
+      .starts_with("1 objection in 2 messages: {counts}.\n")
+  })
+}
+
 // A generated file, which has some of the same four messages as the others.
 type Number = Int where 0 <= it < 4
 data Export { numbers: List<Number>, is_mbox: Bool, has_crlf: Bool, has_footer: Bool }
