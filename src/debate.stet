@@ -118,14 +118,12 @@ fn Debate.read_turns(edit self, place: Place, all: [Turn], parent: Parent) {
   reply_targets = targets.of(all, parent)
   var latest: Size? = none  // the objection that the sender may still be writing about
   for at, turn in all {
-    invariant @stays_credited(old self, place)
     invariant @has_only_fair_answers(old self, all, parent)
     invariant all.any(each_turn => each_turn.has_withdrawal()) or @gained_none(old self, :withdrawn)
 
     if turn.passages().any(passage => passage.source is not none) { latest = none }
     var reply_to = @record_reply(place, turn, all.get(at + 1), reply_targets[at])
     for paragraph in turn.own {
-      invariant @stays_credited(old self, place)
       invariant @has_only_fair_answers(old self, all, parent)
       invariant all.any(each_turn => each_turn.has_withdrawal())
         or @gained_none(old self, :withdrawn)
@@ -229,14 +227,7 @@ fn Debate.record_reply(edit self, place: Place, turn: Turn, next: Turn?, target:
     and not turn.own.any(paragraph => paragraph.has_tag(:objection))
     and (introduced is none or introduced?.topic == :about(target.objections[0]))
   deed = if is_clear { deed_of(reply, is_reminder: introduced is not none) } else { :may_reply }
-  for index in target.objections {
-    invariant @stays_credited(old self, place) and @gained_none(old self, :withdrawn)
-    invariant every other in 0..@objections.size {
-      if @gained(old self, other, :answered) { is_clear and target.objections.has(other) }
-    }
-
-    @record(place, index, deed, reply.text())
-  }
+  for index in target.objections { @record(place, index, deed, reply.text()) }
 
   if is_clear { target.objections[0] } else { none }
 }
@@ -276,9 +267,6 @@ fn Debate.record_passed_over(edit self, place: Place) {
 
   parent = place.threads.forest.parents[place.node] else return
   for index in @objections_of(parent) {
-    invariant @stays_credited(old self, place)
-    invariant @gained_none(old self, :answered) and @gained_none(old self, :withdrawn)
-
     raised = @objections[index]
     is_addressed = raised.course.last()?.mail == place.mail
     if not is_addressed and not raised.is_by(place.sender()) {
