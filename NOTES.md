@@ -95,7 +95,7 @@ Answers and withdrawals
 
 Drafts
 - An objection is against the newest draft that was published by its day, unless it names an earlier
-  one, or all of the draft's text that it quotes is only in an earlier one.
+  one, or quotes text that only an earlier one has.
 - It cites a section by number, in its text or else its subject, and a passage of three words or more
   by quoting it. A passage that's in the draft twice isn't compared.
 - A section is compared with its subsections, and a passage with the rest of its sentences. Case and

@@ -28,14 +28,12 @@ pub fn review(drafts: [Draft], sent: time.Date, words: Words, cited: [Citation])
 
   // It's never against a draft that came out later.
   claim if result is some(found) and is_in_order(drafts) { drafts[found.against].published <= sent }
-  claim if result is some(found) {
-    (found.standing is :latest) == (found.against == drafts.size - 1)
-  }
+  claim if result is some(found) { found.standing == standing(drafts, found.against, cited) }
 
   newest = try drafts.find_last_where(draft => draft.published <= sent)
   out = drafts[..newest + 1]
   against = out.find_last_where(draft => is_named(draft, words))
-    else holding_passage(out, cited)
+    else cited.filter_map(citation => holding_passage(out, citation)).min()
     else newest
   Review { against, standing: standing(drafts, against, cited) }
 }
@@ -46,12 +44,12 @@ fn is_named(draft: Draft, words: Words) -> Bool {
 }
 
 // People go on quoting a draft after the next one is out.
-fn holding_passage(out: [Draft], cited: [Citation]) -> Size? {
+fn holding_passage(out: [Draft], citation: Citation) -> Size? {
+  claim if result is some(index) { index < out.size }
+
+  :passage(passage) = citation else return none
   for index, draft in reverse out {
-    text = try draft.text
-    if cited.any(citation => citation is :passage(passage) and text.mentions(Words.of(passage))) {
-      return index
-    }
+    if (try draft.text).mentions(Words.of(passage)) { return index }
   }
 
   none

@@ -36,6 +36,13 @@ test "an objection is against the newest draft, unless it names or quotes an old
   expect reviewed([may, must], 25, :passage("clients may wait"))?.against == 0
 }
 
+test "a passage that's still there doesn't hide one that only an older draft has" {
+  (gone, kept) = (Citation.passage("clients may wait"), Citation.passage("then they retry"))
+  cited = each([gone, kept], [kept, gone])
+  expect review(published([may, must]), march(25), Words.of(""), cited)
+    == Review { against: 0, standing: :changed([Change { citation: gone, draft: 1 }]) }
+}
+
 test "nothing is said to be changed or unchanged without text to compare" {
   texts = each<List<Text?>>([none, none], [may, none], [none, may], [may, may, none])
   expect reviewed(texts, 15, :section("1"))?.standing == :unknown
