@@ -26,7 +26,7 @@
    unanswered, even if the draft has changed.
 7. A greeting at a message's start, or a sign-off at its end, never changes an objection's status.
 8. An objection is listed as against changed text just when a section or a passage that it cites is
-   different in the latest draft that has its text.
+   different in the latest draft whose text is given.
 
 ## Other rules
 Messages and threads

@@ -45,28 +45,53 @@ with the later drafts. Without the `file` column, the report can only say that t
 [NOTES.md](NOTES.md) has the finer rules.
 
 ## What's proved
-- A paragraph that's recognized as a quotation never raises an objection. Recognizing quotations is
-  only tested.
-- An objection is withdrawn only by a message from its author's address, and answered only by one
-  from another address. Reading the address, and finding which objection a withdrawal means, are
-  only tested. A forged From header isn't detected.
-- The rule that matches a quotation to an objection picks at most one, which is the one that the
-  quotation ends in. If the quotation takes in another point at the same level, it picks none, unless
-  the reply goes point by point. Tracing quoted words to their points, and applying the rule to a
-  whole email, are only tested.
-- The objections that are chosen for the unanswered list are exactly those with no recorded answer
-  or withdrawal.
-- Merging files drops a message only for a copy that has its id, sender, date and all of its text.
-  Each merged message has exactly one place in the threads. Splitting an mbox, dropping every
-  duplicate and printing the report are only tested.
+Each proof starts from text that has already been read. Reading addresses, tags and quotations, and
+printing the report, are only tested.
 
-## What's checked on every run, or only tested
+- **Quoting.** A paragraph that's recognized as a quotation never raises, answers or withdraws an
+  objection.
+- **Authors.** Over the whole archive, an objection is withdrawn only by a message from the address
+  that raised it, and answered only by one from another address. An objection's record also takes no
+  answer from an unknown sender, or from its author's name at another address. A forged From header
+  isn't detected.
+- **Replies.** A whole message answers an objection only with words of its own that single it out:
+  - Below a quotation, they're directly under that objection. The quotation has no other point,
+    apart from ones that are quoted more deeply, unless the reply goes point by point.
+  - At the top, all that's quoted below is about that objection, again apart from deeper quotations.
+    With no quotation, all of the parent is, and the parent isn't a guess. Either way the subject is
+    the same, and the sender writes below no quotation.
+
+  Such words are always matched to that objection, unless the quotation above them has another one
+  inside it. Splitting an email into points, tracing quoted words to them, finding the parent's
+  points and subject, and telling an answer from "+1" or a question are only tested.
+- **Withdrawals.** A message withdraws nothing without a tag, and each tag withdraws one objection
+  at most. With a label, it's one that has that label. Otherwise it's one that's quoted or replied
+  to, or the sender's only one further up the thread. Beside quotations of two of the sender's, it
+  takes neither, unless it singles one out as a reply does. If two have the label, it takes neither,
+  unless just one is further up the thread. Finding the quotation beside a tag, and the objections
+  further up the thread, is only tested. So is that a label or the thread leads to one at all.
+- **The unanswered list.** The objections that are chosen for it are exactly those with no recorded
+  answer or withdrawal.
+- **Messages.** Merging loses no message's text, makes up no message, and leaves no two copies of
+  one. The order of its input makes no difference. Each merged message has exactly one place in the
+  threads. Splitting an mbox is only tested.
+- **Drafts.** If the drafts are in order, an objection is never put against one that came out after
+  its day. Where its draft and the latest both have their text, it counts as against changed text
+  just when something that it cites is found in its draft and not in the latest. Finding what it
+  cites, comparing two texts, and saying which draft made the change are only tested.
+
+## What's checked on every run
 Every reply is checked to come after its parent, and it's proved that threads which pass that check
 can't loop. Cutting the loops in bad headers, so that they do pass, is tested on generated tangles.
 
-The rest is tested: restoring and splitting threads, comparing drafts, and whole debates, which are
-generated and compared with what their senders meant. Generated mail also tests that greetings and
-sign-offs change nothing, that a reply to one item of a list answers no other, that introducing an
-objection doesn't answer it, and that a quotation may be numbered in any way. The tests use made-up
-mail, and no real list's archive. 100,000 messages (200 MB) take up to 20 seconds and about 1 GB of
-memory.
+## What's only tested
+Besides examples, these are generated and compared with an outcome that's worked out separately:
+- conversations with replies at the top, inline and to follow-ups, with and without greetings and
+  sign-offs
+- debates with labels, tags in the subject, missing messages and two people with one name
+- replies to the items of a list, introductions to objections, and renumbered quotations
+- overlapping files, in either order and with either line ending
+- drafts that are reworded, renumbered and laid out anew, and the report's lists of changed text
+
+The tests use made-up mail, and no real list's archive. 100,000 messages (200 MB) take up to 20
+seconds and about 1 GB of memory.
