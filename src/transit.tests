@@ -1,5 +1,6 @@
 // What a mail program or a list does to a message mustn't change what becomes of an objection.
-import ./samples { email, quote, story }
+import ./mail { Mail }
+import ./samples { Few, Member, email, quote, story }
 
 const timer = "[OBJECTION] The retry timer is far too short for a satellite link."
 
@@ -32,4 +33,85 @@ test "a wrapped attribution doesn't answer the objection below it" {
   attribution = "Le lun. 2 mars 2026 à 09:00, Ann Lee <ann@example.org> a\nécrit :"
   expect story([email(1, :ann, [], timer), email(2, :bob, [1], "{attribution}\n{quote(timer)}")])
     == [timer, "bob passed_over"]
+}
+
+// A generated chain of replies, each of which is written above all of the message before it.
+type Says = nothing | answer | plus_one | withdrawal | objection | two_points
+data Reply { sender: Member, says: Says, copying: Copying }
+type Chain = List<Reply> where it.size <= 4
+
+fn Says.text(self, number: Int) -> Text {
+  objection = "[OBJECTION] Requirement {number} can't be met."
+  match self {
+    :nothing => ""
+    :answer => "That's settled in draft {number}."
+    :plus_one => "+1"
+    :withdrawal => "[WITHDRAW]"
+    :objection => objection
+    :two_points => "{objection}\n\nThere is a typo on page {number}."
+  }
+}
+
+table Language | from: Str    | date: Str        | to: Str     | subject: Str    | banner: Str {
+  outlook      | "From: "     | "Sent: "         | "To: "      | "Subject: "     | "Original Message"
+  english      | "From: "     | "Date: "         | "To: "      | "Subject: "     | "Reply above this line"
+  bold         | "*From:* "   | "*Sent:* "       | "*To:* "    | "*Subject:* "   | "Original message"
+  german       | "Von: "      | "Gesendet: "     | "An: "      | "Betreff: "     | "Ursprüngliche Nachricht"
+  french       | "De\u{a0}: " | "Envoyé\u{a0}: " | "À\u{a0}: " | "Objet\u{a0}: " | "Message d'origine"
+  spanish      | "De: "       | "Fecha: "        | "Para: "    | "Asunto: "      | "Mensaje original"
+  russian      | "От: "       | "Отправлено: "   | "Кому: "    | "Тема: "        | "Исходное сообщение"
+  chinese      | "发件人："   | "发送时间："     | "收件人："  | "主题："        | "邮件原件"
+  japanese     | "差出人: "   | "日付: "         | "宛先: "    | "件名: "        | "元のメッセージ"
+}
+
+table Attribution | text: Str {
+  english         | "On Mon, 2 Mar 2026 at 09:00, WHO <a@x> wrote:"
+  french          | "Le lun. 2 mars 2026 à 09:00, WHO <a@x> a écrit :"
+  spanish         | "El lun, 2 mar 2026 a las 9:00, WHO (<a@x>) escribió:"
+  german          | "Am Mo., 2. März 2026 um 09:00 Uhr schrieb WHO <a@x>:"
+}
+
+// `first` says which field of a header comes first.
+data Header { language: Language, has_banner: Bool, first: Few, more_recipients: Few }
+
+// An attribution is wrapped before its last word, or one of the two before that.
+type Copying = header(Header) | attribution(Attribution, Few)
+
+fn Header.text(self, author: Member) -> Text {
+  recipients = "wg@x" + ",\ncy@x,\ndee@x".repeat(@more_recipients)
+  var fields: List<Text> = [
+    "{@language.from}{author.full_name}",
+    "{@language.date}Monday",
+    "{@language.subject}Last call",
+  ]
+  fields.swap(0, @first)
+  fields.insert(2, "{@language.to}{recipients}")
+  (if @has_banner { "-----{@language.banner}-----\n" } else { "" }) + fields.join("\n")
+}
+
+fn Copying.text(self, parent: Mail, author: Member) -> Text {
+  match self {
+    :header(header) => "{header.text(author)}\n\n{parent.text}"
+    :attribution(attribution, later) => {
+      words = attribution.text.replace("WHO", author.full_name).words().map(word => copy word)
+      at = words.size - 1 - later
+      "{words[..at].join(" ")}\n{words[at..].join(" ")}\n{quote(parent.text)}"
+    }
+  }
+}
+
+// Without `has_habits`, each reply only puts ">" before its parent's lines.
+fn mails_of(chain: [Reply], has_habits: Bool) -> List<Mail> {
+  var mails: List<Mail> = [email(1, :ann, [], timer)]
+  for at, reply in chain {
+    author = chain.get(at - 1)?.sender else :ann
+    copied = if has_habits { reply.copying.text(mails[at], author) } else { quote(mails[at].text) }
+    mails.push(email(at + 2, reply.sender, [at + 1], "{reply.says.text(at)}\n\n{copied}"))
+  }
+
+  mails
+}
+
+test "a chain of replies has the same story, whichever programs sent them" (chain: Chain) {
+  expect story(mails_of(chain, has_habits: true)) == story(mails_of(chain, has_habits: false))
 }
