@@ -55,6 +55,8 @@ Objections
 - A tag in the subject doesn't count after "Re:", if the parent has the same subject and tag, or if
   the text has tags of that kind.
 - A quotation is marked by ">", "|" or "Ann>", or follows "Ann wrote:" or a copied header.
+- A copied header has From and Sent, or From, Date and Subject, in any order. Their names may be in
+  any of the fifteen or so languages in src/copied_header.stet.
 - Repeating an objection of six words or more, counting its tag but not a number before that, is
   quoting it, unless the two are written against different quotations. It's listed to check by hand.
 

@@ -1,14 +1,15 @@
 // Splits a message's text into paragraphs. Each is one point, unless it's only an aside.
 import unicode
+import ./copied_header
 import ./courtesy
 import ./lists
 import ./quoting
 import ./tags { Tag, Tags }
 import ./words { Words }
 
-// An aside makes no point: it's a greeting, a sign-off or a copied header. An attribution, such as
-// "Ann wrote:", is an aside that says whose words come next.
-pub type Role = prose | tagged(Tag) | aside | attribution
+// An aside, such as a greeting or a sign-off, makes no point. Nor does an attribution, such as
+// "Ann wrote:", or the header of a copied message, which say whose words come next.
+pub type Role = prose | tagged(Tag) | aside | attribution | header
 
 // `depth` is 0 for the sender's own words, and more for a quotation.
 // `beside` is the quotation that an objection is written against, if it has one.
@@ -55,9 +56,8 @@ pub fn Paragraph.is_courtesy(self, sender: Words) -> Bool {
     and courtesy.is_polite_only(@lines, if @depth == 0 { sender } else { Words.of("") })
 }
 
-// Whether this is an attribution, or the header of a copied message.
 fn Paragraph.heads_quotation(self) -> Bool {
-  @role is :attribution or (@depth > 0 and @lines[0].starts_with("From:"))
+  @role is :attribution or (@depth > 0 and @role is :header)
 }
 
 // Whether this is an objection whose substance is still to come, as in "[OBJECTION] It says:".
@@ -106,7 +106,8 @@ fn split(lines: [quoting.Line], tags: Tags) -> List<Paragraph> {
     }
 
     depth = if is_pasted and not is_after_blank { max(line.depth, 1) } else { line.depth }
-    role = role_of(text, lines.get(at + 1)?.text else "", tags)
+    next = lines.get(at + 1)?.text else ""
+    role: Role = if line.begins_header { :header } else { role_of(text, next, tags) }
     if line.depth != item_depth { item = none }
     is_later_item =
       item is some(earlier) and lists.marker(line.text) is some(marker) and marker.follows(earlier)
@@ -152,20 +153,18 @@ fn latest_item(item: lists.Marker?, paragraph: Paragraph, line: Str) -> lists.Ma
 // Returns the role of a paragraph that begins with `line`.
 fn role_of(line: Str, next: Str, tags: Tags) -> Role {
   if tags.leading(line) is some(tag) { return :tagged(tag) }
-  if ends_attribution(line)
-      or (line.starts_with("On ")
-        and ends_attribution(next.trim())
-        and not next.starts_with("On ")
-        and not line.ends_with(".")) {
-    return :attribution
-  }
-
+  if ends_attribution(line) or is_wrapped_attribution(line, next) { return :attribution }
+  if copied_header.names_sender(line) { return :header }
   is_rule = line is "--" | "-----BEGIN PGP SIGNED MESSAGE-----" or line.starts_with("_____")
-  if is_rule or quoting.is_history_banner(line) or quoting.field_name(line) == "from" {
-    :aside
-  } else {
-    :prose
-  }
+  if is_rule { :aside } else { :prose }
+}
+
+fn is_wrapped_attribution(line: Str, next: Str) -> Bool {
+  opener =
+    ["On ", "Le ", "El ", "Am "].first_where(word => line.starts_with(word)) else return false
+  not next.starts_with(opener)
+    and not line.ends_with(".")
+    and ends_attribution("{line} {next.trim()}")
 }
 
 fn ends_attribution(line: Str) -> Bool {
@@ -177,11 +176,11 @@ fn ends_attribution(line: Str) -> Bool {
 fn continues(last: Paragraph, role: Role, line: Str, is_after_blank: Bool) -> Bool {
   if is_after_blank { return role is :prose and last.introduces() }
   previous = last.lines[last.lines.size - 1]
-  if last.role is :attribution { return not ends_attribution(previous) }
+  if last.role is :attribution { return not ends_attribution(last.lines.join(" ")) }
   match role {
     :prose => true
     :tagged(_) => last.role is :prose and is_wrapped(previous, line)
-    :aside | :attribution => false
+    :aside | :attribution | :header => false
   }
 }
 

@@ -1,16 +1,25 @@
 // Tells the lines that a sender wrote from the ones that they quoted.
 import unicode
+import ./copied_header
 
 // `depth` is 0 for the sender's own words, 1 for a quotation, 2 for a quotation in that, and so on.
-pub data Line { depth: Size, text: Str }
+// `begins_header` says that an earlier message is copied from here on, as Outlook does it.
+pub data Line { depth: Size, text: Str, begins_header: Bool = false }
 
 pub fn lines(body: Str) -> List<Line> {
-  raw = body.lines()
-  var result = List<Line>(), histories = 0
-  for at, line in raw {
-    (marks, text) = strip_marks(line)
-    if marks == 0 and begins_history(raw[at..]) { histories += 1 }
-    result.push(Line { depth: histories + marks, text })
+  marked = body.lines().map(line => strip_marks(line))
+  texts = marked.map(((_, text)) => text)
+  var result = List<Line>(), header_end = 0
+  var copies = List<Size>()  // how many marks each copied message that we're in has
+  for at, (marks, text) in marked {
+    while not text.is_blank() and copies.last() is some(last) and last > marks { _ = copies.pop() }
+    header_size = if at < header_end { none } else { copied_header.size(texts[at..]) }
+    if header_size is some(size) {
+      copies.push(marks)
+      header_end = at + size
+    }
+
+    result.push(Line { depth: copies.size + marks, text, begins_header: header_size is not none })
   }
 
   result
@@ -36,29 +45,6 @@ fn after_mark(text: Str) -> Str? {
   if first is 'A'..='Z' and (after.is_empty() or after[0] is ' ' | '>') { after } else { none }
 }
 
-// Whether the rest of the message is an earlier one, copied without marks, as Outlook does it.
-fn begins_history(rest: [Str]) -> Bool {
-  if is_history_banner(rest[0]) { return true }
-  if field_name(rest[0]) != "from" { return false }
-  fields = rest.first_items(6).filter_map(line => field_name(line))
-  fields.has("sent") or (fields.has("date") and fields.has("subject"))
-}
-
-const banner_edges = ascii_set(" \t-:*")
-
-pub fn is_history_banner(line: Str) -> Bool {
-  banner = line.trim_chars(banner_edges)
-  ["original message", "forwarded message", "begin forwarded message"].any(
-    known => banner.equals_no_case_ascii(known)
-  )
-}
-
-// Returns the name of the header field that a line seems to be, in lower case.
-pub fn field_name(line: Str) -> Text? {
-  (name, some(_)) = line.cut(':') else return none
-  name.trim_chars(banner_edges).lower_ascii()
-}
-
 fn depths(body: Str) -> List<Size> { lines(body).map(line => line.depth) }
 
 test "each kind of mark is counted" {
@@ -70,4 +56,9 @@ test "all that follows a copied header is quoted" {
   expect depths("mine\n-----Original Message-----\ntheirs\n> older") == [0, 1, 1, 2]
   expect depths("mine\nFrom: Ann\nSent: Monday\n\ntheirs") == [0, 1, 1, 1, 1]
   expect depths("From: the draft\nTo: the editor\nmine") == [0, 0, 0]
+}
+
+test "a copied message in a quotation is quoted more deeply, until that quotation ends" {
+  expect depths("> theirs\n> -- Nachricht --\n> Von: Ann\n> Gesendet: Montag\n>\n> older\nmine")
+    == [1, 2, 2, 2, 2, 2, 0]
 }

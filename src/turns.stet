@@ -44,9 +44,7 @@ pub fn of_message(
     every paragraph in turn.own { paragraph.depth == 0 and paragraphs.has(paragraph) }
   }
 
-  attributions = paragraphs.filter(
-    paragraph => paragraph.role is :attribution or paragraph.lines[0].starts_with("From:")
-  )
+  attributions = paragraphs.filter(paragraph => paragraph.role is :attribution | :header)
   quoter = Quoter {
     node,
     parent: threads.present_parent(node),
