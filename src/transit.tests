@@ -115,3 +115,15 @@ fn mails_of(chain: [Reply], has_habits: Bool) -> List<Mail> {
 test "a chain of replies has the same story, whichever programs sent them" (chain: Chain) {
   expect story(mails_of(chain, has_habits: true)) == story(mails_of(chain, has_habits: false))
 }
+
+test "a reply's prefix doesn't make the subject's tag its own" {
+  prefix = each("答复: ", "回复：", "Automatic reply: ", "EXTERNAL: Re: ")
+  first = Mail { ..email(1, :ann, [], "It's too short."), subject: "[OBJECTION] Timer" }
+  reply = Mail { ..email(2, :bob, [1], "> It's too short.\nNo."), subject: prefix + first.subject }
+  expect story([first, reply]) == ["[OBJECTION] Timer It's too short.", "bob answered No."]
+
+  refused = Mail { ..email(2, :bob, [1], ""), subject: "[WITHDRAW] Last call" }
+  protest = Mail { ..email(3, :ann, [1, 2], "No."), subject: prefix + refused.subject }
+  expect story([email(1, :ann, [], timer), refused, protest])
+    == [timer, "bob refused [WITHDRAW] Last call"]
+}
