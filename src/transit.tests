@@ -1,6 +1,9 @@
 // What a mail program or a list does to a message mustn't change what becomes of an objection.
+import ./debate
 import ./mail { Mail }
 import ./samples { Few, Member, email, quote, story }
+import ./tags { Tags }
+import ./threads
 
 const timer = "[OBJECTION] The retry timer is far too short for a satellite link."
 
@@ -126,4 +129,30 @@ test "a reply's prefix doesn't make the subject's tag its own" {
   protest = Mail { ..email(3, :ann, [1, 2], "No."), subject: prefix + refused.subject }
   expect story([email(1, :ann, [], timer), refused, protest])
     == [timer, "bob refused [WITHDRAW] Last call"]
+}
+
+// Any word may be some program's "Re", and a list may put its own name before it.
+data Prefix { word: Text, is_wide: Bool, has_list_name: Bool }
+
+fn Prefix.text(self) -> Text {
+  word = @word.chars.filter(c => c is not '[' | ']').map(c => "{c}").join("")
+  (if @has_list_name { "[wg] " } else { "" }) + word + if @is_wide { "：" } else { ": " }
+}
+
+test "a subject's tag counts once, whatever replies put before it" (
+  prefixes: List<Prefix>,
+  is_one_missing: Bool,
+) {
+  tag = each("[OBJECTION] ", "OBJECTION: ", "[WITHDRAW] ", "[WITHDRAW] Re: ")
+  var subject = "{tag}Last call"
+  var mails: List<Mail> = [email(1, :ann, [], timer), Mail { ..email(2, :bob, [1], ""), subject }]
+  for at, prefix in prefixes {
+    subject = prefix.text() + subject
+    mails.push(Mail { ..email(at + 3, :ann, [1, at + 2], "No."), subject })
+  }
+
+  if is_one_missing { _ = mails.remove(1) }
+  objections = debate.follow(threads.build(mails), Tags()).objections
+  expect objections.size == if tag.contains("OBJECTION") and not is_one_missing { 2 } else { 1 }
+  expect objections.all(raised => raised.status() is :unanswered or raised.mail == 1)
 }
