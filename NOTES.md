@@ -53,7 +53,8 @@ Objections
 - A tag may follow a bullet or a number. Without brackets, it has to begin with a capital.
 - An objection that's only a tag, or that ends in a colon, takes in the next paragraph.
 - A tag in the subject doesn't count after "Re:", if the parent has the same subject and tag, or if
-  the text has tags of that kind.
+  the text has tags of that kind. If the parent has the tag or is missing, any colon before the tag
+  is taken for a "Re:".
 - A quotation is marked by ">", "|" or "Ann>", or follows "Ann wrote:" or a copied header.
 - A copied header has From and Sent, or From, Date and Subject, in any order. Their names may be in
   any of the fifteen or so languages in src/copied_header.stet.

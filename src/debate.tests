@@ -248,6 +248,15 @@ test "a tag after Re: is noted if the parent doesn't have it" {
   expect courses(mails).is_empty() and doubts(mails) == [:tag_in_reply_subject]
 }
 
+test "a tag after a colon is noted if the parent has it on another subject, and else counts" {
+  second = message(2, "bob", [1], "It's weak.", "{each("Re", "Section 4")}: [OBJECTION] Cipher")
+  expect doubts([message(1, "ann", [], "", "[OBJECTION] Timer"), second]) == [:tag_in_reply_subject]
+  expect courses([
+    message(1, "ann", [], ""),
+    Mail { ..second, subject: "Section 4: [OBJECTION] No" },
+  ]) == ["bob"]
+}
+
 // A debate that's made up from what its senders meant, so that the right outcome is known.
 table Member | address: Str {
   ann        | "ann"

@@ -6,7 +6,10 @@ import unicode
 // `own_part` leaves out what was carried over from another message: all from "Re:" or "(was" on.
 pub data Subject { key: Text, former_key: Text?, is_reply: Bool, own_part: Text }
 
-const reply_prefixes = ["re", "aw", "sv", "vs", "antw", "odp", "fw", "fwd"]
+const reply_prefixes = [
+  "re", "aw", "sv", "vs", "antw", "odp", "r", "rif", "res", "答复", "回复", "回覆", "fw", "fwd",
+]
+
 const former_marks = ["(was:", "(was ", "[was:", "[was ", " was: "]
 
 pub fn parse(line: Str) -> Subject {
@@ -32,6 +35,19 @@ pub fn parse(line: Str) -> Subject {
   }
 }
 
+// Returns `own_part` as far as its first colon outside brackets, which may end an unfamiliar "Re:".
+pub fn Subject.opening(self) -> Str {
+  var is_in_brackets = false
+  for (at, c) in unicode.char_indices(@own_part) {
+    if c is '[' | ']' { is_in_brackets = c == '[' }
+    if is_colon(c) and not is_in_brackets { return @own_part[..at + c.utf8_size()] }
+  }
+
+  @own_part
+}
+
+fn is_colon(c: Char) -> Bool { c is ':' | '：' }
+
 fn key_of(line: Str) -> Text { parse(cut_former(line).0).key }
 
 fn cut_former(line: Str) -> (Str, Str?) {
@@ -45,7 +61,8 @@ fn cut_former(line: Str) -> (Str, Str?) {
 
 // Strips one prefix, such as "Re:", "AW :" or "Re[2]:".
 fn after_reply_prefix(text: Str) -> Str? {
-  (prefix, after) = text.cut(':')
+  (prefix, rest) = unicode.split_prefix_where(text, c => not is_colon(c))
+  after = rest.strip_prefix(":") else rest.strip_prefix("：")
   word = prefix.trim_chars(counter_chars)
   is_prefix =
     not prefix.starts_with("[") and reply_prefixes.any(known => word.equals_no_case_ascii(known))
@@ -55,7 +72,12 @@ fn after_reply_prefix(text: Str) -> Str? {
 const counter_chars = ascii_set(" []()0123456789")
 
 test "prefixes, tags and case don't make another subject" {
-  line = each("Retry timer", "Re: [wg] RE[2]: retry  Timer", "[wg] [OBJECTION] AW : Retry timer ")
+  line = each(
+    "Retry timer",
+    "Re: [wg] RE[2]: retry  Timer",
+    "[wg] [OBJECTION] AW : Retry timer ",
+    "回复：Retry timer",
+  )
   expect parse(line).key == "retry timer"
 }
 

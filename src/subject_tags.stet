@@ -22,8 +22,9 @@ fn Debate.apply_subject_tags(
     []
   }
 
-  is_same_subject = parent is some(index) and place.threads.subjects[index].key == subject.key
-  own = tags.in_subject(subject.own_part)
+  parent_key = parent.map(index => place.threads.subjects[index].key[..])
+  is_parent_missing = place.threads.forest.parents[place.node] is some(node)
+    and place.threads.mail_index(node) is none
 
   for tag in tags.in_subject(line) {
     // The tags in the text are more exact, so the subject's only announces them.
@@ -31,9 +32,14 @@ fn Debate.apply_subject_tags(
       continue
     }
 
-    if inherited.has(tag) and (is_same_subject or not own.has(tag)) { continue }
+    may_be_inherited = inherited.has(tag) or is_parent_missing
+    is_own =
+      tags.in_subject(if may_be_inherited { subject.opening() } else { subject.own_part }).has(tag)
+    if inherited.has(tag) and parent_key is some(key) {
+      if key == subject.key or (not is_own and Words.of(line).contains(Words.of(key))) { continue }
+    }
 
-    if not own.has(tag) {
+    if not is_own {
       @notes.push(Note { mail: place.mail, doubt: :tag_in_reply_subject, text: line })
     } else if tag.kind is :objection {
       gather_objection(edit paragraphs, Paragraph { depth: 0, role: :tagged(tag), lines: [line] })

@@ -131,11 +131,12 @@ test "a reply's prefix doesn't make the subject's tag its own" {
     == [timer, "bob refused [WITHDRAW] Last call"]
 }
 
-// Any word may be some program's "Re", and a list may put its own name before it.
+// Any word but a tag may be some program's "Re", and a list may put its own name before it.
 data Prefix { word: Text, is_wide: Bool, has_list_name: Bool }
 
 fn Prefix.text(self) -> Text {
-  word = @word.chars.filter(c => c is not '[' | ']').map(c => "{c}").join("")
+  unbracketed = @word.replace("[", "").replace("]", "").replace(":", "")
+  word = if Tags().leading("{unbracketed}:") is none { unbracketed } else { "Re" }
   (if @has_list_name { "[wg] " } else { "" }) + word + if @is_wide { "：" } else { ": " }
 }
 
