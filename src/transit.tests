@@ -157,3 +157,28 @@ test "a subject's tag counts once, whatever replies put before it" (
   expect objections.size == if tag.contains("OBJECTION") and not is_one_missing { 2 } else { 1 }
   expect objections.all(raised => raised.status() is :unanswered or raised.mail == 1)
 }
+
+test "the end of a badly wrapped quotation answers nothing, whoever is quoted" {
+  (start, end) = ("[OBJECTION] The retry timer is far too short for a", "satellite link.")
+  expect story([
+    email(1, :ann, [], timer),
+    email(2, :cy, [1], "{quote(timer)}\n+1"),
+    email(3, :bob, [1, 2], "> > {start}\n{end}\n> +1"),
+    email(4, :dee, [], "> {start}\n{end}\n+1"),
+  ]) == [timer, "cy supported +1", "dee supported +1"]
+}
+
+test "a tag that wrapping brings to the start of a line withdraws nothing" {
+  request = "Ann, if this text is good enough for you, please just reply with"
+  reply = each(
+    "> {request}\n[WITHDRAW] today.\n\nNo.",
+    "Whatever the editors may say about it, I won't send them the tag,\n[WITHDRAW], for this.",
+    "[OBJECTION] The cipher is no better, and I'm certainly not about to\n[WITHDRAW] the other.",
+  )
+  mails = [
+    email(1, :ann, [], timer),
+    email(2, :bob, [1], "{request} [WITHDRAW] today."),
+    email(3, :ann, [1, 2], reply),
+  ]
+  expect not debate.follow(threads.build(mails), Tags()).objections[0].has(:withdrawn)
+}
