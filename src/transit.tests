@@ -182,3 +182,64 @@ test "a tag that wrapping brings to the start of a line withdraws nothing" {
   ]
   expect not debate.follow(threads.build(mails), Tags()).objections[0].has(:withdrawn)
 }
+
+type Width = Int where 0 <= it <= 12
+
+// Wraps at 72 columns or a little more. What spills from a quoted line loses its marks.
+fn wrapped(text: Str, width: Width) -> Text {
+  var result = ""
+  for line in text.lines() {
+    var column = 0
+    for word in line.words() {
+      if column > 0 {
+        is_full = column + 1 + word.size > 72 + width
+        result.add(if is_full { "\n" } else { " " })
+        column = if is_full { 0 } else { column + 1 }
+      }
+
+      result.add(word)
+      column += word.size
+    }
+
+    result.add("\n")
+  }
+
+  result
+}
+
+// A sentence of one or two lines, with a tag in the middle that's only a mention.
+data Mention { lead: Width, has_comma: Bool, tail: Width }
+
+fn Mention.text(self, topic: Str) -> Text {
+  "I said that the {topic} is not{" very".repeat(@lead)} good{if @has_comma { "," } else { "" }}"
+    + " [WITHDRAW] is not{" so".repeat(@tail)} near."
+}
+
+test "a debate has the same story, wherever its lines are wrapped" (
+  first: Mention,
+  second: Mention,
+  width: Width,
+  says: Says,
+  has_gap: Bool,
+) {
+  objection = "[OBJECTION] {first.text("timer")}"
+  follow_up = second.text("fix")
+  (quoted, replies_to) = each<(Text, List<Int>)>(
+    (objection, [1]),
+    (objection, []),
+    (quote(objection), [2]),
+    (follow_up, [2]),
+  )
+  reply = "{quote(quoted)}\n{if has_gap { "\n" } else { "" }}{says.text(3)}"
+  mails = [
+    email(1, :ann, [], objection),
+    email(2, :ann, [1], "{quote(objection)}\n\n{follow_up}"),
+    email(3, each(Member.ann, Member.bob), replies_to, reply),
+  ]
+  rewrapped = List.filled_by(3, at => {
+    is_wrapped = at == 2 or each(false, true)
+    if is_wrapped { Mail { ..mails[at], text: wrapped(mails[at].text, width) } } else { mails[at] }
+  })
+
+  expect story(rewrapped) == story(mails)
+}
