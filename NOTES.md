@@ -58,6 +58,9 @@ Objections
 - A quotation is marked by ">", "|" or "Ann>", or follows "Ann wrote:" or a copied header.
 - A copied header has From and Sent, or From, Date and Subject, in any order. Their names may be in
   any of the fifteen or so languages in src/copied_header.stet.
+- A line with no marks that goes on from a quoted one, as the earlier message did, is quoted too.
+- A bracketed tag below a line of 60 bytes or more may have been wrapped there. A withdrawal then
+  counts only if that line ends a sentence or ends in a colon, and else is listed to check by hand.
 - Repeating an objection of six words or more, counting its tag but not a number before that, is
   quoting it, unless the two are written against different quotations. It's listed to check by hand.
 

@@ -67,8 +67,8 @@ pub fn Paragraph.introduces(self) -> Bool {
     and ((tag.is_bare and @lines.size == 1) or @lines.last() is some(last) and last.ends_with(":"))
 }
 
-pub fn paragraphs(text: Str, sender_name: Str, tags: Tags) -> List<Paragraph> {
-  var found = cut_greetings(cut_sign_offs(split(quoting.lines(text), tags), sender_name))
+pub fn paragraphs(lines: [quoting.Line], sender_name: Str, tags: Tags) -> List<Paragraph> {
+  var found = cut_greetings(cut_sign_offs(split(lines, tags), sender_name))
   sender = Words.of(sender_name)
   for edit paragraph in found {
     if paragraph.is_courtesy(sender) { paragraph.role = :aside }
@@ -114,7 +114,7 @@ fn split(lines: [quoting.Line], tags: Tags) -> List<Paragraph> {
     if edit found.last() is some(last)
         and last.depth == depth
         and not is_later_item
-        and continues(last, role, line.text, is_after_blank) {
+        and (line.is_spilled or continues(last, role, line.text, is_after_blank)) {
       last.lines.push(text)
     } else {
       is_pasted = line.depth == 0
@@ -179,15 +179,22 @@ fn continues(last: Paragraph, role: Role, line: Str, is_after_blank: Bool) -> Bo
   if last.role is :attribution { return not ends_attribution(last.lines.join(" ")) }
   match role {
     :prose => true
-    :tagged(_) => last.role is :prose and is_wrapped(previous, line)
+    :tagged(tag) => last.is_point() and may_be_wrapped(previous, line) and match tag.kind {
+      // In doubt, an objection is counted and a withdrawal isn't.
+      :objection => last.role is :prose and previous[previous.size - 1].is_letter()
+      :withdrawal =>
+        previous.trim_end_chars(closers).bytes.last() is not some('.' | '?' | '!' | ':')
+    }
     :aside | :attribution | :header => false
   }
 }
 
 // Mail is wrapped at 72 columns or so, which can bring a mention of a tag to the start of a line.
-fn is_wrapped(previous: Str, line: Str) -> Bool {
-  previous.size >= 60 and previous[previous.size - 1].is_letter() and line.starts_with("[")
+fn may_be_wrapped(previous: Str, line: Str) -> Bool {
+  previous.size >= 60 and line.starts_with("[")
 }
+
+const closers = ascii_set(")'\"")
 
 pub const elisions = ["[...]", "[…]", "(...)", "[snip]", "<snip>", "...", "…"]
 

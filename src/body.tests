@@ -1,9 +1,11 @@
 // Lists the points, each as its depth, a "!" if it's tagged, and its text.
 fn points(text: Str) -> List<Text> {
-  paragraphs(text, "Ann Lee", Tags()).filter(paragraph => paragraph.is_point()).map(point => {
-    mark = if point.role is :tagged(_) { "!" } else { "" }
-    "{point.depth}{mark} {point.text()}"
-  })
+  paragraphs(quoting.lines(text), "Ann Lee", Tags())
+    .filter(paragraph => paragraph.is_point())
+    .map(point => {
+      mark = if point.role is :tagged(_) { "!" } else { "" }
+      "{point.depth}{mark} {point.text()}"
+    })
 }
 
 test "a blank line, a tag or a quotation begins a point" {

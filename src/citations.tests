@@ -1,8 +1,10 @@
+import ./quoting
 import ./tags
 
 fn cited(text: Str, subject: Str = "") -> List<Citation> {
   of(
-    body.paragraphs(text, "", tags.Tags()).first_where(paragraph => paragraph.has_tag(:objection))
+    body.paragraphs(quoting.lines(text), "", tags.Tags())
+        .first_where(paragraph => paragraph.has_tag(:objection))
       else panic("it's tagged"),
     subject,
   )

@@ -6,6 +6,37 @@ part of debate
 const min_same_words = 6
 const min_shared_words = 10
 
+// This many words at the end of a quoted line show whether the next line goes on from them.
+const words_before_spill = 4
+
+// Wrapping a quoted line again can leave its end on a line of its own, with no marks.
+fn Debate.mark_spills(self, place: Place, edit lines: [quoting.Line], tags: Tags) {
+  var above: Size? = none  // the last line that isn't blank
+  for at in 0..lines.size {
+    if lines[at].text.is_blank() { continue }
+    quoted = replace(edit above, at) else continue
+    if lines[at].depth > 0 or lines[quoted].depth == 0 { continue }
+    if quoted < at - 1 and tags.leading(lines[at].text) is not none { continue }
+    if @goes_on_from(place, lines[quoted], lines[at].text) {
+      lines[at].depth = lines[quoted].depth
+      lines[at].is_spilled = true
+    }
+  }
+}
+
+// Whether an earlier message has the end of `quoted`, and then `line`.
+fn Debate.goes_on_from(self, place: Place, quoted: quoting.Line, line: Str) -> Bool {
+  end = tags.without_marker(quoted.text).words().list().last_items(words_before_spill).join(" ")
+  joined = Words.of("{end} {line}")
+  if not 0 < Words.of(line).count < joined.count { return false }
+  nearby = [
+    place.threads.present_parent(place.node),
+    place.threads.ancestor(place.node, quoted.depth),
+  ]
+  nearby.any(above => above is some(node) and not @sources.matches_in(node, joined).is_empty())
+    or not @sources.matches_anywhere(joined).is_empty()
+}
+
 fn Debate.mark_copies(edit self, place: Place, edit paragraphs: [Paragraph]) {
   parent = place.threads.present_parent(place.node)
   for at in 0..paragraphs.size {
@@ -49,18 +80,12 @@ fn is_copy(one: Words, another: Words) -> Bool {
       and (one.starts_with(another) or another.starts_with(one)))
 }
 
-// Whether `paragraph` was pasted from the message at `node`, or is the end of a quoted line that
-// spilled onto a line of its own.
+// Whether `paragraph` was pasted from the message at `node`.
 fn Debate.is_from(self, node: Size, previous: Paragraph?, paragraph: Paragraph) -> Bool {
   if paragraph.role is not :prose { return false }
   words = paragraph.words()
   if words.count >= min_same_words and @sources.has_paragraph(node, words) { return true }
-  quoted = previous else return false
-  if quoted.depth == 0 { return false }
-  if @sources.has_aside(node, words) { return true }  // It's the sign-off of what was pasted.
-  wording = quoted.wording()
-  joined = Words.of("{wording.cut_last('\n').1 else wording} {paragraph.text()}")
-  paragraph.lines.size == 1
-    and joined.count > words.count
-    and not @sources.matches_in(node, joined).is_empty()
+
+  // It may be the sign-off of what was pasted.
+  (previous?.depth else 0) > 0 and @sources.has_aside(node, words)
 }

@@ -6,6 +6,7 @@ import ./courtesy
 import ./mail { Mail, Person }
 import ./objection { Act, Deed, Objection }
 import ./passages { Passage, Topic }
+import ./quoting
 import ./sources { Source, Sources }
 import ./tags { Tags }
 import ./targets { Parent, Target }
@@ -88,7 +89,9 @@ fn Debate.read_message(edit self, place: Place, tags: Tags) {
   claim @stays_credited(old self, place)
 
   mail = place.threads.mails[place.mail]
-  var paragraphs = body.paragraphs(mail.text, mail.sender.name, tags)
+  var lines = quoting.lines(mail.text)
+  @mark_spills(place, edit lines, tags)
+  var paragraphs = body.paragraphs(lines, mail.sender.name, tags)
   @apply_subject_tags(place, edit paragraphs, tags)
   @mark_copies(place, edit paragraphs)
   all = turns.of_message(paragraphs, place.node, place.threads, @sources)

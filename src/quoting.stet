@@ -4,7 +4,8 @@ import ./copied_header
 
 // `depth` is 0 for the sender's own words, 1 for a quotation, 2 for a quotation in that, and so on.
 // `begins_header` says that an earlier message is copied from here on, as Outlook does it.
-pub data Line { depth: Size, text: Str, begins_header: Bool = false }
+// `is_spilled` says that it's the end of the quoted line above, and has no marks of its own.
+pub data Line { depth: Size, text: Str, begins_header: Bool = false, is_spilled: Bool = false }
 
 pub fn lines(body: Str) -> List<Line> {
   marked = body.lines().map(line => strip_marks(line))

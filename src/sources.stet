@@ -166,7 +166,7 @@ pub fn Sources.objections_containing(self, words: Words) -> List<Size> {
     .filter_map(id => @all[id].topic.objection())
 }
 
-fn Sources.matches_anywhere(self, words: Words) -> List<Size> {
+pub fn Sources.matches_anywhere(self, words: Words) -> List<Size> {
   var rarest: [Size]? = none
   for run in words.runs(min_words) {
     ids = @by_run.get(run) else return []

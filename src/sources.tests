@@ -1,3 +1,4 @@
+import ./quoting
 import ./samples { message }
 import ./tags { Tags }
 
@@ -26,7 +27,7 @@ fn topics(node: Size, quotation: Str, attribution: Str = "") -> List<Topic> {
   }
 
   quoter = Quoter { node, parent: built.forest.parents[node], attributions: Words.of(attribution) }
-  sources.locate(built, quoter, body.paragraphs(quotation, "", Tags())[0])
+  sources.locate(built, quoter, body.paragraphs(quoting.lines(quotation), "", Tags())[0])
     .map(passage => passage.topic)
 }
 
