@@ -243,3 +243,13 @@ test "a debate has the same story, wherever its lines are wrapped" (
 
   expect story(rewrapped) == story(mails)
 }
+
+test "a list's footer doesn't answer the objection that's quoted above it" {
+  footer = each(
+    "-=-=-=-=-=-=-=-=-=-=-=-\nGroups.io Links: You receive all messages sent to this group.",
+    "----------------------------------------\nTo unsubscribe, e-mail: wg-unsubscribe@x",
+    "Get Outlook for iOS<https://example.org/ios>",
+  )
+  expect story([email(1, :ann, [], timer), email(2, :bob, [1], "+1\n\n{quote(timer)}\n\n{footer}")])
+    == [timer, "bob supported +1"]
+}
