@@ -40,7 +40,7 @@ test "a wrapped attribution doesn't answer the objection below it" {
 
 // A generated chain of replies, each of which is written above all of the message before it.
 type Says = nothing | answer | plus_one | withdrawal | objection | two_points
-data Reply { sender: Member, says: Says, copying: Copying }
+data Reply { sender: Member, says: Says, copying: Copying, footer: Footer? }
 type Chain = List<Reply> where it.size <= 4
 
 fn Says.text(self, number: Int) -> Text {
@@ -80,6 +80,31 @@ data Header { language: Language, has_banner: Bool, first: Few, more_recipients:
 // An attribution is wrapped before its last word, or one of the two before that.
 type Copying = header(Header) | attribution(Attribution, Few)
 
+table Notice      | text: Str {
+  groups_io       | "Groups.io Links: You receive all messages sent to this group.\nMute This Topic: x"
+  older_groups_io | "Links: You receive all messages sent to this group."
+  ezmlm           | "To unsubscribe, e-mail: wg-unsubscribe@x\nFor additional commands, e-mail: wg-help@x"
+  oasis           | "To unsubscribe from this mail list, you must leave the TC that\ngenerates this mail."
+  majordomo       | "This is the widgets list.\nArchive: x\nTo unsubscribe, write to majordomo@x."
+  google          | "You received this message because you are subscribed to the group."
+}
+
+table Rule | text: Str {
+  dashes   | "--"
+  double   | "=="
+  mixed    | "-="
+  low      | "__"
+  stars    | "**"
+}
+
+data Footer { rule: Rule, notice: Notice, has_gap: Bool, has_more: Bool }
+
+fn Footer.text(self) -> Text {
+  (if @has_gap { "\n\n" } else { "\n" })
+    + "{@rule.text.repeat(12)}\n{@notice.text}"
+    + if @has_more { "\n\nThe list has a code of conduct." } else { "" }
+}
+
 fn Header.text(self, author: Member) -> Text {
   recipients = "wg@x" + ",\ncy@x,\ndee@x".repeat(@more_recipients)
   var fields: List<Text> = [
@@ -109,7 +134,8 @@ fn mails_of(chain: [Reply], has_habits: Bool) -> List<Mail> {
   for at, reply in chain {
     author = chain.get(at - 1)?.sender else :ann
     copied = if has_habits { reply.copying.text(mails[at], author) } else { quote(mails[at].text) }
-    mails.push(email(at + 2, reply.sender, [at + 1], "{reply.says.text(at)}\n\n{copied}"))
+    footer = if has_habits and reply.footer is some(added) { added.text() } else { "" }
+    mails.push(email(at + 2, reply.sender, [at + 1], "{reply.says.text(at)}\n\n{copied}{footer}"))
   }
 
   mails
