@@ -73,6 +73,8 @@ Answers and withdrawals
   line, `-----BEGIN PGP SIGNATURE-----`, a common English closing with its comma, or the sender's name
   or first name, perhaps after a dash or a closing. It runs to the next quotation or tag, and isn't
   shown. In a quotation, the name is that of whoever is quoted.
+- A list's footer is a sign-off too. It's a rule of ten marks or more, in a paragraph that goes on to
+  say "to unsubscribe", "you receive all messages" or "you received this message".
 - If an objection's tag follows a number or a bullet, each later item of that list, or of a list
   around it, is a point, in a quotation too. Bullets don't continue a numbered list, nor numbers a
   bulleted one. Untagged items that are indented deeper stay in the objection, up to a blank line.

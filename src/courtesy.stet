@@ -37,6 +37,7 @@ pub fn is_polite_only(lines: [Text], sender: Words) -> Bool {
       or sender.contains(words)
       or words.is_one_of(closings)
       or line.starts_with("Sent from my ")
+      or line.starts_with("Get Outlook for ")
   })
 }
 
@@ -81,12 +82,27 @@ fn is_closing(text: Str) -> Bool { Words.of(text).is_one_of(closings) }
 // is empty if that isn't known.
 pub fn find_sign_off(lines: [Text], author: Str) -> Size? {
   names = signed_names(author)
-  lines.find_where(line => {
+  signed = lines.find_where(line => {
     line is "--" | "-----BEGIN PGP SIGNATURE-----"
       or (line.starts_with("--") and line.trim_chars(dashes) == "next part")
       or (line.ends_with(",") and is_closing(line))
       or names.any(name => is_signed(line, name))
   })
+
+  find_footer(lines[..signed else lines.size]) else signed
+}
+
+const rule_marks = ascii_set("-=_*")
+const min_rule_bytes = 10
+const list_notices = ["to unsubscribe", "you receive all messages", "you received this message"]
+
+// A list's footer is a rule with a notice below it. A rule alone may only divide two points.
+fn find_footer(lines: [Text]) -> Size? {
+  rule = try lines.find_where(
+    line => line.size >= min_rule_bytes and line.trim_chars(rule_marks).is_empty()
+  )
+  below = Words.of(lines[rule..].join(" "))
+  if list_notices.any(notice => below.contains(Words.of(notice))) { rule } else { none }
 }
 
 const dashes = ascii_set(" -")
@@ -129,4 +145,9 @@ test "other short lines don't begin a sign-off" {
   line =
     each("Thanks", "However,", "Thanks, Ann", "Mark,", "Ask Mark", "Denmark", "mark.", "Roy", ".")
   expect find_sign_off([line], each("Mark Roy", "")) is none
+}
+
+test "a rule begins a sign-off only above a list's notice" {
+  expect find_sign_off(["Fixed.", "------------", "To unsubscribe, write to us."], "") == 1
+  expect find_sign_off(["Nits", "------------", "There is a typo."], "") is none
 }
