@@ -350,3 +350,22 @@ test "a quotation is the same objection, however either is numbered" (
   expect story(mails) == [numbered(written, objection), "bob answered Fixed.", "cy answered Done."]
   expect not doubts(mails).has(:only_quoted)
 }
+
+fn is_answer(reply: Str) -> Bool {
+  answered([email(1, :ann, [], timer), email(2, :bob, [1], "> {timer}\n\n{reply}")]).0 == [0]
+}
+
+test "everyday agreement, questions and thanks aren't answers" {
+  expect not is_answer(
+    each(
+      "I support this objection.",
+      "I strongly agree.",
+      "Ann, I agree.",
+      "Big +1",
+      "Can an editor look at this?\nThanks",
+      "Do you mean \"5 seconds?\"",
+      "Thanks, Ann.\n\n+1",
+      "Thanks for the review.\n\nWhich timer?",
+    )
+  )
+}
