@@ -369,3 +369,44 @@ test "everyday agreement, questions and thanks aren't answers" {
     )
   )
 }
+
+table Lead     | text: Str {
+  nothing      | ""
+  name         | "Ann, "
+  addressed    | "Ann: "
+  yes          | "Yes - "
+  praise       | "Good catch. "
+  thanks       | "Thanks Ann, "
+  thanks_above | "Thank you for the review, Ann.\n\n"
+  greeting     | "Hi all,\n\n"
+}
+
+table Ending   | text: Str {
+  nothing      | ""
+  smile        | " :)"
+  thanks       | " Thanks!"
+  thanks_below | "\nThanks"
+  named_thanks | " Many thanks, Ann."
+  signed       | "\n\nCheers,\nBob"
+}
+
+// `ADVERB` is where one may go.
+table Gist         | text: Str                             | is_answer: Bool {
+  agreeing         | "I ADVERB agree with this."           | false
+  agreed           | "ADVERB agreed."                      | false
+  supporting       | "we ADVERB support this objection."   | false
+  objecting        | "I ADVERB object."                    | false
+  concerned        | "I ADVERB have the same concern."     | false
+  plus_one         | "ADVERB +1"                           | false
+  asking           | "Is it ADVERB too short?"             | false
+  asking_in_quotes | "Do you ADVERB mean \"5 seconds?\""   | false
+  fixing           | "We'll ADVERB make it n + 1 seconds." | true
+  disagreeing      | "I ADVERB don't agree."               | true
+  explaining       | "Why? We ADVERB support slow links, as agreed in May." | true
+}
+
+test "whether a reply answers depends on its gist, and not on the words around it" {
+  gist = each(Gist.all)
+  text = gist.text.replace("ADVERB ", each("", "also ", "strongly ", "very much "))
+  expect is_answer("{each(Lead.all).text}{text}{each(Ending.all).text}") == gist.is_answer
+}
