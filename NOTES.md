@@ -86,9 +86,11 @@ Answers and withdrawals
 - Words at the top answer nothing if the sender also writes below a quotation.
 - A reply to a follow-up on an objection is a reply to the objection.
 - These only "may have answered": a reply to several points at once or to the paragraph after an
-  objection, one that begins "I agree" or ends in a question mark, one that leads up to a new
-  objection, and one that ends in a colon directly above a quoted objection or its attribution. "+1"
-  and "me too" support the objection.
+  objection, one that leads up to a new objection, and one that ends in a colon directly above a
+  quoted objection or its attribution.
+- So does a reply that agrees in any clause, as in "Ann, I fully agree", one that ends in a question,
+  apart from thanks, and one that only thanks. One that begins "+1" or "me too" supports the objection.
+- A reply is judged by its first paragraph that does more than thank.
 - A quotation from further up the thread than the parent has to have three words, and be part of an
   objection or of what was said about one. If it's quoted twice over and the parent has the same
   words about another point, a reply to it only "may have answered".

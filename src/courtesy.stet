@@ -63,6 +63,10 @@ pub fn is_greeting(line: Str) -> Bool {
   true
 }
 
+pub fn may_be_name(text: Str) -> Bool {
+  text.chars.first() is some(initial) and not unicode.is_lower(initial) and is_greeting("{text},")
+}
+
 fn says_hello(line: Str) -> Bool {
   first = (line.words().first() else return false).trim_chars(punctuation).lower_ascii()
   greetings.has(first) or (first == "good" and Words.of(line).first(2).is_one_of(times_of_day))

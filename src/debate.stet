@@ -2,11 +2,11 @@
 part copies, subject_tags, withdrawals
 
 import ./body { Paragraph }
-import ./courtesy
 import ./mail { Mail, Person }
 import ./objection { Act, Deed, Objection }
 import ./passages { Passage, Topic }
 import ./quoting
+import ./replies
 import ./sources { Source, Sources }
 import ./tags { Tags }
 import ./targets { Parent, Target }
@@ -220,47 +220,37 @@ fn Debate.record_reply(edit self, place: Place, turn: Turn, next: Turn?, target:
     }
   }
 
-  reply =
-    try turn.own.first_where(paragraph => paragraph.role is :prose or paragraph.has_tag(:objection))
-  if reply.role is not :prose { return none }
+  reply = try reply_in(turn)
 
   // Words that lead up to another objection, whether it's new or quoted, may only introduce it.
   introduced = introduced_by(reply, turn, next)
   is_clear = target.is_clear
     and not turn.own.any(paragraph => paragraph.has_tag(:objection))
     and (introduced is none or introduced?.topic == :about(target.objections[0]))
-  deed = if is_clear { deed_of(reply, is_reminder: introduced is not none) } else { :may_reply }
+  deed = if is_clear {
+    replies.deed_of(reply.text(), is_reminder: introduced is not none)
+  } else {
+    :may_reply
+  }
+
   for index in target.objections { @record(place, index, deed, reply.text()) }
 
   if is_clear { target.objections[0] } else { none }
+}
+
+// That's the first paragraph before any objection, or a later one if the first only thanks.
+fn reply_in(turn: Turn) -> Paragraph? {
+  claim if result is not none { turn.has_prose() }
+
+  end = turn.own.find_where(paragraph => paragraph.has_tag(:objection)) else turn.own.size
+  prose = turn.own[..end].filter(paragraph => paragraph.role is :prose)
+  prose.first_where(paragraph => not replies.is_only_thanks(paragraph.text())) else prose.first()
 }
 
 // Returns the quoted objection that `reply` is directly above, if it ends in a colon.
 fn introduced_by(reply: Paragraph, turn: Turn, next: Turn?) -> Passage? {
   is_last = turn.own.last_where(paragraph => paragraph.is_point()) == reply
   if is_last and reply.text().ends_with(":") { (try next).opening_objection() } else { none }
-}
-
-const support = ["me too", "seconded", "i second", "same here", "i also object", "i share this"]
-const agreement = ["agreed", "agree", "i agree"]
-
-// "Agreed" may come from an editor who gives way, or from someone who objects too. A question may
-// be a retort, or the chair asking for an answer.
-fn deed_of(reply: Paragraph, is_reminder: Bool) -> Deed {
-  claim result is not :withdraws
-
-  whole = reply.text()
-  text = courtesy.after_greeting(whole)
-  words = Words.of(text)
-  if text.starts_with("+1") or support.any(phrase => words.starts_with(Words.of(phrase))) {
-    :agrees
-  } else if is_reminder
-      or text.ends_with("?")
-      or agreement.any(phrase => words.starts_with(Words.of(phrase))) {
-    :may_reply
-  } else {
-    :replies
-  }
 }
 
 // Shows where somebody replied to an objection's email and left the objection out.
