@@ -61,6 +61,11 @@ test "a reply to a postscript doesn't answer the objection" {
     == [timer, "bob passed_over"]
 }
 
+test "nor does one below a quotation of the whole email" {
+  first = "{timer}\n\nRegards,\nAnn\n\nP.S. There is a typo on page four."
+  expect exchange(first, "{quote(first)}\n\nTypo fixed.") == [timer, "bob unclear Typo fixed."]
+}
+
 test "a signed objection is still found when it's wrapped again or pasted" {
   short = "[OBJECTION] The timer is too short for us."
   reply = each("> {short} Ann Lee\nFixed.", "{short}\nAnn Lee\n\nFixed.")
