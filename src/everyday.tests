@@ -214,6 +214,19 @@ test "a sign-off isn't a point, wherever it's quoted" (sign_off: SignOff) {
   expect story([email(1, :ann, [], signed), reply]) == [objection, "bob answered Fixed."]
 }
 
+test "a postscript is another point, and answers nothing, below any sign-off" (sign_off: SignOff?) {
+  postscript = each("\n", "\n\n") + each("P.S.", "PS:", "p.s.") + " There is a typo on page four."
+  first = timer + (sign_off?.text(:ann) else "") + postscript
+  reply = each(
+    "Fixed.",
+    "Fixed.\n\n{quote(first)}",
+    "{quote(first)}\n\nFixed.",
+    "{quote(timer)}\n{sign_off?.text(:bob) else ""}{postscript}",
+  )
+  expect answered([email(1, :ann, [], first), email(2, :bob, [1], reply)]) == ([], 1)
+  expect exchange(first, "> {timer}\nFixed.{postscript}") == [timer, "bob answered Fixed."]
+}
+
 // A generated list. Its first item is an objection, and each later one may be.
 type Marker = dash | star | dot | bracket | section
 type Shape = short | long | wrapped | nested | colon
