@@ -9,8 +9,6 @@
 - **What is an answer?** Any reply to the point by somebody else, apart from agreement or a question.
   Whether it's a good answer is for the chair to judge. In doubt, the objection stays unanswered,
   because overlooking one is the worse mistake.
-- **Is a postscript a point?** A sign-off runs to the next quotation or tag, so a P.S. below one is
-  part of it, and answers nothing. But words under a quotation of the P.S. alone answer no objection.
 - **Which words does a colon end?** Those of its paragraph. An earlier paragraph is still a reply, so
   a reminder of two paragraphs counts as an answer. So does one above a quoted follow-up.
 - **When is the comment period?** We report on all of the mail that's given.
@@ -71,8 +69,8 @@ Answers and withdrawals
   nothing. A whole paragraph of up to three words that begins with "Hi" is only a greeting.
 - A sign-off begins at a line that's only `-- ` (with or without its space), Pipermail's "next part"
   line, `-----BEGIN PGP SIGNATURE-----`, a common English closing with its comma, or the sender's name
-  or first name, perhaps after a dash or a closing. It runs to the next quotation or tag, and isn't
-  shown. In a quotation, the name is that of whoever is quoted.
+  or first name, perhaps after a dash or a closing. It runs to the next quotation, tag or postscript,
+  and isn't shown. In a quotation, the name is that of whoever is quoted.
 - A list's footer is a sign-off too. It's a rule of ten marks or more, in a paragraph that goes on to
   say "to unsubscribe", "you receive all messages" or "you received this message".
 - If an objection's tag follows a number or a bullet, each later item of that list, or of a list
@@ -90,6 +88,7 @@ Answers and withdrawals
   quoted objection or its attribution.
 - So does a reply that agrees in any clause, as in "Ann, I fully agree", one that ends in a question,
   apart from thanks, and one that only thanks. One that begins "+1" or "me too" supports the objection.
+- A postscript is a point of its own, and only "may have answered" the quotation above it.
 - A reply is judged by its first paragraph that does more than thank.
 - A quotation from further up the thread than the parent has to have three words, and be part of an
   objection or of what was said about one. If it's quoted twice over and the parent has the same

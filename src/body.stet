@@ -178,7 +178,7 @@ fn continues(last: Paragraph, role: Role, line: Str, is_after_blank: Bool) -> Bo
   previous = last.lines[last.lines.size - 1]
   if last.role is :attribution { return not ends_attribution(last.lines.join(" ")) }
   match role {
-    :prose => true
+    :prose => not courtesy.is_postscript(line)
     :tagged(tag) => last.is_point() and may_be_wrapped(previous, line) and match tag.kind {
       // In doubt, an objection is counted and a withdrawal isn't.
       :objection => last.role is :prose and previous[previous.size - 1].is_letter()
@@ -202,7 +202,8 @@ fn is_elision(line: Str) -> Bool {
   elisions.has(line) or (line.size < 16 and Words.of(line).is_one_of(["snip", "snipped"]))
 }
 
-// Follows a sign-off through a message's paragraphs. It runs to the next quotation or tag.
+// Follows a sign-off through a message's paragraphs. It runs to the next quotation, tag or
+// postscript.
 pub type SignOff { depth: Size? = none }
 
 pub fn SignOff.new() -> SignOff { SignOff {} }
@@ -210,7 +211,11 @@ pub fn SignOff.new() -> SignOff { SignOff {} }
 // Returns the line from which the next paragraph is part of a sign-off by `author`, if it is.
 pub fn SignOff.find(edit self, paragraph: Paragraph, author: Str) -> Size? {
   is_tagged = paragraph.role is :tagged(_)
-  if is_tagged or paragraph.heads_quotation() or @depth != paragraph.depth { @depth = none }
+  is_postscript = courtesy.is_postscript(paragraph.lines[0])
+  if is_tagged or is_postscript or paragraph.heads_quotation() or @depth != paragraph.depth {
+    @depth = none
+  }
+
   if @depth is not none { return 0 }
   if paragraph.heads_quotation() { return none }
 

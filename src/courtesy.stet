@@ -80,6 +80,14 @@ pub fn after_greeting(text: Str) -> Str {
   if says_hello(start) and is_greeting(start) { rest.trim_start() } else { text }
 }
 
+// "PS" needs a stop or a colon, since it may also be a Proposed Standard.
+pub fn is_postscript(line: Str) -> Bool {
+  first = line.words().first() else return false
+  first.size <= "P.P.S.:".size
+    and (first.has('.') or first.has(':'))
+    and first.lower_ascii().replace(".", "").trim_suffix(":") is "ps" | "pps"
+}
+
 fn is_closing(text: Str) -> Bool { Words.of(text).is_one_of(closings) }
 
 // Returns the line at which a sign-off begins. `author` is the name of whoever wrote the lines, or

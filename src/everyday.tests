@@ -58,7 +58,7 @@ test "in a quotation, only its own author's name begins a sign-off" {
 test "a reply to a postscript doesn't answer the objection" {
   postscript = "P.S. There is a typo on page four."
   expect exchange("{timer}\nAnn{each("\n", "\n\n")}{postscript}", "> {postscript}\nFixed.")
-    == [timer, "bob passed_over"]
+    == [timer, "bob unclear Fixed."]
 }
 
 test "nor does one below a quotation of the whole email" {

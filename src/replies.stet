@@ -14,7 +14,11 @@ pub fn deed_of(reply: Str, is_reminder: Bool) -> Deed {
   text = courtesy.after_greeting(reply)
   if text.starts_with("+1") or opens_with(Words.of(text), support) {
     :agrees
-  } else if is_reminder or is_question(text) or has_agreement(text) or is_only_thanks(text) {
+  } else if is_reminder
+      or courtesy.is_postscript(text)
+      or is_question(text)
+      or has_agreement(text)
+      or is_only_thanks(text) {
     :may_reply
   } else {
     :replies

@@ -6,7 +6,7 @@ import ./threads { Threads }
 import ./words { Words }
 
 // A quoted point, and where it came from. It has no passages if it was an aside where it was
-// written, as a postscript is. Words that are under nothing else then reply to no objection.
+// written, as a disclaimer is. Words that are under nothing else then reply to no objection.
 pub data Quotation { paragraph: Paragraph, passages: List<Passage> }
 
 pub data Turn { quotations: List<Quotation> = [], own: List<Paragraph> = [] }
