@@ -279,3 +279,8 @@ test "a list's footer doesn't answer the objection that's quoted above it" {
   expect story([email(1, :ann, [], timer), email(2, :bob, [1], "+1\n\n{quote(timer)}\n\n{footer}")])
     == [timer, "bob supported +1"]
 }
+
+test "a new subject's words don't answer the objection below them, if the references are lost" {
+  agenda = Mail { ..email(2, :bob, [], "We meet on Tuesday.\n\n{quote(timer)}"), subject: "Agenda" }
+  expect story([email(1, :ann, [], timer), agenda]) == [timer, "bob unclear We meet on Tuesday."]
+}
