@@ -284,3 +284,21 @@ test "a new subject's words don't answer the objection below them, if the refere
   agenda = Mail { ..email(2, :bob, [], "We meet on Tuesday.\n\n{quote(timer)}"), subject: "Agenda" }
   expect story([email(1, :ann, [], timer), agenda]) == [timer, "bob unclear We meet on Tuesday."]
 }
+
+test "words at the top answer just when the subject is the objection's, whatever the references" {
+  (subject, act) = each(
+    ("Last call", "answered"),
+    ("Re: Last call", "answered"),
+    ("Agenda", "unclear"),
+    ("Re: Agenda", "unclear"),
+    ("Lunch (was: Last call)", "unclear"),
+  )
+
+  // The second message is in another thread, and the third is missing.
+  replies_to = each<List<Int>>([1], [1, 3], [3], [], [2], [2, 3])
+  expect story([
+    email(1, :ann, [], timer),
+    Mail { ..email(2, :cy, [], "We meet on Tuesday."), subject: "Agenda" },
+    Mail { ..email(4, :bob, replies_to, "Done.\n\n{quote(timer)}"), subject },
+  ]) == [timer, "bob {if replies_to.has(2) { "unclear" } else { act }} Done."]
+}
