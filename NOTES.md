@@ -80,7 +80,7 @@ Answers and withdrawals
 - Words below a quotation answer the objection that it ends in. If it takes in other points too,
   the reply has to quote that email in several parts.
 - Words at the top answer an email, or the part of it that's quoted below, only if all of that is one
-  objection and the subject hasn't changed.
+  objection and the subject hasn't changed. A quotation from another thread has to have it too.
 - Words at the top answer nothing if the sender also writes below a quotation.
 - A reply to a follow-up on an objection is a reply to the objection.
 - These only "may have answered": a reply to several points at once or to the paragraph after an

@@ -95,7 +95,7 @@ fn Debate.read_message(edit self, place: Place, tags: Tags) {
   @apply_subject_tags(place, edit paragraphs, tags)
   @mark_copies(place, edit paragraphs)
   all = turns.of_message(paragraphs, place.node, place.threads, @sources)
-  @read_turns(place, all, @parent_of(place))
+  @read_turns(place, all, @parent_of(place, all))
   @note_uncounted_tags(place, all, tags)
 }
 
@@ -202,13 +202,29 @@ fn Debate.record(edit self, place: Place, index: Size, deed: Deed, text: Str) {
   @objections[index].record(place.mail, place.sender(), deed, text)
 }
 
-fn Debate.parent_of(self, place: Place) -> Parent {
-  node = place.threads.forest.parents[place.node] else return Parent {}
+fn Debate.parent_of(self, place: Place, all: [Turn]) -> Parent {
+  has_quoted_subject = has_subject_of_quoted(place, all)
+  node = place.threads.forest.parents[place.node]
+    else return Parent { has_same_subject: has_quoted_subject }
   Parent {
     points: @sources.points_of(node),
-    has_same_subject: place.threads.starts[place.node] != place.node,
+    has_same_subject: has_quoted_subject and place.threads.starts[place.node] != place.node,
     is_guess: place.threads.nodes[place.node].is_guess,
   }
+}
+
+// A thread shows where its subject changes. A message that's quoted from outside it has to be
+// compared directly.
+fn has_subject_of_quoted(place: Place, all: [Turn]) -> Bool {
+  quoted = all.flat_map(turn => turn.passages())
+  outermost = quoted.map(passage => passage.depth).min()
+  quoted
+    .filter(passage => passage.depth == outermost)
+    .filter_map(passage => passage.source)
+    .all(source => {
+      place.threads.forest.is_above(source, place.node)
+        or place.threads.subject_at(source).key == place.threads.subject_at(place.node).key
+    })
 }
 
 // Records the words that begin a turn, and returns the objection that they're clearly about.

@@ -209,7 +209,10 @@ test "a sign-off isn't a point, wherever it's quoted" (sign_off: SignOff) {
     email(3, :bob, [1], "{quote(signed)}\n\nFixed."),
     email(3, :bob, [1, 2], "{quote(quote(signed))}\n\nFixed."),
     email(3, :bob, [], "{quote(signed)}\n\nFixed."),
-    email(3, :bob, [], "Fixed.\n\n-----Original Message-----\nFrom: Ann Lee\n\n{signed}"),
+    Mail {
+      ..email(3, :bob, [], "Fixed.\n\n-----Original Message-----\nFrom: Ann Lee\n\n{signed}"),
+      subject: "Last call",
+    },
   )
   expect story([email(1, :ann, [], signed), reply]) == [objection, "bob answered Fixed."]
 }

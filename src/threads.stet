@@ -123,6 +123,10 @@ pub fn Threads.mail_at(self, node: Size) -> read Mail {
   @mails[@mail_index(node) else panic("only asked of a message that's present")]
 }
 
+pub fn Threads.subject_at(self, node: Size) -> read Subject {
+  @subjects[@mail_index(node) else panic("only asked of a message that's present")]
+}
+
 // Returns the nearest message above `node` that isn't missing.
 pub fn Threads.present_parent(self, node: Size) -> Size? {
   var above = try @forest.parents[node]
