@@ -314,3 +314,13 @@ test "statuses match what the senders meant, however the threads are broken" (po
 
   expect statuses(mails) == expected
 }
+
+test "a tag counts after any bullet, in bold, and in a subject that has other brackets" {
+  (text, subject) = each(
+    ("• OBJECTION: It's too short.", "Timer"),
+    ("a) OBJECTION: It's too short.", "Timer"),
+    ("*OBJECTION*: It's too short.", "Timer"),
+    ("It's too short.", "[wg] OBJECTION: the timer in [RFC6298]"),
+  )
+  expect courses([message(1, "ann", [], text, subject)]) == ["ann"]
+}
