@@ -324,3 +324,10 @@ test "a tag counts after any bullet, in bold, and in a subject that has other br
   )
   expect courses([message(1, "ann", [], text, subject)]) == ["ann"]
 }
+
+test "a tag is counted or noted, whatever text is around it" (before: Text, after: Text) {
+  tag = each("[OBJECTION]", "OBJECTION:", "OBJECTION 2:", "*OBJECTION*:", "OBJECTION (timer):")
+  line = "{before} {tag} {after}".replace("\n", " ")
+  mail = each(message(1, "ann", [], line), message(1, "ann", [], "", line))
+  expect not courses([mail]).is_empty() or not doubts([mail]).is_empty()
+}

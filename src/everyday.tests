@@ -231,7 +231,7 @@ test "a postscript is another point, and answers nothing, below any sign-off" (s
 }
 
 // A generated list. Its first item is an objection, and each later one may be.
-type Marker = dash | star | dot | bracket | section
+type Marker = dash | star | plus | bullet | dot | bracket | section | letter
 type Shape = short | long | wrapped | nested | colon
 data Item { is_tagged: Bool, shape: Shape, has_gap: Bool }
 data Listing { marker: Marker, first_number: u8, indent: Few, first: Shape, later: List<Item> }
@@ -240,6 +240,9 @@ fn Marker.text(self, number: Int) -> Text {
   match self {
     :dash => "-"
     :star => "*"
+    :plus => "+"
+    :bullet => "•"
+    :letter => "{"abcdefgh"[number % 8..][..1]})"
     :dot => "{number}."
     :bracket => "({number})"
     :section => "3.{number}"
