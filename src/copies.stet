@@ -17,7 +17,8 @@ fn Debate.mark_spills(self, place: Place, edit lines: [quoting.Line], tags: Tags
     quoted = replace(edit above, at) else continue
     if lines[at].depth > 0 or lines[quoted].depth == 0 { continue }
     if quoted < at - 1 and tags.leading(lines[at].text) is not none { continue }
-    if @goes_on_from(place, lines[quoted], lines[at].text) {
+    if @goes_on_from(place, lines[quoted], lines[at].text)
+        and courtesy.find_sign_off([lines[at].text.trim()], place.sender().name) is none {
       lines[at].depth = lines[quoted].depth
       lines[at].is_spilled = true
     }

@@ -2,6 +2,7 @@
 part copies, subject_tags, withdrawals
 
 import ./body { Paragraph }
+import ./courtesy
 import ./mail { Mail, Person }
 import ./objection { Act, Deed, Objection }
 import ./passages { Passage, Topic }

@@ -91,6 +91,11 @@ test "words under a quoted `-- ` aren't the end of that line" {
   ]) == [timer, "bob supported +1", "cy supported +1"]
 }
 
+test "a sign-off below a quotation isn't the end of that, even if its author signed the same way" {
+  expect exchange("{timer}\nBest regards,\nAnn", "> {timer}\nBest regards,\n\nOrbit Networks")
+    == [timer, "bob passed_over"]
+}
+
 test "a sign-off is found below words that the parent also wrote" {
   expect story([
     email(1, :ann, [], timer),
