@@ -48,7 +48,9 @@ People
 Objections
 - FORMAL OBJECTION, WITHDRAWN, WITHDRAWAL, OBJECTION WITHDRAWN and WITHDRAW OBJECTION are tags too.
   A group's own tags of either kind replace the usual ones of that kind.
-- A tag may follow a bullet or a number. Without brackets, it has to begin with a capital.
+- A tag may follow a bullet, a number or a letter such as "a)", and may be in *bold*. Without
+  brackets, it has to begin with a capital.
+- A tag anywhere else is listed to check by hand, if it's in brackets, or in capitals before a colon.
 - An objection that's only a tag, or that ends in a colon, takes in the next paragraph.
 - A tag in the subject doesn't count after "Re:", if the parent has the same subject and tag, or if
   the text has tags of that kind. If the parent has the tag or is missing, any colon before the tag
@@ -73,9 +75,9 @@ Answers and withdrawals
   and isn't shown. In a quotation, the name is that of whoever is quoted.
 - A list's footer is a sign-off too. It's a rule of ten marks or more, in a paragraph that goes on to
   say "to unsubscribe", "you receive all messages" or "you received this message".
-- If an objection's tag follows a number or a bullet, each later item of that list, or of a list
-  around it, is a point, in a quotation too. Bullets don't continue a numbered list, nor numbers a
-  bulleted one. Untagged items that are indented deeper stay in the objection, up to a blank line.
+- If an objection's tag begins an item of a list, each later item of that list, or of a list
+  around it, is a point, in a quotation too. Bullets, numbers and letters don't continue each other's
+  lists. Untagged items that are indented deeper stay in the objection, up to a blank line.
 - In a list that has a pasted objection, the untagged items after it are quoted too.
 - Words below a quotation answer the objection that it ends in. If it takes in other points too,
   the reply has to quote that email in several parts.

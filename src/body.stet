@@ -31,7 +31,7 @@ pub fn Paragraph.is_point(self) -> Bool { @role is :prose | :tagged(_) }
 // Returns the lines that quotations are matched by. Whoever quotes a tag may number it differently.
 pub fn Paragraph.wording(self) -> Text {
   all = @lines.join("\n")
-  if @role is :tagged(_) { tags.without_marker(all) } else { all }
+  if @role is :tagged(_) { lists.without_marker(all) } else { all }
 }
 
 pub fn Paragraph.has_tag(self, kind: tags.Kind) -> Bool {

@@ -27,7 +27,7 @@ fn Debate.mark_spills(self, place: Place, edit lines: [quoting.Line], tags: Tags
 
 // Whether an earlier message has the end of `quoted`, and then `line`.
 fn Debate.goes_on_from(self, place: Place, quoted: quoting.Line, line: Str) -> Bool {
-  end = tags.without_marker(quoted.text).words().list().last_items(words_before_spill).join(" ")
+  end = lists.without_marker(quoted.text).words().list().last_items(words_before_spill).join(" ")
   joined = Words.of("{end} {line}")
   if not 0 < Words.of(line).count < joined.count { return false }
   nearby = [

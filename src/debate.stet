@@ -3,6 +3,7 @@ part copies, subject_tags, withdrawals
 
 import ./body { Paragraph }
 import ./courtesy
+import ./lists
 import ./mail { Mail, Person }
 import ./objection { Act, Deed, Objection }
 import ./passages { Passage, Topic }
@@ -174,8 +175,8 @@ fn Debate.note_uncounted_tags(edit self, place: Place, all: [Turn], tags: Tags) 
     }
 
     for paragraph in turn.own {
-      is_bracketed = paragraph.role is :tagged(_) and not tags.all_in(paragraph.lines[0]).is_empty()
-      if tags.all_in(paragraph.text()).size > (if is_bracketed { 1 } else { 0 }) {
+      has_counted = paragraph.role is :tagged(_) and tags.count_in(paragraph.lines[0]) > 0
+      if tags.count_in(paragraph.text()) > (if has_counted { 1 } else { 0 }) {
         @notes.push(Note { mail: place.mail, doubt: :stray_tag, text: paragraph.text() })
       }
     }

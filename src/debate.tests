@@ -328,6 +328,7 @@ test "a tag counts after any bullet, in bold, and in a subject that has other br
 test "a tag is counted or noted, whatever text is around it" (before: Text, after: Text) {
   tag = each("[OBJECTION]", "OBJECTION:", "OBJECTION 2:", "*OBJECTION*:", "OBJECTION (timer):")
   line = "{before} {tag} {after}".replace("\n", " ")
+  if quoting.lines(line)[0].depth > 0 { return }  // A quoted tag isn't the sender's.
   mail = each(message(1, "ann", [], line), message(1, "ann", [], "", line))
   expect not courses([mail]).is_empty() or not doubts([mail]).is_empty()
 }

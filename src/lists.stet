@@ -1,19 +1,53 @@
 // The numbers and bullets that begin the items of a list.
 import unicode
 
+pub type Style = number | letter | bullet
+
 // A bare marker, as in "30 seconds" or "-Bob", only begins an item in a list of others like it.
-pub data Marker { indent: Size, is_number: Bool, is_bare: Bool }
+pub data Marker { indent: Size, style: Style, is_bare: Bool }
 
 const marker_bytes = ascii_set("-*#.()0123456789")
 
 pub fn marker(line: Str) -> Marker? {
   text = unicode.trim(line)
+  if spaced_marker(text) is some((style, _)) {
+    return Marker { indent: indent(line), style, is_bare: false }
+  }
+
   end = text.bytes.skip(0, marker_bytes)
   mark = text[..end]
   is_number = mark.bytes.any(c => c.is_digit()) and not mark.starts_with("-")
   if not is_number and mark is not "-" | "*" { return none }
   is_set_off = if is_number { mark[end - 1] is '.' | ')' } else { indent(text[end..]) > 0 }
-  Marker { indent: indent(line), is_number, is_bare: not is_set_off }
+  Marker {
+    indent: indent(line),
+    style: if is_number { :number } else { :bullet },
+    is_bare: not is_set_off,
+  }
+}
+
+// Reads one of the markers that need a space after them, such as "a)" or "•", and returns the rest.
+fn spaced_marker(text: Str) -> (Style, Str)? {
+  (mark, rest) = unicode.split_prefix_where(text, c => not c.is_space())
+  if rest.is_empty() { return none }
+  if mark is "+" | "•" | "·" | "◦" | "▪" | "‣" | "–" | "—" { return (:bullet, rest) }
+  name = mark.trim_prefix("(")
+  if name.size == 2 and name[0].is_letter() and name[1] is '.' | ')' {
+    (:letter, rest)
+  } else {
+    none
+  }
+}
+
+// Drops the bullets, numbers and marks of emphasis that may come before a tag.
+pub fn without_marker(line: Str) -> Str {
+  var text = line
+  loop {
+    text = unicode.split_prefix_where(text, c => c.is_space()).1
+    rest = spaced_marker(text)?.1 else text.trim_start_chars(marker_bytes).trim_start_chars("_")
+    if rest.size == text.size { return text }
+    text = rest
+  }
 }
 
 pub fn indent(line: Str) -> Size {
@@ -28,6 +62,5 @@ pub fn indent(line: Str) -> Size {
 // Whether this begins a later item of the list that `earlier` is in, or of a list around that one.
 pub fn Marker.follows(self, earlier: Marker) -> Bool {
   (earlier.is_bare or not @is_bare)
-    and (@indent < earlier.indent
-      or (@indent == earlier.indent and @is_number == earlier.is_number))
+    and (@indent < earlier.indent or (@indent == earlier.indent and @style == earlier.style))
 }

@@ -16,17 +16,18 @@ fn Debate.apply_subject_tags(
     none
   }
 
-  inherited = if parent is some(index) {
-    tags.in_subject(place.threads.mails[index].subject)
-  } else {
-    []
-  }
-
+  parent_line = if parent is some(index) { place.threads.mails[index].subject[..] } else { "" }
+  inherited = tags.in_subject(parent_line)
   parent_key = parent.map(index => place.threads.subjects[index].key[..])
   is_parent_missing = place.threads.forest.parents[place.node] is some(node)
     and place.threads.mail_index(node) is none
 
-  for tag in tags.in_subject(line) {
+  found = tags.in_subject(line)
+  if found.is_empty() and tags.count_in(line) > tags.count_in(parent_line) {
+    @notes.push(Note { mail: place.mail, doubt: :stray_tag, text: line })
+  }
+
+  for tag in found {
     // The tags in the text are more exact, so the subject's only announces them.
     if paragraphs.any(paragraph => paragraph.depth == 0 and paragraph.has_tag(tag.kind)) {
       continue

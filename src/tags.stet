@@ -1,4 +1,6 @@
 // The group's tags for objections and withdrawals.
+import unicode
+import ./lists
 
 pub type Kind = objection | withdrawal
 
@@ -20,7 +22,7 @@ const usual_withdrawals: List<Text> = [
 
 const name_edges = ascii_set(" []:")
 const label_edges = ascii_set(" :#-")
-const list_marks = ascii_set(" \t-*#.()0123456789")
+const emphasis = ascii_set("*_")
 
 // An empty list stands for the usual names.
 pub fn Tags.new(objections: [Text] = [], withdrawals: [Text] = []) -> Tags {
@@ -44,12 +46,9 @@ pub fn Tags.ambiguous_name(self) -> Text? {
 
 pub fn plain_name(name: Str) -> Text { name.trim_chars(name_edges).lower_ascii() }
 
-// Drops the bullet or the number that may come before a tag.
-pub fn without_marker(line: Str) -> Str { line.trim_start_chars(list_marks) }
-
 // Reads the tag that begins a line, or that follows its bullet or number.
 pub fn Tags.leading(self, line: Str) -> Tag? {
-  text = without_marker(line)
+  text = lists.without_marker(line)
   if text.strip_prefix("[") is some(opened) {
     (inside, rest) = opened.cut(']')
     return @named(inside, try rest)
@@ -57,14 +56,14 @@ pub fn Tags.leading(self, line: Str) -> Tag? {
 
   // Without brackets, it takes a capital and at most a number to tell a tag from a sentence.
   (name, some(rest)) = text.cut(':') else return none
-  tag = try @named(name, rest)
+  tag = try @named(unicode.trim(name).trim_end_chars(emphasis), rest.trim_start_chars(emphasis))
   is_numbered =
     tag.label is some(label) and not label.has(' ') and label.bytes.any(c => c.is_digit())
   if name[0] is not 'a'..='z' and (tag.label is none or is_numbered) { tag } else { none }
 }
 
 // Returns the bracketed tags anywhere in `text`.
-pub fn Tags.all_in(self, text: Str) -> List<Tag> {
+fn Tags.all_in(self, text: Str) -> List<Tag> {
   text.split('[').list()[1..].filter_map(opened => {
     (inside, rest) = opened.cut(']')
     @named(inside, try rest)
@@ -73,9 +72,36 @@ pub fn Tags.all_in(self, text: Str) -> List<Tag> {
 
 // Returns the tags in a subject line, such as "[wg] [OBJECTION] Timer" or "[wg] Objection: timer".
 pub fn Tags.in_subject(self, subject: Str) -> List<Tag> {
-  var found = @all_in(subject)
-  if @leading(subject.cut_last(']').1 else subject) is some(tag) { found.push(tag) }
-  found.map(tag => Tag { ..tag, is_bare: false })
+  var found = @all_in(subject).map(tag => Tag { ..tag, is_bare: false })
+  opening = subject.cut(':').0
+  for start in [opening, subject].map(part => (part.bytes.find_last(']') else -1) + 1) {
+    if @leading(subject[start..]) is some(tag) { found.push_unique(Tag { ..tag, is_bare: false }) }
+  }
+
+  found
+}
+
+// A name in capitals that's this close before a colon may have been meant as a tag.
+const max_label_bytes = 20
+
+// Counts what looks like a tag, anywhere in `text`.
+pub fn Tags.count_in(self, text: Str) -> Int {
+  text.split('[').list().sum(piece => {
+    if piece.cut(']') is (inside, some(rest)) and @named(inside, rest) is not none {
+      1 + @count_unbracketed(rest)
+    } else {
+      @count_unbracketed(piece)
+    }
+  })
+}
+
+fn Tags.count_unbracketed(self, text: Str) -> Int {
+  parts = text.split(':').list()
+  parts[..parts.size - 1].count(
+    part => @names.any(
+      ((name, _)) => part.last_bytes(name.size + max_label_bytes).contains(name.upper_ascii())
+    )
+  )
 }
 
 fn Tags.named(self, inside: Str, rest: Str) -> Tag? {
