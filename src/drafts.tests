@@ -48,3 +48,10 @@ test "nothing is said to be changed or unchanged without text to compare" {
   expect reviewed(texts, 15, :section("1"))?.standing == :unknown
   expect reviewed([may, must], 15, :section("9"))?.standing == :unknown
 }
+
+test "the text isn't called the same if some of what's cited couldn't be compared" {
+  twice = [may, must].map(text => "{text}\n\n3. Servers\n\nServers may wait 5 seconds.")
+  cited: List<Citation> = [:section("2"), each<Citation>(:passage("wait 5 seconds"), :section("9"))]
+  expect review(published([twice[0], twice[1]]), march(15), Words.of(""), cited)?.standing
+    == :unknown
+}
