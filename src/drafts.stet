@@ -58,13 +58,18 @@ fn holding_passage(out: [Draft], citation: Citation) -> Size? {
 fn standing(drafts: [Draft], against: Size, cited: [Citation]) -> Standing {
   claim (result is :latest) == (against == drafts.size - 1)
 
-  // Text is only called the same if the latest draft has all that was cited and found.
+  // Text is only called the same if the latest draft has all that was cited. Only words that were
+  // never the draft's, such as a proposal, can go uncompared.
   claim if result is :unchanged {
     drafts[against].text is some(original)
       and drafts[drafts.size - 1].text is some(latest)
       and cited.any(citation => wording_in(original, citation) is not none)
       and every citation in cited {
-        if wording_in(original, citation) is some(wording) { is_kept(wording, latest) }
+        if wording_in(original, citation) is some(wording) {
+          is_kept(wording, latest)
+        } else {
+          citation is :passage(passage) and not original.mentions(Words.of(passage))
+        }
       }
   }
 
