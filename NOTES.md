@@ -108,7 +108,9 @@ Drafts
 - An objection is against the newest draft that was published by its day, unless it names an earlier
   one, or quotes text that only an earlier one has.
 - It cites a section by number, in its text or else its subject, and a passage of three words or more
-  by quoting it. A passage that's in the draft twice isn't compared.
+  by quoting it. Quoted words that aren't in the draft are ignored.
+- A section that isn't found, or a passage that's in the draft twice, can't be compared. The text then
+  "may have changed", unless something else that's cited has.
 - A section is compared with its subsections, and a passage with the rest of its sentences. Case and
   punctuation count. Line breaks, pages, renumbering and a change that was taken back don't.
 - Words that are added at either end of a sentence change it. A sentence goes on over a page break,

@@ -84,17 +84,31 @@ fn standing(drafts: [Draft], against: Size, cited: [Citation]) -> Standing {
 
   if against == drafts.size - 1 { return :latest }
   original = drafts[against].text else return :unknown
-  var changes = List<Change>(), is_any_found = false
-  for citation in cited {
+  var changes = List<Change>()
+  for at, citation in cited {
+    invariant if drafts[drafts.size - 1].text is some(latest) {
+      changes.is_empty() == cited[..at].all(
+        done => wording_in(original, done) is not some(wording) or is_kept(wording, latest)
+      )
+    }
+
     wording = wording_in(original, citation) else continue
-    is_any_found = true
     if first_change(drafts, against, wording) is some(draft) {
       changes.push(Change { citation, draft })
     }
   }
 
   if not changes.is_empty() { return :changed(changes) }
-  if is_any_found and drafts[drafts.size - 1].text is not none { :unchanged } else { :unknown }
+  is_all_compared = drafts[drafts.size - 1].text is not none
+    and cited.any(citation => wording_in(original, citation) is not none)
+    and not cited.any(citation => is_unplaced(original, citation))
+  if is_all_compared { :unchanged } else { :unknown }
+}
+
+// Whether it's a section that the draft doesn't seem to have, or a passage that it has twice.
+fn is_unplaced(text: DraftText, citation: Citation) -> Bool {
+  wording_in(text, citation) is none
+    and (citation is not :passage(passage) or text.mentions(Words.of(passage)))
 }
 
 // What a citation stands for in the draft that it's against.
