@@ -31,3 +31,16 @@ test "a passage is in quotation marks, in a quotation, or after a colon" {
   )
   expect cited(text) == [:passage("Wait 5 seconds")]
 }
+
+test "each section of a range or a list is cited" {
+  text = each("Sections 2 to 4", "§§ 2, 3 or 4", "Section 2 and 3 cite RFC 9110. Section 4")
+  expect cited("[OBJECTION] {text} can't stay.") == [:section("2"), :section("3"), :section("4")]
+}
+
+test "each part of a quotation is cited" {
+  text = each(
+    "> Wait 5 seconds\n>\n> Then give up\n\n[OBJECTION] No.",
+    "[OBJECTION] \"Wait 5 seconds [...] Then give up\" is wrong.",
+  )
+  expect cited(text) == [:passage("Wait 5 seconds"), :passage("Then give up")]
+}
