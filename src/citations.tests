@@ -44,3 +44,62 @@ test "each part of a quotation is cited" {
   )
   expect cited(text) == [:passage("Wait 5 seconds"), :passage("Then give up")]
 }
+
+// A generated objection, which cites a run of sections and some passages.
+type Count = Int where 1 <= it <= 4
+type Listed = commas(last: Joiner) | span(Span) | one_by_one
+type Quoted = above | below | elided | in_marks | elided_in_marks
+
+table Joiner | text: Str {
+  both       | " and "
+  serial     | ", and "
+  either     | " or "
+  sign       | " & "
+}
+
+table Span | text: Str {
+  to       | " to "
+  through  | " through "
+  hyphen   | "-"
+  dash     | "–"
+  spaced   | " - "
+}
+
+fn Listed.text(self, plural: Str, numbers: [Text]) -> Text {
+  [first, .., last] = numbers else return "Section {numbers[0]}"
+  match self {
+    :commas(joiner) => "{plural}{numbers[..numbers.size - 1].join(", ")}{joiner.text}{last}"
+    :span(span) => "{plural}{first}{span.text}{last}"
+    :one_by_one => numbers.map(number => "Section {number}").join(" and ")
+  }
+}
+
+fn Quoted.text(self, objection: Str, passages: [Text]) -> Text {
+  block = passages.map(passage => "> {passage}").join("\n>\n")
+  match self {
+    :above => "{block}\n\n{objection}"
+    :below => "{objection} It says:\n{block}"
+    :elided => "> {passages.join("\n> [...]\n> ")}\n\n{objection}"
+    :in_marks => "{objection} See \"{passages.join("\" and \"")}\"."
+    :elided_in_marks => "{objection} See \"{passages.join(" … ")}\"."
+  }
+}
+
+test "all that an objection cites is found, and nothing else" (
+  listed: Listed,
+  first: Count,
+  sections: Count,
+  quoted: Quoted,
+  quotations: Count,
+) {
+  parent = each("", "3.", "A.")
+  numbers = List.filled_by(sections, at => "{parent}{first + at}")
+  passages = List.filled_by(quotations, at => "Rule {at} is here")
+  lead = each("", "It cites RFC 9110. ", "In this section I see two. ", "See that section. A ")
+  rest = each(" can't stay.", ". A client waits.", ". 9 seconds is too long.")
+  objection = "[OBJECTION] {lead}{listed.text(each("sections ", "§§"), numbers)}{rest}"
+  expect Set.of(cited(quoted.text(objection, passages))) == Set.of(
+    numbers.map(number => Citation.section(number))
+      + passages.map(passage => Citation.passage(passage))
+  )
+}
