@@ -109,6 +109,8 @@ Drafts
   one, or quotes text that only an earlier one has.
 - It cites a section by number, in its text or else its subject, and a passage of three words or more
   by quoting it. Quoted words that aren't in the draft are ignored.
+- "Sections 2 to 4" cites all three. Each paragraph of a quotation is a passage, and so is each side
+  of a "[...]". A section next to an RFC's name, as in "Section 3 of RFC 9110", isn't the draft's.
 - A section that isn't found, or a passage that's in the draft twice, can't be compared. The text then
   "may have changed", unless something else that's cited has.
 - A section is compared with its subsections, and a passage with the rest of its sentences. Case and

@@ -12,14 +12,14 @@ import ./words { Words }
 pub type Role = prose | tagged(Tag) | aside | attribution | header
 
 // `depth` is 0 for the sender's own words, and more for a quotation.
-// `beside` is the quotation that an objection is written against, if it has one.
+// `beside` has the paragraphs of the quotation that an objection is written against.
 // `is_later_item` says that it follows an objection in the same list.
 // `uncut` has its words as they were written, if a courtesy has been cut from it.
 pub data Paragraph {
   depth: Size,
   role: Role,
   lines: List<Text>,
-  beside: Text? = none,
+  beside: List<Text> = [],
   is_later_item: Bool = false,
   uncut: Words? = none,
 }
@@ -82,15 +82,18 @@ pub fn paragraphs(lines: [quoting.Line], sender_name: Str, tags: Tags) -> List<P
 }
 
 // That's the quotation below an objection that introduces one, and otherwise the one above it.
-fn quotation_beside(all: [Paragraph], at: Size) -> Text? {
-  is_taken = all.get(at - 2) is some(earlier) and earlier.introduces()
+fn quotation_beside(all: [Paragraph], at: Size) -> List<Text> {
   if all[at].introduces() and all.get(at + 1) is some(below) and below.depth > all[at].depth {
-    below.text()
-  } else if not is_taken and all.get(at - 1) is some(above) and above.depth > all[at].depth {
-    above.text()
-  } else {
-    none
+    rest = all[at + 1..]
+    size = rest.find_where(next => next.depth != below.depth) else rest.size
+    return rest[..size].map(quoted => quoted.text())
   }
+
+  above = all.get(at - 1) else return []
+  if above.depth <= all[at].depth { return [] }
+  start = (all[..at].find_last_where(earlier => earlier.depth != above.depth) else -1) + 1
+  is_taken = all.get(start - 1) is some(earlier) and earlier.introduces()
+  if is_taken { [] } else { all[start..at].map(quoted => quoted.text()) }
 }
 
 fn split(lines: [quoting.Line], tags: Tags) -> List<Paragraph> {
@@ -196,7 +199,14 @@ fn may_be_wrapped(previous: Str, line: Str) -> Bool {
 
 const closers = ascii_set(")'\"")
 
-pub const elisions = ["[...]", "[…]", "(...)", "[snip]", "<snip>", "...", "…"]
+const elisions = ["[...]", "[…]", "(...)", "[snip]", "<snip>", "...", "…"]
+
+// Splits a quotation where words were cut out of it, and into its lines.
+pub fn between_elisions(quotation: Str) -> List<Text> {
+  var text = copy quotation
+  for elision in elisions { text = text.replace(elision, "\n") }
+  text.lines().map(piece => copy piece.trim())
+}
 
 fn is_elision(line: Str) -> Bool {
   elisions.has(line) or (line.size < 16 and Words.of(line).is_one_of(["snip", "snipped"]))

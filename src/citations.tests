@@ -103,3 +103,10 @@ test "all that an objection cites is found, and nothing else" (
       + passages.map(passage => Citation.passage(passage))
   )
 }
+
+test "a number after one section isn't another, and an uneven range isn't guessed at" {
+  expect cited("[OBJECTION] {each("Set Section 2 to 30", "In section 2, 30")} seconds.")
+    == [:section("2")]
+  expect cited("[OBJECTION] Sections 2.3 to 4.")
+    == [:section("2.3"), :section("2.3 to 4"), :section("4")]
+}

@@ -66,13 +66,17 @@ fn Debate.repeats_objection(self, paragraph: Paragraph) -> Bool {
   if not paragraph.has_tag(:objection) or words.count < min_same_words { return false }
   @sources.objections_containing(words.first(min_same_words)).any(index => {
     earlier = @objections[index].paragraph
-    is_elsewhere = earlier.beside is some(one)
-      and paragraph.beside is some(another)
-      and Words.of(one) != Words.of(another)
+    is_elsewhere = quotes_more(earlier.beside, paragraph.beside)
+      and quotes_more(paragraph.beside, earlier.beside)
     has_sign_off =
       earlier.uncut is some(uncut) and uncut.starts_with(words) and words.contains(earlier.words())
     not is_elsewhere and (is_copy(words, earlier.words()) or has_sign_off)
   })
+}
+
+fn quotes_more(one: [Text], another: [Text]) -> Bool {
+  known = Set.of(another.map(text => Words.of(text)))
+  one.any(text => not known.has(Words.of(text)))
 }
 
 fn is_copy(one: Words, another: Words) -> Bool {

@@ -228,7 +228,7 @@ test "a tag in the subject only announces the tags in the text" {
 test "an objection in the subject is against the text that its message quotes" {
   mails = [message(1, "ann", [], "> Wait 5 seconds.\nThat's too short.", "[OBJECTION] Timer")]
   expect follow(threads.build(mails), Tags()).objections.map(raised => raised.paragraph.beside)
-    == ["Wait 5 seconds."]
+    == [["Wait 5 seconds."]]
 }
 
 test "a withdrawal in the subject counts if its sender put it there" {

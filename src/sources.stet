@@ -73,7 +73,7 @@ pub fn Sources.locate(self, threads: Threads, quoter: Quoter, quoted: Paragraph)
   }
 
   var found = List<Passage>()
-  for piece in pieces(quoted) {
+  for piece in body.between_elisions(quoted.wording()) {
     words = Words.of(piece)
 
     // A short piece is ignored, unless it's an item of a list that takes the quotation further.
@@ -86,12 +86,6 @@ pub fn Sources.locate(self, threads: Threads, quoter: Quoter, quoted: Paragraph)
   }
 
   if found.is_empty() { [unknown] } else { found }
-}
-
-fn pieces(quoted: Paragraph) -> List<Text> {
-  var text = quoted.wording()
-  for elision in body.elisions { text = text.replace(elision, "\n") }
-  text.lines().map(piece => copy piece)
 }
 
 // Whether `words` are in the point that `passage` came from, and aren't a point of their own.

@@ -58,9 +58,8 @@ fn gather_objection(edit paragraphs: List<Paragraph>, take whole: Paragraph) {
   whole.lines.append(
     paragraphs.filter(paragraph => is_own_prose(paragraph)).flat_map(paragraph => paragraph.lines)
   )
-  whole.beside = paragraphs
-    .first_where(paragraph => paragraph.depth > 0 and paragraph.is_point())
-    .map(quoted => quoted.text())
+  quoted = paragraphs.filter(paragraph => paragraph.depth > 0 and paragraph.is_point())
+  whole.beside = quoted.filter(point => point.depth == quoted[0].depth).map(point => point.text())
   paragraphs.retain(paragraph => not is_own_prose(paragraph))
   paragraphs.insert(at, whole)
 }
