@@ -76,3 +76,22 @@ test "a page that runs two paragraphs together changes neither" {
   passage = each("figure 1", "TLS is required")
   expect is_kept(passage, apart, together) and is_kept(passage, together, apart)
 }
+
+test "a section ends at the next heading, even one with no number or no capital" {
+  draft = each(
+    "1.  Timers\n\n   Wait.\n\nAuthors' Addresses\n\n   Lagos",
+    "1.  Timers\n\n   Wait.\n\n2.  mDNS\n\n   Ask.",
+    "## 1. Timers\n\nWait.\n\n## Thanks\n\nBob",
+  )
+  expect parse(draft).section("1") == "Timers Wait. "
+}
+
+test "a section is never cut short" {
+  draft = each(
+    "3. Timers\n\nDo this:\n\n1. Send.\n\nThen wait.",
+    "3. Timers\n\n64 KB is the most.\n\nThen wait.",
+    "## 3. Timers\n\n```\n# 1. Send\n```\n\nThen wait.",
+    "3. Timers\n\n   Send.\n\nLee  [Page 1]\n\u{c}\n   Then wait.",
+  )
+  expect (parse(draft).section("3") else "Then wait. ").ends_with("Then wait. ")
+}
