@@ -95,3 +95,58 @@ test "a section is never cut short" {
   )
   expect (parse(draft).section("3") else "Then wait. ").ends_with("Then wait. ")
 }
+
+// A generated draft, whose sections have things in them that look like headings.
+type Layout = indented | flush | markdown | top_level_markdown
+type Block = prose | steps | quantity | code | page_end
+type Blocks = List<Block> where it.size <= 3
+data Part { is_lower_case: Bool, has_subsection: Bool, blocks: Blocks }
+type Parts = List<Part> where 1 <= it.size <= 4
+
+fn Layout.heading(self, text: Str, is_subsection: Bool = false) -> Text {
+  marks = match self {
+    :indented | :flush => ""
+    :markdown => if is_subsection { "### " } else { "## " }
+    :top_level_markdown => if is_subsection { "## " } else { "# " }
+  }
+
+  "{marks}{text}\n\n"
+}
+
+fn Block.text(self, layout: Layout) -> Text {
+  indent = if layout is :indented { "   " } else { "" }
+  match self {
+    :prose => "{indent}Clients wait.\n\n"
+    :steps => "{indent}1. Send it\n\n{indent}2. Wait for it.\n\n{indent}3. Give up\n\n"
+    :quantity => "{indent}64 KB is the most.\n\n"
+    :code => if layout is :indented | :flush { "" } else { "```\n# 2. Wait\n## Done\n```\n\n" }
+    :page_end => "Lee  [Page 1]\n\u{c}\n"
+  }
+}
+
+test "a section has all of its own text, and no other" (layout: Layout, parts: Parts) {
+  var text = ""
+  for at, part in parts {
+    text += layout.heading("{at + 1}.  {if part.is_lower_case { "mDNS" } else { "Names" }} {at}")
+    text += part.blocks.map(block => block.text(layout)).join("")
+    if part.has_subsection {
+      text += layout.heading("{at + 1}.1.  Details", is_subsection: true)
+    }
+
+    text += "   It ends with mark{at}.\n\n"
+  }
+
+  draft = parse(text + layout.heading(each("Acknowledgements", "Authors' Addresses")) + "   mark9")
+
+  // With no indentation and no Markdown, a list can't be told from the headings.
+  may_give_up = layout is :flush and parts.any(part => part.blocks.has(:steps))
+  for at in 0..parts.size {
+    section = draft.section("{at + 1}") else {
+      expect may_give_up
+      continue
+    }
+
+    expect section.ends_with("mark{at}. ") and section.count("mark") == 1
+    expect section.count("Clients wait") == parts[at].blocks.count(block => block is :prose)
+  }
+}
