@@ -115,5 +115,8 @@ Drafts
   "may have changed", unless something else that's cited has.
 - A section is compared with its subsections, and a passage with the rest of its sentences. Case and
   punctuation count. Line breaks, pages, renumbering and a change that was taken back don't.
+- A section ends at the next heading that isn't below it. In plain text, one with no number has to be
+  a usual title, such as "Authors' Addresses". A number out of turn there, as in a list that isn't
+  indented, leaves the section above it unclear, and so it can't be compared.
 - Words that are added at either end of a sentence change it. A sentence goes on over a page break,
   so a paragraph that ends a page with no full stop is compared together with the next sentence.

@@ -1,6 +1,6 @@
 // What an objection says about the text that it's against.
 import ./body { Paragraph }
-import ./draft_text
+import ./headings
 import ./words { Words }
 
 pub type Citation = section(Text) | passage(Text)
@@ -45,7 +45,7 @@ fn sentences(text: Str) -> List<List<Text>> {
   var found = List<List<Text>>(), words = List<Text>()
   for token in spaced.words() {
     word = token.trim_suffix("'s").trim_chars(punctuation)
-    if word.cut('-') is (first, some(last)) and draft_text.section_number(first) is not none {
+    if word.cut('-') is (first, some(last)) and headings.section_number(first) is not none {
       words.extend([first, "to", last])
     } else {
       words.push(word)
@@ -83,14 +83,14 @@ fn sections_in(text: Str) -> List<Text> {
 // Returns the sections that `words` begin by listing, and how many words that takes. After a
 // singular, as in "change Section 2 to 30 seconds", there's no range and no comma.
 fn leading_numbers(words: [Text], is_plural: Bool) -> (List<Text>, Size) {
-  var last = draft_text.section_number(words.first() else "") else return ([], 0)
+  var last = headings.section_number(words.first() else "") else return ([], 0)
   var numbers: List<Text> = [last], size = 1
   while words.get(size) is some(next) {
     is_range = is_plural and next is "to" | "through" | "-"
     is_joined = is_range or next is "and" | "or" | "&"
     if not is_joined and not is_plural { break }
     at = if is_joined { size + 1 } else { size }
-    number = draft_text.section_number(words.get(at) else break) else break
+    number = headings.section_number(words.get(at) else break) else break
     if is_range { numbers.append(between(last, number)) }
     numbers.push(number)
     last = number

@@ -1,4 +1,5 @@
 // The text of one draft, in a form that doesn't depend on its line breaks and pages.
+import ./headings { Heading }
 import ./words { Words }
 
 // `start` is where the sentence begins in `DraftText.words`, and `exact_start` where it does in
@@ -9,13 +10,14 @@ data Sentence { start: Size, exact_start: Size, text: Text }
 pub data Excerpt { before: Text?, text: Text, after: Text? }
 
 // `text` has the section's title and its subsections, but none of their numbers.
-data Section { number: Text, text: Text }
+// `may_go_on` says that what ended it may not have been a heading.
+data Section { heading: Heading, text: Text = "", may_go_on: Bool = false }
 
 pub type DraftText { words: Text, sentences: List<Sentence>, exact: Text, sections: List<Section> }
 
 pub fn parse(text: Str) -> DraftText {
   lines = without_page_breaks(text.lines())
-  is_markdown = lines.any(line => line.starts_with("## "))
+  found = headings.find(lines)
   var draft = DraftText { words: " ", sentences: [], exact: " ", sections: [] }
   var open = List<Size>()  // the section that we're in, and those around it
   var paragraph = List<Str>()
@@ -24,23 +26,13 @@ pub fn parse(text: Str) -> DraftText {
       continue
     }
 
-    heading = if at == 0 or is_markdown or lines[at - 1].is_blank() {
-      heading_of(line, is_markdown)
-    } else {
-      none
-    }
-
-    if heading is none and not line.is_blank() {
+    if found[at] is none and not line.is_blank() {
       paragraph.push(line)
       continue
     }
 
     draft.add_paragraph(replace(edit paragraph, []), open)
-    (number, title) = heading else continue
-    open.retain(outer => number.starts_with("{draft.sections[outer].number}."))
-    open.push(draft.sections.size)
-    draft.sections.push(Section { number, text: "" })
-    draft.add_paragraph([title], open)
+    if found[at] is some(heading) { draft.add_heading(heading, edit open) }
   }
 
   draft.add_paragraph(paragraph, open)
@@ -59,34 +51,39 @@ fn without_page_breaks(lines: [Str]) -> List<Str> {
       while kept.last() is some(last) and last.is_blank() { _ = kept.pop() }
       kept.push(page_break)
       is_header_next = true
-    } else if is_header_next {
-      is_header_next = line.is_blank()
+    } else if is_header_next and is_running_header(line) {
+      is_header_next = false
     } else if not line.is_blank() or kept.last() != page_break {
       kept.push(line)
+      is_header_next = false
     }
   }
 
   kept
 }
 
-// Reads the number and title of "3.2.  Timers", "Appendix A.  Examples" or "## 3.2 Timers".
-fn heading_of(line: Str, is_markdown: Bool) -> (Text, Str)? {
-  if is_markdown != line.starts_with("#") { return none }
-  text = if is_markdown { line.trim_chars("#").trim() } else { line }
-  (first, rest) = text.trim_prefix("Appendix ").cut(' ')
-  title = (try rest).trim()
-  is_numbered =
-    first.has('.') or text.starts_with("Appendix ") or first.parse_digits(10) is not none
-  if not is_numbered or (try title.get(0)) is 'a'..='z' { return none }
-  (try section_number(first.trim_suffix(".")), title)
+fn is_running_header(line: Str) -> Bool {
+  text = line.trim()
+  text.lower_ascii().starts_with("internet-draft")
+    or text.starts_with("RFC ")
+    or text.contains("   ")
 }
 
-// Returns `text` if it's a section's number, such as 3, 3.2 or A.1.
-pub fn section_number(text: Str) -> Text? {
-  parts = text.split('.').list()
-  is_appendix = parts[0].size == 1 and parts[0][0] is 'A'..='Z'
-  numbers = if is_appendix { parts[1..] } else { parts[..] }
-  if numbers.all(part => part.parse_digits(10) is not none) { text } else { none }
+fn DraftText.add_heading(edit self, heading: Heading, edit open: List<Size>) {
+  // A table of contents goes back to the first heading, but a list goes back to another title.
+  if @sections.last() is some(last)
+      and heading.is_out_of_turn(last.heading)
+      and heading != @sections[0].heading {
+    for section in open { @sections[section].may_go_on = true }
+  }
+
+  open.retain(outer => @sections[outer].heading.encloses(heading))
+  if heading.number is not none {
+    open.push(@sections.size)
+    @sections.push(Section { heading })
+  }
+
+  @add_paragraph([heading.title], open)
 }
 
 fn DraftText.add_paragraph(edit self, lines: [Str], open: [Size]) {
@@ -149,19 +146,26 @@ fn DraftText.is_between_sentences(self, at: Size) -> Bool {
   (next?.exact_start else @exact.size) == at
 }
 
-// A number may also be in the table of contents, where it has less text.
+// Returns none unless it's clear where the section begins and ends. Its number may also be in the
+// table of contents, where it has only a title.
 pub fn DraftText.section(self, number: Str) -> Str? {
-  var longest: Str? = none
-  for section in @sections {
-    if section.number == number and section.text.size > (longest?.size else 0) {
-      longest = section.text
+  var found: Size? = none
+  for at, section in @sections {
+    if section.heading.number != number { continue }
+    if section.may_go_on { return none }
+    if found is some(earlier) and @sections[earlier].has_body() {
+      if section.has_body() { return none }
+    } else {
+      found = at
     }
   }
 
-  longest
+  @sections[try found].text
 }
+
+fn Section.has_body(self) -> Bool { @text.words().count() > @heading.title.words().count() }
 
 // Whether some section has just this text, even if its number is different.
 pub fn DraftText.has_section(self, text: Str) -> Bool {
-  @sections.any(section => section.text == text)
+  @sections.any(section => section.text == text and not section.may_go_on)
 }

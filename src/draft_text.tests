@@ -89,6 +89,7 @@ test "a section ends at the next heading, even one with no number or no capital"
 test "a section is never cut short" {
   draft = each(
     "3. Timers\n\nDo this:\n\n1. Send.\n\nThen wait.",
+    "3. Timers\n\n3. Send.\n\n4. Sleep.\n\nThen wait.",
     "3. Timers\n\n64 KB is the most.\n\nThen wait.",
     "## 3. Timers\n\n```\n# 1. Send\n```\n\nThen wait.",
     "3. Timers\n\n   Send.\n\nLee  [Page 1]\n\u{c}\n   Then wait.",
@@ -149,4 +150,8 @@ test "a section has all of its own text, and no other" (layout: Layout, parts: P
     expect section.ends_with("mark{at}. ") and section.count("mark") == 1
     expect section.count("Clients wait") == parts[at].blocks.count(block => block is :prose)
   }
+}
+
+test "a list that's added to the end of a section changes it" {
+  expect not parse("3. Timers\n\nWait.\n\n1. Then send.").has_section("Timers Wait. ")
 }
