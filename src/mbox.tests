@@ -16,3 +16,8 @@ test "a sentence that begins with From stays in its message, and isn't a quotati
   expect texts("{separator}\nSubject: a\n\nFrom what I see\nNote: no\n>From here\n>>From there")
     == ["Subject: a\n\nFrom what I see\nNote: no\nFrom here\n>From there"]
 }
+
+test "nor does it begin a message above a link" {
+  message = "Subject: a\n\nFrom RFC9110:\nhttps://example.org/rfc9110"
+  expect texts("{separator}\n{message}") == [message]
+}
