@@ -21,3 +21,18 @@ test "nor does it begin a message above a link" {
   message = "Subject: a\n\nFrom RFC9110:\nhttps://example.org/rfc9110"
   expect texts("{separator}\n{message}") == [message]
 }
+
+test "an mbox is split at each kind of separator, and at no kind of sentence" {
+  between = each(
+    separator,
+    "From ann",
+    "From - Mon Mar 02 09:00 2026",
+    "From ann at example.org  Mon Mar  2 09:00:00 2026",
+    "From 1234@xxx Mon Mar 02 09:00:00 +0000 2026",
+  )
+  sentence =
+    each("From Ann:", "From memory,", "From here.", "From 10:00 on, we vote.", "From my notes")
+  below = each("https://example.org", "OBJECTION: no.", "Subject: timers", "Plain words.")
+  message = "Subject: a\n\n{sentence}\n{below}"
+  expect texts("{between}\n{message}\n\n{between}\n{message}") == [message, message]
+}
