@@ -24,6 +24,7 @@ pub fn split(file: [u8]) -> List<List<u8>> {
 // Some archives don't escape a sentence that begins with "From", so the rest has to fit too.
 fn is_separator(line: [u8], next: [u8]) -> Bool {
   line.starts_with("From ")
+    and line.trim_end().last() is not some(':' | ',' | '.')
     and (line.words().count() <= 2 or line.words().any(word => is_time(word)))
     and is_header_field(next)
 }
