@@ -93,7 +93,10 @@ fn quotation_beside(all: [Paragraph], at: Size) -> List<Text> {
   if above.depth <= all[at].depth { return [] }
   start = (all[..at].find_last_where(earlier => earlier.depth != above.depth) else -1) + 1
   is_taken = all.get(start - 1) is some(earlier) and earlier.introduces()
-  if is_taken { [] } else { all[start..at].map(quoted => quoted.text()) }
+  if is_taken { return [] }
+
+  // A quotation that ends in a sign-off is a whole email, and not a piece of the draft.
+  if above.is_point() { all[start..at].map(quoted => quoted.text()) } else { [above.text()] }
 }
 
 fn split(lines: [quoting.Line], tags: Tags) -> List<Paragraph> {

@@ -110,3 +110,7 @@ test "a number after one section isn't another, and an uneven range isn't guesse
   expect cited("[OBJECTION] Sections 2.3 to 4.")
     == [:section("2.3"), :section("2.3 to 4"), :section("4")]
 }
+
+test "a whole email that's quoted above an objection isn't cited" {
+  expect cited("> Widgets find each other.\n>\n> Regards,\n> Pat\n\n[OBJECTION] No.").is_empty()
+}
