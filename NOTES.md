@@ -9,8 +9,25 @@
 - **What is an answer?** Any reply to the point by somebody else, apart from agreement or a question.
   Whether it's a good answer is for the chair to judge. In doubt, the objection stays unanswered,
   because overlooking one is the worse mistake.
+- **Should a nudge count as an answer?** "Ping", "FYI" above a forward, an out-of-office reply and a
+  disclaimer with no sign-off above it all do. The alternative is to count only replies that
+  have a tag for answers.
 - **Which words does a colon end?** Those of its paragraph. An earlier paragraph is still a reply, so
   a reminder of two paragraphs counts as an answer. So does one above a quoted follow-up.
+- **Is a repeat a quotation?** From six words up, we say so, even if a second person only chose the
+  same stock phrase, and their next paragraph then answers the first person. It's listed to check by
+  hand. A shorter objection that's pasted without marks is raised again. The alternative is to raise
+  every repeat, and list it.
+- **Is an email with the tag in its subject one point?** We say so, and so a reply to a typo in it
+  answers the objection. The alternative is to take only its first paragraph.
+- **Is "[WITHDRAW] timer" a label?** Only inside the brackets. This one withdraws the sender's only
+  objection further up the thread, even if another has that label.
+- **Which draft is meant on the day that one comes out?** The new one, since drafts have no time of
+  day. An objection from that morning that only cites a section isn't listed as changed.
+- **Whose section is "section 3 of draft-gadgets"?** We take it for this draft's. Only an RFC is
+  known to be another document.
+- **Should attachments be read?** They aren't, and nor is encrypted or opaquely signed mail. An
+  objection that's only there is missed without a warning.
 - **When is the comment period?** We report on all of the mail that's given.
 
 ## Rules that must always hold
@@ -24,12 +41,14 @@
    unanswered, even if the draft has changed.
 7. A greeting at a message's start, or a sign-off at its end, never changes an objection's status.
 8. An objection is listed as against changed text just when a section or a passage that it cites is
-   different in the latest draft whose text is given.
+   different in the latest draft whose text is given. If one of them can't be compared, the text is
+   never called the same.
 
 ## Other rules
 Messages and threads
 - Two messages are one if they have the same id, sender and date, and one's text begins with the
-  other's. With no id, the subject and the text have to be the same. Line endings don't count.
+  other's. With no id, the subject and the text have to be the same. Line endings don't count. A copy
+  whose sender the list has rewritten is a second message, and is listed to check by hand.
 - The copy with the most text is kept. If the text and the subject are the same, it's an undamaged
   one, and then the one with the most references.
 - Dates are shown and compared in UTC. A reply is read after its parent, whatever its date.
@@ -57,7 +76,8 @@ Objections
   is taken for a "Re:".
 - A quotation is marked by ">", "|" or "Ann>", or follows "Ann wrote:" or a copied header.
 - A copied header has From and Sent, or From, Date and Subject, in any order. Their names may be in
-  any of the fifteen or so languages in src/copied_header.stet.
+  any of the fifteen or so languages in src/copied_header.stet. Below a header in another language,
+  the copy is read as the sender's own words, apart from repeats.
 - A line with no marks that goes on from a quoted one, as the earlier message did, is quoted too.
 - A bracketed tag below a line of 60 bytes or more may have been wrapped there. A withdrawal then
   counts only if that line ends a sentence or ends in a colon, and else is listed to check by hand.
@@ -70,9 +90,9 @@ Answers and withdrawals
   "Yes," or "Ann:". One on the reply's own line, as in "Hi Ann, I agree", is shown but changes
   nothing. A whole paragraph of up to three words that begins with "Hi" is only a greeting.
 - A sign-off begins at a line that's only `-- ` (with or without its space), Pipermail's "next part"
-  line, `-----BEGIN PGP SIGNATURE-----`, a common English closing with its comma, or the sender's name
-  or first name, perhaps after a dash or a closing. It runs to the next quotation, tag or postscript,
-  and isn't shown. In a quotation, the name is that of whoever is quoted.
+  line, `-----BEGIN PGP SIGNATURE-----`, a common English closing with its comma, or the sender's
+  name or first name, perhaps after a dash or a closing. It runs to the next quotation, tag or
+  postscript, and isn't shown. In a quotation, the name is that of whoever is quoted.
 - A list's footer is a sign-off too. It's a rule of ten marks or more, in a paragraph that goes on to
   say "to unsubscribe", "you receive all messages" or "you received this message".
 - If an objection's tag begins an item of a list, each later item of that list, or of a list
@@ -88,8 +108,9 @@ Answers and withdrawals
 - These only "may have answered": a reply to several points at once or to the paragraph after an
   objection, one that leads up to a new objection, and one that ends in a colon directly above a
   quoted objection or its attribution.
-- So does a reply that agrees in any clause, as in "Ann, I fully agree", one that ends in a question,
-  apart from thanks, and one that only thanks. One that begins "+1" or "me too" supports the objection.
+- So does a reply that agrees in any clause, as in "Ann, I fully agree", one that ends in a
+  question, apart from thanks, and one that only thanks. One that begins "+1" or "me too" supports
+  the objection.
 - A postscript is a point of its own, and only "may have answered" the quotation above it.
 - A reply is judged by its first paragraph that does more than thank.
 - A quotation from further up the thread than the parent has to have three words, and be part of an
@@ -109,10 +130,12 @@ Drafts
   one, or quotes text that only an earlier one has.
 - It cites a section by number, in its text or else its subject, and a passage of three words or more
   by quoting it. Quoted words that aren't in the draft are ignored.
-- "Sections 2 to 4" cites all three. Each paragraph of a quotation is a passage, and so is each side
-  of a "[...]". A section next to an RFC's name, as in "Section 3 of RFC 9110", isn't the draft's.
-- A section that isn't found, or a passage that's in the draft twice, can't be compared. The text then
-  "may have changed", unless something else that's cited has.
+- "Sections 2 to 4" cites all three. A section next to an RFC's name, as in "Section 3 of RFC 9110",
+  isn't the draft's.
+- Each side of a "[...]" is a passage. So is each paragraph of a quotation, unless that's above the
+  objection and ends in a closing such as "Regards,", as a whole email does.
+- A section that isn't found, or a passage that's in the draft twice, can't be compared. The text
+  then "may have changed", unless something else that's cited has.
 - A section is compared with its subsections, and a passage with the rest of its sentences. Case and
   punctuation count. Line breaks, pages, renumbering and a change that was taken back don't.
 - A section ends at the next heading that isn't below it. In plain text, one with no number has to be

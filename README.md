@@ -12,9 +12,9 @@ Read its section "To check by hand" too. It has what the program wouldn't guess 
 objection that survives only in a quotation.
 
 **Read the answered objections too.** No rule can tell every answer from other words. A greeting, a
-sign-off, "+1", a question and a line that introduces a quoted objection aren't answers. But other
-words in reply to an objection count as one, such as a disclaimer with no sign-off above it, a nudge,
-or support in unusual words.
+sign-off, a list's footer, thanks, "+1", agreement, a question and a line that introduces a quoted
+objection aren't answers. But other words in reply to an objection count as one, such as a disclaimer
+with no sign-off above it, a nudge, an out-of-office reply, or support in unusual words.
 
 The exit code is 0 after a report, 2 for bad input, and 3 if the report couldn't be written.
 
@@ -63,7 +63,8 @@ printing the report, are only tested.
 
   Such words are always matched to that objection, unless the quotation above them has another one
   inside it. Splitting an email into points, tracing quoted words to them, finding the parent's
-  points and subject, and telling an answer from "+1" or a question are only tested.
+  points, comparing subjects, telling an answer from "+1" or a question, and that an answer is then
+  recorded are only tested.
 - **Withdrawals.** A message withdraws nothing without a tag, and each tag withdraws one objection
   at most. With a label, it's one that has that label. Otherwise it's one that's quoted or replied
   to, or the sender's only one further up the thread. Beside quotations of two of the sender's, it
@@ -77,8 +78,9 @@ printing the report, are only tested.
   threads. Splitting an mbox is only tested.
 - **Drafts.** If the drafts are in order, an objection is never put against one that came out after
   its day. Where its draft and the latest both have their text, it counts as against changed text
-  just when something that it cites is found in its draft and not in the latest. Finding what it
-  cites, comparing two texts, and saying which draft made the change are only tested.
+  just when something that it cites is found in its draft and not in the latest. It's called the
+  same only if every section that it cites, and every passage that its draft has, was compared.
+  Finding what it cites, comparing two texts, and saying which draft made the change are only tested.
 
 ## What's checked on every run
 Every reply is checked to come after its parent, and it's proved that threads which pass that check
@@ -90,6 +92,8 @@ Besides examples, these are generated and compared with an outcome that's worked
   sign-offs
 - debates with labels, tags in the subject, missing messages and two people with one name
 - replies to the items of a list, introductions to objections, and renumbered quotations
+- chains of replies with copied headers, wrapped lines, list footers and any prefix in the subject
+- objections that cite several sections and passages, and drafts with lists and code in them
 - overlapping files, in either order and with either line ending
 - drafts that are reworded, renumbered and laid out anew, and the report's lists of changed text
 
