@@ -1,17 +1,13 @@
 // The habits of everyday mail, such as signing it, mustn't change what becomes of an objection.
 import ./debate
 import ./mail { Mail }
-import ./samples { Few, Greeting, Member, SignOff, email, quote, story }
+import ./samples { Few, Greeting, Member, SignOff, doubts, email, quote, story }
 import ./tags { Tags }
 import ./threads
 
 const timer = "[OBJECTION] The retry timer is far too short for a satellite link."
 const cipher = "[OBJECTION] Nobody should use that cipher today, as it is broken."
 const ann_wrote = "On Mon, 2 Mar 2026 at 09:00, Ann Lee <ann@example.org> wrote:"
-
-fn doubts(mails: [Mail]) -> List<debate.Doubt> {
-  debate.follow(threads.build(mails), Tags()).notes.map(note => note.doubt)
-}
 
 // Ann sends `first`, and Bob replies with `reply`.
 fn exchange(first: Str, reply: Str) -> List<Text> {

@@ -51,6 +51,10 @@ pub fn story(mails: [Mail]) -> List<Text> {
   })
 }
 
+pub fn doubts(mails: [Mail]) -> List<debate.Doubt> {
+  debate.follow(threads.build(mails), Tags()).notes.map(note => note.doubt)
+}
+
 pub fn quote(text: Str) -> Text { text.lines().map(line => "> {line}").join("\n") }
 
 pub type Few = Int where 0 <= it <= 2
