@@ -1,5 +1,6 @@
 // Words that are repeated with no marks may be a quotation, or a second person's own.
-import ./samples { doubts, email, story }
+import ./mail { Mail }
+import ./samples { Few, Member, doubts, email, quote, story }
 
 const stock = "[OBJECTION] I object to publishing this draft."
 const short = "[OBJECTION] Timer too short."
@@ -13,4 +14,110 @@ test "the same stock objection doesn't answer the first, and a short one isn't r
   ]
   expect story(mails) == [stock, "bob unclear It has had too little review.", short]
   expect doubts(mails) == [:repeated, :repeated]
+}
+
+type Length = Int where 0 <= it <= 12
+
+// Returns that many words, as a sentence.
+fn sentence(length: Length) -> Text {
+  words = "The retry timer is far too short for any slow satellite link".words().list()
+  if length == 0 { "" } else { " {words[..length].join(" ")}." }
+}
+
+table Marker | text: Str {
+  without    | ""
+  number     | "1. "
+  bullet     | "- "
+}
+
+// A repeat replies to nothing, to the objection, to a reply to that, or to a missing message.
+fn references(choice: Few?) -> List<Int> { List.filled_by((choice else -1) + 1, at => at + 1) }
+
+table Comment | text: Str                       | act: Str {
+  answer      | "It has had too little review." | "unclear"
+  question    | "Has anybody reviewed it?"      | "unclear"
+  support     | "+1"                            | "supported"
+}
+
+test "a repeat of any length raises nothing, and no words beside it answer" (
+  length: Length,
+  marker: Marker,
+  parent: Few?,
+  comment: Comment,
+  is_above: Bool,
+) {
+  objection = "[OBJECTION]{sentence(length)}"
+  repeat = "{marker.text}{objection}"
+
+  // A bare tag would take in the paragraph below it.
+  text = if is_above or length == 0 {
+    "{comment.text}\n\n{repeat}"
+  } else {
+    "{repeat}\n\n{comment.text}"
+  }
+
+  mails = [
+    email(1, :ann, [], objection),
+    email(2, :ann, [1], ""),
+    Mail { ..email(4, :bob, references(parent), text), subject: "Last call" },
+  ]
+  expect story(mails) == [objection, "bob {comment.act} {comment.text}"]
+  expect doubts(mails) == [:repeated]
+}
+
+test "a repeat is another objection just when the two are against different quotations" (
+  length: Length,
+  first: Few?,
+  second: Few?,
+  sender: Member,
+) {
+  texts = [first, second].map(passage => {
+    quotation = if passage is some(number) { "> Wait {number} seconds.\n" } else { "" }
+    "{quotation}[OBJECTION]{sentence(length)}"
+  })
+
+  mails = [email(1, :ann, [], texts[0]), email(2, sender, [], texts[1])]
+  is_another = first is not none and second is not none and first != second
+  expect story(mails).size == if is_another { 2 } else { 1 }
+  expect doubts(mails).has(:repeated) == not is_another
+}
+
+test "a repeat of any length may have a sign-off or more words on its next line" (length: Length) {
+  objection = "[OBJECTION] No.{sentence(length)}"
+  mails = [
+    email(1, :ann, [], "{objection}\nAnn"),
+    email(2, :bob, [], "{objection}\n{each("Ann", "This one is still open.")}"),
+  ]
+  expect story(mails) == [objection] and doubts(mails) == [:repeated]
+}
+
+test "a message that repeats an objection doesn't answer it below a quotation either" {
+  reply = "{quote(stock)}\n\nIt has had too little review.\n\n{stock}"
+  expect story([email(1, :ann, [], stock), email(2, :bob, [1], reply)])
+    == [stock, "bob unclear It has had too little review."]
+}
+
+test "a reply to the words beside a repeat answers only if it quotes the objection" {
+  words = "It has had too little review."
+  (reply, act) = each(
+    ("It had three.", "unclear"),
+    ("{quote(words)}\nIt had three.", "unclear"),
+    ("{quote(stock)}\n>\n{quote(words)}\nIt had three.", "answered"),
+  )
+  expect story([
+    email(1, :ann, [], stock),
+    email(2, :bob, [1], "{stock}\n\n{words}"),
+    email(3, :cy, [2], reply),
+  ]) == [stock, "bob unclear {words}", "cy {act} It had three."]
+}
+
+test "its author can repeat an objection to follow it up, or to withdraw it" {
+  first = email(1, :ann, [], short)
+  expect story([
+    first,
+    email(2, :ann, [1], "{short}\n\nIt still is."),
+    email(3, :bob, [2], "Fixed."),
+  ]) == [short, "ann followed_up It still is.", "bob answered Fixed."]
+  expect story([first, email(2, :ann, [], "{short}\n\n[WITHDRAW]")])
+    == [short, "ann withdrawn [WITHDRAW]"]
 }
