@@ -14,10 +14,6 @@
   have a tag for answers.
 - **Which words does a colon end?** Those of its paragraph. An earlier paragraph is still a reply, so
   a reminder of two paragraphs counts as an answer. So does one above a quoted follow-up.
-- **Is a repeat a quotation?** From six words up, we say so, even if a second person only chose the
-  same stock phrase, and their next paragraph then answers the first person. It's listed to check by
-  hand. A shorter objection that's pasted without marks is raised again. The alternative is to raise
-  every repeat, and list it.
 - **Is an email with the tag in its subject one point?** We say so, and so a reply to a typo in it
   answers the objection. The alternative is to take only its first paragraph.
 - **Is "[WITHDRAW] timer" a label?** Only inside the brackets. This one withdraws the sender's only
@@ -31,7 +27,8 @@
 - **When is the comment period?** We report on all of the mail that's given.
 
 ## Rules that must always hold
-1. Quoting an objection never raises it again, however the quotation is numbered.
+1. Quoting an objection never raises it again, however short it is, and however the quotation is
+   numbered.
 2. Only its author can withdraw an objection.
 3. A reply to one point doesn't answer the others in that email, with or without blank lines between
    the items of its list.
@@ -81,8 +78,12 @@ Objections
 - A line with no marks that goes on from a quoted one, as the earlier message did, is quoted too.
 - A bracketed tag below a line of 60 bytes or more may have been wrapped there. A withdrawal then
   counts only if that line ends a sentence or ends in a colon, and else is listed to check by hand.
-- Repeating an objection of six words or more, counting its tag but not a number before that, is
-  quoting it, unless the two are written against different quotations. It's listed to check by hand.
+- Repeating an earlier message's objection with no marks, attribution or copied header is quoting it,
+  whatever its length, unless the two are written against different quotations. It's listed to check
+  by hand.
+- A repeat has the same tag and words. Case, punctuation and a number before the tag don't count. It
+  may go on with the original's sign-off, or on a new line after a sentence. If both have ten words
+  or more, counting the tag, either may go on in any way.
 
 Answers and withdrawals
 - Each paragraph is a point, apart from greetings, sign-offs and the header of a PGP signed message.
@@ -111,6 +112,8 @@ Answers and withdrawals
 - So does a reply that agrees in any clause, as in "Ann, I fully agree", one that ends in a
   question, apart from thanks, and one that only thanks. One that begins "+1" or "me too" supports
   the objection.
+- Words that would answer an objection only "may have answered" it if their message repeats it. So
+  does a reply to those words, unless it quotes the objection too.
 - A postscript is a point of its own, and only "may have answered" the quotation above it.
 - A reply is judged by its first paragraph that does more than thank.
 - A quotation from further up the thread than the parent has to have three words, and be part of an

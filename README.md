@@ -44,6 +44,12 @@ with the later drafts. Without the `file` column, the report can only say that t
 
 [NOTES.md](NOTES.md) has the finer rules.
 
+## Where the mail can't settle it
+- **Repeats.** A second person who objects in the very same words can't be told from one who pastes
+  them. It's taken as a quotation, and listed to check by hand. A paste that's reworded is raised as
+  a new objection, and so is a short one that's cut or added to on its own line. One that leaves out
+  the tag is read as the sender's own words.
+
 ## What's proved
 Each proof starts from text that has already been read. Reading addresses, tags and quotations, and
 printing the report, are only tested.
@@ -62,9 +68,9 @@ printing the report, are only tested.
     the same, and the sender writes below no quotation.
 
   Such words are always matched to that objection, unless the quotation above them has another one
-  inside it. Splitting an email into points, tracing quoted words to them, finding the parent's
-  points, comparing subjects, telling an answer from "+1" or a question, and that an answer is then
-  recorded are only tested.
+  inside it. A message never answers an objection that it's found to repeat. Splitting an email into
+  points, tracing quoted words to them, finding repeats and the parent's points, comparing subjects,
+  telling an answer from "+1" or a question, and that an answer is then recorded are only tested.
 - **Withdrawals.** A message withdraws nothing without a tag, and each tag withdraws one objection
   at most. With a label, it's one that has that label. Otherwise it's one that's quoted or replied
   to, or the sender's only one further up the thread. Beside quotations of two of the sender's, it
@@ -93,6 +99,7 @@ Besides examples, these are generated and compared with an outcome that's worked
 - debates with labels, tags in the subject, missing messages and two people with one name
 - replies to the items of a list, introductions to objections, and renumbered quotations
 - chains of replies with copied headers, wrapped lines, list footers and any prefix in the subject
+- repeats of every length, in and out of their thread
 - objections that cite several sections and passages, and drafts with lists and code in them
 - overlapping files, in either order and with either line ending
 - drafts that are reworded, renumbered and laid out anew, and the report's lists of changed text

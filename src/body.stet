@@ -15,6 +15,7 @@ pub type Role = prose | tagged(Tag) | aside | attribution | header
 // `beside` has the paragraphs of the quotation that an objection is written against.
 // `is_later_item` says that it follows an objection in the same list.
 // `uncut` has its words as they were written, if a courtesy has been cut from it.
+// `repeats` has the objections that it quotes only by saying the same, with no marks.
 pub data Paragraph {
   depth: Size,
   role: Role,
@@ -22,6 +23,7 @@ pub data Paragraph {
   beside: List<Text> = [],
   is_later_item: Bool = false,
   uncut: Words? = none,
+  repeats: List<Size> = [],
 }
 
 pub fn Paragraph.text(self) -> Text { @lines.join(" ").words().list().join(" ") }
@@ -189,7 +191,7 @@ fn continues(last: Paragraph, role: Role, line: Str, is_after_blank: Bool) -> Bo
       // In doubt, an objection is counted and a withdrawal isn't.
       :objection => last.role is :prose and previous[previous.size - 1].is_letter()
       :withdrawal =>
-        previous.trim_end_chars(closers).bytes.last() is not some('.' | '?' | '!' | ':')
+        not ends_sentence(previous) and not previous.trim_end_chars(closers).ends_with(":")
     }
     :aside | :attribution | :header => false
   }
@@ -201,6 +203,10 @@ fn may_be_wrapped(previous: Str, line: Str) -> Bool {
 }
 
 const closers = ascii_set(")'\"")
+
+pub fn ends_sentence(line: Str) -> Bool {
+  line.trim_end_chars(closers).bytes.last() is some('.' | '?' | '!')
+}
 
 const elisions = ["[...]", "[…]", "(...)", "[snip]", "<snip>", "...", "…"]
 

@@ -1,10 +1,8 @@
 // Finds quotations that have lost their marks, so that they aren't taken for the sender's words.
 part of debate
 
-// Two people may well choose the same few words. It takes more to call them a copy, and more again
-// if one text goes on after the other ends.
+// Two people may well choose the same few words. Without a tag, it takes more to call them a copy.
 const min_same_words = 6
-const min_shared_words = 10
 
 // This many words at the end of a quoted line show whether the next line goes on from them.
 const words_before_spill = 4
@@ -42,7 +40,8 @@ fn Debate.mark_copies(edit self, place: Place, edit paragraphs: [Paragraph]) {
   parent = place.threads.present_parent(place.node)
   for at in 0..paragraphs.size {
     if paragraphs[at].depth > 0 { continue }
-    if @repeats_objection(paragraphs[at]) {
+    paragraphs[at].repeats = @objections_repeated(paragraphs[at])
+    if not paragraphs[at].repeats.is_empty() {
       @notes.push(Note { mail: place.mail, doubt: :repeated, text: paragraphs[at].text() })
       paragraphs[at].depth = 1
     } else if parent is some(node) and @is_from(node, paragraphs[..at].last(), paragraphs[at]) {
@@ -60,29 +59,10 @@ fn Debate.mark_copies(edit self, place: Place, edit paragraphs: [Paragraph]) {
   }
 }
 
-// The same words about two different passages of the draft are two objections.
-fn Debate.repeats_objection(self, paragraph: Paragraph) -> Bool {
-  words = paragraph.words()
-  if not paragraph.has_tag(:objection) or words.count < min_same_words { return false }
-  @sources.objections_containing(words.first(min_same_words)).any(index => {
-    earlier = @objections[index].paragraph
-    is_elsewhere = quotes_more(earlier.beside, paragraph.beside)
-      and quotes_more(paragraph.beside, earlier.beside)
-    has_sign_off =
-      earlier.uncut is some(uncut) and uncut.starts_with(words) and words.contains(earlier.words())
-    not is_elsewhere and (is_copy(words, earlier.words()) or has_sign_off)
-  })
-}
-
-fn quotes_more(one: [Text], another: [Text]) -> Bool {
-  known = Set.of(another.map(text => Words.of(text)))
-  one.any(text => not known.has(Words.of(text)))
-}
-
-fn is_copy(one: Words, another: Words) -> Bool {
-  one == another
-    or (min(one.count, another.count) >= min_shared_words
-      and (one.starts_with(another) or another.starts_with(one)))
+fn Debate.objections_repeated(self, paragraph: Paragraph) -> List<Size> {
+  if not paragraph.has_tag(:objection) { return [] }
+  @originals.like(paragraph)
+    .filter(index => repeats.is_repeat(paragraph, @objections[index].paragraph))
 }
 
 // Whether `paragraph` was pasted from the message at `node`.

@@ -8,6 +8,7 @@ import ./mail { Mail, Person }
 import ./objection { Act, Deed, Objection }
 import ./passages { Passage, Topic }
 import ./quoting
+import ./repeats { Originals }
 import ./replies
 import ./sources { Source, Sources }
 import ./tags { Tags }
@@ -27,6 +28,7 @@ pub type Debate {
   raised_in: Map<Size, List<Size>> = Map(),  // each node's objections
   only_quoted: Set<Words> = Set(),           // the objections that have been noted as :only_quoted
   sources: Sources = Sources(),
+  originals: Originals = Originals(),  // the objections, to find their repeats by
 }
 
 // The message that's being read, by its node and its index in the archive.
@@ -104,7 +106,7 @@ fn Debate.read_message(edit self, place: Place, tags: Tags) {
 spec fn Debate.has_only_fair_answers(self, before: Debate, all: [Turn], parent: Parent) -> Bool {
   every index in 0..@objections.size {
     if @gained(before, index, :answered) {
-      any at, turn in all {
+      not all.any(turn => turn.repeats(index)) and any at, turn in all {
         turn.has_prose() and targets.singles_out(all, at, parent, index)
       }
     }
@@ -114,7 +116,8 @@ spec fn Debate.has_only_fair_answers(self, before: Debate, all: [Turn], parent: 
 fn Debate.read_turns(edit self, place: Place, all: [Turn], parent: Parent) {
   claim @stays_credited(old self, place)
 
-  // A message answers an objection only with words of its own that reply to no other point.
+  // A message answers an objection only with words of its own that reply to no other point, and
+  // never one that it repeats.
   claim @has_only_fair_answers(old self, all, parent)
 
   // It withdraws one only with a tag of its own.
@@ -127,22 +130,23 @@ fn Debate.read_turns(edit self, place: Place, all: [Turn], parent: Parent) {
     invariant all.any(each_turn => each_turn.has_withdrawal()) or @gained_none(old self, :withdrawn)
 
     if turn.passages().any(passage => passage.source is not none) { latest = none }
-    var reply_to = @record_reply(place, turn, all.get(at + 1), reply_targets[at])
+    var reply_to = @record_reply(place, all, at, reply_targets[at])
     for paragraph in turn.own {
       invariant @has_only_fair_answers(old self, all, parent)
       invariant all.any(each_turn => each_turn.has_withdrawal())
         or @gained_none(old self, :withdrawn)
 
-      var topic: Topic = :other
+      var topic: Topic = :other, is_doubtful = false
       if @raise(place, paragraph) is some(raised) {
         topic = :about(raised)
         latest = raised
       } else if paragraph.has_tag(:withdrawal) {
         @record_withdrawal(place, paragraph, all, at, reply_targets[at])
       } else if paragraph.role is :prose {
-        if reply_to.take() is some(index) {
-          topic = :about(index)
-          latest = index
+        if reply_to.take() is some(bearing) {
+          topic = :about(bearing.objection)
+          is_doubtful = bearing.is_doubtful
+          latest = bearing.objection
         } else if latest is some(index) {
           topic = :near(index)
         }
@@ -155,6 +159,7 @@ fn Debate.read_turns(edit self, place: Place, all: [Turn], parent: Parent) {
         topic,
         is_aside: not paragraph.is_point(),
         is_objection: paragraph.has_tag(:objection),
+        is_doubtful,
       })
     }
   }
@@ -189,6 +194,7 @@ fn Debate.raise(edit self, place: Place, paragraph: Paragraph) -> Size? {
 
   @objections.push(try objection.raise(place.mail, place.sender(), paragraph))
   @raised_in.get_or_insert(place.node, []).push(@objections.size - 1)
+  @originals.add(@objections.size - 1, paragraph)
   @objections.size - 1
 }
 
@@ -197,8 +203,9 @@ fn Debate.objections_of(self, node: Size) -> List<Size> { @raised_in.get(node) e
 fn Debate.record(edit self, place: Place, index: Size, deed: Deed, text: Str) {
   claim @stays_credited(old self, place) and @objections.size == old @objections.size
   claim every other in 0..@objections.size {
-    (if @gained(old self, other, :answered) { other == index and deed is :replies })
-      and if @gained(old self, other, :withdrawn) { other == index and deed is :withdraws }
+    (if @gained(old self, other, :answered) {
+      other == index and deed is :replies and not @is_own(place, index)
+    }) and if @gained(old self, other, :withdrawn) { other == index and deed is :withdraws }
   }
 
   @objections[index].record(place.mail, place.sender(), deed, text)
@@ -229,31 +236,51 @@ fn has_subject_of_quoted(place: Place, all: [Turn]) -> Bool {
     })
 }
 
-// Records the words that begin a turn, and returns the objection that they're clearly about.
-fn Debate.record_reply(edit self, place: Place, turn: Turn, next: Turn?, target: Target) -> Size? {
+// The objection that some words are about. If it `is_doubtful`, neither they nor a reply to them
+// can answer it.
+data Bearing { objection: Size, is_doubtful: Bool }
+
+// Records the words that begin `all[at]`, and returns the objection that they're clearly about.
+fn Debate.record_reply(edit self, place: Place, all: [Turn], at: Size, target: Target) -> Bearing? {
+  require at < all.size
   claim @stays_credited(old self, place) and @gained_none(old self, :withdrawn)
   claim every index in 0..@objections.size {
     if @gained(old self, index, :answered) {
-      turn.has_prose() and target.is_clear and target.objections.has(index)
+      all[at].has_prose()
+        and target.is_clear
+        and target.objections.has(index)
+        and not all.any(turn => turn.repeats(index))
     }
   }
 
+  turn = all[at]
   reply = try reply_in(turn)
 
   // Words that lead up to another objection, whether it's new or quoted, may only introduce it.
-  introduced = introduced_by(reply, turn, next)
+  introduced = introduced_by(reply, turn, all.get(at + 1))
   is_clear = target.is_clear
     and not turn.own.any(paragraph => paragraph.has_tag(:objection))
     and (introduced is none or introduced?.topic == :about(target.objections[0]))
-  deed = if is_clear {
-    replies.deed_of(reply.text(), is_reminder: introduced is not none)
-  } else {
-    :may_reply
+  if not is_clear {
+    for index in target.objections { @record(place, index, :may_reply, reply.text()) }
+    return none
   }
 
-  for index in target.objections { @record(place, index, deed, reply.text()) }
+  index = target.objections[0]
+  deed = replies.deed_of(reply.text(), is_reminder: introduced is not none)
 
-  if is_clear { target.objections[0] } else { none }
+  // Somebody else who repeats an objection may be raising it too, and giving their reasons.
+  is_doubtful = target.is_doubtful
+    or (deed is :replies
+      and not @objections[index].is_by(place.sender())
+      and all.any(other => other.repeats(index)))
+  @record(
+    place,
+    index,
+    if is_doubtful and deed is :replies { :may_reply } else { deed },
+    reply.text(),
+  )
+  Bearing { objection: index, is_doubtful }
 }
 
 // That's the first paragraph before any objection, or a later one if the first only thanks.

@@ -173,9 +173,9 @@ test "quoting an objection never raises it again" {
   expect exchange(timer, reply) == ["ann, bob passed_over"]
 }
 
-test "a pasted objection can be answered, and is noted" {
+test "a pasted objection only may be answered, and is noted" {
   mails = [message(1, "ann", [], timer), message(2, "bob", [], "{timer}\n\nIt's fine.", "Summary")]
-  expect courses(mails) == ["ann, bob answered"] and doubts(mails) == [:repeated]
+  expect courses(mails) == ["ann, bob unclear"] and doubts(mails) == [:repeated]
 }
 
 test "a long objection that's pasted in part, or with more after it, isn't raised again" {
@@ -185,9 +185,9 @@ test "a long objection that's pasted in part, or with more after it, isn't raise
 }
 
 test "the same words may be another objection" {
-  expect exchange("[OBJECTION] Too short.", "[OBJECTION] Too short.").size == 2
   expect exchange("> Wait 5 seconds.\n{timer}", "> Wait 9 seconds.\n{timer}").size == 2
-  expect exchange(timer, "[OBJECTION] The retry timer is far too short for a satellite.").size == 2
+  longer = "[OBJECTION] The retry timer is far too short{each(" ", "\n")}for a satellite."
+  expect exchange(timer, longer).size == 2
 }
 
 test "the end of a badly wrapped quotation isn't an answer" {

@@ -64,8 +64,9 @@ test "nor does one below a quotation of the whole email" {
 
 test "a signed objection is still found when it's wrapped again or pasted" {
   short = "[OBJECTION] The timer is too short for us."
-  reply = each("> {short} Ann Lee\nFixed.", "{short}\nAnn Lee\n\nFixed.")
-  expect exchange("{short}\nAnn Lee", reply) == [short, "bob answered Fixed."]
+  (reply, act) =
+    each(("> {short} Ann Lee\nFixed.", "answered"), ("{short}\nAnn Lee\n\nFixed.", "unclear"))
+  expect exchange("{short}\nAnn Lee", reply) == [short, "bob {act} Fixed."]
 }
 
 test "a pasted sign-off doesn't answer the objection that it was pasted with" {
@@ -345,7 +346,10 @@ test "words that introduce an objection answer none" (first: Step, second: Step,
     email(1, :ann, [], objections.join("\n\n")),
     email(2, :ann, [1], "> {objections[0]}\nI'd make it optional."),
     email(3, :bob, [2], parts.join("\n\n")),
-  ]).0 == List<Size>.filled_by(steps.size, at => at).filter(at => steps[at].remark is not :silence)
+  ]).0
+    == List<Size>
+      .filled_by(steps.size, at => at)
+      .filter(at => steps[at].remark is not :silence and steps[at].excerpt is not :pasted)
 }
 
 data Numbering { marker: Marker, number: u8 }
@@ -367,12 +371,15 @@ test "a quotation is the same objection, however either is numbered" (
     "> {numbered(quoted, start)} [...] too short for us.",
     "> {numbered(quoted, start)} too\nshort for us.",
   )
+  summary = "{each("", "> ")}{numbered(quoted, objection)}"
   mails = [
     email(1, :ann, [], numbered(written, objection)),
     email(2, :bob, [1], "{reply}\n\nFixed."),
-    email(3, :cy, [], "{each("", "> ")}{numbered(quoted, objection)}\n\nDone."),
+    email(3, :cy, [], "{summary}\n\nDone."),
   ]
-  expect story(mails) == [numbered(written, objection), "bob answered Fixed.", "cy answered Done."]
+  acts = [reply, summary].map(text => if text.starts_with(">") { "answered" } else { "unclear" })
+  expect story(mails)
+    == [numbered(written, objection), "bob {acts[0]} Fixed.", "cy {acts[1]} Done."]
   expect not doubts(mails).has(:only_quoted)
 }
 

@@ -6,7 +6,14 @@ pub type Topic = about(Size) | near(Size) | other
 
 // `depth` is how deeply it's quoted, and `source` is the node that it came from, if that was found.
 // `is_objection` is true of an objection's own words, and not of the replies that are about it.
-pub data Passage { depth: Size, topic: Topic, source: Size?, is_objection: Bool = false }
+// `is_doubtful` says that a reply to it may be about something else, and so can't be an answer.
+pub data Passage {
+  depth: Size,
+  topic: Topic,
+  source: Size?,
+  is_objection: Bool = false,
+  is_doubtful: Bool = false,
+}
 
 pub fn Topic.objection(self) -> Size? {
   match self {
@@ -45,6 +52,13 @@ pub fn addressed(quoted: [Passage], is_point_by_point: Bool) -> Size? {
   })
 
   if is_clear { index } else { none }
+}
+
+// Where an objection's own words are quoted, they outweigh what was said about them.
+pub fn are_doubtful(quoted: [Passage], index: Size) -> Bool {
+  about = quoted.filter(passage => passage.topic == :about(index))
+  has_objection = about.any(passage => passage.is_objection)
+  about.any(passage => passage.is_doubtful and passage.is_objection == has_objection)
 }
 
 // Returns each objection that the passages may belong to, once.

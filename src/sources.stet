@@ -19,6 +19,7 @@ pub data Source {
   topic: Topic,
   is_aside: Bool,
   is_objection: Bool,
+  is_doubtful: Bool = false,
 }
 
 // The paragraphs of the messages so far. `by_run` only has those that have a topic.
@@ -26,16 +27,20 @@ pub type Sources {
   all: List<Source>,
   by_node: Map<Size, List<Size>>,
   by_run: Map<Text, List<Size>>,
+  by_objection: Map<Size, Size>,
 }
 
 // The message that's quoting. `attributions` are its lines such as "Ann wrote:".
 pub data Quoter { node: Size, parent: Size?, attributions: Words }
 
-pub fn Sources.new() -> Sources { Sources { all: [], by_node: Map(), by_run: Map() } }
+pub fn Sources.new() -> Sources {
+  Sources { all: [], by_node: Map(), by_run: Map(), by_objection: Map() }
+}
 
 pub fn Sources.add(edit self, take source: Source) {
   id = @all.size
   @by_node.get_or_insert(source.node, []).push(id)
+  if source.is_objection and source.topic is :about(index) { @by_objection[index] = id }
   if source.topic is not :other {
     for run in source.words.runs(min_words) {
       edit ids = @by_run.get_or_insert(run, [])
@@ -57,11 +62,19 @@ fn Sources.passages_of(self, ids: [Size], depth: Size) -> List<Passage> {
     topic: @all[id].topic,
     source: @all[id].node,
     is_objection: @all[id].is_objection,
+    is_doubtful: @all[id].is_doubtful,
   })
 }
 
 // Returns the points that a quoted paragraph takes in, in order.
 pub fn Sources.locate(self, threads: Threads, quoter: Quoter, quoted: Paragraph) -> List<Passage> {
+  if not quoted.repeats.is_empty() {
+    ids = quoted.repeats.map(index => @by_objection[index])
+    return unsure_if_several(
+      @passages_of(@nearest_above(threads, quoter, ids) else ids, quoted.depth)
+    )
+  }
+
   if @find(threads, quoter, quoted, quoted.words()) is some(whole) { return whole }
 
   // The quoter may have cut words out, or run two paragraphs together.
@@ -117,10 +130,8 @@ fn Sources.find(
   }
 
   matches = @matches_anywhere(words)
-  above = matches.filter(id => threads.forest.is_above(@all[id].node, quoter.node))
-  if above.last() is some(nearest) {
-    in_nearest = above.filter(id => @all[id].node == @all[nearest].node)
-    return unsure_if_several(@passages_of(in_nearest, quoted.depth))
+  if @nearest_above(threads, quoter, matches) is some(nearest) {
+    return unsure_if_several(@passages_of(nearest, quoted.depth))
   }
 
   elsewhere = matches.filter(id => @all[id].is_objection)
@@ -134,6 +145,12 @@ fn Sources.find(
       or names(quoter.attributions, threads.mail_at(source.node).sender))
   found = @passages_of(elsewhere, quoted.depth)
   if is_sure { found } else { unsure(found) }
+}
+
+// Returns those of `ids` that are in the nearest message up the thread that has any.
+fn Sources.nearest_above(self, threads: Threads, quoter: Quoter, ids: [Size]) -> List<Size>? {
+  nearest = try ids.last_where(id => threads.forest.is_above(@all[id].node, quoter.node))
+  ids.filter(id => @all[id].node == @all[nearest].node)
 }
 
 pub fn Sources.matches_in(self, node: Size, words: Words) -> List<Size> {
@@ -152,12 +169,6 @@ pub fn Sources.has_paragraph(self, node: Size, words: Words) -> Bool {
 
 pub fn Sources.has_aside(self, node: Size, words: Words) -> Bool {
   @by_node.get(node) is some(ids) and ids.any(id => @all[id].is_aside and @all[id].words == words)
-}
-
-pub fn Sources.objections_containing(self, words: Words) -> List<Size> {
-  @matches_anywhere(words)
-    .filter(id => @all[id].is_objection)
-    .filter_map(id => @all[id].topic.objection())
 }
 
 pub fn Sources.matches_anywhere(self, words: Words) -> List<Size> {

@@ -3,7 +3,8 @@ import ./passages { Passage }
 import ./turns { Turn }
 
 // The objections that some words may be a reply to. If `is_clear`, there's just one.
-pub data Target { objections: List<Size> = [], is_clear: Bool = false }
+// If it `is_doubtful` too, they can support it or withdraw it, but not answer it.
+pub data Target { objections: List<Size> = [], is_clear: Bool = false, is_doubtful: Bool = false }
   where not is_clear or objections.size == 1
 
 // What's known of the message that's being replied to. It has no `points` if there's no such
@@ -81,7 +82,11 @@ pub fn of(all: [Turn], parent: Parent) -> List<Target> {
 
 fn target_of(quoted: [Passage], is_point_by_point: Bool) -> Target {
   if passages.addressed(quoted, is_point_by_point) is some(index) {
-    Target { objections: [index], is_clear: true }
+    Target {
+      objections: [index],
+      is_clear: true,
+      is_doubtful: passages.are_doubtful(quoted, index),
+    }
   } else {
     Target {
       objections: passages.objections_in(

@@ -23,6 +23,10 @@ pub spec fn Turn.has_withdrawal(self) -> Bool {
   @own.any(paragraph => paragraph.has_tag(:withdrawal))
 }
 
+pub fn Turn.repeats(self, objection: Size) -> Bool {
+  @quotations.any(quotation => quotation.paragraph.repeats.has(objection))
+}
+
 pub fn Turn.is_inline(self) -> Bool { not @quotations.is_empty() and @has_points() }
 
 // Returns the objection that the turn's quotation begins with, perhaps below what it quotes itself.

@@ -1,0 +1,85 @@
+// Tells whether a tagged paragraph repeats an earlier one.
+import ./body { Paragraph }
+import ./words { Words }
+
+// It takes this many words to call two texts the same if one goes on after the other ends.
+const min_shared_words = 10
+
+pub fn is_repeat(paragraph: Paragraph, original: Paragraph) -> Bool {
+  earlier = original.words()
+  not is_against_another(paragraph, original) and readings(paragraph).any(words => {
+    has_sign_off =
+      original.uncut is some(uncut) and uncut.starts_with(words) and words.contains(earlier)
+    is_copy(words, earlier) or has_sign_off
+  })
+}
+
+fn is_copy(one: Words, another: Words) -> Bool {
+  one == another
+    or (min(one.count, another.count) >= min_shared_words
+      and (one.starts_with(another) or another.starts_with(one)))
+}
+
+// Returns a paragraph's words, and each short start of it that may have been pasted above the rest.
+fn readings(paragraph: Paragraph) -> List<Words> {
+  var found: List<Words> = [paragraph.words()], start = ""
+  for line in paragraph.wording().lines() {
+    start.add("{line}\n")
+    if not body.ends_sentence(line) { continue }
+    words = Words.of(start)
+    if words.count >= min_shared_words { break }
+    found.push_unique(words)
+  }
+
+  found
+}
+
+// The same words about two different passages of the draft are two objections.
+fn is_against_another(one: Paragraph, another: Paragraph) -> Bool {
+  quotes_more(one.beside, another.beside) and quotes_more(another.beside, one.beside)
+}
+
+fn quotes_more(one: [Text], another: [Text]) -> Bool {
+  known = Set.of(another.map(text => Words.of(text)))
+  one.any(text => not known.has(Words.of(text)))
+}
+
+// A paragraph's first words, and a passage that it's against. With none, that may be any passage.
+data Key { opening: Words, passage: Words? }
+
+// Finds the few paragraphs that a later one may repeat, each by the id that it was added with.
+pub type Originals { ids: Map<Key, List<Size>> }
+
+pub fn Originals.new() -> Originals { Originals { ids: Map() } }
+
+pub fn Originals.add(edit self, id: Size, original: Paragraph) {
+  // A repeat may have any amount of its sign-off.
+  words = original.words()
+  signed = original.uncut else words
+  passages = if original.beside.is_empty() { [""] } else { original.beside }
+  for count in min(words.count, min_shared_words)..=min(signed.count, min_shared_words) {
+    opening = signed.first(count)
+    @ids.get_or_insert(Key { opening, passage: none }, []).push(id)
+    for text in passages {
+      @ids.get_or_insert(Key { opening, passage: Words.of(text) }, []).push(id)
+    }
+  }
+}
+
+pub fn Originals.like(self, paragraph: Paragraph) -> List<Size> {
+  passages: List<Words?> = if paragraph.beside.is_empty() {
+    [none]
+  } else {
+    (paragraph.beside + [""]).map(text => some(Words.of(text)))
+  }
+
+  var found = Set<Size>()
+  for words in readings(paragraph) {
+    opening = words.first(min_shared_words)
+    for passage in passages {
+      found.extend(@ids.get(Key { opening, passage }) else continue)
+    }
+  }
+
+  found.keys().sorted()
+}
