@@ -1,6 +1,8 @@
 // Mail for the tests.
+import ./archive
 import ./debate
 import ./mail { Mail, Person }
+import ./report
 import ./tags { Tags }
 import ./threads
 
@@ -53,6 +55,19 @@ pub fn story(mails: [Mail]) -> List<Text> {
 
 pub fn doubts(mails: [Mail]) -> List<debate.Doubt> {
   debate.follow(threads.build(mails), Tags()).notes.map(note => note.doubt)
+}
+
+// Returns a message as it is in a file. `rest` has any more of its header, and then its body.
+pub fn record(number: Int, sender: Member, rest: Str) -> Text {
+  "Message-ID: <{number}@x>\nFrom: {sender.name}@x\nDate: {number} Mar 2026 09:00 +0000\n{rest}"
+}
+
+// Returns the section that has `title`, in the report on some records.
+pub fn reported(records: [Text], title: Str) -> Text {
+  mails = records.map(text => mail.parse(text) else panic("that's mail"))
+  built = threads.build(archive.merge(mails))
+  (_, rest) = report.write(built, debate.follow(built, Tags()), []).cut_text("== {title} ==\n")
+  (rest else panic("every section is printed")).cut_text("\n== ").0.trim()
 }
 
 pub fn quote(text: Str) -> Text { text.lines().map(line => "> {line}").join("\n") }
