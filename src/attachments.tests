@@ -30,3 +30,89 @@ test "an attachment or an opaque signature is listed once, but not a signature o
   expect reported(records, "TO CHECK BY HAND")
     == "M1  2026-03-01  ann@x\n  {warning}\n\nM2  2026-03-02  bob@x\n  {warning}"
 }
+
+const objection = "[OBJECTION] No."
+
+// What a generated message has besides its text.
+table Extra       | kind: Str                       | is_harmless: Bool {
+  text_file       | "text/plain"                    | false
+  web_page        | "text/html"                     | false
+  document        | "application/pdf"               | false
+  unknown         | "application/octet-stream"      | false
+  forwarded       | "message/rfc822"                | false
+  encrypted       | "application/pgp-encrypted"     | false
+  opaque          | "application/x-pkcs7-mime"      | false
+  picture         | "IMAGE/PNG"                     | true
+  pgp_signature   | "application/pgp-signature"     | true
+  smime_signature | "application/pkcs7-signature"   | true
+  older_signature | "application/x-pkcs7-signature" | true
+}
+
+// Each layer is wrapped around the message so far.
+type Layer = html_copy | in_html_copy(Extra) | after(Extra) | before(Extra) | footer
+type Layers = List<Layer> where it.size <= 4
+
+fn Extra.part(self) -> Text { leaf(@kind, "Subject: Review\n\n{objection}", attached) }
+
+fn Layer.around(self, inner: Text) -> Text {
+  page = leaf("text/html", "<p>See my review.</p>")
+  match self {
+    :html_copy => multipart("alternative", [inner, page])
+    :in_html_copy(extra) =>
+      multipart("alternative", [inner, multipart("mixed", [page, extra.part()])])
+    :after(extra) => multipart("mixed", [inner, extra.part()])
+    :before(extra) => multipart("mixed", [extra.part(), inner])
+    :footer =>
+      multipart("mixed", [inner, leaf("text/plain", "wg list", "Content-Disposition: inline\n")])
+  }
+}
+
+fn is_listed(copies: [Text]) -> Bool {
+  notes = reported(copies.map(rest => record(1, :ann, rest)), "TO CHECK BY HAND")
+  expect notes == "None." or notes == "M1  2026-03-01  ann@x\n  {warning}"
+  notes != "None."
+}
+
+test "a message is listed just when a part that may hold text is unread, at any depth" (
+  layers: Layers,
+) {
+  var message = leaf("text/plain", "See my review.")
+  for layer in layers { message = layer.around(message) }
+  expect is_listed([message]) == layers.any(layer => {
+    layer is :in_html_copy(extra) | :after(extra) | :before(extra) and not extra.is_harmless
+  })
+}
+
+test "it's still listed if the list's copy has lost the attachment" (extra: Extra) {
+  sent = multipart("mixed", [leaf("text/plain", "See my review."), extra.part()])
+  stripped = "\nSee my review." + each("", "\n_____\nwg mailing list")
+  expect is_listed(each([sent, stripped], [stripped, sent])) == not extra.is_harmless
+}
+
+test "it's still listed if Pipermail has taken the attachment out" (extra: Extra) {
+  notice = "A non-text attachment was scrubbed...\nName: file\nType: {extra.kind}\nSize: 9 bytes"
+  expect is_listed(["\nSee my review.\n-------- next part --------\n{notice}"])
+    == not extra.is_harmless
+  expect not is_listed(["\n{samples.quote(notice)}"])
+}
+
+test "an unread part is found in the text too, and in HTML that isn't a copy" {
+  expect is_listed([
+    each(
+      "\n-----BEGIN PGP MESSAGE-----\n\nhQEMA\n-----END PGP MESSAGE-----",
+      "\nSee my review.\n\nbegin 644 review.txt\n#86)C\n`\nend\n",
+      "\nAn embedded message was scrubbed...\nURL: <x>",
+      "\nAn embedded and charset-unspecified text was scrubbed...\nURL: <x>",
+      multipart("alternative", [leaf("text/plain", ""), leaf("text/html", objection)]),
+    ),
+  ])
+}
+
+test "text that was read isn't listed for having a name, and nor is its scrubbed HTML" {
+  expect not is_listed([
+    each(
+      leaf("text/plain; name=\"review.txt\"", "It is ready."),
+      "\nIt is ready.\n-------- next part --------\nAn HTML attachment was scrubbed...\nURL: <x>",
+    ),
+  ])
+}
