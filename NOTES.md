@@ -22,8 +22,6 @@
   day. An objection from that morning that only cites a section isn't listed as changed.
 - **Whose section is "section 3 of draft-gadgets"?** We take it for this draft's. Only an RFC is
   known to be another document.
-- **Should attachments be read?** They aren't, and nor is encrypted or opaquely signed mail. An
-  objection that's only there is missed without a warning.
 - **When is the comment period?** We report on all of the mail that's given.
 
 ## Rules that must always hold
@@ -40,6 +38,7 @@
 8. An objection is listed as against changed text just when a section or a passage that it cites is
    different in the latest draft whose text is given. If one of them can't be compared, the text is
    never called the same.
+9. An unread attachment that could hold an objection is never passed over in silence.
 
 ## Other rules
 Messages and threads
@@ -51,6 +50,10 @@ Messages and threads
 - Dates are shown and compared in UTC. A reply is read after its parent, whatever its date.
 - Attachments, attached messages and hidden files aren't read. Any other file that isn't mail stops
   the run.
+- A message with an attachment, an attached message, or an encrypted or opaquely signed body is listed
+  once to check by hand, even if only one of its copies has that. So is one with Pipermail's notice
+  of such a part, or with blank text beside HTML that has words. Signatures, pictures and HTML
+  copies of the text don't count, going by the type that a part declares.
 - A reply that leads back to no known message joins the latest thread with its subject.
 - A loop of references is cut at its earliest message.
 - A new subject begins a new thread, but objections are followed across the split. Case, "Re:",

@@ -49,6 +49,9 @@ with the later drafts. Without the `file` column, the report can only say that t
   them. It's taken as a quotation, and listed to check by hand. A paste that's reworded is raised as
   a new objection, and so is a short one that's cut or added to on its own line. One that leaves out
   the tag is read as the sender's own words.
+- **Attachments** aren't read, and nor is encrypted or opaquely signed mail. Each such message is
+  listed to check by hand. Signatures, pictures and HTML copies of the text aren't, so an objection
+  that's only in a picture is missed.
 
 ## What's proved
 Each proof starts from text that has already been read. Reading addresses, tags and quotations, and
@@ -80,8 +83,9 @@ printing the report, are only tested.
 - **The unanswered list.** The objections that are chosen for it are exactly those with no recorded
   answer or withdrawal.
 - **Messages.** Merging loses no message's text, makes up no message, and leaves no two copies of
-  one. The order of its input makes no difference. Each merged message has exactly one place in the
-  threads. Splitting an mbox is only tested.
+  one. The order of its input makes no difference. A message keeps the mark of an unread part if any
+  of its copies has one. Each merged message has exactly one place in the threads. Splitting an mbox
+  and finding unread parts are only tested.
 - **Drafts.** If the drafts are in order, an objection is never put against one that came out after
   its day. Where its draft and the latest both have their text, it counts as against changed text
   just when something that it cites is found in its draft and not in the latest. It's called the
@@ -101,6 +105,7 @@ Besides examples, these are generated and compared with an outcome that's worked
 - chains of replies with copied headers, wrapped lines, list footers and any prefix in the subject
 - repeats of every length, in and out of their thread
 - objections that cite several sections and passages, and drafts with lists and code in them
+- attachments of each kind, at any depth
 - overlapping files, in either order and with either line ending
 - drafts that are reworded, renumbered and laid out anew, and the report's lists of changed text
 

@@ -14,9 +14,14 @@ fn stands_for(whole: Mail, part: Mail) -> Bool {
     }
 }
 
+// A list may strip what sets a flag from its own copy, so any copy's flag is the message's.
+fn with_flags_of(other: Mail, mail: Mail) -> Mail {
+  Mail { ..mail, has_unread_part: mail.has_unread_part or other.has_unread_part }
+}
+
 // Puts a message's copies side by side, with the one to keep last. Every field has to be in the
 // key, or the order of the files would choose between two copies.
-fn sort_key(mail: Mail) -> (Int, Bool, Str, Str, Str, Str, Bool, Int, [Text], Str) {
+fn sort_key(mail: Mail) -> (Int, Bool, Str, Str, Str, Str, Bool, Int, [Text], Str, Bool) {
   (
     mail.sent?.micros() else Int.max_value(),
     mail.id is not none,
@@ -28,6 +33,7 @@ fn sort_key(mail: Mail) -> (Int, Bool, Str, Str, Str, Str, Bool, Int, [Text], St
     mail.references.size,
     mail.references,
     mail.sender.name,
+    mail.has_unread_part,
   )
 }
 
@@ -43,7 +49,17 @@ spec fn is_copy(one: Mail, another: Mail) -> Bool {
 
 // What it takes for nothing of `given` to be lost.
 spec fn preserves(kept: Mail, given: Mail) -> Bool {
-  is_copy(kept, given) and kept.text.starts_with(given.text)
+  is_copy(kept, given)
+    and kept.text.starts_with(given.text)
+    and if given.has_unread_part { kept.has_unread_part }
+}
+
+// Whether `kept` is one of the `given` records, and each of its flags is from a copy of that.
+spec fn comes_from(kept: Mail, given: [Mail]) -> Bool {
+  given.any(mail => Mail { ..mail, has_unread_part: kept.has_unread_part } == kept)
+    and if kept.has_unread_part {
+      given.any(mail => mail.has_unread_part and preserves(kept, mail))
+    }
 }
 
 spec fn keeps_all(kept: [Mail], given: [Mail]) -> Bool {
@@ -68,7 +84,7 @@ spec fn is_in_order(mails: [Mail]) -> Bool {
 pub fn merge(take mails: List<Mail>) -> List<Mail> {
   // No message is lost, none is made up, and none is there twice.
   claim keeps_all(result, old mails)
-  claim every kept in result { (old mails).has(kept) }
+  claim every kept in result { comes_from(kept, old mails) }
   claim has_no_copies(result)
   claim result == without_copies(in_order(old mails))
 
@@ -92,18 +108,28 @@ fn in_order(take mails: List<Mail>) -> List<Mail> {
 
 fn without_copies(mails: [Mail]) -> List<Mail> {
   claim keeps_all(result, mails)
-  claim every kept in result { mails.has(kept) }
+  claim every kept in result { comes_from(kept, mails) }
   claim if is_in_order(mails) { has_no_copies(result) }
 
   var merged = List<Mail>()
   for at, mail in mails {
     invariant keeps_all(merged, mails[..at])
-    invariant if at > 0 { merged.last() == mails[at - 1] } else { merged.is_empty() }
+    invariant every kept in merged { comes_from(kept, mails) }
+    invariant if at > 0 {
+      merged.last() is some(last)
+        and Mail { ..last, has_unread_part: mails[at - 1].has_unread_part } == mails[at - 1]
+    } else {
+      merged.is_empty()
+    }
+
     invariant if is_in_order(mails) { is_in_order(merged) }
     invariant if is_in_order(mails) { has_no_copies(merged) }
 
-    if merged.last() is some(last) and stands_for(mail, last) { _ = merged.pop() }
-    merged.push(mail)
+    if edit merged.last() is some(last) and stands_for(mail, last) {
+      last = with_flags_of(last, mail)
+    } else {
+      merged.push(mail)
+    }
   }
 
   merged

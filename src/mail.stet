@@ -2,6 +2,7 @@
 import unicode
 import zone
 import extra/mime
+import ./attachments
 import ./html_text
 
 // `address` identifies the person. It's in lower case, and is empty if the sender is unknown.
@@ -14,7 +15,8 @@ pub data Mail {
   subject: Text,
   references: List<Text>,  // the ids of the messages that led to this one, ending with its parent
   text: Text,
-  is_damaged: Bool = false,  // some of its text may not have been read
+  is_damaged: Bool = false,       // some of its text may not have been read
+  has_unread_part: Bool = false,  // such as an attachment
 }
 
 // Returns none if `bytes` isn't mail at all.
@@ -26,14 +28,16 @@ pub fn parse(bytes: [u8]) -> Mail? {
   }
 
   parts = message.body_parts("text/plain")
+  text = parts.map(part => text_of(part)).join("\n\n")
   Mail {
     id: ids_in(headers, "message-id").first(),
     sender: sender_of(headers),
     sent: date_of(headers),
     subject: (headers.get_text("subject") else "").words().list().join(" "),
     references: references_of(headers),
-    text: parts.map(part => text_of(part)).join("\n\n").trim_end(),
+    text: text.trim_end(),
     is_damaged: not problems.is_empty() or parts.any(part => not can_decode(part)),
+    has_unread_part: attachments.any_unread(message, parts, text),
   }
 }
 

@@ -147,11 +147,12 @@ fn note_lines(threads: Threads, debate: Debate) -> List<Text> {
 }
 
 table flaw_text(flaw: Flaw) -> Str {
-  :no_sender => "It has no sender, so it can't answer or withdraw anything."
-  :no_date   => "It has no date that can be read."
-  :damaged   => "It's malformed, so some of its text may not have been read."
-  :reused_id => "A different message has the same id, and replies were given to that one."
-  :circular  => "Its references lead back to itself, so they were ignored."
+  :no_sender   => "It has no sender, so it can't answer or withdraw anything."
+  :no_date     => "It has no date that can be read."
+  :damaged     => "It's malformed, so some of its text may not have been read."
+  :unread_part => "It has a part that wasn't read, such as an attachment."
+  :reused_id   => "A different message has the same id, and replies were given to that one."
+  :circular    => "Its references lead back to itself, so they were ignored."
 }
 
 table doubt_text(doubt: Doubt) -> Str {

@@ -141,7 +141,7 @@ pub fn Threads.ancestor(self, node: Size, steps: Size) -> Size? {
   if @mail_index(above) is none { none } else { above }
 }
 
-pub type Flaw = no_sender | no_date | damaged | reused_id | circular
+pub type Flaw = no_sender | no_date | damaged | unread_part | reused_id | circular
 
 // Returns what's wrong with the records themselves, each with its message's index.
 pub fn Threads.flaws(self) -> List<(Size, Flaw)> {
@@ -150,6 +150,7 @@ pub fn Threads.flaws(self) -> List<(Size, Flaw)> {
     if mail.sender.address.is_empty() { found.push((index, :no_sender)) }
     if mail.sent is none { found.push((index, :no_date)) }
     if mail.is_damaged { found.push((index, :damaged)) }
+    if mail.has_unread_part { found.push((index, :unread_part)) }
     if mail.id is some(id) and not ids.add(id) { found.push((index, :reused_id)) }
   }
 
