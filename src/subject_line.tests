@@ -1,6 +1,6 @@
 // An objection or a withdrawal whose tag is in the subject line.
 import ./mail { Mail }
-import ./samples { Member, email, story }
+import ./samples { Member, SignOff, email, quote, story }
 
 fn titled(subject: Str, number: Int, sender: Member, replies_to: [Int], text: Str) -> Mail {
   Mail { ..email(number, sender, replies_to, text), subject }
@@ -32,4 +32,79 @@ test "a reply to one paragraph doesn't answer the email, and a reply to all of t
       "[OBJECTION] Cipher That cipher is broken. Nobody should use it today.",
       "bob answered We'll drop it.",
     ]
+}
+
+// How much of each of the email's paragraphs a reply quotes.
+type Excerpt = nothing | whole | start | end
+type Excerpts = List<Excerpt> where 1 <= it.size <= 4
+
+// The paragraphs have words in common, which don't show which of them is quoted.
+fn Excerpt.of(self, number: Int) -> Text {
+  (start, end) = ("Clause {number} of the draft", "is wrong on page {number}.")
+  match self {
+    :nothing => ""
+    :whole => "{start}\n{end}"
+    :start => "{start} [...]"
+    :end => "{end}"
+  }
+}
+
+// Returns what was done about Ann's email, which has as many paragraphs as `excerpts`.
+fn course_of(excerpts: [Excerpt], sign_off: SignOff?, replies: [(Member, Text)]) -> List<Text> {
+  text = List.filled_by(excerpts.size, at => Excerpt.whole.of(at)).join("\n\n")
+  var mails: List<Mail> = [
+    titled("[OBJECTION] Timer", 1, :ann, [], "Hi all,\n\n{text}{sign_off?.text(:ann) else ""}"),
+  ]
+  for at, (sender, reply) in replies {
+    mails.push(titled("Re: [OBJECTION] Timer", at + 2, sender, [at + 1], reply))
+  }
+
+  story(mails)[1..]
+}
+
+fn quotation_of(excerpts: [Excerpt]) -> Text {
+  List.filled_by(excerpts.size, at => quote(excerpts[at].of(at))).join("\n>\n")
+}
+
+// With no quotation, a reply is to the whole email.
+fn leaves_one_out(excerpts: [Excerpt]) -> Bool {
+  excerpts.has(:nothing) and excerpts.any(excerpt => excerpt is not :nothing)
+}
+
+test "a reply, or one further down, answers just when no paragraph was left out" (
+  excerpts: Excerpts,
+  sign_off: SignOff?,
+  is_at_top: Bool,
+) {
+  quotation = quotation_of(excerpts)
+  reply = if is_at_top {
+    "That is fixed now.\n\n{quotation}"
+  } else {
+    "{quotation}\n\nThat is fixed now."
+  }
+
+  act = if leaves_one_out(excerpts) { "unclear" } else { "answered" }
+  expect course_of(excerpts, sign_off, [
+    (:bob, reply),
+    (:ann, "> That is fixed now.\nIn which draft?"),
+    (:cy, "In the next."),
+  ]) == ["bob {act} That is fixed now.", "ann followed_up In which draft?", "cy {act} In the next."]
+}
+
+test "any part of the email is enough to support it or to withdraw it" (excerpts: Excerpts) {
+  (sender, words, act) =
+    each((Member.bob, "+1", "supported"), (Member.ann, "[WITHDRAW]", "withdrawn"))
+  expect course_of(excerpts, none, [(sender, "{quotation_of(excerpts)}\n\n{words}")])
+    == ["{sender.name} {act} {words}"]
+}
+
+test "a reply to each paragraph in turn only may have answered" {
+  reply = "{quote(Excerpt.whole.of(0))}\nFixed.\n{quote(Excerpt.whole.of(1))}\nDone."
+  expect course_of([:whole, :whole], none, [(:bob, reply)])
+    == ["bob unclear Fixed.", "bob unclear Done."]
+}
+
+test "words that are in two paragraphs don't quote both" {
+  expect course_of([:whole, :whole], none, [(:bob, "> is wrong on page\nFixed.")])
+    == ["bob unclear Fixed."]
 }
