@@ -14,8 +14,6 @@
   have a tag for answers.
 - **Which words does a colon end?** Those of its paragraph. An earlier paragraph is still a reply, so
   a reminder of two paragraphs counts as an answer. So does one above a quoted follow-up.
-- **Is an email with the tag in its subject one point?** We say so, and so a reply to a typo in it
-  answers the objection. The alternative is to take only its first paragraph.
 - **Is "[WITHDRAW] timer" a label?** Only inside the brackets. This one withdraws the sender's only
   objection further up the thread, even if another has that label.
 - **Which draft is meant on the day that one comes out?** The new one, since drafts have no time of
@@ -115,6 +113,10 @@ Answers and withdrawals
 - So does a reply that agrees in any clause, as in "Ann, I fully agree", one that ends in a
   question, apart from thanks, and one that only thanks. One that begins "+1" or "me too" supports
   the objection.
+- An email with the tag in its subject is one objection. If it has several paragraphs, words that
+  would answer it only "may have answered" beside a quotation that leaves one out, even if the reply
+  quotes the rest elsewhere. So do the replies that follow, until one quotes them all. Three words
+  that only one paragraph has are enough to quote it.
 - Words that would answer an objection only "may have answered" it if their message repeats it. So
   does a reply to those words, unless it quotes the objection too.
 - A postscript is a point of its own, and only "may have answered" the quotation above it.

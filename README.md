@@ -49,6 +49,9 @@ with the later drafts. Without the `file` column, the report can only say that t
   them. It's taken as a quotation, and listed to check by hand. A paste that's reworded is raised as
   a new objection, and so is a short one that's cut or added to on its own line. One that leaves out
   the tag is read as the sender's own words.
+- **A tag in the subject** doesn't say which paragraph is the objection. So a reply that quotes only
+  some of them "may have answered", even if it picks the right one. A reply that quotes them all, or
+  none, answers it, even if it only fixes a typo.
 - **Attachments** aren't read, and nor is encrypted or opaquely signed mail. Each such message is
   listed to check by hand. Signatures, pictures and HTML copies of the text aren't, so an objection
   that's only in a picture is missed.
@@ -105,6 +108,7 @@ Besides examples, these are generated and compared with an outcome that's worked
 - chains of replies with copied headers, wrapped lines, list footers and any prefix in the subject
 - repeats of every length, in and out of their thread
 - objections that cite several sections and passages, and drafts with lists and code in them
+- replies that quote any choice of the paragraphs of an email that's tagged in its subject
 - attachments of each kind, at any depth
 - overlapping files, in either order and with either line ending
 - drafts that are reworded, renumbered and laid out anew, and the report's lists of changed text

@@ -16,6 +16,7 @@ pub type Role = prose | tagged(Tag) | aside | attribution | header
 // `is_later_item` says that it follows an objection in the same list.
 // `uncut` has its words as they were written, if a courtesy has been cut from it.
 // `repeats` has the objections that it quotes only by saying the same, with no marks.
+// `gathered` has the paragraphs of an email that's all one objection.
 pub data Paragraph {
   depth: Size,
   role: Role,
@@ -24,6 +25,7 @@ pub data Paragraph {
   is_later_item: Bool = false,
   uncut: Words? = none,
   repeats: List<Size> = [],
+  gathered: List<Words> = [],
 }
 
 pub fn Paragraph.text(self) -> Text { @lines.join(" ").words().list().join(" ") }

@@ -156,6 +156,7 @@ fn Debate.read_turns(edit self, place: Place, all: [Turn], parent: Parent) {
         node: place.node,
         words: paragraph.words(),
         uncut: paragraph.uncut,
+        gathered: paragraph.gathered,
         topic,
         is_aside: not paragraph.is_point(),
         is_objection: paragraph.has_tag(:objection),

@@ -218,7 +218,7 @@ test "a tag in the subject makes the whole message one objection, which replies 
     ),
     message(3, "cy", [1, 2], "Lunch?", "Lunch (was: {subject})"),
   ]
-  expect courses(mails) == ["ann, bob answered, cy unclear"] and doubts(mails).is_empty()
+  expect courses(mails) == ["ann, bob unclear, cy unclear"] and doubts(mails).is_empty()
 }
 
 test "a tag in the subject only announces the tags in the text" {

@@ -22,6 +22,11 @@ pub fn Topic.objection(self) -> Size? {
   }
 }
 
+// Returns the objection whose own words these are.
+pub fn Passage.quoted_objection(self) -> Size? {
+  if @is_objection { @topic.objection() } else { none }
+}
+
 // Returns the one objection that a reply below `quoted` addresses, if that's clear.
 //
 // Someone who replies point by point means the passage just above their words. Anyone else may mean

@@ -12,10 +12,12 @@ const min_words_across_threads = 5
 
 // A paragraph that somebody wrote. `is_objection` is true of the tagged paragraph itself.
 // `uncut` is the paragraph's, and lets a quotation run a point and its courtesy together.
+// `gathered` is the paragraph's too, and `is_doubtful` is for the passages that quote it.
 pub data Source {
   node: Size,
   words: Words,
   uncut: Words? = none,
+  gathered: List<Words> = [],
   topic: Topic,
   is_aside: Bool,
   is_objection: Bool,
@@ -160,6 +162,20 @@ pub fn Sources.matches_in(self, node: Size, words: Words) -> List<Size> {
   within = ids.filter(id => @all[id].words.contains(words))
   if not within.is_empty() { return within }
   ids.filter(id => @all[id].uncut is some(uncut) and uncut.contains(words))
+}
+
+// Whether an objection has several paragraphs, and `quoted` has nothing of one of them.
+pub fn Sources.leaves_out_paragraph(self, objection: Size, quoted: [Words]) -> Bool {
+  paragraphs = @all[@by_objection[objection]].gathered
+  if paragraphs.size < 2 { return false }
+  joined = Words.of(quoted.map(words => words.text[..]).join(""))
+  not paragraphs.all(paragraph => {
+    // Words that two of them have don't show which was quoted.
+    quoted.has(paragraph) or paragraph.runs(min(min_words, paragraph.count)).any(run => {
+      words = Words.of(run)
+      joined.contains(words) and paragraphs.count(other => other.contains(words)) == 1
+    })
+  })
 }
 
 pub fn Sources.has_paragraph(self, node: Size, words: Words) -> Bool {

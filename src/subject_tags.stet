@@ -55,9 +55,9 @@ fn Debate.apply_subject_tags(
 // Makes one objection of the subject and all of the sender's prose.
 fn gather_objection(edit paragraphs: List<Paragraph>, take whole: Paragraph) {
   at = paragraphs.find_where(paragraph => is_own_prose(paragraph)) else 0
-  whole.lines.append(
-    paragraphs.filter(paragraph => is_own_prose(paragraph)).flat_map(paragraph => paragraph.lines)
-  )
+  prose = paragraphs.filter(paragraph => is_own_prose(paragraph))
+  whole.lines.append(prose.flat_map(paragraph => paragraph.lines))
+  whole.gathered = prose.map(paragraph => paragraph.words())
   quoted = paragraphs.filter(paragraph => paragraph.depth > 0 and paragraph.is_point())
   whole.beside = quoted.filter(point => point.depth == quoted[0].depth).map(point => point.text())
   paragraphs.retain(paragraph => not is_own_prose(paragraph))

@@ -67,7 +67,25 @@ pub fn of_message(
   }
 
   turns.push(turn)
+  for edit whole in turns { doubt_excerpts(edit whole.quotations, sources) }
   turns
+}
+
+// A reply to some of an objection's paragraphs may only be about a typo in one.
+fn doubt_excerpts(edit quotations: [Quotation], sources: Sources) {
+  var quoted = Map<Size, List<Words>>()
+  for quotation in quotations {
+    for index in Set.of(quotation.passages.filter_map(passage => passage.quoted_objection())) {
+      quoted.get_or_insert(index, []).push(quotation.paragraph.words())
+    }
+  }
+
+  quoted.retain((index, words) => sources.leaves_out_paragraph(index, words))
+  for edit quotation in quotations {
+    for edit passage in quotation.passages {
+      if passage.quoted_objection() is some(index) { passage.is_doubtful = quoted.has(index) }
+    }
+  }
 }
 
 // Traces a message's quoted paragraphs, in order.
