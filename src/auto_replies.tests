@@ -1,5 +1,5 @@
 // A reply that a program sent, such as an out-of-office notice, answers nothing.
-import ./samples { record, reported }
+import ./samples { Few, Member, quote, record, reported }
 
 const timer = "[OBJECTION] The retry timer is far too short for a satellite link."
 const cipher = "[OBJECTION] Nobody should use that cipher today, as it is broken."
@@ -24,4 +24,65 @@ test "an out-of-office reply has only replied to the email" {
       M4  2026-03-04  dee@x  answered it
         | We'll drop it.
     """
+}
+
+table Mark  | field: Str                                | is_automatic: Bool {
+  plain     | "Auto-Submitted: auto-replied"            | true
+  capitals  | "AUTO-SUBMITTED: Auto-Replied"            | true
+  parameter | "Auto-Submitted: auto-replied; owner-email=\"bob@x\"" | true
+  comment   | "Auto-Submitted: auto-replied (vacation)" | true
+  folded    | "Auto-Submitted: (away)\n auto-replied"   | true
+  denied    | "Auto-Submitted: no (not auto-replied)"   | false
+  generated | "Auto-Submitted: auto-generated"          | false
+}
+
+type Says = away | plus_one | question | above_quotation | below_quotation
+
+// It replies to the message that's `back` before the latest.
+data Reply { sender: Member, back: Few, says: Says, mark: Mark, changes_subject: Bool }
+type Replies = List<Reply> where it.size <= 4
+
+// No two replies are the same, since one would be taken for a paste of the other.
+fn Says.text(self, number: Int) -> Text {
+  words = "{away} Please call {number}."
+  match self {
+    :away => words
+    :plus_one => "+1"
+    :question => "Can it wait {number} days?"
+    :above_quotation => "{words}\n\n{quote(timer)}"
+    :below_quotation => "{quote(timer)}\n\n{words}"
+  }
+}
+
+// Without `has_marks`, the automatic replies are empty, and the others are unmarked.
+fn course_of(replies: [Reply], has_marks: Bool) -> Text {
+  var records: List<Text> = [record(1, :ann, "Subject: Last call\n\n{timer}")]
+  for reply in replies {
+    subject = if reply.changes_subject { "Automatic reply: Last call" } else { "Re: Last call" }
+    header = "References: <{max(records.size - reply.back, 1)}@x>\nSubject: {subject}\n"
+      + if has_marks { "{reply.mark.field}\n" } else { "" }
+    text = if reply.mark.is_automatic and not has_marks {
+      ""
+    } else {
+      reply.says.text(records.size)
+    }
+
+    records.push(record(records.size + 1, reply.sender, "{header}\n{text}"))
+  }
+
+  reported(records, "COURSE OF EACH OBJECTION")
+}
+
+test "an automatic reply does no more than an empty one, anywhere in a thread" (replies: Replies) {
+  expect course_of(replies, has_marks: true) == course_of(replies, has_marks: false)
+}
+
+test "it's still automatic if the list's copy has lost the header" {
+  records = [
+    record(1, :ann, "\n{timer}"),
+    record(2, :bob, "References: <1@x>\n{Mark.plain.field}\n\n{away}"),
+    record(2, :bob, "References: <1@x>\n\n{away}{each("", "\n_____\nwg mailing list")}"),
+  ]
+  expect reported(each(records, records.reversed()), "UNANSWERED")
+    == "O1  M1  2026-03-01  ann@x\n    | {timer}"
 }
