@@ -9,9 +9,9 @@
 - **What is an answer?** Any reply to the point by somebody else, apart from agreement or a question.
   Whether it's a good answer is for the chair to judge. In doubt, the objection stays unanswered,
   because overlooking one is the worse mistake.
-- **Should a nudge count as an answer?** "Ping", "FYI" above a forward, an out-of-office reply and a
-  disclaimer with no sign-off above it all do. The alternative is to count only replies that
-  have a tag for answers.
+- **Should a nudge count as an answer?** "Ping", "FYI" above a forward, an out-of-office reply that
+  isn't marked as one and a disclaimer with no sign-off above it all do. The alternative is to count
+  only replies that have a tag for answers.
 - **Which words does a colon end?** Those of its paragraph. An earlier paragraph is still a reply, so
   a reminder of two paragraphs counts as an answer. So does one above a quoted follow-up.
 - **Is "[WITHDRAW] timer" a label?** Only inside the brackets. This one withdraws the sender's only
@@ -119,6 +119,8 @@ Answers and withdrawals
   that only one paragraph has are enough to quote it.
 - Words that would answer an objection only "may have answered" it if their message repeats it. So
   does a reply to those words, unless it quotes the objection too.
+- A message that's marked `Auto-Submitted: auto-replied`, in any of its copies, does no more than an
+  empty reply would, apart from any tags of its own.
 - A postscript is a point of its own, and only "may have answered" the quotation above it.
 - A reply is judged by its first paragraph that does more than thank.
 - A quotation from further up the thread than the parent has to have three words, and be part of an

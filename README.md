@@ -14,7 +14,8 @@ objection that survives only in a quotation.
 **Read the answered objections too.** No rule can tell every answer from other words. A greeting, a
 sign-off, a list's footer, thanks, "+1", agreement, a question and a line that introduces a quoted
 objection aren't answers. But other words in reply to an objection count as one, such as a disclaimer
-with no sign-off above it, a nudge, an out-of-office reply, or support in unusual words.
+with no sign-off above it, a nudge, or support in unusual words. So does an out-of-office reply,
+unless it's marked `Auto-Submitted: auto-replied`.
 
 The exit code is 0 after a report, 2 for bad input, and 3 if the report couldn't be written.
 
@@ -74,9 +75,10 @@ printing the report, are only tested.
     the same, and the sender writes below no quotation.
 
   Such words are always matched to that objection, unless the quotation above them has another one
-  inside it. A message never answers an objection that it's found to repeat. Splitting an email into
-  points, tracing quoted words to them, finding repeats and the parent's points, comparing subjects,
-  telling an answer from "+1" or a question, and that an answer is then recorded are only tested.
+  inside it. A message never answers an objection that it's found to repeat, and one that's marked as
+  an automatic reply answers none. Splitting an email into points, tracing quoted words to them,
+  finding repeats and the parent's points, comparing subjects, telling an answer from "+1" or a
+  question, and that an answer is then recorded are only tested.
 - **Withdrawals.** A message withdraws nothing without a tag, and each tag withdraws one objection
   at most. With a label, it's one that has that label. Otherwise it's one that's quoted or replied
   to, or the sender's only one further up the thread. Beside quotations of two of the sender's, it
@@ -86,9 +88,9 @@ printing the report, are only tested.
 - **The unanswered list.** The objections that are chosen for it are exactly those with no recorded
   answer or withdrawal.
 - **Messages.** Merging loses no message's text, makes up no message, and leaves no two copies of
-  one. The order of its input makes no difference. A message keeps the mark of an unread part if any
-  of its copies has one. Each merged message has exactly one place in the threads. Splitting an mbox
-  and finding unread parts are only tested.
+  one. The order of its input makes no difference. A message is marked as having an unread part, or
+  as an automatic reply, if any of its copies is. Each merged message has exactly one place in the
+  threads. Splitting an mbox, and setting those marks, are only tested.
 - **Drafts.** If the drafts are in order, an objection is never put against one that came out after
   its day. Where its draft and the latest both have their text, it counts as against changed text
   just when something that it cites is found in its draft and not in the latest. It's called the
@@ -109,6 +111,7 @@ Besides examples, these are generated and compared with an outcome that's worked
 - repeats of every length, in and out of their thread
 - objections that cite several sections and passages, and drafts with lists and code in them
 - replies that quote any choice of the paragraphs of an email that's tagged in its subject
+- threads with automatic replies in them
 - attachments of each kind, at any depth
 - overlapping files, in either order and with either line ending
 - drafts that are reworded, renumbered and laid out anew, and the report's lists of changed text

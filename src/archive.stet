@@ -16,12 +16,16 @@ fn stands_for(whole: Mail, part: Mail) -> Bool {
 
 // A list may strip what sets a flag from its own copy, so any copy's flag is the message's.
 fn with_flags_of(other: Mail, mail: Mail) -> Mail {
-  Mail { ..mail, has_unread_part: mail.has_unread_part or other.has_unread_part }
+  Mail {
+    ..mail,
+    has_unread_part: mail.has_unread_part or other.has_unread_part,
+    is_auto_reply: mail.is_auto_reply or other.is_auto_reply,
+  }
 }
 
 // Puts a message's copies side by side, with the one to keep last. Every field has to be in the
 // key, or the order of the files would choose between two copies.
-fn sort_key(mail: Mail) -> (Int, Bool, Str, Str, Str, Str, Bool, Int, [Text], Str, Bool) {
+fn sort_key(mail: Mail) -> (Int, Bool, Str, Str, Str, Str, Bool, Int, [Text], Str, Bool, Bool) {
   (
     mail.sent?.micros() else Int.max_value(),
     mail.id is not none,
@@ -34,6 +38,7 @@ fn sort_key(mail: Mail) -> (Int, Bool, Str, Str, Str, Str, Bool, Int, [Text], St
     mail.references,
     mail.sender.name,
     mail.has_unread_part,
+    mail.is_auto_reply,
   )
 }
 
@@ -51,14 +56,23 @@ spec fn is_copy(one: Mail, another: Mail) -> Bool {
 spec fn preserves(kept: Mail, given: Mail) -> Bool {
   is_copy(kept, given)
     and kept.text.starts_with(given.text)
-    and if given.has_unread_part { kept.has_unread_part }
+    and (if given.has_unread_part { kept.has_unread_part })
+    and if given.is_auto_reply { kept.is_auto_reply }
+}
+
+spec fn differs_only_in_flags(one: Mail, another: Mail) -> Bool {
+  Mail { ..one, has_unread_part: another.has_unread_part, is_auto_reply: another.is_auto_reply }
+    == another
 }
 
 // Whether `kept` is one of the `given` records, and each of its flags is from a copy of that.
 spec fn comes_from(kept: Mail, given: [Mail]) -> Bool {
-  given.any(mail => Mail { ..mail, has_unread_part: kept.has_unread_part } == kept)
-    and if kept.has_unread_part {
+  given.any(mail => differs_only_in_flags(mail, kept))
+    and (if kept.has_unread_part {
       given.any(mail => mail.has_unread_part and preserves(kept, mail))
+    })
+    and if kept.is_auto_reply {
+      given.any(mail => mail.is_auto_reply and preserves(kept, mail))
     }
 }
 
@@ -116,8 +130,7 @@ fn without_copies(mails: [Mail]) -> List<Mail> {
     invariant keeps_all(merged, mails[..at])
     invariant every kept in merged { comes_from(kept, mails) }
     invariant if at > 0 {
-      merged.last() is some(last)
-        and Mail { ..last, has_unread_part: mails[at - 1].has_unread_part } == mails[at - 1]
+      merged.last() is some(last) and differs_only_in_flags(last, mails[at - 1])
     } else {
       merged.is_empty()
     }

@@ -32,9 +32,10 @@ pub type Debate {
 }
 
 // The message that's being read, by its node and its index in the archive.
-data Place { threads: read Threads, node: Size, mail: Size }
+data Place { threads: read Threads, node: Size, mail: Size } where mail < threads.mails.size
 
 fn Place.sender(self) -> Person { @threads.mails[@mail].sender }
+fn Place.is_auto_reply(self) -> Bool { @threads.mails[@mail].is_auto_reply }
 
 // Whether the objection at `index` has had `act`. One that's still to be raised hasn't.
 spec fn Debate.has(self, index: Int, act: Act) -> Bool {
@@ -120,6 +121,9 @@ fn Debate.read_turns(edit self, place: Place, all: [Turn], parent: Parent) {
   // never one that it repeats.
   claim @has_only_fair_answers(old self, all, parent)
 
+  // An automatic reply answers none.
+  claim if place.is_auto_reply() { @gained_none(old self, :answered) }
+
   // It withdraws one only with a tag of its own.
   claim all.any(turn => turn.has_withdrawal()) or @gained_none(old self, :withdrawn)
 
@@ -127,12 +131,14 @@ fn Debate.read_turns(edit self, place: Place, all: [Turn], parent: Parent) {
   var latest: Size? = none  // the objection that the sender may still be writing about
   for at, turn in all {
     invariant @has_only_fair_answers(old self, all, parent)
+    invariant if place.is_auto_reply() { @gained_none(old self, :answered) }
     invariant all.any(each_turn => each_turn.has_withdrawal()) or @gained_none(old self, :withdrawn)
 
     if turn.passages().any(passage => passage.source is not none) { latest = none }
     var reply_to = @record_reply(place, all, at, reply_targets[at])
     for paragraph in turn.own {
       invariant @has_only_fair_answers(old self, all, parent)
+      invariant if place.is_auto_reply() { @gained_none(old self, :answered) }
       invariant all.any(each_turn => each_turn.has_withdrawal())
         or @gained_none(old self, :withdrawn)
 
@@ -251,9 +257,11 @@ fn Debate.record_reply(edit self, place: Place, all: [Turn], at: Size, target: T
         and target.is_clear
         and target.objections.has(index)
         and not all.any(turn => turn.repeats(index))
+        and not place.is_auto_reply()
     }
   }
 
+  if place.is_auto_reply() { return none }
   turn = all[at]
   reply = try reply_in(turn)
 

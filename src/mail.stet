@@ -17,6 +17,7 @@ pub data Mail {
   text: Text,
   is_damaged: Bool = false,       // some of its text may not have been read
   has_unread_part: Bool = false,  // such as an attachment
+  is_auto_reply: Bool = false,    // such as an out-of-office notice
 }
 
 // Returns none if `bytes` isn't mail at all.
@@ -38,6 +39,7 @@ pub fn parse(bytes: [u8]) -> Mail? {
     text: text.trim_end(),
     is_damaged: not problems.is_empty() or parts.any(part => not can_decode(part)),
     has_unread_part: attachments.any_unread(message, parts, text),
+    is_auto_reply: is_auto_reply(headers),
   }
 }
 
@@ -51,6 +53,13 @@ fn text_of(part: mime.Part) -> Text {
 fn can_decode(part: mime.Part) -> Bool {
   _ = part.decoded_body_strict() catch _ { return false }
   true
+}
+
+// The keyword may have comments around it, and parameters after it (RFC 3834).
+fn is_auto_reply(headers: mime.Headers) -> Bool {
+  value = headers.get_text("auto-submitted") else return false
+  uncommented = value.split('(').map(piece => piece.cut_last(')').1 else piece).join(" ")
+  uncommented.cut(';').0.trim().equals_no_case_ascii("auto-replied")
 }
 
 fn ids_in(headers: mime.Headers, field: Str) -> List<Text> {
