@@ -159,6 +159,16 @@ test "a label that's used twice means the one in this thread" {
   expect doubts(mails + [message(4, "ann", [], "[WITHDRAW 1]", "Other")]) == [:unclear_withdrawal]
 }
 
+test "a label after the brackets keeps a withdrawal from taking another objection" {
+  mails = [
+    message(1, "ann", [], "[OBJECTION timer] The retry timer is far too short.", "Timer"),
+    message(2, "ann", [], "[OBJECTION cipher] Nobody should use that cipher today.", "Cipher"),
+    message(3, "ann", [2], "[WITHDRAW] timer", "Re: Cipher"),
+    message(4, "ann", [1], "[WITHDRAW] timer", "Re: Timer"),
+  ]
+  expect courses(mails) == ["ann, ann withdrawn", "ann"] and doubts(mails) == [:unclear_withdrawal]
+}
+
 test "quoting an objection never raises it again" {
   reply = each(
     ">> {timer}",
