@@ -169,6 +169,35 @@ test "a label after the brackets keeps a withdrawal from taking another objectio
   expect courses(mails) == ["ann, ann withdrawn", "ann"] and doubts(mails) == [:unclear_withdrawal]
 }
 
+test "that's so however the tag and its first word are written" {
+  label = each("timer", "3.1", "a1-b")
+  tag = each(
+    "[WITHDRAW] ",
+    "1. [Objection withdrawn]: ",
+    "*WITHDRAW*: ",
+    "[WITHDRAW] - ",
+    "[WITHDRAW]\n",
+  )
+  (word, is_label) = each<(Text, Bool)>(
+    ("{label}", true),
+    ("#{label.upper_ascii()}.", true),
+    ("\"{label}\",as it's fixed", true),
+    ("{label}'s fixed", true),
+    ("{label}0", false),
+    ("The {label} is fixed.", false),
+  )
+  mails = [
+    message(1, "ann", [], "[OBJECTION {label}] Too short.", "Timer"),
+    message(2, "ann", [], "[OBJECTION 3] Too weak.", "Cipher"),
+    each(
+      message(3, "ann", [2], "{tag}{word}", "Re: Cipher"),
+      message(3, "ann", [2], "", "[wg] {tag.trim()} {word}"),
+    ),
+  ]
+  expect statuses(mails) == [:unanswered, if is_label { :unanswered } else { :withdrawn }]
+  expect doubts(mails).has(:unclear_withdrawal) == is_label
+}
+
 test "quoting an objection never raises it again" {
   reply = each(
     ">> {timer}",

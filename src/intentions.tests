@@ -36,8 +36,16 @@ type Layout = unquoted | above_quotation | below_quotation
 type Position = in_subject | at_top | at_end
 type Picks = List<u8> where it.size <= 2
 
+// What a withdrawal in the text says after its tag.
+table Remark | text: Str            | names: Label {
+  nothing    | ""                   | :without
+  one        | " 1"                 | :one
+  timer      | " Timer, at last."   | :timer
+  moot       | " This is moot now." | :without
+}
+
 // A withdrawal quotes the objections that are picked.
-type Intent = raise(Form, Label) | reply(Layout) | withdraw(Position, Label, Picks)
+type Intent = raise(Form, Label) | reply(Layout) | withdraw(Position, Label, Remark, Picks)
 data Post { sender: Sender, parent: u8?, follows_gap: Bool, omits_re: Bool, intent: Intent }
 type Posts = List<Post> where it.size <= 10
 
@@ -66,7 +74,15 @@ fn Script.play(edit self, post: Post) {
   sent = match post.intent {
     :raise(form, label) => @raise(post, parent, edit mail, form, label)
     :reply(layout) => @reply(post, parent, edit mail, layout)
-    :withdraw(position, label, picks) => @withdraw(post, parent, edit mail, position, label, picks)
+    :withdraw(position, label, remark, picks) => @withdraw(
+      post,
+      parent,
+      edit mail,
+      position,
+      label,
+      if position is :in_subject { :nothing } else { remark },
+      picks,
+    )
   }
 
   @mails.push(mail)
@@ -122,9 +138,10 @@ fn Script.withdraw(
   edit mail: Mail,
   position: Position,
   label: Label,
+  remark: Remark,
   picks: [u8],
 ) -> Sent {
-  tag = "[WITHDRAW{label.suffix}]"
+  tag = "[WITHDRAW{label.suffix}]{remark.text}"
   quoted = if @raised.is_empty() {
     []
   } else {
@@ -144,11 +161,24 @@ fn Script.withdraw(
 
   own = @meant(post, parent, label, quoted)
     .filter(index => post.sender.is_same_person(@raised[index].author))
-  if own is [index] and not is_inherited { @raised[index].outcome.push("{@mails.size} withdrawn") }
+  named = if label is :without and @has_used(post.sender, remark.names) {
+    remark.names
+  } else {
+    none
+  }
+
+  if own is [index] and not is_inherited and (named is none or named == @raised[index].label) {
+    @raised[index].outcome.push("{@mails.size} withdrawn")
+  }
 
   // A tag that the subject already had is no withdrawal, which leaves only a follow-up.
   if is_inherited and quoted is [index] { return Sent { parent, words: question, topic: index } }
   Sent { parent, words: tag }
+}
+
+fn Script.has_used(self, sender: Sender, label: Label) -> Bool {
+  label is not :without
+    and @raised.any(raised => raised.label == label and sender.is_same_person(raised.author))
 }
 
 // Returns the objections that a withdrawal could mean, whoever raised them.
