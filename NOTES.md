@@ -14,8 +14,6 @@
   only replies that have a tag for answers.
 - **Which words does a colon end?** Those of its paragraph. An earlier paragraph is still a reply, so
   a reminder of two paragraphs counts as an answer. So does one above a quoted follow-up.
-- **Is "[WITHDRAW] timer" a label?** Only inside the brackets. This one withdraws the sender's only
-  objection further up the thread, even if another has that label.
 - **Which draft is meant on the day that one comes out?** The new one, since drafts have no time of
   day. An objection from that morning that only cites a section isn't listed as changed.
 - **Whose section is "section 3 of draft-gadgets"?** We take it for this draft's. Only an RFC is
@@ -131,6 +129,9 @@ Answers and withdrawals
 - A withdrawal that could mean two of its sender's objections withdraws neither.
 - A withdrawal at the top or in the subject could mean any objection that its message quotes. One in
   the text that ends in a colon means the quotation below it.
+- A label belongs inside the brackets. If a withdrawal has none there, and its first word is the label
+  of one of its sender's objections, it can't take a different one. It's then listed as not picking
+  out one objection. Case, and punctuation around that word, don't count.
 - A label is looked for further up the thread, and only if nobody used it there, in the other mail.
 - With no label or quotation, a withdrawal in reply to an email that's all about one objection means
   that one, even if it's somebody else's and the withdrawal is refused.

@@ -53,6 +53,9 @@ with the later drafts. Without the `file` column, the report can only say that t
 - **A tag in the subject** doesn't say which paragraph is the objection. So a reply that quotes only
   some of them "may have answered", even if it picks the right one. A reply that quotes them all, or
   none, answers it, even if it only fixes a typo.
+- **A label outside the brackets,** as in `[WITHDRAW] timer`, doesn't pick an objection. It only keeps
+  the withdrawal from taking a different one, and only if it's the first word. So
+  `[WITHDRAW] the timer` takes the objection that's quoted or replied to, whichever that is.
 - **Attachments** aren't read, and nor is encrypted or opaquely signed mail. Each such message is
   listed to check by hand. Signatures, pictures and HTML copies of the text aren't, so an objection
   that's only in a picture is missed.

@@ -1,6 +1,7 @@
 // Follows each objection through the messages.
 part copies, subject_tags, withdrawals
 
+import unicode
 import ./body { Paragraph }
 import ./courtesy
 import ./lists
@@ -27,6 +28,7 @@ pub type Debate {
   pub readonly notes: List<Note> = [],
   raised_in: Map<Size, List<Size>> = Map(),  // each node's objections
   only_quoted: Set<Words> = Set(),           // the objections that have been noted as :only_quoted
+  labels: Set<(Text, Words)> = Set(),        // each author's address, with each of their labels
   sources: Sources = Sources(),
   originals: Originals = Originals(),  // the objections, to find their repeats by
 }
@@ -100,7 +102,7 @@ fn Debate.read_message(edit self, place: Place, tags: Tags) {
   @apply_subject_tags(place, edit paragraphs, tags)
   @mark_copies(place, edit paragraphs)
   all = turns.of_message(paragraphs, place.node, place.threads, @sources)
-  @read_turns(place, all, @parent_of(place, all))
+  @read_turns(place, all, @parent_of(place, all), tags)
   @note_uncounted_tags(place, all, tags)
 }
 
@@ -114,7 +116,7 @@ spec fn Debate.has_only_fair_answers(self, before: Debate, all: [Turn], parent: 
   }
 }
 
-fn Debate.read_turns(edit self, place: Place, all: [Turn], parent: Parent) {
+fn Debate.read_turns(edit self, place: Place, all: [Turn], parent: Parent, tags: Tags) {
   claim @stays_credited(old self, place)
 
   // A message answers an objection only with words of its own that reply to no other point, and
@@ -147,7 +149,7 @@ fn Debate.read_turns(edit self, place: Place, all: [Turn], parent: Parent) {
         topic = :about(raised)
         latest = raised
       } else if paragraph.has_tag(:withdrawal) {
-        @record_withdrawal(place, paragraph, all, at, reply_targets[at])
+        @record_withdrawal(place, paragraph, all, at, reply_targets[at], tags)
       } else if paragraph.role is :prose {
         if reply_to.take() is some(bearing) {
           topic = :about(bearing.objection)
@@ -201,6 +203,7 @@ fn Debate.raise(edit self, place: Place, paragraph: Paragraph) -> Size? {
 
   @objections.push(try objection.raise(place.mail, place.sender(), paragraph))
   @raised_in.get_or_insert(place.node, []).push(@objections.size - 1)
+  if paragraph.label() is some(label) { @labels.add((place.sender().address, Words.of(label))) }
   @originals.add(@objections.size - 1, paragraph)
   @objections.size - 1
 }

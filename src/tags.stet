@@ -81,6 +81,17 @@ pub fn Tags.in_subject(self, subject: Str) -> List<Tag> {
   found
 }
 
+// Returns what follows the first withdrawal's tag in a paragraph or a subject line.
+pub fn Tags.after_withdrawal(self, text: Str) -> Str {
+  for at, byte in text.bytes {
+    if byte is ']' | ':' and @in_subject(text[..at + 1]).any(tag => tag.kind is :withdrawal) {
+      return text[at + 1..]
+    }
+  }
+
+  ""
+}
+
 // A name in capitals that's this close before a colon may have been meant as a tag.
 const max_label_bytes = 20
 

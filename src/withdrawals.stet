@@ -9,23 +9,57 @@ fn Debate.record_withdrawal(
   all: [Turn],
   at: Size,
   target: Target,
+  tags: Tags,
 ) {
   claim @stays_credited(old self, place) and @gained_none(old self, :answered)
 
-  // It takes back one objection at most, which is the one that it was found to mean.
+  // It takes back one objection at most, which is the one that it was found to mean, and only if
+  // its own words leave no doubt of that.
   spec meant =
     (old self).objection_meant(place, paragraph.label(), quoted_beside(paragraph, all, at), target)
   claim every index in 0..@objections.size {
     @has(index, :withdrawn)
-      == ((old self).has(index, :withdrawn) or (meant == index and @is_own(place, index)))
+      == ((old self).has(index, :withdrawn)
+        or (meant == index
+          and @is_own(place, index)
+          and (old self).doubt_about(place, paragraph, index, tags) is none))
   }
 
   quoted = quoted_beside(paragraph, all, at)
-  if @objection_meant(place, paragraph.label(), quoted, target) is some(index) {
-    @record(place, index, :withdraws, paragraph.text())
-  } else {
+  index = @objection_meant(place, paragraph.label(), quoted, target) else {
     @notes.push(Note { mail: place.mail, doubt: :unclear_withdrawal, text: paragraph.text() })
+    return
   }
+
+  if @doubt_about(place, paragraph, index, tags) is some(doubt) {
+    @notes.push(Note { mail: place.mail, doubt, text: paragraph.text() })
+  } else {
+    @record(place, index, :withdraws, paragraph.text())
+  }
+}
+
+// Returns why a withdrawal's own words keep it from taking the objection at `index`, if they do.
+fn Debate.doubt_about(
+  self,
+  place: Place,
+  withdrawal: Paragraph,
+  index: Size,
+  tags: Tags,
+) -> Doubt? {
+  word = first_word(tags.after_withdrawal(withdrawal.text())) else return none
+  names_another = withdrawal.label() is none
+    and @labels.has((place.sender().address, word))
+    and @objections[index].label().map(label => Words.of(label)) != word
+  if names_another { :unclear_withdrawal } else { none }
+}
+
+// A word such as "3.1" or "a1-b" is taken whole, since it may be a label.
+fn first_word(text: Str) -> Words? {
+  from =
+    unicode.split_prefix_where(text, c => not unicode.is_letter(c) and not unicode.is_digit(c)).1
+  word =
+    unicode.split_prefix_where(from, c => not c.is_space() and c is not ',' | '\'' | '’' | '—').0
+  if word.is_empty() { none } else { Words.of(word) }
 }
 
 spec fn Debate.is_own(self, place: Place, index: Int) -> Bool {
