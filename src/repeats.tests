@@ -1,6 +1,6 @@
 // Words that are repeated with no marks may be a quotation, or a second person's own.
 import ./mail { Mail }
-import ./samples { Few, Member, doubts, email, quote, story }
+import ./samples { Few, Member, doubts, email, quote, record, reported, story }
 
 const stock = "[OBJECTION] I object to publishing this draft."
 const short = "[OBJECTION] Timer too short."
@@ -120,4 +120,20 @@ test "its author can repeat an objection to follow it up, or to withdraw it" {
   ]) == [short, "ann followed_up It still is.", "bob answered Fixed."]
   expect story([first, email(2, :ann, [], "{short}\n\n[WITHDRAW]")])
     == [short, "ann withdrawn [WITHDRAW]"]
+}
+
+const moot = "[WITHDRAW] This is moot now."
+
+test "pasting somebody else's withdrawal to dispute it withdraws nothing" {
+  records = [
+    record(1, :ann, "\n{short}"),
+    record(2, :bob, "References: <1@x>\n\n{moot}"),
+    record(3, :ann, "References: <1@x> <2@x>\n\nYou said\n\n{moot}\n\nbut it is not."),
+  ]
+  expect reported(records, "UNANSWERED") == "O1  M1  2026-03-01  ann@x\n    | {short}"
+  expect reported(records, "TO CHECK BY HAND") == """
+    M3  2026-03-03  ann@x
+      This repeats somebody else's withdrawal, so nothing was withdrawn.
+        | {moot}
+    """
 }
