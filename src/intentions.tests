@@ -50,7 +50,15 @@ data Post { sender: Sender, parent: u8?, follows_gap: Bool, omits_re: Bool, inte
 type Posts = List<Post> where it.size <= 10
 
 // `outcome` has the messages that answered or withdrew it.
-data Raised { mail: Size, author: Sender, label: Label, text: Text, outcome: List<Text> = [] }
+// `refused` has the address and the words of each other sender who tried to.
+data Raised {
+  mail: Size,
+  author: Sender,
+  label: Label,
+  text: Text,
+  outcome: List<Text> = [],
+  refused: List<(Text, Text)> = [],
+}
 
 // `topic` is the objection that all of the sender's own `words` are about.
 data Sent { parent: Size?, words: Text, topic: Size? = none }
@@ -159,21 +167,37 @@ fn Script.withdraw(
     :at_end => "{quotations.join("\n>\n")}\n\n{tag}"
   }
 
-  own = @meant(post, parent, label, quoted)
-    .filter(index => post.sender.is_same_person(@raised[index].author))
-  named = if label is :without and @has_used(post.sender, remark.names) {
-    remark.names
-  } else {
-    none
-  }
-
-  if own is [index] and not is_inherited and (named is none or named == @raised[index].label) {
-    @raised[index].outcome.push("{@mails.size} withdrawn")
+  meant = @meant(post, parent, label, quoted)
+  own = meant.filter(index => post.sender.is_same_person(@raised[index].author))
+  if (if own.is_empty() { meant } else { own }) is [index] and not is_inherited {
+    words = if position is :in_subject { mail.subject.cut_text("Re:").0.trim() } else { tag[..] }
+    @try_to_withdraw(
+      index,
+      post.sender,
+      if label is :without { remark.names } else { :without },
+      words,
+    )
   }
 
   // A tag that the subject already had is no withdrawal, which leaves only a follow-up.
   if is_inherited and quoted is [index] { return Sent { parent, words: question, topic: index } }
   Sent { parent, words: tag }
+}
+
+// `named` is the label that the first word after the tag may be.
+fn Script.try_to_withdraw(edit self, index: Size, sender: Sender, named: Label, words: Str) {
+  if @has_used(sender, named) and named != @raised[index].label { return }
+  edit raised = @raised[index]
+  is_bare = words.cut(']').1 == ""
+  if not is_bare and raised.refused.any(((by, said)) => by != sender.address and said == words) {
+    return
+  }
+
+  if sender.is_same_person(raised.author) {
+    raised.outcome.push("{@mails.size} withdrawn")
+  } else {
+    raised.refused.push((sender.address, words))
+  }
 }
 
 fn Script.has_used(self, sender: Sender, label: Label) -> Bool {

@@ -1,6 +1,6 @@
 // Words that are repeated with no marks may be a quotation, or a second person's own.
 import ./mail { Mail }
-import ./samples { Few, Member, doubts, email, quote, record, reported, story }
+import ./samples { Few, Member, SignOff, doubts, email, quote, record, reported, story }
 
 const stock = "[OBJECTION] I object to publishing this draft."
 const short = "[OBJECTION] Timer too short."
@@ -136,4 +136,48 @@ test "pasting somebody else's withdrawal to dispute it withdraws nothing" {
       This repeats somebody else's withdrawal, so nothing was withdrawn.
         | {moot}
     """
+}
+
+// How a message pastes TEXT.
+table Pasting    | text: Str {
+  alone          | "TEXT"
+  run_together   | "You said\nTEXT\nbut it is not."
+  unknown_header | "No.\n\nKimden: Bob Roy\nKonu: Last call\n\nTEXT"
+}
+
+test "a refused withdrawal withdraws nothing, however it's pasted and whoever pastes it" (
+  length: Length,
+  has_stop: Bool,
+  marker: Marker,
+  sign_off: SignOff?,
+  pasting: Pasting,
+  is_wrapped: Bool,
+) {
+  withdrawal = "[WITHDRAW] Moot{sentence(length).trim_suffix(".")}{if has_stop { "." } else { "" }}"
+  signature = sign_off?.text(:bob) else ""
+  pasted = marker.text + (if is_wrapped { withdrawal.replace(" ", "\n") } else { withdrawal })
+  mails = [
+    email(1, :ann, [], short),
+    email(2, :bob, [1], withdrawal + signature),
+    email(3, each(Member.ann, Member.cy), [1, 2], pasting.text.replace("TEXT", pasted + signature)),
+  ]
+  expect story(mails) == [short, "bob refused {withdrawal}"] and doubts(mails).size == 1
+}
+
+test "the author still withdraws with a bare tag, in other words, or another objection" {
+  (tried, text) = each(
+    ("[WITHDRAW]", "[WITHDRAW]"),
+    ("[WITHDRAW]", "[WITHDRAW]\nThis is moot now."),
+    (moot, "[WITHDRAW]"),
+    (moot, "[WITHDRAW] This is moot now, I agree."),
+    ("{quote(stock)}\n{moot}", "{quote(short)}\n{moot}"),
+  )
+  mails = [
+    email(1, :ann, [], stock),
+    email(2, :ann, [], short),
+    email(3, :bob, [2], tried),
+    email(4, :ann, [2, 3], text),
+  ]
+  expect story(mails).last() is some(last) and last.starts_with("ann withdrawn")
+  expect doubts(mails).is_empty()
 }
