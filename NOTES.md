@@ -132,6 +132,9 @@ Answers and withdrawals
 - A label belongs inside the brackets. If a withdrawal has none there, and its first word is the label
   of one of its sender's objections, it can't take a different one. It's then listed as not picking
   out one objection. Case, and punctuation around that word, don't count.
+- A withdrawal with words after its tag, which repeats somebody else's refused withdrawal of that
+  objection, withdraws nothing, and is listed to check by hand. It's a repeat as an objection would
+  be, except that more words on a new line needn't follow a sentence.
 - A label is looked for further up the thread, and only if nobody used it there, in the other mail.
 - With no label or quotation, a withdrawal in reply to an email that's all about one objection means
   that one, even if it's somebody else's and the withdrawal is refused.

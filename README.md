@@ -56,6 +56,9 @@ with the later drafts. Without the `file` column, the report can only say that t
 - **A label outside the brackets,** as in `[WITHDRAW] timer`, doesn't pick an objection. It only keeps
   the withdrawal from taking a different one, and only if it's the first word. So
   `[WITHDRAW] the timer` takes the objection that's quoted or replied to, whichever that is.
+- **A pasted withdrawal** is only known for one if it repeats somebody else's that was refused for the
+  same objection, and has words after its tag. It's then listed to check by hand, even if the author
+  meant it. If the author pastes a bare `[WITHDRAW]`, or any other, with no marks, it counts.
 - **Attachments** aren't read, and nor is encrypted or opaquely signed mail. Each such message is
   listed to check by hand. Signatures, pictures and HTML copies of the text aren't, so an objection
   that's only in a picture is missed.
@@ -111,7 +114,7 @@ Besides examples, these are generated and compared with an outcome that's worked
 - debates with labels, tags in the subject, missing messages and two people with one name
 - replies to the items of a list, introductions to objections, and renumbered quotations
 - chains of replies with copied headers, wrapped lines, list footers and any prefix in the subject
-- repeats of every length, in and out of their thread
+- repeats of objections and of refused withdrawals, of every length
 - objections that cite several sections and passages, and drafts with lists and code in them
 - replies that quote any choice of the paragraphs of an email that's tagged in its subject
 - threads with automatic replies in them

@@ -21,7 +21,13 @@ import ./words { Words }
 // Something in a message that changed no objection, but that the chair should look at.
 pub data Note { mail: Size, doubt: Doubt, text: Text }
 
-pub type Doubt = unclear_withdrawal | repeated | only_quoted | stray_tag | tag_in_reply_subject
+pub type Doubt =
+  | unclear_withdrawal
+  | repeated
+  | repeated_withdrawal
+  | only_quoted
+  | stray_tag
+  | tag_in_reply_subject
 
 pub type Debate {
   pub readonly objections: List<Objection> = [],
@@ -30,7 +36,8 @@ pub type Debate {
   only_quoted: Set<Words> = Set(),           // the objections that have been noted as :only_quoted
   labels: Set<(Text, Words)> = Set(),        // each author's address, with each of their labels
   sources: Sources = Sources(),
-  originals: Originals = Originals(),  // the objections, to find their repeats by
+  originals: Originals = Originals(),     // the objections, to find their repeats by
+  refusals: Map<Size, Refusals> = Map(),  // by objection
 }
 
 // The message that's being read, by its node and its index in the archive.

@@ -25,7 +25,9 @@ fn readings(paragraph: Paragraph) -> List<Words> {
   var found: List<Words> = [paragraph.words()], start = ""
   for line in paragraph.wording().lines() {
     start.add("{line}\n")
-    if not body.ends_sentence(line) { continue }
+
+    // In doubt, an objection is counted and a withdrawal isn't.
+    if paragraph.has_tag(:objection) and not body.ends_sentence(line) { continue }
     words = Words.of(start)
     if words.count >= min_shared_words { break }
     found.push_unique(words)

@@ -161,7 +161,8 @@ test "a refused withdrawal withdraws nothing, however it's pasted and whoever pa
     email(2, :bob, [1], withdrawal + signature),
     email(3, each(Member.ann, Member.cy), [1, 2], pasting.text.replace("TEXT", pasted + signature)),
   ]
-  expect story(mails) == [short, "bob refused {withdrawal}"] and doubts(mails).size == 1
+  expect story(mails) == [short, "bob refused {withdrawal}"]
+    and doubts(mails) == [:repeated_withdrawal]
 }
 
 test "the author still withdraws with a bare tag, in other words, or another objection" {

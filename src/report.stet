@@ -158,6 +158,7 @@ table flaw_text(flaw: Flaw) -> Str {
 table doubt_text(doubt: Doubt) -> Str {
   :unclear_withdrawal   => "This withdrawal doesn't pick out one objection, so nothing was withdrawn."
   :repeated             => "This repeats an earlier objection, so it was taken as a quotation."
+  :repeated_withdrawal  => "This repeats somebody else's withdrawal, so nothing was withdrawn."
   :only_quoted          => "This quotes an objection whose own message wasn't found. It isn't counted."
   :stray_tag            => "This has a tag inside a sentence, which wasn't counted."
   :tag_in_reply_subject => "This subject's tag seems to come from another message, so it wasn't counted."

@@ -35,7 +35,27 @@ fn Debate.record_withdrawal(
     @notes.push(Note { mail: place.mail, doubt, text: paragraph.text() })
   } else {
     @record(place, index, :withdraws, paragraph.text())
+    has_words = first_word(paragraph, tags) is not none
+    if has_words and not @objections[index].is_by(place.sender()) {
+      @refusals.get_or_insert(index, Refusals {}).add(place.sender(), paragraph)
+    }
   }
+}
+
+// One objection's refused withdrawals, with their senders' addresses. Those that are only a tag are
+// left out, since the author's own would look the same.
+type Refusals { all: List<(Text, Paragraph)> = [], originals: Originals = Originals() }
+
+fn Refusals.add(edit self, sender: Person, withdrawal: Paragraph) {
+  @originals.add(@all.size, withdrawal)
+  @all.push((sender.address, withdrawal))
+}
+
+fn Refusals.is_repeated_by(self, sender: Person, withdrawal: Paragraph) -> Bool {
+  @originals.like(withdrawal).any(id => {
+    (address, refused) = @all[id]
+    address != sender.address and repeats.is_repeat(withdrawal, refused)
+  })
 }
 
 // Returns why a withdrawal's own words keep it from taking the objection at `index`, if they do.
@@ -46,15 +66,22 @@ fn Debate.doubt_about(
   index: Size,
   tags: Tags,
 ) -> Doubt? {
-  word = first_word(tags.after_withdrawal(withdrawal.text())) else return none
+  word = first_word(withdrawal, tags) else return none
   names_another = withdrawal.label() is none
     and @labels.has((place.sender().address, word))
     and @objections[index].label().map(label => Words.of(label)) != word
-  if names_another { :unclear_withdrawal } else { none }
+  if names_another { return :unclear_withdrawal }
+  if (try @refusals.get(index)).is_repeated_by(place.sender(), withdrawal) {
+    :repeated_withdrawal
+  } else {
+    none
+  }
 }
 
-// A word such as "3.1" or "a1-b" is taken whole, since it may be a label.
-fn first_word(text: Str) -> Words? {
+// Returns the word after the tag. One such as "3.1" or "a1-b" is taken whole, as it may be a label.
+fn first_word(withdrawal: Paragraph, tags: Tags) -> Words? {
+  whole = withdrawal.text()
+  text = tags.after_withdrawal(whole)
   from =
     unicode.split_prefix_where(text, c => not unicode.is_letter(c) and not unicode.is_digit(c)).1
   word =
