@@ -1,6 +1,6 @@
 // An objection or a withdrawal whose tag is in the subject line.
 import ./mail { Mail }
-import ./samples { Member, SignOff, email, quote, story }
+import ./samples { Member, SignOff, doubts, email, quote, story }
 
 fn titled(subject: Str, number: Int, sender: Member, replies_to: [Int], text: Str) -> Mail {
   Mail { ..email(number, sender, replies_to, text), subject }
@@ -107,4 +107,14 @@ test "a reply to each paragraph in turn only may have answered" {
 test "words that are in two paragraphs don't quote both" {
   expect course_of([:whole, :whole], none, [(:bob, "> is wrong on page\nFixed.")])
     == ["bob unclear Fixed."]
+}
+
+test "a reply that adds words to the subject doesn't raise its objection again" {
+  mails = [
+    titled("[OBJECTION] Timer", 1, :ann, [], "The timer is too short for us."),
+    titled("[OBJECTION] Timer - a fix", 2, :bob, [1], "We'll make it 30 seconds."),
+  ]
+  expect story(mails)
+    == ["[OBJECTION] Timer The timer is too short for us.", "bob unclear We'll make it 30 seconds."]
+  expect doubts(mails) == [:tag_in_reply_subject]
 }
