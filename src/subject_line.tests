@@ -118,3 +118,52 @@ test "a reply that adds words to the subject doesn't raise its objection again" 
     == ["[OBJECTION] Timer The timer is too short for us.", "bob unclear We'll make it 30 seconds."]
   expect doubts(mails) == [:tag_in_reply_subject]
 }
+
+table Addition | text: Str {
+  dashed       | " - a fix"
+  colon        | ": a fix"
+  bracketed    | " [fixed]"
+  plain        | " and jitter"
+}
+
+// A reply may put "Re:" before its parent's subject, or take it away, and may add words after it.
+data Retitling { has_re: Bool, addition: Addition? }
+
+test "a subject's tag counts once, whatever replies put after it" (steps: List<Retitling>) {
+  first = each(
+    "[OBJECTION] Timer",
+    "[wg] OBJECTION: Timer",
+    "Timer [OBJECTION t1]",
+    "[OBJECTION]",
+    "[WITHDRAW] Last call",
+  )
+  var mails: List<Mail> = [
+    email(1, :ann, [], "[OBJECTION] No."),
+    titled(first, 2, :bob, [1], "It's wrong."),
+  ]
+  var subject = copy first, noted = 0
+  for at, step in steps {
+    if step.addition is some(addition) {
+      subject.add(addition.text)
+      if not step.has_re { noted += 1 }
+    }
+
+    line = (if step.has_re { "Re: " } else { "" }) + subject
+    mails.push(titled(line, at + 3, :ann, [at + 2], "Reply {at}."))
+  }
+
+  tagged = story(mails).filter(line => line.contains("OBJECTION") or line.contains("WITHDRAW"))
+  expect tagged
+    == story(mails[..2]).filter(line => line.contains("OBJECTION") or line.contains("WITHDRAW"))
+  expect doubts(mails) == List.filled(noted, :tag_in_reply_subject)
+}
+
+test "a tag still counts with another label, or without all of the parent's subject" {
+  subject = each(
+    "[OBJECTION 2] Slow timer - and jitter",
+    "[OBJECTION] Slow start",
+    "[OBJECTION] Slow timers",
+  )
+  mails = [titled("[OBJECTION] Slow timer", 1, :ann, [], ""), titled(subject, 2, :bob, [1], "")]
+  expect story(mails).has(subject) and doubts(mails).is_empty()
+}
