@@ -70,6 +70,8 @@ Objections
 - A tag in the subject doesn't count after "Re:", if the parent has the same subject and tag, or if
   the text has tags of that kind. If the parent has the tag or is missing, any colon before the tag
   is taken for a "Re:".
+- When a subject adds words after all of its parent's subject, the tag that it inherits doesn't count.
+  With no "Re:" before it, it's listed to check by hand. A tag with another label isn't inherited.
 - A quotation is marked by ">", "|" or "Ann>", or follows "Ann wrote:" or a copied header.
 - A copied header has From and Sent, or From, Date and Subject, in any order. Their names may be in
   any of the fifteen or so languages in src/copied_header.stet. Below a header in another language,

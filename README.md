@@ -53,6 +53,9 @@ with the later drafts. Without the `file` column, the report can only say that t
 - **A tag in the subject** doesn't say which paragraph is the objection. So a reply that quotes only
   some of them "may have answered", even if it picks the right one. A reply that quotes them all, or
   none, answers it, even if it only fixes a typo.
+- **A longer subject,** such as `[OBJECTION] Timer - a fix` in reply to `[OBJECTION] Timer`, raises
+  nothing, even if it was meant to. It's listed to check by hand. A subject that's reworded in any
+  other way, with no "Re:", raises a new objection.
 - **A label outside the brackets,** as in `[WITHDRAW] timer`, doesn't pick an objection. It only keeps
   the withdrawal from taking a different one, and only if it's the first word. So
   `[WITHDRAW] the timer` takes the objection that's quoted or replied to, whichever that is.
@@ -114,6 +117,7 @@ Besides examples, these are generated and compared with an outcome that's worked
 - debates with labels, tags in the subject, missing messages and two people with one name
 - replies to the items of a list, introductions to objections, and renumbered quotations
 - chains of replies with copied headers, wrapped lines, list footers and any prefix in the subject
+- chains of replies that add words to a tagged subject
 - repeats of objections and of refused withdrawals, of every length
 - objections that cite several sections and passages, and drafts with lists and code in them
 - replies that quote any choice of the paragraphs of an email that's tagged in its subject

@@ -12,6 +12,7 @@ import ./quoting
 import ./repeats { Originals }
 import ./replies
 import ./sources { Source, Sources }
+import ./subject { adds_to }
 import ./tags { Tags }
 import ./targets { Parent, Target }
 import ./threads { Threads }

@@ -1,5 +1,6 @@
 // What a subject line says about its thread.
 import unicode
+import ./words { Words }
 
 // `key` is the same for two subjects on one topic, whatever their prefixes, tags and case.
 // `former_key` is the key of the old subject in "New (was: Old)".
@@ -44,6 +45,12 @@ pub fn Subject.opening(self) -> Str {
   }
 
   @own_part
+}
+
+// Whether a line has words after all of an earlier subject, which may have lost its prefixes.
+pub fn adds_to(line: Str, earlier: Str) -> Bool {
+  after = Words.of(line).text.cut_text(Words.of(earlier).text).1 else ""
+  not after.is_empty() or Words.of(key_of(line)).starts_with(Words.of(key_of(earlier)))
 }
 
 fn is_colon(c: Char) -> Bool { c is ':' | '：' }

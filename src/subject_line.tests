@@ -144,8 +144,11 @@ test "a subject's tag counts once, whatever replies put after it" (steps: List<R
   var subject = copy first, noted = 0
   for at, step in steps {
     if step.addition is some(addition) {
+      // After a subject that's only tags, "[fixed]" is one more, and other words are always noted.
+      is_only_tags = subject.replace(" [fixed]", "") == "[OBJECTION]"
+      is_noted = if is_only_tags { addition is not :bracketed } else { not step.has_re }
+      if is_noted { noted += 1 }
       subject.add(addition.text)
-      if not step.has_re { noted += 1 }
     }
 
     line = (if step.has_re { "Re: " } else { "" }) + subject
@@ -166,4 +169,12 @@ test "a tag still counts with another label, or without all of the parent's subj
   )
   mails = [titled("[OBJECTION] Slow timer", 1, :ann, [], ""), titled(subject, 2, :bob, [1], "")]
   expect story(mails).has(subject) and doubts(mails).is_empty()
+}
+
+test "a tag with no brackets is inherited from behind a Re:" {
+  expect story([
+    titled("OBJECTION: Timer", 1, :ann, [], ""),
+    titled("Re: OBJECTION: Timer", 2, :ann, [1], ""),
+    titled("OBJECTION: Timer{each("", " - a fix")}", 3, :bob, [2], "No."),
+  ]) == ["OBJECTION: Timer"]
 }

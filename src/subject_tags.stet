@@ -17,7 +17,6 @@ fn Debate.apply_subject_tags(
   }
 
   parent_line = if parent is some(index) { place.threads.mails[index].subject[..] } else { "" }
-  inherited = tags.in_subject(parent_line)
   parent_key = parent.map(index => place.threads.subjects[index].key[..])
   is_parent_missing = place.threads.forest.parents[place.node] is some(node)
     and place.threads.mail_index(node) is none
@@ -33,14 +32,15 @@ fn Debate.apply_subject_tags(
       continue
     }
 
-    may_be_inherited = inherited.has(tag) or is_parent_missing
+    is_inherited = tags.passes_on(parent_line, tag)
+    may_be_inherited = is_inherited or is_parent_missing
     is_own =
       tags.in_subject(if may_be_inherited { subject.opening() } else { subject.own_part }).has(tag)
-    if inherited.has(tag) and parent_key is some(key) {
+    if is_inherited and parent_key is some(key) {
       if key == subject.key or (not is_own and Words.of(line).contains(Words.of(key))) { continue }
     }
 
-    if not is_own {
+    if not is_own or (is_inherited and adds_to(line, parent_line)) {
       @notes.push(Note { mail: place.mail, doubt: :tag_in_reply_subject, text: line })
     } else if tag.kind is :objection {
       gather_objection(edit paragraphs, Paragraph { depth: 0, role: :tagged(tag), lines: [line] })

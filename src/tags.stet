@@ -81,6 +81,13 @@ pub fn Tags.in_subject(self, subject: Str) -> List<Tag> {
   found
 }
 
+// Whether a subject line has `tag` for a reply to inherit, even if that's behind a "Re:".
+pub fn Tags.passes_on(self, subject: Str, tag: Tag) -> Bool {
+  parts = subject.split(':').list()
+  @in_subject(subject).has(tag)
+    or parts[..parts.size - 1].any(part => @in_subject("{part}:").has(tag))
+}
+
 // Returns what follows the first withdrawal's tag in a paragraph or a subject line.
 pub fn Tags.after_withdrawal(self, text: Str) -> Str {
   for at, byte in text.bytes {
