@@ -27,6 +27,12 @@ test "a sign-off doesn't answer the objection above it" {
     == [timer, "bob answered We'll make it 30 seconds.", cipher, "bob passed_over"]
 }
 
+test "words after a closing may have answered, and a name there hasn't" {
+  reply = "> {timer}\n\nThanks,\nwe'll make it 30 seconds.\n\n> {cipher}\n\nThanks,\nBob Roy"
+  expect exchange("{timer}\n\n{cipher}", reply)
+    == [timer, "bob unclear Thanks, we'll make it 30 seconds.", cipher, "bob passed_over"]
+}
+
 test "the objector's sign-off isn't a point, and a reply is shown without its own" {
   expect exchange(
     "{timer}\n\nBest regards,\nAnn Lee\nOrbit Networks",
