@@ -33,6 +33,43 @@ test "words after a closing may have answered, and a name there hasn't" {
     == [timer, "bob unclear Thanks, we'll make it 30 seconds.", cipher, "bob passed_over"]
 }
 
+type LineLength = Int where 1 <= it <= 7
+
+test "a reply that opens with a closing is shown just when its next line has five words" (
+  length: LineLength,
+  greeting: Greeting?,
+  has_gap: Bool,
+  sign_off: SignOff?,
+) {
+  closing = each("Thanks,", "Thank you,", "Best regards,")
+  line = "We'll re-run it, with 3.5 more seconds".words().list()[..length].join(" ") + " -"
+  reply = (if greeting is some(opening) { "{opening.text}\n" } else { "" })
+    + "{closing}{if has_gap { "\n\n" } else { "\n" }}{line}\nthat should be enough for any link."
+    + (sign_off?.text(:bob) else "\n\nThis is another paragraph of mine.")
+  text = each("{reply}", "> {timer}\n\n{reply}", "{reply}\n\n{ann_wrote}\n> {timer}")
+  shown = "bob unclear {closing} {line} that should be enough for any link."
+  expect exchange(timer, text) == [timer, if length >= 5 { shown[..] } else { "bob passed_over" }]
+}
+
+test "a closing shows nothing more after other words, above an attribution or from the author" {
+  closed = "Thanks,\nthat should be enough for any link."
+  expect exchange(
+    timer,
+    each("-- \n{closed}", "Bob\n\n{closed}", "Thanks,\n{ann_wrote}\n> {timer}"),
+  ) == [timer, "bob passed_over"]
+  expect story([
+    email(1, :ann, [], timer),
+    email(2, :bob, [1], each("Fixed.\n\n{closed}", "Fixed.")),
+    email(3, :ann, [2], closed),
+  ]) == [timer, "bob answered Fixed."]
+}
+
+test "words after a closing don't keep the words at the top from answering" {
+  closed = "Thanks, that should be enough for any link."
+  expect exchange(timer, "Fixed.\n\n> {timer}\n\n{closed.replace(", ", ",\n")}")
+    == [timer, "bob answered Fixed.", "bob unclear {closed}"]
+}
+
 test "the objector's sign-off isn't a point, and a reply is shown without its own" {
   expect exchange(
     "{timer}\n\nBest regards,\nAnn Lee\nOrbit Networks",
