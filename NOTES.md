@@ -95,6 +95,9 @@ Answers and withdrawals
   line, `-----BEGIN PGP SIGNATURE-----`, a common English closing with its comma, or the sender's
   name or first name, perhaps after a dash or a closing. It runs to the next quotation, tag or
   postscript, and isn't shown. In a quotation, the name is that of whoever is quoted.
+- When a reply opens with a closing, and its next line of text has five words or more, it "may have
+  answered". The closing and that line's paragraph are shown together. It's a sign-off in every other
+  way, so from the objection's author it isn't shown. Words are counted between spaces.
 - A list's footer is a sign-off too. It's a rule of ten marks or more, in a paragraph that goes on to
   say "to unsubscribe", "you receive all messages" or "you received this message".
 - If an objection's tag begins an item of a list, each later item of that list, or of a list

@@ -62,6 +62,9 @@ with the later drafts. Without the `file` column, the report can only say that t
 - **A pasted withdrawal** is only known for one if it repeats somebody else's that was refused for the
   same objection, and has words after its tag. It's then listed to check by hand, even if the author
   meant it. If the author pastes a bare `[WITHDRAW]`, or any other, with no marks, it counts.
+- **A reply that opens with a closing,** such as "Thanks," on a line of its own, "may have answered" if
+  its next line has five words or more, even if that's a job title. A shorter line is taken for a
+  name, and isn't shown.
 - **Attachments** aren't read, and nor is encrypted or opaquely signed mail. Each such message is
   listed to check by hand. Signatures, pictures and HTML copies of the text aren't, so an objection
   that's only in a picture is missed.

@@ -90,6 +90,15 @@ pub fn is_postscript(line: Str) -> Bool {
 
 fn is_closing(text: Str) -> Bool { Words.of(text).is_one_of(closings) }
 
+pub fn is_closing_line(line: Str) -> Bool { line.ends_with(",") and is_closing(line) }
+
+const min_sentence_words = 5
+
+// Whether the line after a closing is too long to be taken for a name. "We'll" is one word here.
+pub fn may_be_sentence(line: Str) -> Bool {
+  line.words().filter(word => Words.of(word).count > 0).size >= min_sentence_words
+}
+
 // Returns the line at which a sign-off begins. `author` is the name of whoever wrote the lines, or
 // is empty if that isn't known.
 pub fn find_sign_off(lines: [Text], author: Str) -> Size? {
@@ -97,7 +106,7 @@ pub fn find_sign_off(lines: [Text], author: Str) -> Size? {
   signed = lines.find_where(line => {
     line is "--" | "-----BEGIN PGP SIGNATURE-----"
       or (line.starts_with("--") and line.trim_chars(dashes) == "next part")
-      or (line.ends_with(",") and is_closing(line))
+      or is_closing_line(line)
       or names.any(name => is_signed(line, name))
   })
 

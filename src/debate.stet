@@ -274,6 +274,7 @@ fn Debate.record_reply(edit self, place: Place, all: [Turn], at: Size, target: T
 
   if place.is_auto_reply() { return none }
   turn = all[at]
+  @record_after_closing(place, turn, target)
   reply = try reply_in(turn)
 
   // Words that lead up to another objection, whether it's new or quoted, may only introduce it.
@@ -301,6 +302,20 @@ fn Debate.record_reply(edit self, place: Place, all: [Turn], at: Size, target: T
     reply.text(),
   )
   Bearing { objection: index, is_doubtful }
+}
+
+// What follows "Thanks," stays a sign-off, which changes no status. So it isn't a follow-up either,
+// as that would give the author the last word.
+fn Debate.record_after_closing(edit self, place: Place, turn: Turn, target: Target) {
+  claim @stays_credited(old self, place)
+  claim @gained_none(old self, :answered) and @gained_none(old self, :withdrawn)
+
+  reply = turn.reply_after_closing(place.sender().name) else return
+  for index in target.objections {
+    if not @objections[index].is_by(place.sender()) {
+      @record(place, index, :may_reply, reply.text())
+    }
+  }
 }
 
 // That's the first paragraph before any objection, or a later one if the first only thanks.

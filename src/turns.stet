@@ -1,5 +1,6 @@
 // Reads a message as turns, each of which is a quotation and the sender's words below it.
 import ./body { Paragraph, SignOff }
+import ./courtesy
 import ./passages { Passage }
 import ./sources { Quoter, Sources }
 import ./threads { Threads }
@@ -35,6 +36,22 @@ pub fn Turn.opening_objection(self) -> Passage? {
   if (try quoted.first()).is_objection { return quoted[0] }
   outermost = try quoted.min_by(passage => passage.depth)
   if outermost.is_objection { outermost } else { none }
+}
+
+// Returns a closing that opens the sender's words, and the paragraph after it, if that may be a
+// reply.
+pub fn Turn.reply_after_closing(self, sender_name: Str) -> Paragraph? {
+  at = try @own.find_where(paragraph => {
+    paragraph.is_point() or courtesy.find_sign_off(paragraph.lines, sender_name) is not none
+  })
+
+  closing = @own[at].lines[0]
+  if not courtesy.is_closing_line(closing) { return none }
+  next = try @own.get(if @own[at].lines.size > 1 { at } else { at + 1 })
+  lines = if @own[at].lines.size > 1 { next.lines[1..] } else { next.lines[..] }
+  if next.role is not :aside or not courtesy.may_be_sentence(lines[0]) { return none }
+  end = 1 + (courtesy.find_sign_off(lines[1..], sender_name) else lines.size - 1)
+  Paragraph { ..next, lines: [closing] + lines[..end] }
 }
 
 pub fn of_message(
