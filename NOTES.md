@@ -83,8 +83,8 @@ Objections
   whatever its length, unless the two are written against different quotations. It's listed to check
   by hand.
 - A repeat has the same tag and words. Case, punctuation and a number before the tag don't count. It
-  may go on with the original's sign-off, or on a new line after a sentence. If both have ten words
-  or more, counting the tag, either may go on in any way.
+  may go on with the original's sign-off. If both have ten words or more, counting the tag, either
+  may go on in any way.
 
 Answers and withdrawals
 - Each paragraph is a point, apart from greetings, sign-offs and the header of a PGP signed message.
@@ -139,7 +139,7 @@ Answers and withdrawals
   out one objection. Case, and punctuation around that word, don't count.
 - A withdrawal with words after its tag, which repeats somebody else's refused withdrawal of that
   objection, withdraws nothing, and is listed to check by hand. It's a repeat as an objection would
-  be, except that more words on a new line needn't follow a sentence.
+  be, except that any words may follow on a new line.
 - A label is looked for further up the thread, and only if nobody used it there, in the other mail.
 - With no label or quotation, a withdrawal in reply to an email that's all about one objection means
   that one, even if it's somebody else's and the withdrawal is refused.

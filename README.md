@@ -48,8 +48,9 @@ with the later drafts. Without the `file` column, the report can only say that t
 ## Where the mail can't settle it
 - **Repeats.** A second person who objects in the very same words can't be told from one who pastes
   them. It's taken as a quotation, and listed to check by hand. A paste that's reworded is raised as
-  a new objection, and so is a short one that's cut or added to on its own line. One that leaves out
-  the tag is read as the sender's own words.
+  a new objection. So is one that's cut or added to, unless both have ten words or more, and that
+  includes a short subject line without its email. A paste that leaves out the tag is read as the
+  sender's own words.
 - **A tag in the subject** doesn't say which paragraph is the objection. So a reply that quotes only
   some of them "may have answered", even if it picks the right one. A reply that quotes them all, or
   none, answers it, even if it only fixes a typo.

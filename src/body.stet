@@ -193,7 +193,7 @@ fn continues(last: Paragraph, role: Role, line: Str, is_after_blank: Bool) -> Bo
       // In doubt, an objection is counted and a withdrawal isn't.
       :objection => last.role is :prose and previous[previous.size - 1].is_letter()
       :withdrawal =>
-        not ends_sentence(previous) and not previous.trim_end_chars(closers).ends_with(":")
+        previous.trim_end_chars(closers).bytes.last() is not some('.' | '?' | '!' | ':')
     }
     :aside | :attribution | :header => false
   }
@@ -205,10 +205,6 @@ fn may_be_wrapped(previous: Str, line: Str) -> Bool {
 }
 
 const closers = ascii_set(")'\"")
-
-pub fn ends_sentence(line: Str) -> Bool {
-  line.trim_end_chars(closers).bytes.last() is some('.' | '?' | '!')
-}
 
 const elisions = ["[...]", "[…]", "(...)", "[snip]", "<snip>", "...", "…"]
 

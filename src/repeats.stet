@@ -20,14 +20,13 @@ fn is_copy(one: Words, another: Words) -> Bool {
       and (one.starts_with(another) or another.starts_with(one)))
 }
 
-// Returns a paragraph's words, and each short start of it that may have been pasted above the rest.
+// Returns the words that may have been pasted. In doubt, an objection is counted and a withdrawal
+// isn't, so only a withdrawal's first lines are tried without the rest.
 fn readings(paragraph: Paragraph) -> List<Words> {
   var found: List<Words> = [paragraph.words()], start = ""
+  if paragraph.has_tag(:objection) { return found }
   for line in paragraph.wording().lines() {
     start.add("{line}\n")
-
-    // In doubt, an objection is counted and a withdrawal isn't.
-    if paragraph.has_tag(:objection) and not body.ends_sentence(line) { continue }
     words = Words.of(start)
     if words.count >= min_shared_words { break }
     found.push_unique(words)

@@ -82,13 +82,20 @@ test "a repeat is another objection just when the two are against different quot
   expect doubts(mails).has(:repeated) == not is_another
 }
 
-test "a repeat of any length may have a sign-off or more words on its next line" (length: Length) {
+test "a repeat of any length may have its sign-off" (length: Length) {
   objection = "[OBJECTION] No.{sentence(length)}"
-  mails = [
-    email(1, :ann, [], "{objection}\nAnn"),
-    email(2, :bob, [], "{objection}\n{each("Ann", "This one is still open.")}"),
-  ]
+  mails = [email(1, :ann, [], "{objection}\nAnn"), email(2, :bob, [], "{objection}\nAnn")]
   expect story(mails) == [objection] and doubts(mails) == [:repeated]
+}
+
+test "a stock objection that goes on to its own reasons is another objection" {
+  reason = "It has had too little review."
+  second = each(email(2, :bob, [], "{stock}{each(" ", "\n")}{reason}"), Mail {
+    ..email(2, :bob, [], reason),
+    subject: stock,
+  })
+
+  expect story([email(1, :ann, [], stock), second]) == [stock, "{stock} {reason}"]
 }
 
 test "a message that repeats an objection doesn't answer it below a quotation either" {
