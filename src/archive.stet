@@ -15,7 +15,7 @@ fn stands_for(whole: Mail, part: Mail) -> Bool {
 }
 
 // A list may strip what sets a flag from its own copy, so any copy's flag is the message's.
-fn with_flags_of(other: Mail, mail: Mail) -> Mail {
+fn with_flags_of(mail: Mail, other: Mail) -> Mail {
   Mail {
     ..mail,
     has_unread_part: mail.has_unread_part or other.has_unread_part,
@@ -139,7 +139,7 @@ fn without_copies(mails: [Mail]) -> List<Mail> {
     invariant if is_in_order(mails) { has_no_copies(merged) }
 
     if edit merged.last() is some(last) and stands_for(mail, last) {
-      last = with_flags_of(last, mail)
+      last = with_flags_of(mail, last)
     } else {
       merged.push(mail)
     }

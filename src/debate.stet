@@ -36,9 +36,9 @@ pub type Debate {
   raised_in: Map<Size, List<Size>> = Map(),  // each node's objections
   only_quoted: Set<Words> = Set(),           // the objections that have been noted as :only_quoted
   labels: Set<(Text, Words)> = Set(),        // each author's address, with each of their labels
+  originals: Originals = Originals(),        // the objections, to find their repeats by
+  refusals: Map<Size, Refusals> = Map(),     // by objection
   sources: Sources = Sources(),
-  originals: Originals = Originals(),     // the objections, to find their repeats by
-  refusals: Map<Size, Refusals> = Map(),  // by objection
 }
 
 // The message that's being read, by its node and its index in the archive.

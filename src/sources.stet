@@ -25,6 +25,7 @@ pub data Source {
 }
 
 // The paragraphs of the messages so far. `by_run` only has those that have a topic.
+// `by_objection` has each objection's own paragraph.
 pub type Sources {
   all: List<Source>,
   by_node: Map<Size, List<Size>>,
