@@ -1,24 +1,13 @@
 # Notes
 
 ## Open questions about the spec
-- **What do the records look like?** The spec gives no format. We read real mail, in mbox files or
-  one message to a file.
-- **What are the group's tags?** We take `[OBJECTION]` and `[WITHDRAW]`, and a group can name others.
-- **How can dates alone show that text has changed?** They can't. A draft may come with its text,
-  which is then compared. With dates alone, we only say that a later draft exists.
-- **What is an answer?** Any reply to the point by somebody else, apart from agreement or a question.
-  Whether it's a good answer is for the chair to judge. In doubt, the objection stays unanswered,
-  because overlooking one is the worse mistake.
-- **Should a nudge count as an answer?** "Ping", "FYI" above a forward, an out-of-office reply that
-  isn't marked as one and a disclaimer with no sign-off above it all do. The alternative is to count
-  only replies that have a tag for answers.
-- **Which words does a colon end?** Those of its paragraph. An earlier paragraph is still a reply, so
-  a reminder of two paragraphs counts as an answer. So does one above a quoted follow-up.
-- **Which draft is meant on the day that one comes out?** The new one, since drafts have no time of
-  day. An objection from that morning that only cites a section isn't listed as changed.
-- **Whose section is "section 3 of draft-gadgets"?** We take it for this draft's. Only an RFC is
-  known to be another document.
-- **When is the comment period?** We report on all of the mail that's given.
+- **Is part of an objection a repeat?** Only if it has the tag and ten words. So a short subject line
+  that's pasted into a summary without its email is raised again, and an objection's text that's
+  pasted without its tag can count as an answer. The alternative is to take any start of an
+  objection for a quotation, which would hide more second objections.
+- **Is a reply to each paragraph in turn an answer?** With the tag in the subject, each of its
+  quotations leaves a paragraph out, so it only "may have answered". The alternative is to add up all
+  that the reply quotes.
 
 ## Rules that must always hold
 1. Quoting an objection never raises it again, however short it is, and however the quotation is
@@ -38,6 +27,7 @@
 
 ## Other rules
 Messages and threads
+- The records are real mail, and the report covers all that's given, whatever the comment period.
 - Two messages are one if they have the same id, sender and date, and one's text begins with the
   other's. With no id, the subject and the text have to be the same. Line endings don't count. A copy
   whose sender the list has rewritten is a second message, and is listed to check by hand.
@@ -61,8 +51,9 @@ People
 - The author's name at another address, or an unknown sender, can neither answer nor withdraw.
 
 Objections
-- FORMAL OBJECTION, WITHDRAWN, WITHDRAWAL, OBJECTION WITHDRAWN and WITHDRAW OBJECTION are tags too.
-  A group's own tags of either kind replace the usual ones of that kind.
+- The tags are OBJECTION and WITHDRAW, and also FORMAL OBJECTION, WITHDRAWN, WITHDRAWAL, OBJECTION
+  WITHDRAWN and WITHDRAW OBJECTION. A group's own tags of either kind replace the usual ones of that
+  kind.
 - A tag may follow a bullet, a number or a letter such as "a)", and may be in *bold*. Without
   brackets, it has to begin with a capital.
 - A tag anywhere else is listed to check by hand, if it's in brackets, or in capitals before a colon.
@@ -71,7 +62,8 @@ Objections
   the text has tags of that kind. If the parent has the tag or is missing, any colon before the tag
   is taken for a "Re:".
 - When a subject adds words after all of its parent's subject, the tag that it inherits doesn't count.
-  With no "Re:" before it, it's listed to check by hand. A tag with another label isn't inherited.
+  With no "Re:" before it, it's listed to check by hand. A tag with another label isn't inherited. If
+  the parent's subject is only tags, any subject adds to it.
 - A quotation is marked by ">", "|" or "Ann>", or follows "Ann wrote:" or a copied header.
 - A copied header has From and Sent, or From, Date and Subject, in any order. Their names may be in
   any of the fifteen or so languages in src/copied_header.stet. Below a header in another language,
@@ -87,6 +79,11 @@ Objections
   may go on in any way.
 
 Answers and withdrawals
+- An answer is any reply to the point by somebody else, apart from agreement or a question. Whether
+  it's a good answer is for the chair to judge. In doubt, the objection stays unanswered, because
+  overlooking one is the worse mistake.
+- So "Ping", "FYI" above a forward, an out-of-office reply that isn't marked as one and a disclaimer
+  with no sign-off above it all count as answers.
 - Each paragraph is a point, apart from greetings, sign-offs and the header of a PGP signed message.
 - A greeting above a reply isn't shown. It's a line such as "Hi Ann" or "Ann and Bob,", but not
   "Yes," or "Ann:". One on the reply's own line, as in "Hi Ann, I agree", is shown but changes
@@ -113,9 +110,11 @@ Answers and withdrawals
 - These only "may have answered": a reply to several points at once or to the paragraph after an
   objection, one that leads up to a new objection, and one that ends in a colon directly above a
   quoted objection or its attribution.
-- So does a reply that agrees in any clause, as in "Ann, I fully agree", one that ends in a
-  question, apart from thanks, and one that only thanks. One that begins "+1" or "me too" supports
-  the objection.
+- A colon only ends the words of its own paragraph. An earlier paragraph is still a reply, so a
+  reminder of two paragraphs counts as an answer. So does one above a quoted follow-up.
+- A reply also only "may have answered" if it agrees in any clause, as in "Ann, I fully agree", if it
+  ends in a question, apart from thanks, or if it only thanks. One that begins "+1" or "me too"
+  supports the objection.
 - An email with the tag in its subject is one objection. If it has several paragraphs, words that
   would answer it only "may have answered" beside a quotation that leaves one out, even if the reply
   quotes the rest elsewhere. So do the replies that follow, until one quotes them all. Three words
@@ -146,11 +145,14 @@ Answers and withdrawals
 
 Drafts
 - An objection is against the newest draft that was published by its day, unless it names an earlier
-  one, or quotes text that only an earlier one has.
+  one, or quotes text that only an earlier one has. Drafts have no time of day, so on the day that one
+  comes out, it's the new one.
+- Only a draft's text can show a change. With dates alone, we only say that a later draft exists.
 - It cites a section by number, in its text or else its subject, and a passage of three words or more
   by quoting it. Quoted words that aren't in the draft are ignored.
 - "Sections 2 to 4" cites all three. A section next to an RFC's name, as in "Section 3 of RFC 9110",
-  isn't the draft's.
+  isn't the draft's. Only an RFC is known to be another document, so "section 3 of draft-gadgets" is
+  taken for this draft's.
 - Each side of a "[...]" is a passage. So is each paragraph of a quotation, unless that's above the
   objection and ends in a closing such as "Regards,", as a whole email does.
 - A section that isn't found, or a passage that's in the draft twice, can't be compared. The text

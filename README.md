@@ -69,6 +69,11 @@ with the later drafts. Without the `file` column, the report can only say that t
 - **Attachments** aren't read, and nor is encrypted or opaquely signed mail. Each such message is
   listed to check by hand. Signatures, pictures and HTML copies of the text aren't, so an objection
   that's only in a picture is missed.
+- **A draft's publication day.** Drafts have no time of day, so an objection from that day is put
+  against the new draft, unless it names an earlier one or quotes text that only an earlier one has.
+  One from that morning that only cites a section isn't listed as changed.
+- **Another draft's section.** "Section 3 of draft-gadgets" is taken for section 3 of this draft. Only
+  an RFC is known to be another document.
 
 ## What's proved
 Each proof starts from text that has already been read. Reading addresses, tags and quotations, and
@@ -97,7 +102,8 @@ printing the report, are only tested.
   to, or the sender's only one further up the thread. Beside quotations of two of the sender's, it
   takes neither, unless it singles one out as a reply does. If two have the label, it takes neither,
   unless just one is further up the thread. Finding the quotation beside a tag, and the objections
-  further up the thread, is only tested. So is that a label or the thread leads to one at all.
+  further up the thread, is only tested. So is that a label or the thread leads to one at all, and
+  holding back a withdrawal for its first word or as a repeat.
 - **The unanswered list.** The objections that are chosen for it are exactly those with no recorded
   answer or withdrawal.
 - **Messages.** Merging loses no message's text, makes up no message, and leaves no two copies of
@@ -126,9 +132,10 @@ Besides examples, these are generated and compared with an outcome that's worked
 - objections that cite several sections and passages, and drafts with lists and code in them
 - replies that quote any choice of the paragraphs of an email that's tagged in its subject
 - threads with automatic replies in them
+- lines of every length after a closing
 - attachments of each kind, at any depth
 - overlapping files, in either order and with either line ending
 - drafts that are reworded, renumbered and laid out anew, and the report's lists of changed text
 
 The tests use made-up mail, and no real list's archive. 100,000 messages (200 MB) take up to 20
-seconds and about 1 GB of memory.
+seconds and about 1 GB of memory, or nearer 4 GB if most of their text is about objections.
