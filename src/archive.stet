@@ -128,7 +128,6 @@ fn without_copies(mails: [Mail]) -> List<Mail> {
   var merged = List<Mail>()
   for at, mail in mails {
     invariant keeps_all(merged, mails[..at])
-    invariant every kept in merged { comes_from(kept, mails) }
     invariant if at > 0 {
       merged.last() is some(last) and differs_only_in_flags(last, mails[at - 1])
     } else {

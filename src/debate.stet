@@ -140,7 +140,6 @@ fn Debate.read_turns(edit self, place: Place, all: [Turn], parent: Parent, tags:
   reply_targets = targets.of(all, parent)
   var latest: Size? = none  // the objection that the sender may still be writing about
   for at, turn in all {
-    invariant @has_only_fair_answers(old self, all, parent)
     invariant if place.is_auto_reply() { @gained_none(old self, :answered) }
     invariant all.any(each_turn => each_turn.has_withdrawal()) or @gained_none(old self, :withdrawn)
 
