@@ -67,8 +67,8 @@ with the later drafts. Without the `file` column, the report can only say that t
   its next line has five words or more, even if that's a job title. A shorter line is taken for a
   name, and isn't shown.
 - **Attachments** aren't read, and nor is encrypted or opaquely signed mail. Each such message is
-  listed to check by hand. Signatures, pictures and HTML copies of the text aren't, so an objection
-  that's only in a picture is missed.
+  listed to check by hand. Signatures, pictures and HTML copies of the text aren't listed, so an
+  objection that's only in a picture is missed.
 - **A draft's publication day.** Drafts have no time of day, so an objection from that day is put
   against the new draft, unless it names an earlier one or quotes text that only an earlier one has.
   One from that morning that only cites a section isn't listed as changed.
@@ -107,9 +107,9 @@ printing the report, are only tested.
 - **The unanswered list.** The objections that are chosen for it are exactly those with no recorded
   answer or withdrawal.
 - **Messages.** Merging loses no message's text, makes up no message, and leaves no two copies of
-  one. The order of its input makes no difference. A message is marked as having an unread part, or
-  as an automatic reply, if any of its copies is. Each merged message has exactly one place in the
-  threads. Splitting an mbox, and setting those marks, are only tested.
+  one. The order of its input makes no difference. Nor does it lose a copy's mark of an unread part,
+  or of an automatic reply. Each merged message has exactly one place in the threads. Splitting an
+  mbox, and setting those marks, are only tested.
 - **Drafts.** If the drafts are in order, an objection is never put against one that came out after
   its day. Where its draft and the latest both have their text, it counts as against changed text
   just when something that it cites is found in its draft and not in the latest. It's called the
