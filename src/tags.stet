@@ -161,6 +161,10 @@ test "a sentence isn't a tag" {
   expect Tags().leading(line) is none
 }
 
+test "a label doesn't run past a wide colon" {
+  expect Tags().leading("OBJECTION a：0: Last call") is none
+}
+
 test "a group's own tags replace the usual ones" {
   ours = Tags(["[DISCUSS]"], [])
   expect ours.leading("[discuss] Why?") == Tag { kind: :objection }
