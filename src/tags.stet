@@ -57,8 +57,9 @@ pub fn Tags.leading(self, line: Str) -> Tag? {
   // Without brackets, it takes a capital and at most a number to tell a tag from a sentence.
   (name, some(rest)) = text.cut(':') else return none
   tag = try @named(unicode.trim(name).trim_end_chars(emphasis), rest.trim_start_chars(emphasis))
-  is_numbered =
-    tag.label is some(label) and not label.has(' ') and label.bytes.any(c => c.is_digit())
+  is_numbered = tag.label is some(label)
+    and not label.has(' ')
+    and label.cut_text("：").0.bytes.any(c => c.is_digit())
   if name[0] is not 'a'..='z' and (tag.label is none or is_numbered) { tag } else { none }
 }
 
