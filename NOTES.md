@@ -1,18 +1,21 @@
 # Notes
 
 ## Open questions about the spec
-- **Is part of an objection a repeat?** Only if it has the tag and ten words. So a short subject line
-  that's pasted into a summary without its email is raised again, and an objection's text that's
-  pasted without its tag can count as an answer. The alternative is to take any start of an
-  objection for a quotation, which would hide more second objections.
-- **Is a reply to each paragraph in turn an answer?** With the tag in the subject, each of its
-  quotations leaves a paragraph out, so it only "may have answered". The alternative is to add up all
-  that the reply quotes.
+- **Which part of a list is a ruled objection?** The item that has the words, even with no blank lines
+  between the items, as rule 3 needs. The alternative is the whole paragraph, and then a reply to any
+  item would answer it.
+- **What if a paragraph is ruled an objection, and its email has the tag in its subject?** As with a
+  tag in the text, the subject's then doesn't count, so the other paragraphs are no longer part of an
+  objection. A ruling on the only paragraph, or on words that only the subject has, confirms the whole
+  email. The alternative is always to confirm it, and then the chair couldn't say which paragraph it is.
+- **May an unknown sender's objection be ruled answered?** Yes, by any known sender, since the chair
+  may know who wrote it. The alternative is to refuse, and then it could never be settled.
 
 ## Rules that must always hold
 1. Quoting an objection never raises it again, however short it is, and however the quotation is
-   numbered.
-2. Only its author can withdraw an objection.
+   numbered. Only the chair can rule that an unmarked repeat is an objection.
+2. Only its author withdraws an objection, and the author never answers it, from any of their
+   addresses.
 3. A reply to one point doesn't answer the others in that email, with or without blank lines between
    the items of its list.
 4. Every message appears once, and the order of the files makes no difference.
@@ -24,6 +27,9 @@
    different in the latest draft whose text is given. If one of them can't be compared, the text is
    never called the same.
 9. An unread attachment that could hold an objection is never passed over in silence.
+10. As mail is added, a ruling never moves to another objection or message, and is never ignored in
+    silence.
+11. Ruling on one objection's answer changes no other objection.
 
 ## Other rules
 Messages and threads
@@ -46,8 +52,8 @@ Messages and threads
   leading tags in brackets and "(was: …)" don't make a subject new.
 
 People
-- A person is an address, in any case. "Ann via List" is her X-Original-From, or else that name at
-  the list's address.
+- A person is an address, in any case, and any others that rulings join to it. "Ann via List" is her
+  X-Original-From, or else that name at the list's address.
 - The author's name at another address, or an unknown sender, can neither answer nor withdraw.
 
 Objections
@@ -77,6 +83,9 @@ Objections
 - A repeat has the same tag and words. Case, punctuation and a number before the tag don't count. It
   may go on with the original's sign-off. If both have ten words or more, counting the tag, either
   may go on in any way.
+- Part of an objection is a repeat only if it has the tag and ten words. So a short subject line
+  that's pasted without its email is raised again, and an objection's text that's pasted without its
+  tag can count as an answer.
 
 Answers and withdrawals
 - An answer is any reply to the point by somebody else, apart from agreement or a question. Whether
@@ -118,7 +127,8 @@ Answers and withdrawals
 - An email with the tag in its subject is one objection. If it has several paragraphs, words that
   would answer it only "may have answered" beside a quotation that leaves one out, even if the reply
   quotes the rest elsewhere. So do the replies that follow, until one quotes them all. Three words
-  that only one paragraph has are enough to quote it.
+  that only one paragraph has are enough to quote it. So a reply to each paragraph in turn only "may
+  have answered".
 - Words that would answer an objection only "may have answered" it if their message repeats it. So
   does a reply to those words, unless it quotes the objection too.
 - A message that's marked `Auto-Submitted: auto-replied`, in any of its copies, does no more than an
@@ -164,3 +174,22 @@ Drafts
   indented, leaves the section above it unclear, and so it can't be compared.
 - Words that are added at either end of a sentence change it. A sentence goes on over a page break,
   so a paragraph that ends a page with no full stop is compared together with the next sentence.
+
+Rulings
+- Space around and between the parts of a ruling doesn't count. `because` needs a reason after it.
+- An id's case counts, and an address's doesn't. An address may go without its angle brackets only if
+  the report shows it so.
+- The quoted words are whole words, and their punctuation counts. They may have quotation marks in
+  them.
+- A ruling may be given twice. A checked message's notes are then below both.
+- A reply whose only lines are attempts to withdraw gets the ruling's line after those.
+- An author's follow-up that's ruled not to answer still gives the author the last word.
+- Joining two addresses merges no messages. A namesake is still told by the names on the objection's
+  message and on the reply.
+- A ruled objection takes in the next paragraph if it ends in a colon, and has no label unless its own
+  tag does. Pasting it later with a tag before it is a repeat.
+- Words in a greeting or a sign-off are ruled an objection only if none of the sender's points has
+  them. A line such as "Ann wrote:" can't be, and nor can an untagged paragraph that was pasted from
+  the parent.
+- A note about a tag in the subject goes with a ruled objection only if a tag in the text would have
+  ended it too.
