@@ -5,16 +5,19 @@ import system
 import ./archive
 import ./debate
 import ./draft_folder
+import ./drafts { Draft }
 import ./mail { Mail }
 import ./mbox
 import ./report
+import ./rulings
 import ./tags { Tags }
-import ./threads
+import ./threads { Threads }
 
 // Finds the objections on a mailing list that never got an answer.
 data Options {
   mail: Sources,  // an mbox, a single message, or a folder of either
   drafts: cli.File?,  // a folder whose drafts.csv has the columns draft, published and file
+  rulings: cli.File?,  // a file of the chair's rulings, one on each line
   objection_tags: List<TagName>,  // a tag for objections, in place of OBJECTION
   withdrawal_tags: List<TagName>,  // a tag for withdrawals, in place of WITHDRAW
 }
@@ -26,6 +29,7 @@ type Sources = List<cli.File> where it.size > 0
 Options is cli.Cli {
   mail as "MAIL"
   drafts as "--drafts FOLDER"
+  rulings as "--rulings FILE"
   objection_tags as "--objection-tag TAG"
   withdrawal_tags as "--withdrawal-tag TAG"
 }
@@ -63,7 +67,15 @@ fn make_report(options: Options) -> Text {
   drafts = if options.drafts is some(folder) { draft_folder.load(folder.path()) } else { [] }
   mails = archive.merge(options.mail.flat_map(source => read_source(source)))
   built = threads.build(mails)
-  report.write(built, debate.follow(built, group_tags), drafts)
+  file = options.rulings else return report.write(built, debate.follow(built, group_tags), drafts)
+  ruled_report(built, group_tags, drafts, io.read_text(file.path())) catch rulings.BadRuling(bad) {
+    fail BadInput { message: "{file.text()}: line {bad.line}: {bad.message}" }
+  }
+}
+
+fn ruled_report(built: Threads, group_tags: Tags, drafts: [Draft], text: Str) -> Text {
+  given = rulings.parse(text, built.mails)
+  report.write(built, debate.follow(built, group_tags), drafts, given)
 }
 
 fn main() -> u8 {

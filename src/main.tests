@@ -146,6 +146,28 @@ test "a bad list of drafts stops the run" with scenarios {
   })
 }
 
+test "the section of rulings is there only with the option" with scenarios {
+  with_tool(() => {
+    write_file("one.eml", "Message-ID: <1@x>\n{objecting}")
+    write_file("rulings.txt", "<1@x> is checked\n")
+    expect run_command("one.eml --rulings rulings.txt").stdout
+      == run_command("one.eml").stdout
+        .replace("== TO CHECK", "== RULINGS ==\n\nM1 is checked\n\n== TO CHECK")
+  })
+}
+
+test "a bad file of rulings stops the run" with scenarios {
+  with_tool(() => {
+    write_file("one.eml", objecting)
+    write_file("r.txt", "# Last call\n<1@x> is checked\n")
+    expect run_command("one.eml --rulings r.txt")
+      == refusal("r.txt: line 2: no message has the id <1@x>")
+    expect run_command("one.eml --rulings gone") == refusal("gone: no such file or folder")
+    write_file("r.txt", [u8(0xff)])
+    expect run_command("one.eml --rulings r.txt") == refusal("r.txt: it isn't UTF-8 text")
+  })
+}
+
 const example_list: [u8] = embed "../example/list.mbox"
 const example_drafts: [u8] = embed "../example/drafts/drafts.csv"
 const example_02: [u8] = embed "../example/drafts/widgets-02.txt"

@@ -8,6 +8,7 @@ import ./debate { Debate, Doubt }
 import ./drafts { Draft, Review }
 import ./mail { Mail }
 import ./objection { Act, Objection, Status }
+import ./rulings { Ruling, Rulings }
 import ./thread_list { heading, mail_name }
 import ./threads { Flaw, Threads }
 
@@ -18,7 +19,7 @@ const reply_columns = 240  // A reply is cut short here. An objection is always 
 // An objection as the report shows it. `review` is none if its draft isn't known.
 data Entry { name: Text, raised: read Objection, review: Review? }
 
-pub fn write(threads: Threads, debate: Debate, published: [Draft]) -> Text {
+pub fn write(threads: Threads, debate: Debate, published: [Draft], given: Rulings? = none) -> Text {
   all = debate.objections
   entries = List.filled_by(all.size, index => Entry {
     name: "O{index + 1}",
@@ -32,7 +33,12 @@ pub fn write(threads: Threads, debate: Debate, published: [Draft]) -> Text {
     unanswered(all).flat_map(index => unanswered_lines(threads, entries[index], published)),
   )
   if not published.is_empty() { lines += draft_sections(entries, published) }
-  lines += section("TO CHECK BY HAND", note_lines(threads, debate))
+  notes = notes_by_mail(threads, debate)
+  if given is some(ruled) {
+    lines += section("RULINGS", ruled.all.flat_map(ruling => ruling_lines(ruling, notes)))
+  }
+
+  lines += section("TO CHECK BY HAND", note_lines(threads, notes, given?.all else []))
   lines += section(
     "COURSE OF EACH OBJECTION",
     entries.flat_map(entry => course_lines(threads, entry, published)),
@@ -131,16 +137,36 @@ fn citation_text(citation: Citation) -> Text {
   }
 }
 
-fn note_lines(threads: Threads, debate: Debate) -> List<Text> {
+fn ruling_lines(ruling: Ruling, notes: [List<Text>]) -> List<Text> {
+  statement = match ruling.decision {
+    :checked(index) => "{mail_name(index)} is checked"
+  }
+
+  var lines: List<Text> = ["", "{statement} {ruling.reason}".trim_end()]
+  if ruling.decision is :checked(index) { lines.extend(notes[index]) }
+  lines
+}
+
+fn notes_by_mail(threads: Threads, debate: Debate) -> List<List<Text>> {
   var by_mail = List.filled(threads.mails.size, List<Text>())
   for (index, flaw) in threads.flaws() { by_mail[index].push("  {flaw_text(flaw)}") }
   for note in debate.notes {
     by_mail[note.mail] += ["  {doubt_text(note.doubt)}"] + excerpt(note.text)
   }
 
-  var lines = List<Text>()
+  by_mail
+}
+
+fn note_lines(threads: Threads, by_mail: [List<Text>], given: [Ruling]) -> List<Text> {
+  var lines = List<Text>(), checked = Set<Size>()
+  for ruling in given {
+    if ruling.decision is :checked(index) { checked.add(index) }
+  }
+
   for index, notes in by_mail {
-    if not notes.is_empty() { lines += ["", heading(threads, index)] + notes }
+    if not notes.is_empty() and not checked.has(index) {
+      lines += ["", heading(threads, index)] + notes
+    }
   }
 
   lines

@@ -1,0 +1,80 @@
+// Reads the chair's file of rulings, and finds the messages that they name.
+import ./mail { Mail }
+
+// A message is given by its index in the archive.
+pub type Decision = | checked(Size)
+
+// `line` is its number in the file. `reason` begins with its "because", or is empty.
+pub data Ruling { line: Size, decision: Decision, reason: Text }
+
+// `all` is in the file's order.
+pub type Rulings { pub readonly all: List<Ruling> = [] }
+
+pub data BadRuling { line: Size, message: Text }
+
+pub fn parse(text: Str, mails: [Mail]) -> Rulings {
+  var rulings = Rulings {}, reader = Reader(mails)
+  for at, whole in text.lines() {
+    line = whole.trim()
+    if line.is_empty() or line.starts_with("#") { continue }
+    reader.line = at + 1
+    rulings.all.push(reader.ruling(line) else fail reader.problem("this isn't a ruling"))
+  }
+
+  rulings
+}
+
+// `ids` has the messages that have each id.
+type Reader { line: Size, ids: Map<Text, List<Size>> }
+
+fn Reader.new(mails: [Mail]) -> Reader {
+  var reader = Reader { line: 0, ids: Map() }
+  for index, mail in mails {
+    if mail.id is some(id) { reader.ids.get_or_insert("<{id}>", []).push(index) }
+  }
+
+  reader
+}
+
+fn Reader.problem(self, message: Str) -> BadRuling { BadRuling { line: @line, message } }
+
+// Returns none if the line is in none of the forms. Names are only looked up once it's in one.
+fn Reader.ruling(self, line: Str) -> Ruling? {
+  (name, rest) = leading_name(line)
+  reason = try reason_in(try after(rest, "is checked"))
+  Ruling { line: @line, decision: :checked(@mail(name)), reason }
+}
+
+// A reused id names neither message, or mail that's added could take a ruling over.
+fn Reader.mail(self, id: Str) -> Size {
+  found = @ids.get(id) else fail @problem("no message has the id {id}")
+  [index] = found else fail @problem("more than one message has the id {id}")
+  index
+}
+
+// Splits off an id or an address, which may have spaces if it's in angle brackets.
+fn leading_name(text: Str) -> (Str, Str) {
+  for at, byte in text.bytes {
+    if byte.is_space() and (text[0] != '<' or text[at - 1] == '>') {
+      return (text[..at], text[at..].trim_start())
+    }
+  }
+
+  (text, "")
+}
+
+// Returns what follows `keywords`, if `text` begins with them.
+fn after(text: Str, keywords: Str) -> Str? {
+  var rest = text
+  for keyword in keywords.words() {
+    if rest.words().first() != keyword { return none }
+    rest = rest.trim_start()[keyword.size..]
+  }
+
+  rest.trim_start()
+}
+
+// Returns the end of a line, if that's nothing or a reason.
+fn reason_in(end: Str) -> Str? {
+  if end.is_empty() or not (try after(end, "because")).is_empty() { end } else { none }
+}
