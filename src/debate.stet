@@ -1,16 +1,17 @@
 // Follows each objection through the messages.
-part copies, subject_tags, withdrawals
+part copies, ruled_answers, subject_tags, withdrawals
 
 import unicode
 import ./body { Paragraph }
 import ./courtesy
 import ./lists
 import ./mail { Mail, Person }
-import ./objection { Act, Deed, Objection }
+import ./objection { Act, Deed, Objection, Obstacle }
 import ./passages { Passage, Topic }
 import ./quoting
 import ./repeats { Originals }
 import ./replies
+import ./rulings { Pick, Ruling, Rulings }
 import ./sources { Source, Sources }
 import ./subject { adds_to }
 import ./tags { Tags }
@@ -33,11 +34,12 @@ pub type Doubt =
 pub type Debate {
   pub readonly objections: List<Objection> = [],
   pub readonly notes: List<Note> = [],
+  pub readonly picked: Map<Pick, Size> = Map(),  // the objection that each ruling names
   raised_in: Map<Size, List<Size>> = Map(),  // each node's objections
-  only_quoted: Set<Words> = Set(),           // the objections that have been noted as :only_quoted
-  labels: Set<(Text, Words)> = Set(),        // each author's address, with each of their labels
-  originals: Originals = Originals(),        // the objections, to find their repeats by
-  refusals: Map<Size, Refusals> = Map(),     // by objection
+  only_quoted: Set<Words> = Set(),  // the objections that have been noted as :only_quoted
+  labels: Set<(Text, Words)> = Set(),  // each author's address, with each of their labels
+  originals: Originals = Originals(),  // the objections, to find their repeats by
+  refusals: Map<Size, Refusals> = Map(),  // by objection
   sources: Sources = Sources(),
 }
 

@@ -12,12 +12,27 @@ pub const cipher = "[OBJECTION] Nobody should use that cipher today, as it is br
 // Returns the report, or else the number of the line that was refused and what's wrong with it.
 pub fn ruled_report(mails: [Mail], file: Str) -> Text {
   built = threads.build(mails)
-  given = rulings.parse(file, built.mails) catch bad { return "{bad.line}: {bad.message}" }
-  report.write(built, debate.follow(built, Tags()), [], given)
+  given = rulings.parse(file, built.mails) catch bad { return refusal(bad) }
+  found = debate.follow_rulings(built, Tags(), given) catch bad { return refusal(bad) }
+  report.write(built, found, [], given)
 }
+
+fn refusal(bad: rulings.BadRuling) -> Text { "{bad.line}: {bad.message}" }
 
 pub fn ruled_section(mails: [Mail], file: Str, title: Str) -> Text {
   whole = ruled_report(mails, file)
   (whole.cut_text("== {title} ==\n").1 else panic("refused at line {whole}")).cut_text("\n== ").0
     .trim()
+}
+
+// Returns the courses without their dates and senders.
+pub fn courses(mails: [Mail], file: Str) -> Text {
+  section = ruled_section(mails, file, "COURSE OF EACH OBJECTION")
+  section.lines()
+    .filter(line => line != "")
+    .map(line => {
+      parts = line.trim().split_text("  ")
+      if line.starts_with("  M") { "{parts[0]} {parts[3]}" } else { parts.join(" ") }
+    })
+    .join("\n")
 }

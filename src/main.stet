@@ -75,7 +75,7 @@ fn make_report(options: Options) -> Text {
 
 fn ruled_report(built: Threads, group_tags: Tags, drafts: [Draft], text: Str) -> Text {
   given = rulings.parse(text, built.mails)
-  report.write(built, debate.follow(built, group_tags), drafts, given)
+  report.write(built, debate.follow_rulings(built, group_tags, given), drafts, given)
 }
 
 fn main() -> u8 {

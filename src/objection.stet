@@ -12,7 +12,22 @@ pub type Act = answered | followed_up | supported | unclear | passed_over | with
 pub type Status = unanswered | answered | withdrawn
 
 // `mail` is the message's index in the archive, and `sender` is an address.
-pub data Event { mail: Size, sender: Text, act: Act, text: Text }
+// `is_ruled` says that the chair has ruled on whether it's an answer.
+pub data Event { mail: Size, sender: Text, act: Act, text: Text, is_ruled: Bool = false }
+
+fn Event.is_ruled_with(self, mail: Size) -> Bool {
+  @mail == mail and @act is not :withdrawn | :refused
+}
+
+// Why a ruling on a reply can't be made.
+pub table Obstacle | message: Str {
+  own_message      | "that reply is the objection's own message"
+  read_before      | "that reply is read before the objection"
+  auto_reply       | "an automatic reply can't answer an objection"
+  author           | "an objection's author can't answer it"
+  namesake         | "somebody with the author's name can't answer an objection"
+  unknown_sender   | "an unknown sender can't answer an objection"
+}
 
 pub type Objection {
   pub readonly mail: Size,
@@ -65,8 +80,11 @@ pub fn Objection.is_by(self, person: Person) -> Bool {
 fn Objection.sender_of(self, person: Person) -> Sender {
   if @is_by(person) { return :author }
   if person.address == "" or @author.address == "" { return :maybe_author }
-  has_same_name = person.name != "" and unicode.equals_no_case(person.name, @author.name)
-  if has_same_name { :maybe_author } else { :other }
+  if @has_authors_name(person) { :maybe_author } else { :other }
+}
+
+fn Objection.has_authors_name(self, person: Person) -> Bool {
+  person.name != "" and unicode.equals_no_case(person.name, @author.name)
 }
 
 // Whether two people are known to be different. A name at two addresses may be one person's.
@@ -98,6 +116,46 @@ pub fn Objection.record(edit self, mail: Size, sender: Person, deed: Deed, text:
   claim @course.last() is some(event) and event.mail == mail and event.sender == sender.address
 
   @course.push(Event { mail, sender: sender.address, act: act_of(deed, @sender_of(sender)), text })
+}
+
+// Rules on whether a message answers it, or returns why it can't. If the message has no line to
+// rule on, it gets one at `turn` in the course.
+pub fn Objection.rule(
+  edit self,
+  mail: Size,
+  sender: Person,
+  is_answer: Bool,
+  turn: Size,
+) -> Obstacle? {
+  require turn <= @course.size
+
+  if is_answer and sender.address == "" { return :unknown_sender }
+  if is_answer and @is_by(sender) { return :author }
+  if is_answer and @has_authors_name(sender) { return :namesake }
+
+  if not @course.any(event => event.is_ruled_with(mail)) {
+    @course.insert(turn, Event { mail, sender: sender.address, act: :passed_over, text: "" })
+  }
+
+  @course = @course.map(event => {
+    if not event.is_ruled_with(mail) { return event }
+    Event {
+      mail,
+      sender: sender.address,
+      act: ruled_act(is_answer, event.act),
+      text: event.text,
+      is_ruled: true,
+    }
+  })
+
+  none
+}
+
+// A follow-up stays one, since its author has still had the last word.
+table ruled_act(is_answer: Bool, act: Act) -> Act {
+  true  | _            => :answered
+  false | :followed_up => :followed_up
+  false | _            => :passed_over
 }
 
 pub fn Objection.has(self, act: Act) -> Bool { @course.any(event => event.act == act) }

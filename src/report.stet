@@ -7,7 +7,7 @@ import ./citations { Citation }
 import ./debate { Debate, Doubt }
 import ./drafts { Draft, Review }
 import ./mail { Mail }
-import ./objection { Act, Objection, Status }
+import ./objection { Act, Event, Objection, Status }
 import ./rulings { Ruling, Rulings }
 import ./thread_list { heading, mail_name }
 import ./threads { Flaw, Threads }
@@ -22,7 +22,7 @@ data Entry { name: Text, raised: read Objection, review: Review? }
 pub fn write(threads: Threads, debate: Debate, published: [Draft], given: Rulings? = none) -> Text {
   all = debate.objections
   entries = List.filled_by(all.size, index => Entry {
-    name: "O{index + 1}",
+    name: objection_name(index),
     raised: all[index],
     review: review_of(all[index], threads.mails[all[index].mail], published),
   })
@@ -35,7 +35,7 @@ pub fn write(threads: Threads, debate: Debate, published: [Draft], given: Ruling
   if not published.is_empty() { lines += draft_sections(entries, published) }
   notes = notes_by_mail(threads, debate)
   if given is some(ruled) {
-    lines += section("RULINGS", ruled.all.flat_map(ruling => ruling_lines(ruling, notes)))
+    lines += section("RULINGS", ruled.all.flat_map(ruling => ruling_lines(ruling, debate, notes)))
   }
 
   lines += section("TO CHECK BY HAND", note_lines(threads, notes, given?.all else []))
@@ -48,6 +48,8 @@ pub fn write(threads: Threads, debate: Debate, published: [Draft], given: Ruling
   // All that's printed passes through here, since any line may hold a stranger's text.
   lines.map(line => printf.replace_control_chars(line) + "\n").join("")
 }
+
+fn objection_name(index: Size) -> Text { "O{index + 1}" }
 
 // Each entry begins with a blank line of its own.
 fn section(title: Str, entries: [Text]) -> List<Text> {
@@ -137,8 +139,12 @@ fn citation_text(citation: Citation) -> Text {
   }
 }
 
-fn ruling_lines(ruling: Ruling, notes: [List<Text>]) -> List<Text> {
+fn ruling_lines(ruling: Ruling, debate: Debate, notes: [List<Text>]) -> List<Text> {
   statement = match ruling.decision {
+    :answer(pick, reply, is_answer) => {
+      verb = if is_answer { "is" } else { "is not" }
+      "{objection_name(debate.picked[pick])} {verb} answered by {mail_name(reply)}"
+    }
     :checked(index) => "{mail_name(index)} is checked"
   }
 
@@ -196,7 +202,7 @@ fn course_lines(threads: Threads, entry: Entry, published: [Draft]) -> List<Text
   lines.push("  {heading(threads, raised.mail)}  raised it")
   lines.append(excerpt(raised.paragraph.text()))
   for event in raised.course {
-    lines.push("  {heading(threads, event.mail)}  {act_text(event.act)}")
+    lines.push("  {heading(threads, event.mail)}  {event_text(event)}")
     lines.append(excerpt(unicode.truncate(event.text, reply_columns)))
   }
 
@@ -209,6 +215,11 @@ fn status_text(raised: Objection) -> Str {
   } else {
     raised.status().name
   }
+}
+
+fn event_text(event: Event) -> Str {
+  if not event.is_ruled { return act_text(event.act) }
+  if event.act is :answered { "answered it, by ruling" } else { "didn't answer it, by ruling" }
 }
 
 table act_text(act: Act) -> Str {

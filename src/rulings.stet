@@ -1,8 +1,12 @@
 // Reads the chair's file of rulings, and finds the messages that they name.
 import ./mail { Mail }
+import ./phrase { Phrase }
+
+// Some words in one message.
+pub data Pick { mail: Size, words: Phrase }
 
 // A message is given by its index in the archive.
-pub type Decision = | checked(Size)
+pub type Decision = answer(Pick, reply: Size, is_answer: Bool) | checked(Size)
 
 // `line` is its number in the file. `reason` begins with its "because", or is empty.
 pub data Ruling { line: Size, decision: Decision, reason: Text }
@@ -11,6 +15,8 @@ pub data Ruling { line: Size, decision: Decision, reason: Text }
 pub type Rulings { pub readonly all: List<Ruling> = [] }
 
 pub data BadRuling { line: Size, message: Text }
+
+pub fn Ruling.problem(self, message: Str) -> BadRuling { BadRuling { line: @line, message } }
 
 pub fn parse(text: Str, mails: [Mail]) -> Rulings {
   var rulings = Rulings {}, reader = Reader(mails)
@@ -41,9 +47,30 @@ fn Reader.problem(self, message: Str) -> BadRuling { BadRuling { line: @line, me
 // Returns none if the line is in none of the forms. Names are only looked up once it's in one.
 fn Reader.ruling(self, line: Str) -> Ruling? {
   (name, rest) = leading_name(line)
+  if rest.strip_prefix("\"") is some(quoted) {
+    // The words and the reason may have quotation marks of their own.
+    for at, byte in quoted.bytes {
+      if byte == '"' and @ruling_on(name, quoted[..at], quoted[at + 1..]) is some(ruling) {
+        return ruling
+      }
+    }
+  }
+
   reason = try reason_in(try after(rest, "is checked"))
   Ruling { line: @line, decision: :checked(@mail(name)), reason }
 }
+
+// Reads what follows the quoted `words`.
+fn Reader.ruling_on(self, id: Str, words: Str, rest: Str) -> Ruling? {
+  answered = after(rest, "is answered by")
+  (reply, end) = leading_name(try (answered else after(rest, "is not answered by")))
+  if reply.is_empty() { return none }
+  reason = try reason_in(end)
+  decision: Decision = :answer(@pick(id, words), @mail(reply), answered is not none)
+  Ruling { line: @line, decision, reason }
+}
+
+fn Reader.pick(self, id: Str, words: Str) -> Pick { Pick { mail: @mail(id), words: Phrase(words) } }
 
 // A reused id names neither message, or mail that's added could take a ruling over.
 fn Reader.mail(self, id: Str) -> Size {

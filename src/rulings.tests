@@ -45,6 +45,11 @@ test "a line in none of the forms is refused" {
     "<1> is checked becauseI did",
     "<9> was checked",
     "é",
+    `<1> "timer is answered by <1>`,
+    "<1> timer is answered by <1>",
+    `<1> "timer" is answered by`,
+    `<1> "timer" is answered by <1> and <2>`,
+    `<1> "timer" is checked`,
   )
   expect ruled_report([email(1, :ann, [], timer)], "# First\n\n{line}") == "3: this isn't a ruling"
 }
@@ -59,4 +64,15 @@ test "an id has to be one message's" {
 test "a reason can't send control codes to the terminal" {
   expect ruled_section([email(1, :ann, [], timer)], "<1> is checked because \u{1b}[2J", "RULINGS")
     == "M1 is checked because \u{fffd}[2J"
+}
+
+test "the words and the reason may have quotation marks, and the words of a ruling" {
+  mails = [
+    email(1, :ann, [], `[OBJECTION] It says "MUST" because it is answered by <2>.`),
+    email(2, :bob, [], ""),
+  ]
+  words = each(`says "MUST"`, `"must" because`, "is answered by <2>")
+  reason = `because "no" is not answered by <2>`
+  expect ruled_section(mails, "<1> \"{words}\" is answered by <2> {reason}", "RULINGS")
+    == "O1 is answered by M2 {reason}"
 }

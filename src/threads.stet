@@ -119,6 +119,13 @@ pub fn Threads.mail_index(self, node: Size) -> Size? {
   if @nodes[node].entry is :present(index) { index } else { none }
 }
 
+// Returns each message's node, which is its place in the order of reading.
+pub fn Threads.nodes_by_mail(self) -> List<Size> {
+  var found = List<Size>.filled(@mails.size, 0)
+  for node in 0..@nodes.size { found[@mail_index(node) else continue] = node }
+  found
+}
+
 pub fn Threads.mail_at(self, node: Size) -> read Mail {
   @mails[@mail_index(node) else panic("only asked of a message that's present")]
 }

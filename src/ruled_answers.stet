@@ -1,0 +1,53 @@
+// Applies the rulings on answers. They come after all the mail has been read, so that they can't
+// change how any other reply is understood.
+part of debate
+
+// Follows the debate as the chair has ruled, or fails with a ruling that can't be applied.
+pub fn follow_rulings(threads: Threads, tags: Tags, given: Rulings) -> Debate {
+  var debate = follow(threads, tags)
+  nodes = threads.nodes_by_mail()
+  var earlier = Map<(Size, Size), (Size, Bool)>()  // the line on each objection and reply
+  for ruling in given.all {
+    :answer(pick, reply, is_answer) = ruling.decision else continue
+    index = debate.pick_objection(pick, nodes, ruling)
+    (line, was_answer) = earlier.get_or_insert((index, reply), (ruling.line, is_answer))
+    if was_answer != is_answer { fail ruling.problem("line {line} rules the opposite") }
+
+    place = Place { threads, node: nodes[reply], mail: reply }
+    if debate.rule_on_reply(place, nodes, index, is_answer) is some(obstacle) {
+      fail ruling.problem(obstacle.message)
+    }
+  }
+
+  debate
+}
+
+// Returns the objection that a ruling's words pick out, and keeps it for the report.
+// `nodes` has each message's node.
+fn Debate.pick_objection(edit self, pick: Pick, nodes: [Size], ruling: Ruling) -> Size {
+  found = @objections_of(nodes[pick.mail])
+    .filter(index => pick.words.is_in(@objections[index].paragraph.lines))
+  [index] = found else {
+    how_many = if found.is_empty() { "none" } else { "more than one" }
+    fail ruling.problem("\"{pick.words.written}\" is in {how_many} of that message's objections")
+  }
+
+  @picked[pick] = index
+  index
+}
+
+// Rules on whether the message at `place` answers an objection, or returns why that can't be done.
+fn Debate.rule_on_reply(
+  edit self,
+  place: Place,
+  nodes: [Size],
+  index: Size,
+  is_answer: Bool,
+) -> Obstacle? {
+  edit raised = @objections[index]
+  if place.mail == raised.mail { return :own_message }
+  if place.node < nodes[raised.mail] { return :read_before }
+  if is_answer and place.is_auto_reply() { return :auto_reply }
+  turn = raised.course.find_where(event => nodes[event.mail] > place.node) else raised.course.size
+  raised.rule(place.mail, place.sender(), is_answer, turn)
+}
