@@ -8,6 +8,7 @@ import ./lists
 import ./mail { Mail, Person }
 import ./objection { Act, Deed, Objection, Obstacle }
 import ./passages { Passage, Topic }
+import ./people { People }
 import ./quoting
 import ./repeats { Originals }
 import ./replies
@@ -44,9 +45,11 @@ pub type Debate {
 }
 
 // The message that's being read, by its node and its index in the archive.
-data Place { threads: read Threads, node: Size, mail: Size } where mail < threads.mails.size
+data Place { threads: read Threads, given: read Rulings, node: Size, mail: Size }
+  where mail < threads.mails.size
 
-fn Place.sender(self) -> Person { @threads.mails[@mail].sender }
+// Every address in the debate comes from here, so it's the one that stands for the whole person.
+fn Place.sender(self) -> Person { @given.people.person(@threads.mails[@mail].sender) }
 fn Place.is_auto_reply(self) -> Bool { @threads.mails[@mail].is_auto_reply }
 
 // Whether the objection at `index` has had `act`. One that's still to be raised hasn't.
@@ -63,26 +66,29 @@ spec fn Debate.gained_none(self, before: Debate, act: Act) -> Bool {
 }
 
 // Whether each objection, and all that was done about it, is put down to whoever sent that message.
-spec fn is_credited(objections: [Objection], mails: [Mail]) -> Bool {
+spec fn is_credited(objections: [Objection], mails: [Mail], people: People) -> Bool {
   every raised in objections {
-    mails.get(raised.mail)?.sender == raised.author
-      and every event in raised.course { mails.get(event.mail)?.sender.address == event.sender }
+    mails.get(raised.mail) is some(first)
+      and people.person(first.sender) == raised.author
+      and every event in raised.course {
+        mails.get(event.mail) is some(mail) and people.identity(mail.sender.address) == event.sender
+      }
   }
 }
 
 spec fn Debate.stays_credited(self, before: Debate, place: Place) -> Bool {
-  if is_credited(before.objections, place.threads.mails) {
-    is_credited(@objections, place.threads.mails)
+  if is_credited(before.objections, place.threads.mails, place.given.people) {
+    is_credited(@objections, place.threads.mails, place.given.people)
   }
 }
 
-pub fn follow(threads: Threads, tags: Tags) -> Debate {
-  // An objection is withdrawn only by a message from the address that raised it, and answered only
-  // by one from another.
+pub fn follow(threads: Threads, tags: Tags, given: Rulings = Rulings()) -> Debate {
+  // An objection is withdrawn only by a message from the person who raised it, and answered only by
+  // one from another.
   claim every raised in result.objections {
     every event in raised.course {
-      author = threads.mails[raised.mail].sender.address
-      sender = threads.mails[event.mail].sender.address
+      author = given.people.identity(threads.mails[raised.mail].sender.address)
+      sender = given.people.identity(threads.mails[event.mail].sender.address)
       (if event.act is :withdrawn { sender == author and sender != "" })
         and if event.act is :answered { sender != author }
     }
@@ -93,10 +99,10 @@ pub fn follow(threads: Threads, tags: Tags) -> Debate {
 
   var debate = Debate {}
   for node in 0..threads.nodes.size {
-    invariant is_credited(debate.objections, threads.mails)
+    invariant is_credited(debate.objections, threads.mails, given.people)
 
     mail = threads.mail_index(node) else continue
-    debate.read_message(Place { threads, node, mail }, tags)
+    debate.read_message(Place { threads, given, node, mail }, tags)
   }
 
   debate

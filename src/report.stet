@@ -145,6 +145,7 @@ fn ruling_lines(ruling: Ruling, debate: Debate, notes: [List<Text>]) -> List<Tex
       verb = if is_answer { "is" } else { "is not" }
       "{objection_name(debate.picked[pick])} {verb} answered by {mail_name(reply)}"
     }
+    :same_person(one, other) => "{one.written} is the same person as {other.written}"
     :checked(index) => "{mail_name(index)} is checked"
   }
 

@@ -4,7 +4,7 @@ part of debate
 
 // Follows the debate as the chair has ruled, or fails with a ruling that can't be applied.
 pub fn follow_rulings(threads: Threads, tags: Tags, given: Rulings) -> Debate {
-  var debate = follow(threads, tags)
+  var debate = follow(threads, tags, given)
   nodes = threads.nodes_by_mail()
   var earlier = Map<(Size, Size), (Size, Bool)>()  // the line on each objection and reply
   for ruling in given.all {
@@ -13,7 +13,7 @@ pub fn follow_rulings(threads: Threads, tags: Tags, given: Rulings) -> Debate {
     (line, was_answer) = earlier.get_or_insert((index, reply), (ruling.line, is_answer))
     if was_answer != is_answer { fail ruling.problem("line {line} rules the opposite") }
 
-    place = Place { threads, node: nodes[reply], mail: reply }
+    place = Place { threads, given, node: nodes[reply], mail: reply }
     if debate.rule_on_reply(place, nodes, index, is_answer) is some(obstacle) {
       fail ruling.problem(obstacle.message)
     }

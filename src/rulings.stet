@@ -1,42 +1,60 @@
 // Reads the chair's file of rulings, and finds the messages that they name.
+import unicode
 import ./mail { Mail }
+import ./people { Address, People }
 import ./phrase { Phrase }
 
 // Some words in one message.
 pub data Pick { mail: Size, words: Phrase }
 
+// An address, and how the chair wrote it.
+pub data Named { address: Address, written: Text }
+
 // A message is given by its index in the archive.
-pub type Decision = answer(Pick, reply: Size, is_answer: Bool) | checked(Size)
+pub type Decision =
+  | answer(Pick, reply: Size, is_answer: Bool)
+  | same_person(Named, Named)
+  | checked(Size)
 
 // `line` is its number in the file. `reason` begins with its "because", or is empty.
 pub data Ruling { line: Size, decision: Decision, reason: Text }
 
 // `all` is in the file's order.
-pub type Rulings { pub readonly all: List<Ruling> = [] }
+pub type Rulings { pub readonly all: List<Ruling>, pub readonly people: People }
+
+pub fn Rulings.new() -> Rulings { Rulings { all: [], people: People() } }
+
+fn Rulings.add(edit self, take ruling: Ruling) {
+  if ruling.decision is :same_person(one, other) { @people.join(one.address, other.address) }
+  @all.push(ruling)
+}
 
 pub data BadRuling { line: Size, message: Text }
 
 pub fn Ruling.problem(self, message: Str) -> BadRuling { BadRuling { line: @line, message } }
 
 pub fn parse(text: Str, mails: [Mail]) -> Rulings {
-  var rulings = Rulings {}, reader = Reader(mails)
+  var rulings = Rulings(), reader = Reader(mails)
   for at, whole in text.lines() {
     line = whole.trim()
     if line.is_empty() or line.starts_with("#") { continue }
     reader.line = at + 1
-    rulings.all.push(reader.ruling(line) else fail reader.problem("this isn't a ruling"))
+    rulings.add(reader.ruling(line) else fail reader.problem("this isn't a ruling"))
   }
 
   rulings
 }
 
-// `ids` has the messages that have each id.
-type Reader { line: Size, ids: Map<Text, List<Size>> }
+// `ids` has the messages that have each id. The keys of both maps are as the report shows them.
+type Reader { line: Size, ids: Map<Text, List<Size>>, addresses: Map<Text, Address> }
 
 fn Reader.new(mails: [Mail]) -> Reader {
-  var reader = Reader { line: 0, ids: Map() }
+  var reader = Reader { line: 0, ids: Map(), addresses: Map() }
   for index, mail in mails {
     if mail.id is some(id) { reader.ids.get_or_insert("<{id}>", []).push(index) }
+    address = Address.of(mail.sender.address) else continue
+    reader.addresses["<{address}>"] = address
+    if mail.sender.name.is_empty() { reader.addresses[address] = address }
   }
 
   reader
@@ -56,6 +74,11 @@ fn Reader.ruling(self, line: Str) -> Ruling? {
     }
   }
 
+  if after(rest, "is the same person as") is some(named) {
+    (other, reason) = try name_and_reason(named)
+    return Ruling { line: @line, decision: :same_person(@named(name), @named(other)), reason }
+  }
+
   reason = try reason_in(try after(rest, "is checked"))
   Ruling { line: @line, decision: :checked(@mail(name)), reason }
 }
@@ -63,9 +86,7 @@ fn Reader.ruling(self, line: Str) -> Ruling? {
 // Reads what follows the quoted `words`.
 fn Reader.ruling_on(self, id: Str, words: Str, rest: Str) -> Ruling? {
   answered = after(rest, "is answered by")
-  (reply, end) = leading_name(try (answered else after(rest, "is not answered by")))
-  if reply.is_empty() { return none }
-  reason = try reason_in(end)
+  (reply, reason) = try name_and_reason(try (answered else after(rest, "is not answered by")))
   decision: Decision = :answer(@pick(id, words), @mail(reply), answered is not none)
   Ruling { line: @line, decision, reason }
 }
@@ -77,6 +98,17 @@ fn Reader.mail(self, id: Str) -> Size {
   found = @ids.get(id) else fail @problem("no message has the id {id}")
   [index] = found else fail @problem("more than one message has the id {id}")
   index
+}
+
+fn Reader.named(self, written: Str) -> Named {
+  address = @addresses.get(unicode.name_key(written))
+    else fail @problem("no message is shown as sent by {written}")
+  Named { address, written }
+}
+
+fn name_and_reason(text: Str) -> (Str, Str)? {
+  (name, end) = leading_name(text)
+  if name.is_empty() { none } else { (name, try reason_in(end)) }
 }
 
 // Splits off an id or an address, which may have spaces if it's in angle brackets.

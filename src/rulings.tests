@@ -45,6 +45,8 @@ test "a line in none of the forms is refused" {
     "<1> is checked becauseI did",
     "<9> was checked",
     "é",
+    "<ann> is the same person as",
+    "<ann> is the same person as <ann> too",
     `<1> "timer is answered by <1>`,
     "<1> timer is answered by <1>",
     `<1> "timer" is answered by`,

@@ -91,7 +91,8 @@ fn first_word(withdrawal: Paragraph, tags: Tags) -> Words? {
 
 spec fn Debate.is_own(self, place: Place, index: Int) -> Bool {
   @objections.get(index) is some(raised)
-    and place.threads.mails.get(place.mail)?.sender.address == raised.author.address
+    and place.threads.mails.get(place.mail) is some(mail)
+    and place.given.people.identity(mail.sender.address) == raised.author.address
     and raised.author.address != ""
 }
 
@@ -184,7 +185,8 @@ fn Debate.meant_by(self, place: Place, quoted: [Passage], target: Target) -> Lis
   // Under somebody's reply, it's the objection that began the exchange. But the sender's own words,
   // or words that we can't place, may be a different point of theirs.
   is_reply = last.source is some(source)
-    and place.threads.mail_at(source).sender.address != place.sender().address
+    and place.given.people.identity(place.threads.mail_at(source).sender.address)
+      != place.sender().address
   if is_reply { @objections_above(place) } else { [] }
 }
 
