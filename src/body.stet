@@ -17,6 +17,7 @@ pub type Role = prose | tagged(Tag) | aside | attribution | header
 // `uncut` has its words as they were written, if a courtesy has been cut from it.
 // `repeats` has the objections that it quotes only by saying the same, with no marks.
 // `gathered` has the paragraphs of an email that's all one objection.
+// `is_ruled` says that the chair has ruled it an objection.
 pub data Paragraph {
   depth: Size,
   role: Role,
@@ -26,6 +27,7 @@ pub data Paragraph {
   uncut: Words? = none,
   repeats: List<Size> = [],
   gathered: List<Words> = [],
+  is_ruled: Bool = false,
 }
 
 pub fn Paragraph.text(self) -> Text { @lines.join(" ").words().list().join(" ") }
@@ -35,12 +37,14 @@ pub fn Paragraph.is_point(self) -> Bool { @role is :prose | :tagged(_) }
 // Returns the lines that quotations are matched by. Whoever quotes a tag may number it differently.
 pub fn Paragraph.wording(self) -> Text {
   all = @lines.join("\n")
-  if @role is :tagged(_) { lists.without_marker(all) } else { all }
+  if @role is :tagged(tag) and not tag.is_implied { lists.without_marker(all) } else { all }
 }
 
 pub fn Paragraph.has_tag(self, kind: tags.Kind) -> Bool {
   @role is :tagged(tag) and tag.kind == kind
 }
+
+pub fn Paragraph.has_implied_tag(self) -> Bool { @role is :tagged(tag) and tag.is_implied }
 
 pub fn Paragraph.label(self) -> Str? {
   if @role is :tagged(tag) { tag.label } else { none }
@@ -85,6 +89,23 @@ pub fn paragraphs(lines: [quoting.Line], sender_name: Str, tags: Tags) -> List<P
   found
 }
 
+// Returns where each of a whole message's paragraphs begins, as an index into its `lines`.
+pub fn first_lines(all: [Paragraph], lines: [quoting.Line]) -> List<Size> {
+  kept = List<Size>
+    .filled_by(lines.size, at => at)
+    .filter(at => not is_gap(unicode.trim(lines[at].text), lines[at].depth))
+  var starts = List<Size>(), count = 0
+  for paragraph in all {
+    starts.push(kept[count])
+    count += paragraph.lines.size
+  }
+
+  starts
+}
+
+// Every line that isn't a gap is in one paragraph.
+fn is_gap(text: Str, depth: Size) -> Bool { text.is_empty() or (depth == 0 and is_elision(text)) }
+
 // That's the quotation below an objection that introduces one, and otherwise the one above it.
 fn quotation_beside(all: [Paragraph], at: Size) -> List<Text> {
   if all[at].introduces() and all.get(at + 1) is some(below) and below.depth > all[at].depth {
@@ -110,20 +131,28 @@ fn split(lines: [quoting.Line], tags: Tags) -> List<Paragraph> {
   var item_depth = 0
   for at, line in lines {
     text = unicode.trim(line.text)
-    if text.is_empty() or (line.depth == 0 and is_elision(text)) {
+    if is_gap(text, line.depth) {
       is_after_blank = true
       continue
     }
 
     depth = if is_pasted and not is_after_blank { max(line.depth, 1) } else { line.depth }
     next = lines.get(at + 1)?.text else ""
-    role: Role = if line.begins_header { :header } else { role_of(text, next, tags) }
+    role: Role = if line.has_implied_tag {
+      :tagged(Tag { kind: :objection, is_implied: true })
+    } else if line.begins_header {
+      :header
+    } else {
+      role_of(text, next, tags)
+    }
+
     if line.depth != item_depth { item = none }
     is_later_item =
       item is some(earlier) and lists.marker(line.text) is some(marker) and marker.follows(earlier)
     if edit found.last() is some(last)
         and last.depth == depth
         and not is_later_item
+        and not line.has_implied_tag
         and (line.is_spilled or continues(last, role, line.text, is_after_blank)) {
       last.lines.push(text)
     } else {
@@ -191,7 +220,8 @@ fn continues(last: Paragraph, role: Role, line: Str, is_after_blank: Bool) -> Bo
     :prose => not courtesy.is_postscript(line)
     :tagged(tag) => last.is_point() and may_be_wrapped(previous, line) and match tag.kind {
       // In doubt, an objection is counted and a withdrawal isn't.
-      :objection => last.role is :prose and previous[previous.size - 1].is_letter()
+      :objection =>
+        (last.role is :prose or last.has_implied_tag()) and previous[previous.size - 1].is_letter()
       :withdrawal =>
         previous.trim_end_chars(closers).bytes.last() is not some('.' | '?' | '!' | ':')
     }

@@ -36,13 +36,15 @@ fn Debate.goes_on_from(self, place: Place, quoted: quoting.Line, line: Str) -> B
     or not @sources.matches_anywhere(joined).is_empty()
 }
 
-fn Debate.mark_copies(edit self, place: Place, edit paragraphs: [Paragraph]) {
+// Returns a note on each repeat.
+fn Debate.mark_copies(self, place: Place, edit paragraphs: [Paragraph]) -> List<Note> {
+  var notes = List<Note>()
   parent = place.threads.present_parent(place.node)
   for at in 0..paragraphs.size {
-    if paragraphs[at].depth > 0 { continue }
+    if paragraphs[at].depth > 0 or paragraphs[at].is_ruled { continue }
     paragraphs[at].repeats = @objections_repeated(paragraphs[at])
     if not paragraphs[at].repeats.is_empty() {
-      @notes.push(Note { mail: place.mail, doubt: :repeated, text: paragraphs[at].text() })
+      notes.push(Note { mail: place.mail, doubt: :repeated, text: paragraphs[at].text() })
       paragraphs[at].depth = 1
     } else if parent is some(node) and @is_from(node, paragraphs[..at].last(), paragraphs[at]) {
       paragraphs[at].depth = 1
@@ -57,6 +59,8 @@ fn Debate.mark_copies(edit self, place: Place, edit paragraphs: [Paragraph]) {
       paragraph.depth = objection_depth
     }
   }
+
+  notes
 }
 
 fn Debate.objections_repeated(self, paragraph: Paragraph) -> List<Size> {

@@ -1,5 +1,5 @@
 // Follows each objection through the messages.
-part copies, ruled_answers, subject_tags, withdrawals
+part copies, ruled_answers, ruled_objections, subject_tags, withdrawals
 
 import unicode
 import ./body { Paragraph }
@@ -9,6 +9,7 @@ import ./mail { Mail, Person }
 import ./objection { Act, Deed, Objection, Obstacle }
 import ./passages { Passage, Topic }
 import ./people { People }
+import ./phrase { Phrase }
 import ./quoting
 import ./repeats { Originals }
 import ./replies
@@ -41,6 +42,7 @@ pub type Debate {
   labels: Set<(Text, Words)> = Set(),  // each author's address, with each of their labels
   originals: Originals = Originals(),  // the objections, to find their repeats by
   refusals: Map<Size, Refusals> = Map(),  // by objection
+  ambiguous: Set<Pick> = Set(),  // ruled objections whose words are in several paragraphs
   sources: Sources = Sources(),
 }
 
@@ -114,9 +116,11 @@ fn Debate.read_message(edit self, place: Place, tags: Tags) {
   mail = place.threads.mails[place.mail]
   var lines = quoting.lines(mail.text)
   @mark_spills(place, edit lines, tags)
+  @imply_tags(place, edit lines, tags)
   var paragraphs = body.paragraphs(lines, mail.sender.name, tags)
   @apply_subject_tags(place, edit paragraphs, tags)
-  @mark_copies(place, edit paragraphs)
+  mark_ruled(place, edit paragraphs)
+  @notes.append(@mark_copies(place, edit paragraphs))
   all = turns.of_message(paragraphs, place.node, place.threads, @sources)
   @read_turns(place, all, @parent_of(place, all), tags)
   @note_uncounted_tags(place, all, tags)
@@ -204,6 +208,7 @@ fn Debate.note_uncounted_tags(edit self, place: Place, all: [Turn], tags: Tags) 
     }
 
     for paragraph in turn.own {
+      if paragraph.is_ruled { continue }
       has_counted = paragraph.role is :tagged(_) and tags.count_in(paragraph.lines[0]) > 0
       if tags.count_in(paragraph.text()) > (if has_counted { 1 } else { 0 }) {
         @notes.push(Note { mail: place.mail, doubt: :stray_tag, text: paragraph.text() })

@@ -168,6 +168,22 @@ test "a bad file of rulings stops the run" with scenarios {
   })
 }
 
+test "a ruled objection is compared with the drafts by the quotation above it" with scenarios {
+  with_tool(() => {
+    write_file(
+      "one.eml",
+      "Message-ID: <1@x>\nFrom: ann@x\nDate: 5 Mar 2026 09:00 +0000\n\n> Wait 5 seconds.\n\nToo soon.",
+    )
+    write_file("d/drafts.csv", "draft,published,file\nv1,2026-03-01,1.txt\nv2,2026-03-09,2.txt\n")
+    write_file("d/1.txt", "1. Timers\n\nWait 5 seconds.")
+    write_file("d/2.txt", "1. Timers\n\nWait 9 seconds.")
+    write_file("r.txt", `<1@x> "too soon" is an objection`)
+    expect run_command("one.eml --drafts d --rulings r.txt").stdout.contains(
+      "SINCE CHANGED ==\n\nO1  unanswered\n  It's against v1.\n  The text at \"Wait 5 seconds.\" changed"
+    )
+  })
+}
+
 const example_list: [u8] = embed "../example/list.mbox"
 const example_drafts: [u8] = embed "../example/drafts/drafts.csv"
 const example_02: [u8] = embed "../example/drafts/widgets-02.txt"

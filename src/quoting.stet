@@ -5,7 +5,14 @@ import ./copied_header
 // `depth` is 0 for the sender's own words, 1 for a quotation, 2 for a quotation in that, and so on.
 // `begins_header` says that an earlier message is copied from here on, as Outlook does it.
 // `is_spilled` says that it's the end of the quoted line above, and has no marks of its own.
-pub data Line { depth: Size, text: Str, begins_header: Bool = false, is_spilled: Bool = false }
+// `has_implied_tag` says that the chair has ruled that an objection begins here.
+pub data Line {
+  depth: Size,
+  text: Str,
+  begins_header: Bool = false,
+  is_spilled: Bool = false,
+  has_implied_tag: Bool = false,
+}
 
 pub fn lines(body: Str) -> List<Line> {
   marked = body.lines().map(line => strip_marks(line))

@@ -145,6 +145,7 @@ fn ruling_lines(ruling: Ruling, debate: Debate, notes: [List<Text>]) -> List<Tex
       verb = if is_answer { "is" } else { "is not" }
       "{objection_name(debate.picked[pick])} {verb} answered by {mail_name(reply)}"
     }
+    :objection(pick) => "{objection_name(debate.picked[pick])} is an objection"
     :same_person(one, other) => "{one.written} is the same person as {other.written}"
     :checked(index) => "{mail_name(index)} is checked"
   }
@@ -200,7 +201,8 @@ table doubt_text(doubt: Doubt) -> Str {
 fn course_lines(threads: Threads, entry: Entry, published: [Draft]) -> List<Text> {
   raised = entry.raised
   var lines: List<Text> = ["", "{entry.name}  {status_text(raised)}"]
-  lines.push("  {heading(threads, raised.mail)}  raised it")
+  how = if raised.paragraph.is_ruled { ", by ruling" } else { "" }
+  lines.push("  {heading(threads, raised.mail)}  raised it{how}")
   lines.append(excerpt(raised.paragraph.text()))
   for event in raised.course {
     lines.push("  {heading(threads, event.mail)}  {event_text(event)}")

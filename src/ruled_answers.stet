@@ -6,6 +6,12 @@ part of debate
 pub fn follow_rulings(threads: Threads, tags: Tags, given: Rulings) -> Debate {
   var debate = follow(threads, tags, given)
   nodes = threads.nodes_by_mail()
+
+  // These come first, since a ruling on an answer may only be wrong because one of them is.
+  for ruling in given.all {
+    if ruling.decision is :objection(pick) { debate.confirm_objection(pick, nodes, ruling) }
+  }
+
   var earlier = Map<(Size, Size), (Size, Bool)>()  // the line on each objection and reply
   for ruling in given.all {
     :answer(pick, reply, is_answer) = ruling.decision else continue
@@ -25,15 +31,15 @@ pub fn follow_rulings(threads: Threads, tags: Tags, given: Rulings) -> Debate {
 // Returns the objection that a ruling's words pick out, and keeps it for the report.
 // `nodes` has each message's node.
 fn Debate.pick_objection(edit self, pick: Pick, nodes: [Size], ruling: Ruling) -> Size {
-  found = @objections_of(nodes[pick.mail])
-    .filter(index => pick.words.is_in(@objections[index].paragraph.lines))
-  [index] = found else {
-    how_many = if found.is_empty() { "none" } else { "more than one" }
-    fail ruling.problem("\"{pick.words.written}\" is in {how_many} of that message's objections")
-  }
-
+  found = @objections_with(pick, nodes)
+  [index] = found else fail ruling.misses(pick, found.size > 1, "that message's objections")
   @picked[pick] = index
   index
+}
+
+fn Debate.objections_with(self, pick: Pick, nodes: [Size]) -> List<Size> {
+  @objections_of(nodes[pick.mail])
+    .filter(index => pick.words.is_in(@objections[index].paragraph.lines))
 }
 
 // Rules on whether the message at `place` answers an objection, or returns why that can't be done.

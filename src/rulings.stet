@@ -13,25 +13,43 @@ pub data Named { address: Address, written: Text }
 // A message is given by its index in the archive.
 pub type Decision =
   | answer(Pick, reply: Size, is_answer: Bool)
+  | objection(Pick)
   | same_person(Named, Named)
   | checked(Size)
 
 // `line` is its number in the file. `reason` begins with its "because", or is empty.
 pub data Ruling { line: Size, decision: Decision, reason: Text }
 
-// `all` is in the file's order.
-pub type Rulings { pub readonly all: List<Ruling>, pub readonly people: People }
+pub type Rulings {
+  pub readonly all: List<Ruling>,  // in the file's order
+  pub readonly people: People,
+  objections: Map<Size, List<Phrase>>,  // by message
+}
 
-pub fn Rulings.new() -> Rulings { Rulings { all: [], people: People() } }
+pub fn Rulings.new() -> Rulings { Rulings { all: [], people: People(), objections: Map() } }
 
 fn Rulings.add(edit self, take ruling: Ruling) {
-  if ruling.decision is :same_person(one, other) { @people.join(one.address, other.address) }
+  match ruling.decision {
+    :objection(pick) => @objections.get_or_insert(pick.mail, []).push(pick.words)
+    :same_person(one, other) => @people.join(one.address, other.address)
+    :answer(_, _, _) | :checked(_) => {}
+  }
+
   @all.push(ruling)
 }
+
+// Returns the words of a message that are ruled to be objections.
+pub fn Rulings.objections_in(self, mail: Size) -> List<Phrase> { @objections.get(mail) else [] }
 
 pub data BadRuling { line: Size, message: Text }
 
 pub fn Ruling.problem(self, message: Str) -> BadRuling { BadRuling { line: @line, message } }
+
+// The problem with words that aren't in just one of `places`.
+pub fn Ruling.misses(self, pick: Pick, is_ambiguous: Bool, places: Str) -> BadRuling {
+  how_many = if is_ambiguous { "more than one" } else { "none" }
+  @problem("\"{pick.words.written}\" is in {how_many} of {places}")
+}
 
 pub fn parse(text: Str, mails: [Mail]) -> Rulings {
   var rulings = Rulings(), reader = Reader(mails)
@@ -85,6 +103,11 @@ fn Reader.ruling(self, line: Str) -> Ruling? {
 
 // Reads what follows the quoted `words`.
 fn Reader.ruling_on(self, id: Str, words: Str, rest: Str) -> Ruling? {
+  if after(rest, "is an objection") is some(end) {
+    reason = try reason_in(end)
+    return Ruling { line: @line, decision: :objection(@pick(id, words)), reason }
+  }
+
   answered = after(rest, "is answered by")
   (reply, reason) = try name_and_reason(try (answered else after(rest, "is not answered by")))
   decision: Decision = :answer(@pick(id, words), @mail(reply), answered is not none)

@@ -52,6 +52,8 @@ test "a line in none of the forms is refused" {
     `<1> "timer" is answered by`,
     `<1> "timer" is answered by <1> and <2>`,
     `<1> "timer" is checked`,
+    `<1> "timer" is an objection too`,
+    "<1> is an objection",
   )
   expect ruled_report([email(1, :ann, [], timer)], "# First\n\n{line}") == "3: this isn't a ruling"
 }

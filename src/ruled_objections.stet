@@ -1,0 +1,54 @@
+// Finds the paragraphs that the chair has ruled to be objections.
+part of debate
+
+// Marks the lines at which a ruled objection needs a tag. The message is then split as if they had
+// one, since a tag changes where paragraphs end.
+fn Debate.imply_tags(edit self, place: Place, edit lines: [quoting.Line], tags: Tags) {
+  phrases = place.given.objections_in(place.mail)
+  if phrases.is_empty() { return }
+
+  var paragraphs = body.paragraphs(lines, place.sender().name, tags)
+  in_points =
+    phrases.map(phrase => paragraphs.any(point => point.is_point() and has_own(point, phrase)))
+  mark_ruled(place, edit paragraphs)
+  _ = @mark_copies(place, edit paragraphs)
+  starts = body.first_lines(paragraphs, lines)
+  for number, phrase in phrases {
+    var found = List<Size>()
+    for at, paragraph in paragraphs {
+      // A signature that happens to have the words mustn't spoil a ruling, or take it over.
+      is_eligible =
+        paragraph.is_point() or not (in_points[number] or paragraph.role is :attribution)
+      if is_eligible and has_own(paragraph, phrase) { found.push(at) }
+    }
+
+    if found.size > 1 { @ambiguous.add(Pick { mail: place.mail, words: phrase }) }
+    if found is [at] and not paragraphs[at].has_tag(:objection) {
+      lines[starts[at]].has_implied_tag = true
+    }
+  }
+}
+
+fn has_own(paragraph: Paragraph, phrase: Phrase) -> Bool {
+  paragraph.depth == 0 and phrase.is_in(paragraph.lines)
+}
+
+// Marks the tagged paragraphs that rulings name, which are then never taken for repeats.
+fn mark_ruled(place: Place, edit paragraphs: [Paragraph]) {
+  for phrase in place.given.objections_in(place.mail) {
+    for edit paragraph in paragraphs {
+      if paragraph.has_tag(:objection) and has_own(paragraph, phrase) { paragraph.is_ruled = true }
+    }
+  }
+}
+
+// Fails unless a ruling that some words are an objection has made them just one.
+fn Debate.confirm_objection(edit self, pick: Pick, nodes: [Size], ruling: Ruling) {
+  found = @objections_with(pick, nodes)
+  is_ambiguous = @ambiguous.has(pick) or found.size > 1
+  if is_ambiguous or found.is_empty() {
+    fail ruling.misses(pick, is_ambiguous, "the sender's own paragraphs")
+  }
+
+  @picked[pick] = found[0]
+}

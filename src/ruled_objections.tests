@@ -1,0 +1,105 @@
+import ./hearings { cipher, courses, ruled_report, ruled_section, timer }
+import ./samples { email }
+
+const privacy = "Anyone can track a widget by its serial number."
+const serial = `<1> "serial number" is an objection`
+
+fn not_found(words: Str, how_many: Str) -> Text {
+  "1: \"{words}\" is in {how_many} of the sender's own paragraphs"
+}
+
+test "a ruled objection is numbered, answered and withdrawn as a tagged one is" {
+  mails = [
+    email(1, :dee, [], "Hi all,\n{privacy}\n\n{timer}\n\nDee"),
+    email(2, :bob, [1], "> {privacy}\n\nWe'll hash it."),
+    email(3, :dee, [2], "[WITHDRAW]"),
+  ]
+  expect ruled_section(mails, serial, "RULINGS") == "O1 is an objection"
+  expect courses(mails, serial) == """
+    O1 withdrawn
+    M1 raised it, by ruling
+    | {privacy}
+    M2 answered it
+    | We'll hash it.
+    M3 withdrew it
+    | [WITHDRAW]
+    O2 unanswered
+    M1 raised it
+    | {timer}
+    M2 replied to the email, but not to this point
+    """
+}
+
+test "an answer can be ruled on above the ruling that makes its objection" {
+  mails = [email(1, :dee, [], privacy), email(2, :bob, [], "We'll hash it.")]
+  expect ruled_section(mails, "<1> \"track\" is answered by <2>\n{serial}", "RULINGS")
+    == "O1 is answered by M2\n\nO1 is an objection"
+}
+
+test "a ruling on a tagged objection only confirms it" {
+  mails = [
+    email(1, :ann, [], "[OBJECTION a] Too slow.\n\n{cipher}"),
+    email(2, :ann, [], "[WITHDRAW a]"),
+  ]
+  expect courses(mails, "<1> \"slow\" is an objection\n<1> \"too\" is an objection")
+    == courses(mails, "")
+      .replace("raised it\n| [OBJECTION a]", "raised it, by ruling\n| [OBJECTION a]")
+}
+
+test "a ruled repeat is raised, and only its own note goes" {
+  mails = [email(1, :ann, [], "{timer}\n\n{cipher}"), email(2, :bob, [], "{timer}\n\n{cipher}")]
+  file = `<2> "cipher" is an objection`
+  expect courses(mails, file).ends_with("O3 unanswered\nM2 raised it, by ruling\n| {cipher}")
+  expect ruled_section(mails, file, "TO CHECK BY HAND").ends_with(
+    "<bob>\n  This repeats an earlier objection, so it was taken as a quotation.\n    | {timer}"
+  )
+}
+
+test "an uncounted tag's note goes, and a tag that was wrapped raises nothing more" {
+  text = "The serial number lets anyone track a widget, so please take this as an\n[OBJECTION] too."
+  mails = [email(1, :dee, [], text)]
+  expect ruled_section(mails, "", "TO CHECK BY HAND") != "None."
+  expect ruled_section(mails, serial, "TO CHECK BY HAND") == "None."
+  expect ruled_report(mails, serial).starts_with("1 objection in")
+}
+
+test "no quotation but an unmarked repeat can be ruled an objection" {
+  text = each(
+    "> {privacy}",
+    "> [OBJECTION] {privacy}",
+    "Dee wrote:\n{privacy}",
+    "On the serial number, Dee wrote:\n> Hello",
+    "From: Dee\nSent: Monday\n\n{privacy}",
+    "> Anyone can track a widget by its\nserial number.",
+    "{privacy}\n\nI wonder.",
+    "1. {timer}\n2. It has a serial number.",
+  )
+  mails = [email(0, :dee, [], "{privacy}\n\n{timer}"), email(1, :bob, [0], text)]
+  expect ruled_report(mails, serial) == not_found("serial number", "none")
+}
+
+test "the words have to be in just one paragraph, not counting quotations" {
+  other = each("Drop the serial number.", "[OBJECTION] Drop the serial number.")
+  expect ruled_report([email(1, :dee, [], "{privacy}\n\n{other}")], serial)
+    == not_found("serial number", "more than one")
+  expect courses([email(1, :dee, [], "{privacy}\n\n> {other}")], serial).ends_with("| {privacy}")
+}
+
+test "a ruling stops the run once added mail shows that its paragraph was pasted" {
+  reply = email(1, :bob, [0], "{privacy}\n\nRegards,\nSerial Number Corp")
+  expect courses([reply], serial) == "O1 unanswered\nM1 raised it, by ruling\n| {privacy}"
+  expect ruled_report([email(0, :dee, [], privacy), reply], serial)
+    == not_found("serial number", "none")
+}
+
+test "words that were taken for a sign-off can be ruled an objection" {
+  expect courses([email(1, :dee, [], "Thanks,\n\n{privacy}\n\nDee")], serial)
+    == "O1 unanswered\nM1 raised it, by ruling\n| {privacy}"
+}
+
+test "a ruled objection that ends in a colon takes in the next paragraph" {
+  expect courses(
+    [email(1, :dee, [], "\n[...]\nOn the serial number:\n\nDrop it.\n\nA typo.")],
+    serial,
+  ).ends_with("by ruling\n| On the serial number: Drop it.")
+}
