@@ -89,18 +89,18 @@ pub fn paragraphs(lines: [quoting.Line], sender_name: Str, tags: Tags) -> List<P
   found
 }
 
-// Returns where each of a whole message's paragraphs begins, as an index into its `lines`.
-pub fn first_lines(all: [Paragraph], lines: [quoting.Line]) -> List<Size> {
+// Returns the lines of each of a whole message's paragraphs, as indexes into its `lines`.
+pub fn line_indexes(all: [Paragraph], lines: [quoting.Line]) -> List<List<Size>> {
   kept = List<Size>
     .filled_by(lines.size, at => at)
     .filter(at => not is_gap(unicode.trim(lines[at].text), lines[at].depth))
-  var starts = List<Size>(), count = 0
+  var found = List<List<Size>>(), start = 0
   for paragraph in all {
-    starts.push(kept[count])
-    count += paragraph.lines.size
+    found.push(kept[start..][..paragraph.lines.size])
+    start += paragraph.lines.size
   }
 
-  starts
+  found
 }
 
 // Every line that isn't a gap is in one paragraph.
@@ -179,10 +179,12 @@ fn split(lines: [quoting.Line], tags: Tags) -> List<Paragraph> {
   found
 }
 
-// Returns the item that the text is in once `paragraph` has begun, with `line`.
+// Returns the item that the text is in once `paragraph` has begun, with `line`. With no tag after
+// it, a bare marker is likelier to begin a sentence, as in "30 seconds is too long".
 fn latest_item(item: lists.Marker?, paragraph: Paragraph, line: Str) -> lists.Marker? {
   if (paragraph.is_later_item or paragraph.has_tag(:objection))
-      and lists.marker(line) is some(marker) {
+      and lists.marker(line) is some(marker)
+      and (paragraph.is_later_item or not (marker.is_bare and paragraph.has_implied_tag())) {
     return marker
   }
 

@@ -59,6 +59,19 @@ pub fn indent(line: Str) -> Size {
   columns
 }
 
+// Returns the lines that begin the items of the outermost list, if there are several.
+pub fn item_starts(lines: [Str]) -> List<Size> {
+  var starts = List<Size>(), latest: Marker? = none
+  for at, line in lines {
+    next = marker(line) else continue
+    if next.is_bare or (latest is some(earlier) and not next.follows(earlier)) { continue }
+    starts.push(at)
+    latest = next
+  }
+
+  if starts.size > 1 { starts } else { [] }
+}
+
 // Whether this begins a later item of the list that `earlier` is in, or of a list around that one.
 pub fn Marker.follows(self, earlier: Marker) -> Bool {
   (earlier.is_bare or not @is_bare)

@@ -12,21 +12,37 @@ fn Debate.imply_tags(edit self, place: Place, edit lines: [quoting.Line], tags: 
     phrases.map(phrase => paragraphs.any(point => point.is_point() and has_own(point, phrase)))
   mark_ruled(place, edit paragraphs)
   _ = @mark_copies(place, edit paragraphs)
-  starts = body.first_lines(paragraphs, lines)
+  indexes = body.line_indexes(paragraphs, lines)
   for number, phrase in phrases {
-    var found = List<Size>()
+    var found = List<(Size, Size)>()  // each paragraph that has the words, and where a tag would go
     for at, paragraph in paragraphs {
       // A signature that happens to have the words mustn't spoil a ruling, or take it over.
       is_eligible =
         paragraph.is_point() or not (in_points[number] or paragraph.role is :attribution)
-      if is_eligible and has_own(paragraph, phrase) { found.push(at) }
+      if not is_eligible or not has_own(paragraph, phrase) { continue }
+      items = lists.item_starts(indexes[at].map(index => lines[index].text))
+      found += starts_of(phrase, paragraph, items).map(start => (at, indexes[at][start]))
     }
 
     if found.size > 1 { @ambiguous.add(Pick { mail: place.mail, words: phrase }) }
-    if found is [at] and not paragraphs[at].has_tag(:objection) {
-      lines[starts[at]].has_implied_tag = true
+    if found is [(at, line)] and not paragraphs[at].has_tag(:objection) {
+      lines[line].has_implied_tag = true
     }
   }
+}
+
+// Returns the lines of a paragraph at which an objection with `phrase` may begin. A list's `items`
+// are separate points, or a reply to one would answer another.
+fn starts_of(phrase: Phrase, paragraph: Paragraph, items: [Size]) -> List<Size> {
+  all = paragraph.lines
+  first = items.first() else return [0]
+  if paragraph.has_tag(:objection) or phrase.is_in(all[..first]) { return [0] }
+  var found = List<Size>()
+  for at, start in items {
+    if phrase.is_in(all[start..items.get(at + 1) else all.size]) { found.push(start) }
+  }
+
+  if found.is_empty() { [0] } else { found }
 }
 
 fn has_own(paragraph: Paragraph, phrase: Phrase) -> Bool {

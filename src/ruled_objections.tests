@@ -1,5 +1,5 @@
 import ./hearings { cipher, courses, ruled_report, ruled_section, timer }
-import ./samples { email }
+import ./samples { email, quote }
 
 const privacy = "Anyone can track a widget by its serial number."
 const serial = `<1> "serial number" is an objection`
@@ -102,4 +102,49 @@ test "a ruled objection that ends in a colon takes in the next paragraph" {
     [email(1, :dee, [], "\n[...]\nOn the serial number:\n\nDrop it.\n\nA typo.")],
     serial,
   ).ends_with("by ruling\n| On the serial number: Drop it.")
+}
+
+test "a ruled item of a list is an objection by itself, with or without blank lines" {
+  items = [
+    "1. The title has a typo.",
+    "2. {privacy}\n   - It's unique.\n   - It's sent.",
+    "3. The logo is blurred.",
+  ]
+  (quoted, act) = each(
+    (0, "replied to the email, but not to this point"),
+    (1, "answered it\n| Fixed."),
+    (2, "may have answered it\n| Fixed."),
+  )
+  mails = [
+    email(1, :dee, [], each("", "My comments\n") + items.join(each("\n", "\n\n"))),
+    email(2, :bob, [1], "{quote(items[quoted])}\n\nFixed."),
+  ]
+  told = courses(mails, "<1> \"{each("serial", "unique")}\" is an objection")
+  expect told.cut_text("by ruling\n").1 is some(rest)
+    and rest.starts_with("| 2. {privacy} - It's unique. - It's sent.\nM2 ")
+  expect told.ends_with(act)
+}
+
+test "the words have to be in just one item, unless they're above the list" {
+  mails = [email(1, :dee, [], "I have two reasons\n- The first reason.\n- The second reason.")]
+  expect ruled_report(mails, `<1> "reason" is an objection`) == not_found("reason", "more than one")
+  expect courses(mails, `<1> "two" is an objection`)
+    .ends_with("| I have two reasons - The first reason. - The second reason.")
+  expect courses(mails, "<1> \"second\" is an objection\n<1> \"first\" is an objection")
+      .count("raised it, by ruling\n| - The")
+    == 2
+}
+
+test "a number that begins a line doesn't make a list" {
+  text = each("30 seconds is short, and\n60 is enough.", "It's wrong in Section\n2. Now is enough.")
+  expect courses(
+    [email(1, :dee, [], text)],
+    "<1> \"{each("enough", text.first_bytes(10))}\" is an objection",
+  ).ends_with("by ruling\n| {text.replace("\n", " ")}")
+}
+
+test "the items after a ruled repeat are the sender's own" {
+  mails = [email(0, :ann, [], timer), email(1, :dee, [], "1. {timer}\n2. {privacy}")]
+  expect ruled_section(mails, "{serial}\n<1> \"timer\" is an objection", "RULINGS")
+    == "O3 is an objection\n\nO2 is an objection"
 }
