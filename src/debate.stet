@@ -118,7 +118,7 @@ fn Debate.read_message(edit self, place: Place, tags: Tags) {
   @mark_spills(place, edit lines, tags)
   @imply_tags(place, edit lines, tags)
   var paragraphs = body.paragraphs(lines, mail.sender.name, tags)
-  @apply_subject_tags(place, edit paragraphs, tags)
+  @notes.append(apply_subject_tags(place, edit paragraphs, tags))
   mark_ruled(place, edit paragraphs)
   @notes.append(@mark_copies(place, edit paragraphs))
   all = turns.of_message(paragraphs, place.node, place.threads, @sources)

@@ -8,26 +8,29 @@ fn Debate.imply_tags(edit self, place: Place, edit lines: [quoting.Line], tags: 
   if phrases.is_empty() { return }
 
   var paragraphs = body.paragraphs(lines, place.sender().name, tags)
-  in_points =
-    phrases.map(phrase => paragraphs.any(point => point.is_point() and has_own(point, phrase)))
+  var with_subject = copy paragraphs
+  _ = apply_subject_tags(place, edit with_subject, tags)
   mark_ruled(place, edit paragraphs)
   _ = @mark_copies(place, edit paragraphs)
   indexes = body.line_indexes(paragraphs, lines)
-  for number, phrase in phrases {
+  for phrase in phrases {
+    // A signature that happens to have the words mustn't spoil a ruling, or take it over.
+    is_in_point = with_subject.any(point => point.is_point() and has_own(point, phrase))
     var found = List<(Size, Size)>()  // each paragraph that has the words, and where a tag would go
     for at, paragraph in paragraphs {
-      // A signature that happens to have the words mustn't spoil a ruling, or take it over.
-      is_eligible =
-        paragraph.is_point() or not (in_points[number] or paragraph.role is :attribution)
+      is_eligible = paragraph.is_point() or not (is_in_point or paragraph.role is :attribution)
       if not is_eligible or not has_own(paragraph, phrase) { continue }
       items = lists.item_starts(indexes[at].map(index => lines[index].text))
       found += starts_of(phrase, paragraph, items).map(start => (at, indexes[at][start]))
     }
 
     if found.size > 1 { @ambiguous.add(Pick { mail: place.mail, words: phrase }) }
-    if found is [(at, line)] and not paragraphs[at].has_tag(:objection) {
-      lines[line].has_implied_tag = true
-    }
+    [(at, line)] = found else continue
+
+    // The subject's tag stands for a tag on the only paragraph.
+    is_tagged = paragraphs[at].has_tag(:objection)
+      or with_subject.any(whole => whole.gathered == [paragraphs[at].words()])
+    if not is_tagged { lines[line].has_implied_tag = true }
   }
 }
 

@@ -1,5 +1,6 @@
 import ./hearings { cipher, courses, ruled_report, ruled_section, timer }
-import ./samples { email, quote }
+import ./mail { Mail }
+import ./samples { Member, email, quote }
 
 const privacy = "Anyone can track a widget by its serial number."
 const serial = `<1> "serial number" is an objection`
@@ -147,4 +148,45 @@ test "the items after a ruled repeat are the sender's own" {
   mails = [email(0, :ann, [], timer), email(1, :dee, [], "1. {timer}\n2. {privacy}")]
   expect ruled_section(mails, "{serial}\n<1> \"timer\" is an objection", "RULINGS")
     == "O3 is an objection\n\nO2 is an objection"
+}
+
+fn titled(number: Int, sender: Member, replies_to: [Int], subject: Str, text: Str) -> Mail {
+  Mail { ..email(number, sender, replies_to, text), subject }
+}
+
+test "a ruling on the subject or the only paragraph of a tagged email confirms it" {
+  (words, rest) = each(("serial number", ""), ("privacy", "\n\nA typo.\n\n-- \nPrivacy Corp"))
+  mails = [
+    titled(1, :dee, [], "[OBJECTION a] Privacy", privacy + rest),
+    email(2, :dee, [], "[WITHDRAW a]"),
+  ]
+  expect courses(mails, "<1> \"{words}\" is an objection")
+    == courses(mails, "").replace("raised it", "raised it, by ruling")
+}
+
+test "a ruling on one of a tagged email's paragraphs says which is the objection" {
+  mails = [titled(1, :dee, [], "[OBJECTION] Privacy", "A typo.\n\n{privacy}")]
+  expect courses(mails, serial) == "O1 unanswered\nM1 raised it, by ruling\n| {privacy}"
+}
+
+test "a tagged email that's a repeat can be ruled an objection, even with no text" {
+  (text, words) = each(("", "privacy"), (privacy, "serial number"))
+  mails = [
+    titled(0, :ann, [], "[OBJECTION] Privacy", text),
+    titled(1, :dee, [], "[OBJECTION] Privacy", text),
+  ]
+  file = "<1> \"{words}\" is an objection"
+  expect courses(mails, file)
+    .ends_with("M2 raised it, by ruling\n| [OBJECTION] Privacy {text}".trim())
+  expect ruled_section(mails, file, "TO CHECK BY HAND") == "None."
+}
+
+test "the note on an inherited tag goes when a paragraph is ruled an objection" {
+  mails = [
+    titled(0, :ann, [], "[OBJECTION] Timer", "It's too short."),
+    titled(1, :dee, [0], "[OBJECTION] Timer and privacy", privacy),
+  ]
+  expect ruled_section(mails, "", "TO CHECK BY HAND") != "None."
+  expect ruled_section(mails, serial, "TO CHECK BY HAND") == "None."
+  expect courses(mails, serial).ends_with("M2 raised it, by ruling\n| {privacy}")
 }

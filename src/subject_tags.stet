@@ -2,12 +2,9 @@
 part of debate
 
 // A reply inherits its parent's subject, tags and all, and that's only a quotation.
-fn Debate.apply_subject_tags(
-  edit self,
-  place: Place,
-  edit paragraphs: List<Paragraph>,
-  tags: Tags,
-) {
+// Returns a note on each tag that may have been meant, but wasn't counted.
+fn apply_subject_tags(place: Place, edit paragraphs: List<Paragraph>, tags: Tags) -> List<Note> {
+  var notes = List<Note>()
   line = place.threads.mails[place.mail].subject
   subject = place.threads.subjects[place.mail]
   parent = if place.threads.present_parent(place.node) is some(node) {
@@ -23,7 +20,7 @@ fn Debate.apply_subject_tags(
 
   found = tags.in_subject(line)
   if found.is_empty() and tags.count_in(line) > tags.count_in(parent_line) {
-    @notes.push(Note { mail: place.mail, doubt: :stray_tag, text: line })
+    notes.push(Note { mail: place.mail, doubt: :stray_tag, text: line })
   }
 
   for tag in found {
@@ -41,7 +38,7 @@ fn Debate.apply_subject_tags(
     }
 
     if not is_own or (is_inherited and adds_to(line, parent_line)) {
-      @notes.push(Note { mail: place.mail, doubt: :tag_in_reply_subject, text: line })
+      notes.push(Note { mail: place.mail, doubt: :tag_in_reply_subject, text: line })
     } else if tag.kind is :objection {
       gather_objection(edit paragraphs, Paragraph { depth: 0, role: :tagged(tag), lines: [line] })
     } else {
@@ -50,6 +47,8 @@ fn Debate.apply_subject_tags(
       paragraphs.insert(0, Paragraph { depth: 0, role: :tagged(tag), lines: [text] })
     }
   }
+
+  notes
 }
 
 // Makes one objection of the subject and all of the sender's prose.
