@@ -37,12 +37,12 @@ fn Debate.goes_on_from(self, place: Place, quoted: quoting.Line, line: Str) -> B
 }
 
 // Returns a note on each repeat.
-fn Debate.mark_copies(self, place: Place, edit paragraphs: [Paragraph]) -> List<Note> {
+fn Debate.mark_copies(self, place: Place, edit paragraphs: [Paragraph], tags: Tags) -> List<Note> {
   var notes = List<Note>()
   parent = place.threads.present_parent(place.node)
   for at in 0..paragraphs.size {
     if paragraphs[at].depth > 0 or paragraphs[at].is_ruled { continue }
-    paragraphs[at].repeats = @objections_repeated(paragraphs[at])
+    paragraphs[at].repeats = @objections_repeated(paragraphs[at], tags)
     if not paragraphs[at].repeats.is_empty() {
       notes.push(Note { mail: place.mail, doubt: :repeated, text: paragraphs[at].text() })
       paragraphs[at].depth = 1
@@ -63,10 +63,12 @@ fn Debate.mark_copies(self, place: Place, edit paragraphs: [Paragraph]) -> List<
   notes
 }
 
-fn Debate.objections_repeated(self, paragraph: Paragraph) -> List<Size> {
+fn Debate.objections_repeated(self, paragraph: Paragraph, tags: Tags) -> List<Size> {
   if not paragraph.has_tag(:objection) { return [] }
-  @originals.like(paragraph)
-    .filter(index => repeats.is_repeat(paragraph, @objections[index].paragraph))
+  @originals.like(paragraph).filter(index => {
+    repeats.tagged_forms(@objections[index].paragraph, tags)
+      .any(form => repeats.is_repeat(paragraph, form))
+  })
 }
 
 // Whether `paragraph` was pasted from the message at `node`.

@@ -120,7 +120,7 @@ fn Debate.read_message(edit self, place: Place, tags: Tags) {
   var paragraphs = body.paragraphs(lines, mail.sender.name, tags)
   @notes.append(apply_subject_tags(place, edit paragraphs, tags))
   mark_ruled(place, edit paragraphs)
-  @notes.append(@mark_copies(place, edit paragraphs))
+  @notes.append(@mark_copies(place, edit paragraphs, tags))
   all = turns.of_message(paragraphs, place.node, place.threads, @sources)
   @read_turns(place, all, @parent_of(place, all), tags)
   @note_uncounted_tags(place, all, tags)
@@ -164,7 +164,7 @@ fn Debate.read_turns(edit self, place: Place, all: [Turn], parent: Parent, tags:
         or @gained_none(old self, :withdrawn)
 
       var topic: Topic = :other, is_doubtful = false
-      if @raise(place, paragraph) is some(raised) {
+      if @raise(place, paragraph, tags) is some(raised) {
         topic = :about(raised)
         latest = raised
       } else if paragraph.has_tag(:withdrawal) {
@@ -188,6 +188,7 @@ fn Debate.read_turns(edit self, place: Place, all: [Turn], parent: Parent, tags:
         is_aside: not paragraph.is_point(),
         is_objection: paragraph.has_tag(:objection),
         is_doubtful,
+        has_implied_tag: paragraph.has_implied_tag(),
       })
     }
   }
@@ -217,14 +218,14 @@ fn Debate.note_uncounted_tags(edit self, place: Place, all: [Turn], tags: Tags) 
   }
 }
 
-fn Debate.raise(edit self, place: Place, paragraph: Paragraph) -> Size? {
+fn Debate.raise(edit self, place: Place, paragraph: Paragraph, tags: Tags) -> Size? {
   claim @stays_credited(old self, place)
   claim @gained_none(old self, :answered) and @gained_none(old self, :withdrawn)
 
   @objections.push(try objection.raise(place.mail, place.sender(), paragraph))
   @raised_in.get_or_insert(place.node, []).push(@objections.size - 1)
   if paragraph.label() is some(label) { @labels.add((place.sender().address, Words.of(label))) }
-  @originals.add(@objections.size - 1, paragraph)
+  for form in repeats.tagged_forms(paragraph, tags) { @originals.add(@objections.size - 1, form) }
   @objections.size - 1
 }
 

@@ -1,5 +1,7 @@
 // Tells whether a tagged paragraph repeats an earlier one.
 import ./body { Paragraph }
+import ./lists
+import ./tags { Tags }
 import ./words { Words }
 
 // It takes this many words to call two texts the same if one goes on after the other ends.
@@ -12,6 +14,26 @@ pub fn is_repeat(paragraph: Paragraph, original: Paragraph) -> Bool {
       original.uncut is some(uncut) and uncut.starts_with(words) and words.contains(earlier)
     is_copy(words, earlier) or has_sign_off
   })
+}
+
+// Returns an objection as its repeats would have it. One that was only ruled may be given any tag.
+pub fn tagged_forms(objection: Paragraph, tags: Tags) -> List<Paragraph> {
+  if not objection.has_implied_tag() { return [objection] }
+  text = objection.wording()
+  sign_off = objection.uncut.map(uncut => uncut.text.trim_prefix(objection.words().text))
+  var forms = List<Paragraph>()
+  for name in tags.names_of(:objection) {
+    // A number that it begins with may be a list's, or part of its sentence.
+    for rest in Set.of([text[..], lists.without_marker(text)]) {
+      forms.push(Paragraph {
+        ..objection,
+        lines: ["{name} {rest}"],
+        uncut: sign_off.map(signed => Words.of("{name} {rest} {signed}")),
+      })
+    }
+  }
+
+  forms
 }
 
 fn is_copy(one: Words, another: Words) -> Bool {

@@ -11,7 +11,7 @@ fn Debate.imply_tags(edit self, place: Place, edit lines: [quoting.Line], tags: 
   var with_subject = copy paragraphs
   _ = apply_subject_tags(place, edit with_subject, tags)
   mark_ruled(place, edit paragraphs)
-  _ = @mark_copies(place, edit paragraphs)
+  _ = @mark_copies(place, edit paragraphs, tags)
   indexes = body.line_indexes(paragraphs, lines)
   for phrase in phrases {
     // A signature that happens to have the words mustn't spoil a ruling, or take it over.

@@ -190,3 +190,34 @@ test "the note on an inherited tag goes when a paragraph is ruled an objection" 
   expect ruled_section(mails, serial, "TO CHECK BY HAND") == "None."
   expect courses(mails, serial).ends_with("M2 raised it, by ruling\n| {privacy}")
 }
+
+test "pasting a ruled objection with a tag before it doesn't raise it again" {
+  (text, signed) = each((privacy, ""), ("Drop the serial number.", "\nDee"))
+  tag = each("[OBJECTION]", "3. Formal objection:")
+  mails = [
+    email(1, :dee, [], "{each("", "1. ", "a) ")}{text}{signed}"),
+    email(2, :bob, [], "{tag} {text}{signed}"),
+  ]
+  expect ruled_report(mails, serial).starts_with("1 objection in")
+  expect ruled_section(mails, serial, "TO CHECK BY HAND").contains("This repeats an earlier")
+}
+
+test "a repeat of a ruled objection may keep the number that it begins with" {
+  text = "16 bytes is too few for a serial number."
+  expect ruled_report([email(1, :dee, [], text), email(2, :bob, [], "[OBJECTION] {text}")], serial)
+    .starts_with("1 objection in")
+}
+
+test "a ruled objection is answered however its quotation is numbered" {
+  mails = [
+    email(1, :dee, [], "1. Typo.\n2. {privacy}"),
+    email(2, :bob, [1], "> {each("", "2. ", "7. ", "b) ")}{privacy}\n\nFixed."),
+  ]
+  expect courses(mails, serial).starts_with("O1 answered")
+}
+
+test "a reply below a ruled objection and a short item only may have answered it" {
+  list = each("1. Typo.\n2. {privacy}", "- {privacy}\n- Typo.")
+  mails = [email(1, :dee, [], list), email(2, :bob, [1], "{quote(list)}\n\nFixed.")]
+  expect courses(mails, serial).ends_with("M2 may have answered it\n| Fixed.")
+}

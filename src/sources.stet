@@ -22,6 +22,7 @@ pub data Source {
   is_aside: Bool,
   is_objection: Bool,
   is_doubtful: Bool = false,
+  has_implied_tag: Bool = false,
 }
 
 // The paragraphs of the messages so far. `by_run` only has those that have a topic.
@@ -31,6 +32,7 @@ pub type Sources {
   by_node: Map<Size, List<Size>>,
   by_run: Map<Text, List<Size>>,
   by_objection: Map<Size, Size>,
+  has_implied_tags: Bool = false,
 }
 
 // The message that's quoting. `attributions` are its lines such as "Ann wrote:".
@@ -44,6 +46,7 @@ pub fn Sources.add(edit self, take source: Source) {
   id = @all.size
   @by_node.get_or_insert(source.node, []).push(id)
   if source.is_objection and source.topic is :about(index) { @by_objection[index] = id }
+  if source.has_implied_tag { @has_implied_tags = true }
   if source.topic is not :other {
     for run in source.words.runs(min_words) {
       edit ids = @by_run.get_or_insert(run, [])
@@ -80,6 +83,14 @@ pub fn Sources.locate(self, threads: Threads, quoter: Quoter, quoted: Paragraph)
 
   if @find(threads, quoter, quoted, quoted.words()) is some(whole) { return whole }
 
+  // A ruled objection has no tag to show that its number doesn't count.
+  if @has_implied_tags
+      and @find(threads, quoter, quoted, Words.of(lists.without_marker(quoted.wording())))
+        is some(item)
+      and item.any(passage => @has_implied_tag(passage)) {
+    return item
+  }
+
   // The quoter may have cut words out, or run two paragraphs together.
   unknown = Passage {
     depth: quoted.depth,
@@ -88,7 +99,7 @@ pub fn Sources.locate(self, threads: Threads, quoter: Quoter, quoted: Paragraph)
     is_objection: quoted.has_tag(:objection),
   }
 
-  var found = List<Passage>()
+  var found = List<Passage>(), has_short_item_first = false
   for piece in body.between_elisions(quoted.wording()) {
     words = Words.of(piece)
 
@@ -98,10 +109,21 @@ pub fn Sources.locate(self, threads: Threads, quoter: Quoter, quoted: Paragraph)
           and found.last() is some(above)
           and not @is_part_of(above, words)) {
       found.append(@find(threads, quoter, quoted, words) else [unknown])
+    } else if found.is_empty() and lists.marker(piece) is not none {
+      has_short_item_first = true
     }
   }
 
+  // In a quoted list, no tag sets a ruled objection off from the items above it.
+  if has_short_item_first and found.any(passage => @has_implied_tag(passage)) {
+    found.insert(0, unknown)
+  }
+
   if found.is_empty() { [unknown] } else { found }
+}
+
+fn Sources.has_implied_tag(self, passage: Passage) -> Bool {
+  passage.quoted_objection() is some(index) and @all[@by_objection[index]].has_implied_tag
 }
 
 // Whether `words` are in the point that `passage` came from, and aren't a point of their own.

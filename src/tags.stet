@@ -45,6 +45,10 @@ pub fn Tags.ambiguous_name(self) -> Text? {
   @names.first_where(((name, kind)) => kind is :objection and @names.has((name, :withdrawal)))?.0
 }
 
+pub fn Tags.names_of(self, kind: Kind) -> List<Text> {
+  @names.filter(((_, its_kind)) => its_kind == kind).map(((name, _)) => name)
+}
+
 pub fn plain_name(name: Str) -> Text { name.trim_chars(name_edges).lower_ascii() }
 
 // Reads the tag that begins a line, or that follows its bullet or number.
