@@ -1,5 +1,6 @@
 // Reports with rulings, for the tests.
 import ./debate
+import ./drafts { Draft }
 import ./mail { Mail }
 import ./report
 import ./rulings
@@ -10,11 +11,11 @@ pub const timer = "[OBJECTION] The retry timer is far too short for a satellite 
 pub const cipher = "[OBJECTION] Nobody should use that cipher today, as it is broken."
 
 // Returns the report, or else the number of the line that was refused and what's wrong with it.
-pub fn ruled_report(mails: [Mail], file: Str) -> Text {
+pub fn ruled_report(mails: [Mail], file: Str, published: [Draft] = []) -> Text {
   built = threads.build(mails)
   given = rulings.parse(file, built.mails) catch bad { return refusal(bad) }
   found = debate.follow_rulings(built, Tags(), given) catch bad { return refusal(bad) }
-  report.write(built, found, [], given)
+  report.write(built, found, published, given)
 }
 
 fn refusal(bad: rulings.BadRuling) -> Text { "{bad.line}: {bad.message}" }

@@ -1,0 +1,433 @@
+// The chair's own cases of rulings, with their whole reports.
+import time
+import ./draft_text
+import ./drafts { Draft }
+import ./hearings { cipher, ruled_report, timer }
+import ./mail { Mail }
+
+const ann = "Ann Lee <ann@example.org>"
+const bob = "Bob Roy <bob@example.org>"
+const cy = "Cy Tanaka <cy@example.org>"
+const dee = "Dee Okafor <dee@example.org>"
+const pat = "Pat Chair <pat@example.org>"
+const lee = "A. Lee <lee@home.example>"
+
+const names = "[OBJECTION] Sixteen bytes is too few for the names of our products."
+
+const attached = """
+  --b
+  Content-Type: text/plain
+
+  My review is attached.
+  --b
+  Content-Type: text/plain
+  Content-Disposition: attachment; filename="review.txt"
+
+  It is ready.
+  --b--
+  """
+
+fn sent(number: Int, sender: Str, replies_to: [Int], subject: Str, text: Str) -> Mail {
+  references = replies_to.map(id => "<{id}@x>").join(" ")
+  kind = if text == attached { `multipart/mixed; boundary="b"` } else { "text/plain" }
+  mail.parse("""
+    Message-ID: <{number}@x>
+    References: {references}
+    From: {sender}
+    Date: {number + 1} Mar 2026 09:00:00 +0000
+    Subject: {subject}
+    Content-Type: {kind}
+
+    {text}
+    """)
+    else panic("that's mail")
+}
+
+fn draft(name: Str, published: time.Date, sends: Str) -> Draft {
+  text = "1.  Timers\n\n   A client retries after one second.\n\n2.  Privacy\n\n   A widget sends {sends}.\n"
+  Draft { name, published, text: draft_text.parse(text) }
+}
+
+test "two objections are ruled answered, one from another thread" {
+  mails = [
+    sent(
+      1,
+      ann,
+      [],
+      "Last call",
+      "[OBJECTION] The retry\ntimer is far too short for a satellite link.\n\n{cipher}\n\n{names}",
+    ),
+    sent(2, bob, [1], "Re: Last call", "Most of this is fixed in the next draft."),
+    sent(3, bob, [], "The next draft", "Names may now have 32 bytes."),
+    sent(4, ann, [1], "Re: Last call", "> {names}\n\nWe need at least 64."),
+  ]
+  file = """
+    # Last call
+
+    <1@x> "sixteen bytes" is answered by <3@x>
+    <1@x> "RETRY timer" is answered by <2@x> because it now says 30 seconds
+    """
+  expect ruled_report(mails, file) == """
+    3 objections in 4 messages: 1 unanswered, 2 answered, 0 withdrawn.
+
+    == UNANSWERED ==
+
+    O2  M1  2026-03-02  Ann Lee <ann@example.org>
+        | [OBJECTION] Nobody should use that cipher today, as it is broken.
+      There may be an answer in M2.
+
+    == RULINGS ==
+
+    O3 is answered by M3
+
+    O1 is answered by M2 because it now says 30 seconds
+
+    == TO CHECK BY HAND ==
+
+    None.
+
+    == COURSE OF EACH OBJECTION ==
+
+    O1  answered
+      M1  2026-03-02  Ann Lee <ann@example.org>  raised it
+        | [OBJECTION] The retry timer is far too short for a satellite link.
+      M2  2026-03-03  Bob Roy <bob@example.org>  answered it, by ruling
+        | Most of this is fixed in the next draft.
+
+    O2  unanswered
+      M1  2026-03-02  Ann Lee <ann@example.org>  raised it
+        | [OBJECTION] Nobody should use that cipher today, as it is broken.
+      M2  2026-03-03  Bob Roy <bob@example.org>  may have answered it
+        | Most of this is fixed in the next draft.
+
+    O3  answered, but its author had the last word
+      M1  2026-03-02  Ann Lee <ann@example.org>  raised it
+        | [OBJECTION] Sixteen bytes is too few for the names of our products.
+      M2  2026-03-03  Bob Roy <bob@example.org>  may have answered it
+        | Most of this is fixed in the next draft.
+      M3  2026-03-04  Bob Roy <bob@example.org>  answered it, by ruling
+      M4  2026-03-05  Ann Lee <ann@example.org>  followed it up
+        | We need at least 64.
+
+    == THREADS ==
+
+    Last call
+      M1  2026-03-02  Ann Lee <ann@example.org>  <1@x>
+        M2  2026-03-03  Bob Roy <bob@example.org>  <2@x>  re M1
+        M4  2026-03-05  Ann Lee <ann@example.org>  <4@x>  re M1
+
+    The next draft
+      M3  2026-03-04  Bob Roy <bob@example.org>  <3@x>
+
+    """
+}
+
+test "nudges and a question are ruled out" {
+  mails = [
+    sent(1, ann, [], "Last call", timer),
+    sent(2, pat, [1], "Re: Last call", "> {timer}\n\nEditors, please respond to this."),
+    sent(3, bob, [1], "Re: Last call", "> {timer}\n\nWhich satellites do you mean?"),
+    sent(4, cy, [], "Cipher", cipher),
+    sent(5, pat, [4], "Re: Cipher", "> {cipher}\n\nEditors, please respond to this."),
+    sent(6, bob, [4, 5], "Re: Cipher", "We'll drop it."),
+  ]
+  file = """
+    <1@x> "timer" is not answered by <2@x> because it only nudges
+    <1@x> "timer" is not answered by <3@x>
+    <4@x> "cipher" is not answered by <5@x>
+    """
+  expect ruled_report(mails, file) == """
+    2 objections in 6 messages: 1 unanswered, 1 answered, 0 withdrawn.
+
+    == UNANSWERED ==
+
+    O1  M1  2026-03-02  Ann Lee <ann@example.org>
+        | [OBJECTION] The retry timer is far too short for a satellite link.
+
+    == RULINGS ==
+
+    O1 is not answered by M2 because it only nudges
+
+    O1 is not answered by M3
+
+    O2 is not answered by M5
+
+    == TO CHECK BY HAND ==
+
+    None.
+
+    == COURSE OF EACH OBJECTION ==
+
+    O1  unanswered
+      M1  2026-03-02  Ann Lee <ann@example.org>  raised it
+        | [OBJECTION] The retry timer is far too short for a satellite link.
+      M2  2026-03-03  Pat Chair <pat@example.org>  didn't answer it, by ruling
+        | Editors, please respond to this.
+      M3  2026-03-04  Bob Roy <bob@example.org>  didn't answer it, by ruling
+        | Which satellites do you mean?
+
+    O2  answered
+      M4  2026-03-05  Cy Tanaka <cy@example.org>  raised it
+        | [OBJECTION] Nobody should use that cipher today, as it is broken.
+      M5  2026-03-06  Pat Chair <pat@example.org>  didn't answer it, by ruling
+        | Editors, please respond to this.
+      M6  2026-03-07  Bob Roy <bob@example.org>  answered it
+        | We'll drop it.
+
+    == THREADS ==
+
+    Last call
+      M1  2026-03-02  Ann Lee <ann@example.org>  <1@x>
+        M2  2026-03-03  Pat Chair <pat@example.org>  <2@x>  re M1
+        M3  2026-03-04  Bob Roy <bob@example.org>  <3@x>  re M1
+
+    Cipher
+      M4  2026-03-05  Cy Tanaka <cy@example.org>  <4@x>
+        M5  2026-03-06  Pat Chair <pat@example.org>  <5@x>  re M4
+          M6  2026-03-07  Bob Roy <bob@example.org>  <6@x>  re M5
+
+    """
+}
+
+test "an untagged objection is ruled one, and compared with the drafts" {
+  mails = [
+    sent(
+      1,
+      dee,
+      [],
+      "Last call",
+      "Section 2 lets anyone track a widget by its serial number.\n\nThe title page has a typo.",
+    ),
+    sent(2, ann, [], "Timer", "[OBJECTION] Section 1 makes the timer too short."),
+    sent(3, cy, [1], "Re: Last call", "> The title page has a typo.\n\nFixed."),
+    sent(
+      4,
+      bob,
+      [1],
+      "Re: Last call",
+      "> Section 2 lets anyone track a widget by its serial number.\n\nWe'll hash it.",
+    ),
+  ]
+  file = `<1@x> "serial number" is an objection`
+  published = [
+    draft("draft-w-02", time.Date { year: 2026, month: 2, day: 20 }, "its serial number"),
+    draft("draft-w-03", time.Date { year: 2026, month: 3, day: 10 }, "a hash of its serial number"),
+  ]
+  expect ruled_report(mails, file, published) == """
+    2 objections in 4 messages: 1 unanswered, 1 answered, 0 withdrawn.
+
+    == UNANSWERED ==
+
+    O2  M2  2026-03-03  Ann Lee <ann@example.org>
+        | [OBJECTION] Section 1 makes the timer too short.
+      It's against draft-w-02, and the text is the same in draft-w-03 (2026-03-10).
+
+    == RAISED AGAINST TEXT THAT HAS SINCE CHANGED ==
+
+    O1  answered
+      It's against draft-w-02.
+      Section 2 changed in draft-w-03 (2026-03-10).
+
+    == RAISED AGAINST TEXT THAT MAY HAVE CHANGED ==
+
+    None.
+
+    == RULINGS ==
+
+    O1 is an objection
+
+    == TO CHECK BY HAND ==
+
+    None.
+
+    == COURSE OF EACH OBJECTION ==
+
+    O1  answered
+      M1  2026-03-02  Dee Okafor <dee@example.org>  raised it, by ruling
+        | Section 2 lets anyone track a widget by its serial number.
+      M3  2026-03-04  Cy Tanaka <cy@example.org>  may have answered it
+        | Fixed.
+      M4  2026-03-05  Bob Roy <bob@example.org>  answered it
+        | We'll hash it.
+      It's against draft-w-02.
+      Section 2 changed in draft-w-03 (2026-03-10).
+
+    O2  unanswered
+      M2  2026-03-03  Ann Lee <ann@example.org>  raised it
+        | [OBJECTION] Section 1 makes the timer too short.
+      It's against draft-w-02, and the text is the same in draft-w-03 (2026-03-10).
+
+    == THREADS ==
+
+    Last call
+      M1  2026-03-02  Dee Okafor <dee@example.org>  <1@x>
+        M3  2026-03-04  Cy Tanaka <cy@example.org>  <3@x>  re M1
+        M4  2026-03-05  Bob Roy <bob@example.org>  <4@x>  re M1
+
+    Timer
+      M2  2026-03-03  Ann Lee <ann@example.org>  <2@x>
+
+    """
+}
+
+test "a repeat is ruled an objection, and an attachment is checked" {
+  mails = [
+    sent(1, ann, [], "Last call", "[OBJECTION] I object to publishing this draft."),
+    sent(
+      2,
+      bob,
+      [],
+      "My view",
+      "[OBJECTION] I object to publishing this draft.\n\nIt has had too little review.",
+    ),
+    sent(3, ann, [1], "Re: Last call", "[WITHDRAW]"),
+    sent(4, cy, [], "Review", attached),
+    sent(5, dee, [], "Comments", attached),
+  ]
+  file = """
+    <4@x> is checked because it has no objection
+    <2@x> "I object" is an objection
+    """
+  expect ruled_report(mails, file) == """
+    2 objections in 5 messages: 1 unanswered, 0 answered, 1 withdrawn.
+
+    == UNANSWERED ==
+
+    O2  M2  2026-03-03  Bob Roy <bob@example.org>
+        | [OBJECTION] I object to publishing this draft.
+
+    == RULINGS ==
+
+    M4 is checked because it has no objection
+      It has a part that wasn't read, such as an attachment.
+
+    O2 is an objection
+
+    == TO CHECK BY HAND ==
+
+    M5  2026-03-06  Dee Okafor <dee@example.org>
+      It has a part that wasn't read, such as an attachment.
+
+    == COURSE OF EACH OBJECTION ==
+
+    O1  withdrawn
+      M1  2026-03-02  Ann Lee <ann@example.org>  raised it
+        | [OBJECTION] I object to publishing this draft.
+      M3  2026-03-04  Ann Lee <ann@example.org>  withdrew it
+        | [WITHDRAW]
+
+    O2  unanswered
+      M2  2026-03-03  Bob Roy <bob@example.org>  raised it, by ruling
+        | [OBJECTION] I object to publishing this draft.
+
+    == THREADS ==
+
+    Last call
+      M1  2026-03-02  Ann Lee <ann@example.org>  <1@x>
+        M3  2026-03-04  Ann Lee <ann@example.org>  <3@x>  re M1
+
+    My view
+      M2  2026-03-03  Bob Roy <bob@example.org>  <2@x>
+
+    Review
+      M4  2026-03-05  Cy Tanaka <cy@example.org>  <4@x>
+
+    Comments
+      M5  2026-03-06  Dee Okafor <dee@example.org>  <5@x>
+
+    """
+}
+
+test "three addresses are one person" {
+  mails = [
+    sent(
+      1,
+      ann,
+      [],
+      "Last call",
+      "[OBJECTION timer] The retry timer is far too short for a satellite link.\n\n[OBJECTION cipher] Nobody should use that cipher today, as it is broken.",
+    ),
+    sent(
+      2,
+      lee,
+      [1],
+      "Re: Last call",
+      "> [OBJECTION cipher] Nobody should use that cipher today, as it is broken.\n\nIt fails in our lab too.",
+    ),
+    sent(3, "Ann Lee <ann@phone.example>", [1], "Re: Last call", "[WITHDRAW timer]"),
+  ]
+  file = """
+    <ann@phone.example> is the same person as <lee@home.example>
+    <ann@example.org> is the same person as <lee@home.example>
+    """
+  expect ruled_report(mails, file) == """
+    2 objections in 3 messages: 1 unanswered, 0 answered, 1 withdrawn.
+
+    == UNANSWERED ==
+
+    O2  M1  2026-03-02  Ann Lee <ann@example.org>
+        | [OBJECTION cipher] Nobody should use that cipher today, as it is broken.
+
+    == RULINGS ==
+
+    <ann@phone.example> is the same person as <lee@home.example>
+
+    <ann@example.org> is the same person as <lee@home.example>
+
+    == TO CHECK BY HAND ==
+
+    None.
+
+    == COURSE OF EACH OBJECTION ==
+
+    O1  withdrawn
+      M1  2026-03-02  Ann Lee <ann@example.org>  raised it
+        | [OBJECTION timer] The retry timer is far too short for a satellite link.
+      M3  2026-03-04  Ann Lee <ann@phone.example>  withdrew it
+        | [WITHDRAW timer]
+
+    O2  unanswered
+      M1  2026-03-02  Ann Lee <ann@example.org>  raised it
+        | [OBJECTION cipher] Nobody should use that cipher today, as it is broken.
+      M2  2026-03-03  A. Lee <lee@home.example>  followed it up
+        | It fails in our lab too.
+
+    == THREADS ==
+
+    Last call
+      M1  2026-03-02  Ann Lee <ann@example.org>  <1@x>
+        M2  2026-03-03  A. Lee <lee@home.example>  <2@x>  re M1
+        M3  2026-03-04  Ann Lee <ann@phone.example>  <3@x>  re M1
+
+    """
+}
+
+test "an answer from the author's other address is refused" {
+  mails = [
+    sent(1, ann, [], "Last call", cipher),
+    sent(2, lee, [1], "Re: Last call", "> {cipher}\n\nIt fails in our lab too."),
+  ]
+  file = """
+    <1@x> "cipher" is answered by <2@x>
+    <lee@home.example> is the same person as <ann@example.org>
+    """
+  expect ruled_report(mails, file) == `1: an objection's author can't answer it`
+}
+
+test "a marked quotation is refused as an objection" {
+  mails = [
+    sent(1, ann, [], "Last call", timer),
+    sent(2, bob, [1], "Re: Last call", "> {timer}\n\n+1"),
+  ]
+  file = `<2@x> "retry timer" is an objection`
+  expect ruled_report(mails, file) == `1: "retry timer" is in none of the sender's own paragraphs`
+}
+
+test "words that are in two objections are refused" {
+  mails = [
+    sent(1, ann, [], "Last call", "{timer}\n\n{names}"),
+    sent(2, bob, [1], "Re: Last call", "Most of this is fixed in the next draft."),
+  ]
+  file = `<1@x> "too" is answered by <2@x>`
+  expect ruled_report(mails, file) == `1: "too" is in more than one of that message's objections`
+}
