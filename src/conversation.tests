@@ -1,6 +1,8 @@
 // Generated conversations, in which each post replies to an earlier one, and may raise objections.
+import random
+import ./hearings { courses, ruled_report }
 import ./mail { Mail }
-import ./samples { Few, Greeting, Member, SignOff, email, quote, story }
+import ./samples { Few, Greeting, Member, SignOff, email, message, quote, story }
 
 const timer = "[OBJECTION] The retry timer is far too short for a satellite link."
 
@@ -98,6 +100,21 @@ fn conversation(posts: [Post], is_polite: Bool) -> List<Mail> {
 
 test "a conversation has the same story with and without its courtesies" (posts: Posts) {
   expect story(conversation(posts, is_polite: true)) == story(conversation(posts, is_polite: false))
+}
+
+test "a ruled objection has the course that it would have with a tag" (posts: Posts, skip: Few) {
+  tagged = conversation(posts, is_polite: each(false, true))
+  var mails = copy tagged, told = courses(tagged, ""), file = ""
+  for at, post in posts {
+    for objection in post.objections(at + 2).last_items(max(post.raises - skip, 0)) {
+      words = objection.trim_prefix("[OBJECTION] ")
+      for edit mail in mails { mail.text = mail.text.replace(objection, words) }
+      told = told.replace("raised it\n| {objection}", "raised it, by ruling\n| {words}")
+      file.add("<{at + 2}> \"{words}\" is an objection\n")
+    }
+  }
+
+  expect courses(mails, file) == told
 }
 
 // A model of NOTES.md, which works from what each post is made of. It reads no text, and uses none
@@ -316,4 +333,99 @@ fn expected_story(posts: [Post]) -> List<Text> {
 
 test "a conversation has the story that the model gives it" (posts: Posts) {
   expect story(conversation(posts, is_polite: each(false, true))) == expected_story(posts)
+}
+
+// A ruling on a reply, which picks its objection and its message by these numbers.
+data Verdict { objection: u8, reply: u8, is_answer: Bool }
+type Verdicts = List<Verdict> where it.size <= 4
+
+// The ticket's rules, applied to the lines of one course as the report gives it with no rulings.
+// Each entry is a message's number, what it did and its words.
+fn ruled_course(
+  course: [(Int, Text, Text)],
+  reply: Int,
+  is_answer: Bool,
+) -> List<(Int, Text, Text)> {
+  act = if is_answer { "answered it, by ruling" } else { "didn't answer it, by ruling" }
+  var lines = course.map(((number, was, words)) => {
+    (number, if number == reply and not was.contains("withdr") { copy act } else { was }, words)
+  })
+
+  if not lines.any(((number, now, _)) => number == reply and now == act) {
+    lines.push((reply, act, ""))
+  }
+
+  lines.sorted_by(((number, _, _)) => number)
+}
+
+fn entries(told: Str) -> List<List<(Int, Text, Text)>> {
+  var all = List<List<(Int, Text, Text)>>()
+  for line in told.lines() {
+    if line.starts_with("O") {
+      all.push([])
+      continue
+    }
+
+    edit course = all[all.size - 1]
+    if line.starts_with("|") {
+      course[course.size - 1].2.add(line)
+    } else if line[1..].cut(' ') is (digits, some(act)) and digits.to_int() is some(number) {
+      course.push((number, act, ""))
+    }
+  }
+
+  all
+}
+
+test "rulings on replies change just their own lines, in any order" (
+  posts: Posts,
+  verdicts: Verdicts,
+) {
+  mails = conversation(posts, is_polite: false)
+  var expected = entries(courses(mails, "")), file = List<Text>(), seen = Set<(Int, Int)>()
+  for verdict in verdicts {
+    index = Int(verdict.objection) % expected.size
+    (raised_in, _, words) = expected[index][0]
+    if raised_in == mails.size { continue }
+    reply = raised_in + 1 + Int(verdict.reply) % (mails.size - raised_in)
+    if not seen.add((index, reply)) { continue }
+    is_answer = verdict.is_answer and mails[reply - 1].sender != mails[raised_in - 1].sender
+    verb = if is_answer { "is" } else { "is not" }
+    file.push("<{raised_in}> \"{words[2..]}\" {verb} answered by <{reply}>")
+    expected[index] = ruled_course(expected[index], reply, is_answer)
+  }
+
+  expect entries(courses(mails, file.join("\n"))) == expected
+  expect courses(mails, file.reversed().join("\n")) == courses(mails, file.join("\n"))
+  is_open = expected.map(
+    course => not course.any(((_, act, _)) => act.starts_with("answered") or act == "withdrew it")
+  )
+  expect ruled_report(mails, file.join("\n"))
+    .contains(": {is_open.count(open => open)} unanswered,")
+}
+
+test "as mail is added, rulings keep to their objections or stop the run" (posts: Posts, seed: u8) {
+  mails = conversation(posts, is_polite: true)
+  last = mails.size + 1
+  number = posts.find_last_where(post => post.raises > 0) else return
+  words = posts[number].objections(number + 2)[0]
+  file = "<{number + 2}> \"{words}\" is answered by <{last}>\n<{last}> \"Drop it\" is an objection"
+  var rng = random.new(seed)
+  var added = copy mails
+  var present: List<Mail> = [message(last, "editor", [], "Drop it.")]
+  rng.shuffle(edit added)
+  for mail in added {
+    present.push(mail)
+    present.sort_by(sent => sent.sent?.ms() else 0)
+    if not present.any(sent => sent.id == "{number + 2}") {
+      expect ruled_report(present, file) == "1: no message has the id <{number + 2}>"
+      continue
+    }
+
+    all = entries(courses(present, file))
+    answered = all.filter(course => course.any(((_, act, _)) => act == "answered it, by ruling"))
+    expect answered.map(course => course[0].2) == ["| {words}"]
+    expect all.filter(course => course[0].1 == "raised it, by ruling").map(course => course[0].2)
+      == ["| Drop it."]
+  }
 }

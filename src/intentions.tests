@@ -1,7 +1,9 @@
 // Generated debates in which each sender sets out to do one thing, so that the outcome is known.
 // They have labels, tags in the subject, missing messages and people who share a name.
-import ./debate
+import random
+import ./debate { Debate }
 import ./mail { Mail, Person }
+import ./rulings
 import ./samples { message, quote }
 import ./tags { Tags }
 import ./threads
@@ -227,14 +229,42 @@ fn Script.leads_to(self, earlier: Size, later: Size?) -> Bool {
   later is some(at) and (at == earlier or @leads_to(earlier, @sent[at].parent))
 }
 
-test "each answer and withdrawal reaches the objection that its sender meant" (posts: Posts) {
-  var script = Script {}
-  for post in posts { script.play(post) }
-  outcomes = debate.follow(threads.build(script.mails), Tags()).objections.map(raised => {
+fn outcomes(found: Debate) -> List<List<Text>> {
+  found.objections.map(raised => {
     raised.course
       .filter(event => event.act is :answered | :withdrawn)
       .map(event => "{event.mail} {event.act.name}")
   })
+}
 
-  expect outcomes == script.raised.map(raised => raised.outcome)
+test "each answer and withdrawal reaches the objection that its sender meant" (posts: Posts) {
+  var script = Script {}
+  for post in posts { script.play(post) }
+  expect outcomes(debate.follow(threads.build(script.mails), Tags()))
+    == script.raised.map(raised => raised.outcome)
+}
+
+test "so it does from a new address each time, if rulings join them" (posts: Posts, seed: u8) {
+  var script = Script {}
+  for post in posts { script.play(post) }
+
+  // Each address is joined to any earlier one of its sender's, and the lines are in any order.
+  var rng = random.new(seed), used = Map<Text, List<Text>>(), file = List<Text>()
+  for at, edit mail in script.mails {
+    if mail.sender.address.is_empty() { continue }
+    edit earlier = used.get_or_insert(mail.sender.address, [])
+    mail.sender.address.add("{at}")
+    if rng.choice(earlier) is some(other) {
+      var pair: List<Text> = ["<{mail.sender.address}>", "<{other}>"]
+      rng.shuffle(edit pair)
+      file.push(pair.join(" is the same person as "))
+    }
+
+    earlier.push(mail.sender.address)
+  }
+
+  rng.shuffle(edit file)
+  given = rulings.parse(file.join("\n"), script.mails)
+  expect outcomes(debate.follow_rulings(threads.build(script.mails), Tags(), given))
+    == script.raised.map(raised => raised.outcome)
 }
