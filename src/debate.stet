@@ -96,6 +96,8 @@ pub fn follow(threads: Threads, tags: Tags, given: Rulings = Rulings()) -> Debat
     }
   }
 
+  claim is_credited(result.objections, threads.mails, given.people)
+
   // Nothing is recorded anywhere else, so the claims of `read_turns` cover whole messages.
   claim never uses Objection.record except [Debate.read_turns]
 

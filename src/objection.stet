@@ -128,6 +128,26 @@ pub fn Objection.rule(
   turn: Size,
 ) -> Obstacle? {
   require turn <= @course.size
+  claim @mail == old @mail and @author == old @author and @paragraph == old @paragraph
+  claim if result is not none { @course == old @course }
+
+  // Nobody who may be its author is ruled to answer it, and any other ruling is made.
+  claim (result is none)
+    == (not is_answer
+      or (sender.address != ""
+        and sender.address != @author.address
+        and (sender.name == "" or not unicode.equals_no_case(sender.name, @author.name))))
+  claim if result is none { @shows_ruling(mail, is_answer) }
+
+  // No line is added or lost but the reply's own, and no withdrawal.
+  claim every event in @course {
+    (old @course).has(event)
+      or (event.mail == mail and event.sender == sender.address and event.act is not :withdrawn)
+  }
+
+  claim every event in old @course {
+    if event.mail != mail or event.act is :withdrawn | :refused { @course.has(event) }
+  }
 
   if is_answer and sender.address == "" { return :unknown_sender }
   if is_answer and @is_by(sender) { return :author }
@@ -149,6 +169,18 @@ pub fn Objection.rule(
   })
 
   none
+}
+
+// Whether a message has a line that's by ruling, and is an answer or no possible one, as was ruled.
+pub spec fn Objection.shows_ruling(self, mail: Size, is_answer: Bool) -> Bool {
+  @course.any(
+    event => event.mail == mail and event.is_ruled and event.act is not :withdrawn | :refused
+  )
+    and every event in @course {
+      if event.mail == mail and event.act is not :withdrawn | :refused {
+        if is_answer { event.act is :answered } else { event.act is not :answered | :unclear }
+      }
+    }
 }
 
 // A follow-up stays one, since its author has still had the last word.

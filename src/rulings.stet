@@ -25,6 +25,12 @@ pub type Rulings {
   pub readonly people: People,
   objections: Map<Size, List<Phrase>>,  // by message
 }
+  // No ruling that joins two addresses is undone by another.
+  claim every ruling in @all {
+    if ruling.decision is :same_person(one, other) {
+      @people.identity(one.address) == @people.identity(other.address)
+    }
+  }
 
 pub fn Rulings.new() -> Rulings { Rulings { all: [], people: People(), objections: Map() } }
 
