@@ -1,5 +1,8 @@
 #!/usr/bin/env python3
-"""Runs the built program on 20,000 messages, as one long chain and as replies to one message."""
+"""Runs the built program on 20,000 messages, as one long chain and as replies to one message.
+
+The chain is run again with a ruling of each kind on nearly every message.
+"""
 import email.utils
 import os
 import re
@@ -33,3 +36,19 @@ for parent_of, answered in [(lambda n: n - 1, COUNT - 1), (lambda n: 0 if n else
     assert summary.endswith(f": {2 * COUNT - answered} unanswered, {answered} answered, 0 withdrawn."), summary
     listed = re.findall(r"^ +M\d+ .*?  <(\d+)@x>", report.partition("== THREADS ==")[2], re.M)
     assert sorted(map(int, listed)) == list(range(COUNT))
+
+with open("list.mbox", "w") as mbox:
+    mbox.writelines(f"{message(number, number - 1)}\nTypo {number}.\n\n" for number in range(COUNT))
+with open("rulings.txt", "w") as rulings:
+    for number in range(2, COUNT):
+        rulings.write(
+            f'<{number - 2}@x> "point {number - 2}b" is answered by <{number - 1}@x>\n'
+            f'<{number - 2}@x> "point {number - 2}a" is not answered by <{number - 1}@x>\n'
+            f'<{number}@x> "typo" is an objection\n'
+            f"<p{number}@x> is the same person as <p{number - 2}@x>\n"
+            f"<{number}@x> is checked\n"
+        )
+report = subprocess.check_output([os.environ["PROGRAM"], "list.mbox", "--rulings", "rulings.txt"], text=True)
+summary = report.partition("\n")[0]
+assert summary.endswith(f": {2 * COUNT - 1} unanswered, {COUNT - 1} answered, 0 withdrawn."), summary
+assert report.count("it, by ruling\n") == 3 * (COUNT - 2)
