@@ -190,6 +190,6 @@ Rulings
   tag does. Pasting it later with a tag before it is a repeat.
 - Words in a greeting or a sign-off are ruled an objection only if none of the sender's points has
   them. A line such as "Ann wrote:" can't be, and nor can an untagged paragraph that was pasted from
-  the parent.
+  the parent, unless it's a ruled objection there.
 - A note about a tag in the subject goes with a ruled objection only if a tag in the text would have
   ended it too.

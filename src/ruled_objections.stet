@@ -11,6 +11,16 @@ fn Debate.imply_tags(edit self, place: Place, edit lines: [quoting.Line], tags: 
   var with_subject = copy paragraphs
   _ = apply_subject_tags(place, edit with_subject, tags)
   mark_ruled(place, edit paragraphs)
+
+  // A paste of an untagged objection is a repeat too, so it may be ruled one.
+  parent = place.threads.present_parent(place.node)
+  untagged = (parent.map(node => @objections_of(node)) else [])
+    .filter(index => @objections[index].paragraph.has_implied_tag())
+    .map(index => @objections[index].paragraph.words())
+  for edit paragraph in paragraphs {
+    if untagged.has(paragraph.words()) { paragraph.is_ruled = true }
+  }
+
   _ = @mark_copies(place, edit paragraphs, tags)
   indexes = body.line_indexes(paragraphs, lines)
   for phrase in phrases {

@@ -202,6 +202,13 @@ test "pasting a ruled objection with a tag before it doesn't raise it again" {
   expect ruled_section(mails, serial, "TO CHECK BY HAND").contains("This repeats an earlier")
 }
 
+test "a paste of a ruled objection is a quotation, unless it's ruled an objection too" {
+  mails = [email(1, :dee, [], privacy), email(2, :bob, [1], privacy)]
+  expect ruled_report(mails, serial).starts_with("1 objection in 2 messages: 1 unanswered")
+  expect courses(mails, "<2> \"track\" is an objection\n{serial}")
+    .ends_with("O2 unanswered\nM2 raised it, by ruling\n| {privacy}")
+}
+
 test "a repeat of a ruled objection may keep the number that it begins with" {
   text = "16 bytes is too few for a serial number."
   expect ruled_report([email(1, :dee, [], text), email(2, :bob, [], "[OBJECTION] {text}")], serial)
