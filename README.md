@@ -15,14 +15,14 @@ objection that survives only in a quotation.
 sign-off, a list's footer, thanks, "+1", agreement, a question and a line that introduces a quoted
 objection aren't answers. But other words in reply to an objection count as one, such as a disclaimer
 with no sign-off above it, a nudge, or support in unusual words. So does an out-of-office reply,
-unless it's marked `Auto-Submitted: auto-replied`.
+unless it's marked `Auto-Submitted: auto-replied`. Correct those with [rulings](#rulings).
 
 The exit code is 0 after a report, 2 for bad input, and 3 if the report couldn't be written.
 
 ## What it reads
 **Mail:** any number of mbox files, files of one message, or folders of those. They may overlap.
 
-**Tags** begin a line or the subject. An objection without one isn't found.
+**Tags** begin a line or the subject. An objection without one isn't found, unless you rule it one.
 
 | Write | To |
 |-|-|
@@ -44,6 +44,43 @@ Each file is plain text or Markdown. The sections and passages that an objection
 with the later drafts. Without the `file` column, the report can only say that text may have changed.
 
 [NOTES.md](NOTES.md) has the finer rules.
+
+## Rulings
+Write down what you decide, and each later report follows it:
+
+    tmp/main example/list.mbox --drafts example/drafts --rulings example/rulings.txt
+
+With [example/rulings.txt](example/rulings.txt), that prints
+[example/ruled_report.txt](example/ruled_report.txt). Its section "RULINGS" has each ruling with
+today's names, such as "O3 is answered by M5".
+
+Each line is one ruling, and may end with `because` and a reason. Blank lines, and lines that begin
+with `#`, are skipped. The order doesn't matter.
+
+| Write | To |
+|-|-|
+| `<2@x> "retry timer" is answered by <5@x>` | count a reply, in any thread, as an answer |
+| `<3@x> "an error" is not answered by <7@x>` | rule a reply out. Replies to that reply still count as they did |
+| `<4@x> "serial number" is an objection` | raise a paragraph or a list's item of the sender's own, or an unmarked repeat, as if it had a tag |
+| `<cy@home.example> is the same person as <cy@example.org>` | let each withdraw the other's objections, and never answer them |
+| `<6@x> is checked` | move that message's notes from "To check by hand" to below the ruling |
+
+Copy ids and addresses from the report's section "THREADS". The quoted words have to be in just one of
+that message's objections, or to raise one, in just one of the sender's own paragraphs. Case and line
+breaks don't count, but punctuation does.
+
+**Some messages can't be named:** one that's shown with "(no id)", one that's "missing", and any two
+that have the same id, such as a message and a copy whose sender the list has rewritten. An unknown
+sender can't be joined to anybody.
+
+A ruling that can't be applied stops the run, with its line's number and what's wrong. That includes
+an answer from the author, a namesake, an unknown sender or an automatic reply, and any ruling on a
+reply that isn't read after the objection. Added mail can stop a ruling that used to work, if it reuses
+the id or shows that the paragraph was a quotation.
+
+Choose words that the message has just once, even counting what it pastes. Nothing is kept between
+runs, so if added mail made one such paragraph a quotation, and the other no longer one, the ruling
+would go to the other.
 
 ## Where the mail can't settle it
 - **Repeats.** A second person who objects in the very same words can't be told from one who pastes
@@ -80,12 +117,19 @@ Each proof starts from text that has already been read. Reading addresses, tags 
 printing the report, are only tested.
 
 - **Quoting.** A paragraph that's recognized as a quotation never raises, answers or withdraws an
-  objection.
-- **Authors.** Over the whole archive, an objection is withdrawn only by a message from the address
-  that raised it, and answered only by one from another address. An objection's record also takes no
-  answer from an unknown sender, or from its author's name at another address. A forged From header
-  isn't detected.
-- **Replies.** A whole message answers an objection only with words of its own that single it out:
+  objection. A repeat that's ruled an objection isn't taken for one.
+- **Authors.** Over the whole archive, and whatever is ruled, an objection is withdrawn only by a
+  message from the person who raised it, and answered only by one from another. A person is an
+  address, with any that rulings join to it. Joining two people joins all of their addresses and
+  nobody else's, and no later ruling undoes it. An objection's record also takes no answer from an
+  unknown sender, or from its author's name at another address. A forged From header isn't detected.
+- **Rulings on replies.** Applying one changes no other objection. It loses no other message's line,
+  and it neither makes nor undoes a withdrawal. Either it's refused, or the reply then has a line by
+  ruling, and counts as an answer or as no possible one, as was ruled. An automatic reply is never
+  ruled to answer. Reading the file, finding the objection and the reply, applying every line, and the
+  order and the words of the course are only tested. So are ruled objections and checked messages.
+- **Replies.** Without a ruling on it, a whole message answers an objection only with words of its own
+  that single it out:
   - Below a quotation, they're directly under that objection. The quotation has no other point,
     apart from ones that are quoted more deeply, unless the reply goes point by point.
   - At the top, all that's quoted below is about that objection, again apart from deeper quotations.
@@ -131,6 +175,8 @@ Besides examples, these are generated and compared with an outcome that's worked
 - repeats of objections and of refused withdrawals, of every length
 - objections that cite several sections and passages, and drafts with lists and code in them
 - replies that quote any choice of the paragraphs of an email that's tagged in its subject
+- conversations with rulings in place of tags, with rulings on replies, and with mail added in any order
+- debates in which each message has a new address, and rulings join them
 - threads with automatic replies in them
 - lines of every length after a closing
 - attachments of each kind, at any depth
@@ -138,4 +184,5 @@ Besides examples, these are generated and compared with an outcome that's worked
 - drafts that are reworded, renumbered and laid out anew, and the report's lists of changed text
 
 The tests use made-up mail, and no real list's archive. 100,000 messages (200 MB) take up to 20
-seconds and about 1 GB of memory, or nearer 4 GB if most of their text is about objections.
+seconds and about 1 GB of memory, or nearer 4 GB if most of their text is about objections. On
+100,000 short messages, 500,000 rulings take about 15 seconds more.

@@ -6,6 +6,9 @@ example=$(dirname "$0")/../example
 "$PROGRAM" "$example/list.mbox" --drafts "$example/drafts" > out
 diff "$example/report.txt" out
 
+"$PROGRAM" "$example/list.mbox" --drafts "$example/drafts" --rulings "$example/rulings.txt" > out
+diff "$example/ruled_report.txt" out
+
 # An archive that's given twice has no more messages.
 "$PROGRAM" "$example/list.mbox" "$example/list.mbox" --drafts "$example/drafts" > out
 diff "$example/report.txt" out
