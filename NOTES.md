@@ -1,15 +1,15 @@
 # Notes
 
 ## Open questions about the spec
-- **Which part of a list is a ruled objection?** The item that has the words, even with no blank lines
-  between the items, as rule 3 needs. The alternative is the whole paragraph, and then a reply to any
-  item would answer it.
-- **What if a paragraph is ruled an objection, and its email has the tag in its subject?** As with a
-  tag in the text, the subject's then doesn't count, so the other paragraphs are no longer part of an
-  objection. A ruling on the only paragraph, or on words that only the subject has, confirms the whole
-  email. The alternative is always to confirm it, and then the chair couldn't say which paragraph it is.
-- **May an unknown sender's objection be ruled answered?** Yes, by any known sender, since the chair
-  may know who wrote it. The alternative is to refuse, and then it could never be settled.
+- **With `--since`, may the earlier mail still help to read the rest?** No, since the report has to be
+  the one that the remaining mail would give. So the rules below are about that mail, and an earlier
+  message is like any missing one. The alternative is to read it all and hide the earlier part, and
+  then an objection that's made again in the period, in the same words, wouldn't be listed as
+  unanswered. The answer matters in three cases:
+  - An earlier objection that's pasted with its tag and no marks is raised as the paster's own.
+  - If somebody gave one label to an earlier objection and to one in the period, a withdrawal by that
+    label takes the one in the period, even in reply to the earlier one.
+  - In a reply to an earlier message, a subject's tag after a colon is only listed to check by hand.
 
 ## Rules that must always hold
 1. Quoting an objection never raises it again, however short it is, and however the quotation is
@@ -18,10 +18,12 @@
    addresses.
 3. A reply to one point doesn't answer the others in that email, with or without blank lines between
    the items of its list.
-4. Every message appears once, and the order of the files makes no difference.
+4. Each message either appears once, or is counted once as left out. The order of the files makes no
+   difference.
 5. No thread loops back on itself.
-6. An objection that nobody else has answered, and that its author hasn't withdrawn, is listed as
-   unanswered, even if the draft has changed.
+6. An objection that's raised in the period, that nobody else has answered, and that its author hasn't
+   withdrawn, is listed as unanswered, even if the draft has changed. Without `--since`, the period
+   takes in all the mail.
 7. A greeting at a message's start, or a sign-off at its end, never changes an objection's status.
 8. An objection is listed as against changed text just when a section or a passage that it cites is
    different in the latest draft whose text is given. If one of them can't be compared, the text is
@@ -33,7 +35,8 @@
 
 ## Other rules
 Messages and threads
-- The records are real mail, and the report covers all that's given, whatever the comment period.
+- The records are real mail.
+- A reply that's dated before the period is left out, even if its parent is in the period.
 - Two messages are one if they have the same id, sender and date, and one's text begins with the
   other's. With no id, the subject and the text have to be the same. Line endings don't count. A copy
   whose sender the list has rewritten is a second message, and is listed to check by hand.
@@ -183,9 +186,18 @@ Rulings
   them.
 - A ruling may be given twice. A checked message's notes are then below both.
 - A reply whose only lines are attempts to withdraw gets the ruling's line after those.
+- An unknown sender's objection may be ruled answered, by any known sender.
 - An author's follow-up that's ruled not to answer still gives the author the last word.
 - Joining two addresses merges no messages. A namesake is still told by the names on the objection's
   message and on the reply.
+- In a list, a ruled objection is the item that has the words, even with no blank lines between the
+  items.
+- Ruling a paragraph an objection stops a tag in its email's subject from counting, as a tag in the
+  text does. But a ruling on the only paragraph, or on words that only the subject has, confirms the
+  whole email.
+- If a ruling stops a subject's tag from counting, and leaves any of that email's points in no
+  objection, the email is listed to check by hand. Quotations and withdrawals aren't such points. An
+  email that would have been a repeat is listed too.
 - A ruled objection takes in the next paragraph if it ends in a colon, and has no label unless its own
   tag does. Pasting it later with a tag before it is a repeat.
 - Words in a greeting or a sign-off are ruled an objection only if none of the sender's points has
