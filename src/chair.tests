@@ -431,3 +431,77 @@ test "words that are in two objections are refused" {
   file = `<1@x> "too" is answered by <2@x>`
   expect ruled_report(mails, file) == `1: "too" is in more than one of that message's objections`
 }
+
+test "a tagged email is listed until each of its paragraphs is ruled an objection" {
+  mails = [
+    sent(
+      1,
+      ann,
+      [],
+      "[OBJECTION] Timer",
+      "The timer is too short for us.\n\nSection 2 lets anyone track a widget by its serial number.",
+    ),
+    sent(
+      2,
+      cy,
+      [],
+      "[OBJECTION] Two faults",
+      "Hi all,\n\nThat cipher is broken.\n\nNames need more bytes.\n\nCy",
+    ),
+  ]
+  file = """
+    <1@x> "serial number" is an objection
+    <2@x> "cipher" is an objection
+    <2@x> "more bytes" is an objection
+    """
+  expect ruled_report(mails, file) == """
+    3 objections in 2 messages: 3 unanswered, 0 answered, 0 withdrawn.
+
+    == UNANSWERED ==
+
+    O1  M1  2026-03-02  Ann Lee <ann@example.org>
+        | Section 2 lets anyone track a widget by its serial number.
+
+    O2  M2  2026-03-03  Cy Tanaka <cy@example.org>
+        | That cipher is broken.
+
+    O3  M2  2026-03-03  Cy Tanaka <cy@example.org>
+        | Names need more bytes.
+
+    == RULINGS ==
+
+    O1 is an objection
+
+    O2 is an objection
+
+    O3 is an objection
+
+    == TO CHECK BY HAND ==
+
+    M1  2026-03-02  Ann Lee <ann@example.org>
+      Its subject has a tag, but only the ruled paragraphs were counted.
+
+    == COURSE OF EACH OBJECTION ==
+
+    O1  unanswered
+      M1  2026-03-02  Ann Lee <ann@example.org>  raised it, by ruling
+        | Section 2 lets anyone track a widget by its serial number.
+
+    O2  unanswered
+      M2  2026-03-03  Cy Tanaka <cy@example.org>  raised it, by ruling
+        | That cipher is broken.
+
+    O3  unanswered
+      M2  2026-03-03  Cy Tanaka <cy@example.org>  raised it, by ruling
+        | Names need more bytes.
+
+    == THREADS ==
+
+    [OBJECTION] Timer
+      M1  2026-03-02  Ann Lee <ann@example.org>  <1@x>
+
+    [OBJECTION] Two faults
+      M2  2026-03-03  Cy Tanaka <cy@example.org>  <2@x>
+
+    """
+}

@@ -32,6 +32,7 @@ pub type Doubt =
   | only_quoted
   | stray_tag
   | tag_in_reply_subject
+  | overruled_subject
 
 pub type Debate {
   pub readonly objections: List<Objection> = [],
@@ -118,11 +119,15 @@ fn Debate.read_message(edit self, place: Place, tags: Tags) {
   mail = place.threads.mails[place.mail]
   var lines = quoting.lines(mail.text)
   @mark_spills(place, edit lines, tags)
-  @imply_tags(place, edit lines, tags)
+  is_subject_overruled = @imply_tags(place, edit lines, tags)
   var paragraphs = body.paragraphs(lines, mail.sender.name, tags)
   @notes.append(apply_subject_tags(place, edit paragraphs, tags))
   mark_ruled(place, edit paragraphs)
   @notes.append(@mark_copies(place, edit paragraphs, tags))
+  if is_subject_overruled and paragraphs.any(paragraph => is_own_prose(paragraph)) {
+    @notes.push(Note { mail: place.mail, doubt: :overruled_subject, text: "" })
+  }
+
   all = turns.of_message(paragraphs, place.node, place.threads, @sources)
   @read_turns(place, all, @parent_of(place, all), tags)
   @note_uncounted_tags(place, all, tags)

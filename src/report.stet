@@ -196,6 +196,7 @@ table doubt_text(doubt: Doubt) -> Str {
   :only_quoted          => "This quotes an objection whose own message wasn't found. It isn't counted."
   :stray_tag            => "This has a tag inside a sentence, which wasn't counted."
   :tag_in_reply_subject => "This subject's tag seems to come from another message, so it wasn't counted."
+  :overruled_subject    => "Its subject has a tag, but only the ruled paragraphs were counted."
 }
 
 fn course_lines(threads: Threads, entry: Entry, published: [Draft]) -> List<Text> {

@@ -2,14 +2,16 @@
 part of debate
 
 // Marks the lines at which a ruled objection needs a tag. The message is then split as if they had
-// one, since a tag changes where paragraphs end.
-fn Debate.imply_tags(edit self, place: Place, edit lines: [quoting.Line], tags: Tags) {
+// one, since a tag changes where paragraphs end. Returns whether that stops the subject's tag from
+// counting.
+fn Debate.imply_tags(edit self, place: Place, edit lines: [quoting.Line], tags: Tags) -> Bool {
   phrases = place.given.objections_in(place.mail)
-  if phrases.is_empty() { return }
+  if phrases.is_empty() { return false }
 
   var paragraphs = body.paragraphs(lines, place.sender().name, tags)
   var with_subject = copy paragraphs
   _ = apply_subject_tags(place, edit with_subject, tags)
+  has_subject_objection = has_own_objection(with_subject) and not has_own_objection(paragraphs)
   mark_ruled(place, edit paragraphs)
 
   // A paste of an untagged objection is a repeat too, so it may be ruled one.
@@ -42,6 +44,8 @@ fn Debate.imply_tags(edit self, place: Place, edit lines: [quoting.Line], tags: 
       or with_subject.any(whole => whole.gathered == [paragraphs[at].words()])
     if not is_tagged { lines[line].has_implied_tag = true }
   }
+
+  has_subject_objection and lines.any(line => line.has_implied_tag)
 }
 
 // Returns the lines of a paragraph at which an objection with `phrase` may begin. A list's `items`
@@ -60,6 +64,10 @@ fn starts_of(phrase: Phrase, paragraph: Paragraph, items: [Size]) -> List<Size> 
 
 fn has_own(paragraph: Paragraph, phrase: Phrase) -> Bool {
   paragraph.depth == 0 and phrase.is_in(paragraph.lines)
+}
+
+fn has_own_objection(paragraphs: [Paragraph]) -> Bool {
+  paragraphs.any(paragraph => paragraph.depth == 0 and paragraph.has_tag(:objection))
 }
 
 // Marks the tagged paragraphs that rulings name, which are then never taken for repeats.

@@ -169,6 +169,90 @@ test "a ruling on one of a tagged email's paragraphs says which is the objection
   expect courses(mails, serial) == "O1 unanswered\nM1 raised it, by ruling\n| {privacy}"
 }
 
+const overruled = "Its subject has a tag, but only the ruled paragraphs were counted."
+
+test "a tagged email is listed if a ruling leaves one of its points in no objection" {
+  text = each(
+    "A typo.\n\n{privacy}\n\nAnother typo.",
+    "{privacy}\n\nDee\n\nP.S. The title has a typo.",
+    "My comments\n\n1. {privacy}\n2. A typo.",
+    "> Wait 5 seconds.\n\nToo soon.\n\n{privacy}",
+    "Too soon.\n\nRegards,\nSerial Number Corp",
+  )
+  mails = [titled(1, :dee, [], "[OBJECTION] Privacy", text)]
+  expect ruled_section(mails, "", "TO CHECK BY HAND") == "None."
+  expect ruled_section(mails, serial, "TO CHECK BY HAND")
+    == "M1  2026-03-01  Dee Okafor <dee>\n  {overruled}"
+
+  checked = "{serial}\n<1> is checked"
+  expect ruled_section(mails, checked, "TO CHECK BY HAND") == "None."
+  expect ruled_section(mails, checked, "RULINGS").ends_with("M1 is checked\n  {overruled}")
+}
+
+test "a tagged email isn't listed if all of its own points are in objections" {
+  pasted = "The last call ends on the first of April."
+  (text, more) = each(
+    ("Hi all,\n\n{privacy}\n\nToo soon.\n\nDee", `<1> "soon" is an objection`),
+    ("> Wait 5 seconds.\n\nToo soon.\n\n{privacy}", `<1> "soon" is an objection`),
+    ("{pasted}\n\n{privacy}", ""),
+    ("[WITHDRAW a]\n\nToo soon.\n\n{privacy}", `<1> "soon" is an objection`),
+    ("On the serial number:\n\nDrop it.", ""),
+    ("1. A typo.\n2. {privacy}", ""),
+  )
+  mails = [
+    email(0, :dee, [], "{pasted}\n\n[OBJECTION a] No."),
+    titled(1, :dee, [0], "[OBJECTION] Privacy", text),
+  ]
+  expect ruled_section(mails, "{serial}\n{more}", "TO CHECK BY HAND") == "None."
+}
+
+test "an email isn't listed if no ruling stopped its subject's tag from counting" {
+  (subject, rest) = each(
+    ("Privacy", ""),
+    ("Re: [OBJECTION] Timer", ""),
+    ("[OBJECTION] Timer", ""),
+    ("[OBJECTION] Timer and privacy", ""),
+    ("[OBJECTION] Privacy", "\n\n{cipher}"),
+    ("[WITHDRAW] Timer", ""),
+  )
+  mails = [
+    titled(0, :dee, [], "[OBJECTION] Timer", "It's too short."),
+    titled(1, :dee, [0], subject, "A typo.\n\n{privacy}{rest}"),
+  ]
+  expect ruled_section(mails, serial, "TO CHECK BY HAND") == "None."
+}
+
+test "a tagged email that's a repeat is still listed once one of its paragraphs is ruled" {
+  mails = [0, 1].map(number => {
+    titled(number, :dee, [], "[OBJECTION] Privacy", "A typo.\n\n{privacy}")
+  })
+
+  expect ruled_section(mails, serial, "TO CHECK BY HAND").ends_with("<dee>\n  {overruled}")
+}
+
+type Layout = paragraphs | items | after_quotations
+type Choices = List<Bool> where 1 <= it.size <= 5
+
+test "rulings never drop a point of a tagged email unseen" (is_ruled: Choices, layout: Layout) {
+  var text = "Hi all,\n\nHere is point 0.\n", file = ""
+  for at in 1..is_ruled.size {
+    text.add(match layout {
+      :paragraphs => "\nHere is point {at}.\n"
+      :items => "{if at == 1 { "\n" } else { "" }}- Here is point {at}.\n"
+      :after_quotations => "\n> Rule {at} of the draft\n\nHere is point {at}.\n"
+    })
+  }
+
+  for at, is_chosen in is_ruled {
+    if is_chosen { file.add("<1> \"point {at}\" is an objection\n") }
+  }
+
+  mails = [titled(1, :dee, [], "[OBJECTION] Privacy", "{text}\nDee")]
+  listed = ruled_section(mails, file, "UNANSWERED")
+  is_dropped = any at in 0..is_ruled.size { not listed.contains("{at}.") }
+  expect ruled_section(mails, file, "TO CHECK BY HAND").contains(overruled) == is_dropped
+}
+
 test "a tagged email that's a repeat can be ruled an objection, even with no text" {
   (text, words) = each(("", "privacy"), (privacy, "serial number"))
   mails = [
