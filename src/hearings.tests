@@ -15,7 +15,7 @@ pub fn ruled_report(mails: [Mail], file: Str, published: [Draft] = []) -> Text {
   built = threads.build(mails)
   given = rulings.parse(file, built.mails) catch bad { return refusal(bad) }
   found = debate.follow_rulings(built, Tags(), given) catch bad { return refusal(bad) }
-  report.write(built, found, published, given)
+  report.write(built, found, published, given: given)
 }
 
 fn refusal(bad: rulings.BadRuling) -> Text { "{bad.line}: {bad.message}" }

@@ -2,12 +2,14 @@
 import cli
 import io
 import system
+import time
 import ./archive
 import ./debate
 import ./draft_folder
 import ./drafts { Draft }
 import ./mail { Mail }
 import ./mbox
+import ./period { Period, leave_out_earlier }
 import ./report
 import ./rulings
 import ./tags { Tags }
@@ -18,6 +20,7 @@ data Options {
   mail: Sources,  // an mbox, a single message, or a folder of either
   drafts: cli.File?,  // a folder whose drafts.csv has the columns draft, published and file
   rulings: cli.File?,  // a file of the chair's rulings, one on each line
+  since: time.Date?,  // leave out the mail from before this day in UTC, such as 2026-03-04
   objection_tags: List<TagName>,  // a tag for objections, in place of OBJECTION
   withdrawal_tags: List<TagName>,  // a tag for withdrawals, in place of WITHDRAW
 }
@@ -30,6 +33,7 @@ Options is cli.Cli {
   mail as "MAIL"
   drafts as "--drafts FOLDER"
   rulings as "--rulings FILE"
+  since as "--since DATE"
   objection_tags as "--objection-tag TAG"
   withdrawal_tags as "--withdrawal-tag TAG"
 }
@@ -65,17 +69,31 @@ fn make_report(options: Options) -> Text {
   }
 
   drafts = if options.drafts is some(folder) { draft_folder.load(folder.path()) } else { [] }
-  mails = archive.merge(options.mail.flat_map(source => read_source(source)))
+  var mails = archive.merge(options.mail.flat_map(source => read_source(source)))
+  period = options.since.map(day => leave_out_earlier(edit mails, day))
   built = threads.build(mails)
-  file = options.rulings else return report.write(built, debate.follow(built, group_tags), drafts)
-  ruled_report(built, group_tags, drafts, io.read_text(file.path())) catch rulings.BadRuling(bad) {
+  file = options.rulings
+    else return report.write(built, debate.follow(built, group_tags), drafts, period)
+  ruled_report(
+    built,
+    group_tags,
+    drafts,
+    period,
+    io.read_text(file.path()),
+  ) catch rulings.BadRuling(bad) {
     fail BadInput { message: "{file.text()}: line {bad.line}: {bad.message}" }
   }
 }
 
-fn ruled_report(built: Threads, group_tags: Tags, drafts: [Draft], text: Str) -> Text {
+fn ruled_report(
+  built: Threads,
+  group_tags: Tags,
+  drafts: [Draft],
+  period: Period?,
+  text: Str,
+) -> Text {
   given = rulings.parse(text, built.mails)
-  report.write(built, debate.follow_rulings(built, group_tags, given), drafts, given)
+  report.write(built, debate.follow_rulings(built, group_tags, given), drafts, period, given)
 }
 
 fn main() -> u8 {

@@ -8,6 +8,7 @@ import ./debate { Debate, Doubt }
 import ./drafts { Draft, Review }
 import ./mail { Mail }
 import ./objection { Act, Event, Objection, Status }
+import ./period { Period }
 import ./rulings { Ruling, Rulings }
 import ./thread_list { heading, mail_name }
 import ./threads { Flaw, Threads }
@@ -19,7 +20,13 @@ const reply_columns = 240  // A reply is cut short here. An objection is always 
 // An objection as the report shows it. `review` is none if its draft isn't known.
 data Entry { name: Text, raised: read Objection, review: Review? }
 
-pub fn write(threads: Threads, debate: Debate, published: [Draft], given: Rulings? = none) -> Text {
+pub fn write(
+  threads: Threads,
+  debate: Debate,
+  published: [Draft],
+  period: Period? = none,
+  given: Rulings? = none,
+) -> Text {
   all = debate.objections
   entries = List.filled_by(all.size, index => Entry {
     name: objection_name(index),
@@ -28,6 +35,7 @@ pub fn write(threads: Threads, debate: Debate, published: [Draft], given: Ruling
   })
 
   var lines: List<Text> = [summary(threads, all)]
+  if period is some(covered) { lines.push(period_line(covered)) }
   lines += section(
     "UNANSWERED",
     unanswered(all).flat_map(index => unanswered_lines(threads, entries[index], published)),
@@ -63,6 +71,11 @@ fn summary(threads: Threads, all: [Objection]) -> Text {
     Status.all.map(status => "{all.count(raised => raised.status() == status)} {status.name}")
   messages = threads.mails.size.with_noun("message", "messages")
   "{all.size.with_noun("objection", "objections")} in {messages}: {counts.join(", ")}."
+}
+
+fn period_line(period: Period) -> Text {
+  messages = period.left_out.with_noun("earlier message", "earlier messages")
+  "Since {period.since}, leaving out {messages}."
 }
 
 // Returns the indexes of the objections that are listed as unanswered.

@@ -1,0 +1,322 @@
+// These tests run the real main with --since, on a simulated machine.
+import server/scenarios { CommandResult, run_command, write_file }
+import ./hearings { cipher, timer }
+import ./main
+import ./samples { Member }
+
+const names = "[OBJECTION] Sixteen bytes is too few for the names of our products."
+
+fn with_tool(scene: fn()) { scenarios.run(main.main, autostart: false, scene) }
+
+fn march(day: Int) -> Text { "{day} Mar 2026 09:00:00 +0000" }
+
+// Returns a message as it is in an mbox.
+fn sent(
+  number: Int,
+  sender: Member,
+  date: Str,
+  subject: Str,
+  text: Str,
+  replies_to: [Int] = [],
+) -> Text {
+  """
+    From list
+    Message-ID: <{number}@x>
+    References: {replies_to.map(id => "<{id}@x>").join(" ")}
+    From: {sender.full_name} <{sender.name}@example.org>
+    Date: {date}
+    Subject: {subject}
+
+    {text}
+
+    """
+}
+
+fn run_on(mails: [Text], options: Str) -> CommandResult {
+  write_file("list.mbox", mails.join("\n"))
+  run_command("list.mbox {options}")
+}
+
+const with_attachment = """
+  From list
+  Message-ID: <2@x>
+  From: Cy Tanaka <cy@example.org>
+  Date: Tue, 03 Mar 2026 09:00:00 +0000
+  Subject: Review
+  Content-Type: multipart/mixed; boundary="b"
+
+  --b
+  Content-Type: text/plain
+
+  My review is attached.
+  --b
+  Content-Type: text/plain
+  Content-Disposition: attachment; filename="review.txt"
+
+  It is ready.
+  --b--
+
+  """
+
+test "earlier messages are counted once, and their objections and notes go" with scenarios {
+  mails = [
+    sent(1, :dee, march(2), "Names", names),
+    sent(1, :dee, march(2), "Names", names),
+    with_attachment,
+    sent(4, :ann, march(5), "Last call", timer),
+    sent(5, :bob, march(6), "Re: Last call", "We'll make it 30 seconds.", [4]),
+  ]
+  with_tool(() => {
+    report = """
+      1 objection in 2 messages: 0 unanswered, 1 answered, 0 withdrawn.
+      Since 2026-03-04, leaving out 2 earlier messages.
+
+      == UNANSWERED ==
+
+      None.
+
+      == TO CHECK BY HAND ==
+
+      None.
+
+      == COURSE OF EACH OBJECTION ==
+
+      O1  answered
+        M1  2026-03-05  Ann Lee <ann@example.org>  raised it
+          | [OBJECTION] The retry timer is far too short for a satellite link.
+        M2  2026-03-06  Bob Roy <bob@example.org>  answered it
+          | We'll make it 30 seconds.
+
+      == THREADS ==
+
+      Last call
+        M1  2026-03-05  Ann Lee <ann@example.org>  <4@x>
+          M2  2026-03-06  Bob Roy <bob@example.org>  <5@x>  re M1
+
+      """
+    expect run_on(mails, "--since 2026-03-04") == CommandResult { stdout: report }
+  })
+}
+
+test "the period begins at midnight in UTC, and undated mail stays in" with scenarios {
+  mails = [
+    sent(1, :dee, "Wed, 04 Mar 2026 00:59:59 +0100", "Names", names),
+    sent(2, :ann, "Wed, 04 Mar 2026 00:00:00 +0000", "Timer", timer),
+    sent(3, :cy, "Tue, 03 Mar 2026 23:30:00 -0500", "Cipher", cipher),
+    sent(4, :bob, "soon", "My view", "It is ready."),
+  ]
+  with_tool(() => {
+    report = """
+      2 objections in 3 messages: 2 unanswered, 0 answered, 0 withdrawn.
+      Since 2026-03-04, leaving out 1 earlier message.
+
+      == UNANSWERED ==
+
+      O1  M1  2026-03-04  Ann Lee <ann@example.org>
+          | [OBJECTION] The retry timer is far too short for a satellite link.
+
+      O2  M2  2026-03-04  Cy Tanaka <cy@example.org>
+          | [OBJECTION] Nobody should use that cipher today, as it is broken.
+
+      == TO CHECK BY HAND ==
+
+      M3  undated  Bob Roy <bob@example.org>
+        It has no date that can be read.
+
+      == COURSE OF EACH OBJECTION ==
+
+      O1  unanswered
+        M1  2026-03-04  Ann Lee <ann@example.org>  raised it
+          | [OBJECTION] The retry timer is far too short for a satellite link.
+
+      O2  unanswered
+        M2  2026-03-04  Cy Tanaka <cy@example.org>  raised it
+          | [OBJECTION] Nobody should use that cipher today, as it is broken.
+
+      == THREADS ==
+
+      Timer
+        M1  2026-03-04  Ann Lee <ann@example.org>  <2@x>
+
+      Cipher
+        M2  2026-03-04  Cy Tanaka <cy@example.org>  <3@x>
+
+      My view
+        M3  undated  Bob Roy <bob@example.org>  <4@x>
+
+      """
+    expect run_on(mails, "--since 2026-03-04") == CommandResult { stdout: report }
+  })
+}
+
+test "an earlier parent is missing, and an earlier draft is kept" with scenarios {
+  privacy = "[OBJECTION] Section 2 lets anyone track a widget by its serial number."
+  mails = [
+    sent(1, :dee, march(2), "Last call", "The last call opens on 4 March."),
+    sent(4, :ann, march(5), "Re: Last call", privacy, [1]),
+    sent(5, :cy, march(6), "Re: Last call", "It is ready.", [1]),
+  ]
+  draft = "1.  Timers\n\n   A client retries after one second.\n\n2.  Privacy\n\n   A widget sends"
+  with_tool(() => {
+    write_file(
+      "d/drafts.csv",
+      "draft,published,file\ndraft-w-02,2026-02-20,02.txt\ndraft-w-03,2026-03-10,03.txt\n",
+    )
+    write_file("d/02.txt", "{draft} its serial number.\n")
+    write_file("d/03.txt", "{draft} a hash of its serial number.\n")
+    report = """
+      1 objection in 2 messages: 1 unanswered, 0 answered, 0 withdrawn.
+      Since 2026-03-04, leaving out 1 earlier message.
+
+      == UNANSWERED ==
+
+      O1  M1  2026-03-05  Ann Lee <ann@example.org>
+          | [OBJECTION] Section 2 lets anyone track a widget by its serial number.
+        It's against draft-w-02.
+        Section 2 changed in draft-w-03 (2026-03-10).
+
+      == RAISED AGAINST TEXT THAT HAS SINCE CHANGED ==
+
+      O1  unanswered
+        It's against draft-w-02.
+        Section 2 changed in draft-w-03 (2026-03-10).
+
+      == RAISED AGAINST TEXT THAT MAY HAVE CHANGED ==
+
+      None.
+
+      == TO CHECK BY HAND ==
+
+      None.
+
+      == COURSE OF EACH OBJECTION ==
+
+      O1  unanswered
+        M1  2026-03-05  Ann Lee <ann@example.org>  raised it
+          | [OBJECTION] Section 2 lets anyone track a widget by its serial number.
+        It's against draft-w-02.
+        Section 2 changed in draft-w-03 (2026-03-10).
+
+      == THREADS ==
+
+      Re: Last call
+        missing <1@x>
+          M1  2026-03-05  Ann Lee <ann@example.org>  <4@x>  re <1@x>
+          M2  2026-03-06  Cy Tanaka <cy@example.org>  <5@x>  re <1@x>
+
+      """
+    expect run_on(mails, "--since 2026-03-04 --drafts d") == CommandResult { stdout: report }
+  })
+}
+
+test "the report is printed even if no mail remains" with scenarios {
+  mails = [sent(1, :dee, march(2), "Names", names), sent(2, :ann, march(3), "Last call", timer)]
+  with_tool(() => {
+    report = """
+      0 objections in 0 messages: 0 unanswered, 0 answered, 0 withdrawn.
+      Since 2026-04-01, leaving out 2 earlier messages.
+
+      == UNANSWERED ==
+
+      None.
+
+      == TO CHECK BY HAND ==
+
+      None.
+
+      == COURSE OF EACH OBJECTION ==
+
+      None.
+
+      == THREADS ==
+
+      None.
+
+      """
+    expect run_on(mails, "--since 2026-04-01") == CommandResult { stdout: report }
+  })
+}
+
+test "a ruling applies to the remaining mail, and can't name an earlier message" with scenarios {
+  mails = [
+    sent(1, :dee, march(2), "Names", names),
+    sent(4, :ann, march(5), "Last call", "{timer}\n\n{cipher}"),
+    sent(5, :bob, march(6), "Re: Last call", "Most of this is fixed in the next draft.", [4]),
+  ]
+  options = "--since 2026-03-04 --rulings rulings.txt"
+  with_tool(() => {
+    write_file("rulings.txt", `<4@x> "cipher" is answered by <5@x>`)
+    report = """
+      2 objections in 2 messages: 1 unanswered, 1 answered, 0 withdrawn.
+      Since 2026-03-04, leaving out 1 earlier message.
+
+      == UNANSWERED ==
+
+      O1  M1  2026-03-05  Ann Lee <ann@example.org>
+          | [OBJECTION] The retry timer is far too short for a satellite link.
+        There may be an answer in M2.
+
+      == RULINGS ==
+
+      O2 is answered by M2
+
+      == TO CHECK BY HAND ==
+
+      None.
+
+      == COURSE OF EACH OBJECTION ==
+
+      O1  unanswered
+        M1  2026-03-05  Ann Lee <ann@example.org>  raised it
+          | [OBJECTION] The retry timer is far too short for a satellite link.
+        M2  2026-03-06  Bob Roy <bob@example.org>  may have answered it
+          | Most of this is fixed in the next draft.
+
+      O2  answered
+        M1  2026-03-05  Ann Lee <ann@example.org>  raised it
+          | [OBJECTION] Nobody should use that cipher today, as it is broken.
+        M2  2026-03-06  Bob Roy <bob@example.org>  answered it, by ruling
+          | Most of this is fixed in the next draft.
+
+      == THREADS ==
+
+      Last call
+        M1  2026-03-05  Ann Lee <ann@example.org>  <4@x>
+          M2  2026-03-06  Bob Roy <bob@example.org>  <5@x>  re M1
+
+      """
+    expect run_on(mails, options) == CommandResult { stdout: report }
+
+    write_file("rulings.txt", "<1@x> is checked\n")
+    expect run_on(mails, options) == CommandResult {
+      exit_code: 2,
+      stderr: "objections: rulings.txt: line 1: no message has the id <1@x>\n",
+    }
+  })
+}
+
+test "the period's line is there even if nothing is left out" with scenarios {
+  mails = [sent(1, :dee, march(2), "Names", names)]
+  since = each("2026-03-02", "2024-02-29", "0000-01-01")
+  with_tool(() => {
+    expect run_on(mails, "--since {since}").stdout == run_on(mails, "").stdout
+      .replace("withdrawn.\n", "withdrawn.\nSince {since}, leaving out 0 earlier messages.\n")
+  })
+}
+
+test "a date that isn't a real day in the right form stops the run" with scenarios {
+  date = each(
+    "2026-02-30",
+    "2026-02-29",
+    "2026-13-01",
+    "2026-3-4",
+    "20260304",
+    "04/03/2026",
+    "2026-03-04T00:00:00Z",
+    "",
+  )
+  with_tool(() => {
+    run = run_on([sent(1, :dee, march(2), "Names", names)], "--since={date}")
+    expect run.exit_code == 2 and run.stdout == "" and run.stderr.contains("--since")
+  })
+}
