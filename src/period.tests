@@ -320,3 +320,106 @@ test "a date that isn't a real day in the right form stops the run" with scenari
     expect run.exit_code == 2 and run.stdout == "" and run.stderr.contains("--since")
   })
 }
+
+test "an objection that's made again in the period is unanswered, whatever became of the first"
+    with scenarios {
+  mails = [
+    sent(1, :ann, march(1), "Timer", timer),
+    sent(2, :bob, march(2), "Re: Timer", "We'll make it 30 seconds.", [1]),
+    sent(3, each(:ann, :cy), march(5), "Last call", timer),
+  ]
+  with_tool(() => {
+    expect run_on(mails, "--since 2026-03-04").stdout
+      .starts_with("1 objection in 1 message: 1 unanswered")
+  })
+}
+
+test "words about an earlier objection neither raise it nor settle one in the period"
+    with scenarios {
+  (sender, words) = each((Member.bob, "We'll make it 30 seconds."), (Member.ann, "[WITHDRAW]"))
+  mails = [
+    sent(1, :ann, march(2), "[OBJECTION] Timer", timer),
+    sent(2, :ann, march(5), "Re: [OBJECTION] Timer", cipher, [1]),
+    sent(3, sender, march(6), "Re: [OBJECTION] Timer", "> {timer}\n\n{words}", each([1], [1, 2])),
+  ]
+  with_tool(() => {
+    report = run_on(mails, "--since 2026-03-04").stdout
+    expect report.starts_with("1 objection in 2 messages: 1 unanswered")
+    expect report.contains("This quotes an objection whose own message wasn't found.")
+  })
+}
+
+// Each of these times is next to the start of 4 March 2026, or far from it.
+table When    | date: Str                    | is_earlier: Bool {
+  long_before | "1 Jan 1970 00:00:00 +0000"  | true
+  last_second | "3 Mar 2026 23:59:59 +0000"  | true
+  in_the_east | "4 Mar 2026 13:59:59 +1400"  | true
+  midnight    | "4 Mar 2026 00:00:00 +0000"  | false
+  in_the_west | "3 Mar 2026 12:00:00 -1200"  | false
+  far_ahead   | "31 Dec 9999 23:59:59 -1200" | false
+  unreadable  | "soon"                       | false
+}
+
+// A generated message, which raises an objection. It may answer its parent's, whatever their dates.
+data Post { sender: Member, when: When, parent: u8?, is_answer: Bool, is_copied: Bool }
+type Posts = List<Post> where it.size <= 6
+
+fn objection(number: Int) -> Text { "[OBJECTION] Requirement {number} can't be met." }
+
+fn Post.parent_of(self, number: Int) -> Int? {
+  if number == 0 { none } else { Int(try @parent) % number }
+}
+
+fn Post.records(self, number: Int) -> List<Text> {
+  var text = objection(number), replies_to = List<Int>()
+  if @parent_of(number) is some(parent) {
+    replies_to.push(parent)
+    if @is_answer {
+      text.add("\n\n> {objection(parent)}\n\nIt's met in draft {number}.")
+    }
+  }
+
+  record = sent(number, @sender, @when.date, "Last call", text, replies_to)
+  List.filled(if @is_copied { 2 } else { 1 }, record)
+}
+
+fn archive_of(posts: [Post], is_cut: Bool) -> List<Text> {
+  var records = List<Text>()
+  for number, post in posts {
+    if not (is_cut and post.when.is_earlier) { records += post.records(number) }
+  }
+
+  records
+}
+
+test "the report is the one that files cut by hand would give" (posts: Posts) with scenarios {
+  count = posts.count(post => post.when.is_earlier)
+  line = "Since 2026-03-04, leaving out {count} earlier message{if count == 1 { "" } else { "s" }}."
+  with_tool(() => {
+    by_hand = run_on(archive_of(posts, is_cut: true), "").stdout
+    expect run_on(archive_of(posts, is_cut: false).reversed(), "--since 2026-03-04")
+      == CommandResult { stdout: by_hand.replace("withdrawn.\n", "withdrawn.\n{line}\n") }
+  })
+}
+
+test "each of the period's messages appears once, and none of its open objections is missed" (
+  posts: Posts,
+) with scenarios {
+  var answered = Set<Int>()
+  for number, post in posts {
+    parent = post.parent_of(number) else continue
+    if post.is_answer and not post.when.is_earlier and post.sender != posts[parent].sender {
+      answered.add(parent)
+    }
+  }
+
+  with_tool(() => {
+    report = run_on(archive_of(posts, is_cut: false), "--since 2026-03-04").stdout
+    unanswered = report.cut_text("== TO CHECK BY HAND ==").0
+    for number, post in posts {
+      expect report.count("@example.org>  <{number}@x>") == if post.when.is_earlier { 0 } else { 1 }
+      expect unanswered.contains(objection(number))
+        == not (post.when.is_earlier or answered.has(number))
+    }
+  })
+}
