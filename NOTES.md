@@ -7,8 +7,8 @@
   then an objection that's made again in the period, in the same words, wouldn't be listed as
   unanswered. The answer matters in three cases:
   - An earlier objection that's pasted with its tag and no marks is raised as the paster's own.
-  - If somebody gave one label to an earlier objection and to one in the period, a withdrawal by that
-    label takes the one in the period, even in reply to the earlier one.
+  - A withdrawal that was meant for an earlier objection can take one of its sender's in the period,
+    if that has the same label or is their only one further up the thread.
   - In a reply to an earlier message, a subject's tag after a colon is only listed to check by hand.
 
 ## Rules that must always hold

@@ -45,6 +45,26 @@ with the later drafts. Without the `file` column, the report can only say that t
 
 [NOTES.md](NOTES.md) has the finer rules.
 
+## Just the comment period
+    tmp/main example/list.mbox --drafts example/drafts --since 2026-03-04
+
+That leaves out the mail that was sent before that day, in UTC, and says so below the summary:
+
+    1 objection in 4 messages: 1 unanswered, 0 answered, 0 withdrawn.
+    Since 2026-03-04, leaving out 2 earlier messages.
+
+The report is the one that the remaining mail would give. Names begin at M1 and O1, an earlier message
+is "missing" where a later one refers to it, and a ruling that names one stops the run. A message with
+no readable date stays in, and so does every draft.
+
+The earlier mail doesn't help to read the rest, just as if you had cut the files by hand:
+- An earlier objection that's pasted with its tag and no marks is raised as the paster's own. A marked
+  quotation of one is listed to check by hand.
+- **Read the withdrawn objections.** A withdrawal that was meant for an earlier objection can take one
+  of its sender's in the period, if that has the same label or is their only one further up the thread.
+- In a reply to an earlier message, a subject such as `Timer: [OBJECTION] too short` raises nothing,
+  and is listed to check by hand.
+
 ## Rulings
 Write down what you decide, and each later report follows it:
 
@@ -68,6 +88,9 @@ with `#`, are skipped. The order doesn't matter.
 Copy ids and addresses from the report's section "THREADS". The quoted words have to be in just one of
 that message's objections, or to raise one, in just one of the sender's own paragraphs. Case and line
 breaks don't count, but punctuation does.
+
+If you rule on some paragraphs of an email that's tagged in its subject, only those count. It's then
+listed to check by hand, until each of its points is in an objection or you rule that it's checked.
 
 **Some messages can't be named:** one that's shown with "(no id)", one that's "missing", and any two
 that have the same id, such as a message and a copy whose sender the list has rewritten. An unknown
@@ -152,8 +175,11 @@ printing the report, are only tested.
   answer or withdrawal.
 - **Messages.** Merging loses no message's text, makes up no message, and leaves no two copies of
   one. The order of its input makes no difference. Nor does it lose a copy's mark of an unread part,
-  or of an automatic reply. Each merged message has exactly one place in the threads. Splitting an
-  mbox, and setting those marks, are only tested.
+  or of an automatic reply. Each merged message that isn't left out has exactly one place in the
+  threads. Splitting an mbox, and setting those marks, are only tested.
+- **The period.** Just the messages that are dated before its first day, in UTC, are left out. Each
+  message either stays or is counted once as left out, and an undated one stays. Reading dates, and
+  that the report is made from the mail that stays, are only tested.
 - **Drafts.** If the drafts are in order, an objection is never put against one that came out after
   its day. Where its draft and the latest both have their text, it counts as against changed text
   just when something that it cites is found in its draft and not in the latest. It's called the
@@ -177,6 +203,8 @@ Besides examples, these are generated and compared with an outcome that's worked
 - replies that quote any choice of the paragraphs of an email that's tagged in its subject
 - conversations with rulings in place of tags, with rulings on replies, and with mail added in any order
 - debates in which each message has a new address, and rulings join them
+- emails that are tagged in the subject, with any choice of their points ruled objections
+- archives with copies and with dates around the period's start, and the same files cut by hand
 - threads with automatic replies in them
 - lines of every length after a closing
 - attachments of each kind, at any depth
