@@ -136,55 +136,69 @@ would go to the other.
   an RFC is known to be another document.
 
 ## What's proved
-Each proof starts from text that has already been read. Reading addresses, tags and quotations, and
-printing the report, are only tested.
+The proofs start from mail and drafts that have already been read. Reading them is only tested: finding
+the messages, senders, dates, tags, quotations and points. So is printing the report. That means that
+**it isn't proved that every objection is found**, and a quotation that isn't recognized counts as the
+sender's own words. [REVIEWS.md](REVIEWS.md) has cases of both.
 
 - **Quoting.** A paragraph that's recognized as a quotation never raises, answers or withdraws an
-  objection. A repeat that's ruled an objection isn't taken for one.
-- **Authors.** Over the whole archive, and whatever is ruled, an objection is withdrawn only by a
-  message from the person who raised it, and answered only by one from another. A person is an
-  address, with any that rulings join to it. Joining two people joins all of their addresses and
-  nobody else's, and no later ruling undoes it. An objection's record also takes no answer from an
-  unknown sender, or from its author's name at another address. A forged From header isn't detected.
-- **Rulings on replies.** Applying one changes no other objection. It loses no other message's line,
-  and it neither makes nor undoes a withdrawal. Either it's refused, or the reply then has a line by
-  ruling, and counts as an answer or as no possible one, as was ruled. An automatic reply is never
-  ruled to answer. Reading the file, finding the objection and the reply, applying every line, and the
-  order and the words of the course are only tested. So are ruled objections and checked messages.
-- **Replies.** Without a ruling on it, a whole message answers an objection only with words of its own
-  that single it out:
-  - Below a quotation, they're directly under that objection. The quotation has no other point,
-    apart from ones that are quoted more deeply, unless the reply goes point by point.
-  - At the top, all that's quoted below is about that objection, again apart from deeper quotations.
-    With no quotation, all of the parent is, and the parent isn't a guess. Either way the subject is
-    the same, and the sender writes below no quotation.
+  objection.
+- **Authors.** Whatever is ruled, an objection is withdrawn only by a message from the person who raised
+  it, and answered only by one from another. A person is an address, with any that rulings join to it.
+  Joining two people joins all of their addresses and nobody else's, and no later ruling undoes it.
+  An unknown sender can't answer. Nor can the author's name at another address, if it's written just
+  the same way apart from case, so "Lee, Ann" can answer "Ann Lee". A forged From or X-Original-From
+  header isn't detected.
+- **Replies.** Unless you rule otherwise, a message answers an objection only with words of its own
+  that single it out. Here, an earlier reply to the objection, even "+1", stands for the objection too.
+  - Words below a quotation have to be directly under the objection. The quotation has no other point,
+    unless the reply quotes that email in several parts.
+  - For words at the top, all that's quoted below has to be that objection. With no quotation, all of
+    the parent message has to be, and the parent can't be a guess from the subject. Either way the
+    subject hasn't changed, and the sender writes below no quotation.
 
-  Such words are always matched to that objection, unless the quotation above them has another one
-  inside it. A message never answers an objection that it's found to repeat, and one that's marked as
-  an automatic reply answers none. Splitting an email into points, tracing quoted words to them,
-  finding repeats and the parent's points, comparing subjects, telling an answer from "+1" or a
-  question, and that an answer is then recorded are only tested.
-- **Withdrawals.** A message withdraws nothing without a tag, and each tag withdraws one objection
-  at most. With a label, it's one that has that label. Otherwise it's one that's quoted or replied
-  to, or the sender's only one further up the thread. Beside quotations of two of the sender's, it
-  takes neither, unless it singles one out as a reply does. If two have the label, it takes neither,
-  unless just one is further up the thread. Finding the quotation beside a tag, and the objections
-  further up the thread, is only tested. So is that a label or the thread leads to one at all, and
-  holding back a withdrawal for its first word or as a repeat.
-- **The unanswered list.** The objections that are chosen for it are exactly those with no recorded
+  Quotations inside the quotation don't count as other points. Such words are always matched to that
+  objection, unless the quotation above them has another objection inside it. A message never answers
+  an objection that it's found to repeat, and one that's marked as an automatic reply answers none.
+
+  Only tested: tracing quoted words to their points, finding repeats, comparing subjects, telling an
+  answer from "+1" or a question, and that matched words are then recorded as an answer.
+- **Withdrawals.** A message withdraws nothing without a tag, and each tag withdraws one objection at
+  most.
+  - With a label, it takes only an objection that has that label, whatever it quotes. If two of the
+    sender's have the label, it takes neither, unless just one is further up the thread.
+  - With no label, it takes only one that's quoted or replied to, or the sender's only one further up
+    the thread. Beside quotations of two of the sender's, it takes neither, unless it singles one out
+    as a reply does.
+
+  Only tested: finding the quotation beside a tag and the objections further up the thread, that a
+  label or the thread leads to an objection at all, and holding back a withdrawal that seems to be
+  pasted or to name another objection.
+- **Rulings on replies.** Such a ruling is either refused, or makes the reply count as you ruled. It
+  changes no other objection, removes no other message from the objection's course, and neither makes
+  nor undoes a withdrawal. An automatic reply is never ruled to answer.
+
+  Only tested: reading the file, finding the objection and the reply, that every line is applied, and
+  the order and the words of the course. So are the rulings "is an objection" and "is checked".
+- **The unanswered list.** Of the objections that were found, it has exactly those with no recorded
   answer or withdrawal.
-- **Messages.** Merging loses no message's text, makes up no message, and leaves no two copies of
-  one. The order of its input makes no difference. Nor does it lose a copy's mark of an unread part,
-  or of an automatic reply. Each merged message that isn't left out has exactly one place in the
-  threads. Splitting an mbox, and setting those marks, are only tested.
+- **Messages.** Merging files that overlap loses no message's text, makes up no message, and leaves no
+  two copies of one. Copies have the same id, sender and date, and one's text begins with the other's.
+  With no id, they have the same subject and text. The order of the files makes no difference to the
+  merged messages. If any copy was found to have an unread part, or to be an automatic reply, the
+  message stays marked so. Each message that isn't left out has exactly one place in the threads.
 - **The period.** Just the messages that are dated before its first day, in UTC, are left out. Each
-  message either stays or is counted once as left out, and an undated one stays. Reading dates, and
-  that the report is made from the mail that stays, are only tested.
-- **Drafts.** If the drafts are in order, an objection is never put against one that came out after
-  its day. Where its draft and the latest both have their text, it counts as against changed text
-  just when something that it cites is found in its draft and not in the latest. It's called the
-  same only if every section that it cites, and every passage that its draft has, was compared.
-  Finding what it cites, comparing two texts, and saying which draft made the change are only tested.
+  message either stays or is counted once as left out, and an undated one stays. That the report is
+  made from the mail that stays is only tested.
+- **Drafts.** Once the drafts are sorted by date, an objection is never put against one that came out
+  after its day. If its draft and the latest both have their text, it counts as against changed text
+  just when a section or a passage that it cites is found in its draft and not in the latest. The text
+  is called the same only if all that it cites was compared, apart from quoted words that its draft
+  doesn't have.
+
+  Not proved: sorting the drafts, choosing among the earlier ones, finding what an objection cites and
+  where a section ends, comparing two texts, and saying which draft made the change. So changed text
+  can be called the same, if a citation or part of a section is missed.
 
 ## What's checked on every run
 Every reply is checked to come after its parent, and it's proved that threads which pass that check
