@@ -153,3 +153,154 @@ Other things:
   package.stet. Naming the link itself works.
 - 5,000 objections that begin with the same ten words took 5 seconds, which is longer than the 100,000
   messages above.
+
+## 2027-01-09, at 9af0f46
+A second look at the same code, where the review above didn't go. I ran the built program on about 140
+handmade archives: what list software does to senders and attachments, MIME parts, character sets, date
+formats, withdrawals in guessed threads, styles of list, rulings, a group's own tags, and drafts with
+figures and repeated text. Dates at the period's edge and the usual character sets were read correctly.
+Nothing panicked. Emails of 4,000 paragraphs took up to 5.3 seconds, and a 140 MB chain that quotes its
+whole history took 2. All of the mail was made up, and the lists' formats are from memory.
+
+"O" is as above, and "N" stands for `[OBJECTION] Names must allow Unicode in every field.` The subject
+is `Last call`, with "Re:" in a reply. The bugs' numbers go on from those above, which are still open.
+
+### Bugs, worst first
+**9. Anybody withdraws anybody's objection, on a list that puts "via" in brackets,** as Sympa does. O is
+from `"Ann Lee" (via widgets Mailing List) <w@list>`, with `X-Original-From: ann@x`. The reply
+`[WITHDRAW] Moot now.` is from `"Bob Roy" (via widgets Mailing List) <w@list>`, with
+`X-Original-From: bob@x`.
+- Right: unanswered, and Bob's attempt is refused (SPEC.md, and rule 2). It is with
+  `Bob Roy via widgets <w@list>` and the same for Ann.
+- Got: withdrawn, with no note. The course says that Ann Lee raised it and Bob Roy "withdrew it". It's
+  the same with the brackets inside the quotation marks. A real answer from Bob only "followed it up".
+
+**10. A withdrawal takes the wrong objection, when a message is missing.** Ann sends O, and then N in
+reply to it. A reply to N is missing. Ann replies to that with `[WITHDRAW] Unicode is in, thanks.`, and
+has an In-Reply-To but no References.
+- Right: neither is withdrawn, and it's listed to check by hand, as it is with References. It "could
+  mean two of its sender's objections", and only a guess from the subject puts it below O.
+- Got: O is withdrawn, with no note, and N stays open. So it is with no In-Reply-To either.
+- It also happens when she quotes the one that she means. Let N be the missing message, with References
+  that lead back to O. Bob quotes N and answers it, and Ann writes `[WITHDRAW]` above or below a
+  quotation of all that. O is withdrawn, though README.md says that it takes "the one that you quote".
+  The only note is that N isn't counted. With N in the files, N is withdrawn.
+
+**11. A message whose whole text Pipermail took out gets no note, and counts as an answer.** Ann sends
+O. Bob's reply was only in HTML, so this is all that the archive has of it:
+
+    An HTML attachment was scrubbed...
+    URL: <http://lists.example/pipermail/w/attachments/1/attachment.html>
+
+- Right: O is unanswered, and Bob's message is listed to check by hand (rules 6 and 9). There's no text
+  for the HTML to be a copy of, and it may say "+1" or raise an objection.
+- Got: Bob "answered it" with the notice, and "None." to check by hand. There's no note either if the
+  message begins a thread, or has a blank text and a "next part" line above the notice.
+- Blank text beside HTML that has O gets no note either, once the list adds its footer as another part.
+  It's listed without the footer. Nor is `Skipped content of type multipart/alternative` listed.
+- An encrypted reply is listed, but it answers O with the words "-----BEGIN PGP MESSAGE-----".
+
+**12. A reply to one item of a list answers the objection in another.** Ann sends this, and Bob quotes
+only its second line and writes `Fixed.`:
+
+    i. [OBJECTION] The retry timer is too short for satellite links.
+    ii. There is a typo in the abstract.
+
+- Right: unanswered (SPEC.md, and rule 3, "with or without blank lines"), as with `1.` and `2.`
+- Got: answered, with no note. So it is with `(i)` and `(ii)`, with `1.` and `1a.`, and with no numbers
+  if the second line begins `[NIT]`.
+- So it is with `1.` and `2.` too, if the tag is in the subject. With a blank line between the items,
+  Bob only "may have answered".
+- Rulings don't part them. Under the subject `[OBJECTION] Two things`, Ann lists `1. The timer is too
+  short.` and `2. Names must allow Unicode.`, and the chair rules each an objection. The report says "O1
+  is an objection" twice, and a reply to the first item leaves nothing unanswered. With no tag in the
+  subject there are two, as NOTES.md says of a list.
+- If the second line is `ii.` and N, there's one objection and a note. Ruling N an objection only
+  removes the note, and N is still answered by a reply to the first line.
+
+**13. Changed text is called the same, if its old words are somewhere else in the new draft.** The
+objection is `[OBJECTION] Section 2.1 lets anybody delete.` Sections 1.1 and 2.1 are both titled
+`Authentication`, and both say `None is required.` The next draft changes 2.1 to `A signature is required.`
+- Right: "Section 2.1 changed" (rule 8).
+- Got: "the text is the same".
+- So it is for the quoted passage "MUST retry after five seconds", when its sentence changes to thirty
+  and a new appendix of changes shows the old sentence.
+
+**14. A changed section is called the same, when part of it is overlooked.** The objection cites Section
+2, and the next draft changes a `MUST` in it.
+- Right: "Section 2 changed", or at least "couldn't be compared" (rule 8, and NOTES.md on "a number out
+  of turn").
+- Got: "the text is the same", in plain text that isn't indented, if the paragraph is `5.8 GHz radios
+  MUST retry.` or the list's item `A. It MUST retry.` With `1.` for `A.`, it "couldn't be compared". In
+  Markdown, a line `#12 tracks this.` above the change hides it too.
+- So it is when the change is to a packet diagram, where a field grows from 4 bits to 8:
+
+      | Type  |        Length         |
+      |     Type      |    Length     |
+
+- A quoted passage's sentence is cut short as well. "A client MUST use a cipher" is called the same when
+  `A client MUST use a cipher, e.g. AES with 128 bits.` changes to 256.
+
+**15. An objection that's tagged in its subject isn't raised, if its email pastes another.** Ann sends
+O. Bob replies under the subject `[OBJECTION] Names`, with three paragraphs: `Ann raised this:`, O with no
+marks, and `Mine is different. Names must allow Unicode.`
+- Right: two unanswered objections (rule 6), as when O is marked with ">". The report itself says that
+  the paste "was taken as a quotation".
+- Got: one. The note is only about the paste, and Bob's words only "may have answered" Ann.
+
+**16. An out-of-office reply with no references withdraws or raises an objection.** Ann sends
+`[OBJECTION timer] Too short.` Bob replies under the subject `[WITHDRAW timer] Last call`, and is refused.
+Ann's "I am away." has the subject `Automatic reply: [WITHDRAW timer] Last call`, and is marked
+`Auto-Submitted: auto-replied`.
+- Right: unanswered. The tag is Bob's, and NOTES.md lets such a message act only by "tags of its own".
+- Got: withdrawn, with no note. Likewise `Automatic reply: [OBJECTION] Timer` raises a second objection.
+
+**17. A quotation or its attribution answers the objection, if it isn't in plain ASCII letters.** Ann
+sends O, with `It breaks them all.` on the next line. Bob replies `José> It breaks them all.`, a blank line
+and `+1`.
+- Right: unanswered, and supported by Bob, as with `Jose>` (NOTES.md has "Ann>" as a mark).
+- Got: answered, by the quoted line. So it is with `Jean-Luc>`.
+- `Thanks.` above `Ann Lee <ann@x> 于2026年3月2日周一 09:00写道：` and a quotation of O is an answer too, by
+  the words of the attribution.
+
+**18. A withdrawal or an answer is dropped, if its sender cut the whole quotation.** Ann replies to her O
+with `On Monday, Bob Roy wrote:`, `[...]` on the next line, a blank line and `[WITHDRAW] Fine now.`
+- Right: withdrawn, as with `> [...]`, or else a note.
+- Got: unanswered, with no note and no line in its course. Bob's answer below `<snip>` is likewise shown as
+  "not to this point".
+
+**19. A group's own tag is missed in another case, if it has an accent.** Pass `--objection-tag OBJEÇÃO`,
+and send `[Objeção] Nomes.`
+- Right: an objection, as `[Objection]` is with `--objection-tag OBJECTION`.
+- Got: none, and no note.
+
+### For the owner to decide
+These follow README.md or NOTES.md, or aren't ruled out there. I saw each of them.
+
+Objections and answers:
+- People who share an address, as with a tracker's notifications, withdraw each other's objections with
+  no note, even when their names differ.
+- The subject `[OBJECTION] Timer` and its untagged paragraph vanish with no note, if the email goes on
+  `[OBJECTION] Also, names …`. The last ticket asked for a note when a ruling has that effect.
+- These raise nothing, and get no note: `[*OBJECTION*]`, `[OBJECTION, timer]`, `[OBJECTION1]`, a no-break
+  space before a label, `OBJECTION：` with a wide colon, and `Objection: …` in an HTML table's second cell.
+- `[FORMAL OBJECTION WITHDRAWN]` and `[OBJECTION 1 WITHDRAWN]` raise a second objection.
+- A thumbs-up with "Bob Roy reacted via Gmail" is an answer. So is "CAUTION: This email came from
+  outside." above "+1".
+- `In-Reply-To: Message from Ann Lee <ann@x> of "…" <1@x>` makes up a missing message `<ann@x>`, and the
+  reply is then in no objection's course.
+
+Rulings:
+- If `--rulings` is given twice, the first file is ignored in silence, though MAIL and the tags may be
+  repeated.
+- Ruling "But names must allow Unicode" an objection undoes the `[WITHDRAW]` that begins its paragraph.
+
+Drafts:
+- The text is called the same if Section 1 is, though the objection also points at changed text by
+  "Section 1, 2 and 3", "Sections 1 (intro) and 2", "Sec.2", "subsection 2", a passage in ‘single marks’,
+  or a line "Section 2:" above its paragraph.
+- An objection that asks for an older draft's words to be put back is put against that draft, and listed
+  as against text that has since changed. It's the latest draft that it objects to.
+- A draft that's named only in the subject, as in `Last call for draft-w-01`, doesn't count as named.
+- A section is called changed when only its "See Section 3" was renumbered, and a passage when only the
+  next sentence changed, if that begins with a digit or a quotation mark.
