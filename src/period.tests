@@ -349,6 +349,112 @@ test "words about an earlier objection neither raise it nor settle one in the pe
   })
 }
 
+test "a withdrawal of an earlier objection leaves the period's, with the same label"
+    with scenarios {
+  mails = [
+    sent(
+      1,
+      :ann,
+      march(2),
+      "Timer",
+      "[OBJECTION 1] The retry timer is too short for satellite links.",
+    ),
+    sent(3, :ann, march(4), "Names", "[OBJECTION 1] Names must allow Unicode in every field."),
+    sent(4, :ann, march(5), "Re: Timer", "[WITHDRAW 1]", [1]),
+  ]
+  with_tool(() => {
+    report = """
+      1 objection in 2 messages: 1 unanswered, 0 answered, 0 withdrawn.
+      Since 2026-03-04, leaving out 1 earlier message.
+
+      == UNANSWERED ==
+
+      O1  M1  2026-03-04  Ann Lee <ann@example.org>
+          | [OBJECTION 1] Names must allow Unicode in every field.
+
+      == TO CHECK BY HAND ==
+
+      None.
+
+      == COURSE OF EACH OBJECTION ==
+
+      O1  unanswered
+        M1  2026-03-04  Ann Lee <ann@example.org>  raised it
+          | [OBJECTION 1] Names must allow Unicode in every field.
+
+      == THREADS ==
+
+      Names
+        M1  2026-03-04  Ann Lee <ann@example.org>  <3@x>
+
+      Re: Timer
+        missing <1@x>
+          M2  2026-03-05  Ann Lee <ann@example.org>  <4@x>  re <1@x>
+
+      """
+    expect run_on(mails, "--since 2026-03-04") == CommandResult { stdout: report }
+  })
+}
+
+test "only its author raises an earlier objection again, and not by quoting it" with scenarios {
+  short = "[OBJECTION] The retry timer is too short for satellite links."
+  broken = "[OBJECTION] The cipher list allows a broken algorithm."
+  mails = [
+    sent(0, :dee, march(1), "[OBJECTION] Names", "Names must allow Unicode."),
+    sent(1, :ann, march(2), "Timer", short),
+    sent(2, :cy, march(3), "Cipher", broken),
+    sent(3, :dee, march(4), "Summary", "From before the last call:\n\n{short}"),
+    sent(4, :bob, march(5), "[OBJECTION] Names", "They now do.", [0]),
+    sent(5, :cy, march(6), "My review", broken),
+    sent(6, :dee, march(7), "Re: Timer", "> {short}\n\nThis still matters.", [1]),
+  ]
+  with_tool(() => {
+    report = """
+      1 objection in 4 messages: 1 unanswered, 0 answered, 0 withdrawn.
+      Since 2026-03-04, leaving out 3 earlier messages.
+
+      == UNANSWERED ==
+
+      O1  M3  2026-03-06  Cy Tanaka <cy@example.org>
+          | [OBJECTION] The cipher list allows a broken algorithm.
+
+      == TO CHECK BY HAND ==
+
+      M1  2026-03-04  Dee Okafor <dee@example.org>
+        This repeats an earlier objection, so it was taken as a quotation.
+          | [OBJECTION] The retry timer is too short for satellite links.
+
+      M4  2026-03-07  Dee Okafor <dee@example.org>
+        This quotes an objection whose own message wasn't found. It isn't counted.
+          | [OBJECTION] The retry timer is too short for satellite links.
+
+      == COURSE OF EACH OBJECTION ==
+
+      O1  unanswered
+        M3  2026-03-06  Cy Tanaka <cy@example.org>  raised it
+          | [OBJECTION] The cipher list allows a broken algorithm.
+
+      == THREADS ==
+
+      Summary
+        M1  2026-03-04  Dee Okafor <dee@example.org>  <3@x>
+
+      [OBJECTION] Names
+        missing <0@x>
+          M2  2026-03-05  Bob Roy <bob@example.org>  <4@x>  re <0@x>
+
+      My review
+        M3  2026-03-06  Cy Tanaka <cy@example.org>  <5@x>
+
+      Re: Timer
+        missing <1@x>
+          M4  2026-03-07  Dee Okafor <dee@example.org>  <6@x>  re <1@x>
+
+      """
+    expect run_on(mails, "--since 2026-03-04") == CommandResult { stdout: report }
+  })
+}
+
 // Each of these times is next to the start of 4 March 2026, or far from it.
 table When    | date: Str                    | is_earlier: Bool {
   long_before | "1 Jan 1970 00:00:00 +0000"  | true
