@@ -529,3 +529,77 @@ test "each of the period's messages appears once, and none of its open objection
     }
   })
 }
+
+// A generated message, which does something about its parent. It may be earlier than that.
+type Move = raise | raise_in_subject | reply | quote | paste | withdraw | withdraw_by_label
+data Step { sender: Member, is_earlier: Bool, parent: u8?, move: Move, has_re: Bool }
+type Steps = List<Step> where it.size <= 7
+
+// Each message has a day of its own, and the earlier ones are in February.
+fn debate_of(steps: [Step]) -> List<Text> {
+  var records = List<Text>(), subjects = List<Text>(), raised = List<(Member, Text)>()
+  for number, step in steps {
+    parent = if number > 0 and step.parent is some(n) { Int(n) % number } else { none }
+    prefix = if step.has_re { "Re: " } else { "" }
+    subjects.push(
+      if step.move is :raise_in_subject {
+        "[OBJECTION] Clause {number}"
+      } else {
+        parent.map(above => "{prefix}{subjects[above]}") else "Topic {number}"
+      }
+    )
+
+    // Nobody pastes an objection of their own, since that may raise it.
+    others = raised.last_where(((author, _)) => author != step.sender)?.1 else ""
+    text = match step.move {
+      :raise => "[OBJECTION 1] Requirement {number} can't be met."
+      :raise_in_subject => "Clause {number} can't stay."
+      :reply => "That was settled in draft {number}."
+      :quote => "> {raised.last()?.1 else ""}\n\nThat was measured in test {number}."
+      :paste => "{others}"
+      :withdraw => "[WITHDRAW]"
+      :withdraw_by_label => "[WITHDRAW 1]"
+    }
+
+    if step.move is :raise { raised.push((step.sender, text)) }
+    date = "{number + 1} {if step.is_earlier { "Feb" } else { "Mar" }} 2026 09:00 +0000"
+    replies_to: List<Int> = if parent is some(above) { [above] } else { [] }
+    records.push(sent(number, step.sender, date, subjects[number], text, replies_to))
+  }
+
+  records
+}
+
+// Returns what a section says of March's messages, entry by entry, without names or statuses.
+fn entries_for_march(report: Str, title: Str) -> List<Text> {
+  section = (report.cut_text("== {title} ==").1 else "").cut_text("\n== ").0
+  var entries = List<Text>()
+  for entry in section.split_text("\n\n") {
+    if not (entry.cut_text("  2026-").1 else "").starts_with("03") { continue }
+    var kept = "", is_kept = false
+    for line in entry.lines() {
+      (_, dated) = line.cut_text("  2026-")
+      if dated is some(rest) { is_kept = rest.starts_with("03") }
+      if is_kept { kept.add("{dated else line}\n") }
+    }
+
+    entries.push(kept)
+  }
+
+  entries.sorted()
+}
+
+test "the period's objections, courses and notes are as without the option" (steps: Steps)
+    with scenarios {
+  with_tool(() => {
+    whole = run_on(debate_of(steps), "").stdout
+    period = run_on(debate_of(steps), "--since 2026-03-01").stdout
+    expect not period.contains("2026-02-")
+    expect entries_for_march(period, "COURSE OF EACH OBJECTION")
+      == entries_for_march(whole, "COURSE OF EACH OBJECTION")
+    expect entries_for_march(period, "TO CHECK BY HAND")
+        .filter(note => not note.contains("This quotes an objection"))
+      == entries_for_march(whole, "TO CHECK BY HAND")
+        .filter(note => not note.contains("This quotes an objection"))
+  })
+}
