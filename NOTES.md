@@ -1,21 +1,14 @@
 # Notes
 
 ## Open questions about the spec
-- **With `--since`, may the earlier mail still help to read the rest?** No, since the report has to be
-  the one that the remaining mail would give. So the rules below are about that mail, and an earlier
-  message is like any missing one. The alternative is to read it all and hide the earlier part, and
-  then an objection that's made again in the period, in the same words, wouldn't be listed as
-  unanswered. The answer matters in three cases:
-  - An earlier objection that's pasted with its tag and no marks is raised as the paster's own.
-  - A withdrawal that was meant for an earlier objection can take one of its sender's in the period,
-    if that has the same label or is their only one further up the thread.
-  - In a reply to an earlier message, a subject's tag after a colon is only listed to check by hand.
+None.
 
 ## Rules that must always hold
 1. Quoting an objection never raises it again, however short it is, and however the quotation is
-   numbered. Only the chair can rule that an unmarked repeat is an objection.
-2. Only its author withdraws an objection, and the author never answers it, from any of their
-   addresses.
+   numbered, with or without `--since`. An unmarked repeat is an objection only if the chair rules
+   so, or if it's its author's first in the period, of an objection from before that.
+2. Only its author withdraws an objection, with or without `--since`, and the author never answers it,
+   from any of their addresses.
 3. A reply to one point doesn't answer the others in that email, with or without blank lines between
    the items of its list.
 4. Each message either appears once, or is counted once as left out. The order of the files makes no
@@ -37,6 +30,8 @@
 Messages and threads
 - The records are real mail.
 - A reply that's dated before the period is left out, even if its parent is in the period.
+- With `--since`, words that could mean an earlier objection or the one that makes it again go to the
+  later one. A reply in the earlier one's thread, which doesn't lead back to the later, leaves it open.
 - Two messages are one if they have the same id, sender and date, and one's text begins with the
   other's. With no id, the subject and the text have to be the same. Line endings don't count. A copy
   whose sender the list has rewritten is a second message, and is listed to check by hand.

@@ -53,17 +53,14 @@ That leaves out the mail that was sent before that day, in UTC, and says so belo
     1 objection in 4 messages: 1 unanswered, 0 answered, 0 withdrawn.
     Since 2026-03-04, leaving out 2 earlier messages.
 
-The report is the one that the remaining mail would give. Names begin at M1 and O1, an earlier message
-is "missing" where a later one refers to it, and a ruling that names one stops the run. A message with
-no readable date stays in, and so does every draft.
+Names begin at M1 and O1, an earlier message is "missing" where a later one refers to it, and a ruling
+that names one stops the run. A message with no readable date stays in, and so does every draft.
 
-The earlier mail doesn't help to read the rest, just as if you had cut the files by hand:
-- An earlier objection that's pasted with its tag and no marks is raised as the paster's own. A marked
-  quotation of one is listed to check by hand.
-- **Read the withdrawn objections.** A withdrawal that was meant for an earlier objection can take one
-  of its sender's in the period, if that has the same label or is their only one further up the thread.
-- In a reply to an earlier message, a subject such as `Timer: [OBJECTION] too short` raises nothing,
-  and is listed to check by hand.
+The earlier mail still helps to read the rest, so give it the whole archive. The period's objections,
+courses and notes are as they are without the option, except that:
+- An earlier message never answers or withdraws one of them.
+- An author who makes their own earlier objection again in the period, unquoted, raises it.
+- A marked quotation of an earlier objection is listed to check by hand.
 
 ## Rulings
 Write down what you decide, and each later report follows it:
@@ -171,6 +168,8 @@ sender's own words. [REVIEWS.md](REVIEWS.md) has cases of both.
     the thread. Beside quotations of two of the sender's, it takes neither, unless it singles one out
     as a reply does.
 
+  An objection from before the period isn't counted as one of two, once its author has made it again.
+
   Only tested: finding the quotation beside a tag and the objections further up the thread, that a
   label or the thread leads to an objection at all, and holding back a withdrawal that seems to be
   pasted or to name another objection.
@@ -180,7 +179,7 @@ sender's own words. [REVIEWS.md](REVIEWS.md) has cases of both.
 
   Only tested: reading the file, finding the objection and the reply, that every line is applied, and
   the order and the words of the course. So are the rulings "is an objection" and "is checked".
-- **The unanswered list.** Of the objections that were found, it has exactly those with no recorded
+- **The unanswered list.** Of the period's objections that were found, it has exactly those with no recorded
   answer or withdrawal.
 - **Messages.** Merging files that overlap loses no message's text, makes up no message, and leaves no
   two copies of one. Copies have the same id, sender and date, and one's text begins with the other's.
@@ -188,8 +187,10 @@ sender's own words. [REVIEWS.md](REVIEWS.md) has cases of both.
   merged messages. If any copy was found to have an unread part, or to be an automatic reply, the
   message stays marked so. Each message that isn't left out has exactly one place in the threads.
 - **The period.** Just the messages that are dated before its first day, in UTC, are left out. Each
-  message either stays or is counted once as left out, and an undated one stays. That the report is
-  made from the mail that stays is only tested.
+  message either stays or is counted once as left out, and an undated one stays. No earlier message
+  answers or withdraws an objection, whatever is ruled, and the objections that are picked for the
+  report are just those that the period's mail raised. That their courses and notes are as without
+  the option is only tested.
 - **Drafts.** Once the drafts are sorted by date, an objection is never put against one that came out
   after its day. If its draft and the latest both have their text, it counts as against changed text
   just when a section or a passage that it cites is found in its draft and not in the latest. The text
@@ -219,6 +220,7 @@ Besides examples, these are generated and compared with an outcome that's worked
 - debates in which each message has a new address, and rulings join them
 - emails that are tagged in the subject, with any choice of their points ruled objections
 - archives with copies and with dates around the period's start, and the same files cut by hand
+- debates on both sides of the period's start, with and without `--since`
 - threads with automatic replies in them
 - lines of every length after a closing
 - attachments of each kind, at any depth

@@ -100,6 +100,7 @@ pub fn merge(take mails: List<Mail>) -> List<Mail> {
   claim keeps_all(result, old mails)
   claim every kept in result { comes_from(kept, old mails) }
   claim has_no_copies(result)
+  claim mail.are_by_date(result)
   claim result == without_copies(in_order(old mails))
 
   without_copies(in_order(mails))
@@ -123,7 +124,7 @@ fn in_order(take mails: List<Mail>) -> List<Mail> {
 fn without_copies(mails: [Mail]) -> List<Mail> {
   claim keeps_all(result, mails)
   claim every kept in result { comes_from(kept, mails) }
-  claim if is_in_order(mails) { has_no_copies(result) }
+  claim if is_in_order(mails) { has_no_copies(result) and is_in_order(result) }
 
   var merged = List<Mail>()
   for at, mail in mails {

@@ -16,6 +16,7 @@ pub type Role = prose | tagged(Tag) | aside | attribution | header
 // `is_later_item` says that it follows an objection in the same list.
 // `uncut` has its words as they were written, if a courtesy has been cut from it.
 // `repeats` has the objections that it quotes only by saying the same, with no marks.
+// `renews` has its author's objections from before the period, which it makes again.
 // `gathered` has the paragraphs of an email that's all one objection.
 // `is_ruled` says that the chair has ruled it an objection.
 pub data Paragraph {
@@ -26,6 +27,7 @@ pub data Paragraph {
   is_later_item: Bool = false,
   uncut: Words? = none,
   repeats: List<Size> = [],
+  renews: List<Size> = [],
   gathered: List<Words> = [],
   is_ruled: Bool = false,
 }

@@ -42,8 +42,11 @@ fn Debate.mark_copies(self, place: Place, edit paragraphs: [Paragraph], tags: Ta
   parent = place.threads.present_parent(place.node)
   for at in 0..paragraphs.size {
     if paragraphs[at].depth > 0 or paragraphs[at].is_ruled { continue }
-    paragraphs[at].repeats = @objections_repeated(paragraphs[at], tags)
-    if not paragraphs[at].repeats.is_empty() {
+    repeated = @objections_repeated(paragraphs[at], tags)
+    paragraphs[at].renews = @objections_renewed(place, repeated)
+    if not paragraphs[at].renews.is_empty() { continue }
+    if not repeated.is_empty() {
+      paragraphs[at].repeats = repeated
       notes.push(Note { mail: place.mail, doubt: :repeated, text: paragraphs[at].text() })
       paragraphs[at].depth = 1
     } else if parent is some(node) and @is_from(node, paragraphs[..at].last(), paragraphs[at]) {
@@ -69,6 +72,14 @@ fn Debate.objections_repeated(self, paragraph: Paragraph, tags: Tags) -> List<Si
     repeats.tagged_forms(@objections[index].paragraph, tags)
       .any(form => repeats.is_repeat(paragraph, form))
   })
+}
+
+// An author may make an objection from before the period again, but only once.
+fn Debate.objections_renewed(self, place: Place, repeated: [Size]) -> List<Size> {
+  own = repeated.filter(index => @objections[index].is_by(place.sender()))
+  is_renewal =
+    not place.is_earlier() and own.all(index => place.threads.is_earlier(@objections[index].mail))
+  if is_renewal { own } else { [] }
 }
 
 // Whether `paragraph` was pasted from the message at `node`.

@@ -38,8 +38,9 @@ pub type Debate {
   pub readonly objections: List<Objection> = [],
   pub readonly notes: List<Note> = [],
   pub readonly picked: Map<Pick, Size> = Map(),  // the objection that each ruling names
+  pub readonly period_order: List<Size>,  // each of the period's messages' place among those
   raised_in: Map<Size, List<Size>> = Map(),  // each node's objections
-  only_quoted: Set<Words> = Set(),  // the objections that have been noted as :only_quoted
+  only_quoted: Map<Words, Note> = Map(),  // the note on each objection that's :only_quoted
   labels: Set<(Text, Words)> = Set(),  // each author's address, with each of their labels
   originals: Originals = Originals(),  // the objections, to find their repeats by
   refusals: Map<Size, Refusals> = Map(),  // by objection
@@ -53,6 +54,7 @@ data Place { threads: read Threads, given: read Rulings, node: Size, mail: Size 
 
 // Every address in the debate comes from here, so it's the one that stands for the whole person.
 fn Place.sender(self) -> Person { @given.people.person(@threads.mails[@mail].sender) }
+fn Place.is_earlier(self) -> Bool { @threads.is_earlier(@mail) }
 fn Place.is_auto_reply(self) -> Bool { @threads.mails[@mail].is_auto_reply }
 
 // Whether the objection at `index` has had `act`. One that's still to be raised hasn't.
@@ -69,19 +71,22 @@ spec fn Debate.gained_none(self, before: Debate, act: Act) -> Bool {
 }
 
 // Whether each objection, and all that was done about it, is put down to whoever sent that message.
-spec fn is_credited(objections: [Objection], mails: [Mail], people: People) -> Bool {
+// Nothing is put down to a message from before the period, apart from its own objections.
+spec fn is_credited(objections: [Objection], threads: Threads, people: People) -> Bool {
   every raised in objections {
-    mails.get(raised.mail) is some(first)
+    threads.mails.get(raised.mail) is some(first)
       and people.person(first.sender) == raised.author
       and every event in raised.course {
-        mails.get(event.mail) is some(mail) and people.identity(mail.sender.address) == event.sender
+        threads.mails.get(event.mail) is some(mail)
+          and people.identity(mail.sender.address) == event.sender
+          and event.mail >= threads.left_out()
       }
   }
 }
 
 spec fn Debate.stays_credited(self, before: Debate, place: Place) -> Bool {
-  if is_credited(before.objections, place.threads.mails, place.given.people) {
-    is_credited(@objections, place.threads.mails, place.given.people)
+  if is_credited(before.objections, place.threads, place.given.people) {
+    is_credited(@objections, place.threads, place.given.people)
   }
 }
 
@@ -97,14 +102,14 @@ pub fn follow(threads: Threads, tags: Tags, given: Rulings = Rulings()) -> Debat
     }
   }
 
-  claim is_credited(result.objections, threads.mails, given.people)
+  claim is_credited(result.objections, threads, given.people)
 
   // Nothing is recorded anywhere else, so the claims of `read_turns` cover whole messages.
   claim never uses Objection.record except [Debate.read_turns]
 
-  var debate = Debate {}
+  var debate = Debate { period_order: threads.period_order() }
   for node in 0..threads.nodes.size {
-    invariant is_credited(debate.objections, threads.mails, given.people)
+    invariant is_credited(debate.objections, threads, given.people)
 
     mail = threads.mail_index(node) else continue
     debate.read_message(Place { threads, given, node, mail }, tags)
@@ -130,7 +135,7 @@ fn Debate.read_message(edit self, place: Place, tags: Tags) {
 
   all = turns.of_message(paragraphs, place.node, place.threads, @sources)
   @read_turns(place, all, @parent_of(place, all), tags)
-  @note_uncounted_tags(place, all, tags)
+  if not place.is_earlier() { @note_uncounted_tags(place, all, tags) }
 }
 
 spec fn Debate.has_only_fair_answers(self, before: Debate, all: [Turn], parent: Parent) -> Bool {
@@ -191,6 +196,7 @@ fn Debate.read_turns(edit self, place: Place, all: [Turn], parent: Parent, tags:
         words: paragraph.words(),
         uncut: paragraph.uncut,
         gathered: paragraph.gathered,
+        renews: paragraph.renews,
         topic,
         is_aside: not paragraph.is_point(),
         is_objection: paragraph.has_tag(:objection),
@@ -208,11 +214,12 @@ fn Debate.note_uncounted_tags(edit self, place: Place, all: [Turn], tags: Tags) 
   for turn in all {
     for quotation in turn.quotations {
       quoted = quotation.paragraph
-      is_unknown =
-        quoted.has_tag(:objection) and quotation.passages.all(passage => passage.source is none)
-      if is_unknown and @only_quoted.add(quoted.words()) {
-        @notes.push(Note { mail: place.mail, doubt: :only_quoted, text: quoted.text() })
-      }
+
+      // A repeat has a note of its own.
+      is_unknown = quoted.has_tag(:objection)
+        and quoted.repeats.is_empty()
+        and quotation.passages.all(passage => not is_from_period(passage, place.threads))
+      if is_unknown { @note_only_quoted(place, quoted) }
     }
 
     for paragraph in turn.own {
@@ -223,6 +230,26 @@ fn Debate.note_uncounted_tags(edit self, place: Place, all: [Turn], tags: Tags) 
       }
     }
   }
+}
+
+// The note goes with the first of the period's messages to quote that objection.
+fn Debate.note_only_quoted(edit self, place: Place, quoted: Paragraph) {
+  words = quoted.words()
+  if @only_quoted.get(words) is some(noted) {
+    left_out = place.threads.left_out()
+    if @period_order[noted.mail - left_out] <= @period_order[place.mail - left_out] { return }
+    @notes.retain(other => other != noted)
+  }
+
+  note = Note { mail: place.mail, doubt: :only_quoted, text: quoted.text() }
+  @only_quoted[words] = note
+  @notes.push(note)
+}
+
+fn is_from_period(passage: Passage, threads: Threads) -> Bool {
+  passage.source is some(node)
+    and threads.mail_index(node) is some(index)
+    and not threads.is_earlier(index)
 }
 
 fn Debate.raise(edit self, place: Place, paragraph: Paragraph, tags: Tags) -> Size? {
@@ -246,6 +273,7 @@ fn Debate.record(edit self, place: Place, index: Size, deed: Deed, text: Str) {
     }) and if @gained(old self, other, :withdrawn) { other == index and deed is :withdraws }
   }
 
+  if place.is_earlier() { return }
   @objections[index].record(place.mail, place.sender(), deed, text)
 }
 

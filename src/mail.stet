@@ -20,6 +20,17 @@ pub data Mail {
   is_auto_reply: Bool = false,    // such as an out-of-office notice
 }
 
+// Whether the messages are in order of date, with the undated ones last.
+pub spec fn are_by_date(mails: [Mail]) -> Bool {
+  every later in 0..mails.size {
+    every earlier in 0..later {
+      if mails[later].sent is some(moment) {
+        mails[earlier].sent is some(before) and before <= moment
+      }
+    }
+  }
+}
+
 // Returns none if `bytes` isn't mail at all.
 pub fn parse(bytes: [u8]) -> Mail? {
   (message, problems) = mime.parse(bytes, mime.Limits {})

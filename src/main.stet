@@ -9,7 +9,7 @@ import ./draft_folder
 import ./drafts { Draft }
 import ./mail { Mail }
 import ./mbox
-import ./period { Period, leave_out_earlier }
+import ./period { Period }
 import ./report
 import ./rulings
 import ./tags { Tags }
@@ -69,31 +69,18 @@ fn make_report(options: Options) -> Text {
   }
 
   drafts = if options.drafts is some(folder) { draft_folder.load(folder.path()) } else { [] }
-  var mails = archive.merge(options.mail.flat_map(source => read_source(source)))
-  period = options.since.map(day => leave_out_earlier(edit mails, day))
-  built = threads.build(mails)
-  file = options.rulings
-    else return report.write(built, debate.follow(built, group_tags), drafts, period)
-  ruled_report(
-    built,
-    group_tags,
-    drafts,
-    period,
-    io.read_text(file.path()),
-  ) catch rulings.BadRuling(bad) {
+  mails = archive.merge(options.mail.flat_map(source => read_source(source)))
+  period = options.since.map(day => Period.of(mails, day))
+  built = threads.build(mails, period)
+  file = options.rulings else return report.write(built, debate.follow(built, group_tags), drafts)
+  ruled_report(built, group_tags, drafts, io.read_text(file.path())) catch rulings.BadRuling(bad) {
     fail BadInput { message: "{file.text()}: line {bad.line}: {bad.message}" }
   }
 }
 
-fn ruled_report(
-  built: Threads,
-  group_tags: Tags,
-  drafts: [Draft],
-  period: Period?,
-  text: Str,
-) -> Text {
-  given = rulings.parse(text, built.mails)
-  report.write(built, debate.follow_rulings(built, group_tags, given), drafts, period, given)
+fn ruled_report(built: Threads, group_tags: Tags, drafts: [Draft], text: Str) -> Text {
+  given = rulings.parse(text, built.mails, built.left_out())
+  report.write(built, debate.follow_rulings(built, group_tags, given), drafts, given)
 }
 
 fn main() -> u8 {

@@ -1,32 +1,33 @@
-// Leaves out the mail from before the comment period.
+// Finds the mail from before the comment period. It's read, but left out of the report.
 import time
 import ./mail { Mail }
 
-// `left_out` is the number of messages that were sent before its first day.
+// `left_out` is the number of messages that were sent before its first day. They come first.
 pub data Period { since: time.Date, left_out: Size }
 
 spec fn is_earlier(mail: Mail, day: time.Date) -> Bool {
   mail.sent is some(moment) and moment < day.start_of_day()
 }
 
-// Removes the messages that were sent before `since`, in UTC. One with no date stays.
-pub fn leave_out_earlier(edit mails: List<Mail>, since: time.Date) -> Period {
-  // Just the earlier messages go, and the rest keep their order.
-  claim mails == (old mails).filter(mail => not is_earlier(mail, since))
+// Counts the messages that were sent before `since`, in UTC. One with no date is in the period.
+pub fn Period.of(mails: [Mail], since: time.Date) -> Period {
+  proved require mail.are_by_date(mails)
 
-  // Each message either stays or is counted, and never both.
-  claim mails.size + result.left_out == old mails.size and result.since == since
+  // Just the earlier messages are left out. Each either stays or is counted, and never both.
+  claim result.left_out <= mails.size and result.since == since
+  claim every at, mail in mails { (at < result.left_out) == is_earlier(mail, since) }
 
   // A message that the report would date in the period, or call undated, is never lost. Times from
   // before the year 0 are all shown as its first day.
-  claim every mail in old mails {
+  claim every at, mail in mails {
     if mail.sent is not some(moment) or (time.date(moment) >= since and since.year > 0) {
-      mails.has(mail)
+      at >= result.left_out
     }
   }
 
-  count = mails.size
   start = since.start_of_day()
-  mails.retain(mail => (mail.sent else start) >= start)
-  Period { since, left_out: count - mails.size }
+  Period {
+    since,
+    left_out: mails.find_where(mail => (mail.sent else start) >= start) else mails.size,
+  }
 }

@@ -326,11 +326,74 @@ test "an objection that's made again in the period is unanswered, whatever becam
   mails = [
     sent(1, :ann, march(1), "Timer", timer),
     sent(2, :bob, march(2), "Re: Timer", "We'll make it 30 seconds.", [1]),
-    sent(3, each(:ann, :cy), march(5), "Last call", timer),
+    sent(3, :ann, march(5), "Last call", timer),
   ]
   with_tool(() => {
     expect run_on(mails, "--since 2026-03-04").stdout
       .starts_with("1 objection in 1 message: 1 unanswered")
+  })
+}
+
+test "an earlier objection is only repeated by anybody else, or below an attribution"
+    with scenarios {
+  (sender, lead) = each((Member.cy, ""), (Member.ann, "Ann Lee wrote:\n"))
+  mails = [
+    sent(1, :ann, march(1), "Timer", timer),
+    sent(3, sender, march(5), "Last call", "{lead}{timer}"),
+  ]
+  with_tool(() => {
+    report = run_on(mails, "--since 2026-03-04").stdout
+    expect report.starts_with("0 objections in 1 message") and report.count("    | {timer}") == 1
+  })
+}
+
+test "words that could mean an earlier objection or its renewal go to the renewal" with scenarios {
+  labeled = timer.replace("]", " 1]")
+  (sender, text, counts) = each<(Member, Text, Text)>(
+    (:ann, "[WITHDRAW 1]", "0 unanswered, 0 answered, 1 withdrawn"),
+    (:ann, "> {labeled}\n\n[WITHDRAW]", "0 unanswered, 0 answered, 1 withdrawn"),
+    (:ann, "{labeled}\n\n[WITHDRAW]", "0 unanswered, 0 answered, 1 withdrawn"),
+    (:bob, "> {labeled}\n\nFixed.", "0 unanswered, 1 answered, 0 withdrawn"),
+    (:ann, labeled, "1 unanswered, 0 answered, 0 withdrawn"),
+  )
+  mails = [
+    sent(1, :ann, march(1), "Timer", labeled),
+    sent(2, :ann, march(5), "Last call", labeled, each<List<Int>>([], [1])),
+    sent(3, sender, march(6), "News", text, each<List<Int>>([], [2])),
+  ]
+  with_tool(() => {
+    expect run_on(mails, "--since 2026-03-04").stdout
+      .starts_with("1 objection in 2 messages: {counts}.")
+  })
+}
+
+test "a reply to the earlier objection itself leaves its renewal open" with scenarios {
+  (sender, words) = each((Member.bob, "Fixed."), (Member.ann, "[WITHDRAW]"))
+  mails = [
+    sent(1, :ann, march(1), "Timer", timer),
+    sent(2, :ann, march(5), "Last call", timer),
+    sent(3, sender, march(6), "Re: Timer", each("", "> {timer}\n\n") + words, [1]),
+  ]
+  with_tool(() => {
+    expect run_on(mails, "--since 2026-03-04").stdout
+      .starts_with("1 objection in 2 messages: 1 unanswered")
+  })
+}
+
+test "earlier mail changes no name, and no ruling can use its ids or addresses" with scenarios {
+  mails = [
+    sent(1, :dee, march(1), "Names", names),
+    sent(2, :dee, march(2), "Hello", "Hello."),
+    sent(2, :ann, march(5), "Timer", timer),
+    sent(3, :cy, "soon", "Re: Names", cipher, [1]),
+  ]
+  options = "--since 2026-03-04 --rulings rulings.txt"
+  with_tool(() => {
+    write_file("rulings.txt", "<2@x> \"timer\" is an objection\n<3@x> is checked")
+    expect run_on(mails, options).stdout.contains("O1 is an objection\n\nM2 is checked\n")
+    write_file("rulings.txt", "<ann@example.org> is the same person as <dee@example.org>")
+    expect run_on(mails, options).stderr
+      .contains("no message is shown as sent by <dee@example.org>")
   })
 }
 
@@ -498,13 +561,25 @@ fn archive_of(posts: [Post], is_cut: Bool) -> List<Text> {
   records
 }
 
-test "the report is the one that files cut by hand would give" (posts: Posts) with scenarios {
+// A course is in the order of the whole archive, in which an undated reply may come elsewhere.
+// That order also says who had the last word.
+fn with_courses_sorted(report: Str) -> List<Text> {
+  report.replace(", but its author had the last word", "").split_text("\n\n").map(entry => {
+    lines = entry.lines()
+    (if entry.contains("raised it") { lines.sorted() } else { lines }).join("\n")
+  })
+}
+
+test "without pastes or withdrawals, the report is that of files cut by hand" (posts: Posts)
+    with scenarios {
   count = posts.count(post => post.when.is_earlier)
   line = "Since 2026-03-04, leaving out {count} earlier message{if count == 1 { "" } else { "s" }}."
   with_tool(() => {
     by_hand = run_on(archive_of(posts, is_cut: true), "").stdout
-    expect run_on(archive_of(posts, is_cut: false).reversed(), "--since 2026-03-04")
-      == CommandResult { stdout: by_hand.replace("withdrawn.\n", "withdrawn.\n{line}\n") }
+    run = run_on(archive_of(posts, is_cut: false).reversed(), "--since 2026-03-04")
+    expect run == CommandResult { stdout: run.stdout }
+    expect with_courses_sorted(run.stdout)
+      == with_courses_sorted(by_hand.replace("withdrawn.\n", "withdrawn.\n{line}\n"))
   })
 }
 
@@ -549,8 +624,10 @@ fn debate_of(steps: [Step]) -> List<Text> {
       }
     )
 
-    // Nobody pastes an objection of their own, since that may raise it.
-    others = raised.last_where(((author, _)) => author != step.sender)?.1 else ""
+    // A paste may renew an earlier objection of the sender's own, as an earlier paste may have
+    // been.
+    others =
+      raised.last_where(((author, _)) => author != step.sender and not step.is_earlier)?.1 else ""
     text = match step.move {
       :raise => "[OBJECTION 1] Requirement {number} can't be met."
       :raise_in_subject => "Clause {number} can't stay."

@@ -20,30 +20,30 @@ const reply_columns = 240  // A reply is cut short here. An objection is always 
 // An objection as the report shows it. `review` is none if its draft isn't known.
 data Entry { name: Text, raised: read Objection, review: Review? }
 
-pub fn write(
-  threads: Threads,
-  debate: Debate,
-  published: [Draft],
-  period: Period? = none,
-  given: Rulings? = none,
-) -> Text {
+pub fn write(threads: Threads, debate: Debate, published: [Draft], given: Rulings? = none) -> Text {
   all = debate.objections
-  entries = List.filled_by(all.size, index => Entry {
-    name: objection_name(index),
+  listed = in_period(all, threads.left_out(), debate.period_order)
+  var names = Map<Size, Text>()
+  for at, index in listed { names[index] = "O{at + 1}" }
+  entries = listed.map(index => Entry {
+    name: names[index],
     raised: all[index],
     review: review_of(all[index], threads.mails[all[index].mail], published),
   })
 
-  var lines: List<Text> = [summary(threads, all)]
-  if period is some(covered) { lines.push(period_line(covered)) }
+  var lines: List<Text> = [summary(threads, entries)]
+  if threads.period is some(covered) { lines.push(period_line(covered)) }
   lines += section(
     "UNANSWERED",
-    unanswered(all).flat_map(index => unanswered_lines(threads, entries[index], published)),
+    unanswered(entries).flat_map(index => unanswered_lines(threads, entries[index], published)),
   )
   if not published.is_empty() { lines += draft_sections(entries, published) }
   notes = notes_by_mail(threads, debate)
   if given is some(ruled) {
-    lines += section("RULINGS", ruled.all.flat_map(ruling => ruling_lines(ruling, debate, notes)))
+    lines += section(
+      "RULINGS",
+      ruled.all.flat_map(ruling => ruling_lines(ruling, threads, debate, names, notes)),
+    )
   }
 
   lines += section("TO CHECK BY HAND", note_lines(threads, notes, given?.all else []))
@@ -57,7 +57,18 @@ pub fn write(
   lines.map(line => printf.replace_control_chars(line) + "\n").join("")
 }
 
-fn objection_name(index: Size) -> Text { "O{index + 1}" }
+// Returns the indexes of the period's objections. `order` has the order of its messages.
+fn in_period(all: [Objection], left_out: Size, order: [Size]) -> List<Size> {
+  claim every index in 0..all.size { result.has(index) == (all[index].mail >= left_out) }
+
+  var indexes = List<Size>()
+  for index, raised in all {
+    if raised.mail >= left_out { indexes.push(index) }
+  }
+
+  indexes.sort_by(index => order[all[index].mail - left_out])
+  indexes
+}
 
 // Each entry begins with a blank line of its own.
 fn section(title: Str, entries: [Text]) -> List<Text> {
@@ -66,10 +77,10 @@ fn section(title: Str, entries: [Text]) -> List<Text> {
   lines
 }
 
-fn summary(threads: Threads, all: [Objection]) -> Text {
+fn summary(threads: Threads, all: [Entry]) -> Text {
   counts =
-    Status.all.map(status => "{all.count(raised => raised.status() == status)} {status.name}")
-  messages = threads.mails.size.with_noun("message", "messages")
+    Status.all.map(status => "{all.count(entry => entry.raised.status() == status)} {status.name}")
+  messages = (threads.mails.size - threads.left_out()).with_noun("message", "messages")
   "{all.size.with_noun("objection", "objections")} in {messages}: {counts.join(", ")}."
 }
 
@@ -79,15 +90,15 @@ fn period_line(period: Period) -> Text {
 }
 
 // Returns the indexes of the objections that are listed as unanswered.
-fn unanswered(all: [Objection]) -> List<Size> {
+fn unanswered(all: [Entry]) -> List<Size> {
   claim every index in 0..all.size {
     result.has(index)
-      == every event in all[index].course { event.act is not :answered | :withdrawn }
+      == every event in all[index].raised.course { event.act is not :answered | :withdrawn }
   }
 
   var indexes = List<Size>()
-  for index, raised in all {
-    if raised.status() is :unanswered { indexes.push(index) }
+  for index, entry in all {
+    if entry.raised.status() is :unanswered { indexes.push(index) }
   }
 
   indexes
@@ -98,8 +109,9 @@ fn unanswered_lines(threads: Threads, entry: Entry, published: [Draft]) -> List<
   var lines: List<Text> = ["", "{entry.name}  {heading(threads, raised.mail)}"]
   lines.append(excerpt(raised.paragraph.text()))
   lines.append(standing_lines(entry, published))
-  var doubts =
-    raised.course.filter(event => event.act is :unclear).map(event => mail_name(event.mail))
+  var doubts = raised.course
+    .filter(event => event.act is :unclear)
+    .map(event => mail_name(threads, event.mail))
   doubts.dedup()
   if not doubts.is_empty() {
     lines.push("  There may be an answer in {doubts.join(", ")}.")
@@ -152,15 +164,22 @@ fn citation_text(citation: Citation) -> Text {
   }
 }
 
-fn ruling_lines(ruling: Ruling, debate: Debate, notes: [List<Text>]) -> List<Text> {
+// `names` has the name of each of the debate's objections.
+fn ruling_lines(
+  ruling: Ruling,
+  threads: Threads,
+  debate: Debate,
+  names: Map<Size, Text>,
+  notes: [List<Text>],
+) -> List<Text> {
   statement = match ruling.decision {
     :answer(pick, reply, is_answer) => {
       verb = if is_answer { "is" } else { "is not" }
-      "{objection_name(debate.picked[pick])} {verb} answered by {mail_name(reply)}"
+      "{names[debate.picked[pick]]} {verb} answered by {mail_name(threads, reply)}"
     }
-    :objection(pick) => "{objection_name(debate.picked[pick])} is an objection"
+    :objection(pick) => "{names[debate.picked[pick]]} is an objection"
     :same_person(one, other) => "{one.written} is the same person as {other.written}"
-    :checked(index) => "{mail_name(index)} is checked"
+    :checked(index) => "{mail_name(threads, index)} is checked"
   }
 
   var lines: List<Text> = ["", "{statement} {ruling.reason}".trim_end()]
@@ -185,7 +204,7 @@ fn note_lines(threads: Threads, by_mail: [List<Text>], given: [Ruling]) -> List<
   }
 
   for index, notes in by_mail {
-    if not notes.is_empty() and not checked.has(index) {
+    if not notes.is_empty() and not checked.has(index) and not threads.is_earlier(index) {
       lines += ["", heading(threads, index)] + notes
     }
   }

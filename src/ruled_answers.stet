@@ -16,6 +16,9 @@ pub fn follow_rulings(threads: Threads, tags: Tags, given: Rulings) -> Debate {
     }
   }
 
+  // No message from before the period answers or withdraws one.
+  claim if succeeds { is_credited(result.objections, threads, given.people) }
+
   var debate = follow(threads, tags, given)
   nodes = threads.nodes_by_mail()
 
@@ -26,7 +29,7 @@ pub fn follow_rulings(threads: Threads, tags: Tags, given: Rulings) -> Debate {
 
   var earlier = Map<(Size, Size), (Size, Bool)>()  // the line on each objection and reply
   for ruling in given.all {
-    invariant is_credited(debate.objections, threads.mails, given.people)
+    invariant is_credited(debate.objections, threads, given.people)
 
     :answer(pick, reply, is_answer) = ruling.decision else continue
     index = debate.pick_objection(pick, nodes, ruling)
@@ -66,6 +69,7 @@ fn Debate.rule_on_reply(
   index: Size,
   is_answer: Bool,
 ) -> Obstacle? {
+  require not place.is_earlier()
   claim @stays_credited(old self, place)
 
   // It changes no other objection.

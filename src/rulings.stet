@@ -57,8 +57,9 @@ pub fn Ruling.misses(self, pick: Pick, is_ambiguous: Bool, places: Str) -> BadRu
   @problem("\"{pick.words.written}\" is in {how_many} of {places}")
 }
 
-pub fn parse(text: Str, mails: [Mail]) -> Rulings {
-  var rulings = Rulings(), reader = Reader(mails)
+// No ruling can name the first `left_out` messages, or an address that only they have.
+pub fn parse(text: Str, mails: [Mail], left_out: Size = 0) -> Rulings {
+  var rulings = Rulings(), reader = Reader(mails, left_out)
   for at, whole in text.lines() {
     line = whole.trim()
     if line.is_empty() or line.starts_with("#") { continue }
@@ -72,9 +73,10 @@ pub fn parse(text: Str, mails: [Mail]) -> Rulings {
 // `ids` has the messages that have each id. The keys of both maps are as the report shows them.
 type Reader { line: Size, ids: Map<Text, List<Size>>, addresses: Map<Text, Address> }
 
-fn Reader.new(mails: [Mail]) -> Reader {
+fn Reader.new(mails: [Mail], left_out: Size) -> Reader {
   var reader = Reader { line: 0, ids: Map(), addresses: Map() }
   for index, mail in mails {
+    if index < left_out { continue }
     if mail.id is some(id) { reader.ids.get_or_insert("<{id}>", []).push(index) }
     address = Address.of(mail.sender.address) else continue
     reader.addresses["<{address}>"] = address

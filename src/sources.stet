@@ -12,12 +12,13 @@ const min_words_across_threads = 5
 
 // A paragraph that somebody wrote. `is_objection` is true of the tagged paragraph itself.
 // `uncut` is the paragraph's, and lets a quotation run a point and its courtesy together.
-// `gathered` is the paragraph's too, and `is_doubtful` is for the passages that quote it.
+// `gathered` and `renews` are the paragraph's too. `is_doubtful` is for the passages that quote it.
 pub data Source {
   node: Size,
   words: Words,
   uncut: Words? = none,
   gathered: List<Words> = [],
+  renews: List<Size> = [],
   topic: Topic,
   is_aside: Bool,
   is_objection: Bool,
@@ -63,13 +64,19 @@ pub fn Sources.points_of(self, node: Size) -> List<Passage> {
 }
 
 fn Sources.passages_of(self, ids: [Size], depth: Size) -> List<Passage> {
-  ids.filter(id => not @all[id].is_aside).map(id => Passage {
+  @without_renewed(ids).filter(id => not @all[id].is_aside).map(id => Passage {
     depth,
     topic: @all[id].topic,
     source: @all[id].node,
     is_objection: @all[id].is_objection,
     is_doubtful: @all[id].is_doubtful,
   })
+}
+
+// Words that are in an objection, and in the one that makes it again, quote the later one.
+fn Sources.without_renewed(self, ids: [Size]) -> List<Size> {
+  renewed = Set.of(ids.flat_map(id => @all[id].renews).map(index => @by_objection[index]))
+  ids.filter(id => not renewed.has(id))
 }
 
 // Returns the points that a quoted paragraph takes in, in order.
@@ -159,7 +166,7 @@ fn Sources.find(
     return unsure_if_several(@passages_of(nearest, quoted.depth))
   }
 
-  elsewhere = matches.filter(id => @all[id].is_objection)
+  elsewhere = @without_renewed(matches).filter(id => @all[id].is_objection)
   if elsewhere.is_empty() or words.count < min_words_across_threads { return none }
 
   // Out of its thread, a few of an objection's words may only be the draft's, which both quote.

@@ -7,6 +7,10 @@ import ./threads { Threads }
 const max_indent = 10
 
 pub fn lines_of(threads: Threads) -> List<Text> {
+  if threads.left_out() == 0 { outline_lines(threads) } else { outline_lines(threads.of_period()) }
+}
+
+fn outline_lines(threads: Threads) -> List<Text> {
   var lines = List<Text>(), depths = List.filled(threads.nodes.size, 0)
   titles = thread_titles(threads)
   for node in threads.outline() {
@@ -54,16 +58,20 @@ fn node_line(threads: Threads, node: Size) -> Text {
 
 fn node_name(threads: Threads, node: Size) -> Text {
   match threads.nodes[node].entry {
-    :present(index) => mail_name(index)
+    :present(index) => mail_name(threads, index)
     :missing(id) => "<{id}>"
   }
 }
 
-pub fn mail_name(index: Size) -> Text { "M{index + 1}" }
+pub fn mail_name(threads: Threads, index: Size) -> Text {
+  require not threads.is_earlier(index)
+
+  "M{index - threads.left_out() + 1}"
+}
 
 pub fn heading(threads: Threads, index: Size) -> Text {
   mail = threads.mails[index]
-  "{mail_name(index)}  {date_text(mail)}  {mail.sender.full_name()}"
+  "{mail_name(threads, index)}  {date_text(mail)}  {mail.sender.full_name()}"
 }
 
 fn date_text(mail: Mail) -> Text {

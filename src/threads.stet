@@ -2,6 +2,7 @@
 import ./forest { Forest }
 import ./links { Link }
 import ./mail { Mail }
+import ./period { Period }
 import ./subject { Subject }
 
 // A message that we have, by its index in `mails`, or the id of one that's only referred to.
@@ -12,20 +13,22 @@ pub data Node { entry: Entry, is_guess: Bool, would_loop: Bool }
 // `nodes` are in order of time, except that a reply always comes after its parent.
 // `forest` has every reply's link, even where a change of subject began another thread.
 // `starts` has the first node of each node's thread.
+// `mails` begins with those that the `period` leaves out, which help to read the rest.
 pub type Threads {
   pub readonly mails: List<Mail>,
   pub readonly subjects: List<Subject>,
   pub readonly nodes: List<Node>,
   pub readonly forest: Forest,
   pub readonly starts: List<Size>,
+  pub readonly period: Period?,
 }
   // Every message has exactly one node.
   claim @forest.parents.size == @nodes.size
   claim every index in 0..@mails.size { @nodes.count(node => node.entry == :present(index)) == 1 }
 
 // `mails` are in order of date.
-pub fn build(take mails: List<Mail>) -> Threads {
-  claim result.mails == old mails
+pub fn build(take mails: List<Mail>, period: Period? = none) -> Threads {
+  claim result.mails == old mails and result.period == period
 
   subjects = mails.map(mail => subject.parse(mail.subject))
   found = links.find(mails, subjects)
@@ -37,7 +40,19 @@ pub fn build(take mails: List<Mail>) -> Threads {
 
   nodes = nodes_of(order, found, mails.size)
   starts = split_by_subject(nodes, tree, subjects)
-  Threads { mails, subjects, nodes, forest: tree, starts }
+  Threads { mails, subjects, nodes, forest: tree, starts, period }
+}
+
+pub fn Threads.left_out(self) -> Size { @period?.left_out else 0 }
+
+// Whether the message at `index` in `mails` is from before the period.
+pub fn Threads.is_earlier(self, index: Size) -> Bool { index < @left_out() }
+
+// Returns the threads that the period's mail makes by itself. Its text isn't needed for those.
+pub fn Threads.of_period(self) -> Threads {
+  claim result.mails.size + @left_out() == @mails.size
+
+  build(@mails[@left_out()..].map(mail => Mail { ..mail, text: "" }))
 }
 
 fn nodes_of(order: [Size], found: links.Links, mail_count: Size) -> List<Node> {
@@ -124,6 +139,12 @@ pub fn Threads.nodes_by_mail(self) -> List<Size> {
   var found = List<Size>.filled(@mails.size, 0)
   for node in 0..@nodes.size { found[@mail_index(node) else continue] = node }
   found
+}
+
+// Returns the same for the period's messages, as they'd be read by themselves. That can differ, if
+// only an earlier parent says where an undated message goes.
+pub fn Threads.period_order(self) -> List<Size> {
+  if @left_out() == 0 { @nodes_by_mail() } else { @of_period().nodes_by_mail() }
 }
 
 pub fn Threads.mail_at(self, node: Size) -> read Mail {

@@ -21,6 +21,7 @@ fn Debate.record_withdrawal(
     @has(index, :withdrawn)
       == ((old self).has(index, :withdrawn)
         or (meant == index
+          and not place.is_earlier()
           and @is_own(place, index)
           and (old self).doubt_about(place, paragraph, index, tags) is none))
   }
@@ -96,6 +97,11 @@ spec fn Debate.is_own(self, place: Place, index: Int) -> Bool {
     and raised.author.address != ""
 }
 
+// Whether it's one of the sender's, apart from one from before the period that they've made again.
+spec fn Debate.is_current(self, place: Place, index: Size) -> Bool {
+  @is_own(place, index) and every later: Size { not @renews(later, index) }
+}
+
 // Returns the objection that a withdrawal means, if it picks out one. That's another person's,
 // where it'll be refused, only if it can't mean one of the sender's own.
 fn Debate.objection_meant(
@@ -109,7 +115,7 @@ fn Debate.objection_meant(
   // it has to be the one of those that's further up the thread.
   claim if label is not none and result is some(index) {
     @objections[index].label() == label and every other in 0..@objections.size {
-      if other != index and @is_own(place, other) and @objections[other].label() == label {
+      if other != index and @is_current(place, other) and @objections[other].label() == label {
         @objections_above(place).has(index) and not @objections_above(place).has(other)
       }
     }
@@ -121,7 +127,7 @@ fn Debate.objection_meant(
       and result is some(index)
       and quoted.any(passage => passage.topic is :about(_)) {
     quoted.any(passage => passage.topic.objection() == index) and every passage in quoted {
-      if passage.topic.objection() is some(other) and other != index and @is_own(place, other) {
+      if passage.topic.objection() is some(other) and other != index and @is_current(place, other) {
         target.is_clear and target.objections[0] == index
       }
     }
@@ -133,7 +139,7 @@ fn Debate.objection_meant(
       and not quoted.any(passage => passage.topic is :about(_)) {
     (quoted.is_empty() and target.is_clear and target.objections.has(index))
       or (@objections_above(place).has(index) and every other in @objections_above(place) {
-        if @is_own(place, other) { other == index }
+        if @is_current(place, other) { other == index }
       })
   }
 
@@ -145,14 +151,28 @@ fn Debate.objection_meant(
     result == index
   }
 
-  candidates = if label is some(name) {
-    @labeled(place, name)
-  } else {
-    @meant_by(place, quoted, target)
-  }
+  candidates = @without_renewed(
+    if label is some(name) { @labeled(place, name) } else { @meant_by(place, quoted, target) }
+  )
 
   own = candidates.filter(index => @objections[index].is_by(place.sender()))
   if (if own.is_empty() { candidates } else { own }) is [index] { index } else { none }
+}
+
+// An objection and the one that makes it again are one choice, which is the later.
+fn Debate.without_renewed(self, indexes: [Size]) -> List<Size> {
+  claim every index: Size {
+    result.has(index) == (indexes.has(index) and not indexes.any(later => @renews(later, index)))
+  }
+
+  claim result.size <= indexes.size
+
+  renewals = indexes.filter(index => not @objections[index].paragraph.renews.is_empty())
+  indexes.filter(index => not renewals.any(later => @renews(later, index)))
+}
+
+fn Debate.renews(self, later: Size, index: Size) -> Bool {
+  later > index and @objections.get(later) is some(raised) and raised.paragraph.renews.has(index)
 }
 
 // At the top of a message, or in its subject, a withdrawal may be about anything that's quoted.
