@@ -178,3 +178,15 @@ test "a tag with no brackets is inherited from behind a Re:" {
     titled("OBJECTION: Timer{each("", " - a fix")}", 3, :bob, [2], "No."),
   ]) == ["OBJECTION: Timer"]
 }
+
+test "a guess from the subject doesn't make an objection's tag somebody else's" {
+  mails = [
+    titled("[OBJECTION] Last call", 1, :ann, [], "The timer is too short."),
+    titled("[OBJECTION] Re: Last call", 2, :bob, [0], "Names must allow Unicode."),
+  ]
+  expect story(mails) == [
+    "[OBJECTION] Last call The timer is too short.",
+    "[OBJECTION] Re: Last call Names must allow Unicode.",
+  ]
+  expect doubts(mails).is_empty()
+}
