@@ -190,3 +190,38 @@ test "a guess from the subject doesn't make an objection's tag somebody else's" 
   ]
   expect doubts(mails).is_empty()
 }
+
+// A generated message on one subject. Its references may lead back to an earlier one, or not.
+table Heading | text: Str                   | has_tag: Bool | has_colon_first: Bool {
+  untagged    | "Last call"                 | false         | false
+  tagged      | "[OBJECTION] Last call"     | true          | false
+  before_re   | "[OBJECTION] Re: Last call" | true          | false
+  unbracketed | "OBJECTION: Last call"      | true          | false
+  after_re    | "Re: [OBJECTION] Last call" | true          | true
+}
+
+data Posting { heading: Heading, parent: u8?, follows_gap: Bool }
+type Postings = List<Posting> where it.size <= 6
+
+test "a tag that opens the subject raises an objection, unless references show it's inherited" (
+  postings: Postings,
+) {
+  var mails = List<Mail>(), expected = List<Text>()
+  for at, posting in postings {
+    parent = if at > 0 and posting.parent is some(n) { Int(n) % at } else { none }
+    var replies_to: List<Int> = if parent is some(above) { [above] } else { [] }
+    if posting.follows_gap { replies_to.push(100 + at) }
+    heading = posting.heading
+    mails.push(titled(heading.text, at, :ann, replies_to, "Clause {at} is wrong."))
+
+    // A tag with no brackets is part of the subject, which is then another one.
+    is_inherited = parent is some(above)
+      and postings[above].heading.has_tag
+      and (postings[above].heading is :unbracketed) == (heading is :unbracketed)
+    if heading.has_tag and not heading.has_colon_first and not is_inherited {
+      expected.push("{heading.text} Clause {at} is wrong.")
+    }
+  }
+
+  expect story(mails).filter(line => line.contains("OBJECTION")) == expected
+}
