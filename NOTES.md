@@ -64,7 +64,7 @@ Objections
 - An objection that's only a tag, or that ends in a colon, takes in the next paragraph.
 - A tag in the subject doesn't count after "Re:", if the parent has the same subject and tag, or if
   the text has tags of that kind. If the parent has the tag or is missing, any colon before the tag
-  is taken for a "Re:".
+  is taken for a "Re:". For an objection's tag with no colon before it, only references make a parent.
 - When a subject adds words after all of its parent's subject, the tag that it inherits doesn't count.
   With no "Re:" before it, it's listed to check by hand. A tag with another label isn't inherited. If
   the parent's subject is only tags, any subject adds to it.

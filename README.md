@@ -111,6 +111,10 @@ would go to the other.
 - **A tag in the subject** doesn't say which paragraph is the objection. So a reply that quotes only
   some of them "may have answered", even if it picks the right one. A reply that quotes them all, or
   none, answers it, even if it only fixes a typo.
+- **An inherited tag.** An objection's tag with no colon before it, as in `[OBJECTION] Re: Last call`, is
+  inherited only through references, and never through a guess from the subject. So a reply without
+  references, or whose references lead only to missing mail, may be raised as an objection. And an
+  objection under its parent's own subject and tag isn't raised, but is read as a reply.
 - **A longer subject,** such as `[OBJECTION] Timer - a fix` in reply to `[OBJECTION] Timer`, raises
   nothing, even if it was meant to. It's listed to check by hand. A subject that's reworded in any
   other way, with no "Re:", raises a new objection.
@@ -213,6 +217,7 @@ Besides examples, these are generated and compared with an outcome that's worked
 - replies to the items of a list, introductions to objections, and renumbered quotations
 - chains of replies with copied headers, wrapped lines, list footers and any prefix in the subject
 - chains of replies that add words to a tagged subject
+- messages on one tagged subject, with and without references
 - repeats of objections and of refused withdrawals, of every length
 - objections that cite several sections and passages, and drafts with lists and code in them
 - replies that quote any choice of the paragraphs of an email that's tagged in its subject

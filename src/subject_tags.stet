@@ -29,7 +29,10 @@ fn apply_subject_tags(place: Place, edit paragraphs: List<Paragraph>, tags: Tags
       continue
     }
 
+    // In doubt, an objection is counted and a withdrawal isn't.
+    needs_references = tag.kind is :objection and tags.in_subject(subject.opening()).has(tag)
     is_inherited = tags.passes_on(parent_line, tag)
+      and not (needs_references and place.threads.is_parent_guessed(place.node))
     may_be_inherited = is_inherited or is_parent_missing
     is_own =
       tags.in_subject(if may_be_inherited { subject.opening() } else { subject.own_part }).has(tag)

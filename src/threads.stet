@@ -162,6 +162,17 @@ pub fn Threads.present_parent(self, node: Size) -> Size? {
   above
 }
 
+// Whether it takes a guess from the subject to reach that message.
+pub fn Threads.is_parent_guessed(self, node: Size) -> Bool {
+  var below = node
+  while not @nodes[below].is_guess {
+    below = @forest.parents[below] else return false
+    if @mail_index(below) is not none { return false }
+  }
+
+  true
+}
+
 // Returns the message that's `steps` replies above `node`, unless it's missing.
 pub fn Threads.ancestor(self, node: Size, steps: Size) -> Size? {
   var above = node
