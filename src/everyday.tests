@@ -154,6 +154,23 @@ test "a reply to one item of a list doesn't answer another" {
   ) == ["1. {timer}", "bob unclear Fixed.", "3. {cipher}", "bob answered We'll drop it."]
 }
 
+test "nor does it if the items are numbered ii., (ii) or 1a." {
+  [one, two, three] = each(["i.", "ii.", "iii."], ["(i)", "(ii)", "(iii)"], ["1.", "1a.", "1b."])
+  expect story([
+    email(1, :ann, [], "{one} {timer}\n{two} {typo}\n{three} {cipher}"),
+    email(2, :bob, [1], "> {two} {typo}\n\nFixed."),
+    email(3, :cy, [1], "> {three} {cipher}\n\nWe'll drop it."),
+  ])
+    == [
+      "{one} {timer}",
+      "bob unclear Fixed.",
+      "cy passed_over",
+      "{three} {cipher}",
+      "bob passed_over",
+      "cy answered We'll drop it.",
+    ]
+}
+
 test "items that are indented deeper stay in the objection" {
   first = "- [OBJECTION] The timer fails in two ways."
   expect story([

@@ -169,6 +169,57 @@ test "a ruling on one of a tagged email's paragraphs says which is the objection
   expect courses(mails, serial) == "O1 unanswered\nM1 raised it, by ruling\n| {privacy}"
 }
 
+test "the items of a tagged email are apart, for replies and for rulings" {
+  mails = [
+    titled(
+      1,
+      :ann,
+      [],
+      "[OBJECTION] Timer",
+      "1. The timer is too short.\n2. There is a typo in the abstract.",
+    ),
+    titled(
+      2,
+      :bob,
+      [1],
+      "Re: [OBJECTION] Timer",
+      "> 2. There is a typo in the abstract.\n\nFixed.",
+    ),
+    titled(
+      3,
+      :cy,
+      [],
+      "[OBJECTION] Two things",
+      "1. That cipher is broken.\n2. Names must allow Unicode.",
+    ),
+    titled(
+      4,
+      :dee,
+      [3],
+      "Re: [OBJECTION] Two things",
+      "> 1. That cipher is broken.\n\nWe'll drop it.",
+    ),
+  ]
+  file = "<3> \"cipher\" is an objection\n<3> \"Unicode\" is an objection"
+  expect courses(mails, file) == """
+    O1 unanswered
+    M1 raised it
+    | [OBJECTION] Timer 1. The timer is too short. 2. There is a typo in the abstract.
+    M2 may have answered it
+    | Fixed.
+    O2 answered
+    M3 raised it, by ruling
+    | 1. That cipher is broken.
+    M4 answered it
+    | We'll drop it.
+    O3 unanswered
+    M3 raised it, by ruling
+    | 2. Names must allow Unicode.
+    M4 replied to the email, but not to this point
+    """
+  expect ruled_section(mails, file, "TO CHECK BY HAND") == "None."
+}
+
 const overruled = "Its subject has a tag, but only the ruled paragraphs were counted."
 
 test "a tagged email is listed if a ruling leaves one of its points in no objection" {
