@@ -1,5 +1,6 @@
 // The habits of everyday mail, such as signing it, mustn't change what becomes of an objection.
 import ./debate
+import ./hearings { ruled_report }
 import ./mail { Mail }
 import ./samples { Few, Greeting, Member, SignOff, doubts, email, quote, story }
 import ./tags { Tags }
@@ -293,12 +294,28 @@ test "a postscript is another point, and answers nothing, below any sign-off" (s
 }
 
 // A generated list. Its first item is an objection, and each later one may be.
-type Marker = dash | star | plus | bullet | dot | bracket | section | letter
+type Marker =
+  | dash
+  | star
+  | plus
+  | bullet
+  | dot
+  | bracket
+  | section
+  | letter
+  | roman
+  | roman_in_brackets
+  | capital_roman
+  | lettered_number
+
 type Shape = short | long | wrapped | nested | colon
 data Item { is_tagged: Bool, shape: Shape, has_gap: Bool }
 data Listing { marker: Marker, first_number: u8, indent: Few, first: Shape, later: List<Item> }
 
+const numerals = ["i", "ii", "iii", "iv", "v", "vi", "ix", "x", "xi", "xiv", "xxxviii", "xl"]
+
 fn Marker.text(self, number: Int) -> Text {
+  numeral = numerals[number % numerals.size]
   match self {
     :dash => "-"
     :star => "*"
@@ -308,6 +325,10 @@ fn Marker.text(self, number: Int) -> Text {
     :dot => "{number}."
     :bracket => "({number})"
     :section => "3.{number}"
+    :roman => "{numeral}."
+    :roman_in_brackets => "({numeral})"
+    :capital_roman => "{numeral.upper_ascii()})"
+    :lettered_number => "{number / 3}{["", "a", "b"][number % 3]}."
   }
 }
 
@@ -371,6 +392,34 @@ test "the items of a pasted list don't answer each other" (list: Listing) {
   pasted = email(2, :bob, each<List<Int>>([], [1]), each("", "{ann_wrote}\n") + text)
   expect answered([email(1, :ann, [], text), pasted])
     == ([], list.items().count(item => item.is_tagged))
+}
+
+test "under a tagged subject, items count as they would with blank lines between them" (
+  list: Listing,
+  a: u8,
+  b: u8,
+  ruled: List<u8>,
+) {
+  // With no tag after it, a number such as 3.1 is taken to begin a sentence.
+  if list.marker is :section { return }
+  items = List.filled_by(
+    list.items().size,
+    at => list.item_text(at).replace("[OBJECTION] ", "Item{at}: "),
+  )
+  start = Int(a) % items.size
+  quoted = items[start..][..1 + Int(b) % (items.size - start)]
+  file = ruled
+    .map(n => Int(n) % items.size)
+    .filter(at => list.items()[at].is_tagged)
+    .map(at => "<1> \"item{at}\" is an objection\n")
+    .join("")
+  lead = each("", "My comments\n", "My comments\n\n")
+  reports = ["\n", "\n\n"].map(gap => {
+    first = Mail { ..email(1, :ann, [], lead + items.join(gap)), subject: "[OBJECTION] Last call" }
+    ruled_report([first, email(2, :bob, [1], "{quote(quoted.join("\n"))}\n\nFixed.")], file)
+  })
+
+  expect reports[0] == reports[1]
 }
 
 // A generated reply, which quotes each of Ann's objections in turn.
