@@ -58,8 +58,8 @@ Objections
 - The tags are OBJECTION and WITHDRAW, and also FORMAL OBJECTION, WITHDRAWN, WITHDRAWAL, OBJECTION
   WITHDRAWN and WITHDRAW OBJECTION. A group's own tags of either kind replace the usual ones of that
   kind.
-- A tag may follow a bullet, a number or a letter such as "a)", and may be in *bold*. Without
-  brackets, it has to begin with a capital.
+- A tag may follow whatever begins an item of a list, and may be in *bold*. Without brackets, it has
+  to begin with a capital.
 - A tag anywhere else is listed to check by hand, if it's in brackets, or in capitals before a colon.
 - An objection that's only a tag, or that ends in a colon, takes in the next paragraph.
 - A tag in the subject doesn't count after "Re:", if the parent has the same subject and tag, or if
@@ -107,6 +107,8 @@ Answers and withdrawals
 - If an objection's tag begins an item of a list, each later item of that list, or of a list
   around it, is a point, in a quotation too. Bullets, numbers and letters don't continue each other's
   lists. Untagged items that are indented deeper stay in the objection, up to a blank line.
+- Under a subject whose tag raises an objection, the items of the outermost list count as they would
+  with blank lines between them. Words directly above the first item go with that one.
 - In a list that has a pasted objection, the untagged items after it are quoted too.
 - Words below a quotation answer the objection that it ends in. If it takes in other points too,
   the reply has to quote that email in several parts.
@@ -186,7 +188,7 @@ Rulings
 - Joining two addresses merges no messages. A namesake is still told by the names on the objection's
   message and on the reply.
 - In a list, a ruled objection is the item that has the words, even with no blank lines between the
-  items.
+  items. Under a tagged subject, the first item takes in any words that are directly above it.
 - Ruling a paragraph an objection stops a tag in its email's subject from counting, as a tag in the
   text does. But a ruling on the only paragraph, or on words that only the subject has, confirms the
   whole email.

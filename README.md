@@ -34,6 +34,19 @@ The exit code is 0 after a report, 2 for bad input, and 3 if the report couldn't
 For a group with other tags, pass `--objection-tag DISCUSS` or `--withdrawal-tag CLEARED`, as often
 as you need.
 
+**Lists** need no blank lines. The items after an objection are other points, and under a tagged subject
+each item is a paragraph. A line begins an item if it begins with one of these, after any indentation:
+
+| Kind | Such as |
+|-|-|
+| A bullet and a space | `-`, `*`, `+`, `•`, `·`, `◦`, `▪`, `‣`, `–`, `—` |
+| A number that ends in `.` or `)`, perhaps with a letter before that and a space after | `1.`, `2)`, `(3)`, `3.1.`, `1a.`, `(1b)` |
+| A letter or a Roman numeral below 100, with `.` or `)` and a space | `a.`, `B)`, `(c)`, `ii.`, `(iv)`, `IX.` |
+
+The next item is of the same kind at the same indentation, or is indented less. Any other stays in the
+item above. A bare number, such as `3.1` or `30`, begins an item only in a list where one like it has
+an objection's tag after it.
+
 **Drafts** are optional. `--drafts` names a folder that has a drafts.csv:
 
     draft,published,file
@@ -215,6 +228,7 @@ Besides examples, these are generated and compared with an outcome that's worked
   sign-offs
 - debates with labels, tags in the subject, missing messages and two people with one name
 - replies to the items of a list, introductions to objections, and renumbered quotations
+- lists under a tagged subject, with and without blank lines
 - chains of replies with copied headers, wrapped lines, list footers and any prefix in the subject
 - chains of replies that add words to a tagged subject
 - messages on one tagged subject, with and without references

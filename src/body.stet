@@ -138,6 +138,7 @@ fn split(lines: [quoting.Line], tags: Tags) -> List<Paragraph> {
       continue
     }
 
+    if line.is_set_apart { is_after_blank = true }
     depth = if is_pasted and not is_after_blank { max(line.depth, 1) } else { line.depth }
     next = lines.get(at + 1)?.text else ""
     role: Role = if line.has_implied_tag {

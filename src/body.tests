@@ -65,6 +65,11 @@ test "a wrapped number or another list doesn't end an objection" {
   expect points("  1. [OBJECTION] See\n  {rest}") == ["0! 1. [OBJECTION] See {rest.trim()}"]
 }
 
+test "a word that ends a sentence isn't a numeral" {
+  word = each("mix.", "CLI.", "Li.", "ill.", "did.")
+  expect points("i. [OBJECTION] See\n{word} Here.") == ["0! i. [OBJECTION] See {word} Here."]
+}
+
 test "a list with no objection is one point" {
   expect points("1. [OBJECTION] A\n\nNits:\n1. B\n2. C\n> - [OBJECTION] D\n- E\n- F")
     == ["0! 1. [OBJECTION] A", "0 Nits: 1. B 2. C", "1! - [OBJECTION] D", "0 - E - F"]

@@ -1,5 +1,6 @@
 // The lines with which people greet each other and sign off.
 import unicode
+import ./lists
 import ./words { Words }
 
 const greetings = ["hi", "hello", "dear", "hey"]
@@ -33,7 +34,8 @@ pub fn is_polite_only(lines: [Text], sender: Words) -> Bool {
   lines.all(line => {
     words = Words.of(line)
     first = words.text.words().first() else return true
-    (words.count <= 3 and (line.ends_with(",") or greetings.has(first)))
+    (words.count <= 3
+        and ((line.ends_with(",") and not lists.begins_item(line)) or greetings.has(first)))
       or sender.contains(words)
       or words.is_one_of(closings)
       or line.starts_with("Sent from my ")

@@ -124,6 +124,7 @@ fn Debate.read_message(edit self, place: Place, tags: Tags) {
   mail = place.threads.mails[place.mail]
   var lines = quoting.lines(mail.text)
   @mark_spills(place, edit lines, tags)
+  set_items_apart(place, edit lines, tags)
   is_subject_overruled = @imply_tags(place, edit lines, tags)
   var paragraphs = body.paragraphs(lines, mail.sender.name, tags)
   @notes.append(apply_subject_tags(place, edit paragraphs, tags))

@@ -18,7 +18,13 @@ pub fn marker(line: Str) -> Marker? {
   mark = text[..end]
   is_number = mark.bytes.any(c => c.is_digit()) and not mark.starts_with("-")
   if not is_number and mark is not "-" | "*" { return none }
-  is_set_off = if is_number { mark[end - 1] is '.' | ')' } else { indent(text[end..]) > 0 }
+  is_set_off = if is_number {
+    // A letter may come between the number and its stop, as in "1a.".
+    mark[end - 1] is '.' | ')' or spaced_marker(text[end..])?.0 == :letter
+  } else {
+    indent(text[end..]) > 0
+  }
+
   Marker {
     indent: indent(line),
     style: if is_number { :number } else { :bullet },
@@ -26,17 +32,32 @@ pub fn marker(line: Str) -> Marker? {
   }
 }
 
+pub fn begins_item(line: Str) -> Bool { marker(line) is some(found) and not found.is_bare }
+
 // Reads one of the markers that need a space after them, such as "a)" or "•", and returns the rest.
 fn spaced_marker(text: Str) -> (Style, Str)? {
   (mark, rest) = unicode.split_prefix_where(text, c => not c.is_space())
   if rest.is_empty() { return none }
   if mark is "+" | "•" | "·" | "◦" | "▪" | "‣" | "–" | "—" { return (:bullet, rest) }
   name = mark.trim_prefix("(")
-  if name.size == 2 and name[0].is_letter() and name[1] is '.' | ')' {
+  letters = try (name.strip_suffix(".") else name.strip_suffix(")"))
+  if (letters.size == 1 and letters[0].is_letter()) or is_numeral(letters) {
     (:letter, rest)
   } else {
     none
   }
+}
+
+const tens = ["", "x", "xx", "xxx", "xl", "l", "lx", "lxx", "lxxx", "xc"]
+const units = ["", "i", "ii", "iii", "iv", "v", "vi", "vii", "viii", "ix"]
+
+// Roman numerals count as letters, since "i." and "v." are both. A larger one than these is
+// likelier to be a word that ends a sentence, such as "mix" or "CLI".
+fn is_numeral(text: Str) -> Bool {
+  if text.is_empty() or text.size > "lxxxviii".size { return false }
+  lower = text.lower_ascii()
+  (text == lower or text == text.upper_ascii())
+    and tens.any(ten => lower.strip_prefix(ten) is some(unit) and units.has(unit))
 }
 
 // Drops the bullets, numbers and marks of emphasis that may come before a tag.

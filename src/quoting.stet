@@ -6,12 +6,14 @@ import ./copied_header
 // `begins_header` says that an earlier message is copied from here on, as Outlook does it.
 // `is_spilled` says that it's the end of the quoted line above, and has no marks of its own.
 // `has_implied_tag` says that the chair has ruled that an objection begins here.
+// `is_set_apart` says that it begins an item, which counts as if a blank line were above it.
 pub data Line {
   depth: Size,
   text: Str,
   begins_header: Bool = false,
   is_spilled: Bool = false,
   has_implied_tag: Bool = false,
+  is_set_apart: Bool = false,
 }
 
 pub fn lines(body: Str) -> List<Line> {

@@ -11,7 +11,7 @@ fn Debate.imply_tags(edit self, place: Place, edit lines: [quoting.Line], tags: 
   var paragraphs = body.paragraphs(lines, place.sender().name, tags)
   var with_subject = copy paragraphs
   _ = apply_subject_tags(place, edit with_subject, tags)
-  has_subject_objection = has_own_objection(with_subject) and not has_own_objection(paragraphs)
+  is_raised_by_subject = has_subject_objection(place, paragraphs, tags)
   mark_ruled(place, edit paragraphs)
 
   // A paste of an untagged objection is a repeat too, so it may be ruled one.
@@ -45,7 +45,7 @@ fn Debate.imply_tags(edit self, place: Place, edit lines: [quoting.Line], tags: 
     if not is_tagged { lines[line].has_implied_tag = true }
   }
 
-  has_subject_objection and lines.any(line => line.has_implied_tag)
+  is_raised_by_subject and lines.any(line => line.has_implied_tag)
 }
 
 // Returns the lines of a paragraph at which an objection with `phrase` may begin. A list's `items`

@@ -227,6 +227,7 @@ test "a tagged email is listed if a ruling leaves one of its points in no object
     "A typo.\n\n{privacy}\n\nAnother typo.",
     "{privacy}\n\nDee\n\nP.S. The title has a typo.",
     "My comments\n\n1. {privacy}\n2. A typo.",
+    "1. A typo.\n2. {privacy}",
     "> Wait 5 seconds.\n\nToo soon.\n\n{privacy}",
     "Too soon.\n\nRegards,\nSerial Number Corp",
   )
@@ -248,7 +249,7 @@ test "a tagged email isn't listed if all of its own points are in objections" {
     ("{pasted}\n\n{privacy}", ""),
     ("[WITHDRAW a]\n\nToo soon.\n\n{privacy}", `<1> "soon" is an objection`),
     ("On the serial number:\n\nDrop it.", ""),
-    ("1. A typo.\n2. {privacy}", ""),
+    ("1. A typo.\n2. {privacy}", `<1> "typo" is an objection`),
   )
   mails = [
     email(0, :dee, [], "{pasted}\n\n[OBJECTION a] No."),

@@ -199,6 +199,7 @@ pub fn Sources.leaves_out_paragraph(self, objection: Size, quoted: [Words]) -> B
   paragraphs = @all[@by_objection[objection]].gathered
   if paragraphs.size < 2 { return false }
   joined = Words.of(quoted.map(words => words.text[..]).join(""))
+  if joined.contains(Words.of(paragraphs.map(words => words.text[..]).join(""))) { return false }
   not paragraphs.all(paragraph => {
     // Words that two of them have don't show which was quoted.
     quoted.has(paragraph) or paragraph.runs(min(min_words, paragraph.count)).any(run => {

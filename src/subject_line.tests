@@ -104,6 +104,23 @@ test "a reply to each paragraph in turn only may have answered" {
     == ["bob unclear Fixed.", "bob unclear Done."]
 }
 
+test "a quotation of a whole list answers, however short or alike its items are" {
+  list =
+    each("- timers,\n- names,\n- and ciphers.", "- Names are short.\n- Names are short in titles.")
+  expect story([
+    titled("[OBJECTION] Limits", 1, :ann, [], list),
+    titled("Re: [OBJECTION] Limits", 2, :bob, [1], "{quote(list)}\n\nFixed."),
+  ]) == ["[OBJECTION] Limits {list.replace("\n", " ")}", "bob answered Fixed."]
+}
+
+test "an item is apart from the paragraph that ends the one before it" {
+  text = "1. The timer is short.\n\nIt breaks slow links.\n2. There is a typo."
+  expect story([
+    titled("[OBJECTION] Timer", 1, :ann, [], text),
+    titled("Re: [OBJECTION] Timer", 2, :bob, [1], "{quote(text.cut_text("\n2.").0)}\n\nFixed."),
+  ])[1..] == ["bob unclear Fixed."]
+}
+
 test "words that are in two paragraphs don't quote both" {
   expect course_of([:whole, :whole], none, [(:bob, "> is wrong on page\nFixed.")])
     == ["bob unclear Fixed."]

@@ -54,6 +54,32 @@ fn apply_subject_tags(place: Place, edit paragraphs: List<Paragraph>, tags: Tags
   notes
 }
 
+// A tag in the subject doesn't say which item of a list it's for, so each is a paragraph.
+fn set_items_apart(place: Place, edit lines: [quoting.Line], tags: Tags) {
+  if tags.in_subject(place.threads.subjects[place.mail].own_part).is_empty() { return }
+  paragraphs = body.paragraphs(lines, place.sender().name, tags)
+  if not has_subject_objection(place, paragraphs, tags) { return }
+
+  var prose = List<List<Size>>()
+  for at, indexes in body.line_indexes(paragraphs, lines) {
+    if is_own_prose(paragraphs[at]) { prose.push(indexes) }
+  }
+
+  // A list may be in one paragraph, or run through several.
+  for indexes in prose + [prose.flat_map(paragraph => paragraph)] {
+    for at, start in lists.item_starts(indexes.map(index => lines[index].text)) {
+      if at > 0 { lines[indexes[start]].is_set_apart = true }
+    }
+  }
+}
+
+// Whether it's the subject's tag that makes an objection of these paragraphs.
+fn has_subject_objection(place: Place, paragraphs: [Paragraph], tags: Tags) -> Bool {
+  var with_subject = copy paragraphs
+  _ = apply_subject_tags(place, edit with_subject, tags)
+  has_own_objection(with_subject) and not has_own_objection(paragraphs)
+}
+
 // Makes one objection of the subject and all of the sender's prose.
 fn gather_objection(edit paragraphs: List<Paragraph>, take whole: Paragraph) {
   at = paragraphs.find_where(paragraph => is_own_prose(paragraph)) else 0
