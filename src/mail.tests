@@ -1,4 +1,5 @@
 import time
+import ./samples { reported }
 
 fn parsed(text: Str) -> Mail { parse(text) else panic("that's mail") }
 
@@ -64,4 +65,26 @@ test "text that can't be decoded is flagged" {
 test "HTML is read if there's no plain text" {
   expect parsed("Subject: s\nContent-Type: text/html\n\n<b>[OBJECTION]</b> No.").text
     == "[OBJECTION] No."
+}
+
+fn listed(number: Int, from: Str, text: Str) -> Text {
+  "Message-ID: <{number}@x>\nIn-Reply-To: <1@x>\nDate: {number} Mar 2026 09:00 +0000\nFrom: {from}\n\n{text}"
+}
+
+test "a list that puts via in brackets doesn't let Bob withdraw Ann's objection" {
+  via = "(via widgets Mailing List)"
+  records = [
+    listed(1, "\"Ann Lee\" {via} <w@list>\nX-Original-From: ann@x", "[OBJECTION] Too short."),
+    listed(2, "\"Bob Roy\" {via} <w@list>\nX-Original-From: bob@x", "[WITHDRAW] Moot now."),
+    listed(3, "\"Cy Tanaka {via}\" <w@list>\nX-Original-From: cy@x", "It was doubled."),
+  ]
+  expect reported(records, "COURSE OF EACH OBJECTION") == """
+    O1  answered
+      M1  2026-03-01  ann@x  raised it
+        | [OBJECTION] Too short.
+      M2  2026-03-02  bob@x  tried to withdraw it, which only its author can do
+        | [WITHDRAW] Moot now.
+      M3  2026-03-03  cy@x  answered it
+        | It was doubled.
+    """
 }
