@@ -1,3 +1,4 @@
+import codec
 import time
 import ./samples { reported }
 
@@ -87,4 +88,45 @@ test "a list that puts via in brackets doesn't let Bob withdraw Ann's objection"
       M3  2026-03-03  cy@x  answered it
         | It was doubled.
     """
+}
+
+// What a list may put around a sender's name, or around the words that it adds.
+table Wrapping | opener: Str | closer: Str {
+  plain        | ""          | ""
+  quoted       | "\""        | "\""
+  apostrophes  | "'"         | "'"
+  curly        | "“"         | "”"
+  round        | "("         | ")"
+  square       | "["         | "]"
+  angled       | "<"         | ">"
+}
+
+fn Wrapping.around(self, text: Str) -> Text { "{@opener}{text}{@closer}" }
+
+type Field = bare | quoted | encoded | comment | pipermail
+
+fn Field.text(self, display: Str) -> Text {
+  match self {
+    :bare => "{display} <w@list>"
+    :quoted => "\"{display.replace("\"", "\\\"")}\" <w@list>"
+    :encoded => "=?utf-8?B?{codec.base64(display)}?= <w@list>"
+    :comment => "w@list ({display})"
+    :pipermail => "w at list ({display})"
+  }
+}
+
+test "a rewritten sender is the same person, whatever the brackets and quotation marks" {
+  name = each("Bob Roy", "Seán O'Neil")
+  written = each(Wrapping.plain, :quoted, :apostrophes, :curly).around(name)
+  via = each(Wrapping.all).around("via widgets Mailing List")
+  from = each(Field.all).text("{written} {via}")
+  expect parsed("From: {from}\n").sender
+    == Person { name, address: "{unicode.lower(name)} via w@list" }
+  expect parsed("From: {from}\nX-Original-From: bob@x\n").sender.address == "bob@x"
+}
+
+test "other names stay as they are, and X-Original-From doesn't count beside them" {
+  name = each("Olivia Roy", "Anna Via Rossi", "Bob Roy (viaduct team)", "'Bob Roy'")
+  expect parsed("From: \"{name}\" <via@x>\nX-Original-From: ann@x\n").sender
+    == Person { name, address: "via@x" }
 }
