@@ -51,7 +51,8 @@ Messages and threads
 
 People
 - A person is an address, in any case, and any others that rulings join to it. "Ann via List" is her
-  X-Original-From, or else that name at the list's address.
+  X-Original-From, or else that name at the list's address, whatever brackets or quotation marks are
+  around either part. With neither, the sender is unknown.
 - The author's name at another address, or an unknown sender, can neither answer nor withdraw.
 
 Objections

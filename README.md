@@ -240,6 +240,7 @@ Besides examples, these are generated and compared with an outcome that's worked
 - emails that are tagged in the subject, with any choice of their points ruled objections
 - archives with copies and with dates around the period's start, and the same files cut by hand
 - debates on both sides of the period's start, with and without `--since`
+- senders that a list has rewritten, with any brackets and quotation marks
 - threads with automatic replies in them
 - lines of every length after a closing
 - attachments of each kind, at any depth

@@ -101,10 +101,38 @@ fn sender_of(headers: mime.Headers) -> Person {
   sender = person_in(headers, "from") else return Person { name: "", address: "" }
 
   // Some lists send everyone's mail from their own address, as "Ann via List". That address alone
-  // would make all of those people one author.
-  (name, some(_)) = sender.name.cut_text(" via ") else return sender
-  person_in(headers, "x-original-from")
-    else Person { name, address: "{unicode.name_key(name)} via {sender.address}" }
+  // would make all of those people one author. In round brackets, "via List" isn't in the name.
+  written = before_via(sender.name)
+  if written is none and before_via(headers.get_text("from") else "") is none { return sender }
+  if person_in(headers, "x-original-from") is some(original) { return original }
+  name = without_edges(written else sender.name)
+  Person {
+    name,
+    address: if name.is_empty() { "" } else { "{unicode.name_key(name)} via {sender.address}" },
+  }
+}
+
+// Returns what comes before the word "via".
+fn before_via(text: Str) -> Str? {
+  var start = 0
+  while text[start..].bytes.find_bytes("via ") is some(found) {
+    before = text[..start + found]
+    if before.chars.last() is not some(last) or may_lead_to_via(last) { return before }
+    start = before.size + 1
+  }
+
+  none
+}
+
+fn without_edges(name: Str) -> Str {
+  rest = unicode.split_prefix_where(name, c => is_quoting(c)).1
+  unicode.split_suffix_where(rest, c => may_lead_to_via(c)).0
+}
+
+fn may_lead_to_via(c: Char) -> Bool { is_quoting(c) or c is '(' | '[' | '<' | '{' }
+
+fn is_quoting(c: Char) -> Bool {
+  c.is_space() or c is '"' | '\'' | '\\' | '“' | '”' | '‘' | '’' | '„' | '«' | '»'
 }
 
 fn person_in(headers: mime.Headers, field: Str) -> Person? {

@@ -130,3 +130,7 @@ test "other names stay as they are, and X-Original-From doesn't count beside the
   expect parsed("From: \"{name}\" <via@x>\nX-Original-From: ann@x\n").sender
     == Person { name, address: "via@x" }
 }
+
+test "a rewritten sender with no name is unknown, and isn't everybody else who has none" {
+  expect parsed("From: {each("(via widgets)", "\"\" via widgets")} <w@list>\n").sender.address == ""
+}
