@@ -38,6 +38,21 @@ test "a wrapped attribution doesn't answer the objection below it" {
     == [timer, "bob passed_over"]
 }
 
+test "an email that's copied below an attribution, with no marks, neither answers nor withdraws" {
+  first = "{timer}\n\nPlease fix this."
+  expect story([
+    email(1, :ann, [], first),
+    email(2, :bob, [1], "+1\n\nOn 2 March, Ann Lee wrote:\n\n{first}"),
+  ]) == [timer, "bob unclear +1"]
+
+  attempt = "Hi Cy,\n\n[WITHDRAW]"
+  expect story([
+    email(1, :cy, [], timer),
+    email(2, :dee, [1], attempt),
+    email(3, :cy, [1, 2], "No, it stands.\n\nOn 5 March, Dee Okafor wrote:\n\n{attempt}"),
+  ]) == [timer, "dee refused [WITHDRAW]"]
+}
+
 // A generated chain of replies, each of which is written above all of the message before it.
 type Says = nothing | answer | plus_one | withdrawal | objection | two_points
 data Reply { sender: Member, says: Says, copying: Copying, footer: Footer? }
