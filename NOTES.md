@@ -70,6 +70,12 @@ Objections
   With no "Re:" before it, it's listed to check by hand. A tag with another label isn't inherited. If
   the parent's subject is only tags, any subject adds to it.
 - A quotation is marked by ">", "|" or "Ann>", or follows "Ann wrote:" or a copied header.
+- Below "Ann wrote:" with no marks, all that's copied from the parent counts as it would with ">", even
+  if it's wrapped again. That's each whole line, any three words that begin a paragraph, and lines that
+  go on from those. The same words a second time are the sender's own. The first paragraph is a
+  quotation whoever wrote it.
+- A copy that begins with the parent's own quotation is one only if the attribution names the parent's
+  sender. So is one whose first line isn't the parent's.
 - A copied header has From and Sent, or From, Date and Subject, in any order. Their names may be in
   any of the fifteen or so languages in src/copied_header.stet. Below a header in another language,
   the copy is read as the sender's own words, apart from repeats.

@@ -136,7 +136,10 @@ would go to the other.
   `[WITHDRAW] the timer` takes the objection that's quoted or replied to, whichever that is.
 - **A pasted withdrawal** is only known for one if it repeats somebody else's that was refused for the
   same objection, and has words after its tag. It's then listed to check by hand, even if the author
-  meant it. If the author pastes a bare `[WITHDRAW]`, or any other, with no marks, it counts.
+  meant it. If the author pastes a bare `[WITHDRAW]`, or any other, with no marks and no line such as
+  "Bob wrote:" above it, it counts.
+- **A copy with no marks** below "Ann wrote:" is found by comparing it with the parent. If that message
+  is missing, only the first paragraph is taken for a quotation, apart from repeats.
 - **A reply that opens with a closing,** such as "Thanks," on a line of its own, "may have answered" if
   its next line has five words or more, even if that's a job title. A shorter line is taken for a
   name, and isn't shown.
@@ -230,6 +233,7 @@ Besides examples, these are generated and compared with an outcome that's worked
 - replies to the items of a list, introductions to objections, and renumbered quotations
 - lists under a tagged subject, with and without blank lines
 - chains of replies with copied headers, wrapped lines, list footers and any prefix in the subject
+- chains of replies that copy their parent below an attribution, with and without marks
 - chains of replies that add words to a tagged subject
 - messages on one tagged subject, with and without references
 - repeats of objections and of refused withdrawals, of every length

@@ -1,7 +1,7 @@
 // What's copied below "Ann wrote:" with no marks counts as it would with ">".
 import ./hearings { ruled_report, timer }
 import ./mail { Mail }
-import ./samples { Greeting, Member, SignOff, email, quote }
+import ./samples { story, Greeting, Member, SignOff, email, quote }
 
 table Says   | text: Str {
   nothing    | ""
@@ -68,4 +68,49 @@ test "each reply of a chain gives the same report with and without its marks" (
     expect reports[1] == reports[0]
     mails.push(email(at + 2, reply.sender, [at + 1], reply.text(at, mails[at], reply.has_marks)))
   }
+}
+
+const rest = "No server can wait\nso briefly, as the tests at example.org show.\n\nRegards,\nAnn"
+
+// Ann's email has two points, and Bob replies with `text` below an attribution.
+fn reply_below(text: Str) -> List<Text> {
+  story([
+    email(1, :ann, [], "{timer}\n\n{rest}"),
+    email(2, :bob, [1], "Ann Lee wrote:\n\n{text}"),
+  ])[1..]
+}
+
+test "a copy is still one if it's wrapped again, cut or altered" {
+  copied = each(
+    rest.replace(" ", "\n"),
+    "No server can wait so briefly,\nas the tests at example.org show.",
+    "as the tests at example.org show.",
+    "No server [...] so briefly",
+    rest.replace("example.org", "safe.example/?u=1"),
+  )
+  expect reply_below(each("{timer}\n\n{copied}", "{copied}\n\n{timer}")) == ["bob passed_over"]
+}
+
+test "the sender's own words count between the parts of a copy, even if the parent has them" {
+  words = each("No.", "Fixed.", "The retry timer is far too short")
+  expect reply_below("{timer}{each("\n", "\n\n")}{words}\n\n{rest}") == ["bob answered {words}"]
+}
+
+test "the sender's own closing isn't a copy of the parent's" {
+  expect reply_below("{timer}\n\nRegards,\nRobert") == ["bob passed_over"]
+}
+
+test "a withdrawal is the author's own unless it's in a copy of the parent" {
+  attempt = "> {timer}\n\n[WITHDRAW]"
+  (text, is_own) = each<(Text, Bool)>(
+    ("Bob Roy wrote:\n{attempt}", false),
+    ("Bob Roy wrote:\n{timer}\n\n[WITHDRAW]", false),
+    ("Bob Roy wrote:\n{attempt}\n\n[WITHDRAW]", true),
+    ("Bob Roy wrote:\n> > {timer}\n\n[WITHDRAW]", true),
+    ("Ann Lee wrote:\n{attempt}", true),
+    ("Ann Lee wrote:\n{timer}\n\n[WITHDRAW]", true),
+  )
+  expect story([email(1, :ann, [], timer), email(2, :bob, [1], attempt), email(3, :ann, [2], text)])
+      .has("ann withdrawn [WITHDRAW]")
+    == is_own
 }

@@ -195,7 +195,7 @@ fn latest_item(item: lists.Marker?, paragraph: Paragraph, line: Str) -> lists.Ma
 }
 
 // Returns the role of a paragraph that begins with `line`.
-fn role_of(line: Str, next: Str, tags: Tags) -> Role {
+pub fn role_of(line: Str, next: Str, tags: Tags) -> Role {
   if tags.leading(line) is some(tag) { return :tagged(tag) }
   if ends_attribution(line) or is_wrapped_attribution(line, next) { return :attribution }
   if copied_header.names_sender(line) { return :header }

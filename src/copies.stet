@@ -7,6 +7,14 @@ const min_same_words = 6
 // This many words at the end of a quoted line show whether the next line goes on from them.
 const words_before_spill = 4
 
+// Returns a message's lines, with what it copies below an attribution as a quotation.
+fn marked_lines(place: Place, text: Str, tags: Tags) -> List<quoting.Line> {
+  lines = quoting.lines(text)
+  parent = place.threads.present_parent(place.node) else return lines
+  copied = attributed.copied_lines(text, lines, place.threads.mail_at(parent), tags)
+  if copied.is_empty() { lines } else { quoting.lines(text, copied) }
+}
+
 // Wrapping a quoted line again can leave its end on a line of its own, with no marks.
 fn Debate.mark_spills(self, place: Place, edit lines: [quoting.Line], tags: Tags) {
   var above: Size? = none  // the last line that isn't blank

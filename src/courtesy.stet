@@ -90,7 +90,7 @@ pub fn is_postscript(line: Str) -> Bool {
     and first.lower_ascii().replace(".", "").trim_suffix(":") is "ps" | "pps"
 }
 
-fn is_closing(text: Str) -> Bool { Words.of(text).is_one_of(closings) }
+pub fn is_closing(text: Str) -> Bool { Words.of(text).is_one_of(closings) }
 
 pub fn is_closing_line(line: Str) -> Bool { line.ends_with(",") and is_closing(line) }
 

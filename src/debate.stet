@@ -2,6 +2,7 @@
 part copies, ruled_answers, ruled_objections, subject_tags, withdrawals
 
 import unicode
+import ./attributed
 import ./body { Paragraph }
 import ./courtesy
 import ./lists
@@ -122,7 +123,7 @@ fn Debate.read_message(edit self, place: Place, tags: Tags) {
   claim @stays_credited(old self, place)
 
   mail = place.threads.mails[place.mail]
-  var lines = quoting.lines(mail.text)
+  var lines = marked_lines(place, mail.text, tags)
   @mark_spills(place, edit lines, tags)
   set_items_apart(place, edit lines, tags)
   is_subject_overruled = @imply_tags(place, edit lines, tags)

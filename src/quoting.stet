@@ -16,8 +16,10 @@ pub data Line {
   is_set_apart: Bool = false,
 }
 
-pub fn lines(body: Str) -> List<Line> {
-  marked = body.lines().map(line => strip_marks(line))
+// The lines whose indexes are in `copied` are read as if they had one more mark.
+pub fn lines(body: Str, copied: [Size] = []) -> List<Line> {
+  var marked = body.lines().map(line => strip_marks(line))
+  for at in copied { marked[at].0 += 1 }
   texts = marked.map(((_, text)) => text)
   var result = List<Line>(), header_end = 0
   var copies = List<Size>()  // how many marks each copied message that we're in has
