@@ -116,3 +116,29 @@ test "text that was read isn't listed for having a name, and nor is its scrubbed
     ),
   ])
 }
+
+const scrubbed_html =
+  "An HTML attachment was scrubbed...\nURL: <http://lists.example/attachment.html>"
+
+const next_part = "-------------- next part --------------"
+
+test "a notice doesn't answer, and is listed unless it's of HTML beside the sender's text" {
+  records = [
+    record(1, :ann, "\n{objection}"),
+    record(2, :bob, "References: <1@x>\n\n{scrubbed_html}"),
+    record(3, :cy, "References: <1@x>\n\nSkipped content of type multipart/alternative"),
+    record(4, :dee, "\n\n{next_part}\n{scrubbed_html}"),
+    record(5, :ann, "\nThe call ends on Friday.\n{next_part}\n{scrubbed_html}"),
+  ]
+  expect reported(records, "COURSE OF EACH OBJECTION") == """
+    O1  unanswered
+      M1  2026-03-01  ann@x  raised it
+        | {objection}
+      M2  2026-03-02  bob@x  replied to the email, but not to this point
+      M3  2026-03-03  cy@x  replied to the email, but not to this point
+    """
+  expect reported(records, "TO CHECK BY HAND")
+    == ["M2  2026-03-02  bob@x", "M3  2026-03-03  cy@x", "M4  2026-03-04  dee@x"]
+      .map(heading => "{heading}\n  {warning}")
+      .join("\n\n")
+}
