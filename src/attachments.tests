@@ -1,5 +1,5 @@
 // The chair is told of each message that has a part which wasn't read.
-import ./samples { record, reported }
+import ./samples { Footer, record, reported }
 
 const warning = "It has a part that wasn't read, such as an attachment."
 const attached = "Content-Disposition: attachment; filename=\"file\"\n"
@@ -141,4 +141,84 @@ test "a notice doesn't answer, and is listed unless it's of HTML beside the send
     == ["M2  2026-03-02  bob@x", "M3  2026-03-03  cy@x", "M4  2026-03-04  dee@x"]
       .map(heading => "{heading}\n  {warning}")
       .join("\n\n")
+}
+
+// What stands in a message's text for a part that can't be read.
+type StandIn =
+  | html
+  | skipped_html
+  | skipped
+  | skipped_above_more
+  | file
+  | embedded
+  | charset
+  | encrypted
+
+fn StandIn.text(self) -> Text {
+  match self {
+    :html => "{scrubbed_html}"
+    :skipped_html => "Skipped content of type text/html"
+    :skipped => "Skipped content of type multipart/alternative"
+    :skipped_above_more => "Skipped content of type multipart/mixed{next_part}"
+    :file => "A non-text attachment was scrubbed...\nName: a.pdf\nType: application/pdf\nSize: 9 bytes\nDesc: not available\nUrl : http://x/a.pdf"
+    :embedded => "An embedded message was scrubbed...\nFrom: Cy\nSubject: A long\n\treview\nDate: Monday\nSize: 9\nURL:\n<http://x/a.eml>"
+    :charset =>
+      "An embedded and charset-unspecified text was scrubbed...\nName: a.txt\nURL: <http://x/a>"
+    :encrypted =>
+      "-----BEGIN PGP MESSAGE-----\nVersion: GnuPG v2\n\nhQEMA\n=Ab12\n-----END PGP MESSAGE-----"
+  }
+}
+
+table Own   | text: Str {
+  nothing   | ""
+  answer    | "Fixed."
+  quotation | "> [OBJECTION] No."
+  objection | "[OBJECTION] See this:"
+}
+
+fn courses_with(reply: Str) -> Text {
+  reported(
+    [record(1, :ann, "\n{objection}"), record(2, :bob, "References: <1@x>\n{reply}")],
+    "COURSE OF EACH OBJECTION",
+  )
+}
+
+test "what stands for an unread part says nothing, and is listed unless it may be a copy" (
+  own: Own,
+  stand_in: StandIn,
+  is_above: Bool,
+  has_gap: Bool,
+  footer: Footer?,
+) {
+  gap = if has_gap { "\n\n" } else { "\n" }
+  end = footer.map(added => "\n\n{added.text}") else ""
+  text = if is_above {
+    "{stand_in.text()}{gap}{own.text}"
+  } else {
+    "{own.text}{gap}{stand_in.text()}"
+  }
+
+  expect courses_with("\n{text}{end}") == courses_with("\n{own.text}{end}")
+  expect is_listed(["\n{text}{end}"]) == (own is :nothing or stand_in is not :html | :skipped_html)
+}
+
+test "unread HTML is listed just when the sender has no text, whatever the list adds" (
+  has_text: Bool,
+  footer: Footer?,
+  is_own_part: Bool,
+) {
+  own = if has_text { "It is ready.\n" } else { "" }
+  added = footer?.text else ""
+  page = leaf("text/html", objection)
+  message = if is_own_part {
+    multipart("mixed", [
+      multipart("alternative", [leaf("text/plain", own), page]),
+      leaf("text/plain", each(added, "The widgets list")),
+    ])
+  } else {
+    multipart("alternative", [leaf("text/plain", "{own}{added}"), page])
+  }
+
+  expect is_listed([message]) == not has_text
+  expect is_listed(["\n{own}{added}\n{next_part}\n{scrubbed_html}"]) == not has_text
 }
