@@ -42,8 +42,11 @@ Messages and threads
   the run.
 - A message with an attachment, an attached message, or an encrypted or opaquely signed body is listed
   once to check by hand, even if only one of its copies has that. So is one with Pipermail's notice
-  of such a part, or with blank text beside HTML that has words. Signatures, pictures and HTML
-  copies of the text don't count, going by the type that a part declares.
+  of such a part. Signatures and pictures don't count, going by the type that a part declares.
+- Unread HTML is listed too, unless the sender has text beside it. A quotation is such text, but a list's
+  footer isn't, and nor is a part that comes after the HTML's.
+- Pipermail's "… was scrubbed..." with its fields, "Skipped content of type …" and encrypted text are
+  read as blank lines, in a quotation too.
 - A reply that leads back to no known message joins the latest thread with its subject.
 - A loop of references is cut at its earliest message.
 - A new subject begins a new thread, but objections are followed across the split. Case, "Re:",

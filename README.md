@@ -144,8 +144,9 @@ would go to the other.
   its next line has five words or more, even if that's a job title. A shorter line is taken for a
   name, and isn't shown.
 - **Attachments** aren't read, and nor is encrypted or opaquely signed mail. Each such message is
-  listed to check by hand. Signatures, pictures and HTML copies of the text aren't listed, so an
-  objection that's only in a picture is missed.
+  listed to check by hand. So is one whose only text is Pipermail's notice that it took out some HTML.
+  Such notices and encrypted text answer nothing. Signatures, pictures, and HTML beside the sender's own
+  text aren't listed, so an objection that's only in one of those is missed.
 - **A draft's publication day.** Drafts have no time of day, so an objection from that day is put
   against the new draft, unless it names an earlier one or quotes text that only an earlier one has.
   One from that morning that only cites a section isn't listed as changed.
@@ -248,6 +249,7 @@ Besides examples, these are generated and compared with an outcome that's worked
 - threads with automatic replies in them
 - lines of every length after a closing
 - attachments of each kind, at any depth
+- notices of unread parts, beside any text and any list's footer
 - overlapping files, in either order and with either line ending
 - drafts that are reworded, renumbered and laid out anew, and the report's lists of changed text
 

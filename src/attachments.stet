@@ -1,15 +1,18 @@
 // Finds the parts of a message that aren't read, but that could hold an objection.
 import extra/mime
+import ./courtesy
+import ./footers
 import ./html_text
+import ./notices
 
-// `shown` are the parts that were read, and `text` is what they say.
-pub fn any_unread(message: mime.Part, shown: [mime.Part], text: Str) -> Bool {
+// `shown` are the parts that were read, and `texts` has what each says.
+pub fn any_unread(message: mime.Part, shown: [mime.Part], texts: [Text]) -> Bool {
   has_file = message.attachments().any(file => {
     may_hold_text(file.headers.content_type())
       and not shown.any(part => (part.start, part.end) == (file.start, file.end))
   })
 
-  has_file or shows_unread_part(text) or (text.is_blank() and has_words_in_html(message))
+  has_file or shows_unread_part(texts.join("\n\n")) or has_lone_html(message, shown, texts)
 }
 
 const signatures = [
@@ -20,24 +23,29 @@ fn may_hold_text(content_type: Str) -> Bool {
   not content_type.starts_with("image/") and not signatures.has(content_type)
 }
 
-// PGP may encrypt the text in place, and Pipermail leaves a notice where it took a part out.
+// HTML is only a copy of the text if the sender has some.
 fn shows_unread_part(text: Str) -> Bool {
-  var is_scrubbed = false
-  for line in text.lines() {
-    if line == "-----BEGIN PGP MESSAGE-----" { return true }
-    if line.ends_with(" was scrubbed...") {
-      if line.starts_with("An embedded ") { return true }
-      is_scrubbed = line.starts_with("A non-text attachment ")
-    } else if is_scrubbed and line.strip_prefix("Type: ") is some(content_type) {
-      if may_hold_text(content_type.lower_ascii()) { return true }
-      is_scrubbed = false
-    }
-  }
-
-  false
+  var lines = text.lines()
+  found = notices.take_out(edit lines)
+  found.any(notice => not notice.is_html and may_hold_text(notice.content_type))
+    or (found.any(notice => notice.is_html) and not has_own_text(text))
 }
 
-// Beside blank text, such HTML is no copy.
-fn has_words_in_html(message: mime.Part) -> Bool {
-  message.body_parts("text/html").any(part => not html_text.convert(part.text_lossy()).is_blank())
+// Whether HTML with words is a version of no text. Parts that come after it may be a list's.
+fn has_lone_html(part: mime.Part, shown: [mime.Part], texts: [Text]) -> Bool {
+  if part.headers.content_type() != "multipart/alternative" {
+    return part.parts.any(inner => has_lone_html(inner, shown, texts))
+  }
+
+  count = shown.count(earlier => earlier.start < part.end)
+  not texts[..count].any(text => has_own_text(text))
+    and part.body_parts("text/html")
+      .any(page => not html_text.convert(page.text_lossy()).is_blank())
+}
+
+fn has_own_text(text: Str) -> Bool {
+  var lines = text.lines()
+  _ = notices.take_out(edit lines)
+  lines.retain(line => not courtesy.is_next_part(line.trim()))
+  not footers.cut(lines.join("\n")).0.is_blank()
 }

@@ -199,7 +199,8 @@ test "what stands for an unread part says nothing, and is listed unless it may b
   }
 
   expect courses_with("\n{text}{end}") == courses_with("\n{own.text}{end}")
-  expect is_listed(["\n{text}{end}"]) == (own is :nothing or stand_in is not :html | :skipped_html)
+  expect reported([record(1, :ann, "\n{text}{end}")], "TO CHECK BY HAND").contains(warning)
+    == (own is :nothing or stand_in is not :html | :skipped_html)
 }
 
 test "unread HTML is listed just when the sender has no text, whatever the list adds" (
@@ -221,4 +222,9 @@ test "unread HTML is listed just when the sender has no text, whatever the list 
 
   expect is_listed([message]) == not has_text
   expect is_listed(["\n{own}{added}\n{next_part}\n{scrubbed_html}"]) == not has_text
+}
+
+test "the words below a quoted notice are the sender's own" (stand_in: StandIn) {
+  copied = each(stand_in.text(), samples.quote(stand_in.text()))
+  expect courses_with("\nCy wrote:\n{copied}\n\n[OBJECTION] Mine.").contains("bob@x  raised it")
 }

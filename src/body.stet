@@ -129,12 +129,14 @@ fn quotation_beside(all: [Paragraph], at: Size) -> List<Text> {
 fn split(lines: [quoting.Line], tags: Tags) -> List<Paragraph> {
   var found = List<Paragraph>(), is_after_blank = false
   var is_pasted = false  // the paragraph follows an attribution, but has no quotation marks
+  var is_after_notice = false  // which is then what any attribution above was for
   var item: lists.Marker? = none  // the latest in a list that has had an objection
   var item_depth = 0
   for at, line in lines {
     text = unicode.trim(line.text)
     if is_gap(text, line.depth) {
       is_after_blank = true
+      if line.is_notice { is_after_notice = true }
       continue
     }
 
@@ -161,6 +163,7 @@ fn split(lines: [quoting.Line], tags: Tags) -> List<Paragraph> {
     } else {
       is_pasted = line.depth == 0
         and role is not :attribution
+        and not is_after_notice
         and found.last() is some(last)
         and last.role is :attribution
         and last.depth == 0
@@ -177,6 +180,7 @@ fn split(lines: [quoting.Line], tags: Tags) -> List<Paragraph> {
     }
 
     is_after_blank = false
+    is_after_notice = false
   }
 
   found

@@ -107,7 +107,7 @@ pub fn find_sign_off(lines: [Text], author: Str) -> Size? {
   names = signed_names(author)
   signed = lines.find_where(line => {
     line is "--" | "-----BEGIN PGP SIGNATURE-----"
-      or (line.starts_with("--") and line.trim_chars(dashes) == "next part")
+      or is_next_part(line)
       or is_closing_line(line)
       or names.any(name => is_signed(line, name))
   })
@@ -121,11 +121,21 @@ const list_notices = ["to unsubscribe", "you receive all messages", "you receive
 
 // A list's footer is a rule with a notice below it. A rule alone may only divide two points.
 fn find_footer(lines: [Text]) -> Size? {
-  rule = try lines.find_where(
-    line => line.size >= min_rule_bytes and line.trim_chars(rule_marks).is_empty()
-  )
-  below = Words.of(lines[rule..].join(" "))
-  if list_notices.any(notice => below.contains(Words.of(notice))) { rule } else { none }
+  rule = try lines.find_where(line => is_rule(line))
+  if has_list_notice(Words.of(lines[rule..].join(" "))) { rule } else { none }
+}
+
+pub fn is_rule(line: Str) -> Bool {
+  line.size >= min_rule_bytes and line.trim_chars(rule_marks).is_empty()
+}
+
+pub fn has_list_notice(words: Words) -> Bool {
+  list_notices.any(notice => words.contains(Words.of(notice)))
+}
+
+// Pipermail writes this between a message's parts.
+pub fn is_next_part(line: Str) -> Bool {
+  line.starts_with("--") and line.trim_chars(dashes) == "next part"
 }
 
 const dashes = ascii_set(" -")

@@ -40,7 +40,8 @@ pub fn parse(bytes: [u8]) -> Mail? {
   }
 
   parts = message.body_parts("text/plain")
-  text = parts.map(part => text_of(part)).join("\n\n")
+  texts = parts.map(part => text_of(part))
+  text = texts.join("\n\n")
   Mail {
     id: ids_in(headers, "message-id").first(),
     sender: sender_of(headers),
@@ -49,7 +50,7 @@ pub fn parse(bytes: [u8]) -> Mail? {
     references: references_of(headers),
     text: text.trim_end(),
     is_damaged: not problems.is_empty() or parts.any(part => not can_decode(part)),
-    has_unread_part: attachments.any_unread(message, parts, text),
+    has_unread_part: attachments.any_unread(message, parts, texts),
     is_auto_reply: is_auto_reply(headers),
   }
 }

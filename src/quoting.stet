@@ -1,12 +1,14 @@
 // Tells the lines that a sender wrote from the ones that they quoted.
 import unicode
 import ./copied_header
+import ./notices
 
 // `depth` is 0 for the sender's own words, 1 for a quotation, 2 for a quotation in that, and so on.
 // `begins_header` says that an earlier message is copied from here on, as Outlook does it.
 // `is_spilled` says that it's the end of the quoted line above, and has no marks of its own.
 // `has_implied_tag` says that the chair has ruled that an objection begins here.
 // `is_set_apart` says that it begins an item, which counts as if a blank line were above it.
+// `is_notice` says that it's blank because it only stood for a part that wasn't read.
 pub data Line {
   depth: Size,
   text: Str,
@@ -14,16 +16,24 @@ pub data Line {
   is_spilled: Bool = false,
   has_implied_tag: Bool = false,
   is_set_apart: Bool = false,
+  is_notice: Bool = false,
 }
 
 // The lines whose indexes are in `copied` are read as if they had one more mark.
 pub fn lines(body: Str, copied: [Size] = []) -> List<Line> {
   var marked = body.lines().map(line => strip_marks(line))
   for at in copied { marked[at].0 += 1 }
-  texts = marked.map(((_, text)) => text)
+  var texts = List<Str>()
+  for run in marked.chunks_by(((marks, _)) => marks) {
+    start = texts.size
+    for (_, text) in run { texts.push(text) }
+    _ = notices.take_out(edit texts[start..])
+  }
+
   var result = List<Line>(), header_end = 0
   var copies = List<Size>()  // how many marks each copied message that we're in has
-  for at, (marks, text) in marked {
+  for at, text in texts {
+    (marks, written) = marked[at]
     while not text.is_blank() and copies.last() is some(last) and last > marks { _ = copies.pop() }
     header_size = if at < header_end { none } else { copied_header.size(texts[at..]) }
     if header_size is some(size) {
@@ -31,7 +41,12 @@ pub fn lines(body: Str, copied: [Size] = []) -> List<Line> {
       header_end = at + size
     }
 
-    result.push(Line { depth: copies.size + marks, text, begins_header: header_size is not none })
+    result.push(Line {
+      depth: copies.size + marks,
+      text,
+      begins_header: header_size is not none,
+      is_notice: text.size < written.size,
+    })
   }
 
   result

@@ -74,12 +74,12 @@ pub fn quote(text: Str) -> Text { text.lines().map(line => "> {line}").join("\n"
 
 // What lists add to the end of a message.
 pub table Footer | text: Str {
-  mailman   | "_______________________________________________\nwidgets mailing list\nwidgets@x\nhttps://x/mailman/listinfo/widgets"
-  mailman_3 | "-- \nlast-call mailing list -- last-call@x\nTo unsubscribe send an email to last-call-leave@x"
-  short     | "_____\nwg mailing list"
-  groups_io | "-=-=-=-=-=-=-=-=-=-=-=-\nGroups.io Links: You receive all messages sent to this group.\n-=-=-=-=-=-=-=-=-=-=-=-"
-  ezmlm     | "------------------------------\nTo unsubscribe, e-mail: wg-unsubscribe@x\n\nThe list has a code of conduct."
-  google    | "-- \nYou received this message because you are subscribed to the group."
+  mailman        | "_______________________________________________\nwidgets mailing list\nwidgets@x\nhttps://x/mailman/listinfo/widgets"
+  mailman_3      | "-- \nlast-call mailing list -- last-call@x\nTo unsubscribe send an email to last-call-leave@x"
+  short          | "_____\nwg mailing list"
+  groups_io      | "-=-=-=-=-=-=-=-=-=-=-=-\nGroups.io Links: You receive all messages sent to this group.\n-=-=-=-=-=-=-=-=-=-=-=-"
+  ezmlm          | "------------------------------\nTo unsubscribe, e-mail: wg-unsubscribe@x\n\nThe list has a code of conduct."
+  google         | "-- \nYou received this message because you are subscribed to the group."
 }
 
 pub type Few = Int where 0 <= it <= 2
