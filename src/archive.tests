@@ -1,5 +1,6 @@
 import random
 import ./mail { Person }
+import ./hearings { ruled_section }
 import ./samples { message }
 
 test "a message that's in two files is kept once, with the most text" {
@@ -98,4 +99,25 @@ test "neither the order of the mail nor repeating it makes a difference" (
   var shuffled = mails + mails[..mails.size / 2], rng = random.new(seed)
   rng.shuffle(edit shuffled)
   expect merge(shuffled) == merge(mails)
+}
+
+// Merges the messages that have `header` and each of `texts`, as they would be in files.
+fn merged_texts(texts: [Text], header: Str = "Message-ID: <1@x>\n") -> List<Mail> {
+  merge(
+    texts.map(
+      text => mail.parse("{header}From: ann@x\nDate: 2 Mar 2026 09:00 +0000\n\n{text}")
+        else panic("that's mail")
+    )
+  )
+}
+
+test "a message to two lists appears once, and a ruling can name it" {
+  objection = "[OBJECTION] The retry timer is too short for satellite links."
+  copies = ["widgets", "last-call"].map(list => {
+    "{objection}\n{"_".repeat(47)}\n{list} mailing list\n{list}@x\nhttps://x/mailman/listinfo/{list}"
+  })
+
+  merged = merged_texts(copies)
+  expect merged.size == 1
+  expect ruled_section(merged, "<1@x> is checked", "RULINGS") == "M1 is checked"
 }
