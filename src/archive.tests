@@ -1,7 +1,7 @@
 import random
 import ./mail { Person }
 import ./hearings { ruled_section }
-import ./samples { message }
+import ./samples { Footer, message }
 
 test "a message that's in two files is kept once, with the most text" {
   sent = message(1, "ann", [], "Hello")
@@ -120,4 +120,39 @@ test "a message to two lists appears once, and a ruling can name it" {
   merged = merged_texts(copies)
   expect merged.size == 1
   expect ruled_section(merged, "<1@x> is checked", "RULINGS") == "M1 is checked"
+}
+
+// What a sender wrote. None of these begins with another, though some look like a footer.
+table Written | text: Str {
+  plain       | "It is ready."
+  signed      | "Yes.\n-- \nAnn"
+  other_name  | "Yes.\n-- \nLee"
+  divided     | "Nits\n____________\nA typo."
+  other_nit   | "Nits\n____________\nThe logo."
+  below_paste | "See\n_____\nwg mailing list\n\nIt is wrong."
+  other_reply | "See\n_____\nwg mailing list\n\nIt is right."
+  tagged      | "Or\n----------\nTo unsubscribe, write.\n\n[OBJECTION] Too slow."
+  other_tag   | "Or\n----------\nTo unsubscribe, write.\n\n[OBJECTION] Too weak."
+}
+
+// A copy may have been through one list and then another.
+data Delivery { written: Written, is_relayed: Bool, footer: Footer?, has_gap: Bool }
+
+test "there's one message for each text that was written, whatever footers its copies have" (
+  deliveries: List<Delivery>,
+  has_id: Bool,
+) {
+  texts = deliveries.map(delivery => {
+    gap = if delivery.has_gap { "\n\n" } else { "\n" }
+    relay = if delivery.is_relayed { "{gap}{Footer.mailman.text}" } else { "" }
+    "{delivery.written.text}{relay}{gap}{delivery.footer?.text else ""}"
+  })
+
+  header = if has_id { "Message-ID: <1@x>\n" } else { "" }
+  merged = merged_texts(texts, header)
+  expect merged.size == Set.of(deliveries.map(delivery => delivery.written.name)).size
+  expect deliveries.all(
+    delivery => merged.any(kept => kept.text.starts_with(delivery.written.text))
+  )
+  expect merged_texts(texts.reversed(), header) == merged
 }
