@@ -33,8 +33,11 @@ Messages and threads
 - With `--since`, words that could mean an earlier objection or the one that makes it again go to the
   later one. A reply in the earlier one's thread, which doesn't lead back to the later, leaves it open.
 - Two messages are one if they have the same id, sender and date, and one's text begins with the
-  other's. With no id, the subject and the text have to be the same. Line endings don't count. A copy
-  whose sender the list has rewritten is a second message, and is listed to check by hand.
+  other's. With no id, the subject and the text have to be the same. Line endings and lists' footers
+  don't count. A copy whose sender the list has rewritten is a second message, and is listed to check by
+  hand.
+- For that, a footer is a rule, `-- ` or `_____`, above words such as "widgets mailing list" or
+  "unsubscribe". One that has a quotation, a tag or a postscript below it is the sender's text.
 - The copy with the most text is kept. If the text and the subject are the same, it's an undamaged
   one, and then the one with the most references.
 - Dates are shown and compared in UTC. A reply is read after its parent, whatever its date.

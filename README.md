@@ -20,7 +20,8 @@ unless it's marked `Auto-Submitted: auto-replied`. Correct those with [rulings](
 The exit code is 0 after a report, 2 for bad input, and 3 if the report couldn't be written.
 
 ## What it reads
-**Mail:** any number of mbox files, files of one message, or folders of those. They may overlap.
+**Mail:** any number of mbox files, files of one message, or folders of those. They may overlap, and
+a message that went to several lists appears once, whatever footer each added.
 
 **Tags** begin a line or the subject. An objection without one isn't found, unless you rule it one.
 
@@ -204,7 +205,8 @@ sender's own words. [REVIEWS.md](REVIEWS.md) has cases of both.
   answer or withdrawal.
 - **Messages.** Merging files that overlap loses no message's text, makes up no message, and leaves no
   two copies of one. Copies have the same id, sender and date, and one's text begins with the other's.
-  With no id, they have the same subject and text. The order of the files makes no difference to the
+  With no id, they have the same subject and text. Text here leaves out what was taken for a list's
+  footer, and finding those is only tested. The order of the files makes no difference to the
   merged messages. If any copy was found to have an unread part, or to be an automatic reply, the
   message stays marked so. Each message that isn't left out has exactly one place in the threads.
 - **The period.** Just the messages that are dated before its first day, in UTC, are left out. Each
@@ -250,6 +252,7 @@ Besides examples, these are generated and compared with an outcome that's worked
 - lines of every length after a closing
 - attachments of each kind, at any depth
 - notices of unread parts, beside any text and any list's footer
+- copies with several lists' footers
 - overlapping files, in either order and with either line ending
 - drafts that are reworded, renumbered and laid out anew, and the report's lists of changed text
 

@@ -2,7 +2,7 @@
 import ./mail { Mail }
 
 // Whether `whole` is the same message as `part`, and has all of its text. It may have more, since
-// the list adds a footer to its own copy. An id alone isn't enough, as some programs reuse them.
+// not every list's footer is known for one. An id alone isn't enough, as some programs reuse them.
 fn stands_for(whole: Mail, part: Mail) -> Bool {
   whole.id == part.id
     and whole.sender.address == part.sender.address
@@ -25,13 +25,17 @@ fn with_flags_of(mail: Mail, other: Mail) -> Mail {
 
 // Puts a message's copies side by side, with the one to keep last. Every field has to be in the
 // key, or the order of the files would choose between two copies.
-fn sort_key(mail: Mail) -> (Int, Bool, Str, Str, Str, Str, Bool, Int, [Text], Str, Bool, Bool) {
+fn sort_key(
+  mail: Mail,
+) -> (Int, Bool, Str, Str, Str, (Str, Int, Str), Str, Bool, Int, [Text], Str, Bool, Bool) {
   (
     mail.sent?.micros() else Int.max_value(),
     mail.id is not none,
     mail.id else "",
     mail.sender.address,
     mail.text,
+    // With no id, another subject is another message, whatever its footer.
+    (if mail.id is none { mail.subject } else { "" }, mail.footer.size, mail.footer),
     mail.subject,
     not mail.is_damaged,
     mail.references.size,

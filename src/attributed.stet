@@ -26,7 +26,7 @@ pub fn copied_lines(text: Str, lines: [Line], parent: Mail, tags: Tags) -> List<
     is_named = names(attribution, parent.sender)
     if lines[start].depth > 0 and not is_named { continue }
 
-    if original is none { original = Original.of(parent.text) }
+    if original is none { original = Original.of(parent.full_text()) }
     unused = original else continue
     copied = (copy unused).copied_from(start, lines, is_named, tags)
     found.extend(copied)

@@ -123,7 +123,8 @@ fn Debate.read_message(edit self, place: Place, tags: Tags) {
   claim @stays_credited(old self, place)
 
   mail = place.threads.mails[place.mail]
-  var lines = marked_lines(place, mail.text, tags)
+  text = mail.full_text()
+  var lines = marked_lines(place, text, tags)
   @mark_spills(place, edit lines, tags)
   set_items_apart(place, edit lines, tags)
   is_subject_overruled = @imply_tags(place, edit lines, tags)

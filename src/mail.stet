@@ -3,6 +3,7 @@ import unicode
 import zone
 import extra/mime
 import ./attachments
+import ./footers
 import ./html_text
 
 // `address` identifies the person. It's in lower case, and is empty if the sender is unknown.
@@ -15,6 +16,7 @@ pub data Mail {
   subject: Text,
   references: List<Text>,  // the ids of the messages that led to this one, ending with its parent
   text: Text,
+  footer: Text = "",              // what lists added after the text
   is_damaged: Bool = false,       // some of its text may not have been read
   has_unread_part: Bool = false,  // such as an attachment
   is_auto_reply: Bool = false,    // such as an out-of-office notice
@@ -41,14 +43,16 @@ pub fn parse(bytes: [u8]) -> Mail? {
 
   parts = message.body_parts("text/plain")
   texts = parts.map(part => text_of(part))
-  text = texts.join("\n\n")
+  whole = texts.join("\n\n")
+  (text, footer) = footers.cut(whole.trim_end())
   Mail {
     id: ids_in(headers, "message-id").first(),
     sender: sender_of(headers),
     sent: date_of(headers),
     subject: (headers.get_text("subject") else "").words().list().join(" "),
     references: references_of(headers),
-    text: text.trim_end(),
+    text,
+    footer,
     is_damaged: not problems.is_empty() or parts.any(part => not can_decode(part)),
     has_unread_part: attachments.any_unread(message, parts, texts),
     is_auto_reply: is_auto_reply(headers),
@@ -150,6 +154,9 @@ fn final_comment(value: [u8]) -> Text? {
   (_, comment) = (try value.strip_suffix(")")).cut('(')
   mime.decode_header_text(try comment)
 }
+
+// A footer is read too, in case it's really the sender's.
+pub fn Mail.full_text(self) -> Text { @text + @footer }
 
 pub fn Person.full_name(self) -> Text {
   if @address.is_empty() {
