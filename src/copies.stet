@@ -49,10 +49,10 @@ fn Debate.mark_copies(self, place: Place, edit paragraphs: [Paragraph], tags: Ta
   var notes = List<Note>()
   parent = place.threads.present_parent(place.node)
   for at in 0..paragraphs.size {
-    if paragraphs[at].depth > 0 or paragraphs[at].is_ruled { continue }
+    if paragraphs[at].depth > 0 { continue }
     repeated = @objections_repeated(paragraphs[at], tags)
     paragraphs[at].renews = @objections_renewed(place, repeated)
-    if not paragraphs[at].renews.is_empty() { continue }
+    if paragraphs[at].is_ruled or not paragraphs[at].renews.is_empty() { continue }
     if not repeated.is_empty() {
       paragraphs[at].repeats = repeated
       notes.push(Note { mail: place.mail, doubt: :repeated, text: paragraphs[at].text() })

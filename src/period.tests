@@ -367,6 +367,19 @@ test "words that could mean an earlier objection or its renewal go to the renewa
   })
 }
 
+test "a ruling that confirms a renewal leaves it one" with scenarios {
+  mails = [
+    sent(1, :ann, march(1), "Timer", timer),
+    sent(2, :ann, march(5), "Last call", timer),
+    sent(3, :bob, march(6), "News", "> {timer}\n\nFixed."),
+  ]
+  with_tool(() => {
+    write_file("rulings.txt", `<2@x> "timer" is an objection`)
+    expect run_on(mails, "--since 2026-03-04 --rulings rulings.txt").stdout
+      .starts_with("1 objection in 2 messages: 0 unanswered, 1 answered")
+  })
+}
+
 test "a reply to the earlier objection itself leaves its renewal open" with scenarios {
   (sender, words) = each((Member.bob, "Fixed."), (Member.ann, "[WITHDRAW]"))
   mails = [
