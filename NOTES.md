@@ -81,7 +81,7 @@ Objections
   go on from those. The same words a second time are the sender's own. The first paragraph is a
   quotation whoever wrote it.
 - A copy that begins with the parent's own quotation is one only if the attribution names the parent's
-  sender. So is one whose first line isn't the parent's.
+  sender, or says "you". So is one whose first line isn't the parent's.
 - A copied header has From and Sent, or From, Date and Subject, in any order. Their names may be in
   any of the fifteen or so languages in src/copied_header.stet. Below a header in another language,
   the copy is read as the sender's own words, apart from repeats.

@@ -50,10 +50,11 @@ fn attribution_at(lines: [Line], at: Size, tags: Tags) -> Text? {
   if body.role_of(line, "", tags) is :attribution { line } else { none }
 }
 
+// A list may leave only the sender's address, so the start of that counts as a name.
 fn names(attribution: Str, person: Person) -> Bool {
   words = Words.of(attribution)
-  words.contains(Words.of(person.address))
-    or person.name.words().any(name => words.contains(Words.of(name)))
+  "you {person.name} {person.address.cut('@').0}".words()
+    .any(name => words.contains(Words.of(name)))
 }
 
 fn next_line(lines: [Line], at: Size) -> Size? {

@@ -104,13 +104,15 @@ test "a withdrawal is the author's own unless it's in a copy of the parent" {
   attempt = "> {timer}\n\n[WITHDRAW]"
   (text, is_own) = each<(Text, Bool)>(
     ("Bob Roy wrote:\n{attempt}", false),
+    ("On Monday, you wrote:\n{attempt}", false),
     ("Bob Roy wrote:\n{timer}\n\n[WITHDRAW]", false),
     ("Bob Roy wrote:\n{attempt}\n\n[WITHDRAW]", true),
     ("Bob Roy wrote:\n> > {timer}\n\n[WITHDRAW]", true),
     ("Ann Lee wrote:\n{attempt}", true),
     ("Ann Lee wrote:\n{timer}\n\n[WITHDRAW]", true),
   )
-  expect story([email(1, :ann, [], timer), email(2, :bob, [1], attempt), email(3, :ann, [2], text)])
+  tried = each(email(2, :bob, [1], attempt), samples.message(2, "bob@x", [1], attempt, "Last call"))
+  expect story([email(1, :ann, [], timer), tried, email(3, :ann, [2], text)])
       .has("ann withdrawn [WITHDRAW]")
     == is_own
 }
