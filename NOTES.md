@@ -1,7 +1,9 @@
 # Notes
 
 ## Open questions about the spec
-None.
+- **With `--since`, does a reply to an earlier objection reach the one that makes it again?** Not if
+  the reply is in the earlier one's thread and doesn't lead back to the later. In doubt, the objection
+  stays unanswered, and the chair can rule. The alternative is to treat the two as one objection.
 
 ## Rules that must always hold
 1. Quoting an objection never raises it again, however short it is, and however the quotation is
@@ -31,7 +33,7 @@ Messages and threads
 - The records are real mail.
 - A reply that's dated before the period is left out, even if its parent is in the period.
 - With `--since`, words that could mean an earlier objection or the one that makes it again go to the
-  later one. A reply in the earlier one's thread, which doesn't lead back to the later, leaves it open.
+  later one.
 - Two messages are one if they have the same id, sender and date, and one's text begins with the
   other's. With no id, the subject and the text have to be the same. Line endings and lists' footers
   don't count. A copy whose sender the list has rewritten is a second message, and is listed to check by

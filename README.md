@@ -21,7 +21,8 @@ The exit code is 0 after a report, 2 for bad input, and 3 if the report couldn't
 
 ## What it reads
 **Mail:** any number of mbox files, files of one message, or folders of those. They may overlap, and
-a message that went to several lists appears once, whatever footer each added.
+a message that went to several lists appears once, if the footer that each added is a rule above words
+such as "widgets mailing list" or "unsubscribe".
 
 **Tags** begin a line or the subject. An objection without one isn't found, unless you rule it one.
 
@@ -201,8 +202,8 @@ sender's own words. [REVIEWS.md](REVIEWS.md) has cases of both.
 
   Only tested: reading the file, finding the objection and the reply, that every line is applied, and
   the order and the words of the course. So are the rulings "is an objection" and "is checked".
-- **The unanswered list.** Of the period's objections that were found, it has exactly those with no recorded
-  answer or withdrawal.
+- **The unanswered list.** Of the period's objections that were found, it has exactly those with no
+  recorded answer or withdrawal.
 - **Messages.** Merging files that overlap loses no message's text, makes up no message, and leaves no
   two copies of one. Copies have the same id, sender and date, and one's text begins with the other's.
   With no id, they have the same subject and text. Text here leaves out what was taken for a list's
@@ -211,9 +212,9 @@ sender's own words. [REVIEWS.md](REVIEWS.md) has cases of both.
   message stays marked so. Each message that isn't left out has exactly one place in the threads.
 - **The period.** Just the messages that are dated before its first day, in UTC, are left out. Each
   message either stays or is counted once as left out, and an undated one stays. No earlier message
-  answers or withdraws an objection, whatever is ruled, and the objections that are picked for the
-  report are just those that the period's mail raised. That their courses and notes are as without
-  the option is only tested.
+  answers or withdraws an objection. That no ruling makes one do so is checked on every call. The
+  objections that are picked for the report are just those that the period's mail raised. That their
+  courses and notes are as without the option, and that an author can make one again, is only tested.
 - **Drafts.** Once the drafts are sorted by date, an objection is never put against one that came out
   after its day. If its draft and the latest both have their text, it counts as against changed text
   just when a section or a passage that it cites is found in its draft and not in the latest. The text
@@ -258,4 +259,5 @@ Besides examples, these are generated and compared with an outcome that's worked
 
 The tests use made-up mail, and no real list's archive. 100,000 messages (200 MB) take up to 20
 seconds and about 1 GB of memory, or nearer 4 GB if most of their text is about objections. On
-100,000 short messages, 500,000 rulings take about 15 seconds more.
+100,000 short messages, 500,000 rulings take about 15 seconds more. `--since` doesn't save time, as
+the earlier mail is read too.

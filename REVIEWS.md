@@ -1,4 +1,6 @@
 # Reviews
+Of the bugs below, 1, 2, 9 and 11 have since been fixed. So have 12, apart from `[NIT]`, and the Google
+Groups sender in 7. With `--since`, a withdrawal now finds an earlier objection. The rest are open.
 
 ## 2027-01-09, at 37a8d3f
 I read the code and ran the built program on about 110 handmade archives: missing messages, `--since`,
