@@ -1,6 +1,6 @@
 import random
 import ./mail { Person }
-import ./hearings { ruled_section }
+import ./sample_reports { ruled_section }
 import ./samples { Footer, message }
 
 test "a message that's in two files is kept once, with the most text" {

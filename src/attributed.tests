@@ -1,5 +1,5 @@
 // What's copied below "Ann wrote:" with no marks counts as it would with ">".
-import ./hearings { ruled_report, timer }
+import ./sample_reports { ruled_report, timer }
 import ./mail { Mail }
 import ./samples { story, Greeting, Member, SignOff, email, quote }
 

@@ -1,6 +1,6 @@
 // Generated conversations, in which each post replies to an earlier one, and may raise objections.
 import random
-import ./hearings { courses, ruled_report }
+import ./sample_reports { courses, ruled_report }
 import ./mail { Mail }
 import ./samples { Few, Greeting, Member, SignOff, email, message, quote, story }
 

@@ -1,6 +1,6 @@
 // The habits of everyday mail, such as signing it, mustn't change what becomes of an objection.
 import ./debate
-import ./hearings { ruled_report }
+import ./sample_reports { ruled_report }
 import ./mail { Mail }
 import ./samples { Few, Greeting, Member, SignOff, doubts, email, quote, story }
 import ./tags { Tags }

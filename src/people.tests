@@ -1,4 +1,4 @@
-import ./hearings { cipher, courses, ruled_report, ruled_section, timer }
+import ./sample_reports { cipher, courses, ruled_report, ruled_section, timer }
 import ./mail { Mail }
 import ./samples { email }
 

@@ -1,6 +1,6 @@
 // These tests run the real main with --since, on a simulated machine.
 import server/scenarios { CommandResult, run_command, write_file }
-import ./hearings { cipher, timer }
+import ./sample_reports { cipher, timer }
 import ./main
 import ./samples { Member }
 

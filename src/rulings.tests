@@ -1,4 +1,4 @@
-import ./hearings { ruled_report, ruled_section, timer }
+import ./sample_reports { ruled_report, ruled_section, timer }
 import ./samples { email }
 
 fn with_attachment(number: Int) -> Mail {

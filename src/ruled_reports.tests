@@ -2,7 +2,7 @@
 import time
 import ./draft_text
 import ./drafts { Draft }
-import ./hearings { cipher, ruled_report, timer }
+import ./sample_reports { cipher, ruled_report, timer }
 import ./mail { Mail }
 
 const ann = "Ann Lee <ann@example.org>"
