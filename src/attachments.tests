@@ -1,5 +1,6 @@
 // The chair is told of each message that has a part which wasn't read.
-import ./samples { Footer, record, reported }
+import ./sample_reports { reported }
+import ./samples { Footer, record }
 
 const warning = "It has a part that wasn't read, such as an attachment."
 const attached = "Content-Disposition: attachment; filename=\"file\"\n"

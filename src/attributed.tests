@@ -1,7 +1,7 @@
 // What's copied below "Ann wrote:" with no marks counts as it would with ">".
-import ./sample_reports { ruled_report, timer }
+import ./sample_reports { ruled_report }
 import ./mail { Mail }
-import ./samples { story, Greeting, Member, SignOff, email, quote }
+import ./samples { Greeting, Member, SignOff, email, quote, story, timer }
 
 table Says   | text: Str {
   nothing    | ""

@@ -1,8 +1,7 @@
 // A reply that a program sent, such as an out-of-office notice, answers nothing.
-import ./samples { Few, Member, quote, record, reported }
+import ./sample_reports { reported }
+import ./samples { Few, Member, cipher, quote, record, timer }
 
-const timer = "[OBJECTION] The retry timer is far too short for a satellite link."
-const cipher = "[OBJECTION] Nobody should use that cipher today, as it is broken."
 const away = "I am out of the office until 9 March."
 
 test "an out-of-office reply has only replied to the email" {

@@ -2,9 +2,7 @@
 import random
 import ./sample_reports { courses, ruled_report }
 import ./mail { Mail }
-import ./samples { Few, Greeting, Member, SignOff, email, message, quote, story }
-
-const timer = "[OBJECTION] The retry timer is far too short for a satellite link."
+import ./samples { Few, Greeting, Member, SignOff, email, message, quote, story, timer }
 
 type Layout = unquoted | above_quotation | below_quotation | inline
 type Response = silence | answer | question | plus_one | agreement | withdrawal

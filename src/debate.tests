@@ -1,8 +1,5 @@
 import ./mail { Mail }
-import ./samples { message }
-
-const timer = "[OBJECTION] The retry timer is far too short."
-const cipher = "[OBJECTION] Nobody should use that cipher today."
+import ./samples { Few, Member, doubts, message, short_cipher, short_timer }
 
 // Returns each objection's course, as its author and then each sender and act.
 fn courses(mails: [Mail]) -> List<Text> {
@@ -17,57 +14,67 @@ fn exchange(first: Str, reply: Str) -> List<Text> {
 }
 
 test "a reply to one point doesn't answer the other" {
-  both = "{timer}\n\n{cipher}"
-  expect exchange(both, "> {timer}\nIt's fine.") == ["ann, bob answered", "ann, bob passed_over"]
-  expect exchange(both, "> {timer}\nIt's fine.\n> {cipher}")
+  both = "{short_timer}\n\n{short_cipher}"
+  expect exchange(both, "> {short_timer}\nIt's fine.")
+    == ["ann, bob answered", "ann, bob passed_over"]
+  expect exchange(both, "> {short_timer}\nIt's fine.\n> {short_cipher}")
     == ["ann, bob answered", "ann, bob passed_over"]
   expect exchange(both, "It's fine.\n\n> use that cipher")
     == ["ann, bob passed_over", "ann, bob answered"]
-  expect exchange(both, "> {timer}\nIt's fine.\n> {cipher}\nSo is that.")
+  expect exchange(both, "> {short_timer}\nIt's fine.\n> {short_cipher}\nSo is that.")
     == ["ann, bob answered", "ann, bob answered"]
 }
 
 test "a reply to a whole email of several points answers none" {
-  reply = each("Fixed.", "Fixed.\n> {timer}\n> {cipher}", "> {timer}\n>\n> {cipher}\nFixed.")
-  expect exchange("{timer}\n{cipher}", reply) == ["ann, bob unclear", "ann, bob unclear"]
+  reply = each(
+    "Fixed.",
+    "Fixed.\n> {short_timer}\n> {short_cipher}",
+    "> {short_timer}\n>\n> {short_cipher}\nFixed.",
+  )
+  expect exchange("{short_timer}\n{short_cipher}", reply)
+    == ["ann, bob unclear", "ann, bob unclear"]
 }
 
 test "a reply to an untagged point doesn't answer the objection" {
   typo = "There's a typo on page 4."
-  expect exchange("{typo}\n\n{timer}", "> {typo}\nFixed.") == ["ann, bob passed_over"]
-  expect exchange("{typo}\n\n{timer}", "> {typo}\n>\n> {timer}\nFixed.") == ["ann, bob unclear"]
-  expect exchange("{timer}\n\n{typo}", "> {typo}\nFixed.") == ["ann, bob unclear"]
+  expect exchange("{typo}\n\n{short_timer}", "> {typo}\nFixed.") == ["ann, bob passed_over"]
+  expect exchange("{typo}\n\n{short_timer}", "> {typo}\n>\n> {short_timer}\nFixed.")
+    == ["ann, bob unclear"]
+  expect exchange("{short_timer}\n\n{typo}", "> {typo}\nFixed.") == ["ann, bob unclear"]
 }
 
 test "any reply answers an email that has just one point" {
-  reply =
-    each("It's fine.", "It's fine.\n> {timer}", "> Hi all,\n>\n> {timer}\n>\n> Cheers\nIt's fine.")
-  expect exchange("Hi all,\n\n{timer}\n\nCheers", reply) == ["ann, bob answered"]
+  reply = each(
+    "It's fine.",
+    "It's fine.\n> {short_timer}",
+    "> Hi all,\n>\n> {short_timer}\n>\n> Cheers\nIt's fine.",
+  )
+  expect exchange("Hi all,\n\n{short_timer}\n\nCheers", reply) == ["ann, bob answered"]
 }
 
 test "quoting, asking, agreeing and objecting too aren't answers" {
-  expect exchange(timer, each("Ann wrote:\n> {timer}", "> {timer}\n\nThanks"))
+  expect exchange(short_timer, each("Ann wrote:\n> {short_timer}", "> {short_timer}\n\nThanks"))
     == ["ann, bob passed_over"]
-  expect exchange(timer, "> {timer}\n+1, it is.") == ["ann, bob supported"]
-  expect exchange(timer, "> {timer}\nCan somebody answer this?") == ["ann, bob unclear"]
-  expect exchange(timer, "> {timer}\nI agree with Ann.") == ["ann, bob unclear"]
-  expect exchange(timer, "> {timer}\n{cipher}") == ["ann, bob passed_over", "bob"]
+  expect exchange(short_timer, "> {short_timer}\n+1, it is.") == ["ann, bob supported"]
+  expect exchange(short_timer, "> {short_timer}\nCan somebody answer this?") == ["ann, bob unclear"]
+  expect exchange(short_timer, "> {short_timer}\nI agree with Ann.") == ["ann, bob unclear"]
+  expect exchange(short_timer, "> {short_timer}\n{short_cipher}") == ["ann, bob passed_over", "bob"]
 }
 
 test "a new subject or a guessed parent needs a quotation to answer" {
   (replies_to, subject) = each<(List<Int>, Text)>(([1], "Lunch"), ([], "Re: Comments"))
-  first = message(1, "ann", [], timer)
+  first = message(1, "ann", [], short_timer)
   expect courses([first, message(2, "bob", replies_to, "Fine.", subject)]) == ["ann, bob unclear"]
-  expect courses([first, message(2, "bob", replies_to, "> {timer}\nFine.", subject)])
+  expect courses([first, message(2, "bob", replies_to, "> {short_timer}\nFine.", subject)])
     == ["ann, bob answered"]
 }
 
 test "an objection is followed through replies to replies, and across a missing message" {
   expect courses([
-    message(1, "ann", [], "{timer}\n\n{cipher}"),
-    message(2, "ann", [1], "> {timer}\nHas anyone looked at this?"),
+    message(1, "ann", [], "{short_timer}\n\n{short_cipher}"),
+    message(2, "ann", [1], "> {short_timer}\nHas anyone looked at this?"),
     message(3, "bob", [1, 2], "> Has anyone looked at this?\nYes, and it's fine."),
-    message(5, "cy", [1, 4], "> > {cipher}\nWe'll replace it."),
+    message(5, "cy", [1, 4], "> > {short_cipher}\nWe'll replace it."),
   ]) == ["ann, ann followed_up, bob answered", "ann, cy answered"]
 }
 
@@ -78,20 +85,17 @@ fn statuses(mails: [Mail]) -> List<objection.Status> {
 test "words that are quoted twice over aren't taken for the parent's, if it says the same" {
   echo = each("+1", "I share this concern.")
   expect statuses([
-    message(1, "ann", [], "{timer}\n\n{cipher}"),
-    message(2, "bob", [1], "> {timer}\n{echo}"),
-    message(3, "cy", [2], "> {echo}\n\n> > {cipher}\n{echo}\n> > {timer}"),
+    message(1, "ann", [], "{short_timer}\n\n{short_cipher}"),
+    message(2, "bob", [1], "> {short_timer}\n{echo}"),
+    message(3, "cy", [2], "> {echo}\n\n> > {short_cipher}\n{echo}\n> > {short_timer}"),
     message(4, "dee", [3], "> > {echo}\nThe timer is fixed."),
   ]) == [:unanswered, :unanswered]
 }
 
-fn doubts(mails: [Mail]) -> List<Doubt> {
-  follow(threads.build(mails), Tags()).notes.map(note => note.doubt)
-}
-
 test "only its author withdraws an objection" {
-  text = each("[WITHDRAW]", "> {timer}\n[WITHDRAW] Never mind.", "[WITHDRAW]\n> {timer}")
-  first = message(1, "ann", [], timer)
+  text =
+    each("[WITHDRAW]", "> {short_timer}\n[WITHDRAW] Never mind.", "[WITHDRAW]\n> {short_timer}")
+  first = message(1, "ann", [], short_timer)
   expect courses([first, message(2, "ann", [1], text)]) == ["ann, ann withdrawn"]
   expect courses([first, message(2, "bob", [1], text)]) == ["ann, bob refused"]
   expect statuses([first, message(2, "bob", [1], text)]) == [:unanswered]
@@ -99,7 +103,7 @@ test "only its author withdraws an objection" {
 
 test "a quoted withdrawal withdraws nothing" {
   expect statuses([
-    message(1, "ann", [], timer),
+    message(1, "ann", [], short_timer),
     message(2, "bob", [1], "[WITHDRAW]"),
     message(3, "ann", [1, 2], "> [WITHDRAW]\nThat's not for you to say."),
   ]) == [:unanswered]
@@ -111,10 +115,10 @@ test "a withdrawal picks its objection by a label, a quotation or the answer tha
     "> Nobody should use that\n[WITHDRAW]",
     "> We'll replace it.\nGood.\n\n[WITHDRAW]",
     "[WITHDRAW]",
-    "> {timer}\nI still think so.\n\n[WITHDRAW] this one:\n> use that cipher",
+    "> {short_timer}\nI still think so.\n\n[WITHDRAW] this one:\n> use that cipher",
   )
   expect statuses([
-    message(1, "ann", [], "{timer}\n\n[OBJECTION B] Nobody should use that cipher today."),
+    message(1, "ann", [], "{short_timer}\n\n[OBJECTION B] Nobody should use that cipher today."),
     message(2, "bob", [1], "> use that cipher today\nWe'll replace it."),
     message(3, "ann", [1, 2], text),
   ]) == [:unanswered, :withdrawn]
@@ -122,11 +126,11 @@ test "a withdrawal picks its objection by a label, a quotation or the answer tha
 
 test "a withdrawal that may mean something else withdraws nothing" {
   (first, text) = each<(Text, Text)>(
-    ("{timer}\n\n{cipher}", "[WITHDRAW]"),
-    ("{timer}\n\n{cipher}", "> {timer}\n> {cipher}\n[WITHDRAW]"),
-    ("{timer}", "[WITHDRAW Z]"),
-    ("{timer}", "> from a message that's missing\n[WITHDRAW]"),
-    ("{timer}\n\nAnd fix that typo.", "> And fix that typo.\n[WITHDRAW]"),
+    ("{short_timer}\n\n{short_cipher}", "[WITHDRAW]"),
+    ("{short_timer}\n\n{short_cipher}", "> {short_timer}\n> {short_cipher}\n[WITHDRAW]"),
+    ("{short_timer}", "[WITHDRAW Z]"),
+    ("{short_timer}", "> from a message that's missing\n[WITHDRAW]"),
+    ("{short_timer}\n\nAnd fix that typo.", "> And fix that typo.\n[WITHDRAW]"),
   )
   mails = [message(1, "ann", [], first), message(2, "ann", [1], text)]
   expect statuses(mails).all(status => status is :unanswered)
@@ -134,8 +138,8 @@ test "a withdrawal that may mean something else withdraws nothing" {
 }
 
 test "a withdrawal above replies to two objections doesn't take the first" {
-  first = message(1, "ann", [], "{timer}\n\n{cipher}")
-  replies = "> {timer}\nI still think so.\n\n> {cipher}\nYou've convinced me."
+  first = message(1, "ann", [], "{short_timer}\n\n{short_cipher}")
+  replies = "> {short_timer}\nI still think so.\n\n> {short_cipher}\nYou've convinced me."
   mails = [
     first,
     each(
@@ -146,7 +150,7 @@ test "a withdrawal above replies to two objections doesn't take the first" {
   ]
   expect statuses(mails) == [:unanswered, :unanswered] and doubts(mails) == [:unclear_withdrawal]
 
-  pointed = "[WITHDRAW] this one:\n> {timer}\nBut I keep the other.\n\n> {cipher}"
+  pointed = "[WITHDRAW] this one:\n> {short_timer}\nBut I keep the other.\n\n> {short_cipher}"
   expect statuses([first, message(2, "ann", [1], pointed)]) == [:withdrawn, :unanswered]
 }
 
@@ -200,20 +204,23 @@ test "that's so however the tag and its first word are written" {
 
 test "quoting an objection never raises it again" {
   reply = each(
-    ">> {timer}",
-    "  | {timer}",
-    "Ann> {timer}",
-    "Ann wrote:\n{timer}",
-    "-----Original Message-----\nFrom: Ann\nSent: Monday\n\n{timer}",
-    "From: Ann\nDate: Monday\nSubject: Comments\n\n{each(timer, "[OBJECTION] The retry timer")}",
-    "---------- Forwarded message ---------\n\n{timer}",
+    ">> {short_timer}",
+    "  | {short_timer}",
+    "Ann> {short_timer}",
+    "Ann wrote:\n{short_timer}",
+    "-----Original Message-----\nFrom: Ann\nSent: Monday\n\n{short_timer}",
+    "From: Ann\nDate: Monday\nSubject: Comments\n\n{each(short_timer, "[OBJECTION] The retry timer")}",
+    "---------- Forwarded message ---------\n\n{short_timer}",
     "    [OBJECTION] The retry timer\n    is far too short.",
   )
-  expect exchange(timer, reply) == ["ann, bob passed_over"]
+  expect exchange(short_timer, reply) == ["ann, bob passed_over"]
 }
 
 test "a pasted objection only may be answered, and is noted" {
-  mails = [message(1, "ann", [], timer), message(2, "bob", [], "{timer}\n\nIt's fine.", "Summary")]
+  mails = [
+    message(1, "ann", [], short_timer),
+    message(2, "bob", [], "{short_timer}\n\nIt's fine.", "Summary"),
+  ]
   expect courses(mails) == ["ann, bob unclear"] and doubts(mails) == [:repeated]
 }
 
@@ -224,24 +231,28 @@ test "a long objection that's pasted in part, or with more after it, isn't raise
 }
 
 test "the same words may be another objection" {
-  expect exchange("> Wait 5 seconds.\n{timer}", "> Wait 9 seconds.\n{timer}").size == 2
+  expect exchange("> Wait 5 seconds.\n{short_timer}", "> Wait 9 seconds.\n{short_timer}").size == 2
   longer = "[OBJECTION] The retry timer is far too short{each(" ", "\n")}for a satellite."
-  expect exchange(timer, longer).size == 2
+  expect exchange(short_timer, longer).size == 2
 }
 
 test "the end of a badly wrapped quotation isn't an answer" {
-  expect exchange(timer, "> [OBJECTION] The retry timer is far\ntoo short.")
+  expect exchange(short_timer, "> [OBJECTION] The retry timer is far\ntoo short.")
     == ["ann, bob passed_over"]
 }
 
 test "an objection that's only seen in quotations is noted once, and isn't raised" {
-  mails = [message(2, "bob", [1], "> {timer}\nNo."), message(3, "cy", [1, 2], "> > {timer}\nYes.")]
+  mails = [
+    message(2, "bob", [1], "> {short_timer}\nNo."),
+    message(3, "cy", [1, 2], "> > {short_timer}\nYes."),
+  ]
   expect courses(mails).is_empty() and doubts(mails) == [:only_quoted]
 }
 
 test "a tag inside a sentence is noted" {
-  expect doubts([message(1, "ann", [], each("This is an [OBJECTION].", "{timer} {cipher}"))])
-    == [:stray_tag]
+  expect doubts([
+    message(1, "ann", [], each("This is an [OBJECTION].", "{short_timer} {short_cipher}")),
+  ]) == [:stray_tag]
 }
 
 test "a tag in the subject makes the whole message one objection, which replies don't raise again" {
@@ -261,7 +272,8 @@ test "a tag in the subject makes the whole message one objection, which replies 
 }
 
 test "a tag in the subject only announces the tags in the text" {
-  expect courses([message(1, "ann", [], "{timer}\n{cipher}", "[OBJECTION] Two")]) == ["ann", "ann"]
+  expect courses([message(1, "ann", [], "{short_timer}\n{short_cipher}", "[OBJECTION] Two")])
+    == ["ann", "ann"]
 }
 
 test "an objection in the subject is against the text that its message quotes" {
@@ -297,12 +309,6 @@ test "a tag after a colon is noted if the parent has it on another subject, and 
 }
 
 // A debate that's made up from what its senders meant, so that the right outcome is known.
-table Member | address: Str {
-  ann        | "ann"
-  bob        | "bob"
-  cy         | "cy"
-}
-
 table Style | mark: Str {
   plain     | "> "
   nested    | ">> "
@@ -316,7 +322,6 @@ table Response | text: Str {
   withdrawal   | "[WITHDRAW]"
 }
 
-type Few = Int where 0 <= it <= 2
 data Quote { which: u8, style: Style, response: Response }
 data Post { sender: Member, parent: u8?, is_renamed: Bool, raises: Few, quotes: List<Quote> }
 
@@ -348,7 +353,7 @@ test "statuses match what the senders meant, however the threads are broken" (po
     // The odd numbers are missing messages.
     replies_to: List<Int> = if at > 0 and post.parent is some(n) { [Int(n) % (2 * at)] } else { [] }
     subject = if post.is_renamed { "Topic {at}" } else { "Re: Comments" }
-    mails.push(message(2 * at, post.sender.address, replies_to, text, subject))
+    mails.push(message(2 * at, post.sender.name, replies_to, text, subject))
   }
 
   expect statuses(mails) == expected

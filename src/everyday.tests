@@ -2,12 +2,10 @@
 import ./debate
 import ./sample_reports { ruled_report }
 import ./mail { Mail }
-import ./samples { Few, Greeting, Member, SignOff, doubts, email, quote, story }
+import ./samples { Few, Greeting, Member, SignOff, cipher, doubts, email, quote, story, timer }
 import ./tags { Tags }
 import ./threads
 
-const timer = "[OBJECTION] The retry timer is far too short for a satellite link."
-const cipher = "[OBJECTION] Nobody should use that cipher today, as it is broken."
 const ann_wrote = "On Mon, 2 Mar 2026 at 09:00, Ann Lee <ann@example.org> wrote:"
 
 // Ann sends `first`, and Bob replies with `reply`.

@@ -1,6 +1,6 @@
 import codec
 import time
-import ./samples { reported }
+import ./sample_reports { reported }
 
 fn parsed(text: Str) -> Mail { parse(text) else panic("that's mail") }
 

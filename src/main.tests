@@ -1,5 +1,6 @@
 // These tests run the real main on a simulated machine.
 import server/scenarios { CommandResult, run_command, write_file }
+import ./sample_reports { section_of }
 
 fn with_tool(scene: fn()) { scenarios.run(main, autostart: false, scene) }
 
@@ -91,7 +92,7 @@ test "the report has each message once, however the files overlap" (exports: Exp
     report = run_command(names.join(" ")).stdout
     expect run_command(names.reversed().join(" ")).stdout == report
 
-    (_, some(listing)) = report.cut_text("== THREADS ==") else panic("every section is printed")
+    listing = section_of(report, "THREADS")
     for number in 0..4 {
       times = if exports.any(export => export.numbers.has(number)) { 1 } else { 0 }
       expect listing.count("  p{number}@x  ") == times

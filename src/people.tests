@@ -1,6 +1,6 @@
-import ./sample_reports { cipher, courses, ruled_report, ruled_section, timer }
+import ./sample_reports { courses, ruled_report, ruled_section }
 import ./mail { Mail }
-import ./samples { email }
+import ./samples { cipher, email, timer }
 
 fn from_ann(number: Int, address: Str, replies_to: [Int], text: Str) -> Mail {
   Mail { ..email(number, :ann, replies_to, text), sender: Person { name: "A. Lee", address } }

@@ -1,10 +1,8 @@
 // These tests run the real main with --since, on a simulated machine.
 import server/scenarios { CommandResult, run_command, write_file }
-import ./sample_reports { cipher, timer }
 import ./main
-import ./samples { Member }
-
-const names = "[OBJECTION] Sixteen bytes is too few for the names of our products."
+import ./sample_reports { section_of }
+import ./samples { Member, cipher, names, timer }
 
 fn with_tool(scene: fn()) { scenarios.run(main.main, autostart: false, scene) }
 
@@ -662,9 +660,8 @@ fn debate_of(steps: [Step]) -> List<Text> {
 
 // Returns what a section says of March's messages, entry by entry, without names or statuses.
 fn entries_for_march(report: Str, title: Str) -> List<Text> {
-  section = (report.cut_text("== {title} ==").1 else "").cut_text("\n== ").0
   var entries = List<Text>()
-  for entry in section.split_text("\n\n") {
+  for entry in section_of(report, title).split_text("\n\n") {
     if not (entry.cut_text("  2026-").1 else "").starts_with("03") { continue }
     var kept = "", is_kept = false
     for line in entry.lines() {

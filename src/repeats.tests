@@ -1,6 +1,7 @@
 // Words that are repeated with no marks may be a quotation, or a second person's own.
 import ./mail { Mail }
-import ./samples { Few, Member, SignOff, doubts, email, quote, record, reported, story }
+import ./sample_reports { reported }
+import ./samples { Few, Member, SignOff, doubts, email, quote, record, story }
 
 const stock = "[OBJECTION] I object to publishing this draft."
 const short = "[OBJECTION] Timer too short."

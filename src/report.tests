@@ -1,13 +1,6 @@
 import ./mail { Mail }
+import ./sample_reports { plain_report, section_of }
 import ./samples { message }
-import ./tags { Tags }
-
-// Returns the lines of the report's section that has `title`.
-fn section_of(mails: [Mail], title: Str) -> Text {
-  built = threads.build(mails)
-  (_, rest) = write(built, debate.follow(built, Tags()), []).cut_text("== {title} ==\n")
-  (rest else panic("every section is printed")).cut_text("\n== ").0.trim()
-}
 
 test "the report lists the unanswered objections, and each one's course" {
   mails = [
@@ -16,12 +9,12 @@ test "the report lists the unanswered objections, and each one's course" {
     message(3, "ann", [2], "> It's fast enough.\nNot for us."),
     message(4, "cy", [1], "Fixed."),
   ]
-  expect section_of(mails, "UNANSWERED") == """
+  expect section_of(plain_report(mails), "UNANSWERED") == """
     O2  M1  2026-03-01  ann
         | [OBJECTION] Too weak.
       There may be an answer in M4.
     """
-  expect section_of(mails, "COURSE OF EACH OBJECTION") == """
+  expect section_of(plain_report(mails), "COURSE OF EACH OBJECTION") == """
     O1  answered, but its author had the last word
       M1  2026-03-01  ann  raised it
         | [OBJECTION] Too slow.
@@ -42,7 +35,7 @@ test "the report lists the unanswered objections, and each one's course" {
 }
 
 test "an empty archive has an empty report" {
-  expect section_of([], each("UNANSWERED", "THREADS")) == "None."
+  expect section_of(plain_report([]), each("UNANSWERED", "THREADS")) == "None."
 }
 
 test "flawed records and uncounted tags are listed under their messages" {
@@ -50,7 +43,7 @@ test "flawed records and uncounted tags are listed under their messages" {
     message(1, "ann", [1], "[WITHDRAW]"),
     Mail { ..message(1, "", [], ""), sent: none, is_damaged: true },
   ]
-  expect section_of(mails, "TO CHECK BY HAND") == """
+  expect section_of(plain_report(mails), "TO CHECK BY HAND") == """
     M1  2026-03-01  ann
       Its references lead back to itself, so they were ignored.
       This withdrawal doesn't pick out one objection, so nothing was withdrawn.

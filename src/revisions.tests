@@ -1,13 +1,10 @@
 // Generated drafts, whose changes are known, and the report's lists of the objections against them.
 import time
-import ./debate
 import ./draft_text
 import ./drafts { Draft }
 import ./mail { Mail }
-import ./report
+import ./sample_reports { plain_report, section_of }
 import ./samples { message }
-import ./tags { Tags }
-import ./threads
 
 // A draft has four rules, each of which is one sentence.
 type Rule = Int where 0 <= it < 4
@@ -174,11 +171,6 @@ fn Complaint.verdict(self, all: [Version]) -> Verdict {
   if latest.revision.has_text { :not_listed } else { unsure }
 }
 
-fn section_of(text: Str, title: Str) -> Text {
-  (_, some(rest)) = text.cut_text("{title} ==\n") else panic("every section is printed")
-  rest.cut_text("\n== ").0.trim()
-}
-
 fn listing(entries: [Text]) -> Text {
   if entries.is_empty() { "None." } else { entries.join("\n\n") }
 }
@@ -199,10 +191,10 @@ test "the report lists just the objections whose text has changed, or may have" 
     }
   }
 
-  built = threads.build(List.filled_by(sent.size, at => sent[at].mail(at, all)))
-  text = report.write(built, debate.follow(built, Tags()), all.map(version => version.draft()))
-  expect section_of(text, "HAS SINCE CHANGED") == listing(changed)
-  expect section_of(text, "MAY HAVE CHANGED") == listing(uncompared)
+  mails = List.filled_by(sent.size, at => sent[at].mail(at, all))
+  text = plain_report(mails, all.map(version => version.draft()))
+  expect section_of(text, "RAISED AGAINST TEXT THAT HAS SINCE CHANGED") == listing(changed)
+  expect section_of(text, "RAISED AGAINST TEXT THAT MAY HAVE CHANGED") == listing(uncompared)
 
   // No change to the draft answers an objection.
   expect section_of(text, "UNANSWERED").count("| [OBJECTION]") == sent.size

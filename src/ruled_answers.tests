@@ -1,6 +1,6 @@
-import ./sample_reports { cipher, courses, ruled_report, ruled_section, timer }
+import ./sample_reports { courses, ruled_report, ruled_section }
 import ./mail { Mail, Person }
-import ./samples { email }
+import ./samples { cipher, email, timer }
 
 test "a ruled answer keeps its words, and changes no other line" {
   mails = [email(1, :ann, [], "{timer}\n\n{cipher}"), email(2, :bob, [1], "Mostly fixed.")]

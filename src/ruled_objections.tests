@@ -1,6 +1,6 @@
-import ./sample_reports { cipher, courses, ruled_report, ruled_section, timer }
+import ./sample_reports { courses, ruled_report, ruled_section }
 import ./mail { Mail }
-import ./samples { Member, email, quote }
+import ./samples { Member, cipher, email, quote, timer }
 
 const privacy = "Anyone can track a widget by its serial number."
 const serial = `<1> "serial number" is an objection`

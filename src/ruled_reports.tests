@@ -2,8 +2,9 @@
 import time
 import ./draft_text
 import ./drafts { Draft }
-import ./sample_reports { cipher, ruled_report, timer }
+import ./sample_reports { ruled_report }
 import ./mail { Mail }
+import ./samples { cipher, names, timer }
 
 const ann = "Ann Lee <ann@example.org>"
 const bob = "Bob Roy <bob@example.org>"
@@ -11,8 +12,6 @@ const cy = "Cy Tanaka <cy@example.org>"
 const dee = "Dee Okafor <dee@example.org>"
 const pat = "Pat Chair <pat@example.org>"
 const lee = "A. Lee <lee@home.example>"
-
-const names = "[OBJECTION] Sixteen bytes is too few for the names of our products."
 
 const attached = """
   --b

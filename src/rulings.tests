@@ -1,5 +1,5 @@
-import ./sample_reports { ruled_report, ruled_section, timer }
-import ./samples { email }
+import ./sample_reports { ruled_report, ruled_section }
+import ./samples { email, timer }
 
 fn with_attachment(number: Int) -> Mail {
   Mail { ..email(number, :cy, [], "See my review."), has_unread_part: true }

@@ -1,4 +1,5 @@
-// Reports with rulings, for the tests.
+// Reports on made-up mail, and their sections, for the tests.
+import ./archive
 import ./debate
 import ./drafts { Draft }
 import ./mail { Mail }
@@ -7,8 +8,10 @@ import ./rulings
 import ./tags { Tags }
 import ./threads
 
-pub const timer = "[OBJECTION] The retry timer is far too short for a satellite link."
-pub const cipher = "[OBJECTION] Nobody should use that cipher today, as it is broken."
+pub fn plain_report(mails: [Mail], published: [Draft] = []) -> Text {
+  built = threads.build(mails)
+  report.write(built, debate.follow(built, Tags()), published)
+}
 
 // Returns the report, or else the number of the line that was refused and what's wrong with it.
 pub fn ruled_report(mails: [Mail], file: Str, published: [Draft] = []) -> Text {
@@ -20,10 +23,20 @@ pub fn ruled_report(mails: [Mail], file: Str, published: [Draft] = []) -> Text {
 
 fn refusal(bad: rulings.BadRuling) -> Text { "{bad.line}: {bad.message}" }
 
+// Returns the section of a report that has `title`.
+pub fn section_of(whole: Str, title: Str) -> Text {
+  rest = whole.cut_text("== {title} ==\n").1 else panic("there's no such section in: {whole}")
+  rest.cut_text("\n== ").0.trim()
+}
+
 pub fn ruled_section(mails: [Mail], file: Str, title: Str) -> Text {
-  whole = ruled_report(mails, file)
-  (whole.cut_text("== {title} ==\n").1 else panic("refused at line {whole}")).cut_text("\n== ").0
-    .trim()
+  section_of(ruled_report(mails, file), title)
+}
+
+// Returns a section of the report on some records, which may overlap.
+pub fn reported(records: [Text], title: Str) -> Text {
+  mails = records.map(text => mail.parse(text) else panic("that's mail"))
+  section_of(plain_report(archive.merge(mails)), title)
 }
 
 // Returns the courses without their dates and senders.

@@ -1,10 +1,16 @@
 // Mail for the tests.
-import ./archive
 import ./debate
 import ./mail { Mail, Person }
-import ./report
 import ./tags { Tags }
 import ./threads
+
+pub const timer = "[OBJECTION] The retry timer is far too short for a satellite link."
+pub const cipher = "[OBJECTION] Nobody should use that cipher today, as it is broken."
+pub const names = "[OBJECTION] Sixteen bytes is too few for the names of our products."
+
+// These have under ten words, so words that are added to one make it another objection.
+pub const short_timer = "[OBJECTION] The retry timer is far too short."
+pub const short_cipher = "[OBJECTION] Nobody should use that cipher today."
 
 // Returns the message whose id is `number`, sent that many hours into March 2026. `replies_to` has
 // the numbers in its References.
@@ -60,14 +66,6 @@ pub fn doubts(mails: [Mail]) -> List<debate.Doubt> {
 // Returns a message as it is in a file. `rest` has any more of its header, and then its body.
 pub fn record(number: Int, sender: Member, rest: Str) -> Text {
   "Message-ID: <{number}@x>\nFrom: {sender.name}@x\nDate: {number} Mar 2026 09:00 +0000\n{rest}"
-}
-
-// Returns the section that has `title`, in the report on some records.
-pub fn reported(records: [Text], title: Str) -> Text {
-  mails = records.map(text => mail.parse(text) else panic("that's mail"))
-  built = threads.build(archive.merge(mails))
-  (_, rest) = report.write(built, debate.follow(built, Tags()), []).cut_text("== {title} ==\n")
-  (rest else panic("every section is printed")).cut_text("\n== ").0.trim()
 }
 
 pub fn quote(text: Str) -> Text { text.lines().map(line => "> {line}").join("\n") }

@@ -1,11 +1,9 @@
 // What a mail program or a list does to a message mustn't change what becomes of an objection.
 import ./debate
 import ./mail { Mail }
-import ./samples { Few, Member, email, quote, story }
+import ./samples { Few, Member, email, quote, story, timer }
 import ./tags { Tags }
 import ./threads
-
-const timer = "[OBJECTION] The retry timer is far too short for a satellite link."
 
 const copied_headers = [
   "Von: Bob Roy\nGesendet: Montag\nAn: wg@x\nBetreff: Last call",
@@ -55,7 +53,7 @@ test "an email that's copied below an attribution, with no marks, neither answer
 
 // A generated chain of replies, each of which is written above all of the message before it.
 type Says = nothing | answer | plus_one | withdrawal | objection | two_points
-data Reply { sender: Member, says: Says, copying: Copying, footer: Footer? }
+data Reply { sender: Member, says: Says, copying: Copying, footer: SignOffFooter? }
 type Chain = List<Reply> where it.size <= 4
 
 fn Says.text(self, number: Int) -> Text {
@@ -112,9 +110,10 @@ table Rule | text: Str {
   stars    | "**"
 }
 
-data Footer { rule: Rule, notice: Notice, has_gap: Bool, has_more: Bool }
+// Each of these is read as a sign-off, which isn't so of every `samples.Footer`.
+data SignOffFooter { rule: Rule, notice: Notice, has_gap: Bool, has_more: Bool }
 
-fn Footer.text(self) -> Text {
+fn SignOffFooter.text(self) -> Text {
   (if @has_gap { "\n\n" } else { "\n" })
     + "{@rule.text.repeat(12)}\n{@notice.text}"
     + if @has_more { "\n\nThe list has a code of conduct." } else { "" }
