@@ -1,7 +1,7 @@
 import random
 import ./mail { Person }
 import ./sample_reports { ruled_section }
-import ./samples { Footer, message }
+import ./samples { Footer, message, parsed }
 
 test "a message that's in two files is kept once, with the most text" {
   sent = message(1, "ann", [], "Hello")
@@ -103,12 +103,7 @@ test "neither the order of the mail nor repeating it makes a difference" (
 
 // Merges the messages that have `header` and each of `texts`, as they would be in files.
 fn merged_texts(texts: [Text], header: Str = "Message-ID: <1@x>\n") -> List<Mail> {
-  merge(
-    texts.map(
-      text => mail.parse("{header}From: ann@x\nDate: 2 Mar 2026 09:00 +0000\n\n{text}")
-        else panic("that's mail")
-    )
-  )
+  merge(texts.map(text => parsed("{header}From: ann@x\nDate: 2 Mar 2026 09:00 +0000\n\n{text}")))
 }
 
 test "a message to two lists appears once, and a ruling can name it" {

@@ -1,6 +1,6 @@
 // The chair is told of each message that has a part which wasn't read.
 import ./sample_reports { reported }
-import ./samples { Footer, record }
+import ./samples { Footer, header, record }
 
 const warning = "It has a part that wasn't read, such as an attachment."
 const attached = "Content-Disposition: attachment; filename=\"file\"\n"
@@ -19,13 +19,12 @@ test "an attachment or an opaque signature is listed once, but not a signature o
   text = leaf("text/plain", "It is ready.")
   review = leaf("text/plain", "[OBJECTION] The retry timer is far too short.", attached)
   records = [
-    record(1, :ann, multipart("mixed", [text, review, review])),
-    record(2, :bob, leaf("application/pkcs7-mime; smime-type=signed-data", "MIAGCSqG")),
-    record(3, :cy, multipart("signed", [
-      text,
-      leaf("application/pgp-signature", "iQEz", attached),
-    ])),
-    record(4, :dee, multipart("alternative", [text, leaf("text/html", "<p>It is ready.</p>")])),
+    header(1, "ann@x", []) + multipart("mixed", [text, review, review]),
+    header(2, "bob@x", []) + leaf("application/pkcs7-mime; smime-type=signed-data", "MIAGCSqG"),
+    header(3, "cy@x", [])
+      + multipart("signed", [text, leaf("application/pgp-signature", "iQEz", attached)]),
+    header(4, "dee@x", [])
+      + multipart("alternative", [text, leaf("text/html", "<p>It is ready.</p>")]),
   ]
   expect reported(records, "COURSE OF EACH OBJECTION") == "None."
   expect reported(records, "TO CHECK BY HAND")
@@ -69,7 +68,7 @@ fn Layer.around(self, inner: Text) -> Text {
 }
 
 fn is_listed(copies: [Text]) -> Bool {
-  notes = reported(copies.map(rest => record(1, :ann, rest)), "TO CHECK BY HAND")
+  notes = reported(copies.map(rest => header(1, "ann@x", []) + rest), "TO CHECK BY HAND")
   expect notes == "None." or notes == "M1  2026-03-01  ann@x\n  {warning}"
   notes != "None."
 }
@@ -125,11 +124,11 @@ const next_part = "-------------- next part --------------"
 
 test "a notice doesn't answer, and is listed unless it's of HTML beside the sender's text" {
   records = [
-    record(1, :ann, "\n{objection}"),
-    record(2, :bob, "References: <1@x>\n\n{scrubbed_html}"),
-    record(3, :cy, "References: <1@x>\n\nSkipped content of type multipart/alternative"),
-    record(4, :dee, "\n\n{next_part}\n{scrubbed_html}"),
-    record(5, :ann, "\nThe call ends on Friday.\n{next_part}\n{scrubbed_html}"),
+    record(1, "ann@x", [], objection),
+    record(2, "bob@x", [1], scrubbed_html),
+    record(3, "cy@x", [1], "Skipped content of type multipart/alternative"),
+    record(4, "dee@x", [], "\n{next_part}\n{scrubbed_html}"),
+    record(5, "ann@x", [], "The call ends on Friday.\n{next_part}\n{scrubbed_html}"),
   ]
   expect reported(records, "COURSE OF EACH OBJECTION") == """
     O1  unanswered
@@ -179,7 +178,7 @@ table Own   | text: Str {
 
 fn courses_with(reply: Str) -> Text {
   reported(
-    [record(1, :ann, "\n{objection}"), record(2, :bob, "References: <1@x>\n{reply}")],
+    [record(1, "ann@x", [], objection), record(2, "bob@x", [1], reply)],
     "COURSE OF EACH OBJECTION",
   )
 }
@@ -199,8 +198,8 @@ test "what stands for an unread part says nothing, and is listed unless it may b
     "{own.text}{gap}{stand_in.text()}"
   }
 
-  expect courses_with("\n{text}{end}") == courses_with("\n{own.text}{end}")
-  expect reported([record(1, :ann, "\n{text}{end}")], "TO CHECK BY HAND").contains(warning)
+  expect courses_with("{text}{end}") == courses_with("{own.text}{end}")
+  expect reported([record(1, "ann@x", [], "{text}{end}")], "TO CHECK BY HAND").contains(warning)
     == (own is :nothing or stand_in is not :html | :skipped_html)
 }
 
@@ -227,5 +226,5 @@ test "unread HTML is listed just when the sender has no text, whatever the list 
 
 test "the words below a quoted notice are the sender's own" (stand_in: StandIn) {
   copied = each(stand_in.text(), samples.quote(stand_in.text()))
-  expect courses_with("\nCy wrote:\n{copied}\n\n[OBJECTION] Mine.").contains("bob@x  raised it")
+  expect courses_with("Cy wrote:\n{copied}\n\n[OBJECTION] Mine.").contains("bob@x  raised it")
 }

@@ -6,10 +6,10 @@ const away = "I am out of the office until 9 March."
 
 test "an out-of-office reply has only replied to the email" {
   records = [
-    record(1, :ann, "\n{timer}"),
-    record(2, :bob, "References: <1@x>\nAuto-Submitted: auto-replied\n\n{away}"),
-    record(3, :cy, "\n{cipher}"),
-    record(4, :dee, "References: <3@x>\nAuto-Submitted: no\n\nWe'll drop it."),
+    record(1, "ann@x", [], timer),
+    "Auto-Submitted: auto-replied\n" + record(2, "bob@x", [1], away),
+    record(3, "cy@x", [], cipher),
+    "Auto-Submitted: no\n" + record(4, "dee@x", [3], "We'll drop it."),
   ]
   expect reported(records, "COURSE OF EACH OBJECTION") == """
     O1  unanswered
@@ -55,18 +55,18 @@ fn Says.text(self, number: Int) -> Text {
 
 // Without `has_marks`, the automatic replies are empty, and the others are unmarked.
 fn course_of(replies: [Reply], has_marks: Bool) -> Text {
-  var records: List<Text> = [record(1, :ann, "Subject: Last call\n\n{timer}")]
+  var records: List<Text> = [record(1, "ann@x", [], timer, "Last call")]
   for reply in replies {
     subject = if reply.changes_subject { "Automatic reply: Last call" } else { "Re: Last call" }
-    header = "References: <{max(records.size - reply.back, 1)}@x>\nSubject: {subject}\n"
-      + if has_marks { "{reply.mark.field}\n" } else { "" }
+    parent = max(records.size - reply.back, 1)
+    mark = if has_marks { "{reply.mark.field}\n" } else { "" }
     text = if reply.mark.is_automatic and not has_marks {
       ""
     } else {
       reply.says.text(records.size)
     }
 
-    records.push(record(records.size + 1, reply.sender, "{header}\n{text}"))
+    records.push(mark + record(records.size + 1, "{reply.sender.name}@x", [parent], text, subject))
   }
 
   reported(records, "COURSE OF EACH OBJECTION")
@@ -78,9 +78,9 @@ test "an automatic reply does no more than an empty one, anywhere in a thread" (
 
 test "it's still automatic if the list's copy has lost the header" {
   records = [
-    record(1, :ann, "\n{timer}"),
-    record(2, :bob, "References: <1@x>\n{Mark.plain.field}\n\n{away}"),
-    record(2, :bob, "References: <1@x>\n\n{away}{each("", "\n_____\nwg mailing list")}"),
+    record(1, "ann@x", [], timer),
+    "{Mark.plain.field}\n" + record(2, "bob@x", [1], away),
+    record(2, "bob@x", [1], "{away}{each("", "\n_____\nwg mailing list")}"),
   ]
   expect reported(each(records, records.reversed()), "UNANSWERED")
     == "O1  M1  2026-03-01  ann@x\n    | {timer}"

@@ -1,8 +1,7 @@
 import codec
 import time
 import ./sample_reports { reported }
-
-fn parsed(text: Str) -> Mail { parse(text) else panic("that's mail") }
+import ./samples { parsed, record }
 
 test "a message's header and text are decoded" {
   message = """
@@ -68,16 +67,12 @@ test "HTML is read if there's no plain text" {
     == "[OBJECTION] No."
 }
 
-fn listed(number: Int, from: Str, text: Str) -> Text {
-  "Message-ID: <{number}@x>\nIn-Reply-To: <1@x>\nDate: {number} Mar 2026 09:00 +0000\nFrom: {from}\n\n{text}"
-}
-
 test "a list that puts via in brackets doesn't let Bob withdraw Ann's objection" {
   via = "(via widgets Mailing List)"
   records = [
-    listed(1, "\"Ann Lee\" {via} <w@list>\nX-Original-From: ann@x", "[OBJECTION] Too short."),
-    listed(2, "\"Bob Roy\" {via} <w@list>\nX-Original-From: bob@x", "[WITHDRAW] Moot now."),
-    listed(3, "\"Cy Tanaka {via}\" <w@list>\nX-Original-From: cy@x", "It was doubled."),
+    record(1, "\"Ann Lee\" {via} <w@list>\nX-Original-From: ann@x", [1], "[OBJECTION] Too short."),
+    record(2, "\"Bob Roy\" {via} <w@list>\nX-Original-From: bob@x", [1], "[WITHDRAW] Moot now."),
+    record(3, "\"Cy Tanaka {via}\" <w@list>\nX-Original-From: cy@x", [1], "It was doubled."),
   ]
   expect reported(records, "COURSE OF EACH OBJECTION") == """
     O1  answered

@@ -2,41 +2,16 @@
 import server/scenarios { CommandResult, run_command, write_file }
 import ./main
 import ./sample_reports { section_of }
-import ./samples { Member, cipher, names, timer }
+import ./samples { Member, ann, bob, cipher, cy, dee, march, mbox_of, names, record, timer }
 
 fn with_tool(scene: fn()) { scenarios.run(main.main, autostart: false, scene) }
 
-fn march(day: Int) -> Text { "{day} Mar 2026 09:00:00 +0000" }
-
-// Returns a message as it is in an mbox.
-fn sent(
-  number: Int,
-  sender: Member,
-  date: Str,
-  subject: Str,
-  text: Str,
-  replies_to: [Int] = [],
-) -> Text {
-  """
-    From list
-    Message-ID: <{number}@x>
-    References: {replies_to.map(id => "<{id}@x>").join(" ")}
-    From: {sender.full_name} <{sender.name}@example.org>
-    Date: {date}
-    Subject: {subject}
-
-    {text}
-
-    """
-}
-
 fn run_on(mails: [Text], options: Str) -> CommandResult {
-  write_file("list.mbox", mails.join("\n"))
+  write_file("list.mbox", mbox_of(mails))
   run_command("list.mbox {options}")
 }
 
 const with_attachment = """
-  From list
   Message-ID: <2@x>
   From: Cy Tanaka <cy@example.org>
   Date: Tue, 03 Mar 2026 09:00:00 +0000
@@ -58,11 +33,11 @@ const with_attachment = """
 
 test "earlier messages are counted once, and their objections and notes go" with scenarios {
   mails = [
-    sent(1, :dee, march(2), "Names", names),
-    sent(1, :dee, march(2), "Names", names),
+    record(1, dee, [], names, "Names", march(2)),
+    record(1, dee, [], names, "Names", march(2)),
     with_attachment,
-    sent(4, :ann, march(5), "Last call", timer),
-    sent(5, :bob, march(6), "Re: Last call", "We'll make it 30 seconds.", [4]),
+    record(4, ann, [], timer, "Last call", march(5)),
+    record(5, bob, [4], "We'll make it 30 seconds.", "Re: Last call", march(6)),
   ]
   with_tool(() => {
     report = """
@@ -98,10 +73,10 @@ test "earlier messages are counted once, and their objections and notes go" with
 
 test "the period begins at midnight in UTC, and undated mail stays in" with scenarios {
   mails = [
-    sent(1, :dee, "Wed, 04 Mar 2026 00:59:59 +0100", "Names", names),
-    sent(2, :ann, "Wed, 04 Mar 2026 00:00:00 +0000", "Timer", timer),
-    sent(3, :cy, "Tue, 03 Mar 2026 23:30:00 -0500", "Cipher", cipher),
-    sent(4, :bob, "soon", "My view", "It is ready."),
+    record(1, dee, [], names, "Names", "Wed, 04 Mar 2026 00:59:59 +0100"),
+    record(2, ann, [], timer, "Timer", "Wed, 04 Mar 2026 00:00:00 +0000"),
+    record(3, cy, [], cipher, "Cipher", "Tue, 03 Mar 2026 23:30:00 -0500"),
+    record(4, bob, [], "It is ready.", "My view", "soon"),
   ]
   with_tool(() => {
     report = """
@@ -150,9 +125,9 @@ test "the period begins at midnight in UTC, and undated mail stays in" with scen
 test "an earlier parent is missing, and an earlier draft is kept" with scenarios {
   privacy = "[OBJECTION] Section 2 lets anyone track a widget by its serial number."
   mails = [
-    sent(1, :dee, march(2), "Last call", "The last call opens on 4 March."),
-    sent(4, :ann, march(5), "Re: Last call", privacy, [1]),
-    sent(5, :cy, march(6), "Re: Last call", "It is ready.", [1]),
+    record(1, dee, [], "The last call opens on 4 March.", "Last call", march(2)),
+    record(4, ann, [1], privacy, "Re: Last call", march(5)),
+    record(5, cy, [1], "It is ready.", "Re: Last call", march(6)),
   ]
   draft = "1.  Timers\n\n   A client retries after one second.\n\n2.  Privacy\n\n   A widget sends"
   with_tool(() => {
@@ -208,7 +183,10 @@ test "an earlier parent is missing, and an earlier draft is kept" with scenarios
 }
 
 test "the report is printed even if no mail remains" with scenarios {
-  mails = [sent(1, :dee, march(2), "Names", names), sent(2, :ann, march(3), "Last call", timer)]
+  mails = [
+    record(1, dee, [], names, "Names", march(2)),
+    record(2, ann, [], timer, "Last call", march(3)),
+  ]
   with_tool(() => {
     report = """
       0 objections in 0 messages: 0 unanswered, 0 answered, 0 withdrawn.
@@ -237,9 +215,9 @@ test "the report is printed even if no mail remains" with scenarios {
 
 test "a ruling applies to the remaining mail, and can't name an earlier message" with scenarios {
   mails = [
-    sent(1, :dee, march(2), "Names", names),
-    sent(4, :ann, march(5), "Last call", "{timer}\n\n{cipher}"),
-    sent(5, :bob, march(6), "Re: Last call", "Most of this is fixed in the next draft.", [4]),
+    record(1, dee, [], names, "Names", march(2)),
+    record(4, ann, [], "{timer}\n\n{cipher}", "Last call", march(5)),
+    record(5, bob, [4], "Most of this is fixed in the next draft.", "Re: Last call", march(6)),
   ]
   options = "--since 2026-03-04 --rulings rulings.txt"
   with_tool(() => {
@@ -294,7 +272,7 @@ test "a ruling applies to the remaining mail, and can't name an earlier message"
 }
 
 test "the period's line is there even if nothing is left out" with scenarios {
-  mails = [sent(1, :dee, march(2), "Names", names)]
+  mails = [record(1, dee, [], names, "Names", march(2))]
   since = each("2026-03-02", "2024-02-29", "0000-01-01")
   with_tool(() => {
     expect run_on(mails, "--since {since}").stdout == run_on(mails, "").stdout
@@ -314,7 +292,7 @@ test "a date that isn't a real day in the right form stops the run" with scenari
     "",
   )
   with_tool(() => {
-    run = run_on([sent(1, :dee, march(2), "Names", names)], "--since={date}")
+    run = run_on([record(1, dee, [], names, "Names", march(2))], "--since={date}")
     expect run.exit_code == 2 and run.stdout == "" and run.stderr.contains("--since")
   })
 }
@@ -322,9 +300,9 @@ test "a date that isn't a real day in the right form stops the run" with scenari
 test "an objection that's made again in the period is unanswered, whatever became of the first"
     with scenarios {
   mails = [
-    sent(1, :ann, march(1), "Timer", timer),
-    sent(2, :bob, march(2), "Re: Timer", "We'll make it 30 seconds.", [1]),
-    sent(3, :ann, march(5), "Last call", timer),
+    record(1, ann, [], timer, "Timer", march(1)),
+    record(2, bob, [1], "We'll make it 30 seconds.", "Re: Timer", march(2)),
+    record(3, ann, [], timer, "Last call", march(5)),
   ]
   with_tool(() => {
     expect run_on(mails, "--since 2026-03-04").stdout
@@ -336,8 +314,8 @@ test "an earlier objection is only repeated by anybody else, or below an attribu
     with scenarios {
   (sender, lead) = each((Member.cy, ""), (Member.ann, "Ann Lee wrote:\n"))
   mails = [
-    sent(1, :ann, march(1), "Timer", timer),
-    sent(3, sender, march(5), "Last call", "{lead}{timer}"),
+    record(1, ann, [], timer, "Timer", march(1)),
+    record(3, sender.mailbox(), [], "{lead}{timer}", "Last call", march(5)),
   ]
   with_tool(() => {
     report = run_on(mails, "--since 2026-03-04").stdout
@@ -355,9 +333,9 @@ test "words that could mean an earlier objection or its renewal go to the renewa
     (:ann, labeled, "1 unanswered, 0 answered, 0 withdrawn"),
   )
   mails = [
-    sent(1, :ann, march(1), "Timer", labeled),
-    sent(2, :ann, march(5), "Last call", labeled, each<List<Int>>([], [1])),
-    sent(3, sender, march(6), "News", text, each<List<Int>>([], [2])),
+    record(1, ann, [], labeled, "Timer", march(1)),
+    record(2, ann, each<List<Int>>([], [1]), labeled, "Last call", march(5)),
+    record(3, sender.mailbox(), each<List<Int>>([], [2]), text, "News", march(6)),
   ]
   with_tool(() => {
     expect run_on(mails, "--since 2026-03-04").stdout
@@ -367,9 +345,9 @@ test "words that could mean an earlier objection or its renewal go to the renewa
 
 test "a ruling that confirms a renewal leaves it one" with scenarios {
   mails = [
-    sent(1, :ann, march(1), "Timer", timer),
-    sent(2, :ann, march(5), "Last call", timer),
-    sent(3, :bob, march(6), "News", "> {timer}\n\nFixed."),
+    record(1, ann, [], timer, "Timer", march(1)),
+    record(2, ann, [], timer, "Last call", march(5)),
+    record(3, bob, [], "> {timer}\n\nFixed.", "News", march(6)),
   ]
   with_tool(() => {
     write_file("rulings.txt", `<2@x> "timer" is an objection`)
@@ -381,9 +359,9 @@ test "a ruling that confirms a renewal leaves it one" with scenarios {
 test "a reply to the earlier objection itself leaves its renewal open" with scenarios {
   (sender, words) = each((Member.bob, "Fixed."), (Member.ann, "[WITHDRAW]"))
   mails = [
-    sent(1, :ann, march(1), "Timer", timer),
-    sent(2, :ann, march(5), "Last call", timer),
-    sent(3, sender, march(6), "Re: Timer", each("", "> {timer}\n\n") + words, [1]),
+    record(1, ann, [], timer, "Timer", march(1)),
+    record(2, ann, [], timer, "Last call", march(5)),
+    record(3, sender.mailbox(), [1], each("", "> {timer}\n\n") + words, "Re: Timer", march(6)),
   ]
   with_tool(() => {
     expect run_on(mails, "--since 2026-03-04").stdout
@@ -393,10 +371,10 @@ test "a reply to the earlier objection itself leaves its renewal open" with scen
 
 test "earlier mail changes no name, and no ruling can use its ids or addresses" with scenarios {
   mails = [
-    sent(1, :dee, march(1), "Names", names),
-    sent(2, :dee, march(2), "Hello", "Hello."),
-    sent(2, :ann, march(5), "Timer", timer),
-    sent(3, :cy, "soon", "Re: Names", cipher, [1]),
+    record(1, dee, [], names, "Names", march(1)),
+    record(2, dee, [], "Hello.", "Hello", march(2)),
+    record(2, ann, [], timer, "Timer", march(5)),
+    record(3, cy, [1], cipher, "Re: Names", "soon"),
   ]
   options = "--since 2026-03-04 --rulings rulings.txt"
   with_tool(() => {
@@ -412,9 +390,16 @@ test "words about an earlier objection neither raise it nor settle one in the pe
     with scenarios {
   (sender, words) = each((Member.bob, "We'll make it 30 seconds."), (Member.ann, "[WITHDRAW]"))
   mails = [
-    sent(1, :ann, march(2), "[OBJECTION] Timer", timer),
-    sent(2, :ann, march(5), "Re: [OBJECTION] Timer", cipher, [1]),
-    sent(3, sender, march(6), "Re: [OBJECTION] Timer", "> {timer}\n\n{words}", each([1], [1, 2])),
+    record(1, ann, [], timer, "[OBJECTION] Timer", march(2)),
+    record(2, ann, [1], cipher, "Re: [OBJECTION] Timer", march(5)),
+    record(
+      3,
+      sender.mailbox(),
+      each([1], [1, 2]),
+      "> {timer}\n\n{words}",
+      "Re: [OBJECTION] Timer",
+      march(6),
+    ),
   ]
   with_tool(() => {
     report = run_on(mails, "--since 2026-03-04").stdout
@@ -426,15 +411,16 @@ test "words about an earlier objection neither raise it nor settle one in the pe
 test "a withdrawal of an earlier objection leaves the period's, with the same label"
     with scenarios {
   mails = [
-    sent(
+    record(
       1,
-      :ann,
-      march(2),
-      "Timer",
+      ann,
+      [],
       "[OBJECTION 1] The retry timer is too short for satellite links.",
+      "Timer",
+      march(2),
     ),
-    sent(3, :ann, march(4), "Names", "[OBJECTION 1] Names must allow Unicode in every field."),
-    sent(4, :ann, march(5), "Re: Timer", "[WITHDRAW 1]", [1]),
+    record(3, ann, [], "[OBJECTION 1] Names must allow Unicode in every field.", "Names", march(4)),
+    record(4, ann, [1], "[WITHDRAW 1]", "Re: Timer", march(5)),
   ]
   with_tool(() => {
     report = """
@@ -474,13 +460,13 @@ test "only its author raises an earlier objection again, and not by quoting it" 
   short = "[OBJECTION] The retry timer is too short for satellite links."
   broken = "[OBJECTION] The cipher list allows a broken algorithm."
   mails = [
-    sent(0, :dee, march(1), "[OBJECTION] Names", "Names must allow Unicode."),
-    sent(1, :ann, march(2), "Timer", short),
-    sent(2, :cy, march(3), "Cipher", broken),
-    sent(3, :dee, march(4), "Summary", "From before the last call:\n\n{short}"),
-    sent(4, :bob, march(5), "[OBJECTION] Names", "They now do.", [0]),
-    sent(5, :cy, march(6), "My review", broken),
-    sent(6, :dee, march(7), "Re: Timer", "> {short}\n\nThis still matters.", [1]),
+    record(0, dee, [], "Names must allow Unicode.", "[OBJECTION] Names", march(1)),
+    record(1, ann, [], short, "Timer", march(2)),
+    record(2, cy, [], broken, "Cipher", march(3)),
+    record(3, dee, [], "From before the last call:\n\n{short}", "Summary", march(4)),
+    record(4, bob, [0], "They now do.", "[OBJECTION] Names", march(5)),
+    record(5, cy, [], broken, "My review", march(6)),
+    record(6, dee, [1], "> {short}\n\nThis still matters.", "Re: Timer", march(7)),
   ]
   with_tool(() => {
     report = """
@@ -559,8 +545,8 @@ fn Post.records(self, number: Int) -> List<Text> {
     }
   }
 
-  record = sent(number, @sender, @when.date, "Last call", text, replies_to)
-  List.filled(if @is_copied { 2 } else { 1 }, record)
+  sent = record(number, @sender.mailbox(), replies_to, text, "Last call", @when.date)
+  List.filled(if @is_copied { 2 } else { 1 }, sent)
 }
 
 fn archive_of(posts: [Post], is_cut: Bool) -> List<Text> {
@@ -652,7 +638,7 @@ fn debate_of(steps: [Step]) -> List<Text> {
     if step.move is :raise { raised.push((step.sender, text)) }
     date = "{number + 1} {if step.is_earlier { "Feb" } else { "Mar" }} 2026 09:00 +0000"
     replies_to: List<Int> = if parent is some(above) { [above] } else { [] }
-    records.push(sent(number, step.sender, date, subjects[number], text, replies_to))
+    records.push(record(number, step.sender.mailbox(), replies_to, text, subjects[number], date))
   }
 
   records

@@ -134,9 +134,9 @@ const moot = "[WITHDRAW] This is moot now."
 
 test "pasting somebody else's withdrawal to dispute it withdraws nothing" {
   records = [
-    record(1, :ann, "\n{short}"),
-    record(2, :bob, "References: <1@x>\n\n{moot}"),
-    record(3, :ann, "References: <1@x> <2@x>\n\nYou said\n\n{moot}\n\nbut it is not."),
+    record(1, "ann@x", [], short),
+    record(2, "bob@x", [1], moot),
+    record(3, "ann@x", [1, 2], "You said\n\n{moot}\n\nbut it is not."),
   ]
   expect reported(records, "UNANSWERED") == "O1  M1  2026-03-01  ann@x\n    | {short}"
   expect reported(records, "TO CHECK BY HAND") == """

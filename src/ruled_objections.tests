@@ -1,6 +1,5 @@
 import ./sample_reports { courses, ruled_report, ruled_section }
-import ./mail { Mail }
-import ./samples { Member, cipher, email, quote, timer }
+import ./samples { cipher, email, quote, timer }
 
 const privacy = "Anyone can track a widget by its serial number."
 const serial = `<1> "serial number" is an objection`
@@ -150,14 +149,10 @@ test "the items after a ruled repeat are the sender's own" {
     == "O3 is an objection\n\nO2 is an objection"
 }
 
-fn titled(number: Int, sender: Member, replies_to: [Int], subject: Str, text: Str) -> Mail {
-  Mail { ..email(number, sender, replies_to, text), subject }
-}
-
 test "a ruling on the subject or the only paragraph of a tagged email confirms it" {
   (words, rest) = each(("serial number", ""), ("privacy", "\n\nA typo.\n\n-- \nPrivacy Corp"))
   mails = [
-    titled(1, :dee, [], "[OBJECTION a] Privacy", privacy + rest),
+    email(1, :dee, [], privacy + rest, "[OBJECTION a] Privacy"),
     email(2, :dee, [], "[WITHDRAW a]"),
   ]
   expect courses(mails, "<1> \"{words}\" is an objection")
@@ -165,39 +160,33 @@ test "a ruling on the subject or the only paragraph of a tagged email confirms i
 }
 
 test "a ruling on one of a tagged email's paragraphs says which is the objection" {
-  mails = [titled(1, :dee, [], "[OBJECTION] Privacy", "A typo.\n\n{privacy}")]
+  mails = [email(1, :dee, [], "A typo.\n\n{privacy}", "[OBJECTION] Privacy")]
   expect courses(mails, serial) == "O1 unanswered\nM1 raised it, by ruling\n| {privacy}"
 }
 
 test "the items of a tagged email are apart, for replies and for rulings" {
   mails = [
-    titled(
+    email(
       1,
       :ann,
       [],
-      "[OBJECTION] Timer",
       "1. The timer is too short.\n2. There is a typo in the abstract.",
+      "[OBJECTION] Timer",
     ),
-    titled(
-      2,
-      :bob,
-      [1],
-      "Re: [OBJECTION] Timer",
-      "> 2. There is a typo in the abstract.\n\nFixed.",
-    ),
-    titled(
+    email(2, :bob, [1], "> 2. There is a typo in the abstract.\n\nFixed.", "Re: [OBJECTION] Timer"),
+    email(
       3,
       :cy,
       [],
-      "[OBJECTION] Two things",
       "1. That cipher is broken.\n2. Names must allow Unicode.",
+      "[OBJECTION] Two things",
     ),
-    titled(
+    email(
       4,
       :dee,
       [3],
-      "Re: [OBJECTION] Two things",
       "> 1. That cipher is broken.\n\nWe'll drop it.",
+      "Re: [OBJECTION] Two things",
     ),
   ]
   file = "<3> \"cipher\" is an objection\n<3> \"Unicode\" is an objection"
@@ -231,7 +220,7 @@ test "a tagged email is listed if a ruling leaves one of its points in no object
     "> Wait 5 seconds.\n\nToo soon.\n\n{privacy}",
     "Too soon.\n\nRegards,\nSerial Number Corp",
   )
-  mails = [titled(1, :dee, [], "[OBJECTION] Privacy", text)]
+  mails = [email(1, :dee, [], text, "[OBJECTION] Privacy")]
   expect ruled_section(mails, "", "TO CHECK BY HAND") == "None."
   expect ruled_section(mails, serial, "TO CHECK BY HAND")
     == "M1  2026-03-01  Dee Okafor <dee>\n  {overruled}"
@@ -253,7 +242,7 @@ test "a tagged email isn't listed if all of its own points are in objections" {
   )
   mails = [
     email(0, :dee, [], "{pasted}\n\n[OBJECTION a] No."),
-    titled(1, :dee, [0], "[OBJECTION] Privacy", text),
+    email(1, :dee, [0], text, "[OBJECTION] Privacy"),
   ]
   expect ruled_section(mails, "{serial}\n{more}", "TO CHECK BY HAND") == "None."
 }
@@ -268,15 +257,15 @@ test "an email isn't listed if no ruling stopped its subject's tag from counting
     ("[WITHDRAW] Timer", ""),
   )
   mails = [
-    titled(0, :dee, [], "[OBJECTION] Timer", "It's too short."),
-    titled(1, :dee, [0], subject, "A typo.\n\n{privacy}{rest}"),
+    email(0, :dee, [], "It's too short.", "[OBJECTION] Timer"),
+    email(1, :dee, [0], "A typo.\n\n{privacy}{rest}", subject),
   ]
   expect ruled_section(mails, serial, "TO CHECK BY HAND") == "None."
 }
 
 test "a tagged email that's a repeat is still listed once one of its paragraphs is ruled" {
   mails = [0, 1].map(number => {
-    titled(number, :dee, [], "[OBJECTION] Privacy", "A typo.\n\n{privacy}")
+    email(number, :dee, [], "A typo.\n\n{privacy}", "[OBJECTION] Privacy")
   })
 
   expect ruled_section(mails, serial, "TO CHECK BY HAND").ends_with("<dee>\n  {overruled}")
@@ -299,7 +288,7 @@ test "rulings never drop a point of a tagged email unseen" (is_ruled: Choices, l
     if is_chosen { file.add("<1> \"point {at}\" is an objection\n") }
   }
 
-  mails = [titled(1, :dee, [], "[OBJECTION] Privacy", "{text}\nDee")]
+  mails = [email(1, :dee, [], "{text}\nDee", "[OBJECTION] Privacy")]
   listed = ruled_section(mails, file, "UNANSWERED")
   is_dropped = any at in 0..is_ruled.size { not listed.contains("{at}.") }
   expect ruled_section(mails, file, "TO CHECK BY HAND").contains(overruled) == is_dropped
@@ -308,8 +297,8 @@ test "rulings never drop a point of a tagged email unseen" (is_ruled: Choices, l
 test "a tagged email that's a repeat can be ruled an objection, even with no text" {
   (text, words) = each(("", "privacy"), (privacy, "serial number"))
   mails = [
-    titled(0, :ann, [], "[OBJECTION] Privacy", text),
-    titled(1, :dee, [], "[OBJECTION] Privacy", text),
+    email(0, :ann, [], text, "[OBJECTION] Privacy"),
+    email(1, :dee, [], text, "[OBJECTION] Privacy"),
   ]
   file = "<1> \"{words}\" is an objection"
   expect courses(mails, file)
@@ -319,8 +308,8 @@ test "a tagged email that's a repeat can be ruled an objection, even with no tex
 
 test "the note on an inherited tag goes when a paragraph is ruled an objection" {
   mails = [
-    titled(0, :ann, [], "[OBJECTION] Timer", "It's too short."),
-    titled(1, :dee, [0], "[OBJECTION] Timer and privacy", privacy),
+    email(0, :ann, [], "It's too short.", "[OBJECTION] Timer"),
+    email(1, :dee, [0], privacy, "[OBJECTION] Timer and privacy"),
   ]
   expect ruled_section(mails, "", "TO CHECK BY HAND") != "None."
   expect ruled_section(mails, serial, "TO CHECK BY HAND") == "None."

@@ -1,19 +1,15 @@
-// The chair's own cases of rulings, with their whole reports.
+// Whole reports with rulings, for the chair's own cases.
 import time
 import ./draft_text
 import ./drafts { Draft }
 import ./sample_reports { ruled_report }
-import ./mail { Mail }
-import ./samples { cipher, names, timer }
+import ./samples { ann, bob, cipher, cy, dee, header, march, names, parsed, pat, record, timer }
 
-const ann = "Ann Lee <ann@example.org>"
-const bob = "Bob Roy <bob@example.org>"
-const cy = "Cy Tanaka <cy@example.org>"
-const dee = "Dee Okafor <dee@example.org>"
-const pat = "Pat Chair <pat@example.org>"
 const lee = "A. Lee <lee@home.example>"
 
 const attached = """
+  Content-Type: multipart/mixed; boundary="b"
+
   --b
   Content-Type: text/plain
 
@@ -26,22 +22,6 @@ const attached = """
   --b--
   """
 
-fn sent(number: Int, sender: Str, replies_to: [Int], subject: Str, text: Str) -> Mail {
-  references = replies_to.map(id => "<{id}@x>").join(" ")
-  kind = if text == attached { `multipart/mixed; boundary="b"` } else { "text/plain" }
-  mail.parse("""
-    Message-ID: <{number}@x>
-    References: {references}
-    From: {sender}
-    Date: {number + 1} Mar 2026 09:00:00 +0000
-    Subject: {subject}
-    Content-Type: {kind}
-
-    {text}
-    """)
-    else panic("that's mail")
-}
-
 fn draft(name: Str, published: time.Date, sends: Str) -> Draft {
   text = "1.  Timers\n\n   A client retries after one second.\n\n2.  Privacy\n\n   A widget sends {sends}.\n"
   Draft { name, published, text: draft_text.parse(text) }
@@ -49,17 +29,18 @@ fn draft(name: Str, published: time.Date, sends: Str) -> Draft {
 
 test "two objections are ruled answered, one from another thread" {
   mails = [
-    sent(
+    record(
       1,
       ann,
       [],
-      "Last call",
       "[OBJECTION] The retry\ntimer is far too short for a satellite link.\n\n{cipher}\n\n{names}",
+      "Last call",
+      march(2),
     ),
-    sent(2, bob, [1], "Re: Last call", "Most of this is fixed in the next draft."),
-    sent(3, bob, [], "The next draft", "Names may now have 32 bytes."),
-    sent(4, ann, [1], "Re: Last call", "> {names}\n\nWe need at least 64."),
-  ]
+    record(2, bob, [1], "Most of this is fixed in the next draft.", "Re: Last call", march(3)),
+    record(3, bob, [], "Names may now have 32 bytes.", "The next draft", march(4)),
+    record(4, ann, [1], "> {names}\n\nWe need at least 64.", "Re: Last call", march(5)),
+  ].map(text => parsed(text))
   file = """
     # Last call
 
@@ -123,13 +104,13 @@ test "two objections are ruled answered, one from another thread" {
 
 test "nudges and a question are ruled out" {
   mails = [
-    sent(1, ann, [], "Last call", timer),
-    sent(2, pat, [1], "Re: Last call", "> {timer}\n\nEditors, please respond to this."),
-    sent(3, bob, [1], "Re: Last call", "> {timer}\n\nWhich satellites do you mean?"),
-    sent(4, cy, [], "Cipher", cipher),
-    sent(5, pat, [4], "Re: Cipher", "> {cipher}\n\nEditors, please respond to this."),
-    sent(6, bob, [4, 5], "Re: Cipher", "We'll drop it."),
-  ]
+    record(1, ann, [], timer, "Last call", march(2)),
+    record(2, pat, [1], "> {timer}\n\nEditors, please respond to this.", "Re: Last call", march(3)),
+    record(3, bob, [1], "> {timer}\n\nWhich satellites do you mean?", "Re: Last call", march(4)),
+    record(4, cy, [], cipher, "Cipher", march(5)),
+    record(5, pat, [4], "> {cipher}\n\nEditors, please respond to this.", "Re: Cipher", march(6)),
+    record(6, bob, [4, 5], "We'll drop it.", "Re: Cipher", march(7)),
+  ].map(text => parsed(text))
   file = """
     <1@x> "timer" is not answered by <2@x> because it only nudges
     <1@x> "timer" is not answered by <3@x>
@@ -190,23 +171,25 @@ test "nudges and a question are ruled out" {
 
 test "an untagged objection is ruled one, and compared with the drafts" {
   mails = [
-    sent(
+    record(
       1,
       dee,
       [],
-      "Last call",
       "Section 2 lets anyone track a widget by its serial number.\n\nThe title page has a typo.",
+      "Last call",
+      march(2),
     ),
-    sent(2, ann, [], "Timer", "[OBJECTION] Section 1 makes the timer too short."),
-    sent(3, cy, [1], "Re: Last call", "> The title page has a typo.\n\nFixed."),
-    sent(
+    record(2, ann, [], "[OBJECTION] Section 1 makes the timer too short.", "Timer", march(3)),
+    record(3, cy, [1], "> The title page has a typo.\n\nFixed.", "Re: Last call", march(4)),
+    record(
       4,
       bob,
       [1],
-      "Re: Last call",
       "> Section 2 lets anyone track a widget by its serial number.\n\nWe'll hash it.",
+      "Re: Last call",
+      march(5),
     ),
-  ]
+  ].map(text => parsed(text))
   file = `<1@x> "serial number" is an objection`
   published = [
     draft("draft-w-02", time.Date { year: 2026, month: 2, day: 20 }, "its serial number"),
@@ -271,18 +254,19 @@ test "an untagged objection is ruled one, and compared with the drafts" {
 
 test "a repeat is ruled an objection, and an attachment is checked" {
   mails = [
-    sent(1, ann, [], "Last call", "[OBJECTION] I object to publishing this draft."),
-    sent(
+    record(1, ann, [], "[OBJECTION] I object to publishing this draft.", "Last call", march(2)),
+    record(
       2,
       bob,
       [],
-      "My view",
       "[OBJECTION] I object to publishing this draft.\n\nIt has had too little review.",
+      "My view",
+      march(3),
     ),
-    sent(3, ann, [1], "Re: Last call", "[WITHDRAW]"),
-    sent(4, cy, [], "Review", attached),
-    sent(5, dee, [], "Comments", attached),
-  ]
+    record(3, ann, [1], "[WITHDRAW]", "Re: Last call", march(4)),
+    header(4, cy, [], "Review", march(5)) + attached,
+    header(5, dee, [], "Comments", march(6)) + attached,
+  ].map(text => parsed(text))
   file = """
     <4@x> is checked because it has no objection
     <2@x> "I object" is an objection
@@ -339,22 +323,24 @@ test "a repeat is ruled an objection, and an attachment is checked" {
 
 test "three addresses are one person" {
   mails = [
-    sent(
+    record(
       1,
       ann,
       [],
-      "Last call",
       "[OBJECTION timer] The retry timer is far too short for a satellite link.\n\n[OBJECTION cipher] Nobody should use that cipher today, as it is broken.",
+      "Last call",
+      march(2),
     ),
-    sent(
+    record(
       2,
       lee,
       [1],
-      "Re: Last call",
       "> [OBJECTION cipher] Nobody should use that cipher today, as it is broken.\n\nIt fails in our lab too.",
+      "Re: Last call",
+      march(3),
     ),
-    sent(3, "Ann Lee <ann@phone.example>", [1], "Re: Last call", "[WITHDRAW timer]"),
-  ]
+    record(3, "Ann Lee <ann@phone.example>", [1], "[WITHDRAW timer]", "Re: Last call", march(4)),
+  ].map(text => parsed(text))
   file = """
     <ann@phone.example> is the same person as <lee@home.example>
     <ann@example.org> is the same person as <lee@home.example>
@@ -403,9 +389,9 @@ test "three addresses are one person" {
 
 test "an answer from the author's other address is refused" {
   mails = [
-    sent(1, ann, [], "Last call", cipher),
-    sent(2, lee, [1], "Re: Last call", "> {cipher}\n\nIt fails in our lab too."),
-  ]
+    record(1, ann, [], cipher, "Last call", march(2)),
+    record(2, lee, [1], "> {cipher}\n\nIt fails in our lab too.", "Re: Last call", march(3)),
+  ].map(text => parsed(text))
   file = """
     <1@x> "cipher" is answered by <2@x>
     <lee@home.example> is the same person as <ann@example.org>
@@ -415,39 +401,41 @@ test "an answer from the author's other address is refused" {
 
 test "a marked quotation is refused as an objection" {
   mails = [
-    sent(1, ann, [], "Last call", timer),
-    sent(2, bob, [1], "Re: Last call", "> {timer}\n\n+1"),
-  ]
+    record(1, ann, [], timer, "Last call", march(2)),
+    record(2, bob, [1], "> {timer}\n\n+1", "Re: Last call", march(3)),
+  ].map(text => parsed(text))
   file = `<2@x> "retry timer" is an objection`
   expect ruled_report(mails, file) == `1: "retry timer" is in none of the sender's own paragraphs`
 }
 
 test "words that are in two objections are refused" {
   mails = [
-    sent(1, ann, [], "Last call", "{timer}\n\n{names}"),
-    sent(2, bob, [1], "Re: Last call", "Most of this is fixed in the next draft."),
-  ]
+    record(1, ann, [], "{timer}\n\n{names}", "Last call", march(2)),
+    record(2, bob, [1], "Most of this is fixed in the next draft.", "Re: Last call", march(3)),
+  ].map(text => parsed(text))
   file = `<1@x> "too" is answered by <2@x>`
   expect ruled_report(mails, file) == `1: "too" is in more than one of that message's objections`
 }
 
 test "a tagged email is listed until each of its paragraphs is ruled an objection" {
   mails = [
-    sent(
+    record(
       1,
       ann,
       [],
-      "[OBJECTION] Timer",
       "The timer is too short for us.\n\nSection 2 lets anyone track a widget by its serial number.",
+      "[OBJECTION] Timer",
+      march(2),
     ),
-    sent(
+    record(
       2,
       cy,
       [],
-      "[OBJECTION] Two faults",
       "Hi all,\n\nThat cipher is broken.\n\nNames need more bytes.\n\nCy",
+      "[OBJECTION] Two faults",
+      march(3),
     ),
-  ]
+  ].map(text => parsed(text))
   file = """
     <1@x> "serial number" is an objection
     <2@x> "cipher" is an objection

@@ -5,6 +5,7 @@ import ./drafts { Draft }
 import ./mail { Mail }
 import ./report
 import ./rulings
+import ./samples { parsed }
 import ./tags { Tags }
 import ./threads
 
@@ -35,7 +36,7 @@ pub fn ruled_section(mails: [Mail], file: Str, title: Str) -> Text {
 
 // Returns a section of the report on some records, which may overlap.
 pub fn reported(records: [Text], title: Str) -> Text {
-  mails = records.map(text => mail.parse(text) else panic("that's mail"))
+  mails = records.map(text => parsed(text))
   section_of(plain_report(archive.merge(mails)), title)
 }
 

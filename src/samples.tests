@@ -1,4 +1,5 @@
-// Mail for the tests.
+// Mail for the tests. `message` and `email` build it as it is once it has been read, and `record`
+// as it is in a file. All three take their arguments in the same order.
 import ./debate
 import ./mail { Mail, Person }
 import ./tags { Tags }
@@ -38,14 +39,66 @@ pub table Member | full_name: Str | first_name: Str {
   dee            | "Dee Okafor"   | "Dee"
 }
 
-// A message that replies to none begins a thread with a subject of its own.
-pub fn email(number: Int, sender: Member, replies_to: [Int], text: Str) -> Mail {
-  subject = if replies_to.is_empty() and number > 1 { "Topic {number}" } else { "Last call" }
+pub fn Member.mailbox(self) -> Text { "{@full_name} <{@name}@example.org>" }
+
+// Returns a message whose sender has a name. Unless it's given a subject, one that replies to none
+// begins a thread with a subject of its own.
+pub fn email(
+  number: Int,
+  sender: Member,
+  replies_to: [Int],
+  text: Str,
+  subject: Str? = none,
+) -> Mail {
+  usual = if replies_to.is_empty() and number > 1 { "Topic {number}" } else { "Last call" }
   Mail {
-    ..message(number, sender.name, replies_to, text, subject),
+    ..message(number, sender.name, replies_to, text, subject else usual),
     sender: Person { name: sender.full_name, address: sender.name },
   }
 }
+
+// The senders of records whose reports show a name and an address.
+pub const ann = Member.ann.mailbox()
+pub const bob = Member.bob.mailbox()
+pub const cy = Member.cy.mailbox()
+pub const dee = Member.dee.mailbox()
+pub const pat = "Pat Chair <pat@example.org>"
+
+pub fn march(day: Int) -> Text { "{day} Mar 2026 09:00:00 +0000" }
+
+// Returns a message as it is in a file. With no `date`, its number is its day in March 2026.
+pub fn record(
+  number: Int,
+  sender: Str,
+  replies_to: [Int],
+  text: Str,
+  subject: Str = "",
+  date: Str? = none,
+) -> Text {
+  "{header(number, sender, replies_to, subject, date)}\n{text}"
+}
+
+// Returns the fields of a record, to which a test may add more.
+pub fn header(
+  number: Int,
+  sender: Str,
+  replies_to: [Int],
+  subject: Str = "",
+  date: Str? = none,
+) -> Text {
+  """
+    Message-ID: <{number}@x>
+    References: {replies_to.map(id => "<{id}@x>").join(" ")}
+    From: {sender}
+    Date: {date else march(number)}
+    Subject: {subject}
+
+    """
+}
+
+pub fn mbox_of(records: [Text]) -> Text { records.map(text => "From list\n{text}\n\n").join("") }
+
+pub fn parsed(text: Str) -> Mail { mail.parse(text) else panic("that's mail") }
 
 // Returns each objection's text, and after it what each sender did about it, and in what words.
 pub fn story(mails: [Mail]) -> List<Text> {
@@ -61,11 +114,6 @@ pub fn story(mails: [Mail]) -> List<Text> {
 
 pub fn doubts(mails: [Mail]) -> List<debate.Doubt> {
   debate.follow(threads.build(mails), Tags()).notes.map(note => note.doubt)
-}
-
-// Returns a message as it is in a file. `rest` has any more of its header, and then its body.
-pub fn record(number: Int, sender: Member, rest: Str) -> Text {
-  "Message-ID: <{number}@x>\nFrom: {sender.name}@x\nDate: {number} Mar 2026 09:00 +0000\n{rest}"
 }
 
 pub fn quote(text: Str) -> Text { text.lines().map(line => "> {line}").join("\n") }

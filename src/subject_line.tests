@@ -2,28 +2,24 @@
 import ./mail { Mail }
 import ./samples { Member, SignOff, doubts, email, quote, story }
 
-fn titled(subject: Str, number: Int, sender: Member, replies_to: [Int], text: Str) -> Mail {
-  Mail { ..email(number, sender, replies_to, text), subject }
-}
-
 test "a reply to one paragraph doesn't answer the email, and a reply to all of them does" {
   typo = "Also there is a typo on page four."
   expect story([
-    titled("[OBJECTION] Timer", 1, :ann, [], "The timer is too short for us.\n\n{typo}"),
-    titled("Re: [OBJECTION] Timer", 2, :bob, [1], "> {typo}\n\nFixed."),
-    titled(
-      "[OBJECTION] Cipher",
+    email(1, :ann, [], "The timer is too short for us.\n\n{typo}", "[OBJECTION] Timer"),
+    email(2, :bob, [1], "> {typo}\n\nFixed.", "Re: [OBJECTION] Timer"),
+    email(
       3,
       :cy,
       [],
       "That cipher is broken.\n\nNobody should use it today.",
+      "[OBJECTION] Cipher",
     ),
-    titled(
-      "Re: [OBJECTION] Cipher",
+    email(
       4,
       :bob,
       [3],
       "> That cipher is broken.\n>\n> Nobody should use it today.\n\nWe'll drop it.",
+      "Re: [OBJECTION] Cipher",
     ),
   ])
     == [
@@ -53,10 +49,10 @@ fn Excerpt.of(self, number: Int) -> Text {
 fn course_of(excerpts: [Excerpt], sign_off: SignOff?, replies: [(Member, Text)]) -> List<Text> {
   text = List.filled_by(excerpts.size, at => Excerpt.whole.of(at)).join("\n\n")
   var mails: List<Mail> = [
-    titled("[OBJECTION] Timer", 1, :ann, [], "Hi all,\n\n{text}{sign_off?.text(:ann) else ""}"),
+    email(1, :ann, [], "Hi all,\n\n{text}{sign_off?.text(:ann) else ""}", "[OBJECTION] Timer"),
   ]
   for at, (sender, reply) in replies {
-    mails.push(titled("Re: [OBJECTION] Timer", at + 2, sender, [at + 1], reply))
+    mails.push(email(at + 2, sender, [at + 1], reply, "Re: [OBJECTION] Timer"))
   }
 
   story(mails)[1..]
@@ -108,16 +104,16 @@ test "a quotation of a whole list answers, however short or alike its items are"
   list =
     each("- timers,\n- names,\n- and ciphers.", "- Names are short.\n- Names are short in titles.")
   expect story([
-    titled("[OBJECTION] Limits", 1, :ann, [], list),
-    titled("Re: [OBJECTION] Limits", 2, :bob, [1], "{quote(list)}\n\nFixed."),
+    email(1, :ann, [], list, "[OBJECTION] Limits"),
+    email(2, :bob, [1], "{quote(list)}\n\nFixed.", "Re: [OBJECTION] Limits"),
   ]) == ["[OBJECTION] Limits {list.replace("\n", " ")}", "bob answered Fixed."]
 }
 
 test "an item is apart from the paragraph that ends the one before it" {
   text = "1. The timer is short.\n\nIt breaks slow links.\n2. There is a typo."
   expect story([
-    titled("[OBJECTION] Timer", 1, :ann, [], text),
-    titled("Re: [OBJECTION] Timer", 2, :bob, [1], "{quote(text.cut_text("\n2.").0)}\n\nFixed."),
+    email(1, :ann, [], text, "[OBJECTION] Timer"),
+    email(2, :bob, [1], "{quote(text.cut_text("\n2.").0)}\n\nFixed.", "Re: [OBJECTION] Timer"),
   ])[1..] == ["bob unclear Fixed."]
 }
 
@@ -128,8 +124,8 @@ test "words that are in two paragraphs don't quote both" {
 
 test "a reply that adds words to the subject doesn't raise its objection again" {
   mails = [
-    titled("[OBJECTION] Timer", 1, :ann, [], "The timer is too short for us."),
-    titled("[OBJECTION] Timer - a fix", 2, :bob, [1], "We'll make it 30 seconds."),
+    email(1, :ann, [], "The timer is too short for us.", "[OBJECTION] Timer"),
+    email(2, :bob, [1], "We'll make it 30 seconds.", "[OBJECTION] Timer - a fix"),
   ]
   expect story(mails)
     == ["[OBJECTION] Timer The timer is too short for us.", "bob unclear We'll make it 30 seconds."]
@@ -156,7 +152,7 @@ test "a subject's tag counts once, whatever replies put after it" (steps: List<R
   )
   var mails: List<Mail> = [
     email(1, :ann, [], "[OBJECTION] No."),
-    titled(first, 2, :bob, [1], "It's wrong."),
+    email(2, :bob, [1], "It's wrong.", first),
   ]
   var subject = copy first, noted = 0
   for at, step in steps {
@@ -169,7 +165,7 @@ test "a subject's tag counts once, whatever replies put after it" (steps: List<R
     }
 
     line = (if step.has_re { "Re: " } else { "" }) + subject
-    mails.push(titled(line, at + 3, :ann, [at + 2], "Reply {at}."))
+    mails.push(email(at + 3, :ann, [at + 2], "Reply {at}.", line))
   }
 
   tagged = story(mails).filter(line => line.contains("OBJECTION") or line.contains("WITHDRAW"))
@@ -184,22 +180,22 @@ test "a tag still counts with another label, or without all of the parent's subj
     "[OBJECTION] Slow start",
     "[OBJECTION] Slow timers",
   )
-  mails = [titled("[OBJECTION] Slow timer", 1, :ann, [], ""), titled(subject, 2, :bob, [1], "")]
+  mails = [email(1, :ann, [], "", "[OBJECTION] Slow timer"), email(2, :bob, [1], "", subject)]
   expect story(mails).has(subject) and doubts(mails).is_empty()
 }
 
 test "a tag with no brackets is inherited from behind a Re:" {
   expect story([
-    titled("OBJECTION: Timer", 1, :ann, [], ""),
-    titled("Re: OBJECTION: Timer", 2, :ann, [1], ""),
-    titled("OBJECTION: Timer{each("", " - a fix")}", 3, :bob, [2], "No."),
+    email(1, :ann, [], "", "OBJECTION: Timer"),
+    email(2, :ann, [1], "", "Re: OBJECTION: Timer"),
+    email(3, :bob, [2], "No.", "OBJECTION: Timer{each("", " - a fix")}"),
   ]) == ["OBJECTION: Timer"]
 }
 
 test "a guess from the subject doesn't make an objection's tag somebody else's" {
   mails = [
-    titled("[OBJECTION] Last call", 1, :ann, [], "The timer is too short."),
-    titled("[OBJECTION] Re: Last call", 2, :bob, [0], "Names must allow Unicode."),
+    email(1, :ann, [], "The timer is too short.", "[OBJECTION] Last call"),
+    email(2, :bob, [0], "Names must allow Unicode.", "[OBJECTION] Re: Last call"),
   ]
   expect story(mails) == [
     "[OBJECTION] Last call The timer is too short.",
@@ -229,7 +225,7 @@ test "a tag that opens the subject raises an objection, unless references show i
     var replies_to: List<Int> = if parent is some(above) { [above] } else { [] }
     if posting.follows_gap { replies_to.push(100 + at) }
     heading = posting.heading
-    mails.push(titled(heading.text, at, :ann, replies_to, "Clause {at} is wrong."))
+    mails.push(email(at, :ann, replies_to, "Clause {at} is wrong.", heading.text))
 
     // A tag with no brackets is part of the subject, which is then another one.
     is_inherited = parent is some(above)
