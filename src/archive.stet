@@ -14,7 +14,7 @@ fn stands_for(whole: Mail, part: Mail) -> Bool {
     }
 }
 
-// A list may strip what sets a flag from its own copy, so any copy's flag is the message's.
+// A list may strip what sets a flag from its own record, so any duplicate's flag is the message's.
 fn with_flags_of(mail: Mail, other: Mail) -> Mail {
   Mail {
     ..mail,
@@ -23,8 +23,8 @@ fn with_flags_of(mail: Mail, other: Mail) -> Mail {
   }
 }
 
-// Puts a message's copies side by side, with the one to keep last. Every field has to be in the
-// key, or the order of the files would choose between two copies.
+// Puts a message's duplicates side by side, with the one to keep last. Every field has to be in the
+// key, or the order of the files would choose between two of them.
 fn sort_key(
   mail: Mail,
 ) -> (Int, Bool, Str, Str, Str, (Str, Int, Str), Str, Bool, Int, [Text], Str, Bool, Bool) {
@@ -47,7 +47,7 @@ fn sort_key(
 }
 
 // What it takes for two records to be of one message.
-spec fn is_copy(one: Mail, another: Mail) -> Bool {
+spec fn is_duplicate(one: Mail, another: Mail) -> Bool {
   (one.id, one.sender.address, one.sent) == (another.id, another.sender.address, another.sent)
     and if one.id is none {
       (one.subject, one.text) == (another.subject, another.text)
@@ -58,7 +58,7 @@ spec fn is_copy(one: Mail, another: Mail) -> Bool {
 
 // What it takes for nothing of `given` to be lost.
 spec fn preserves(kept: Mail, given: Mail) -> Bool {
-  is_copy(kept, given)
+  is_duplicate(kept, given)
     and kept.text.starts_with(given.text)
     and (if given.has_unread_part { kept.has_unread_part })
     and if given.is_auto_reply { kept.is_auto_reply }
@@ -69,7 +69,7 @@ spec fn differs_only_in_flags(one: Mail, another: Mail) -> Bool {
     == another
 }
 
-// Whether `kept` is one of the `given` records, and each of its flags is from a copy of that.
+// Whether `kept` is one of the `given` records, and each of its flags is from a duplicate of that.
 spec fn comes_from(kept: Mail, given: [Mail]) -> Bool {
   given.any(mail => differs_only_in_flags(mail, kept))
     and (if kept.has_unread_part {
@@ -86,9 +86,9 @@ spec fn keeps_all(kept: [Mail], given: [Mail]) -> Bool {
   }
 }
 
-spec fn has_no_copies(mails: [Mail]) -> Bool {
+spec fn has_no_duplicates(mails: [Mail]) -> Bool {
   every later in 0..mails.size {
-    every earlier in 0..later { not is_copy(mails[earlier], mails[later]) }
+    every earlier in 0..later { not is_duplicate(mails[earlier], mails[later]) }
   }
 }
 
@@ -103,11 +103,11 @@ pub fn merge(take mails: List<Mail>) -> List<Mail> {
   // No message is lost, none is made up, and none is there twice.
   claim keeps_all(result, old mails)
   claim every kept in result { comes_from(kept, old mails) }
-  claim has_no_copies(result)
+  claim has_no_duplicates(result)
   claim mail.are_by_date(result)
-  claim result == without_copies(in_order(old mails))
+  claim result == without_duplicates(in_order(old mails))
 
-  without_copies(in_order(mails))
+  without_duplicates(in_order(mails))
 }
 
 // The order of the files, or of the messages in them, makes no difference.
@@ -125,10 +125,10 @@ fn in_order(take mails: List<Mail>) -> List<Mail> {
   mails
 }
 
-fn without_copies(mails: [Mail]) -> List<Mail> {
+fn without_duplicates(mails: [Mail]) -> List<Mail> {
   claim keeps_all(result, mails)
   claim every kept in result { comes_from(kept, mails) }
-  claim if is_in_order(mails) { has_no_copies(result) and is_in_order(result) }
+  claim if is_in_order(mails) { has_no_duplicates(result) and is_in_order(result) }
 
   var merged = List<Mail>()
   for at, mail in mails {
@@ -140,7 +140,7 @@ fn without_copies(mails: [Mail]) -> List<Mail> {
     }
 
     invariant if is_in_order(mails) { is_in_order(merged) }
-    invariant if is_in_order(mails) { has_no_copies(merged) }
+    invariant if is_in_order(mails) { has_no_duplicates(merged) }
 
     if edit merged.last() is some(last) and stands_for(mail, last) {
       last = with_flags_of(mail, last)

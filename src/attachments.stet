@@ -23,7 +23,7 @@ fn may_hold_text(content_type: Str) -> Bool {
   not content_type.starts_with("image/") and not signatures.has(content_type)
 }
 
-// HTML is only a copy of the text if the sender has some.
+// HTML is only a version of the text if the sender has some.
 fn shows_unread_part(text: Str) -> Bool {
   var lines = text.lines()
   found = notices.take_out(edit lines)

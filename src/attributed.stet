@@ -1,4 +1,4 @@
-// Finds the lines that are copied from the parent below "Ann wrote:", with no marks of their own.
+// Finds the lines that are pasted from the parent below "Ann wrote:", with no marks of their own.
 import unicode
 import ./body
 import ./courtesy
@@ -12,25 +12,25 @@ import ./words { Words }
 const min_words = 3
 
 // `lines` are those of `text`. Returns the indexes of the ones that lack a mark.
-pub fn copied_lines(text: Str, lines: [Line], parent: Mail, tags: Tags) -> List<Size> {
-  var found = List<Size>(), original: Original? = none, end = 0
+pub fn pasted_lines(text: Str, lines: [Line], parent: Mail, tags: Tags) -> List<Size> {
+  var found = List<Size>(), parent_text: ParentText? = none, end = 0
   written = text.lines()
   for at in 0..lines.size {
     if at < end { continue }
     attribution = attribution_at(lines, at, tags) else continue
     start = next_line(lines, at) else break
 
-    // A copy begins with marks only if the parent has them, and then the name has to show whose it
+    // A paste begins with marks only if the parent has them, and then the name has to show whose it
     // is.
     if lines[start].depth > 0 and not parent.text.contains(written[start]) { continue }
-    is_named = names(attribution, parent.sender)
+    is_named = may_name(attribution, parent.sender)
     if lines[start].depth > 0 and not is_named { continue }
 
-    if original is none { original = Original.of(parent.full_text()) }
-    unused = original else continue
-    copied = (copy unused).copied_from(start, lines, is_named, tags)
-    found.extend(copied)
-    end = (copied.last() else at) + 1
+    if parent_text is none { parent_text = ParentText.of(parent.full_text()) }
+    unused = parent_text else continue
+    pasted = (copy unused).pasted_from(start, lines, is_named, tags)
+    found.extend(pasted)
+    end = (pasted.last() else at) + 1
   }
 
   found
@@ -50,8 +50,10 @@ fn attribution_at(lines: [Line], at: Size, tags: Tags) -> Text? {
   if body.role_of(line, "", tags) is :attribution { line } else { none }
 }
 
-// A list may leave only the sender's address, so the start of that counts as a name.
-fn names(attribution: Str, person: Person) -> Bool {
+// Whether it has any word of the person's name, or says "you". That's enough, as the only question
+// is whether it means the parent. A list may leave only an address, so the start of that counts
+// too.
+fn may_name(attribution: Str, person: Person) -> Bool {
   words = Words.of(attribution)
   "you {person.name} {person.address.cut('@').0}".words()
     .any(name => words.contains(Words.of(name)))
@@ -72,12 +74,12 @@ fn key_of(line: Line) -> Text {
 // One of the parent's lines, by the offset of the space before its key.
 data Start { offset: Size, depth: Size, begins_point: Bool }
 
-// The parent's text. `keys` has its lines' keys in a row, and those that have been copied are
+// The parent's text. `keys` has its lines' keys in a row, and those that have been pasted are
 // erased, since the same words after that are the sender's own. `starts` ends with one past the
-// last line. `cursor` is where the copy has got to.
-type Original { keys: List<u8>, starts: List<Start>, cursor: Size = 0 }
+// last line. `cursor` is where the paste has got to.
+type ParentText { keys: List<u8>, starts: List<Start>, cursor: Size = 0 }
 
-fn Original.of(text: Str) -> Original {
+fn ParentText.of(text: Str) -> ParentText {
   var keys: List<u8> = [' '], starts = List<Start>()
   lines = quoting.lines(text)
   for at, line in lines {
@@ -92,16 +94,16 @@ fn Original.of(text: Str) -> Original {
   }
 
   starts.push(Start { offset: keys.size - 1, depth: 0, begins_point: true })
-  Original { keys, starts }
+  ParentText { keys, starts }
 }
 
 fn begins_paragraph(lines: [Line], at: Size) -> Bool {
   lines.get(at - 1) is not some(above) or is_blank(above) or above.depth != lines[at].depth
 }
 
-// Returns the lines that are copied, from `start` as far as the sender's next attribution.
+// Returns the lines that are pasted, from `start` as far as the sender's next attribution.
 // `is_named` says that the one above them names the parent's sender.
-fn Original.copied_from(
+fn ParentText.pasted_from(
   take self,
   start: Size,
   lines: [Line],
@@ -112,18 +114,18 @@ fn Original.copied_from(
   for at in start..lines.size {
     line = lines[at]
     if is_blank(line) { continue }
-    is_below_copy = found.last() == at - 1
-    if @erase(lines, at, opens: at == start or is_below_copy or begins_paragraph(lines, at))
+    is_below_paste = found.last() == at - 1
+    if @erase(lines, at, opens: at == start or is_below_paste or begins_paragraph(lines, at))
         is some(depth) {
-      // Words that the parent only quotes may be copied from where they were written.
+      // Words that the parent only quotes may be pasted from where they were written.
       if at == start and depth > 0 and not is_named { break }
       found.push(at)
     } else if attribution_at(lines, at, tags) is not none
         or not (has_unmarked or (at == start and is_named and line.depth == 0)) {
       break
     } else if @is_cut_from(line)
-        or (is_below_copy and @is_inside_point() and tags.leading(line.text) is none) {
-      // The copy may be altered, as links often are.
+        or (is_below_paste and @is_inside_point() and tags.leading(line.text) is none) {
+      // The paste may be altered, as links often are.
       found.push(at)
     }
 
@@ -133,9 +135,9 @@ fn Original.copied_from(
   if has_unmarked { found } else { [] }
 }
 
-// Erases the words that the line `at` copies, if it does, and returns how deeply they were quoted.
+// Erases the words that the line `at` pastes, if it does, and returns how deeply they were quoted.
 // `opens` says that the line doesn't go on from the sender's own words.
-fn Original.erase(edit self, lines: [Line], at: Size, opens: Bool) -> Size? {
+fn ParentText.erase(edit self, lines: [Line], at: Size, opens: Bool) -> Size? {
   line = lines[at]
   key = key_of(line)
   next = next_line(lines, at).map(below => key_of(lines[below]))
@@ -148,13 +150,13 @@ fn Original.erase(edit self, lines: [Line], at: Size, opens: Bool) -> Size? {
       source = @start_before(offset)
       is_whole = source.offset == offset and @start_before(end).offset == end
       goes_on = next is some(below) and @keys[end..].starts_with(below)
-      is_copy = (is_whole and (source.depth == line.depth or offset == @cursor))
+      is_paste = (is_whole and (source.depth == line.depth or offset == @cursor))
         or (opens and (count >= min_words or goes_on or (offset == @cursor and @is_inside_point())))
 
       // Many people write "Regards," or "--", so what comes next has to be the same too.
       may_be_own =
         (count == 0 or courtesy.is_closing(line.text)) and not goes_on and end < @keys.size - 1
-      if is_copy and not may_be_own and (line.depth == 0 or line.depth == source.depth) {
+      if is_paste and not may_be_own and (line.depth == 0 or line.depth == source.depth) {
         for index in offset + 1..end { @keys[index] = 0 }
         @cursor = end
         return source.depth
@@ -167,17 +169,17 @@ fn Original.erase(edit self, lines: [Line], at: Size, opens: Bool) -> Size? {
   none
 }
 
-fn Original.start_before(self, offset: Size) -> Start {
+fn ParentText.start_before(self, offset: Size) -> Start {
   @starts[@starts.partition_point(start => start.offset <= offset) - 1]
 }
 
-fn Original.is_inside_point(self) -> Bool {
+fn ParentText.is_inside_point(self) -> Bool {
   start = @start_before(@cursor)
   start.offset < @cursor or not start.begins_point
 }
 
 // Whether a line is the parent's words, with some cut out of the middle.
-fn Original.is_cut_from(self, line: Line) -> Bool {
+fn ParentText.is_cut_from(self, line: Line) -> Bool {
   pieces =
     body.between_elisions(line.text).map(piece => Words.of(piece)).filter(words => words.count > 0)
   pieces.size > 1

@@ -1,5 +1,5 @@
 // Follows each objection through the messages.
-part copies, ruled_answers, ruled_objections, subject_tags, withdrawals
+part pastes, ruled_answers, ruled_objections, subject_tags, withdrawals
 
 import unicode
 import ./attributed
@@ -12,7 +12,7 @@ import ./passages { Passage, Topic }
 import ./people { People }
 import ./phrase { Phrase }
 import ./quoting
-import ./repeats { Originals }
+import ./repeats { RepeatIndex }
 import ./replies
 import ./rulings { Pick, Ruling, Rulings }
 import ./sources { Source, Sources }
@@ -43,7 +43,7 @@ pub type Debate {
   raised_in: Map<Size, List<Size>> = Map(),  // each node's objections
   only_quoted: Map<Words, Note> = Map(),  // the note on each objection that's :only_quoted
   labels: Set<(Text, Words)> = Set(),  // each author's address, with each of their labels
-  originals: Originals = Originals(),  // the objections, to find their repeats by
+  repeat_index: RepeatIndex = RepeatIndex(),  // the objections, to find their repeats by
   refusals: Map<Size, Refusals> = Map(),  // by objection
   ambiguous: Set<Pick> = Set(),  // ruled objections whose words are in several paragraphs
   sources: Sources = Sources(),
@@ -131,7 +131,7 @@ fn Debate.read_message(edit self, place: Place, tags: Tags) {
   var paragraphs = body.paragraphs(lines, mail.sender.name, tags)
   @notes.append(apply_subject_tags(place, edit paragraphs, tags))
   mark_ruled(place, edit paragraphs)
-  @notes.append(@mark_copies(place, edit paragraphs, tags))
+  @notes.append(@mark_pastes(place, edit paragraphs, tags))
   if is_subject_overruled and paragraphs.any(paragraph => is_own_prose(paragraph)) {
     @notes.push(Note { mail: place.mail, doubt: :overruled_subject, text: "" })
   }
@@ -262,7 +262,10 @@ fn Debate.raise(edit self, place: Place, paragraph: Paragraph, tags: Tags) -> Si
   @objections.push(try objection.raise(place.mail, place.sender(), paragraph))
   @raised_in.get_or_insert(place.node, []).push(@objections.size - 1)
   if paragraph.label() is some(label) { @labels.add((place.sender().address, Words.of(label))) }
-  for form in repeats.tagged_forms(paragraph, tags) { @originals.add(@objections.size - 1, form) }
+  for form in repeats.tagged_forms(paragraph, tags) {
+    @repeat_index.add(@objections.size - 1, form)
+  }
+
   @objections.size - 1
 }
 

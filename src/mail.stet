@@ -59,7 +59,7 @@ pub fn parse(bytes: [u8]) -> Mail? {
   }
 }
 
-// Copies of a message are matched by their text, so it mustn't depend on a file's line endings.
+// Duplicates of a message are matched by their text, so it mustn't depend on a file's line endings.
 fn text_of(part: mime.Part) -> Text {
   var text = part.text_lossy()
   if text.has('\r') { text = text.replace("\r\n", "\n") }

@@ -15,7 +15,8 @@ pub type Status = unanswered | answered | withdrawn
 // `is_ruled` says that the chair has ruled on whether it's an answer.
 pub data Event { mail: Size, sender: Text, act: Act, text: Text, is_ruled: Bool = false }
 
-fn Event.is_ruled_with(self, mail: Size) -> Bool {
+// Whether it's a line of that message which a ruling would change, as any is but a withdrawal's.
+fn Event.is_reply_from(self, mail: Size) -> Bool {
   @mail == mail and @act is not :withdrawn | :refused
 }
 
@@ -153,12 +154,12 @@ pub fn Objection.rule(
   if is_answer and @is_by(sender) { return :author }
   if is_answer and @has_authors_name(sender) { return :namesake }
 
-  if not @course.any(event => event.is_ruled_with(mail)) {
+  if not @course.any(event => event.is_reply_from(mail)) {
     @course.insert(turn, Event { mail, sender: sender.address, act: :passed_over, text: "" })
   }
 
   @course = @course.map(event => {
-    if not event.is_ruled_with(mail) { return event }
+    if not event.is_reply_from(mail) { return event }
     Event {
       mail,
       sender: sender.address,

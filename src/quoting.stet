@@ -19,10 +19,10 @@ pub data Line {
   is_notice: Bool = false,
 }
 
-// The lines whose indexes are in `copied` are read as if they had one more mark.
-pub fn lines(body: Str, copied: [Size] = []) -> List<Line> {
+// The lines whose indexes are in `pasted` are read as if they had one more mark.
+pub fn lines(body: Str, pasted: [Size] = []) -> List<Line> {
   var marked = body.lines().map(line => strip_marks(line))
-  for at in copied { marked[at].0 += 1 }
+  for at in pasted { marked[at].0 += 1 }
   var texts = List<Str>()
   for run in marked.chunks_by(((marks, _)) => marks) {
     start = texts.size
@@ -31,18 +31,21 @@ pub fn lines(body: Str, copied: [Size] = []) -> List<Line> {
   }
 
   var result = List<Line>(), header_end = 0
-  var copies = List<Size>()  // how many marks each copied message that we're in has
+  var headers = List<Size>()  // how many marks each copied header that we're below has
   for at, text in texts {
     (marks, written) = marked[at]
-    while not text.is_blank() and copies.last() is some(last) and last > marks { _ = copies.pop() }
+    while not text.is_blank() and headers.last() is some(last) and last > marks {
+      _ = headers.pop()
+    }
+
     header_size = if at < header_end { none } else { copied_header.size(texts[at..]) }
     if header_size is some(size) {
-      copies.push(marks)
+      headers.push(marks)
       header_end = at + size
     }
 
     result.push(Line {
-      depth: copies.size + marks,
+      depth: headers.size + marks,
       text,
       begins_header: header_size is not none,
       is_notice: text.size < written.size,

@@ -12,7 +12,7 @@ pub fn is_repeat(paragraph: Paragraph, original: Paragraph) -> Bool {
   not is_against_another(paragraph, original) and readings(paragraph).any(words => {
     has_sign_off =
       original.uncut is some(uncut) and uncut.starts_with(words) and words.contains(earlier)
-    is_copy(words, earlier) or has_sign_off
+    says_the_same(words, earlier) or has_sign_off
   })
 }
 
@@ -36,7 +36,7 @@ pub fn tagged_forms(objection: Paragraph, tags: Tags) -> List<Paragraph> {
   forms
 }
 
-fn is_copy(one: Words, another: Words) -> Bool {
+fn says_the_same(one: Words, another: Words) -> Bool {
   one == another
     or (min(one.count, another.count) >= min_shared_words
       and (one.starts_with(another) or another.starts_with(one)))
@@ -71,11 +71,11 @@ fn quotes_more(one: [Text], another: [Text]) -> Bool {
 data Key { opening: Words, passage: Words? }
 
 // Finds the few paragraphs that a later one may repeat, each by the id that it was added with.
-pub type Originals { ids: Map<Key, List<Size>> }
+pub type RepeatIndex { ids: Map<Key, List<Size>> }
 
-pub fn Originals.new() -> Originals { Originals { ids: Map() } }
+pub fn RepeatIndex.new() -> RepeatIndex { RepeatIndex { ids: Map() } }
 
-pub fn Originals.add(edit self, id: Size, original: Paragraph) {
+pub fn RepeatIndex.add(edit self, id: Size, original: Paragraph) {
   // A repeat may have any amount of its sign-off.
   words = original.words()
   signed = original.uncut else words
@@ -89,7 +89,7 @@ pub fn Originals.add(edit self, id: Size, original: Paragraph) {
   }
 }
 
-pub fn Originals.like(self, paragraph: Paragraph) -> List<Size> {
+pub fn RepeatIndex.like(self, paragraph: Paragraph) -> List<Size> {
   passages: List<Words?> = if paragraph.beside.is_empty() {
     [none]
   } else {

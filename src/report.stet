@@ -164,7 +164,7 @@ fn citation_text(citation: Citation) -> Text {
   }
 }
 
-// `names` has the name of each of the debate's objections.
+// `names` has the name of each of the period's objections, which are all that a ruling can pick.
 fn ruling_lines(
   ruling: Ruling,
   threads: Threads,

@@ -23,7 +23,7 @@ fn Debate.imply_tags(edit self, place: Place, edit lines: [quoting.Line], tags: 
     if untagged.has(paragraph.words()) { paragraph.is_ruled = true }
   }
 
-  _ = @mark_copies(place, edit paragraphs, tags)
+  _ = @mark_pastes(place, edit paragraphs, tags)
   indexes = body.line_indexes(paragraphs, lines)
   for phrase in phrases {
     // A signature that happens to have the words mustn't spoil a ruling, or take it over.

@@ -174,7 +174,7 @@ fn Sources.find(
   is_sure = elsewhere.size == 1
     and (quoted.has_tag(:objection)
       or source.words == words
-      or names(quoter.attributions, threads.mail_at(source.node).sender))
+      or names_in_full(quoter.attributions, threads.mail_at(source.node).sender))
   found = @passages_of(elsewhere, quoted.depth)
   if is_sure { found } else { unsure(found) }
 }
@@ -228,7 +228,8 @@ pub fn Sources.matches_anywhere(self, words: Words) -> List<Size> {
   (rarest else return []).filter(id => @all[id].words.contains(words))
 }
 
-fn names(attributions: Words, person: Person) -> Bool {
+// In another thread the words could be anybody's, so it takes the whole name or address.
+fn names_in_full(attributions: Words, person: Person) -> Bool {
   attributions.contains(Words.of(person.name)) or attributions.contains(Words.of(person.address))
 }
 

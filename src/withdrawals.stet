@@ -45,15 +45,15 @@ fn Debate.record_withdrawal(
 
 // One objection's refused withdrawals, with their senders' addresses. Those that are only a tag are
 // left out, since the author's own would look the same.
-type Refusals { all: List<(Text, Paragraph)> = [], originals: Originals = Originals() }
+type Refusals { all: List<(Text, Paragraph)> = [], repeat_index: RepeatIndex = RepeatIndex() }
 
 fn Refusals.add(edit self, sender: Person, withdrawal: Paragraph) {
-  @originals.add(@all.size, withdrawal)
+  @repeat_index.add(@all.size, withdrawal)
   @all.push((sender.address, withdrawal))
 }
 
 fn Refusals.is_repeated_by(self, sender: Person, withdrawal: Paragraph) -> Bool {
-  @originals.like(withdrawal).any(id => {
+  @repeat_index.like(withdrawal).any(id => {
     (address, refused) = @all[id]
     address != sender.address and repeats.is_repeat(withdrawal, refused)
   })

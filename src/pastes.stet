@@ -1,18 +1,19 @@
-// Finds quotations that have lost their marks, so that they aren't taken for the sender's words.
+// Finds pastes, which are quotations with no marks, so that they aren't taken for the sender's
+// words.
 part of debate
 
-// Two people may well choose the same few words. Without a tag, it takes more to call them a copy.
+// Two people may well choose the same few words. Without a tag, it takes more to call them a paste.
 const min_same_words = 6
 
 // This many words at the end of a quoted line show whether the next line goes on from them.
 const words_before_spill = 4
 
-// Returns a message's lines, with what it copies below an attribution as a quotation.
+// Returns a message's lines, with what it pastes below an attribution as a quotation.
 fn marked_lines(place: Place, text: Str, tags: Tags) -> List<quoting.Line> {
   lines = quoting.lines(text)
   parent = place.threads.present_parent(place.node) else return lines
-  copied = attributed.copied_lines(text, lines, place.threads.mail_at(parent), tags)
-  if copied.is_empty() { lines } else { quoting.lines(text, copied) }
+  pasted = attributed.pasted_lines(text, lines, place.threads.mail_at(parent), tags)
+  if pasted.is_empty() { lines } else { quoting.lines(text, pasted) }
 }
 
 // Wrapping a quoted line again can leave its end on a line of its own, with no marks.
@@ -45,7 +46,7 @@ fn Debate.goes_on_from(self, place: Place, quoted: quoting.Line, line: Str) -> B
 }
 
 // Returns a note on each repeat.
-fn Debate.mark_copies(self, place: Place, edit paragraphs: [Paragraph], tags: Tags) -> List<Note> {
+fn Debate.mark_pastes(self, place: Place, edit paragraphs: [Paragraph], tags: Tags) -> List<Note> {
   var notes = List<Note>()
   parent = place.threads.present_parent(place.node)
   for at in 0..paragraphs.size {
@@ -62,7 +63,7 @@ fn Debate.mark_copies(self, place: Place, edit paragraphs: [Paragraph], tags: Ta
     }
   }
 
-  // The items after a copied objection are other points, and not replies to it.
+  // The items after a pasted objection are other points, and not replies to it.
   var objection_depth = 0
   for edit paragraph in paragraphs {
     if paragraph.has_tag(:objection) { objection_depth = paragraph.depth }
@@ -76,7 +77,7 @@ fn Debate.mark_copies(self, place: Place, edit paragraphs: [Paragraph], tags: Ta
 
 fn Debate.objections_repeated(self, paragraph: Paragraph, tags: Tags) -> List<Size> {
   if not paragraph.has_tag(:objection) { return [] }
-  @originals.like(paragraph).filter(index => {
+  @repeat_index.like(paragraph).filter(index => {
     repeats.tagged_forms(@objections[index].paragraph, tags)
       .any(form => repeats.is_repeat(paragraph, form))
   })
