@@ -17,7 +17,7 @@ import ./replies
 import ./rulings { Pick, Ruling, Rulings }
 import ./sources { Source, Sources }
 import ./subject { adds_to }
-import ./tags { Tags }
+import ./tags { Tag, Tags }
 import ./targets { Parent, Target }
 import ./threads { Threads }
 import ./turns { Turn }
@@ -126,10 +126,21 @@ fn Debate.read_message(edit self, place: Place, tags: Tags) {
   text = mail.full_text()
   var lines = marked_lines(place, text, tags)
   @mark_spills(place, edit lines, tags)
-  set_items_apart(place, edit lines, tags)
-  is_subject_overruled = @imply_tags(place, edit lines, tags)
+  subject = SubjectTags.of(place, tags)
   var paragraphs = body.paragraphs(lines, mail.sender.name, tags)
-  @notes.append(apply_subject_tags(place, edit paragraphs, tags))
+  items = subject.items_to_set_apart(lines, paragraphs, tags)
+  if not items.is_empty() {
+    for at in items { lines[at].is_set_apart = true }
+    paragraphs = body.paragraphs(lines, mail.sender.name, tags)
+  }
+
+  is_subject_overruled = @imply_tags(place, edit lines, subject, tags)
+  if lines.any(line => line.has_implied_tag) {
+    paragraphs = body.paragraphs(lines, mail.sender.name, tags)
+  }
+
+  @notes.append(subject.notes(place.mail, paragraphs))
+  paragraphs = subject.applied_to(paragraphs)
   mark_ruled(place, edit paragraphs)
   @notes.append(@mark_pastes(place, edit paragraphs, tags))
   if is_subject_overruled and paragraphs.any(paragraph => is_own_prose(paragraph)) {

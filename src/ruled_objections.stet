@@ -4,14 +4,19 @@ part of debate
 // Marks the lines at which a ruled objection needs a tag. The message is then split as if they had
 // one, since a tag changes where paragraphs end. Returns whether that stops the subject's tag from
 // counting.
-fn Debate.imply_tags(edit self, place: Place, edit lines: [quoting.Line], tags: Tags) -> Bool {
+fn Debate.imply_tags(
+  edit self,
+  place: Place,
+  edit lines: [quoting.Line],
+  subject: SubjectTags,
+  tags: Tags,
+) -> Bool {
   phrases = place.given.objections_in(place.mail)
   if phrases.is_empty() { return false }
 
   var paragraphs = body.paragraphs(lines, place.sender().name, tags)
-  var with_subject = copy paragraphs
-  _ = apply_subject_tags(place, edit with_subject, tags)
-  is_raised_by_subject = has_subject_objection(place, paragraphs, tags)
+  with_subject = subject.applied_to(paragraphs)
+  is_raised_by_subject = subject.raises_objection(paragraphs)
   mark_ruled(place, edit paragraphs)
 
   // A paste of an untagged objection is a repeat too, so it may be ruled one.
@@ -64,10 +69,6 @@ fn starts_of(phrase: Phrase, paragraph: Paragraph, items: [Size]) -> List<Size> 
 
 fn has_own(paragraph: Paragraph, phrase: Phrase) -> Bool {
   paragraph.depth == 0 and phrase.is_in(paragraph.lines)
-}
-
-fn has_own_objection(paragraphs: [Paragraph]) -> Bool {
-  paragraphs.any(paragraph => paragraph.depth == 0 and paragraph.has_tag(:objection))
 }
 
 // Marks the tagged paragraphs that rulings name, which are then never taken for repeats.
