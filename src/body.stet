@@ -18,7 +18,6 @@ pub type Role = prose | tagged(Tag) | aside | attribution | header
 // `repeats` has the objections that it quotes only by saying the same, with no marks.
 // `renews` has its author's objections from before the period, which it makes again.
 // `gathered` has the paragraphs of an email that's all one objection.
-// `is_ruled` says that the chair has ruled it an objection.
 pub data Paragraph {
   depth: Size,
   role: Role,
@@ -29,7 +28,6 @@ pub data Paragraph {
   repeats: List<Size> = [],
   renews: List<Size> = [],
   gathered: List<Words> = [],
-  is_ruled: Bool = false,
 }
 
 pub fn Paragraph.text(self) -> Text { @lines.join(" ").words().list().join(" ") }

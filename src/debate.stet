@@ -141,8 +141,12 @@ fn Debate.read_message(edit self, place: Place, tags: Tags) {
 
   @notes.append(subject.notes(place.mail, paragraphs))
   paragraphs = subject.applied_to(paragraphs)
-  mark_ruled(place, edit paragraphs)
-  @notes.append(@mark_pastes(place, edit paragraphs, tags))
+  @mark_pastes(place, edit paragraphs, tags, stays_own: paragraph => place.is_ruled(paragraph))
+  for paragraph in paragraphs {
+    if paragraph.repeats.is_empty() { continue }
+    @notes.push(Note { mail: place.mail, doubt: :repeated, text: paragraph.text() })
+  }
+
   if is_subject_overruled and paragraphs.any(paragraph => is_own_prose(paragraph)) {
     @notes.push(Note { mail: place.mail, doubt: :overruled_subject, text: "" })
   }
@@ -237,9 +241,9 @@ fn Debate.note_uncounted_tags(edit self, place: Place, all: [Turn], tags: Tags) 
     }
 
     for paragraph in turn.own {
-      if paragraph.is_ruled { continue }
       has_counted = paragraph.role is :tagged(_) and tags.count_in(paragraph.lines[0]) > 0
-      if tags.count_in(paragraph.text()) > (if has_counted { 1 } else { 0 }) {
+      has_stray = tags.count_in(paragraph.text()) > (if has_counted { 1 } else { 0 })
+      if has_stray and not place.is_ruled(paragraph) {
         @notes.push(Note { mail: place.mail, doubt: :stray_tag, text: paragraph.text() })
       }
     }
@@ -270,7 +274,9 @@ fn Debate.raise(edit self, place: Place, paragraph: Paragraph, tags: Tags) -> Si
   claim @stays_credited(old self, place)
   claim @gained_none(old self, :answered) and @gained_none(old self, :withdrawn)
 
-  @objections.push(try objection.raise(place.mail, place.sender(), paragraph))
+  @objections.push(
+    try objection.raise(place.mail, place.sender(), paragraph, place.is_ruled(paragraph))
+  )
   @raised_in.get_or_insert(place.node, []).push(@objections.size - 1)
   if paragraph.label() is some(label) { @labels.add((place.sender().address, Words.of(label))) }
   for form in repeats.tagged_forms(paragraph, tags) {

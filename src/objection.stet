@@ -30,10 +30,12 @@ pub table Obstacle | message: Str {
   unknown_sender   | "an unknown sender can't answer an objection"
 }
 
+// `is_ruled` says that a ruling calls it an objection, whether or not it has a tag.
 pub type Objection {
   pub readonly mail: Size,
   pub readonly author: Person,
   pub readonly paragraph: Paragraph,
+  pub readonly is_ruled: Bool,
   pub readonly course: List<Event>,
 }
   // A quotation is never an objection.
@@ -48,7 +50,12 @@ pub type Objection {
   }
 
 // Returns the objection that a paragraph raises, if it does.
-pub fn raise(mail: Size, author: Person, paragraph: Paragraph) -> Objection? {
+pub fn raise(
+  mail: Size,
+  author: Person,
+  paragraph: Paragraph,
+  is_ruled: Bool = false,
+) -> Objection? {
   claim (result is not none)
     == (paragraph.depth == 0 and paragraph.role is :tagged(tag) and tag.kind is :objection)
   claim if result is some(raised) {
@@ -57,7 +64,7 @@ pub fn raise(mail: Size, author: Person, paragraph: Paragraph) -> Objection? {
   }
 
   if paragraph.depth > 0 or not paragraph.has_tag(:objection) { return none }
-  Objection { mail, author, paragraph, course: [] }
+  Objection { mail, author, paragraph, is_ruled, course: [] }
 }
 
 // `maybe_author` can neither withdraw nor answer. It's an unknown sender, or the author's name at

@@ -45,20 +45,28 @@ fn Debate.goes_on_from(self, place: Place, quoted: quoting.Line, line: Str) -> B
     or not @sources.matches_anywhere(joined).is_empty()
 }
 
-// Returns a note on each repeat.
-fn Debate.mark_pastes(self, place: Place, edit paragraphs: [Paragraph], tags: Tags) -> List<Note> {
-  var notes = List<Note>()
+// Makes a quotation of each paragraph that's a repeat, or is pasted from the parent, unless it
+// `stays_own`.
+fn Debate.mark_pastes(
+  self,
+  place: Place,
+  edit paragraphs: [Paragraph],
+  tags: Tags,
+  stays_own: fn(Paragraph) -> Bool,
+) {
   parent = place.threads.present_parent(place.node)
   for at in 0..paragraphs.size {
     if paragraphs[at].depth > 0 { continue }
     repeated = @objections_repeated(paragraphs[at], tags)
     paragraphs[at].renews = @objections_renewed(place, repeated)
-    if paragraphs[at].is_ruled or not paragraphs[at].renews.is_empty() { continue }
-    if not repeated.is_empty() {
+    is_paste = if repeated.is_empty() {
+      parent is some(node) and @is_from(node, paragraphs[..at].last(), paragraphs[at])
+    } else {
+      paragraphs[at].renews.is_empty()
+    }
+
+    if is_paste and not stays_own(paragraphs[at]) {
       paragraphs[at].repeats = repeated
-      notes.push(Note { mail: place.mail, doubt: :repeated, text: paragraphs[at].text() })
-      paragraphs[at].depth = 1
-    } else if parent is some(node) and @is_from(node, paragraphs[..at].last(), paragraphs[at]) {
       paragraphs[at].depth = 1
     }
   }
@@ -71,8 +79,6 @@ fn Debate.mark_pastes(self, place: Place, edit paragraphs: [Paragraph], tags: Ta
       paragraph.depth = objection_depth
     }
   }
-
-  notes
 }
 
 fn Debate.objections_repeated(self, paragraph: Paragraph, tags: Tags) -> List<Size> {

@@ -234,7 +234,7 @@ table doubt_text(doubt: Doubt) -> Str {
 fn course_lines(threads: Threads, entry: Entry, published: [Draft]) -> List<Text> {
   raised = entry.raised
   var lines: List<Text> = ["", "{entry.name}  {status_text(raised)}"]
-  how = if raised.paragraph.is_ruled { ", by ruling" } else { "" }
+  how = if raised.is_ruled { ", by ruling" } else { "" }
   lines.push("  {heading(threads, raised.mail)}  raised it{how}")
   lines.append(excerpt(raised.paragraph.text()))
   for event in raised.course {

@@ -17,18 +17,16 @@ fn Debate.imply_tags(
   var paragraphs = body.paragraphs(lines, place.sender().name, tags)
   with_subject = subject.applied_to(paragraphs)
   is_raised_by_subject = subject.raises_objection(paragraphs)
-  mark_ruled(place, edit paragraphs)
 
   // A paste of an untagged objection is a repeat too, so it may be ruled one.
   parent = place.threads.present_parent(place.node)
   untagged = (parent.map(node => @objections_of(node)) else [])
     .filter(index => @objections[index].paragraph.has_implied_tag())
     .map(index => @objections[index].paragraph.words())
-  for edit paragraph in paragraphs {
-    if untagged.has(paragraph.words()) { paragraph.is_ruled = true }
-  }
+  @mark_pastes(place, edit paragraphs, tags, stays_own: paragraph => {
+    place.is_ruled(paragraph) or untagged.has(paragraph.words())
+  })
 
-  _ = @mark_pastes(place, edit paragraphs, tags)
   indexes = body.line_indexes(paragraphs, lines)
   for phrase in phrases {
     // A signature that happens to have the words mustn't spoil a ruling, or take it over.
@@ -71,13 +69,9 @@ fn has_own(paragraph: Paragraph, phrase: Phrase) -> Bool {
   paragraph.depth == 0 and phrase.is_in(paragraph.lines)
 }
 
-// Marks the tagged paragraphs that rulings name, which are then never taken for repeats.
-fn mark_ruled(place: Place, edit paragraphs: [Paragraph]) {
-  for phrase in place.given.objections_in(place.mail) {
-    for edit paragraph in paragraphs {
-      if paragraph.has_tag(:objection) and has_own(paragraph, phrase) { paragraph.is_ruled = true }
-    }
-  }
+// Whether a ruling names this objection of the sender's, which is then never taken for a repeat.
+fn Place.is_ruled(self, paragraph: Paragraph) -> Bool {
+  paragraph.has_tag(:objection) and @given.has_objection_in(@mail, paragraph.lines)
 }
 
 // Fails unless a ruling that some words are an objection has made them just one.

@@ -47,6 +47,11 @@ fn Rulings.add(edit self, take ruling: Ruling) {
 // Returns the words of a message that are ruled to be objections.
 pub fn Rulings.objections_in(self, mail: Size) -> List<Phrase> { @objections.get(mail) else [] }
 
+// Whether some lines of a message have words that are ruled to be an objection.
+pub fn Rulings.has_objection_in(self, mail: Size, lines: [Text]) -> Bool {
+  @objections.get(mail) is some(phrases) and phrases.any(phrase => phrase.is_in(lines))
+}
+
 pub data BadRuling { line: Size, message: Text }
 
 pub fn Ruling.problem(self, message: Str) -> BadRuling { BadRuling { line: @line, message } }
