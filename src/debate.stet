@@ -1,5 +1,5 @@
 // Follows each objection through the messages.
-part pastes, ruled_answers, ruled_objections, subject_tags, withdrawals
+part pastes, reading, ruled_answers, ruled_objections, subject_tags, withdrawals
 
 import unicode
 import ./attributed
@@ -122,36 +122,11 @@ pub fn follow(threads: Threads, tags: Tags, given: Rulings = Rulings()) -> Debat
 fn Debate.read_message(edit self, place: Place, tags: Tags) {
   claim @stays_credited(old self, place)
 
-  mail = place.threads.mails[place.mail]
-  text = mail.full_text()
-  var lines = marked_lines(place, text, tags)
-  @mark_spills(place, edit lines, tags)
-  subject = SubjectTags.of(place, tags)
-  var paragraphs = body.paragraphs(lines, mail.sender.name, tags)
-  items = subject.items_to_set_apart(lines, paragraphs, tags)
-  if not items.is_empty() {
-    for at in items { lines[at].is_set_apart = true }
-    paragraphs = body.paragraphs(lines, mail.sender.name, tags)
-  }
+  reading = @read_text(place, tags)
+  @notes.extend(reading.notes)
+  @ambiguous.extend(reading.ambiguous)
 
-  is_subject_overruled = @imply_tags(place, edit lines, subject, tags)
-  if lines.any(line => line.has_implied_tag) {
-    paragraphs = body.paragraphs(lines, mail.sender.name, tags)
-  }
-
-  @notes.append(subject.notes(place.mail, paragraphs))
-  paragraphs = subject.applied_to(paragraphs)
-  @mark_pastes(place, edit paragraphs, tags, stays_own: paragraph => place.is_ruled(paragraph))
-  for paragraph in paragraphs {
-    if paragraph.repeats.is_empty() { continue }
-    @notes.push(Note { mail: place.mail, doubt: :repeated, text: paragraph.text() })
-  }
-
-  if is_subject_overruled and paragraphs.any(paragraph => is_own_prose(paragraph)) {
-    @notes.push(Note { mail: place.mail, doubt: :overruled_subject, text: "" })
-  }
-
-  all = turns.of_message(paragraphs, place.node, place.threads, @sources)
+  all = turns.of_message(reading.paragraphs, place.node, place.threads, @sources)
   @read_turns(place, all, @parent_of(place, all), tags)
   if not place.is_earlier() { @note_uncounted_tags(place, all, tags) }
 }

@@ -1,33 +1,26 @@
 // Finds the paragraphs that the chair has ruled to be objections.
 part of debate
 
-// Marks the lines at which a ruled objection needs a tag. The message is then split as if they had
-// one, since a tag changes where paragraphs end. Returns whether that stops the subject's tag from
-// counting.
-fn Debate.imply_tags(
-  edit self,
+// What a message's rulings pick out. `starts` has the first line of each objection that has no tag,
+// and `ambiguous` has the rulings whose words are in several places.
+data Ruled { starts: List<Size> = [], ambiguous: List<Pick> = [] }
+
+// `written` are the paragraphs of `lines`.
+fn Debate.find_ruled(
+  self,
   place: Place,
-  edit lines: [quoting.Line],
+  lines: [quoting.Line],
+  written: [Paragraph],
   subject: SubjectTags,
   tags: Tags,
-) -> Bool {
+) -> Ruled {
+  var ruled = Ruled {}
   phrases = place.given.objections_in(place.mail)
-  if phrases.is_empty() { return false }
+  if phrases.is_empty() { return ruled }
 
-  var paragraphs = body.paragraphs(lines, place.sender().name, tags)
-  with_subject = subject.applied_to(paragraphs)
-  is_raised_by_subject = subject.raises_objection(paragraphs)
-
-  // A paste of an untagged objection is a repeat too, so it may be ruled one.
-  parent = place.threads.present_parent(place.node)
-  untagged = (parent.map(node => @objections_of(node)) else [])
-    .filter(index => @objections[index].paragraph.has_implied_tag())
-    .map(index => @objections[index].paragraph.words())
-  @mark_pastes(place, edit paragraphs, tags, stays_own: paragraph => {
-    place.is_ruled(paragraph) or untagged.has(paragraph.words())
-  })
-
-  indexes = body.line_indexes(paragraphs, lines)
+  paragraphs = @open_to_rulings(place, written, tags)
+  indexes = body.line_indexes(written, lines)
+  with_subject = subject.applied_to(written)
   for phrase in phrases {
     // A signature that happens to have the words mustn't spoil a ruling, or take it over.
     is_in_point = with_subject.any(point => point.is_point() and has_own(point, phrase))
@@ -39,16 +32,38 @@ fn Debate.imply_tags(
       found += starts_of(phrase, paragraph, items).map(start => (at, indexes[at][start]))
     }
 
-    if found.size > 1 { @ambiguous.add(Pick { mail: place.mail, words: phrase }) }
+    if found.size > 1 {
+      ruled.ambiguous.push(Pick { mail: place.mail, words: phrase })
+    }
+
     [(at, line)] = found else continue
 
     // The subject's tag stands for a tag on the only paragraph.
     is_tagged = paragraphs[at].has_tag(:objection)
       or with_subject.any(whole => whole.gathered == [paragraphs[at].words()])
-    if not is_tagged { lines[line].has_implied_tag = true }
+    if not is_tagged { ruled.starts.push(line) }
   }
 
-  is_raised_by_subject and lines.any(line => line.has_implied_tag)
+  ruled
+}
+
+// Returns the paragraphs with their pastes as quotations, since a ruling can't raise those. It can
+// raise a repeat, and a paste of the parent's untagged objection counts as one.
+fn Debate.open_to_rulings(
+  self,
+  place: Place,
+  take paragraphs: List<Paragraph>,
+  tags: Tags,
+) -> List<Paragraph> {
+  parent = place.threads.present_parent(place.node)
+  untagged = (parent.map(node => @objections_of(node)) else [])
+    .filter(index => @objections[index].paragraph.has_implied_tag())
+    .map(index => @objections[index].paragraph.words())
+  @mark_pastes(place, edit paragraphs, tags, stays_own: paragraph => {
+    place.is_ruled(paragraph) or untagged.has(paragraph.words())
+  })
+
+  paragraphs
 }
 
 // Returns the lines of a paragraph at which an objection with `phrase` may begin. A list's `items`
