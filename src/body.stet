@@ -9,7 +9,8 @@ import ./words { Words }
 
 // An aside, such as a greeting or a sign-off, makes no point. Nor does an attribution, such as
 // "Ann wrote:", or the header of a copied message, which say whose words come next.
-pub type Role = prose | tagged(Tag) | aside | attribution | header
+// An untagged objection is one only by a ruling, and is read as if it had a tag.
+pub type Role = prose | tagged(Tag) | untagged_objection | aside | attribution | header
 
 // `depth` is 0 for the sender's own words, and more for a quotation.
 // `beside` has the paragraphs of the quotation that an objection is written against.
@@ -32,19 +33,25 @@ pub data Paragraph {
 
 pub fn Paragraph.text(self) -> Text { @lines.join(" ").words().list().join(" ") }
 pub fn Paragraph.words(self) -> Words { Words.of(@wording()) }
-pub fn Paragraph.is_point(self) -> Bool { @role is :prose | :tagged(_) }
+pub fn Paragraph.is_point(self) -> Bool { @role is :prose or @kind() is not none }
 
 // Returns the lines that quotations are matched by. Whoever quotes a tag may number it differently.
 pub fn Paragraph.wording(self) -> Text {
   all = @lines.join("\n")
-  if @role is :tagged(tag) and not tag.is_implied { lists.without_marker(all) } else { all }
+  if @role is :tagged(_) { lists.without_marker(all) } else { all }
 }
 
-pub fn Paragraph.has_tag(self, kind: tags.Kind) -> Bool {
-  @role is :tagged(tag) and tag.kind == kind
+// Returns whether it's an objection or a withdrawal, or none if it's neither.
+pub fn Paragraph.kind(self) -> tags.Kind? {
+  match @role {
+    :tagged(tag) => tag.kind
+    :untagged_objection => :objection
+    :prose | :aside | :attribution | :header => none
+  }
 }
 
-pub fn Paragraph.has_implied_tag(self) -> Bool { @role is :tagged(tag) and tag.is_implied }
+pub fn Paragraph.is_objection(self) -> Bool { @kind() == :objection }
+pub fn Paragraph.is_withdrawal(self) -> Bool { @kind() == :withdrawal }
 
 pub fn Paragraph.label(self) -> Str? {
   if @role is :tagged(tag) { tag.label } else { none }
@@ -70,9 +77,8 @@ fn Paragraph.heads_quotation(self) -> Bool {
 
 // Whether this is an objection whose substance is still to come, as in "[OBJECTION] It says:".
 pub fn Paragraph.introduces(self) -> Bool {
-  @role is :tagged(tag)
-    and tag.kind is :objection
-    and ((tag.is_bare and @lines.size == 1) or @lines.last() is some(last) and last.ends_with(":"))
+  is_only_tag = @role is :tagged(tag) and tag.is_bare and @lines.size == 1
+  @is_objection() and (is_only_tag or @lines.last() is some(last) and last.ends_with(":"))
 }
 
 pub fn paragraphs(lines: [quoting.Line], sender_name: Str, tags: Tags) -> List<Paragraph> {
@@ -83,7 +89,7 @@ pub fn paragraphs(lines: [quoting.Line], sender_name: Str, tags: Tags) -> List<P
   }
 
   for at in 0..found.size {
-    if found[at].has_tag(:objection) { found[at].beside = quotation_beside(found, at) }
+    if found[at].is_objection() { found[at].beside = quotation_beside(found, at) }
   }
 
   found
@@ -141,8 +147,8 @@ fn split(lines: [quoting.Line], tags: Tags) -> List<Paragraph> {
     if line.is_set_apart { is_after_blank = true }
     depth = if is_pasted and not is_after_blank { max(line.depth, 1) } else { line.depth }
     next = lines.get(at + 1)?.text else ""
-    role: Role = if line.has_implied_tag {
-      :tagged(Tag { kind: :objection, is_implied: true })
+    role: Role = if line.begins_untagged_objection {
+      :untagged_objection
     } else if line.begins_header {
       :header
     } else {
@@ -155,7 +161,7 @@ fn split(lines: [quoting.Line], tags: Tags) -> List<Paragraph> {
     if edit found.last() is some(last)
         and last.depth == depth
         and not is_later_item
-        and not line.has_implied_tag
+        and role is not :untagged_objection
         and (line.is_spilled or continues(last, role, line.text, is_after_blank)) {
       last.lines.push(text)
     } else {
@@ -187,9 +193,10 @@ fn split(lines: [quoting.Line], tags: Tags) -> List<Paragraph> {
 // Returns the item that the text is in once `paragraph` has begun, with `line`. With no tag after
 // it, a bare marker is likelier to begin a sentence, as in "30 seconds is too long".
 fn latest_item(item: lists.Marker?, paragraph: Paragraph, line: Str) -> lists.Marker? {
-  if (paragraph.is_later_item or paragraph.has_tag(:objection))
+  if (paragraph.is_later_item or paragraph.is_objection())
       and lists.marker(line) is some(marker)
-      and (paragraph.is_later_item or not (marker.is_bare and paragraph.has_implied_tag())) {
+      and (paragraph.is_later_item
+        or not (marker.is_bare and paragraph.role is :untagged_objection)) {
     return marker
   }
 
@@ -228,11 +235,11 @@ fn continues(last: Paragraph, role: Role, line: Str, is_after_blank: Bool) -> Bo
     :tagged(tag) => last.is_point() and may_be_wrapped(previous, line) and match tag.kind {
       // In doubt, an objection is counted and a withdrawal isn't.
       :objection =>
-        (last.role is :prose or last.has_implied_tag()) and previous[previous.size - 1].is_letter()
+        last.role is :prose | :untagged_objection and previous[previous.size - 1].is_letter()
       :withdrawal =>
         previous.trim_end_chars(closers).bytes.last() is not some('.' | '?' | '!' | ':')
     }
-    :aside | :attribution | :header => false
+    :untagged_objection | :aside | :attribution | :header => false
   }
 }
 
@@ -264,7 +271,7 @@ pub fn SignOff.new() -> SignOff { SignOff {} }
 
 // Returns the line from which the next paragraph is part of a sign-off by `author`, if it is.
 pub fn SignOff.find(edit self, paragraph: Paragraph, author: Str) -> Size? {
-  is_tagged = paragraph.role is :tagged(_)
+  is_tagged = paragraph.kind() is not none
   is_postscript = courtesy.is_postscript(paragraph.lines[0])
   if is_tagged or is_postscript or paragraph.heads_quotation() or @depth != paragraph.depth {
     @depth = none

@@ -4,7 +4,7 @@ import ./tags
 fn cited(text: Str, subject: Str = "") -> List<Citation> {
   of(
     body.paragraphs(quoting.lines(text), "", tags.Tags())
-        .first_where(paragraph => paragraph.has_tag(:objection))
+        .first_where(paragraph => paragraph.is_objection())
       else panic("it's tagged"),
     subject,
   )

@@ -172,7 +172,7 @@ fn Debate.read_turns(edit self, place: Place, all: [Turn], parent: Parent, tags:
       if @raise(place, paragraph, tags) is some(raised) {
         topic = :about(raised)
         latest = raised
-      } else if paragraph.has_tag(:withdrawal) {
+      } else if paragraph.is_withdrawal() {
         @record_withdrawal(place, paragraph, all, at, reply_targets[at], tags)
       } else if paragraph.role is :prose {
         if reply_to.take() is some(bearing) {
@@ -192,9 +192,9 @@ fn Debate.read_turns(edit self, place: Place, all: [Turn], parent: Parent, tags:
         renews: paragraph.renews,
         topic,
         is_aside: not paragraph.is_point(),
-        is_objection: paragraph.has_tag(:objection),
+        is_objection: paragraph.is_objection(),
         is_doubtful,
-        has_implied_tag: paragraph.has_implied_tag(),
+        is_untagged: paragraph.role is :untagged_objection,
       })
     }
   }
@@ -209,14 +209,14 @@ fn Debate.note_uncounted_tags(edit self, place: Place, all: [Turn], tags: Tags) 
       quoted = quotation.paragraph
 
       // A repeat has a note of its own.
-      is_unknown = quoted.has_tag(:objection)
+      is_unknown = quoted.is_objection()
         and quoted.repeats.is_empty()
         and quotation.passages.all(passage => not is_from_period(passage, place.threads))
       if is_unknown { @note_only_quoted(place, quoted) }
     }
 
     for paragraph in turn.own {
-      has_counted = paragraph.role is :tagged(_) and tags.count_in(paragraph.lines[0]) > 0
+      has_counted = paragraph.kind() is not none and tags.count_in(paragraph.lines[0]) > 0
       has_stray = tags.count_in(paragraph.text()) > (if has_counted { 1 } else { 0 })
       if has_stray and not place.is_ruled(paragraph) {
         @notes.push(Note { mail: place.mail, doubt: :stray_tag, text: paragraph.text() })
@@ -326,7 +326,7 @@ fn Debate.record_reply(edit self, place: Place, all: [Turn], at: Size, target: T
   // Words that lead up to another objection, whether it's new or quoted, may only introduce it.
   introduced = introduced_by(reply, turn, all.get(at + 1))
   is_clear = target.is_clear
-    and not turn.own.any(paragraph => paragraph.has_tag(:objection))
+    and not turn.own.any(paragraph => paragraph.is_objection())
     and (introduced is none or introduced?.topic == :about(target.objections[0]))
   if not is_clear {
     for index in target.objections { @record(place, index, :may_reply, reply.text()) }
@@ -368,7 +368,7 @@ fn Debate.record_after_closing(edit self, place: Place, turn: Turn, target: Targ
 fn reply_in(turn: Turn) -> Paragraph? {
   claim if result is not none { turn.has_prose() }
 
-  end = turn.own.find_where(paragraph => paragraph.has_tag(:objection)) else turn.own.size
+  end = turn.own.find_where(paragraph => paragraph.is_objection()) else turn.own.size
   prose = turn.own[..end].filter(paragraph => paragraph.role is :prose)
   prose.first_where(paragraph => not replies.is_only_thanks(paragraph.text())) else prose.first()
 }

@@ -57,13 +57,15 @@ pub fn raise(
   is_ruled: Bool = false,
 ) -> Objection? {
   claim (result is not none)
-    == (paragraph.depth == 0 and paragraph.role is :tagged(tag) and tag.kind is :objection)
+    == (paragraph.depth == 0
+      and (paragraph.role is :untagged_objection
+        or (paragraph.role is :tagged(tag) and tag.kind is :objection)))
   claim if result is some(raised) {
     (raised.mail, raised.author, raised.paragraph) == (mail, author, paragraph)
       and raised.course.is_empty()
   }
 
-  if paragraph.depth > 0 or not paragraph.has_tag(:objection) { return none }
+  if paragraph.depth > 0 or not paragraph.is_objection() { return none }
   Objection { mail, author, paragraph, is_ruled, course: [] }
 }
 

@@ -74,7 +74,7 @@ fn Debate.mark_pastes(
   // The items after a pasted objection are other points, and not replies to it.
   var objection_depth = 0
   for edit paragraph in paragraphs {
-    if paragraph.has_tag(:objection) { objection_depth = paragraph.depth }
+    if paragraph.is_objection() { objection_depth = paragraph.depth }
     if paragraph.is_later_item and paragraph.role is :prose and objection_depth > 0 {
       paragraph.depth = objection_depth
     }
@@ -82,7 +82,7 @@ fn Debate.mark_pastes(
 }
 
 fn Debate.objections_repeated(self, paragraph: Paragraph, tags: Tags) -> List<Size> {
-  if not paragraph.has_tag(:objection) { return [] }
+  if not paragraph.is_objection() { return [] }
   @repeat_index.like(paragraph).filter(index => {
     repeats.tagged_forms(@objections[index].paragraph, tags)
       .any(form => repeats.is_repeat(paragraph, form))

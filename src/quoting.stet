@@ -6,7 +6,7 @@ import ./notices
 // `depth` is 0 for the sender's own words, 1 for a quotation, 2 for a quotation in that, and so on.
 // `begins_header` says that an earlier message is copied from here on, as Outlook does it.
 // `is_spilled` says that it's the end of the quoted line above, and has no marks of its own.
-// `has_implied_tag` says that the chair has ruled that an objection begins here.
+// `begins_untagged_objection` says that the chair has ruled so.
 // `is_set_apart` says that it begins an item, which counts as if a blank line were above it.
 // `is_notice` says that it's blank because it only stood for a part that wasn't read.
 pub data Line {
@@ -14,7 +14,7 @@ pub data Line {
   text: Str,
   begins_header: Bool = false,
   is_spilled: Bool = false,
-  has_implied_tag: Bool = false,
+  begins_untagged_objection: Bool = false,
   is_set_apart: Bool = false,
   is_notice: Bool = false,
 }

@@ -28,7 +28,7 @@ fn Debate.read_text(self, place: Place, tags: Tags) -> Reading {
   ruled = @find_ruled(place, lines, written, subject, tags)
   is_subject_overruled = not ruled.starts.is_empty() and subject.raises_objection(written)
   if not ruled.starts.is_empty() {
-    for at in ruled.starts { lines[at].has_implied_tag = true }
+    for at in ruled.starts { lines[at].begins_untagged_objection = true }
     written = body.paragraphs(lines, mail.sender.name, tags)
   }
 

@@ -18,7 +18,7 @@ pub fn is_repeat(paragraph: Paragraph, original: Paragraph) -> Bool {
 
 // Returns an objection as its repeats would have it. One that was only ruled may be given any tag.
 pub fn tagged_forms(objection: Paragraph, tags: Tags) -> List<Paragraph> {
-  if not objection.has_implied_tag() { return [objection] }
+  if objection.role is not :untagged_objection { return [objection] }
   text = objection.wording()
   sign_off = objection.uncut.map(uncut => uncut.text.trim_prefix(objection.words().text))
   var forms = List<Paragraph>()
@@ -46,7 +46,7 @@ fn says_the_same(one: Words, another: Words) -> Bool {
 // isn't, so only a withdrawal's first lines are tried without the rest.
 fn readings(paragraph: Paragraph) -> List<Words> {
   var found: List<Words> = [paragraph.words()], start = ""
-  if paragraph.has_tag(:objection) { return found }
+  if paragraph.is_objection() { return found }
   for line in paragraph.wording().lines() {
     start.add("{line}\n")
     words = Words.of(start)

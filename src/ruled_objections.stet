@@ -39,9 +39,9 @@ fn Debate.find_ruled(
     [(at, line)] = found else continue
 
     // The subject's tag stands for a tag on the only paragraph.
-    is_tagged = paragraphs[at].has_tag(:objection)
+    is_objection = paragraphs[at].is_objection()
       or with_subject.any(whole => whole.gathered == [paragraphs[at].words()])
-    if not is_tagged { ruled.starts.push(line) }
+    if not is_objection { ruled.starts.push(line) }
   }
 
   ruled
@@ -57,7 +57,7 @@ fn Debate.open_to_rulings(
 ) -> List<Paragraph> {
   parent = place.threads.present_parent(place.node)
   untagged = (parent.map(node => @objections_of(node)) else [])
-    .filter(index => @objections[index].paragraph.has_implied_tag())
+    .filter(index => @objections[index].paragraph.role is :untagged_objection)
     .map(index => @objections[index].paragraph.words())
   @mark_pastes(place, edit paragraphs, tags, stays_own: paragraph => {
     place.is_ruled(paragraph) or untagged.has(paragraph.words())
@@ -71,7 +71,7 @@ fn Debate.open_to_rulings(
 fn starts_of(phrase: Phrase, paragraph: Paragraph, items: [Size]) -> List<Size> {
   all = paragraph.lines
   first = items.first() else return [0]
-  if paragraph.has_tag(:objection) or phrase.is_in(all[..first]) { return [0] }
+  if paragraph.is_objection() or phrase.is_in(all[..first]) { return [0] }
   var found = List<Size>()
   for at, start in items {
     if phrase.is_in(all[start..items.get(at + 1) else all.size]) { found.push(start) }
@@ -86,7 +86,7 @@ fn has_own(paragraph: Paragraph, phrase: Phrase) -> Bool {
 
 // Whether a ruling names this objection of the sender's, which is then never taken for a repeat.
 fn Place.is_ruled(self, paragraph: Paragraph) -> Bool {
-  paragraph.has_tag(:objection) and @given.has_objection_in(@mail, paragraph.lines)
+  paragraph.is_objection() and @given.has_objection_in(@mail, paragraph.lines)
 }
 
 // Fails unless a ruling that some words are an objection has made them just one.

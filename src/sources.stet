@@ -23,7 +23,7 @@ pub data Source {
   is_aside: Bool,
   is_objection: Bool,
   is_doubtful: Bool = false,
-  has_implied_tag: Bool = false,
+  is_untagged: Bool = false,
 }
 
 // The paragraphs of the messages so far. `by_run` only has those that have a topic.
@@ -33,7 +33,7 @@ pub type Sources {
   by_node: Map<Size, List<Size>>,
   by_run: Map<Text, List<Size>>,
   by_objection: Map<Size, Size>,
-  has_implied_tags: Bool = false,
+  has_untagged: Bool = false,
 }
 
 // The message that's quoting. `attributions` are its lines such as "Ann wrote:".
@@ -47,7 +47,7 @@ pub fn Sources.add(edit self, take source: Source) {
   id = @all.size
   @by_node.get_or_insert(source.node, []).push(id)
   if source.is_objection and source.topic is :about(index) { @by_objection[index] = id }
-  if source.has_implied_tag { @has_implied_tags = true }
+  if source.is_untagged { @has_untagged = true }
   if source.topic is not :other {
     for run in source.words.runs(min_words) {
       edit ids = @by_run.get_or_insert(run, [])
@@ -91,10 +91,10 @@ pub fn Sources.locate(self, threads: Threads, quoter: Quoter, quoted: Paragraph)
   if @find(threads, quoter, quoted, quoted.words()) is some(whole) { return whole }
 
   // A ruled objection has no tag to show that its number doesn't count.
-  if @has_implied_tags
+  if @has_untagged
       and @find(threads, quoter, quoted, Words.of(lists.without_marker(quoted.wording())))
         is some(item)
-      and item.any(passage => @has_implied_tag(passage)) {
+      and item.any(passage => @is_untagged(passage)) {
     return item
   }
 
@@ -103,7 +103,7 @@ pub fn Sources.locate(self, threads: Threads, quoter: Quoter, quoted: Paragraph)
     depth: quoted.depth,
     topic: :other,
     source: none,
-    is_objection: quoted.has_tag(:objection),
+    is_objection: quoted.is_objection(),
   }
 
   var found = List<Passage>(), has_short_item_first = false
@@ -122,15 +122,15 @@ pub fn Sources.locate(self, threads: Threads, quoter: Quoter, quoted: Paragraph)
   }
 
   // In a quoted list, no tag sets a ruled objection off from the items above it.
-  if has_short_item_first and found.any(passage => @has_implied_tag(passage)) {
+  if has_short_item_first and found.any(passage => @is_untagged(passage)) {
     found.insert(0, unknown)
   }
 
   if found.is_empty() { [unknown] } else { found }
 }
 
-fn Sources.has_implied_tag(self, passage: Passage) -> Bool {
-  passage.quoted_objection() is some(index) and @all[@by_objection[index]].has_implied_tag
+fn Sources.is_untagged(self, passage: Passage) -> Bool {
+  passage.quoted_objection() is some(index) and @all[@by_objection[index]].is_untagged
 }
 
 // Whether `words` are in the point that `passage` came from, and aren't a point of their own.
@@ -172,7 +172,7 @@ fn Sources.find(
   // Out of its thread, a few of an objection's words may only be the draft's, which both quote.
   source = @all[elsewhere[0]]
   is_sure = elsewhere.size == 1
-    and (quoted.has_tag(:objection)
+    and (quoted.is_objection()
       or source.words == words
       or names_in_full(quoter.attributions, threads.mail_at(source.node).sender))
   found = @passages_of(elsewhere, quoted.depth)

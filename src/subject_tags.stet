@@ -66,7 +66,7 @@ fn origin_of(tag: Tag, place: Place, tags: Tags) -> TagOrigin {
 
 // The tags in the text are more exact, so one of the same kind in the subject only announces them.
 fn only_announces(tag: Tag, paragraphs: [Paragraph]) -> Bool {
-  paragraphs.any(paragraph => paragraph.depth == 0 and paragraph.has_tag(tag.kind))
+  paragraphs.any(paragraph => paragraph.depth == 0 and paragraph.kind() == tag.kind)
 }
 
 // Whether it's the subject's tag that makes an objection of these paragraphs.

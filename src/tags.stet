@@ -6,8 +6,7 @@ pub type Kind = objection | withdrawal
 
 // `label` is what follows the tag's name, as in "[OBJECTION timer]", in lower case.
 // `is_bare` says that nothing else is on the tag's line.
-// `is_implied` says that nobody wrote it, and that only a ruling puts it there.
-pub data Tag { kind: Kind, label: Text? = none, is_bare: Bool = false, is_implied: Bool = false }
+pub data Tag { kind: Kind, label: Text? = none, is_bare: Bool = false }
 
 pub type Tags { names: List<(Text, Kind)> }
 

@@ -20,9 +20,7 @@ pub fn Turn.has_points(self) -> Bool { @own.any(paragraph => paragraph.is_point(
 
 pub spec fn Turn.has_prose(self) -> Bool { @own.any(paragraph => paragraph.role is :prose) }
 
-pub spec fn Turn.has_withdrawal(self) -> Bool {
-  @own.any(paragraph => paragraph.has_tag(:withdrawal))
-}
+pub spec fn Turn.has_withdrawal(self) -> Bool { @own.any(paragraph => paragraph.is_withdrawal()) }
 
 pub fn Turn.repeats(self, objection: Size) -> Bool {
   @quotations.any(quotation => quotation.paragraph.repeats.has(objection))
