@@ -15,7 +15,7 @@ import ./quoting
 import ./repeats { RepeatIndex }
 import ./replies
 import ./rulings { Pick, Ruling, Rulings }
-import ./sources { Source, Sources }
+import ./sources { Sources }
 import ./subject { adds_to }
 import ./tags { Tag, Tags }
 import ./targets { Parent, Target }
@@ -172,6 +172,7 @@ fn Debate.read_turns(edit self, place: Place, all: [Turn], parent: Parent, tags:
       if @raise(place, paragraph, tags) is some(raised) {
         topic = :about(raised)
         latest = raised
+        @sources.renewals.add(raised, paragraph.renews)
       } else if paragraph.is_withdrawal() {
         @record_withdrawal(place, paragraph, all, at, reply_targets[at], tags)
       } else if paragraph.role is :prose {
@@ -184,18 +185,7 @@ fn Debate.read_turns(edit self, place: Place, all: [Turn], parent: Parent, tags:
         }
       }
 
-      @sources.add(Source {
-        node: place.node,
-        words: paragraph.words(),
-        uncut: paragraph.uncut,
-        gathered: paragraph.gathered,
-        renews: paragraph.renews,
-        topic,
-        is_aside: not paragraph.is_point(),
-        is_objection: paragraph.is_objection(),
-        is_doubtful,
-        is_untagged: paragraph.role is :untagged_objection,
-      })
+      @sources.add(place.node, paragraph, topic, is_doubtful)
     }
   }
 

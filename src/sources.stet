@@ -3,6 +3,7 @@ import ./body { Paragraph }
 import ./lists
 import ./mail { Person }
 import ./passages { Passage, Topic }
+import ./renewals { Renewals }
 import ./threads { Threads }
 import ./words { Words }
 
@@ -10,52 +11,64 @@ import ./words { Words }
 const min_words = 3
 const min_words_across_threads = 5
 
-// A paragraph that somebody wrote. `is_objection` is true of the tagged paragraph itself.
-// `uncut` is the paragraph's, and lets a quotation run a point and its courtesy together.
-// `gathered` and `renews` are the paragraph's too. `is_doubtful` is for the passages that quote it.
-pub data Source {
+// A paragraph that somebody wrote, as quotations are matched with it. `uncut` lets one run a point
+// and its courtesy together. `objection` is the one that it raises, and `is_doubtful` is for the
+// passages that quote it.
+data Source {
   node: Size,
   words: Words,
-  uncut: Words? = none,
-  gathered: List<Words> = [],
-  renews: List<Size> = [],
-  topic: Topic,
+  uncut: Words?,
   is_aside: Bool,
-  is_objection: Bool,
-  is_doubtful: Bool = false,
-  is_untagged: Bool = false,
+  topic: Topic,
+  objection: Size?,
+  is_doubtful: Bool,
 }
 
+// What's kept only of an objection's own paragraph, which is the source at `id`.
+data Raised { id: Size, gathered: List<Words>, is_untagged: Bool }
+
 // The paragraphs of the messages so far. `by_run` only has those that have a topic.
-// `by_objection` has each objection's own paragraph.
 pub type Sources {
-  all: List<Source>,
-  by_node: Map<Size, List<Size>>,
-  by_run: Map<Text, List<Size>>,
-  by_objection: Map<Size, Size>,
+  pub renewals: Renewals = Renewals(),
+  all: List<Source> = [],
+  by_node: Map<Size, List<Size>> = Map(),
+  by_run: Map<Text, List<Size>> = Map(),
+  by_objection: Map<Size, Raised> = Map(),
   has_untagged: Bool = false,
 }
 
 // The message that's quoting. `attributions` are its lines such as "Ann wrote:".
 pub data Quoter { node: Size, parent: Size?, attributions: Words }
 
-pub fn Sources.new() -> Sources {
-  Sources { all: [], by_node: Map(), by_run: Map(), by_objection: Map() }
-}
+pub fn Sources.new() -> Sources { Sources {} }
 
-pub fn Sources.add(edit self, take source: Source) {
+// Adds one of the sender's own paragraphs. If it's an objection, that's what its `topic` is about.
+pub fn Sources.add(
+  edit self,
+  node: Size,
+  paragraph: Paragraph,
+  topic: Topic,
+  is_doubtful: Bool = false,
+) {
   id = @all.size
-  @by_node.get_or_insert(source.node, []).push(id)
-  if source.is_objection and source.topic is :about(index) { @by_objection[index] = id }
-  if source.is_untagged { @has_untagged = true }
-  if source.topic is not :other {
-    for run in source.words.runs(min_words) {
+  @by_node.get_or_insert(node, []).push(id)
+  objection = if paragraph.is_objection() { topic.objection() } else { none }
+  if objection is some(index) {
+    is_untagged = paragraph.role is :untagged_objection
+    @by_objection[index] = Raised { id, gathered: paragraph.gathered, is_untagged }
+    if is_untagged { @has_untagged = true }
+  }
+
+  words = paragraph.words()
+  if topic is not :other {
+    for run in words.runs(min_words) {
       edit ids = @by_run.get_or_insert(run, [])
       if ids.last() != id { ids.push(id) }
     }
   }
 
-  @all.push(source)
+  is_aside = not paragraph.is_point()
+  @all.push(Source { node, words, uncut: paragraph.uncut, is_aside, topic, objection, is_doubtful })
 }
 
 // Returns a message's points, as if they were all quoted.
@@ -64,25 +77,31 @@ pub fn Sources.points_of(self, node: Size) -> List<Passage> {
 }
 
 fn Sources.passages_of(self, ids: [Size], depth: Size) -> List<Passage> {
-  @without_renewed(ids).filter(id => not @all[id].is_aside).map(id => Passage {
-    depth,
-    topic: @all[id].topic,
-    source: @all[id].node,
-    is_objection: @all[id].is_objection,
-    is_doubtful: @all[id].is_doubtful,
-  })
+  current = Set.of(@objections_among(ids))
+  ids
+    .filter(id => if @all[id].objection is some(index) {
+      current.has(index)
+    } else {
+      not @all[id].is_aside
+    })
+    .map(id => Passage {
+      depth,
+      topic: @all[id].topic,
+      source: @all[id].node,
+      is_objection: @all[id].objection is not none,
+      is_doubtful: @all[id].is_doubtful,
+    })
 }
 
-// Words that are in an objection, and in the one that makes it again, quote the later one.
-fn Sources.without_renewed(self, ids: [Size]) -> List<Size> {
-  renewed = Set.of(ids.flat_map(id => @all[id].renews).map(index => @by_objection[index]))
-  ids.filter(id => not renewed.has(id))
+// Words that are in an objection, and in the one that makes it again, quote only the later one.
+fn Sources.objections_among(self, ids: [Size]) -> List<Size> {
+  @renewals.without_renewed(ids.filter_map(id => @all[id].objection))
 }
 
 // Returns the points that a quoted paragraph takes in, in order.
 pub fn Sources.locate(self, threads: Threads, quoter: Quoter, quoted: Paragraph) -> List<Passage> {
   if not quoted.repeats.is_empty() {
-    ids = quoted.repeats.map(index => @by_objection[index])
+    ids = quoted.repeats.map(index => @by_objection[index].id)
     return unsure_if_several(
       @passages_of(@nearest_above(threads, quoter, ids) else ids, quoted.depth)
     )
@@ -130,7 +149,7 @@ pub fn Sources.locate(self, threads: Threads, quoter: Quoter, quoted: Paragraph)
 }
 
 fn Sources.is_untagged(self, passage: Passage) -> Bool {
-  passage.quoted_objection() is some(index) and @all[@by_objection[index]].is_untagged
+  passage.quoted_objection() is some(index) and @by_objection[index].is_untagged
 }
 
 // Whether `words` are in the point that `passage` came from, and aren't a point of their own.
@@ -166,7 +185,7 @@ fn Sources.find(
     return unsure_if_several(@passages_of(nearest, quoted.depth))
   }
 
-  elsewhere = @without_renewed(matches).filter(id => @all[id].is_objection)
+  elsewhere = @objections_among(matches).map(index => @by_objection[index].id)
   if elsewhere.is_empty() or words.count < min_words_across_threads { return none }
 
   // Out of its thread, a few of an objection's words may only be the draft's, which both quote.
@@ -196,7 +215,7 @@ pub fn Sources.matches_in(self, node: Size, words: Words) -> List<Size> {
 
 // Whether an objection has several paragraphs, and `quoted` has nothing of one of them.
 pub fn Sources.leaves_out_paragraph(self, objection: Size, quoted: [Words]) -> Bool {
-  paragraphs = @all[@by_objection[objection]].gathered
+  paragraphs = @by_objection[objection].gathered
   if paragraphs.size < 2 { return false }
   joined = Words.of(quoted.map(words => words.text[..]).join(""))
   if joined.contains(Words.of(paragraphs.map(words => words.text[..]).join(""))) { return false }

@@ -2,6 +2,8 @@ import ./quoting
 import ./samples { message }
 import ./tags { Tags }
 
+fn first_paragraph(text: Str) -> Paragraph { body.paragraphs(quoting.lines(text), "", Tags())[0] }
+
 // Ann raises two objections in node 0. Bob replies in node 1, Cy replies to him in node 2, and
 // node 3 is in another thread.
 fn topics(node: Size, quotation: Str, attribution: Str = "") -> List<Topic> {
@@ -16,19 +18,10 @@ fn topics(node: Size, quotation: Str, attribution: Str = "") -> List<Topic> {
     "[OBJECTION] The retry timer is far too short, as I said before.",
     "[OBJECTION] The cipher is too weak, as I said before.",
   ]
-  for index, text in texts {
-    sources.add(Source {
-      node: 0,
-      words: Words.of(text),
-      topic: :about(index),
-      is_aside: false,
-      is_objection: true,
-    })
-  }
+  for index, text in texts { sources.add(0, first_paragraph(text), :about(index)) }
 
   quoter = Quoter { node, parent: built.forest.parents[node], attributions: Words.of(attribution) }
-  sources.locate(built, quoter, body.paragraphs(quoting.lines(quotation), "", Tags())[0])
-    .map(passage => passage.topic)
+  sources.locate(built, quoter, first_paragraph(quotation)).map(passage => passage.topic)
 }
 
 test "a trimmed and rewrapped quotation is found up the thread" {

@@ -99,7 +99,7 @@ spec fn Debate.is_own(self, place: Place, index: Int) -> Bool {
 
 // Whether it's one of the sender's, apart from one from before the period that they've made again.
 spec fn Debate.is_current(self, place: Place, index: Size) -> Bool {
-  @is_own(place, index) and every later: Size { not @renews(later, index) }
+  @is_own(place, index) and every later: Size { not @sources.renewals.renews(later, index) }
 }
 
 // Returns the objection that a withdrawal means, if it picks out one. That's another person's,
@@ -151,28 +151,12 @@ fn Debate.objection_meant(
     result == index
   }
 
-  candidates = @without_renewed(
+  candidates = @sources.renewals.without_renewed(
     if label is some(name) { @labeled(place, name) } else { @meant_by(place, quoted, target) }
   )
 
   own = candidates.filter(index => @objections[index].is_by(place.sender()))
   if (if own.is_empty() { candidates } else { own }) is [index] { index } else { none }
-}
-
-// An objection and the one that makes it again are one choice, which is the later.
-fn Debate.without_renewed(self, indexes: [Size]) -> List<Size> {
-  claim every index: Size {
-    result.has(index) == (indexes.has(index) and not indexes.any(later => @renews(later, index)))
-  }
-
-  claim result.size <= indexes.size
-
-  renewals = indexes.filter(index => not @objections[index].paragraph.renews.is_empty())
-  indexes.filter(index => not renewals.any(later => @renews(later, index)))
-}
-
-fn Debate.renews(self, later: Size, index: Size) -> Bool {
-  later > index and @objections.get(later) is some(raised) and raised.paragraph.renews.has(index)
 }
 
 // At the top of a message, or in its subject, a withdrawal may be about anything that's quoted.
