@@ -12,23 +12,15 @@ import ./words { Words }
 // An untagged objection is one only by a ruling, and is read as if it had a tag.
 pub type Role = prose | tagged(Tag) | untagged_objection | aside | attribution | header
 
-// `depth` is 0 for the sender's own words, and more for a quotation.
-// `beside` has the paragraphs of the quotation that an objection is written against.
-// `is_later_item` says that it follows an objection in the same list.
-// `uncut` has its words as they were written, if a courtesy has been cut from it.
-// `repeats` has the objections that it quotes only by saying the same, with no marks.
-// `renews` has its author's objections from before the period, which it makes again.
-// `gathered` has the paragraphs of an email that's all one objection.
+// A paragraph as its own message shows it. What the earlier mail shows is in `turns.Piece`.
 pub data Paragraph {
-  depth: Size,
+  depth: Size,  // 0 for the sender's own words, and more for a quotation
   role: Role,
   lines: List<Text>,
-  beside: List<Text> = [],
-  is_later_item: Bool = false,
-  uncut: Words? = none,
-  repeats: List<Size> = [],
-  renews: List<Size> = [],
-  gathered: List<Words> = [],
+  is_later_item: Bool = false,  // it follows an objection in the same list
+  uncut: Words? = none,  // its words as they were written, if a courtesy has been cut from it
+  beside: List<Text> = [],  // the quoted paragraphs that an objection is written against
+  gathered: List<Words> = [],  // the paragraphs of an email that's all one objection
 }
 
 pub fn Paragraph.text(self) -> Text { @lines.join(" ").words().list().join(" ") }

@@ -20,7 +20,7 @@ import ./subject { adds_to }
 import ./tags { Tag, Tags }
 import ./targets { Parent, Target }
 import ./threads { Threads }
-import ./turns { Turn }
+import ./turns { Piece, Turn }
 import ./words { Words }
 
 // Something in a message that changed no objection, but that the chair should look at.
@@ -126,7 +126,7 @@ fn Debate.read_message(edit self, place: Place, tags: Tags) {
   @notes.extend(reading.notes)
   @ambiguous.extend(reading.ambiguous)
 
-  all = turns.of_message(reading.paragraphs, place.node, place.threads, @sources)
+  all = turns.of_message(reading.pieces, place.node, place.threads, @sources)
   @read_turns(place, all, @parent_of(place, all), tags)
   if not place.is_earlier() { @note_uncounted_tags(place, all, tags) }
 }
@@ -162,17 +162,18 @@ fn Debate.read_turns(edit self, place: Place, all: [Turn], parent: Parent, tags:
 
     if turn.passages().any(passage => passage.source is not none) { latest = none }
     var reply_to = @record_reply(place, all, at, reply_targets[at])
-    for paragraph in turn.own {
+    for piece in turn.own {
       invariant @has_only_fair_answers(old self, all, parent)
       invariant if place.is_auto_reply() { @gained_none(old self, :answered) }
       invariant all.any(each_turn => each_turn.has_withdrawal())
         or @gained_none(old self, :withdrawn)
 
+      paragraph = piece.paragraph
       var topic: Topic = :other, is_doubtful = false
       if @raise(place, paragraph, tags) is some(raised) {
         topic = :about(raised)
         latest = raised
-        @sources.renewals.add(raised, paragraph.renews)
+        @sources.renewals.add(raised, piece.renews)
       } else if paragraph.is_withdrawal() {
         @record_withdrawal(place, paragraph, all, at, reply_targets[at], tags)
       } else if paragraph.role is :prose {
@@ -200,12 +201,13 @@ fn Debate.note_uncounted_tags(edit self, place: Place, all: [Turn], tags: Tags) 
 
       // A repeat has a note of its own.
       is_unknown = quoted.is_objection()
-        and quoted.repeats.is_empty()
+        and quotation.repeats.is_empty()
         and quotation.passages.all(passage => not is_from_period(passage, place.threads))
       if is_unknown { @note_only_quoted(place, quoted) }
     }
 
-    for paragraph in turn.own {
+    for piece in turn.own {
+      paragraph = piece.paragraph
       has_counted = paragraph.kind() is not none and tags.count_in(paragraph.lines[0]) > 0
       has_stray = tags.count_in(paragraph.text()) > (if has_counted { 1 } else { 0 })
       if has_stray and not place.is_ruled(paragraph) {
@@ -316,7 +318,7 @@ fn Debate.record_reply(edit self, place: Place, all: [Turn], at: Size, target: T
   // Words that lead up to another objection, whether it's new or quoted, may only introduce it.
   introduced = introduced_by(reply, turn, all.get(at + 1))
   is_clear = target.is_clear
-    and not turn.own.any(paragraph => paragraph.is_objection())
+    and not turn.own.any(piece => piece.paragraph.is_objection())
     and (introduced is none or introduced?.topic == :about(target.objections[0]))
   if not is_clear {
     for index in target.objections { @record(place, index, :may_reply, reply.text()) }
@@ -358,14 +360,15 @@ fn Debate.record_after_closing(edit self, place: Place, turn: Turn, target: Targ
 fn reply_in(turn: Turn) -> Paragraph? {
   claim if result is not none { turn.has_prose() }
 
-  end = turn.own.find_where(paragraph => paragraph.is_objection()) else turn.own.size
-  prose = turn.own[..end].filter(paragraph => paragraph.role is :prose)
-  prose.first_where(paragraph => not replies.is_only_thanks(paragraph.text())) else prose.first()
+  end = turn.own.find_where(piece => piece.paragraph.is_objection()) else turn.own.size
+  prose = turn.own[..end].filter(piece => piece.paragraph.role is :prose)
+  reply = prose.first_where(piece => not replies.is_only_thanks(piece.paragraph.text()))
+  (reply else prose.first())?.paragraph
 }
 
 // Returns the quoted objection that `reply` is directly above, if it ends in a colon.
 fn introduced_by(reply: Paragraph, turn: Turn, next: Turn?) -> Passage? {
-  is_last = turn.own.last_where(paragraph => paragraph.is_point()) == reply
+  is_last = turn.own.last_where(piece => piece.paragraph.is_point())?.paragraph == reply
   if is_last and reply.text().ends_with(":") { (try next).opening_objection() } else { none }
 }
 

@@ -47,33 +47,46 @@ fn Debate.goes_on_from(self, place: Place, quoted: quoting.Line, line: Str) -> B
 
 // Makes a quotation of each paragraph that's a repeat, or is pasted from the parent, unless it
 // `stays_own`.
-fn Debate.mark_pastes(
+fn Debate.find_pastes(
   self,
   place: Place,
-  edit paragraphs: [Paragraph],
+  take paragraphs: List<Paragraph>,
   tags: Tags,
   stays_own: fn(Paragraph) -> Bool,
-) {
+) -> List<Piece> {
+  var pieces = List<Piece>()
   parent = place.threads.present_parent(place.node)
-  for at in 0..paragraphs.size {
-    if paragraphs[at].depth > 0 { continue }
-    repeated = @objections_repeated(paragraphs[at], tags)
-    paragraphs[at].renews = @objections_renewed(place, repeated)
-    is_paste = if repeated.is_empty() {
-      parent is some(node) and @is_from(node, paragraphs[..at].last(), paragraphs[at])
-    } else {
-      paragraphs[at].renews.is_empty()
+  for paragraph in take paragraphs {
+    if paragraph.depth > 0 {
+      pieces.push(Piece { paragraph })
+      continue
     }
 
-    if is_paste and not stays_own(paragraphs[at]) {
-      paragraphs[at].repeats = repeated
-      paragraphs[at].depth = 1
+    repeated = @objections_repeated(paragraph, tags)
+    renews = @objections_renewed(place, repeated)
+    is_below_quotation = pieces.last() is some(above) and above.paragraph.depth > 0
+    is_paste = if repeated.is_empty() {
+      parent is some(node) and @is_from(node, paragraph, is_below_quotation)
+    } else {
+      renews.is_empty()
+    }
+
+    if is_paste and not stays_own(paragraph) {
+      pieces.push(Piece { paragraph: Paragraph { ..paragraph, depth: 1 }, repeats: repeated })
+    } else {
+      pieces.push(Piece { paragraph, renews })
     }
   }
 
-  // The items after a pasted objection are other points, and not replies to it.
+  quote_later_items(edit pieces)
+  pieces
+}
+
+// The items after a pasted objection are other points, and not replies to it.
+fn quote_later_items(edit pieces: [Piece]) {
   var objection_depth = 0
-  for edit paragraph in paragraphs {
+  for edit piece in pieces {
+    edit paragraph = piece.paragraph
     if paragraph.is_objection() { objection_depth = paragraph.depth }
     if paragraph.is_later_item and paragraph.role is :prose and objection_depth > 0 {
       paragraph.depth = objection_depth
@@ -98,11 +111,11 @@ fn Debate.objections_renewed(self, place: Place, repeated: [Size]) -> List<Size>
 }
 
 // Whether `paragraph` was pasted from the message at `node`.
-fn Debate.is_from(self, node: Size, previous: Paragraph?, paragraph: Paragraph) -> Bool {
+fn Debate.is_from(self, node: Size, paragraph: Paragraph, is_below_quotation: Bool) -> Bool {
   if paragraph.role is not :prose { return false }
   words = paragraph.words()
   if words.count >= min_same_words and @sources.has_paragraph(node, words) { return true }
 
   // It may be the sign-off of what was pasted.
-  (previous?.depth else 0) > 0 and @sources.has_aside(node, words)
+  is_below_quotation and @sources.has_aside(node, words)
 }

@@ -2,7 +2,7 @@
 part of debate
 
 // `ambiguous` has the rulings whose words are in several of the sender's paragraphs.
-data Reading { paragraphs: List<Paragraph>, notes: List<Note>, ambiguous: List<Pick> }
+data Reading { pieces: List<Piece>, notes: List<Note>, ambiguous: List<Pick> }
 
 fn Debate.read_text(self, place: Place, tags: Tags) -> Reading {
   mail = place.threads.mails[place.mail]
@@ -35,17 +35,18 @@ fn Debate.read_text(self, place: Place, tags: Tags) -> Reading {
   // Only now is it known whether the subject's tags count. Pasted paragraphs are found after that,
   // since an objection that's a whole email may be a repeat too.
   var notes = subject.notes(place.mail, written)
-  var paragraphs = subject.applied_to(written)
-  @mark_pastes(place, edit paragraphs, tags, stays_own: paragraph => place.is_ruled(paragraph))
+  pieces = @find_pastes(place, subject.applied_to(written), tags, stays_own: paragraph => {
+    place.is_ruled(paragraph)
+  })
 
-  for paragraph in paragraphs {
-    if paragraph.repeats.is_empty() { continue }
-    notes.push(Note { mail: place.mail, doubt: :repeated, text: paragraph.text() })
+  for piece in pieces {
+    if piece.repeats.is_empty() { continue }
+    notes.push(Note { mail: place.mail, doubt: :repeated, text: piece.paragraph.text() })
   }
 
-  if is_subject_overruled and paragraphs.any(paragraph => is_own_prose(paragraph)) {
+  if is_subject_overruled and pieces.any(piece => is_own_prose(piece.paragraph)) {
     notes.push(Note { mail: place.mail, doubt: :overruled_subject, text: "" })
   }
 
-  Reading { paragraphs, notes, ambiguous: ruled.ambiguous }
+  Reading { pieces, notes, ambiguous: ruled.ambiguous }
 }

@@ -18,14 +18,15 @@ fn Debate.find_ruled(
   phrases = place.given.objections_in(place.mail)
   if phrases.is_empty() { return ruled }
 
-  paragraphs = @open_to_rulings(place, written, tags)
+  pieces = @open_to_rulings(place, written, tags)
   indexes = body.line_indexes(written, lines)
   with_subject = subject.applied_to(written)
   for phrase in phrases {
     // A signature that happens to have the words mustn't spoil a ruling, or take it over.
     is_in_point = with_subject.any(point => point.is_point() and has_own(point, phrase))
     var found = List<(Size, Size)>()  // each paragraph that has the words, and where a tag would go
-    for at, paragraph in paragraphs {
+    for at, piece in pieces {
+      paragraph = piece.paragraph
       is_eligible = paragraph.is_point() or not (is_in_point or paragraph.role is :attribution)
       if not is_eligible or not has_own(paragraph, phrase) { continue }
       items = lists.item_starts(indexes[at].map(index => lines[index].text))
@@ -39,8 +40,8 @@ fn Debate.find_ruled(
     [(at, line)] = found else continue
 
     // The subject's tag stands for a tag on the only paragraph.
-    is_objection = paragraphs[at].is_objection()
-      or with_subject.any(whole => whole.gathered == [paragraphs[at].words()])
+    is_objection = written[at].is_objection()
+      or with_subject.any(whole => whole.gathered == [written[at].words()])
     if not is_objection { ruled.starts.push(line) }
   }
 
@@ -49,21 +50,14 @@ fn Debate.find_ruled(
 
 // Returns the paragraphs with their pastes as quotations, since a ruling can't raise those. It can
 // raise a repeat, and a paste of the parent's untagged objection counts as one.
-fn Debate.open_to_rulings(
-  self,
-  place: Place,
-  take paragraphs: List<Paragraph>,
-  tags: Tags,
-) -> List<Paragraph> {
+fn Debate.open_to_rulings(self, place: Place, written: [Paragraph], tags: Tags) -> List<Piece> {
   parent = place.threads.present_parent(place.node)
   untagged = (parent.map(node => @objections_of(node)) else [])
     .filter(index => @objections[index].paragraph.role is :untagged_objection)
     .map(index => @objections[index].paragraph.words())
-  @mark_pastes(place, edit paragraphs, tags, stays_own: paragraph => {
+  @find_pastes(place, written, tags, stays_own: paragraph => {
     place.is_ruled(paragraph) or untagged.has(paragraph.words())
   })
-
-  paragraphs
 }
 
 // Returns the lines of a paragraph at which an objection with `phrase` may begin. A list's `items`

@@ -98,15 +98,20 @@ fn Sources.objections_among(self, ids: [Size]) -> List<Size> {
   @renewals.without_renewed(ids.filter_map(id => @all[id].objection))
 }
 
+// Returns the passages that a repeat of some `objections` stands for.
+pub fn Sources.locate_repeat(
+  self,
+  threads: Threads,
+  quoter: Quoter,
+  objections: [Size],
+  depth: Size,
+) -> List<Passage> {
+  ids = objections.map(index => @by_objection[index].id)
+  unsure_if_several(@passages_of(@nearest_above(threads, quoter, ids) else ids, depth))
+}
+
 // Returns the points that a quoted paragraph takes in, in order.
 pub fn Sources.locate(self, threads: Threads, quoter: Quoter, quoted: Paragraph) -> List<Passage> {
-  if not quoted.repeats.is_empty() {
-    ids = quoted.repeats.map(index => @by_objection[index].id)
-    return unsure_if_several(
-      @passages_of(@nearest_above(threads, quoter, ids) else ids, quoted.depth)
-    )
-  }
-
   if @find(threads, quoter, quoted, quoted.words()) is some(whole) { return whole }
 
   // A ruled objection has no tag to show that its number doesn't count.

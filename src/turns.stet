@@ -6,24 +6,29 @@ import ./sources { Quoter, Sources }
 import ./threads { Threads }
 import ./words { Words }
 
+// A paragraph, once it has been compared with the earlier objections. A quotation `repeats` those
+// that it quotes only by saying the same, with no marks. An objection `renews` its author's from
+// before the period that it makes again.
+pub data Piece { paragraph: Paragraph, repeats: List<Size> = [], renews: List<Size> = [] }
+
 // A quoted point, and where it came from. It has no passages if it was an aside where it was
 // written, as a disclaimer is. Words that are under nothing else then reply to no objection.
-pub data Quotation { paragraph: Paragraph, passages: List<Passage> }
+pub data Quotation { paragraph: Paragraph, repeats: List<Size>, passages: List<Passage> }
 
-pub data Turn { quotations: List<Quotation> = [], own: List<Paragraph> = [] }
+pub data Turn { quotations: List<Quotation> = [], own: List<Piece> = [] }
 
 pub fn Turn.passages(self) -> List<Passage> {
   @quotations.flat_map(quotation => quotation.passages)
 }
 
-pub fn Turn.has_points(self) -> Bool { @own.any(paragraph => paragraph.is_point()) }
+pub fn Turn.has_points(self) -> Bool { @own.any(piece => piece.paragraph.is_point()) }
 
-pub spec fn Turn.has_prose(self) -> Bool { @own.any(paragraph => paragraph.role is :prose) }
+pub spec fn Turn.has_prose(self) -> Bool { @own.any(piece => piece.paragraph.role is :prose) }
 
-pub spec fn Turn.has_withdrawal(self) -> Bool { @own.any(paragraph => paragraph.is_withdrawal()) }
+pub spec fn Turn.has_withdrawal(self) -> Bool { @own.any(piece => piece.paragraph.is_withdrawal()) }
 
 pub fn Turn.repeats(self, objection: Size) -> Bool {
-  @quotations.any(quotation => quotation.paragraph.repeats.has(objection))
+  @quotations.any(quotation => quotation.repeats.has(objection))
 }
 
 pub fn Turn.is_inline(self) -> Bool { not @quotations.is_empty() and @has_points() }
@@ -39,43 +44,40 @@ pub fn Turn.opening_objection(self) -> Passage? {
 // Returns a closing that opens the sender's words, and the paragraph after it, if that may be a
 // reply.
 pub fn Turn.reply_after_closing(self, sender_name: Str) -> Paragraph? {
-  at = try @own.find_where(paragraph => {
-    paragraph.is_point() or courtesy.find_sign_off(paragraph.lines, sender_name) is not none
+  at = try @own.find_where(piece => {
+    piece.paragraph.is_point()
+      or courtesy.find_sign_off(piece.paragraph.lines, sender_name) is not none
   })
 
-  closing = @own[at].lines[0]
+  first = @own[at].paragraph
+  closing = first.lines[0]
   if not courtesy.is_closing_line(closing) { return none }
-  next = try @own.get(if @own[at].lines.size > 1 { at } else { at + 1 })
-  lines = if @own[at].lines.size > 1 { next.lines[1..] } else { next.lines[..] }
+  next = (try @own.get(if first.lines.size > 1 { at } else { at + 1 })).paragraph
+  lines = if first.lines.size > 1 { next.lines[1..] } else { next.lines[..] }
   if next.role is not :aside or not courtesy.may_be_sentence(lines[0]) { return none }
   end = 1 + (courtesy.find_sign_off(lines[1..], sender_name) else lines.size - 1)
   Paragraph { ..next, lines: [closing] + lines[..end] }
 }
 
-pub fn of_message(
-  paragraphs: [Paragraph],
-  node: Size,
-  threads: Threads,
-  sources: Sources,
-) -> List<Turn> {
+pub fn of_message(pieces: [Piece], node: Size, threads: Threads, sources: Sources) -> List<Turn> {
   // Nothing that's quoted is taken for the sender's own words.
   claim every turn in result {
-    every paragraph in turn.own { paragraph.depth == 0 and paragraphs.has(paragraph) }
+    every piece in turn.own { piece.paragraph.depth == 0 and pieces.has(piece) }
   }
 
-  attributions = paragraphs.filter(paragraph => paragraph.role is :attribution | :header)
+  attributions = pieces.filter(piece => piece.paragraph.role is :attribution | :header)
   quoter = Quoter {
     node,
     parent: threads.present_parent(node),
-    attributions: Words.of(attributions.map(paragraph => paragraph.text()).join(" ")),
+    attributions: Words.of(attributions.map(piece => piece.paragraph.text()).join(" ")),
   }
 
   var turns = List<Turn>(), turn = Turn {}, tracer = Tracer { threads, sources, quoter }
-  for paragraph in paragraphs {
-    if paragraph.depth == 0 {
-      turn.own.push(paragraph)
+  for piece in pieces {
+    if piece.paragraph.depth == 0 {
+      turn.own.push(piece)
       tracer.sign_off = SignOff()
-    } else if tracer.quotation(paragraph) is some(quotation) {
+    } else if tracer.quotation(piece.paragraph, piece.repeats) is some(quotation) {
       if not turn.own.is_empty() { turns.push(replace(edit turn, Turn {})) }
       turn.quotations.push(quotation)
     }
@@ -113,8 +115,8 @@ type Tracer {
 }
 
 // Returns the point that a paragraph quotes, without any sign-off.
-fn Tracer.quotation(edit self, paragraph: Paragraph) -> Quotation? {
-  found = if paragraph.is_point() { @locate(paragraph) } else { [] }
+fn Tracer.quotation(edit self, paragraph: Paragraph, repeats: [Size]) -> Quotation? {
+  found = if paragraph.is_point() { @locate(paragraph, repeats) } else { [] }
 
   // What's quoted twice over isn't the parent's, even if that also says "+1".
   if found.filter_map(passage => passage.source).first() is some(source)
@@ -128,14 +130,18 @@ fn Tracer.quotation(edit self, paragraph: Paragraph) -> Quotation? {
   signed_at = @sign_off.find(paragraph, name)
   if signed_at == 0 or not paragraph.is_point() { return none }
 
-  end = signed_at else return Quotation { paragraph, passages: found }
+  end = signed_at else return Quotation { paragraph, repeats, passages: found }
   point = paragraph.part(0, end)
   if point.is_courtesy(Words.of(name)) { return none }
-  Quotation { paragraph: point, passages: @locate(point) }
+  Quotation { paragraph: point, repeats, passages: @locate(point, repeats) }
 }
 
-fn Tracer.locate(self, quoted: Paragraph) -> List<Passage> {
-  @sources.locate(@threads, @quoter, quoted)
+fn Tracer.locate(self, quoted: Paragraph, repeats: [Size]) -> List<Passage> {
+  if repeats.is_empty() {
+    @sources.locate(@threads, @quoter, quoted)
+  } else {
+    @sources.locate_repeat(@threads, @quoter, repeats, quoted.depth)
+  }
 }
 
 pub spec fn quoted_in(turns: [Turn]) -> [Passage] {
