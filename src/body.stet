@@ -89,9 +89,7 @@ pub fn paragraphs(lines: [quoting.Line], sender_name: Str, tags: Tags) -> List<P
 
 // Returns the lines of each of a whole message's paragraphs, as indexes into its `lines`.
 pub fn line_indexes(all: [Paragraph], lines: [quoting.Line]) -> List<List<Size>> {
-  kept = List<Size>
-    .filled_by(lines.size, at => at)
-    .filter(at => not is_gap(unicode.trim(lines[at].text), lines[at].depth))
+  kept = rows_of(lines).map(row => row.at)
   var found = List<List<Size>>(), start = 0
   for paragraph in all {
     found.push(kept[start..][..paragraph.lines.size])
@@ -100,9 +98,6 @@ pub fn line_indexes(all: [Paragraph], lines: [quoting.Line]) -> List<List<Size>>
 
   found
 }
-
-// Every line that isn't a gap is in one paragraph.
-fn is_gap(text: Str, depth: Size) -> Bool { text.is_empty() or (depth == 0 and is_elision(text)) }
 
 // That's the quotation below an objection that introduces one, and otherwise the one above it.
 fn quotation_beside(all: [Paragraph], at: Size) -> List<Text> {
@@ -122,77 +117,105 @@ fn quotation_beside(all: [Paragraph], at: Size) -> List<Text> {
   if above.is_point() { all[start..at].map(quoted => quoted.text()) } else { [above.text()] }
 }
 
-fn split(lines: [quoting.Line], tags: Tags) -> List<Paragraph> {
-  var found = List<Paragraph>(), is_after_blank = false
-  var is_pasted = false  // the paragraph follows an attribution, but has no quotation marks
-  var is_after_notice = false  // which is then what any attribution above was for
-  var item: lists.Marker? = none  // the latest in a list that has had an objection
-  var item_depth = 0
+// A line that has text, which is in just one paragraph. `at` is its index, and `text` is trimmed.
+data Row { at: Size, text: Str, is_after_blank: Bool, is_after_notice: Bool }
+
+// Leaves out the blank lines, and the sender's own such as "[...]", which count as blank.
+fn rows_of(lines: [quoting.Line]) -> List<Row> {
+  var rows = List<Row>(), gap_start = 0
   for at, line in lines {
     text = unicode.trim(line.text)
-    if is_gap(text, line.depth) {
-      is_after_blank = true
-      if line.is_notice { is_after_notice = true }
-      continue
-    }
+    if text.is_empty() or (line.depth == 0 and is_elision(text)) { continue }
+    gap = lines[gap_start..at]
+    rows.push(Row {
+      at,
+      text,
+      is_after_blank: not gap.is_empty() or line.is_set_apart,
+      is_after_notice: gap.any(blank => blank.is_notice),
+    })
 
-    if line.is_set_apart { is_after_blank = true }
-    depth = if is_pasted and not is_after_blank { max(line.depth, 1) } else { line.depth }
-    next = lines.get(at + 1)?.text else ""
-    role: Role = if line.begins_untagged_objection {
-      :untagged_objection
-    } else if line.begins_header {
-      :header
-    } else {
-      role_of(text, next, tags)
-    }
+    gap_start = at + 1
+  }
 
-    if line.depth != item_depth { item = none }
-    is_later_item =
-      item is some(earlier) and lists.marker(line.text) is some(marker) and marker.follows(earlier)
+  rows
+}
+
+fn split(lines: [quoting.Line], tags: Tags) -> List<Paragraph> {
+  var found = List<Paragraph>(), list = OpenList {}
+  var is_pasted = false  // the last paragraph is a quotation only because it's below an attribution
+  for row in rows_of(lines) {
+    line = lines[row.at]
+    role = role_at(lines, row, tags)
+    is_later_item = list.advance(line)
+    depth = if is_pasted and not row.is_after_blank { max(line.depth, 1) } else { line.depth }
     if edit found.last() is some(last)
         and last.depth == depth
         and not is_later_item
         and role is not :untagged_objection
-        and (line.is_spilled or continues(last, role, line.text, is_after_blank)) {
-      last.lines.push(text)
-    } else {
-      is_pasted = line.depth == 0
-        and role is not :attribution
-        and not is_after_notice
-        and found.last() is some(last)
-        and last.role is :attribution
-        and last.depth == 0
-      paragraph = Paragraph {
-        depth: if is_pasted { 1 } else { line.depth },
-        role,
-        lines: [text],
-        is_later_item,
-      }
-
-      item = latest_item(item, paragraph, line.text)
-      item_depth = line.depth
-      found.push(paragraph)
+        and (line.is_spilled or continues(last, role, line.text, row.is_after_blank)) {
+      last.lines.push(row.text)
+      continue
     }
 
-    is_after_blank = false
-    is_after_notice = false
+    is_pasted = line.depth == 0 and is_attributed(found.last(), role, row)
+    paragraph = Paragraph {
+      depth: if is_pasted { 1 } else { line.depth },
+      role,
+      lines: [row.text],
+      is_later_item,
+    }
+
+    list.begin(paragraph, line)
+    found.push(paragraph)
   }
 
   found
 }
 
-// Returns the item that the text is in once `paragraph` has begun, with `line`. With no tag after
-// it, a bare marker is likelier to begin a sentence, as in "30 seconds is too long".
-fn latest_item(item: lists.Marker?, paragraph: Paragraph, line: Str) -> lists.Marker? {
-  if (paragraph.is_later_item or paragraph.is_objection())
-      and lists.marker(line) is some(marker)
-      and (paragraph.is_later_item
-        or not (marker.is_bare and paragraph.role is :untagged_objection)) {
-    return marker
-  }
+fn role_at(lines: [quoting.Line], row: Row, tags: Tags) -> Role {
+  if lines[row.at].begins_untagged_objection { return :untagged_objection }
+  if lines[row.at].begins_header { return :header }
+  role_of(row.text, lines.get(row.at + 1)?.text else "", tags)
+}
 
-  if lists.indent(line) > (try item).indent { item } else { none }
+// Whether the sender's "Ann wrote:" is for the paragraph that `row` begins. If a notice comes
+// between them, it was for that.
+fn is_attributed(above: Paragraph?, role: Role, row: Row) -> Bool {
+  above is some(last)
+    and last.role is :attribution
+    and last.depth == 0
+    and role is not :attribution
+    and not row.is_after_notice
+}
+
+// Follows a list that has had an objection, since each of its later items is a point. `item` is the
+// latest, and `depth` is how deeply that's quoted.
+type OpenList { item: lists.Marker? = none, depth: Size = 0 }
+
+// Moves on to `line`, and returns whether it begins a later item. One at another depth ends the
+// list.
+fn OpenList.advance(edit self, line: quoting.Line) -> Bool {
+  if line.depth != @depth { @item = none }
+  @item is some(earlier) and lists.marker(line.text) is some(marker) and marker.follows(earlier)
+}
+
+// Takes in a paragraph that begins with `line`. It's an item, or is inside one, or ends the list.
+fn OpenList.begin(edit self, paragraph: Paragraph, line: quoting.Line) {
+  @depth = line.depth
+  if marker_of(paragraph, line.text) is some(marker) {
+    @item = marker
+  } else if @item is some(latest) and lists.indent(line.text) <= latest.indent {
+    @item = none
+  }
+}
+
+// Returns the marker of an objection or a later item. With no tag after it, a bare one is likelier
+// to begin a sentence, as in "30 seconds is too long".
+fn marker_of(paragraph: Paragraph, line: Str) -> lists.Marker? {
+  if paragraph.is_later_item { return lists.marker(line) }
+  if not paragraph.is_objection() { return none }
+  marker = try lists.marker(line)
+  if marker.is_bare and paragraph.role is :untagged_objection { none } else { marker }
 }
 
 // Returns the role of a paragraph that begins with `line`.
