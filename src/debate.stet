@@ -362,8 +362,8 @@ fn reply_in(turn: Turn) -> Paragraph? {
 
   end = turn.own.find_where(piece => piece.paragraph.is_objection()) else turn.own.size
   prose = turn.own[..end].filter(piece => piece.paragraph.role is :prose)
-  reply = prose.first_where(piece => not replies.is_only_thanks(piece.paragraph.text()))
-  (reply else prose.first())?.paragraph
+  at = prose.find_where(piece => not replies.is_only_thanks(piece.paragraph.text())) else 0
+  prose.get(at)?.paragraph
 }
 
 // Returns the quoted objection that `reply` is directly above, if it ends in a colon.
