@@ -39,7 +39,6 @@ pub type Debate {
   pub readonly objections: List<Objection> = [],
   pub readonly notes: List<Note> = [],
   pub readonly picked: Map<Pick, Size> = Map(),  // the objection that each ruling names
-  pub readonly period_order: List<Size>,  // each of the period's messages' place among those
   raised_in: Map<Size, List<Size>> = Map(),  // each node's objections
   only_quoted: Map<Words, Note> = Map(),  // the note on each objection that's :only_quoted
   labels: Set<(Text, Words)> = Set(),  // each author's address, with each of their labels
@@ -55,7 +54,7 @@ data Place { threads: read Threads, given: read Rulings, node: Size, mail: Size 
 
 // Every address in the debate comes from here, so it's the one that stands for the whole person.
 fn Place.sender(self) -> Person { @given.people.person(@threads.mails[@mail].sender) }
-fn Place.is_earlier(self) -> Bool { @threads.is_earlier(@mail) }
+fn Place.is_earlier(self) -> Bool { @threads.period.leaves_out(@mail) }
 fn Place.is_auto_reply(self) -> Bool { @threads.mails[@mail].is_auto_reply }
 
 // Whether the objection at `index` has had `act`. One that's still to be raised hasn't.
@@ -80,7 +79,7 @@ spec fn is_credited(objections: [Objection], threads: Threads, people: People) -
       and every event in raised.course {
         threads.mails.get(event.mail) is some(mail)
           and people.identity(mail.sender.address) == event.sender
-          and event.mail >= threads.left_out()
+          and event.mail >= threads.period.left_out
       }
   }
 }
@@ -108,7 +107,7 @@ pub fn follow(threads: Threads, tags: Tags, given: Rulings = Rulings()) -> Debat
   // Nothing is recorded anywhere else, so the claims of `read_turns` cover whole messages.
   claim never uses Objection.record except [Debate.read_turns]
 
-  var debate = Debate { period_order: threads.period_order() }
+  var debate = Debate {}
   for node in 0..threads.nodes.size {
     invariant is_credited(debate.objections, threads, given.people)
 
@@ -221,8 +220,8 @@ fn Debate.note_uncounted_tags(edit self, place: Place, all: [Turn], tags: Tags) 
 fn Debate.note_only_quoted(edit self, place: Place, quoted: Paragraph) {
   words = quoted.words()
   if @only_quoted.get(words) is some(noted) {
-    left_out = place.threads.left_out()
-    if @period_order[noted.mail - left_out] <= @period_order[place.mail - left_out] { return }
+    threads = place.threads
+    if threads.place_in_period(noted.mail) <= threads.place_in_period(place.mail) { return }
     @notes.retain(other => other != noted)
   }
 
@@ -234,7 +233,7 @@ fn Debate.note_only_quoted(edit self, place: Place, quoted: Paragraph) {
 fn is_from_period(passage: Passage, threads: Threads) -> Bool {
   passage.source is some(node)
     and threads.mail_index(node) is some(index)
-    and not threads.is_earlier(index)
+    and not threads.period.leaves_out(index)
 }
 
 fn Debate.raise(edit self, place: Place, paragraph: Paragraph, tags: Tags) -> Size? {
@@ -263,6 +262,8 @@ fn Debate.record(edit self, place: Place, index: Size, deed: Deed, text: Str) {
     }) and if @gained(old self, other, :withdrawn) { other == index and deed is :withdraws }
   }
 
+  // A reply is read after its parent whatever its date, so one from before the period can reach an
+  // objection in it. The report can't name that message, so it mustn't settle anything.
   if place.is_earlier() { return }
   @objections[index].record(place.mail, place.sender(), deed, text)
 }

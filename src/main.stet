@@ -70,7 +70,7 @@ fn make_report(options: Options) -> Text {
 
   drafts = if options.drafts is some(folder) { draft_folder.load(folder.path()) } else { [] }
   mails = archive.merge(options.mail.flat_map(source => read_source(source)))
-  period = options.since.map(day => Period.of(mails, day))
+  period = options.since.map(day => Period.of(mails, day)) else Period {}
   built = threads.build(mails, period)
   file = options.rulings else return report.write(built, debate.follow(built, group_tags), drafts)
   ruled_report(built, group_tags, drafts, io.read_text(file.path())) catch rulings.BadRuling(bad) {
@@ -79,7 +79,7 @@ fn make_report(options: Options) -> Text {
 }
 
 fn ruled_report(built: Threads, group_tags: Tags, drafts: [Draft], text: Str) -> Text {
-  given = rulings.parse(text, built.mails, built.left_out())
+  given = rulings.parse(text, built.mails, built.period)
   report.write(built, debate.follow_rulings(built, group_tags, given), drafts, given)
 }
 

@@ -105,8 +105,8 @@ fn Debate.objections_repeated(self, paragraph: Paragraph, tags: Tags) -> List<Si
 // An author may make an objection from before the period again, but only once.
 fn Debate.objections_renewed(self, place: Place, repeated: [Size]) -> List<Size> {
   own = repeated.filter(index => @objections[index].is_by(place.sender()))
-  is_renewal =
-    not place.is_earlier() and own.all(index => place.threads.is_earlier(@objections[index].mail))
+  is_renewal = not place.is_earlier()
+    and own.all(index => place.threads.period.leaves_out(@objections[index].mail))
   if is_renewal { own } else { [] }
 }
 

@@ -2,8 +2,21 @@
 import time
 import ./mail { Mail }
 
-// `left_out` is the number of messages that were sent before its first day. They come first.
-pub data Period { since: time.Date, left_out: Size }
+// `left_out` is the number of messages that were sent before its first day. They come first in the
+// archive. With no first day, the period takes in all the mail.
+pub data Period { since: time.Date? = none, left_out: Size = 0 }
+
+// Whether the message at `index` in the archive is from before the period.
+pub fn Period.leaves_out(self, index: Size) -> Bool { index < @left_out }
+
+// Returns the index that one of the period's messages has among those.
+pub fn Period.own_index(self, index: Size) -> Size {
+  require not @leaves_out(index)
+
+  index - @left_out
+}
+
+pub fn Period.own_mails(self, mails: [Mail]) -> [Mail] { mails[@left_out..] }
 
 spec fn is_earlier(mail: Mail, day: time.Date) -> Bool {
   mail.sent is some(moment) and moment < day.start_of_day()

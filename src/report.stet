@@ -22,7 +22,7 @@ data Entry { name: Text, raised: read Objection, review: Review? }
 
 pub fn write(threads: Threads, debate: Debate, published: [Draft], given: Rulings? = none) -> Text {
   all = debate.objections
-  listed = in_period(all, threads.left_out(), debate.period_order)
+  listed = in_period(all, threads)
   var names = Map<Size, Text>()
   for at, index in listed { names[index] = "O{at + 1}" }
   entries = listed.map(index => Entry {
@@ -32,7 +32,7 @@ pub fn write(threads: Threads, debate: Debate, published: [Draft], given: Ruling
   })
 
   var lines: List<Text> = [summary(threads, entries)]
-  if threads.period is some(covered) { lines.push(period_line(covered)) }
+  if period_line(threads.period) is some(line) { lines.push(line) }
   lines += section(
     "UNANSWERED",
     unanswered(entries).flat_map(index => unanswered_lines(threads, entries[index], published)),
@@ -51,22 +51,24 @@ pub fn write(threads: Threads, debate: Debate, published: [Draft], given: Ruling
     "COURSE OF EACH OBJECTION",
     entries.flat_map(entry => course_lines(threads, entry, published)),
   )
-  lines += section("THREADS", thread_list.lines_of(threads))
+  lines += section("THREADS", thread_list.lines_of(threads.of_period()))
 
   // All that's printed passes through here, since any line may hold a stranger's text.
   lines.map(line => printf.replace_control_chars(line) + "\n").join("")
 }
 
-// Returns the indexes of the period's objections. `order` has the order of its messages.
-fn in_period(all: [Objection], left_out: Size, order: [Size]) -> List<Size> {
-  claim every index in 0..all.size { result.has(index) == (all[index].mail >= left_out) }
+// Returns the indexes of the period's objections, in the order of its messages.
+fn in_period(all: [Objection], threads: Threads) -> List<Size> {
+  claim every index in 0..all.size {
+    result.has(index) == (all[index].mail >= threads.period.left_out)
+  }
 
   var indexes = List<Size>()
   for index, raised in all {
-    if raised.mail >= left_out { indexes.push(index) }
+    if not threads.period.leaves_out(raised.mail) { indexes.push(index) }
   }
 
-  indexes.sort_by(index => order[all[index].mail - left_out])
+  indexes.sort_by(index => threads.place_in_period(all[index].mail))
   indexes
 }
 
@@ -80,13 +82,14 @@ fn section(title: Str, entries: [Text]) -> List<Text> {
 fn summary(threads: Threads, all: [Entry]) -> Text {
   counts =
     Status.all.map(status => "{all.count(entry => entry.raised.status() == status)} {status.name}")
-  messages = (threads.mails.size - threads.left_out()).with_noun("message", "messages")
+  messages = threads.of_period().mails.size.with_noun("message", "messages")
   "{all.size.with_noun("objection", "objections")} in {messages}: {counts.join(", ")}."
 }
 
-fn period_line(period: Period) -> Text {
+fn period_line(period: Period) -> Text? {
+  since = try period.since
   messages = period.left_out.with_noun("earlier message", "earlier messages")
-  "Since {period.since}, leaving out {messages}."
+  "Since {since}, leaving out {messages}."
 }
 
 // Returns the indexes of the objections that are listed as unanswered.
@@ -204,7 +207,7 @@ fn note_lines(threads: Threads, by_mail: [List<Text>], given: [Ruling]) -> List<
   }
 
   for index, notes in by_mail {
-    if not notes.is_empty() and not checked.has(index) and not threads.is_earlier(index) {
+    if not notes.is_empty() and not checked.has(index) and not threads.period.leaves_out(index) {
       lines += ["", heading(threads, index)] + notes
     }
   }

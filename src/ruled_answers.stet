@@ -20,7 +20,7 @@ pub fn follow_rulings(threads: Threads, tags: Tags, given: Rulings) -> Debate {
   claim if succeeds { is_credited(result.objections, threads, given.people) }
 
   var debate = follow(threads, tags, given)
-  nodes = threads.nodes_by_mail()
+  nodes = threads.nodes_by_mail
 
   // These come first, since a ruling on an answer may only be wrong because one of them is.
   for ruling in given.all {

@@ -2,6 +2,7 @@
 import unicode
 import ./mail { Mail }
 import ./people { Address, People }
+import ./period { Period }
 import ./phrase { Phrase }
 
 // Some words in one message.
@@ -62,9 +63,9 @@ pub fn Ruling.misses(self, pick: Pick, is_ambiguous: Bool, places: Str) -> BadRu
   @problem("\"{pick.words.written}\" is in {how_many} of {places}")
 }
 
-// No ruling can name the first `left_out` messages, or an address that only they have.
-pub fn parse(text: Str, mails: [Mail], left_out: Size = 0) -> Rulings {
-  var rulings = Rulings(), reader = Reader(mails, left_out)
+// No ruling can name a message from before the period, or an address that only those have.
+pub fn parse(text: Str, mails: [Mail], period: Period = Period {}) -> Rulings {
+  var rulings = Rulings(), reader = Reader(mails, period)
   for at, whole in text.lines() {
     line = whole.trim()
     if line.is_empty() or line.starts_with("#") { continue }
@@ -78,10 +79,10 @@ pub fn parse(text: Str, mails: [Mail], left_out: Size = 0) -> Rulings {
 // `ids` has the messages that have each id. The keys of both maps are as the report shows them.
 type Reader { line: Size, ids: Map<Text, List<Size>>, addresses: Map<Text, Address> }
 
-fn Reader.new(mails: [Mail], left_out: Size) -> Reader {
+fn Reader.new(mails: [Mail], period: Period) -> Reader {
   var reader = Reader { line: 0, ids: Map(), addresses: Map() }
   for index, mail in mails {
-    if index < left_out { continue }
+    if period.leaves_out(index) { continue }
     if mail.id is some(id) { reader.ids.get_or_insert("<{id}>", []).push(index) }
     address = Address.of(mail.sender.address) else continue
     reader.addresses["<{address}>"] = address

@@ -7,10 +7,6 @@ import ./threads { Threads }
 const max_indent = 10
 
 pub fn lines_of(threads: Threads) -> List<Text> {
-  if threads.left_out() == 0 { outline_lines(threads) } else { outline_lines(threads.of_period()) }
-}
-
-fn outline_lines(threads: Threads) -> List<Text> {
   var lines = List<Text>(), depths = List.filled(threads.nodes.size, 0)
   titles = thread_titles(threads)
   for node in threads.outline() {
@@ -63,11 +59,7 @@ fn node_name(threads: Threads, node: Size) -> Text {
   }
 }
 
-pub fn mail_name(threads: Threads, index: Size) -> Text {
-  require not threads.is_earlier(index)
-
-  "M{index - threads.left_out() + 1}"
-}
+pub fn mail_name(threads: Threads, index: Size) -> Text { "M{threads.period.own_index(index) + 1}" }
 
 pub fn heading(threads: Threads, index: Size) -> Text {
   mail = threads.mails[index]

@@ -14,20 +14,27 @@ pub data Node { entry: Entry, is_guess: Bool, would_loop: Bool }
 // `forest` has every reply's link, even where a change of subject began another thread.
 // `starts` has the first node of each node's thread.
 // `mails` begins with those that the `period` leaves out, which help to read the rest.
+// `by_itself` has the threads of the period's mail alone, if that isn't all the mail.
+// `nodes_by_mail` has each message's node, which is its place in the order of reading.
 pub type Threads {
   pub readonly mails: List<Mail>,
   pub readonly subjects: List<Subject>,
   pub readonly nodes: List<Node>,
   pub readonly forest: Forest,
   pub readonly starts: List<Size>,
-  pub readonly period: Period?,
+  pub readonly nodes_by_mail: List<Size>,
+  pub readonly period: Period,
+  by_itself: Box<Threads>?,
 }
   // Every message has exactly one node.
   claim @forest.parents.size == @nodes.size
   claim every index in 0..@mails.size { @nodes.count(node => node.entry == :present(index)) == 1 }
 
+  // Each is either in the period's threads or left out.
+  claim (@by_itself?.value.mails.size else @mails.size) + @period.left_out == @mails.size
+
 // `mails` are in order of date.
-pub fn build(take mails: List<Mail>, period: Period? = none) -> Threads {
+pub fn build(take mails: List<Mail>, period: Period = Period {}) -> Threads {
   claim result.mails == old mails and result.period == period
 
   subjects = mails.map(mail => subject.parse(mail.subject))
@@ -40,19 +47,29 @@ pub fn build(take mails: List<Mail>, period: Period? = none) -> Threads {
 
   nodes = nodes_of(order, found, mails.size)
   starts = split_by_subject(nodes, tree, subjects)
-  Threads { mails, subjects, nodes, forest: tree, starts, period }
+  nodes_by_mail = node_of[..mails.size].list()
+
+  // Threads don't depend on the text, which would double the memory.
+  by_itself = if period.left_out == 0 {
+    none
+  } else {
+    Box.of(build(period.own_mails(mails).map(mail => Mail { ..mail, text: "" })))
+  }
+
+  Threads { mails, subjects, nodes, forest: tree, starts, nodes_by_mail, period, by_itself }
 }
 
-pub fn Threads.left_out(self) -> Size { @period?.left_out else 0 }
+// Returns the threads that the period's mail makes by itself, which are the ones that are reported.
+pub fn Threads.of_period(self) -> read Threads {
+  claim result.mails.size + @period.left_out == @mails.size
 
-// Whether the message at `index` in `mails` is from before the period.
-pub fn Threads.is_earlier(self, index: Size) -> Bool { index < @left_out() }
+  if @by_itself is some(own) { own.value } else { self }
+}
 
-// Returns the threads that the period's mail makes by itself. Its text isn't needed for those.
-pub fn Threads.of_period(self) -> Threads {
-  claim result.mails.size + @left_out() == @mails.size
-
-  build(@mails[@left_out()..].map(mail => Mail { ..mail, text: "" }))
+// Returns the place of one of the period's messages in the order of those threads. That can differ
+// from the order of reading, if only an earlier parent says where an undated message goes.
+pub fn Threads.place_in_period(self, index: Size) -> Size {
+  @of_period().nodes_by_mail[@period.own_index(index)]
 }
 
 fn nodes_of(order: [Size], found: links.Links, mail_count: Size) -> List<Node> {
@@ -132,19 +149,6 @@ fn split_by_subject(nodes: [Node], tree: Forest, subjects: [Subject]) -> List<Si
 // Returns the node's index in `mails`, or none if its message is missing.
 pub fn Threads.mail_index(self, node: Size) -> Size? {
   if @nodes[node].entry is :present(index) { index } else { none }
-}
-
-// Returns each message's node, which is its place in the order of reading.
-pub fn Threads.nodes_by_mail(self) -> List<Size> {
-  var found = List<Size>.filled(@mails.size, 0)
-  for node in 0..@nodes.size { found[@mail_index(node) else continue] = node }
-  found
-}
-
-// Returns the same for the period's messages, as they'd be read by themselves. That can differ, if
-// only an earlier parent says where an undated message goes.
-pub fn Threads.period_order(self) -> List<Size> {
-  if @left_out() == 0 { @nodes_by_mail() } else { @of_period().nodes_by_mail() }
 }
 
 pub fn Threads.mail_at(self, node: Size) -> read Mail {
