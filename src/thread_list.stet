@@ -6,6 +6,7 @@ import ./threads { Threads }
 // Deeper replies aren't indented any further. Each line names its parent anyway.
 const max_indent = 10
 
+// `threads` have only the period's mail, so an earlier message is shown as missing.
 pub fn lines_of(threads: Threads) -> List<Text> {
   var lines = List<Text>(), depths = List.filled(threads.nodes.size, 0)
   titles = thread_titles(threads)

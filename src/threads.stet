@@ -48,16 +48,17 @@ pub fn build(take mails: List<Mail>, period: Period = Period {}) -> Threads {
   nodes = nodes_of(order, found, mails.size)
   starts = split_by_subject(nodes, tree, subjects)
   nodes_by_mail = node_of[..mails.size].list()
-
-  // Threads don't depend on the text, which would double the memory.
   by_itself = if period.left_out == 0 {
     none
   } else {
-    Box.of(build(period.own_mails(mails).map(mail => Mail { ..mail, text: "" })))
+    Box.of(build(without_texts(period.own_mails(mails))))
   }
 
   Threads { mails, subjects, nodes, forest: tree, starts, nodes_by_mail, period, by_itself }
 }
+
+// Threads don't depend on the texts, which take most of the memory.
+fn without_texts(mails: [Mail]) -> List<Mail> { mails.map(mail => Mail { ..mail, text: "" }) }
 
 // Returns the threads that the period's mail makes by itself, which are the ones that are reported.
 pub fn Threads.of_period(self) -> read Threads {
