@@ -1,9 +1,9 @@
 // Finds the parts of a message that aren't read, but that could hold an objection.
 import extra/mime
-import ./courtesy
 import ./footers
 import ./html_text
 import ./notices
+import ./sign_offs
 
 // `shown` are the parts that were read, and `texts` has what each says.
 pub fn any_unread(message: mime.Part, shown: [mime.Part], texts: [Text]) -> Bool {
@@ -46,6 +46,6 @@ fn has_lone_html(part: mime.Part, shown: [mime.Part], texts: [Text]) -> Bool {
 fn has_own_text(text: Str) -> Bool {
   var lines = text.lines()
   _ = notices.take_out(edit lines)
-  lines.retain(line => not courtesy.is_next_part(line.trim()))
+  lines.retain(line => not sign_offs.is_next_part(line.trim()))
   not footers.cut(lines.join("\n")).0.is_blank()
 }

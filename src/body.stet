@@ -2,8 +2,10 @@
 import unicode
 import ./copied_header
 import ./courtesy
+import ./footers
 import ./lists
 import ./quoting
+import ./sign_offs
 import ./tags { Tag, Tags }
 import ./words { Words }
 
@@ -223,8 +225,8 @@ pub fn role_of(line: Str, next: Str, tags: Tags) -> Role {
   if tags.leading(line) is some(tag) { return :tagged(tag) }
   if ends_attribution(line) or is_wrapped_attribution(line, next) { return :attribution }
   if copied_header.names_sender(line) { return :header }
-  is_rule = line is "--" | "-----BEGIN PGP SIGNED MESSAGE-----" or line.starts_with("_____")
-  if is_rule { :aside } else { :prose }
+  is_aside = footers.is_separator(line) or line == "-----BEGIN PGP SIGNED MESSAGE-----"
+  if is_aside { :aside } else { :prose }
 }
 
 fn is_wrapped_attribution(line: Str, next: Str) -> Bool {
@@ -296,7 +298,7 @@ pub fn SignOff.find(edit self, paragraph: Paragraph, author: Str) -> Size? {
   if paragraph.heads_quotation() { return none }
 
   first = if is_tagged { 1 } else { 0 }
-  at = try courtesy.find_sign_off(paragraph.lines[first..], author)
+  at = try sign_offs.find(paragraph.lines[first..], author)
   @depth = paragraph.depth
   first + at
 }

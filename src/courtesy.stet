@@ -101,86 +101,9 @@ pub fn may_be_sentence(line: Str) -> Bool {
   line.words().filter(word => Words.of(word).count > 0).size >= min_sentence_words
 }
 
-// Returns the line at which a sign-off begins. `author` is the name of whoever wrote the lines, or
-// is empty if that isn't known.
-pub fn find_sign_off(lines: [Text], author: Str) -> Size? {
-  names = signed_names(author)
-  signed = lines.find_where(line => {
-    line is "--" | "-----BEGIN PGP SIGNATURE-----"
-      or is_next_part(line)
-      or is_closing_line(line)
-      or names.any(name => is_signed(line, name))
-  })
-
-  find_footer(lines[..signed else lines.size]) else signed
-}
-
-const rule_marks = ascii_set("-=_*")
-const min_rule_bytes = 10
-const list_notices = ["to unsubscribe", "you receive all messages", "you received this message"]
-
-// A list's footer is a rule with a notice below it. A rule alone may only divide two points.
-fn find_footer(lines: [Text]) -> Size? {
-  rule = try lines.find_where(line => is_rule(line))
-  if has_list_notice(Words.of(lines[rule..].join(" "))) { rule } else { none }
-}
-
-pub fn is_rule(line: Str) -> Bool {
-  line.size >= min_rule_bytes and line.trim_chars(rule_marks).is_empty()
-}
-
-pub fn has_list_notice(words: Words) -> Bool {
-  list_notices.any(notice => words.contains(Words.of(notice)))
-}
-
-// Pipermail writes this between a message's parts.
-pub fn is_next_part(line: Str) -> Bool {
-  line.starts_with("--") and line.trim_chars(dashes) == "next part"
-}
-
-const dashes = ascii_set(" -")
-const stops = ascii_set(" .!")
-
-// Returns the name and the first name. A header may have "Roy, Bob" or "Bob Roy (Example Corp)".
-fn signed_names(author: Str) -> List<Text> {
-  name = author.cut('(').0.trim()
-  var forms: List<Text> = [name]
-  if name.cut(',') is (surname, some(given)) { forms.push("{given.trim()} {surname}") }
-  forms += forms.filter_map(form => form.words().first().map(first => copy first))
-  forms.map(form => copy form.trim_end_chars(stops)).filter(form => not form.is_empty())
-}
-
-// Whether a line is only `name`, perhaps after a dash or a closing.
-fn is_signed(line: Str, name: Str) -> Bool {
-  text = line.trim_end_chars(stops)
-  if not unicode.equals_no_case(text.last_bytes(name.size), name) { return false }
-  lead = text.trim_suffix(text.last_bytes(name.size))
-
-  // For a sender called Mark, "mark." is only the end of a sentence that was wrapped.
-  if lead.is_empty() { return text == line or line[0] is not 'a'..='z' }
-  lead.chars.all(c => c is '-' | '–' | '—' | ' ')
-    or (is_closing(lead) and not lead[lead.size - 1].is_letter())
-}
-
 test "a greeting has only names, or a word or two after its hello" {
   expect is_greeting(each("Hi Ann -", "Hi Ann & Bob,", "Hi you two,", "Dear Dr. Lee,", "Ann, Bob,"))
   expect not is_greeting(
     each("Hi, me too", "Hi, +1", "Hello messages are short,", "In TLS,", "Ann")
   )
-}
-
-test "a sign-off is a closing with its comma, or the author's name" {
-  line = each("Warm regards,", "Bob Roy", "bob", "Bob.", "—Bob", "Cheers, Bob Roy", "Thanks Bob!")
-  expect find_sign_off(["Fixed.", line], each("Bob Roy", "Roy, Bob", "Bob Roy (Example)")) == 1
-}
-
-test "other short lines don't begin a sign-off" {
-  line =
-    each("Thanks", "However,", "Thanks, Ann", "Mark,", "Ask Mark", "Denmark", "mark.", "Roy", ".")
-  expect find_sign_off([line], each("Mark Roy", "")) is none
-}
-
-test "a rule begins a sign-off only above a list's notice" {
-  expect find_sign_off(["Fixed.", "------------", "To unsubscribe, write to us."], "") == 1
-  expect find_sign_off(["Nits", "------------", "There is a typo."], "") is none
 }

@@ -4,7 +4,6 @@ part pastes, reading, ruled_answers, ruled_objections, subject_tags, withdrawals
 import unicode
 import ./attributed
 import ./body { Paragraph }
-import ./courtesy
 import ./lists
 import ./mail { Mail, Person }
 import ./objection { Act, Deed, Objection, Obstacle }
@@ -15,6 +14,7 @@ import ./quoting
 import ./repeats { RepeatIndex }
 import ./replies
 import ./rulings { Pick, Ruling, Rulings }
+import ./sign_offs
 import ./sources { Sources }
 import ./subject { adds_to }
 import ./tags { Tag, Tags }

@@ -1,26 +1,57 @@
-// Finds what lists have added to the end of a message.
+// Finds the footers that lists add to a message. Each is a rule with words about the list below it.
+//
+// There are two tests, because their mistakes cost different things. `cut` only decides which
+// records are duplicates, where a footer that's missed makes a message appear twice, so it takes
+// any rule and the slightest mention of a list. `find_as_sign_off` hides text from the report, so
+// it takes a long rule and a whole notice. It also has to work on one paragraph, which may be in a
+// quotation.
 import ./courtesy
 import ./lists
 import ./quoting
 import ./tags { Tags }
 import ./words { Words }
 
-// Returns the sender's text, and the footers after it. A footer is a rule with words about the list
-// below it. Only the last may have several paragraphs, and only if it's read as a sign-off.
+// A separator begins an aside wherever it is, as the one above a signature does.
+pub fn is_separator(line: Str) -> Bool { line == "--" or line.starts_with("_____") }
+
+const rule_marks = ascii_set("-=_*")
+const min_rule_bytes = 10
+
+// A long rule may only underline a heading or divide two points, so by itself it changes nothing.
+fn is_long_rule(line: Str) -> Bool {
+  line.size >= min_rule_bytes and line.trim_chars(rule_marks).is_empty()
+}
+
+fn is_any_rule(line: Str) -> Bool { is_separator(line.trim()) or is_long_rule(line.trim()) }
+
+const list_notices = ["to unsubscribe", "you receive all messages", "you received this message"]
+
+fn has_list_notice(words: Words) -> Bool {
+  list_notices.any(notice => words.contains(Words.of(notice)))
+}
+
+// Returns the line of a paragraph at which a footer begins.
+pub fn find_as_sign_off(lines: [Text]) -> Size? {
+  rule = try lines.find_where(line => is_long_rule(line))
+  if has_list_notice(Words.of(lines[rule..].join(" "))) { rule } else { none }
+}
+
+// Returns the sender's text, and the footers after it. Only the last may have several paragraphs,
+// and only if it has a whole notice.
 pub fn cut(text: Str) -> (Str, Str) {
   lines = text.split('\n').list()
   var end = lines.size
   for at in reverse 0..lines.size {
-    if not is_rule(lines[at]) { continue }
+    if not is_any_rule(lines[at]) { continue }
     below = lines[at + 1..end]
     start = below.find_where(line => not line.is_blank()) else continue
-    size =
-      below[start..].find_where(line => line.is_blank() or is_rule(line)) else below.size - start
+    size = below[start..].find_where(line => line.is_blank() or is_any_rule(line))
+      else below.size - start
     first = below[start..][..size]
     if not names_list(lines[at], first) { continue }
 
-    may_go_on = end == lines.size and courtesy.has_list_notice(Words.of(first.join(" ")))
-    has_more = below[start + size..].any(line => not line.is_blank() and not is_rule(line))
+    may_go_on = end == lines.size and has_list_notice(Words.of(first.join(" ")))
+    has_more = below[start + size..].any(line => not line.is_blank() and not is_any_rule(line))
     if (has_more and not may_go_on) or below.any(line => may_be_senders(line)) { break }
     end = at
   }
@@ -29,15 +60,10 @@ pub fn cut(text: Str) -> (Str, Str) {
   (own, text[own.size..])
 }
 
-fn is_rule(line: Str) -> Bool {
-  text = line.trim()
-  text == "--" or text.starts_with("_____") or courtesy.is_rule(text)
-}
-
 // Mailman writes "widgets mailing list" below a low rule, and other programs say how to leave.
 fn names_list(rule: Str, lines: [Str]) -> Bool {
   words = Words.of(lines.join(" "))
-  courtesy.has_list_notice(words)
+  has_list_notice(words)
     or ["unsubscribe", "listinfo"].any(word => words.contains(Words.of(word)))
     or (rule.starts_with("_") and words.contains(Words.of("list")))
     or lines.any(line => line.trim().lower_ascii().ends_with(" mailing list"))

@@ -25,7 +25,7 @@ fn Debate.mark_spills(self, place: Place, edit lines: [quoting.Line], tags: Tags
     if lines[at].depth > 0 or lines[quoted].depth == 0 { continue }
     if quoted < at - 1 and tags.leading(lines[at].text) is not none { continue }
     if @goes_on_from(place, lines[quoted], lines[at].text)
-        and courtesy.find_sign_off([lines[at].text.trim()], place.sender().name) is none {
+        and sign_offs.find([lines[at].text.trim()], place.sender().name) is none {
       lines[at].depth = lines[quoted].depth
       lines[at].is_spilled = true
     }

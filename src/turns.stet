@@ -2,6 +2,7 @@
 import ./body { Paragraph, SignOff }
 import ./courtesy
 import ./passages { Passage }
+import ./sign_offs
 import ./sources { Quoter, Sources }
 import ./threads { Threads }
 import ./words { Words }
@@ -45,8 +46,7 @@ pub fn Turn.opening_objection(self) -> Passage? {
 // reply.
 pub fn Turn.reply_after_closing(self, sender_name: Str) -> Paragraph? {
   at = try @own.find_where(piece => {
-    piece.paragraph.is_point()
-      or courtesy.find_sign_off(piece.paragraph.lines, sender_name) is not none
+    piece.paragraph.is_point() or sign_offs.find(piece.paragraph.lines, sender_name) is not none
   })
 
   first = @own[at].paragraph
@@ -55,7 +55,7 @@ pub fn Turn.reply_after_closing(self, sender_name: Str) -> Paragraph? {
   next = (try @own.get(if first.lines.size > 1 { at } else { at + 1 })).paragraph
   lines = if first.lines.size > 1 { next.lines[1..] } else { next.lines[..] }
   if next.role is not :aside or not courtesy.may_be_sentence(lines[0]) { return none }
-  end = 1 + (courtesy.find_sign_off(lines[1..], sender_name) else lines.size - 1)
+  end = 1 + (sign_offs.find(lines[1..], sender_name) else lines.size - 1)
   Paragraph { ..next, lines: [closing] + lines[..end] }
 }
 
