@@ -15,8 +15,8 @@ pub data Mail {
   sent: Moment?,
   subject: Text,
   references: List<Text>,  // the ids of the messages that led to this one, ending with its parent
-  text: Text,
-  footer: Text = "",              // what lists added after the text
+  text: Text,                     // without its footer, so it's `full_text` that is read
+  footer: Text = "",              // what lists seem to have added after the text
   is_damaged: Bool = false,       // some of its text may not have been read
   has_unread_part: Bool = false,  // such as an attachment
   is_auto_reply: Bool = false,    // such as an out-of-office notice
@@ -155,7 +155,8 @@ fn final_comment(value: [u8]) -> Text? {
   mime.decode_header_text(try comment)
 }
 
-// A footer is read too, in case it's really the sender's.
+// Returns the text to read. The footer is only kept apart so that duplicates can be matched without
+// it, and that test is loose enough to take some of the sender's words. footers.stet says more.
 pub fn Mail.full_text(self) -> Text { @text + @footer }
 
 pub fn Person.full_name(self) -> Text {
