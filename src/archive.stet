@@ -23,27 +23,51 @@ fn with_flags_of(mail: Mail, other: Mail) -> Mail {
   }
 }
 
-// Puts a message's duplicates side by side, with the one to keep last. Every field has to be in the
-// key, or the order of the files would choose between two of them.
-fn sort_key(
-  mail: Mail,
-) -> (Int, Bool, Str, Str, Str, (Str, Int, Str), Str, Bool, Int, [Text], Str, Bool, Bool) {
-  (
-    mail.sent?.micros() else Int.max_value(),
-    mail.id is not none,
-    mail.id else "",
-    mail.sender.address,
-    mail.text,
-    // With no id, another subject is another message, whatever its footer.
-    (if mail.id is none { mail.subject } else { "" }, mail.footer.size, mail.footer),
-    mail.subject,
-    not mail.is_damaged,
-    mail.references.size,
-    mail.references,
-    mail.sender.name,
-    mail.has_unread_part,
-    mail.is_auto_reply,
-  )
+// Records are sorted by these fields, in this order. Every field of a Mail has to be among them, or
+// the order of the files would choose between two duplicates.
+data SortKey {
+  // These put the messages in order of date, and each one's duplicates side by side.
+  sent: Int,
+  has_id: Bool,
+  id: Str,
+  address: Str,
+  text: Str,
+  subject_if_no_id: Str,  // another subject is then another message, whatever its footer
+
+  // Of the records with the most text, these put the one to keep last.
+  footer_size: Int,
+  footer: Str,
+  subject: Str,
+  is_undamaged: Bool,
+  reference_count: Int,
+
+  // These only break ties.
+  references: [Text],
+  name: Str,
+  has_unread_part: Bool,
+  is_auto_reply: Bool,
+}
+
+SortKey is Ordered
+
+fn sort_key(mail: Mail) -> SortKey {
+  SortKey {
+    sent: mail.sent?.micros() else Int.max_value(),
+    has_id: mail.id is not none,
+    id: mail.id else "",
+    address: mail.sender.address,
+    text: mail.text,
+    subject_if_no_id: if mail.id is none { mail.subject } else { "" },
+    footer_size: mail.footer.size,
+    footer: mail.footer,
+    subject: mail.subject,
+    is_undamaged: not mail.is_damaged,
+    reference_count: mail.references.size,
+    references: mail.references,
+    name: mail.sender.name,
+    has_unread_part: mail.has_unread_part,
+    is_auto_reply: mail.is_auto_reply,
+  }
 }
 
 // What it takes for two records to be of one message.
@@ -105,6 +129,8 @@ pub fn merge(take mails: List<Mail>) -> List<Mail> {
   claim every kept in result { comes_from(kept, old mails) }
   claim has_no_duplicates(result)
   claim mail.are_by_date(result)
+
+  // A caller sees only the claims, and `order_is_ignored` needs to know that it sorts first.
   claim result == without_duplicates(in_order(old mails))
 
   without_duplicates(in_order(mails))

@@ -15,11 +15,11 @@ pub data Mail {
   sent: Moment?,
   subject: Text,
   references: List<Text>,  // the ids of the messages that led to this one, ending with its parent
-  text: Text,                     // without its footer, so it's `full_text` that is read
-  footer: Text = "",              // what lists seem to have added after the text
-  is_damaged: Bool = false,       // some of its text may not have been read
+  text: Text,  // without its footer, so it's `full_text` that is read
+  footer: Text = "",  // what lists seem to have added after the text
+  is_damaged: Bool = false,  // some of its text may not have been read
   has_unread_part: Bool = false,  // such as an attachment
-  is_auto_reply: Bool = false,    // such as an out-of-office notice
+  is_auto_reply: Bool = false,  // such as an out-of-office notice
 }
 
 // Whether the messages are in order of date, with the undated ones last.
