@@ -130,7 +130,8 @@ pub fn merge(take mails: List<Mail>) -> List<Mail> {
   claim has_no_duplicates(result)
   claim mail.are_by_date(result)
 
-  // A caller sees only the claims, and `order_is_ignored` needs to know that it sorts first.
+  // `order_is_ignored` rests on the mail being sorted first. The prover can see that from a body
+  // this short, and this claim keeps it known if the body grows.
   claim result == without_duplicates(in_order(old mails))
 
   without_duplicates(in_order(mails))
