@@ -125,6 +125,7 @@ data Row { at: Size, text: Str, is_after_blank: Bool, is_after_notice: Bool }
 // Leaves out the blank lines, and the sender's own such as "[...]", which count as blank.
 fn rows_of(lines: [quoting.Line]) -> List<Row> {
   var rows = List<Row>(), gap_start = 0
+  rows.reserve(lines.size)
   for at, line in lines {
     text = unicode.trim(line.text)
     if text.is_empty() or (line.depth == 0 and is_elision(text)) { continue }

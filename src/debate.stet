@@ -362,9 +362,13 @@ fn reply_in(turn: Turn) -> Paragraph? {
   claim if result is not none { turn.has_prose() }
 
   end = turn.own.find_where(piece => piece.paragraph.is_objection()) else turn.own.size
-  prose = turn.own[..end].filter(piece => piece.paragraph.role is :prose)
-  at = prose.find_where(piece => not replies.is_only_thanks(piece.paragraph.text())) else 0
-  prose.get(at)?.paragraph
+  own = turn.own[..end]
+  first = try own.find_where(piece => piece.paragraph.role is :prose)
+  at = own.find_where(piece => {
+    piece.paragraph.role is :prose and not replies.is_only_thanks(piece.paragraph.text())
+  })
+
+  own[at else first].paragraph
 }
 
 // Returns the quoted objection that `reply` is directly above, if it ends in a colon.

@@ -55,6 +55,7 @@ fn Debate.find_pastes(
   stays_own: fn(Paragraph) -> Bool,
 ) -> List<Piece> {
   var pieces = List<Piece>()
+  pieces.reserve(paragraphs.size)
   parent = place.threads.present_parent(place.node)
   for paragraph in take paragraphs {
     if paragraph.depth > 0 {
