@@ -1,6 +1,8 @@
 # Notes
 
 ## Rules that must always hold
+README.md says where the program still falls short of these.
+
 1. Quoting an objection never raises it again, however short it is, and however the quotation is
    numbered, with or without `--since`. An unmarked repeat is an objection only if the chair rules
    so, or if it's its author's first in the period, of an objection from before that.
@@ -31,17 +33,19 @@ SPEC.md and README.md give the main ones. Here a *duplicate* is a second record 
 - Two records are duplicates if they have the same id, sender and date, and one's text begins with the
   other's. With no id, the subject and the text have to be the same. Line endings and footers don't
   count. The one with the most text is kept. If the text and the subject are the same, it's an undamaged
-  one, and then the one with the most references. It has an unread part, or is automatic, if any of them
-  is. A record whose sender the list has rewritten is a second message, and is listed to check by hand.
+  one, and then the one with the most references. An unread part, or the mark of an automatic reply, counts
+  if any of them has it. A record whose sender the list has rewritten is a second message, and is listed
+  to check by hand.
 - A list's footer is a rule with words about the list below it. Duplicates are matched without it if
   the rule is `-- `, `_____` or ten marks, and the words are such as "widgets mailing list" or
   "unsubscribe", unless a quotation, a tag or a postscript follows. It's read as a sign-off if the rule
   has ten marks or more, and its paragraph goes on to say "to unsubscribe", "you receive all messages"
   or "you received this message".
 - Hidden files aren't read. Any other file that isn't mail stops the run.
-- An attached message is an unread part too, and so is Pipermail's notice of one. Signatures and
-  pictures are known by the type that they declare. Unread HTML isn't listed if the sender has text
-  beside it. A quotation is such text, but a footer isn't, and nor is a part that comes after the HTML's.
+- A message is listed once to check by hand if it has an attachment, an attached message, an encrypted
+  or opaquely signed body, or Pipermail's notice of such a part. Signatures and pictures don't count,
+  going by the type that they declare. Unread HTML counts unless the sender has text beside it. A
+  quotation is such text, but a footer isn't, and nor is a part that comes after the HTML's.
 - Pipermail's "… was scrubbed..." with its fields, "Skipped content of type …" and encrypted text are
   read as blank lines, in a quotation too.
 - Dates are shown and compared in UTC. A reply is read after its parent, whatever its date.
@@ -51,17 +55,22 @@ SPEC.md and README.md give the main ones. Here a *duplicate* is a second record 
   leading tags in brackets and "(was: …)" don't make a subject new.
 
 ### The comment period
-- A reply that's dated before the period is left out, even if its parent is in the period.
-- An earlier objection that its author makes again in the period is a new one. Words that could mean
-  either go to the new one. A reply in the earlier one's own thread doesn't reach the new one, unless
-  it leads back to that too.
+- A message with no readable date stays in, and so does every draft. A reply that's dated before the
+  period is left out, even if its parent is in the period.
+- The report says how many messages were left out, and its names begin at M1 and O1. An earlier message
+  is "missing" where a later one refers to it.
+- The period's objections, courses and notes are as without `--since`, except that an earlier message
+  does nothing about them, a marked quotation of an earlier objection is listed to check by hand, and an
+  author may make their own earlier objection again, unquoted.
+- One that's made again is a new objection. Words that could mean either go to the new one. A reply in
+  the earlier one's own thread doesn't reach the new one, unless it leads back to that too.
 
 ### People
 - An address is the same in any case. "Ann via List" is her X-Original-From, or else that name at the
   list's address, whatever brackets or quotation marks are around either part. With neither, the sender
   is unknown.
-- A namesake is the author's name at another address, going by the objection's message and the reply.
-  Neither a namesake nor an unknown sender can answer or withdraw.
+- A namesake is the author's name, in any case, at another address, going by the objection's message and
+  the reply. Neither a namesake nor an unknown sender can answer or withdraw.
 
 ### Tags and points
 - FORMAL OBJECTION is a tag too, and so are WITHDRAWN, WITHDRAWAL, OBJECTION WITHDRAWN and WITHDRAW
@@ -73,6 +82,12 @@ SPEC.md and README.md give the main ones. Here a *duplicate* is a second record 
   counts only if that line ends a sentence or ends in a colon, and else is listed to check by hand.
 - Each paragraph is a point, apart from greetings, sign-offs and the header of a PGP signed message.
   An objection that's only a tag, or that ends in a colon, takes in the next paragraph.
+- An item of a list begins, after any indentation, with one of these. The next item is of the same kind
+  at the same indentation, or is indented less, and any other stays in the item above.
+  - A bullet and a space: `-`, `*`, `+`, `•`, `·`, `◦`, `▪`, `‣`, `–` or `—`.
+  - A number that ends in `.` or `)`, such as `1.`, `(3)`, `3.1.` or, before a space, `1a.`. A bare one,
+    such as `3.1`, begins an item only in a list where one like it has an objection's tag after it.
+  - A letter or a Roman numeral below 100, with `.` or `)` and a space, such as `a.`, `(c)` or `IX.`.
 - If an objection's tag begins an item of a list, each later item of that list, or of a list
   around it, is a point, in a quotation too. Untagged items that are indented deeper stay in the
   objection, up to a blank line.
@@ -133,7 +148,7 @@ SPEC.md and README.md give the main ones. Here a *duplicate* is a second record 
   objection and the subject hasn't changed. A quotation from another thread has to have it too. They
   answer nothing if the sender also writes below a quotation.
 - A reply to a follow-up on an objection is a reply to the objection.
-- One that begins "+1" or "me too" supports the objection. These only "may have answered":
+- A reply that begins "+1" or "me too" supports the objection. These only "may have answered":
   - A reply to several points at once or to the paragraph after an objection, or one that leads up to a
     new objection.
   - A paragraph that ends in a colon directly above a quoted objection or its attribution. An earlier
@@ -142,8 +157,8 @@ SPEC.md and README.md give the main ones. Here a *duplicate* is a second record 
     thanks, or that only thanks.
   - A postscript, which is a point of its own.
   - A reply that opens with a closing, if its next line of text has five words or more, counted between
-    spaces. The closing and that line's paragraph are shown together. It's a sign-off in every other way,
-    so from the objection's author it isn't shown.
+    spaces. A shorter line is taken for a name. The closing and that line's paragraph are shown together.
+    It's a sign-off in every other way, so from the objection's author it isn't shown.
 - A message that's marked `Auto-Submitted: auto-replied` does no more than an empty reply would, apart
   from any tags of its own.
 
@@ -177,9 +192,20 @@ SPEC.md and README.md give the main ones. Here a *duplicate* is a second record 
   indented, leaves the section above it unclear, and so it can't be compared.
 
 ### Rulings
-- Space around and between the parts of a ruling doesn't count. `because` needs a reason after it.
-- An id's case counts. An address may go without its angle brackets only if the report shows it so.
-- The quoted words are whole words, and may have quotation marks in them.
+- The order of the rulings doesn't matter. Blank lines, lines that begin with `#`, and space around and
+  between the parts of a ruling are skipped. `because` needs a reason after it.
+- An id's case counts. An address may go without its angle brackets only if the report shows it so. A
+  ruling can't name a message that has no id, is missing, is from before the period or shares its id
+  with another. Nor can it join an unknown sender to anybody.
+- The quoted words are whole words, and may have quotation marks in them. Their punctuation counts, but
+  case and line breaks don't. They have to be in just one of the message's objections, or to raise one,
+  in just one of the sender's own paragraphs.
+- Added mail can stop a ruling that used to work, if it reuses the id or shows that the paragraph was a
+  quotation. Nothing is kept between runs, so if the words are in two paragraphs, and added mail changes
+  which of them is the quotation, the ruling goes to the other.
+- An answer can't be ruled from the author, a namesake, an unknown sender or an automatic reply. No
+  ruling can be on a reply that isn't read after the objection.
+- Replies to a reply that's ruled out still count as they did.
 - A ruling may be given twice. A checked message's notes are then below both.
 - A reply whose only lines are attempts to withdraw gets the ruling's line after those.
 - An unknown sender's objection may be ruled answered, by any known sender.
