@@ -1,10 +1,10 @@
 // Finds the footers that lists add to a message. Each is a rule with words about the list below it.
 //
-// There are two tests, because their mistakes cost different things. `cut` only decides which
-// records are duplicates, where a footer that's missed makes a message appear twice, so it takes
-// any rule and the slightest mention of a list. `find_as_sign_off` hides text from the report, so
-// it takes a long rule and a whole notice. It also has to work on one paragraph, which may be in a
-// quotation.
+// There are two tests, because their mistakes cost different things. `cut` hides nothing. It's for
+// matching duplicates, and for telling whether the sender wrote anything beside unread HTML. A
+// missed footer is the worse mistake there, so it takes any rule and the slightest mention of a
+// list. `find_as_sign_off` hides text from the report, so it takes a long rule and a whole notice.
+// It also has to work on one paragraph, which may be in a quotation.
 import ./courtesy
 import ./lists
 import ./quoting
